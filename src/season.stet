@@ -1,0 +1,44 @@
+// What the secretary supplies. These are records of what happened, and a revision never edits them.
+import json { Json }
+import ./code { Code }
+
+pub data Season { code: Code, teams: List<Text>, players: List<Player>, fixtures: List<Fixture> }
+
+pub data Player { name: Text, team: Text, transfers: List<Transfer> = [] }
+pub data Transfer { to: Text, at: Moment }
+
+pub data Fixture {
+  id: Text,
+  kickoff: Moment,  // For a postponed match, this is when it was really played.
+  home: Text,
+  away: Text,
+  sheet: Sheet? = none,  // A match that hasn't been played has none.
+}
+
+pub data Sheet { score: Score, home_lineup: List<Text>, away_lineup: List<Text> }
+
+pub data Score { home: u32, away: u32 }
+pub type Side = home | away
+
+pub Season is Json
+
+pub fn Side.other(self) -> Side {
+  if self is :home { :away } else { :home }
+}
+
+pub fn Score.goals(self, side: Side) -> u32 {
+  if side is :home { @home } else { @away }
+}
+
+pub fn Player.team_at(self, time: Moment) -> Text {
+  latest = @transfers.filter(transfer => transfer.at <= time).max_by(transfer => transfer.at)
+  latest?.to else @team
+}
+
+pub fn Fixture.team(self, side: Side) -> Str {
+  if side is :home { @home } else { @away }
+}
+
+pub fn Sheet.lineup(self, side: Side) -> [Text] {
+  if side is :home { @home_lineup } else { @away_lineup }
+}

@@ -1,0 +1,85 @@
+// Refuses records that contradict each other. A misspelled name would otherwise hide an ineligible
+// player, and a match that's entered twice would serve a ban twice.
+import ./season { Fixture, Player, Season, Side }
+
+pub type Problem =
+  | duplicate(kind: Kind, name: Text)
+  | unknown(kind: Kind, name: Text, named_by: Text)
+  | simultaneous_transfers(player: Text)
+  | plays_itself(fixture: Text)
+  | double_booked(team: Text, fixture: Text)
+  | listed_twice(player: Text, fixture: Text)
+  | not_registered(player: Text, team: Text, fixture: Text)
+
+pub type Kind = team | player | fixture
+
+Problem is Shown {
+  fn text(self) -> Text {
+    match self {
+      :duplicate(kind, name) => "there's more than one {kind.name} called {name}"
+      :unknown(kind, name, named_by) => "{named_by}: there's no {kind.name} called {name}"
+      :simultaneous_transfers(player) => "{player}: two transfers have the same time"
+      :plays_itself(fixture) => "{fixture}: a team can't play itself"
+      :double_booked(team, fixture) => "{fixture}: {team} has another match with the same kickoff"
+      :listed_twice(player, fixture) => "{fixture}: {player} is in the lineup twice"
+      :not_registered(player, team, fixture) => "{fixture}: {player} isn't with {team} at kickoff"
+    }
+  }
+}
+
+pub fn validate(season: Season) fails Problem {
+  teams = index(:team, season.teams, team => team)
+  players = index(:player, season.players, player => player.name)
+  _ = index(:fixture, season.fixtures, fixture => fixture.id)
+
+  for player in season.players { validate_player(player, teams) }
+  validate_schedule(season.fixtures, teams)
+  for fixture in season.fixtures { validate_lineups(fixture, players) }
+}
+
+fn index<T: Owned + Copy>(kind: Kind, items: [T], name_of: fn(T) -> Text) -> Map<Text, T> {
+  var by_name = Map<Text, T>()
+  for item in items {
+    name = name_of(item)
+    if by_name.has(name) { fail Problem.duplicate(kind, name) }
+    by_name[name] = item
+  }
+
+  by_name
+}
+
+fn validate_player(player: Player, teams: Map<Text, Text>) {
+  if not teams.has(player.team) { fail Problem.unknown(:team, player.team, player.name) }
+
+  var times = Set<Moment>()
+  for transfer in player.transfers {
+    if not teams.has(transfer.to) { fail Problem.unknown(:team, transfer.to, player.name) }
+    if not times.add(transfer.at) { fail Problem.simultaneous_transfers(player.name) }
+  }
+}
+
+// No team plays twice at once, so the order of matches with the same kickoff can't matter.
+fn validate_schedule(fixtures: [Fixture], teams: Map<Text, Text>) {
+  var booked = Set<(Text, Moment)>()
+  for fixture in fixtures {
+    if fixture.home == fixture.away { fail Problem.plays_itself(fixture.id) }
+    for team in [fixture.home, fixture.away] {
+      if not teams.has(team) { fail Problem.unknown(:team, team, fixture.id) }
+      if not booked.add((team, fixture.kickoff)) { fail Problem.double_booked(team, fixture.id) }
+    }
+  }
+}
+
+fn validate_lineups(fixture: Fixture, players: Map<Text, Player>) {
+  sheet = fixture.sheet else return
+  var listed = Set<Text>()
+  for side in Side.all {
+    for name in sheet.lineup(side) {
+      player = players.get(name) else fail Problem.unknown(:player, name, fixture.id)
+      if not listed.add(name) { fail Problem.listed_twice(name, fixture.id) }
+      if player.team_at(fixture.kickoff) != fixture.team(side) {
+        fail Problem.not_registered(name, fixture.team(side), fixture.id)
+      }
+    }
+  }
+}

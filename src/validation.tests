@@ -1,0 +1,54 @@
+import ./league { day, played, season_of, unplayed }
+import ./season { Transfer }
+
+fn refusal(season: Season) -> Text {
+  validate(season) catch problem { return "{problem}" }
+  "accepted"
+}
+
+expect refusal(season_of([])) == "accepted"
+expect refusal(season_of([played(1, "A", "B"), unplayed(2, "B", "A")])) == "accepted"
+
+test "names are unique" {
+  var season = season_of([played(1, "A", "B"), played(1, "C", "D")])
+  expect refusal(season) == "there's more than one fixture called M1"
+  season.players.push(Player { name: "a1", team: "B" })
+  expect refusal(season) == "there's more than one player called a1"
+  season.teams.push("A")
+  expect refusal(season) == "there's more than one team called A"
+}
+
+test "the schedule has to be possible" {
+  expect refusal(season_of([unplayed(1, "A", "E")])) == "M1: there's no team called E"
+  expect refusal(season_of([unplayed(1, "A", "A")])) == "M1: a team can't play itself"
+
+  clash = Fixture { ..unplayed(2, "C", "A"), kickoff: day(10) }
+  expect refusal(season_of([played(1, "A", "B"), clash]))
+    == "M2: A has another match with the same kickoff"
+}
+
+fn with_extra_player(name: Str) -> Season {
+  var fixture = played(1, "A", "B")
+  if edit fixture.sheet is some(sheet) { sheet.home_lineup.push(name) }
+  season_of([fixture])
+}
+
+test "a lineup holds the team's own players, once each" {
+  expect refusal(with_extra_player("A1")) == "M1: there's no player called A1"
+  expect refusal(with_extra_player("a1")) == "M1: a1 is in the lineup twice"
+  expect refusal(with_extra_player("c1")) == "M1: c1 isn't with A at kickoff"
+}
+
+fn with_transfers(transfers: [(Str, Int)]) -> Season {
+  var season = with_extra_player("guest")
+  moves = transfers.map(((to, number)) => Transfer { to, at: day(number) })
+  season.players.push(Player { name: "guest", team: "C", transfers: moves })
+  season
+}
+
+test "a player is with the team of her latest transfer" {
+  expect refusal(with_transfers([("A", 10), ("D", 5), ("B", 11)])) == "accepted"
+  expect refusal(with_transfers([("A", 11)])) == "M1: guest isn't with A at kickoff"
+  expect refusal(with_transfers([("E", 5)])) == "guest: there's no team called E"
+  expect refusal(with_transfers([("A", 5), ("B", 5)])) == "guest: two transfers have the same time"
+}
