@@ -1,6 +1,8 @@
 // A small league for the tests to build seasons from. Teams are A to D, and A's players are a1 to
 // a3.
 import ./code { Code, Points }
+import ./results { Offender }
+import ./rulings { AmendScore, Annul, Award, Decision, Revoke, Ruling }
 import ./season { Fixture, Player, Score, Season, Sheet }
 
 pub fn day(number: Int) -> Moment { Moment.epoch() + 24h * number }
@@ -11,13 +13,15 @@ pub fn strict_code() -> Code {
   Code {
     points: Points { win: 3, draw: 1, loss: 0, forfeit: -1 },
     tiebreaks: [:goal_difference, :goals_for],
+    forfeit_goals: 5,
+    bigger_win_stands: true,
   }
 }
 
-pub fn season_of(fixtures: [Fixture]) -> Season {
+pub fn season_of(fixtures: [Fixture], rulings: [Ruling] = []) -> Season {
   teams: List<Text> = ["A", "B", "C", "D"]
   players = teams.flat_map(team => squad(team).map(name => Player { name, team }))
-  Season { code: strict_code(), teams, players, fixtures: copy fixtures }
+  Season { code: strict_code(), teams, players, fixtures: copy fixtures, rulings: copy rulings }
 }
 
 // Match number n is called Mn, and kicks off on day 10n.
@@ -41,3 +45,20 @@ pub fn played(
 
   Fixture { ..unplayed(number, home, away), sheet }
 }
+
+// The ruling that's issued on day n is called Rn.
+pub fn ruling_on(number: Int, decision: Decision) -> Ruling {
+  Ruling { id: "R{number}", issued: day(number), decision }
+}
+
+pub fn annul(number: Int, fixture: Str) -> Ruling { ruling_on(number, :annul(Annul { fixture })) }
+
+pub fn award(number: Int, fixture: Str, by: Offender) -> Ruling {
+  ruling_on(number, :forfeit(Award { fixture, by }))
+}
+
+pub fn amend_score(number: Int, fixture: Str, home: u32, away: u32) -> Ruling {
+  ruling_on(number, :amend_score(AmendScore { fixture, score: Score { home, away } }))
+}
+
+pub fn revoke(number: Int, ruling: Str) -> Ruling { ruling_on(number, :revoke(Revoke { ruling })) }

@@ -31,7 +31,7 @@ pub fn Result.finish(self, side: Side) -> Finish? {
     :unplayed | :annulled => none
     :forfeited(forfeit) => if forfeit.by.includes(side) { :forfeited } else { :won }
     :stands(score) => {
-      lead = Int(score.goals(side)) - score.goals(side.other())
+      lead = score.lead(side)
       if lead > 0 { :won } else if lead == 0 { :drawn } else { :lost }
     }
   }

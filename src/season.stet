@@ -1,8 +1,15 @@
 // What the secretary supplies. These are records of what happened, and a revision never edits them.
 import json { Json }
 import ./code { Code }
+import ./rulings { Ruling }
 
-pub data Season { code: Code, teams: List<Text>, players: List<Player>, fixtures: List<Fixture> }
+pub data Season {
+  code: Code,
+  teams: List<Text>,
+  players: List<Player>,
+  fixtures: List<Fixture>,
+  rulings: List<Ruling> = [],
+}
 
 pub data Player { name: Text, team: Text, transfers: List<Transfer> = [] }
 pub data Transfer { to: Text, at: Moment }
@@ -29,6 +36,8 @@ pub fn Side.other(self) -> Side {
 pub fn Score.goals(self, side: Side) -> u32 {
   if side is :home { @home } else { @away }
 }
+
+pub fn Score.lead(self, side: Side) -> Int { Int(@goals(side)) - @goals(side.other()) }
 
 pub fn Player.team_at(self, time: Moment) -> Text {
   latest = @transfers.filter(transfer => transfer.at <= time).max_by(transfer => transfer.at)

@@ -1,5 +1,6 @@
 // Refuses records that contradict each other. A misspelled name would otherwise hide an ineligible
 // player, and a match that's entered twice would serve a ban twice.
+import ./rulings { Ruling }
 import ./season { Fixture, Player, Season, Side }
 
 pub type Problem =
@@ -10,8 +11,11 @@ pub type Problem =
   | double_booked(team: Text, fixture: Text)
   | listed_twice(player: Text, fixture: Text)
   | not_registered(player: Text, team: Text, fixture: Text)
+  | too_early(ruling: Text, subject: Text)
+  | not_played(ruling: Text, fixture: Text)
+  | revokes_revocation(ruling: Text)
 
-pub type Kind = team | player | fixture
+pub type Kind = team | player | fixture | ruling
 
 Problem is Shown {
   fn text(self) -> Text {
@@ -23,6 +27,11 @@ Problem is Shown {
       :double_booked(team, fixture) => "{fixture}: {team} has another match with the same kickoff"
       :listed_twice(player, fixture) => "{fixture}: {player} is in the lineup twice"
       :not_registered(player, team, fixture) => "{fixture}: {player} isn't with {team} at kickoff"
+      :too_early(ruling, subject) => "{ruling}: it's dated before {subject}"
+      :not_played(ruling, fixture) => "{ruling}: {fixture} has no sheet, so it has no score"
+      :revokes_revocation(ruling) => {
+        "{ruling}: a revocation can't be revoked, so issue the first ruling again"
+      }
     }
   }
 }
@@ -30,11 +39,15 @@ Problem is Shown {
 pub fn validate(season: Season) fails Problem {
   teams = index(:team, season.teams, team => team)
   players = index(:player, season.players, player => player.name)
-  _ = index(:fixture, season.fixtures, fixture => fixture.id)
+  fixtures = index(:fixture, season.fixtures, fixture => fixture.id)
+  rulings = index(:ruling, season.rulings, ruling => ruling.id)
 
   for player in season.players { validate_player(player, teams) }
   validate_schedule(season.fixtures, teams)
   for fixture in season.fixtures { validate_lineups(fixture, players) }
+
+  subjects = Subjects { fixtures, rulings }
+  for ruling in season.rulings { subjects.validate_ruling(ruling) }
 }
 
 fn index<T: Owned + Copy>(kind: Kind, items: [T], name_of: fn(T) -> Text) -> Map<Text, T> {
@@ -82,4 +95,29 @@ fn validate_lineups(fixture: Fixture, players: Map<Text, Player>) {
       }
     }
   }
+}
+
+// All that a ruling can be about.
+type Subjects { fixtures: Map<Text, Fixture>, rulings: Map<Text, Ruling> }
+
+fn Subjects.validate_ruling(self, ruling: Ruling) {
+  match ruling.decision {
+    :annul(annul) => _ = @fixture(annul.fixture, ruling)
+    :forfeit(award) => _ = @fixture(award.fixture, ruling)
+    :amend_score(amend) => {
+      fixture = @fixture(amend.fixture, ruling)
+      if fixture.sheet is none { fail Problem.not_played(ruling.id, fixture.id) }
+      if ruling.issued < fixture.kickoff { fail Problem.too_early(ruling.id, fixture.id) }
+    }
+    :revoke(revoke) => {
+      target =
+        @rulings.get(revoke.ruling) else fail Problem.unknown(:ruling, revoke.ruling, ruling.id)
+      if target.decision is :revoke(_) { fail Problem.revokes_revocation(ruling.id) }
+      if ruling.issued < target.issued { fail Problem.too_early(ruling.id, target.id) }
+    }
+  }
+}
+
+fn Subjects.fixture(self, id: Str, ruling: Ruling) -> read Fixture {
+  @fixtures.get(id) else fail Problem.unknown(:fixture, id, ruling.id)
 }

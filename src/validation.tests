@@ -1,4 +1,4 @@
-import ./league { day, played, season_of, unplayed }
+import ./league { amend_score, annul, award, day, played, revoke, season_of, unplayed }
 import ./season { Transfer }
 
 fn refusal(season: Season) -> Text {
@@ -51,4 +51,22 @@ test "a player is with the team of her latest transfer" {
   expect refusal(with_transfers([("A", 11)])) == "M1: guest isn't with A at kickoff"
   expect refusal(with_transfers([("E", 5)])) == "guest: there's no team called E"
   expect refusal(with_transfers([("A", 5), ("B", 5)])) == "guest: two transfers have the same time"
+}
+
+fn ruling_refusal(rulings: [Ruling]) -> Text {
+  refusal(season_of([played(1, "A", "B"), unplayed(2, "A", "C")], rulings))
+}
+
+test "a ruling is about something that exists by then" {
+  expect ruling_refusal([annul(11, "M1"), annul(11, "M2")])
+    == "there's more than one ruling called R11"
+  expect ruling_refusal([annul(11, "M3")]) == "R11: there's no fixture called M3"
+  expect ruling_refusal([award(11, "M3", :home)]) == "R11: there's no fixture called M3"
+  expect ruling_refusal([amend_score(21, "M2", 0, 0)]) == "R21: M2 has no sheet, so it has no score"
+  expect ruling_refusal([amend_score(9, "M1", 0, 0)]) == "R9: it's dated before M1"
+  expect ruling_refusal([revoke(12, "R11")]) == "R12: there's no ruling called R11"
+  expect ruling_refusal([annul(13, "M1"), revoke(12, "R13")]) == "R12: it's dated before R13"
+  expect ruling_refusal([revoke(12, "R11"), annul(11, "M1")]) == "accepted"
+  expect ruling_refusal([annul(11, "M1"), revoke(12, "R11"), revoke(13, "R12")])
+    == "R13: a revocation can't be revoked, so issue the first ruling again"
 }

@@ -1,0 +1,47 @@
+// The league's rulings, and what those that are in force add up to.
+import json { Json }
+import ./results { Offender }
+import ./season { Score }
+
+pub data Ruling { id: Text, issued: Moment, decision: Decision }
+
+pub type Decision = annul(Annul) | forfeit(Award) | amend_score(AmendScore) | revoke(Revoke)
+
+pub data Annul { fixture: Text }
+pub data Award { fixture: Text, by: Offender }
+pub data AmendScore { fixture: Text, score: Score }
+pub data Revoke { ruling: Text }
+
+pub Decision is Json { tag = :member("type") }
+
+// What the rulings say about one match.
+pub data Order { status: Status = :stands, score: Score? = none }
+pub type Status = stands | annulled | forfeited(Offender)
+
+pub type Docket { orders: Map<Text, Order> = Map() }
+
+// Applies the rulings that haven't been revoked. Where they conflict, the latest wins.
+pub fn Docket.new(rulings: [Ruling]) -> Docket {
+  revoked = Set.of(rulings.filter_map(ruling => ruling.revokes()))
+  var docket = Docket {}
+  for ruling in rulings.sorted_by(ruling => ruling.issued) {
+    if not revoked.has(ruling.id) { docket.apply(ruling.decision) }
+  }
+
+  docket
+}
+
+pub fn Ruling.revokes(self) -> Text? {
+  if @decision is :revoke(revoke) { revoke.ruling } else { none }
+}
+
+fn Docket.apply(edit self, decision: Decision) {
+  match decision {
+    :annul(annul) => @orders.get_or_insert(annul.fixture, Order {}).status = :annulled
+    :forfeit(award) => @orders.get_or_insert(award.fixture, Order {}).status = :forfeited(award.by)
+    :amend_score(amend) => @orders[amend.fixture] = Order { score: amend.score }
+    :revoke(_) => {}
+  }
+}
+
+pub fn Docket.order(self, fixture: Str) -> Order { @orders.get(fixture) else Order {} }
