@@ -6,11 +6,23 @@ pub data Code {
   tiebreaks: List<Tiebreak>,
   forfeit_goals: u32,       // A forfeited match is lost by this many goals to nil.
   bigger_win_stands: Bool,  // If the offender lost by more than that on the pitch, the score stays.
+  bans: Bans,
+  annulled_cards: AnnulledCards,
 }
 
 // What each result earns. `forfeit` takes the place of `loss`, and is negative for a deduction.
 pub data Points { win: i32, draw: i32, loss: i32, forfeit: i32 }
 
 pub type Tiebreak = head_to_head | goal_difference | goals_for | wins
+
+// The automatic bans, in matches.
+pub data Bans { red: u32, second_yellow: u32, accumulation: Accumulation? }
+
+// A player is banned for `matches` each time that she has collected another `yellows` yellow cards.
+pub data Accumulation { yellows: YellowCount, matches: u32 }
+pub type YellowCount = Int where it >= 1
+
+// What becomes of the cards that were shown in a match that's annulled.
+pub type AnnulledCards = all_stand | sendings_off_stand | none_stand
 
 pub Code is Json

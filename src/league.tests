@@ -1,9 +1,9 @@
 // A small league for the tests to build seasons from. Teams are A to D, and A's players are a1 to
 // a3.
-import ./code { Code, Points }
+import ./code { Accumulation, Bans, Code, Points }
 import ./results { Offender }
-import ./rulings { AmendScore, Annul, Award, Decision, Revoke, Ruling }
-import ./season { Fixture, Player, Score, Season, Sheet }
+import ./rulings { AmendScore, Annul, Award, Decision, Reassign, Rescind, Revoke, Ruling, SetBan }
+import ./season { Card, Fixture, Player, Score, Season, Sheet }
 
 pub fn day(number: Int) -> Moment { Moment.epoch() + 24h * number }
 
@@ -15,6 +15,8 @@ pub fn strict_code() -> Code {
     tiebreaks: [:goal_difference, :goals_for],
     forfeit_goals: 5,
     bigger_win_stands: true,
+    bans: Bans { red: 2, second_yellow: 1, accumulation: Accumulation { yellows: 2, matches: 1 } },
+    annulled_cards: :sendings_off_stand,
   }
 }
 
@@ -36,15 +38,20 @@ pub fn played(
   away: Str,
   score: (u32, u32) = (2, 1),
   out: [Str] = [],
+  cards: [Card] = [],
 ) -> Fixture {
   sheet = Sheet {
     score: Score { home: score.0, away: score.1 },
     home_lineup: squad(home).filter(name => not out.has(name)),
     away_lineup: squad(away).filter(name => not out.has(name)),
+    cards: copy cards,
   }
 
   Fixture { ..unplayed(number, home, away), sheet }
 }
+
+pub fn yellow(id: Str, player: Str) -> Card { Card { id, player, color: :yellow } }
+pub fn red(id: Str, player: Str) -> Card { Card { id, player, color: :red } }
 
 // The ruling that's issued on day n is called Rn.
 pub fn ruling_on(number: Int, decision: Decision) -> Ruling {
@@ -59,6 +66,16 @@ pub fn award(number: Int, fixture: Str, by: Offender) -> Ruling {
 
 pub fn amend_score(number: Int, fixture: Str, home: u32, away: u32) -> Ruling {
   ruling_on(number, :amend_score(AmendScore { fixture, score: Score { home, away } }))
+}
+
+pub fn rescind(number: Int, card: Str) -> Ruling { ruling_on(number, :rescind(Rescind { card })) }
+
+pub fn set_ban(number: Int, card: Str, matches: u32) -> Ruling {
+  ruling_on(number, :set_ban(SetBan { card, matches }))
+}
+
+pub fn reassign(number: Int, card: Str, player: Str) -> Ruling {
+  ruling_on(number, :reassign(Reassign { card, player }))
 }
 
 pub fn revoke(number: Int, ruling: Str) -> Ruling { ruling_on(number, :revoke(Revoke { ruling })) }

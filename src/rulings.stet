@@ -1,15 +1,25 @@
 // The league's rulings, and what those that are in force add up to.
 import json { Json }
 import ./results { Offender }
-import ./season { Score }
+import ./season { Card, Score }
 
 pub data Ruling { id: Text, issued: Moment, decision: Decision }
 
-pub type Decision = annul(Annul) | forfeit(Award) | amend_score(AmendScore) | revoke(Revoke)
+pub type Decision =
+  | annul(Annul)
+  | forfeit(Award)
+  | amend_score(AmendScore)
+  | rescind(Rescind)
+  | set_ban(SetBan)
+  | reassign(Reassign)
+  | revoke(Revoke)
 
 pub data Annul { fixture: Text }
 pub data Award { fixture: Text, by: Offender }
 pub data AmendScore { fixture: Text, score: Score }
+pub data Rescind { card: Text }
+pub data SetBan { card: Text, matches: u32 }
+pub data Reassign { card: Text, player: Text }  // The referee booked the wrong player.
 pub data Revoke { ruling: Text }
 
 pub Decision is Json { tag = :member("type") }
@@ -18,7 +28,12 @@ pub Decision is Json { tag = :member("type") }
 pub data Order { status: Status = :stands, score: Score? = none }
 pub type Status = stands | annulled | forfeited(Offender)
 
-pub type Docket { orders: Map<Text, Order> = Map() }
+pub type Docket {
+  orders: Map<Text, Order> = Map(),
+  rescinded: Set<Text> = Set(),
+  bans: Map<Text, u32> = Map(),
+  offenders: Map<Text, Text> = Map(),
+}
 
 // Applies the rulings that haven't been revoked. Where they conflict, the latest wins.
 pub fn Docket.new(rulings: [Ruling]) -> Docket {
@@ -40,8 +55,20 @@ fn Docket.apply(edit self, decision: Decision) {
     :annul(annul) => @orders.get_or_insert(annul.fixture, Order {}).status = :annulled
     :forfeit(award) => @orders.get_or_insert(award.fixture, Order {}).status = :forfeited(award.by)
     :amend_score(amend) => @orders[amend.fixture] = Order { score: amend.score }
+    :rescind(rescind) => @rescinded.add(rescind.card)
+    :set_ban(ban) => @bans[ban.card] = ban.matches
+    :reassign(reassign) => @offenders[reassign.card] = reassign.player
     :revoke(_) => {}
   }
 }
 
 pub fn Docket.order(self, fixture: Str) -> Order { @orders.get(fixture) else Order {} }
+
+// Returns the card as it now stands, or none if it's rescinded.
+pub fn Docket.standing(self, card: Card) -> Card? {
+  if @rescinded.has(card.id) { return none }
+  Card { ..card, player: @offenders.get(card.id) else card.player }
+}
+
+// Returns the ban that a ruling has put in place of the card's automatic one.
+pub fn Docket.ban_for(self, card: Str) -> u32? { @bans.get(card) }

@@ -22,7 +22,15 @@ pub data Fixture {
   sheet: Sheet? = none,  // A match that hasn't been played has none.
 }
 
-pub data Sheet { score: Score, home_lineup: List<Text>, away_lineup: List<Text> }
+pub data Sheet {
+  score: Score,
+  home_lineup: List<Text>,
+  away_lineup: List<Text>,
+  cards: List<Card> = [],
+}
+
+pub data Card { id: Text, player: Text, color: Color }
+pub type Color = yellow | red
 
 pub data Score { home: u32, away: u32 }
 pub type Side = home | away
@@ -50,4 +58,11 @@ pub fn Fixture.team(self, side: Side) -> Str {
 
 pub fn Sheet.lineup(self, side: Side) -> [Text] {
   if side is :home { @home_lineup } else { @away_lineup }
+}
+
+pub fn Sheet.has(self, player: Str) -> Bool { @home_lineup.has(player) or @away_lineup.has(player) }
+
+// The player has to be in one of the lineups.
+pub fn Sheet.side_of(self, player: Str) -> Side {
+  if @home_lineup.has(player) { :home } else { :away }
 }

@@ -1,7 +1,7 @@
 // Refuses records that contradict each other. A misspelled name would otherwise hide an ineligible
 // player, and a match that's entered twice would serve a ban twice.
 import ./rulings { Ruling }
-import ./season { Fixture, Player, Season, Side }
+import ./season { Card, Fixture, Player, Season, Side }
 
 pub type Problem =
   | duplicate(kind: Kind, name: Text)
@@ -11,11 +11,14 @@ pub type Problem =
   | double_booked(team: Text, fixture: Text)
   | listed_twice(player: Text, fixture: Text)
   | not_registered(player: Text, team: Text, fixture: Text)
+  | not_in_lineup(player: Text, card: Text)
+  | too_many_cards(player: Text, fixture: Text)
+  | not_a_teammate(ruling: Text, player: Text)
   | too_early(ruling: Text, subject: Text)
   | not_played(ruling: Text, fixture: Text)
   | revokes_revocation(ruling: Text)
 
-pub type Kind = team | player | fixture | ruling
+pub type Kind = team | player | fixture | card | ruling
 
 Problem is Shown {
   fn text(self) -> Text {
@@ -27,6 +30,11 @@ Problem is Shown {
       :double_booked(team, fixture) => "{fixture}: {team} has another match with the same kickoff"
       :listed_twice(player, fixture) => "{fixture}: {player} is in the lineup twice"
       :not_registered(player, team, fixture) => "{fixture}: {player} isn't with {team} at kickoff"
+      :not_in_lineup(player, card) => "{card}: {player} isn't in either lineup"
+      :too_many_cards(player, fixture) => {
+        "{fixture}: {player} is sent off twice (enter a second yellow without its red)"
+      }
+      :not_a_teammate(ruling, player) => "{ruling}: {player} wasn't in the booked player's lineup"
       :too_early(ruling, subject) => "{ruling}: it's dated before {subject}"
       :not_played(ruling, fixture) => "{ruling}: {fixture} has no sheet, so it has no score"
       :revokes_revocation(ruling) => {
@@ -40,13 +48,17 @@ pub fn validate(season: Season) fails Problem {
   teams = index(:team, season.teams, team => team)
   players = index(:player, season.players, player => player.name)
   fixtures = index(:fixture, season.fixtures, fixture => fixture.id)
+  cards = index(:card, season.fixtures.flat_map(shown_cards), shown => shown.card.id)
   rulings = index(:ruling, season.rulings, ruling => ruling.id)
 
   for player in season.players { validate_player(player, teams) }
   validate_schedule(season.fixtures, teams)
-  for fixture in season.fixtures { validate_lineups(fixture, players) }
+  for fixture in season.fixtures {
+    validate_lineups(fixture, players)
+    validate_cards(fixture)
+  }
 
-  subjects = Subjects { fixtures, rulings }
+  subjects = Subjects { fixtures, cards, rulings }
   for ruling in season.rulings { subjects.validate_ruling(ruling) }
 }
 
@@ -97,8 +109,31 @@ fn validate_lineups(fixture: Fixture, players: Map<Text, Player>) {
   }
 }
 
+fn validate_cards(fixture: Fixture) {
+  sheet = fixture.sheet else return
+  for card in sheet.cards {
+    if not sheet.has(card.player) { fail Problem.not_in_lineup(card.player, card.id) }
+
+    hers = sheet.cards.filter(other => other.player == card.player)
+    if hers.size > 2 or hers.count(other => other.color is :red) > 1 {
+      fail Problem.too_many_cards(card.player, fixture.id)
+    }
+  }
+}
+
+type ShownCard { card: Card, fixture: Text }
+
+fn shown_cards(fixture: Fixture) -> List<ShownCard> {
+  sheet = fixture.sheet else return []
+  sheet.cards.map(card => ShownCard { card, fixture: fixture.id })
+}
+
 // All that a ruling can be about.
-type Subjects { fixtures: Map<Text, Fixture>, rulings: Map<Text, Ruling> }
+type Subjects {
+  fixtures: Map<Text, Fixture>,
+  cards: Map<Text, ShownCard>,
+  rulings: Map<Text, Ruling>,
+}
 
 fn Subjects.validate_ruling(self, ruling: Ruling) {
   match ruling.decision {
@@ -108,6 +143,15 @@ fn Subjects.validate_ruling(self, ruling: Ruling) {
       fixture = @fixture(amend.fixture, ruling)
       if fixture.sheet is none { fail Problem.not_played(ruling.id, fixture.id) }
       if ruling.issued < fixture.kickoff { fail Problem.too_early(ruling.id, fixture.id) }
+    }
+    :rescind(rescind) => _ = @card(rescind.card, ruling)
+    :set_ban(ban) => _ = @card(ban.card, ruling)
+    :reassign(reassign) => {
+      shown = @card(reassign.card, ruling)
+      sheet = @fixture(shown.fixture, ruling).sheet else panic("the card came from this sheet")
+      if not sheet.lineup(sheet.side_of(shown.card.player)).has(reassign.player) {
+        fail Problem.not_a_teammate(ruling.id, reassign.player)
+      }
     }
     :revoke(revoke) => {
       target =
@@ -120,4 +164,13 @@ fn Subjects.validate_ruling(self, ruling: Ruling) {
 
 fn Subjects.fixture(self, id: Str, ruling: Ruling) -> read Fixture {
   @fixtures.get(id) else fail Problem.unknown(:fixture, id, ruling.id)
+}
+
+fn Subjects.card(self, id: Str, ruling: Ruling) -> read ShownCard {
+  shown = @cards.get(id) else fail Problem.unknown(:card, id, ruling.id)
+  if ruling.issued < @fixture(shown.fixture, ruling).kickoff {
+    fail Problem.too_early(ruling.id, id)
+  }
+
+  shown
 }

@@ -1,4 +1,7 @@
-import ./league { amend_score, annul, award, day, played, revoke, season_of, unplayed }
+import ./league {
+  amend_score, annul, award, day, played, reassign, red, rescind, revoke, season_of, set_ban,
+  unplayed, yellow,
+}
 import ./season { Transfer }
 
 fn refusal(season: Season) -> Text {
@@ -69,4 +72,29 @@ test "a ruling is about something that exists by then" {
   expect ruling_refusal([revoke(12, "R11"), annul(11, "M1")]) == "accepted"
   expect ruling_refusal([annul(11, "M1"), revoke(12, "R11"), revoke(13, "R12")])
     == "R13: a revocation can't be revoked, so issue the first ruling again"
+}
+
+fn card_refusal(cards: [Card], rulings: [Ruling] = []) -> Text {
+  refusal(season_of([played(1, "A", "B", out: ["a3"], cards: cards)], rulings))
+}
+
+test "a card goes to someone in the match, who is sent off at most once" {
+  expect card_refusal([yellow("Y1", "a1"), red("C1", "a1")]) == "accepted"
+  expect card_refusal([red("C1", "a1"), red("C1", "a2")]) == "there's more than one card called C1"
+  expect card_refusal([red("C1", "a3")]) == "C1: a3 isn't in either lineup"
+
+  twice = "M1: a1 is sent off twice (enter a second yellow without its red)"
+  expect card_refusal([yellow("Y1", "a1"), yellow("Y2", "a1"), red("C1", "a1")]) == twice
+  expect card_refusal([red("C1", "a1"), red("C2", "a1")]) == twice
+}
+
+test "a ruling on a card comes after it, and can only move it to a teammate" {
+  cards = [red("C1", "a1")]
+  expect card_refusal(cards, [rescind(11, "C2")]) == "R11: there's no card called C2"
+  expect card_refusal(cards, [set_ban(9, "C1", 1)]) == "R9: it's dated before C1"
+  expect card_refusal(cards, [reassign(11, "C1", "a2")]) == "accepted"
+
+  other = each("a3", "b1")
+  expect card_refusal(cards, [reassign(11, "C1", other)])
+    == "R11: {other} wasn't in the booked player's lineup"
 }

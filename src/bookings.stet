@@ -1,0 +1,69 @@
+// Works out which cards stand, and the ban that each one brings.
+import ./code { AnnulledCards, Code }
+import ./rulings { Docket }
+import ./season { Card, Fixture, Side }
+
+// A card that stands. `ban` is a number of matches, and is 0 for most yellow cards.
+pub data Booking { card: Text, player: Text, side: Side, offense: Offense, ban: u32 }
+
+// A second yellow is one in the same match, and so a sending-off.
+pub type Offense = yellow | second_yellow | red
+
+// How many yellow cards each player has towards her next ban.
+pub type YellowTally { counts: Map<Text, Int> = Map() }
+
+// Returns the cards that stand in this match, and counts the yellow ones. Call it in match order.
+pub fn YellowTally.book(edit self, code: Code, docket: Docket, fixture: Fixture) -> List<Booking> {
+  sheet = fixture.sheet else return []
+  is_annulled = docket.order(fixture.id).status is :annulled
+  cards = sheet.cards.filter_map(card => docket.standing(card))
+
+  var bookings = List<Booking>()
+  for index, card in cards {
+    offense = offense_of(card, cards[..index])
+    if is_annulled and not survives_annulment(code.annulled_cards, offense) { continue }
+
+    automatic_ban: u32 = match offense {
+      :red => code.bans.red
+      :second_yellow => code.bans.second_yellow
+      // The two yellows of a sending-off are punished by its ban, and don't count again.
+      :yellow => if yellows(cards, card.player) == 1 { @count(code, card.player) } else { 0 }
+    }
+
+    bookings.push(Booking {
+      card: card.id,
+      player: card.player,
+      side: sheet.side_of(card.player),
+      offense,
+      ban: docket.ban_for(card.id) else automatic_ban,
+    })
+  }
+
+  bookings
+}
+
+// Counts one yellow card, and returns the ban that it brings.
+fn YellowTally.count(edit self, code: Code, player: Str) -> u32 {
+  rule = code.bans.accumulation else return 0
+  edit count = @counts.get_or_insert(player, 0)
+  count += 1
+  if count % rule.yellows == 0 { rule.matches } else { 0 }
+}
+
+fn yellows(cards: [Card], player: Str) -> Int {
+  cards.count(card => card.player == player and card.color is :yellow)
+}
+
+fn offense_of(card: Card, earlier: [Card]) -> Offense {
+  match card.color {
+    :red => :red
+    :yellow => if yellows(earlier, card.player) == 1 { :second_yellow } else { :yellow }
+  }
+}
+
+table survives_annulment(rule: AnnulledCards, offense: Offense) -> Bool {
+  :all_stand          | _       => true
+  :sendings_off_stand | :yellow => false
+  :sendings_off_stand | _       => true
+  :none_stand         | _       => false
+}
