@@ -12,6 +12,8 @@ pub type Offense = yellow | second_yellow | red
 // How many yellow cards each player has towards her next ban.
 pub type YellowTally { counts: Map<Text, Int> = Map() }
 
+pub fn YellowTally.new() -> YellowTally { YellowTally {} }
+
 // Returns the cards that stand in this match, and counts the yellow ones. Call it in match order.
 pub fn YellowTally.book(edit self, code: Code, docket: Docket, fixture: Fixture) -> List<Booking> {
   sheet = fixture.sheet else return []

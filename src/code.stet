@@ -7,6 +7,7 @@ pub data Code {
   forfeit_goals: u32,       // A forfeited match is lost by this many goals to nil.
   bigger_win_stands: Bool,  // If the offender lost by more than that on the pitch, the score stays.
   bans: Bans,
+  served_in: ServedIn,
   annulled_cards: AnnulledCards,
 }
 
@@ -21,6 +22,15 @@ pub data Bans { red: u32, second_yellow: u32, accumulation: Accumulation? }
 // A player is banned for `matches` each time that she has collected another `yellows` yellow cards.
 pub data Accumulation { yellows: YellowCount, matches: u32 }
 pub type YellowCount = Int where it >= 1
+
+// A ban is served in a match whose result stands, and in these. A match that's several of them at
+// once, such as a walkover that the opponent gave, counts only if they all do.
+pub data ServedIn {
+  annulled: Bool,
+  own_forfeit: Bool,
+  opponent_forfeit: Bool,
+  walkover: Bool,  // This is a forfeit of a match that was never played.
+}
 
 // What becomes of the cards that were shown in a match that's annulled.
 pub type AnnulledCards = all_stand | sendings_off_stand | none_stand

@@ -1,6 +1,6 @@
 // A small league for the tests to build seasons from. Teams are A to D, and A's players are a1 to
 // a3.
-import ./code { Accumulation, Bans, Code, Points }
+import ./code { Accumulation, Bans, Code, Points, ServedIn }
 import ./results { Offender }
 import ./rulings { AmendScore, Annul, Award, Decision, Reassign, Rescind, Revoke, Ruling, SetBan }
 import ./season { Card, Fixture, Player, Score, Season, Sheet }
@@ -16,6 +16,12 @@ pub fn strict_code() -> Code {
     forfeit_goals: 5,
     bigger_win_stands: true,
     bans: Bans { red: 2, second_yellow: 1, accumulation: Accumulation { yellows: 2, matches: 1 } },
+    served_in: ServedIn {
+      annulled: false,
+      own_forfeit: false,
+      opponent_forfeit: true,
+      walkover: false,
+    },
     annulled_cards: :sendings_off_stand,
   }
 }
@@ -79,3 +85,18 @@ pub fn reassign(number: Int, card: Str, player: Str) -> Ruling {
 }
 
 pub fn revoke(number: Int, ruling: Str) -> Ruling { ruling_on(number, :revoke(Revoke { ruling })) }
+
+// a1 is sent off in M1, sits out her two matches, and comes back in M4 only. a2 is sent off for two
+// yellow cards in M3, sits out M4, and comes back in M5. With no rulings, everything is in order.
+pub fn two_bans(rulings: [Ruling] = []) -> Season {
+  season_of(
+    [
+      played(1, "A", "B", cards: [red("C1", "a1")]),
+      played(2, "A", "C", out: ["a1"]),
+      played(3, "A", "D", out: ["a1"], cards: [yellow("Y1", "a2"), yellow("Y2", "a2")]),
+      played(4, "A", "B", out: ["a2"]),
+      played(5, "A", "C", out: ["a1"]),
+    ],
+    rulings,
+  )
+}

@@ -1,31 +1,123 @@
 // Goes through a season one match at a time, under one set of rulings.
+import ./bookings { Booking, YellowTally }
 import ./code { Code }
 import ./results { Forfeit, Offender, Result }
 import ./rulings { Docket, Order }
-import ./season { Fixture, Score, Season, Side }
+import ./season { Fixture, Player, Score, Season, Side }
+import ./suspensions { Suspensions, counts }
 
 // What the replay makes of one fixture.
-pub data Outcome { fixture: Text, kickoff: Moment, home: Text, away: Text, result: Result }
+pub data Outcome {
+  fixture: Text,
+  kickoff: Moment,
+  home: Text,
+  away: Text,
+  result: Result,
+  appearances: List<Appearance>,
+  absences: List<Absence>,
+  bookings: List<Booking>,
+}
 
-// Returns an outcome for every fixture, in the order of their kickoffs.
-pub fn replay(season: Season) -> List<Outcome> {
-  docket = Docket.new(season.rulings)
-  season.fixtures.sorted_by(fixture => (fixture.kickoff, fixture.id[..])).map(fixture => Outcome {
+// A suspended player who was in the lineup.
+pub data Appearance { player: Text, side: Side, verdict: Verdict }
+
+// In a match that's annulled, there's no result to forfeit.
+pub type Verdict = forfeit | annulled
+
+// A suspended player who missed her team's match. If the match counts, `served` names the card
+// whose ban it went towards.
+pub data Absence { player: Text, side: Side, served: Text? }
+
+pub type Replay {
+  code: Code,
+  docket: Docket,
+  players: Map<Text, Player>,
+  yellows: YellowTally,
+  pub readonly suspensions: Suspensions,
+  pub readonly outcomes: List<Outcome>,  // These are in the order of their kickoffs.
+}
+
+// The season has to be valid.
+pub fn replay(season: Season) -> Replay {
+  var state = Replay.new(season)
+  for fixture in season.fixtures_in_order() { state.play(fixture) }
+  state
+}
+
+fn Replay.new(season: Season) -> Replay {
+  Replay {
+    code: season.code,
+    docket: Docket.new(season.rulings),
+    players: Map.of(season.players, player => (player.name, player)),
+    yellows: YellowTally.new(),
+    suspensions: Suspensions.new(),
+    outcomes: [],
+  }
+}
+
+// The order of the steps matters. The lineups decide the result, the result decides whether the
+// match serves a ban, and a card in this match only suspends its player from the next one.
+fn Replay.play(edit self, fixture: Fixture) {
+  order = @docket.order(fixture.id)
+  suspended = @suspensions.players()
+  appearances = suspended.filter_map(player => @appearance(player, fixture, order))
+  result = decide(@code, fixture, order, appearances)
+  absences = @sit_out(suspended, fixture, result)
+  bookings = @yellows.book(@code, @docket, fixture)
+  @suspensions.impose(bookings, fixture.kickoff)
+
+  @outcomes.push(Outcome {
     fixture: fixture.id,
     kickoff: fixture.kickoff,
     home: fixture.home,
     away: fixture.away,
-    result: decide(season.code, fixture, docket.order(fixture.id)),
+    result,
+    appearances,
+    absences,
+    bookings,
   })
 }
 
-fn decide(code: Code, fixture: Fixture, order: Order) -> Result {
-  score = fixture.sheet.map(sheet => order.score else sheet.score)
-  match order.status {
-    :annulled => :annulled
-    :forfeited(by) => :forfeited(Forfeit { by, score: forfeit_score(code, by, score) })
-    :stands => if score is some(final) { :stands(final) } else { :unplayed }
+fn Replay.appearance(self, player: Str, fixture: Fixture, order: Order) -> Appearance? {
+  sheet = try fixture.sheet
+  if not sheet.has(player) { return none }
+
+  verdict: Verdict = if order.status is :annulled { :annulled } else { :forfeit }
+  Appearance { player, side: sheet.side_of(player), verdict }
+}
+
+fn Replay.sit_out(edit self, suspended: [Text], fixture: Fixture, result: Result) -> List<Absence> {
+  var absences = List<Absence>()
+  for player in suspended {
+    if fixture.fields(player) { continue }
+    registered = @players.get(player) else panic("a valid season books only its own players")
+    side = fixture.side_of(registered.team_at(fixture.kickoff)) else continue
+
+    is_counted = counts(@code.served_in, result, fixture.sheet is not none, side)
+    served = if is_counted { some(@suspensions.serve(player)) } else { none }
+    absences.push(Absence { player, side, served })
   }
+
+  absences
+}
+
+fn decide(code: Code, fixture: Fixture, order: Order, appearances: [Appearance]) -> Result {
+  if order.status is :annulled { return :annulled }
+
+  score = fixture.sheet.map(sheet => order.score else sheet.score)
+  by: Offender = match (forfeits(:home, order, appearances), forfeits(:away, order, appearances)) {
+    (true, true) => :both
+    (true, false) => :home
+    (false, true) => :away
+    (false, false) => return if score is some(final) { :stands(final) } else { :unplayed }
+  }
+
+  :forfeited(Forfeit { by, score: forfeit_score(code, by, score) })
+}
+
+fn forfeits(side: Side, order: Order, appearances: [Appearance]) -> Bool {
+  (order.status is :forfeited(by) and by.includes(side))
+    or appearances.any(appearance => appearance.side == side and appearance.verdict is :forfeit)
 }
 
 fn forfeit_score(code: Code, by: Offender, played: Score?) -> Score {

@@ -1,4 +1,7 @@
-import ./league { annul, amend_score, award, played, revoke, season_of, unplayed }
+import ./league {
+  amend_score, annul, award, day, played, red, rescind, revoke, season_of, two_bans, unplayed,
+}
+import ./season { Transfer }
 
 fn stands(home: u32, away: u32) -> Result { :stands(Score { home, away }) }
 
@@ -6,11 +9,11 @@ fn forfeited(by: Offender, home: u32, away: u32) -> Result {
   :forfeited(Forfeit { by, score: Score { home, away } })
 }
 
-fn first_result(season: Season) -> Result { replay(season)[0].result }
+fn first_result(season: Season) -> Result { replay(season).outcomes[0].result }
 
 test "matches are replayed in the order they were played" {
   postponed = Fixture { ..played(3, "A", "B"), id: "M1" }
-  expect replay(season_of([postponed, played(2, "A", "C")])).map(each => each.fixture)
+  expect replay(season_of([postponed, played(2, "A", "C")])).outcomes.map(each => each.fixture)
     == ["M2", "M1"]
 }
 
@@ -43,4 +46,80 @@ test "the code says whether a bigger win survives the loser's forfeit" {
     == forfeited(:home, 0, 5)
   expect first_result(season_of([played(1, "A", "B", (9, 0))], [award(11, "M1", :home)]))
     == forfeited(:home, 0, 5)
+}
+
+// Lists who played or sat out while suspended, and then the bans that are left.
+fn story(season: Season) -> Text {
+  state = replay(season)
+  var parts = List<Text>()
+  for outcome in state.outcomes {
+    for each in outcome.appearances { parts.push("{outcome.fixture} {each.player} {each.verdict}") }
+    for each in outcome.absences {
+      parts.push("{outcome.fixture} {each.player} serves {each.served else "nothing"}")
+    }
+  }
+
+  for ban in state.suspensions.bans { parts.push("{ban.player} owes {ban.remaining}") }
+  parts.join(", ")
+}
+
+expect story(two_bans()) == "M2 a1 serves C1, M3 a1 serves C1, M4 a2 serves Y2"
+
+test "one annulment can cost two matches" {
+  season = two_bans([annul(60, "M2")])
+  expect story(season)
+    == "M2 a1 serves nothing, M3 a1 serves C1, M4 a1 forfeit, "
+      + "M4 a2 serves nothing, M5 a2 forfeit, M5 a1 serves nothing, a1 owes 1, a2 owes 1"
+  expect replay(season).outcomes.map(each => each.result)
+    == [stands(2, 1), :annulled, stands(2, 1), forfeited(:home, 0, 5), forfeited(:home, 0, 5)]
+}
+
+test "the code can count an annulled match, or a team's own forfeit" {
+  var season = two_bans([annul(60, "M2")])
+  season.code.served_in.own_forfeit = true
+  expect story(season)
+    == "M2 a1 serves nothing, M3 a1 serves C1, M4 a1 forfeit, M4 a2 serves Y2, M5 a1 serves C1"
+  season.code.served_in.annulled = true
+  expect story(season) == story(two_bans())
+}
+
+test "there's nothing to forfeit in an annulled match" {
+  expect story(two_bans([annul(60, "M2"), annul(61, "M4")])).contains("M4 a1 annulled")
+}
+
+expect story(two_bans([annul(60, "M2"), rescind(61, "C1")])) == "M4 a2 serves Y2"
+
+test "a match that wasn't played serves a ban only as a walkover that the code counts" {
+  var season = season_of([played(1, "A", "B", cards: [red("C1", "a1")]), unplayed(2, "A", "C")])
+  season.code.served_in.annulled = true
+  season.rulings = [award(21, "M2", :away)]
+  expect story(season) == "M2 a1 serves nothing, a1 owes 2"
+  season.code.served_in.walkover = true
+  expect story(season) == "M2 a1 serves C1, a1 owes 1"
+
+  season.rulings = match each(0..3) {
+    0 => []
+    1 => [annul(21, "M2")]
+    else => [award(21, "M2", :both)]
+  }
+
+  expect story(season) == "M2 a1 serves nothing, a1 owes 2"
+}
+
+test "both teams forfeit if both field a suspended player" {
+  cards = [red("C1", "a1"), red("C2", "b1")]
+  expect replay(season_of([
+    played(1, "A", "B", cards: cards),
+    played(2, "B", "A"),
+  ])).outcomes[1].result == forfeited(:both, 0, 0)
+}
+
+test "a ban follows a player to her new team" {
+  var season = season_of([
+    played(1, "A", "B", cards: [red("C1", "a1")]),
+    played(2, "A", "B", out: ["a1"]),
+    played(3, "C", "D"),
+  ])
+  season.players[0].transfers = [Transfer { to: "C", at: day(15) }]
+  expect story(season) == "M3 a1 serves C1, a1 owes 1"
 }

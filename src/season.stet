@@ -37,6 +37,10 @@ pub type Side = home | away
 
 pub Season is Json
 
+pub fn Season.fixtures_in_order(self) -> List<Fixture> {
+  @fixtures.sorted_by(fixture => (fixture.kickoff, fixture.id[..]))
+}
+
 pub fn Side.other(self) -> Side {
   if self is :home { :away } else { :home }
 }
@@ -55,6 +59,12 @@ pub fn Player.team_at(self, time: Moment) -> Text {
 pub fn Fixture.team(self, side: Side) -> Str {
   if side is :home { @home } else { @away }
 }
+
+pub fn Fixture.side_of(self, team: Str) -> Side? {
+  if team == @home { :home } else if team == @away { :away } else { none }
+}
+
+pub fn Fixture.fields(self, player: Str) -> Bool { @sheet is some(sheet) and sheet.has(player) }
 
 pub fn Sheet.lineup(self, side: Side) -> [Text] {
   if side is :home { @home_lineup } else { @away_lineup }

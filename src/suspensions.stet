@@ -1,0 +1,49 @@
+// The bans that are still to be served, and the matches that serve them.
+import ./bookings { Booking }
+import ./code { ServedIn }
+import ./results { Result }
+import ./season { Side }
+
+pub data Ban {
+  player: Text,
+  card: Text,
+  earned_at: Moment,  // This is the kickoff of the match in which the card was shown.
+  remaining: Remaining,
+}
+
+pub type Remaining = Int where it >= 1
+
+// The bans are in the order that they were earned.
+pub type Suspensions { pub readonly bans: List<Ban> = [] }
+
+pub fn Suspensions.new() -> Suspensions { Suspensions {} }
+
+// Returns each suspended player once.
+pub fn Suspensions.players(self) -> List<Text> { Set.of(@bans.map(ban => ban.player)).keys() }
+
+pub fn Suspensions.impose(edit self, bookings: [Booking], earned_at: Moment) {
+  for booking in bookings {
+    remaining = Remaining.of(booking.ban) else continue
+    @bans.push(Ban { player: booking.player, card: booking.card, earned_at, remaining })
+  }
+}
+
+// Takes one match off one of a suspended player's bans, and returns that ban's card.
+pub fn Suspensions.serve(edit self, player: Str) -> Text {
+  index = @bans.find_where(ban => ban.player == player) else panic("the player is suspended")
+  ban = @bans[index]
+  if ban.remaining == 1 { _ = @bans.remove(index) } else { @bans[index].remaining -= 1 }
+  ban.card
+}
+
+// Says whether a player of this side who missed the match has served one match of a ban.
+pub fn counts(rule: ServedIn, result: Result, was_played: Bool, side: Side) -> Bool {
+  match result {
+    :unplayed => false
+    :stands(_) => true
+    :annulled => was_played and rule.annulled
+    :forfeited(forfeit) => (was_played or rule.walkover)
+      and (rule.own_forfeit or not forfeit.by.includes(side))
+      and (rule.opponent_forfeit or not forfeit.by.includes(side.other()))
+  }
+}
