@@ -2,7 +2,9 @@
 // a3.
 import ./code { Accumulation, Bans, Code, Points, ServedIn }
 import ./results { Offender }
-import ./rulings { AmendScore, Annul, Award, Decision, Reassign, Rescind, Revoke, Ruling, SetBan }
+import ./rulings {
+  AmendScore, Annul, Award, Clear, Decision, Reassign, Rescind, Revoke, Ruling, SetBan,
+}
 import ./season { Card, Fixture, Player, Score, Season, Sheet }
 
 pub fn day(number: Int) -> Moment { Moment.epoch() + 24h * number }
@@ -83,6 +85,8 @@ pub fn set_ban(number: Int, card: Str, matches: u32) -> Ruling {
 pub fn reassign(number: Int, card: Str, player: Str) -> Ruling {
   ruling_on(number, :reassign(Reassign { card, player }))
 }
+
+pub fn clear(number: Int, player: Str) -> Ruling { ruling_on(number, :clear(Clear { player })) }
 
 pub fn revoke(number: Int, ruling: Str) -> Ruling { ruling_on(number, :revoke(Revoke { ruling })) }
 

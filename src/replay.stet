@@ -2,7 +2,7 @@
 import ./bookings { Booking, YellowTally }
 import ./code { Code }
 import ./results { Forfeit, Offender, Result }
-import ./rulings { Docket, Order }
+import ./rulings { Docket, Order, Ruling }
 import ./season { Fixture, Player, Score, Season, Side }
 import ./suspensions { Suspensions, counts }
 
@@ -21,8 +21,10 @@ pub data Outcome {
 // A suspended player who was in the lineup.
 pub data Appearance { player: Text, side: Side, verdict: Verdict }
 
-// In a match that's annulled, there's no result to forfeit.
-pub type Verdict = forfeit | annulled
+pub type Verdict =
+  | forfeit
+  | cleared(ruling: Text)
+  | annulled  // The match has no result to forfeit.
 
 // A suspended player who missed her team's match. If the match counts, `served` names the card
 // whose ban it went towards.
@@ -30,6 +32,7 @@ pub data Absence { player: Text, side: Side, served: Text? }
 
 pub type Replay {
   code: Code,
+  rulings: List<Ruling>,
   docket: Docket,
   players: Map<Text, Player>,
   yellows: YellowTally,
@@ -47,6 +50,7 @@ pub fn replay(season: Season) -> Replay {
 fn Replay.new(season: Season) -> Replay {
   Replay {
     code: season.code,
+    rulings: season.rulings,
     docket: Docket.new(season.rulings),
     players: Map.of(season.players, player => (player.name, player)),
     yellows: YellowTally.new(),
@@ -82,8 +86,15 @@ fn Replay.appearance(self, player: Str, fixture: Fixture, order: Order) -> Appea
   sheet = try fixture.sheet
   if not sheet.has(player) { return none }
 
-  verdict: Verdict = if order.status is :annulled { :annulled } else { :forfeit }
-  Appearance { player, side: sheet.side_of(player), verdict }
+  Appearance { player, side: sheet.side_of(player), verdict: @verdict(player, fixture, order) }
+}
+
+fn Replay.verdict(self, player: Str, fixture: Fixture, order: Order) -> Verdict {
+  if @suspensions.full_clearance(player, @rulings, fixture.kickoff) is some(ruling) {
+    return :cleared(ruling)
+  }
+
+  if order.status is :annulled { :annulled } else { :forfeit }
 }
 
 fn Replay.sit_out(edit self, suspended: [Text], fixture: Fixture, result: Result) -> List<Absence> {
@@ -94,7 +105,12 @@ fn Replay.sit_out(edit self, suspended: [Text], fixture: Fixture, result: Result
     side = fixture.side_of(registered.team_at(fixture.kickoff)) else continue
 
     is_counted = counts(@code.served_in, result, fixture.sheet is not none, side)
-    served = if is_counted { some(@suspensions.serve(player)) } else { none }
+    served = if is_counted {
+      some(@suspensions.serve(player, @rulings, fixture.kickoff))
+    } else {
+      none
+    }
+
     absences.push(Absence { player, side, served })
   }
 

@@ -1,5 +1,6 @@
 import ./league {
-  amend_score, annul, award, day, played, red, rescind, revoke, season_of, two_bans, unplayed,
+  amend_score, annul, award, clear, day, played, red, rescind, revoke, season_of, two_bans,
+  unplayed,
 }
 import ./season { Transfer }
 
@@ -122,4 +123,46 @@ test "a ban follows a player to her new team" {
   ])
   season.players[0].transfers = [Transfer { to: "C", at: day(15) }]
   expect story(season) == "M3 a1 serves C1, a1 owes 1"
+}
+
+// Returns the verdict on a1's return in M4, on day 40, once M2 has been annulled.
+fn verdict_in_m4(rulings: [Ruling]) -> Verdict {
+  replay(two_bans([annul(60, "M2")] + rulings)).outcomes[3].appearances[0].verdict
+}
+
+test "a clearance protects a player if it's in force at kickoff" {
+  expect verdict_in_m4([clear(39, "a1")]) == :cleared("R39")
+  expect verdict_in_m4([clear(35, "a1"), revoke(each(40, 41), "R35")]) == :cleared("R35")
+  expect verdict_in_m4([clear(35, "a1"), revoke(36, "R35"), clear(37, "a1")]) == :cleared("R37")
+
+  expect verdict_in_m4([clear(each(40, 41), "a1")]) == :forfeit
+  expect verdict_in_m4([clear(35, "a1"), revoke(39, "R35")]) == :forfeit
+  expect verdict_in_m4([clear(39, "a2")]) == :forfeit
+  expect verdict_in_m4([clear(each(9, 10), "a1")]) == :forfeit
+}
+
+test "a clearance lasts for later matches, and serves nothing" {
+  season = season_of(
+    [played(1, "A", "B", cards: [red("C1", "a1")]), played(2, "A", "C"), played(3, "A", "D")],
+    [clear(15, "a1")],
+  )
+  expect story(season) == `M2 a1 cleared("R15"), M3 a1 cleared("R15"), a1 owes 2`
+  expect replay(season).outcomes.all(outcome => outcome.result == stands(2, 1))
+}
+
+test "a cleared player who is sent off again has only the new ban to sit out" {
+  season = season_of(
+    [
+      played(1, "A", "B", cards: [red("C1", "a1")]),
+      played(2, "A", "C", cards: [red("C2", "a1")]),
+      played(3, "A", "D"),
+      played(4, "A", "B", out: ["a1"]),
+      played(5, "A", "C", out: ["a1"]),
+      played(6, "A", "D"),
+    ],
+    [clear(15, "a1")],
+  )
+  expect story(season)
+    == `M2 a1 cleared("R15"), M3 a1 forfeit, M4 a1 serves C2, M5 a1 serves C2, `
+      + `M6 a1 cleared("R15"), a1 owes 2`
 }

@@ -12,6 +12,7 @@ pub type Decision =
   | rescind(Rescind)
   | set_ban(SetBan)
   | reassign(Reassign)
+  | clear(Clear)
   | revoke(Revoke)
 
 pub data Annul { fixture: Text }
@@ -20,6 +21,7 @@ pub data AmendScore { fixture: Text, score: Score }
 pub data Rescind { card: Text }
 pub data SetBan { card: Text, matches: u32 }
 pub data Reassign { card: Text, player: Text }  // The referee booked the wrong player.
+pub data Clear { player: Text }
 pub data Revoke { ruling: Text }
 
 pub Decision is Json { tag = :member("type") }
@@ -35,7 +37,8 @@ pub type Docket {
   offenders: Map<Text, Text> = Map(),
 }
 
-// Applies the rulings that haven't been revoked. Where they conflict, the latest wins.
+// Applies the rulings that haven't been revoked. Where they conflict, the latest wins. Clearances
+// aren't here, since what matters is whether one was in force at a kickoff.
 pub fn Docket.new(rulings: [Ruling]) -> Docket {
   revoked = Set.of(rulings.filter_map(ruling => ruling.revokes()))
   var docket = Docket {}
@@ -58,7 +61,7 @@ fn Docket.apply(edit self, decision: Decision) {
     :rescind(rescind) => @rescinded.add(rescind.card)
     :set_ban(ban) => @bans[ban.card] = ban.matches
     :reassign(reassign) => @offenders[reassign.card] = reassign.player
-    :revoke(_) => {}
+    :clear(_) | :revoke(_) => {}
   }
 }
 

@@ -1,7 +1,9 @@
 // The bans that are still to be served, and the matches that serve them.
 import ./bookings { Booking }
+import ./clearances { clearance }
 import ./code { ServedIn }
 import ./results { Result }
+import ./rulings { Ruling }
 import ./season { Side }
 
 pub data Ban {
@@ -28,9 +30,23 @@ pub fn Suspensions.impose(edit self, bookings: [Booking], earned_at: Moment) {
   }
 }
 
-// Takes one match off one of a suspended player's bans, and returns that ban's card.
-pub fn Suspensions.serve(edit self, player: Str) -> Text {
-  index = @bans.find_where(ban => ban.player == player) else panic("the player is suspended")
+// Returns a clearance that lets a suspended player play in spite of all her bans.
+pub fn Suspensions.full_clearance(self, player: Str, rulings: [Ruling], kickoff: Moment) -> Text? {
+  if @find_uncleared(player, rulings, kickoff) is not none { return none }
+  latest = @bans.last_where(ban => ban.player == player) else panic("the player is suspended")
+  clearance(rulings, latest, kickoff)
+}
+
+fn Suspensions.find_uncleared(self, player: Str, rulings: [Ruling], kickoff: Moment) -> Size? {
+  @bans.find_where(ban => ban.player == player and clearance(rulings, ban, kickoff) is none)
+}
+
+// Takes one match off one of a suspended player's bans, and returns that ban's card. It picks the
+// oldest that she isn't cleared of, if there is one, since that's the ban that kept her out.
+pub fn Suspensions.serve(edit self, player: Str, rulings: [Ruling], kickoff: Moment) -> Text {
+  index = @find_uncleared(player, rulings, kickoff)
+    else @bans.find_where(ban => ban.player == player)
+    else panic("the player is suspended")
   ban = @bans[index]
   if ban.remaining == 1 { _ = @bans.remove(index) } else { @bans[index].remaining -= 1 }
   ban.card

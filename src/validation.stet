@@ -58,7 +58,7 @@ pub fn validate(season: Season) fails Problem {
     validate_cards(fixture)
   }
 
-  subjects = Subjects { fixtures, cards, rulings }
+  subjects = Subjects { players, fixtures, cards, rulings }
   for ruling in season.rulings { subjects.validate_ruling(ruling) }
 }
 
@@ -130,6 +130,7 @@ fn shown_cards(fixture: Fixture) -> List<ShownCard> {
 
 // All that a ruling can be about.
 type Subjects {
+  players: Map<Text, Player>,
   fixtures: Map<Text, Fixture>,
   cards: Map<Text, ShownCard>,
   rulings: Map<Text, Ruling>,
@@ -152,6 +153,9 @@ fn Subjects.validate_ruling(self, ruling: Ruling) {
       if not sheet.lineup(sheet.side_of(shown.card.player)).has(reassign.player) {
         fail Problem.not_a_teammate(ruling.id, reassign.player)
       }
+    }
+    :clear(clear) => if not @players.has(clear.player) {
+      fail Problem.unknown(:player, clear.player, ruling.id)
     }
     :revoke(revoke) => {
       target =

@@ -1,5 +1,5 @@
 import ./league {
-  amend_score, annul, award, day, played, reassign, red, rescind, revoke, season_of, set_ban,
+  amend_score, annul, award, clear, day, played, reassign, red, rescind, revoke, season_of, set_ban,
   unplayed, yellow,
 }
 import ./season { Transfer }
@@ -67,6 +67,7 @@ test "a ruling is about something that exists by then" {
   expect ruling_refusal([award(11, "M3", :home)]) == "R11: there's no fixture called M3"
   expect ruling_refusal([amend_score(21, "M2", 0, 0)]) == "R21: M2 has no sheet, so it has no score"
   expect ruling_refusal([amend_score(9, "M1", 0, 0)]) == "R9: it's dated before M1"
+  expect ruling_refusal([clear(11, "e1")]) == "R11: there's no player called e1"
   expect ruling_refusal([revoke(12, "R11")]) == "R12: there's no ruling called R11"
   expect ruling_refusal([annul(13, "M1"), revoke(12, "R13")]) == "R12: it's dated before R13"
   expect ruling_refusal([revoke(12, "R11"), annul(11, "M1")]) == "accepted"

@@ -1,0 +1,20 @@
+// A clearance is the league's word that a player may play. A club relies on it at kickoff, so
+// nothing that's ruled afterwards can take it away.
+import ./rulings { Ruling }
+import ./suspensions { Ban }
+
+// Returns the id of a ruling that lets the player play at `kickoff` in spite of this ban.
+pub fn clearance(rulings: [Ruling], ban: Ban, kickoff: Moment) -> Text? {
+  rulings.first_where(ruling => {
+    ruling.decision is :clear(clear)
+      and clear.player == ban.player
+      and ban.earned_at < ruling.issued < kickoff
+      and not is_revoked_before(rulings, ruling.id, kickoff)
+  })?.id
+}
+
+fn is_revoked_before(rulings: [Ruling], id: Str, time: Moment) -> Bool {
+  rulings.any(
+    ruling => ruling.decision is :revoke(revoke) and revoke.ruling == id and ruling.issued < time
+  )
+}
