@@ -30,6 +30,11 @@ pub type Verdict =
 // whose ban it went towards.
 pub data Absence { player: Text, side: Side, served: Text? }
 
+// Returns the players who caused a forfeit of this match.
+pub fn Outcome.culprits(self) -> List<Text> {
+  @appearances.filter(each => each.verdict is :forfeit).map(each => each.player)
+}
+
 pub type Replay {
   code: Code,
   rulings: List<Ruling>,

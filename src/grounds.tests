@@ -1,0 +1,43 @@
+import ./league { annul, played, red, season_of, two_bans }
+import ./replay { replay }
+import ./season { Season }
+
+fn outline(season: Season, match_count: Int) -> Text {
+  steps = grounds(replay(season).outcomes[..match_count])
+  steps
+    .map(
+      step => "{step.fixture} {step.player} " + match step.event {
+        :banned(_) => "banned"
+        :served(_) => "served"
+        :not_served(_) => "not served"
+        :played(_) => "played"
+      }
+    )
+    .join(", ")
+}
+
+expect outline(two_bans(), each(0..=5)) == ""
+
+test "a forfeit is traced back to its card" {
+  expect outline(two_bans([annul(60, "M2")]), 4)
+    == "M1 a1 banned, M2 a1 not served, M3 a1 served, M4 a1 played"
+}
+
+test "the trace goes on through another player's forfeit" {
+  expect outline(two_bans([annul(60, "M2")]), 5)
+    == "M1 a1 banned, M2 a1 not served, M3 a1 served, M3 a2 banned, M4 a1 played, "
+      + "M4 a2 not served, M5 a2 played"
+}
+
+test "an earlier ban is part of it only if it wasn't over" {
+  season = season_of([
+    played(1, "A", "B", cards: [red("C1", "a1")]),
+    played(2, "A", "C", out: ["a1"]),
+    played(3, "A", "D", out: ["a1"]),
+    played(4, "A", "B", cards: [red("C2", "a1")]),
+    played(5, "A", "C"),
+  ])
+  expect outline(season, 5) == "M4 a1 banned, M5 a1 played"
+  expect outline(Season { ..season, rulings: [annul(60, "M2")] }, 5)
+    == "M1 a1 banned, M2 a1 not served, M3 a1 served, M4 a1 played, M4 a1 banned, M5 a1 played"
+}
