@@ -9,6 +9,7 @@ pub data Code {
   bans: Bans,
   served_in: ServedIn,
   annulled_cards: AnnulledCards,
+  good_faith_protects: Bool,  // No forfeit comes of a suspension that a club couldn't know of.
 }
 
 // What each result earns. `forfeit` takes the place of `loss`, and is negative for a deduction.

@@ -25,6 +25,7 @@ pub fn strict_code() -> Code {
       walkover: false,
     },
     annulled_cards: :sendings_off_stand,
+    good_faith_protects: false,
   }
 }
 

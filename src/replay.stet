@@ -1,6 +1,7 @@
 // Goes through a season one match at a time, under one set of rulings.
 import ./bookings { Booking, YellowTally }
 import ./code { Code }
+import ./good_faith { KnownBans }
 import ./results { Forfeit, Offender, Result }
 import ./rulings { Docket, Order, Ruling }
 import ./season { Fixture, Player, Score, Season, Side }
@@ -24,6 +25,7 @@ pub data Appearance { player: Text, side: Side, verdict: Verdict }
 pub type Verdict =
   | forfeit
   | cleared(ruling: Text)
+  | good_faith
   | annulled  // The match has no result to forfeit.
 
 // A suspended player who missed her team's match. If the match counts, `served` names the card
@@ -47,16 +49,18 @@ pub type Replay {
 
 // The season has to be valid.
 pub fn replay(season: Season) -> Replay {
-  var state = Replay.new(season)
-  for fixture in season.fixtures_in_order() { state.play(fixture) }
+  known = KnownBans.new(season)
+  var state = Replay.new(season, season.rulings)
+  for fixture in season.fixtures_in_order() { state.play(fixture, known) }
   state
 }
 
-fn Replay.new(season: Season) -> Replay {
+// Starts the season under these rulings, which may be only some of its own.
+pub fn Replay.new(season: Season, rulings: [Ruling]) -> Replay {
   Replay {
     code: season.code,
-    rulings: season.rulings,
-    docket: Docket.new(season.rulings),
+    rulings: copy rulings,
+    docket: Docket.new(rulings),
     players: Map.of(season.players, player => (player.name, player)),
     yellows: YellowTally.new(),
     suspensions: Suspensions.new(),
@@ -66,11 +70,10 @@ fn Replay.new(season: Season) -> Replay {
 
 // The order of the steps matters. The lineups decide the result, the result decides whether the
 // match serves a ban, and a card in this match only suspends its player from the next one.
-fn Replay.play(edit self, fixture: Fixture) {
-  order = @docket.order(fixture.id)
+pub fn Replay.play(edit self, fixture: Fixture, known: KnownBans) {
   suspended = @suspensions.players()
-  appearances = suspended.filter_map(player => @appearance(player, fixture, order))
-  result = decide(@code, fixture, order, appearances)
+  appearances = suspended.filter_map(player => @appearance(player, fixture, known))
+  result = decide(@code, fixture, @docket.order(fixture.id), appearances)
   absences = @sit_out(suspended, fixture, result)
   bookings = @yellows.book(@code, @docket, fixture)
   @suspensions.impose(bookings, fixture.kickoff)
@@ -87,19 +90,21 @@ fn Replay.play(edit self, fixture: Fixture) {
   })
 }
 
-fn Replay.appearance(self, player: Str, fixture: Fixture, order: Order) -> Appearance? {
+fn Replay.appearance(self, player: Str, fixture: Fixture, known: KnownBans) -> Appearance? {
   sheet = try fixture.sheet
   if not sheet.has(player) { return none }
 
-  Appearance { player, side: sheet.side_of(player), verdict: @verdict(player, fixture, order) }
+  Appearance { player, side: sheet.side_of(player), verdict: @verdict(player, fixture, known) }
 }
 
-fn Replay.verdict(self, player: Str, fixture: Fixture, order: Order) -> Verdict {
+fn Replay.verdict(self, player: Str, fixture: Fixture, known: KnownBans) -> Verdict {
   if @suspensions.full_clearance(player, @rulings, fixture.kickoff) is some(ruling) {
     return :cleared(ruling)
   }
 
-  if order.status is :annulled { :annulled } else { :forfeit }
+  if @docket.order(fixture.id).status is :annulled { return :annulled }
+  if @code.good_faith_protects and not known.has(fixture.id, player) { return :good_faith }
+  :forfeit
 }
 
 fn Replay.sit_out(edit self, suspended: [Text], fixture: Fixture, result: Result) -> List<Absence> {

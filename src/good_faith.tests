@@ -1,0 +1,50 @@
+import ./league { annul, clear, played, red, rescind, revoke, season_of, set_ban, two_bans }
+import ./replay { replay }
+import ./rulings { Ruling }
+
+fn verdicts(take season: Season) -> Text {
+  season.code.good_faith_protects = true
+  replay(season).outcomes
+    .flat_map(outcome => outcome.appearances.map(each => "{outcome.fixture} {each.verdict}"))
+    .join(", ")
+}
+
+test "a club is protected from a ruling that came after kickoff" {
+  expect verdicts(two_bans([annul(each(40, 60), "M2")])) == "M4 good_faith"
+  expect verdicts(two_bans([annul(39, "M2")])) == "M4 forfeit, M5 forfeit"
+}
+
+test "a forfeit that the club could work out counts against it later" {
+  expect verdicts(two_bans([annul(39, "M2"), rescind(45, "C1"), revoke(60, "R45")]))
+    == "M4 forfeit, M5 good_faith"
+}
+
+// a1 serves a two-match ban, and then plays on days 40 and 50.
+fn comeback(rulings: [Ruling]) -> Season {
+  season_of(
+    [
+      played(1, "A", "B", cards: [red("C1", "a1")]),
+      played(2, "A", "C", out: ["a1"]),
+      played(3, "A", "D", out: ["a1"]),
+      played(4, "A", "B"),
+      played(5, "A", "C"),
+    ],
+    rulings,
+  )
+}
+
+test "protection ends once the ruling is out, and the ban is still to serve" {
+  expect verdicts(comeback([annul(45, "M2")])) == "M4 good_faith, M5 forfeit"
+  expect verdicts(comeback([set_ban(55, "C1", 3)])) == "M4 good_faith, M5 good_faith"
+  expect verdicts(comeback([annul(45, "M2"), clear(35, "a1")]))
+    == `M4 cleared("R35"), M5 cleared("R35")`
+}
+
+test "a known ban that's later overturned costs nothing" {
+  expect verdicts(comeback([annul(35, "M2"), revoke(60, "R35")])) == ""
+}
+
+test "ignoring a plain red card is never good faith" {
+  expect verdicts(season_of([played(1, "A", "B", cards: [red("C1", "a1")]), played(2, "A", "C")]))
+    == "M2 forfeit"
+}
