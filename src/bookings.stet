@@ -63,7 +63,7 @@ fn offense_of(card: Card, earlier: [Card]) -> Offense {
   }
 }
 
-table survives_annulment(rule: AnnulledCards, offense: Offense) -> Bool {
+pub table survives_annulment(rule: AnnulledCards, offense: Offense) -> Bool {
   :all_stand          | _       => true
   :sendings_off_stand | :yellow => false
   :sendings_off_stand | _       => true

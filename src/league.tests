@@ -105,3 +105,13 @@ pub fn two_bans(rulings: [Ruling] = []) -> Season {
     rulings,
   )
 }
+
+// Marks everything as settled, as the secretary does once she has acted on a revision.
+pub fn settle(take season: Season) -> Season {
+  for edit ruling in season.rulings { ruling.settled = true }
+  for edit fixture in season.fixtures {
+    if edit fixture.sheet is some(sheet) { sheet.settled = true }
+  }
+
+  season
+}

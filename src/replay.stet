@@ -43,26 +43,27 @@ pub type Replay {
   docket: Docket,
   players: Map<Text, Player>,
   yellows: YellowTally,
+  pub known: KnownBans,
   pub readonly suspensions: Suspensions,
   pub readonly outcomes: List<Outcome>,  // These are in the order of their kickoffs.
 }
 
 // The season has to be valid.
 pub fn replay(season: Season) -> Replay {
-  known = KnownBans.new(season)
-  var state = Replay.new(season, season.rulings)
-  for fixture in season.fixtures_in_order() { state.play(fixture, known) }
+  var state = Replay.new(season, season.rulings, KnownBans.new(season))
+  for fixture in season.fixtures_in_order() { state.play(fixture) }
   state
 }
 
 // Starts the season under these rulings, which may be only some of its own.
-pub fn Replay.new(season: Season, rulings: [Ruling]) -> Replay {
+pub fn Replay.new(season: Season, rulings: [Ruling], take known: KnownBans) -> Replay {
   Replay {
     code: season.code,
     rulings: copy rulings,
     docket: Docket.new(rulings),
     players: Map.of(season.players, player => (player.name, player)),
     yellows: YellowTally.new(),
+    known,
     suspensions: Suspensions.new(),
     outcomes: [],
   }
@@ -70,9 +71,9 @@ pub fn Replay.new(season: Season, rulings: [Ruling]) -> Replay {
 
 // The order of the steps matters. The lineups decide the result, the result decides whether the
 // match serves a ban, and a card in this match only suspends its player from the next one.
-pub fn Replay.play(edit self, fixture: Fixture, known: KnownBans) {
+pub fn Replay.play(edit self, fixture: Fixture) {
   suspended = @suspensions.players()
-  appearances = suspended.filter_map(player => @appearance(player, fixture, known))
+  appearances = suspended.filter_map(player => @appearance(player, fixture))
   result = decide(@code, fixture, @docket.order(fixture.id), appearances)
   absences = @sit_out(suspended, fixture, result)
   bookings = @yellows.book(@code, @docket, fixture)
@@ -90,20 +91,20 @@ pub fn Replay.play(edit self, fixture: Fixture, known: KnownBans) {
   })
 }
 
-fn Replay.appearance(self, player: Str, fixture: Fixture, known: KnownBans) -> Appearance? {
+fn Replay.appearance(self, player: Str, fixture: Fixture) -> Appearance? {
   sheet = try fixture.sheet
   if not sheet.has(player) { return none }
 
-  Appearance { player, side: sheet.side_of(player), verdict: @verdict(player, fixture, known) }
+  Appearance { player, side: sheet.side_of(player), verdict: @verdict(player, fixture) }
 }
 
-fn Replay.verdict(self, player: Str, fixture: Fixture, known: KnownBans) -> Verdict {
+fn Replay.verdict(self, player: Str, fixture: Fixture) -> Verdict {
   if @suspensions.full_clearance(player, @rulings, fixture.kickoff) is some(ruling) {
     return :cleared(ruling)
   }
 
   if @docket.order(fixture.id).status is :annulled { return :annulled }
-  if @code.good_faith_protects and not known.has(fixture.id, player) { return :good_faith }
+  if @code.good_faith_protects and not @known.has(fixture.id, player) { return :good_faith }
   :forfeit
 }
 

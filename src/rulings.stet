@@ -3,7 +3,12 @@ import json { Json }
 import ./results { Offender }
 import ./season { Card, Score }
 
-pub data Ruling { id: Text, issued: Moment, decision: Decision }
+pub data Ruling {
+  id: Text,
+  issued: Moment,
+  decision: Decision,
+  settled: Bool = false,  // The last revision covered this ruling.
+}
 
 pub type Decision =
   | annul(Annul)

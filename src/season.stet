@@ -27,6 +27,7 @@ pub data Sheet {
   home_lineup: List<Text>,
   away_lineup: List<Text>,
   cards: List<Card> = [],
+  settled: Bool = false,  // The last revision covered this sheet.
 }
 
 pub data Card { id: Text, player: Text, color: Color }
@@ -39,6 +40,16 @@ pub Season is Json
 
 pub fn Season.fixtures_in_order(self) -> List<Fixture> {
   @fixtures.sorted_by(fixture => (fixture.kickoff, fixture.id[..]))
+}
+
+// Returns the records as the last revision had them.
+pub fn Season.settled_part(self) -> Season {
+  fixtures = @fixtures.map(fixture => {
+    is_settled = fixture.sheet is some(sheet) and sheet.settled
+    if is_settled { fixture } else { Fixture { ..fixture, sheet: none } }
+  })
+
+  Season { ..self, fixtures, rulings: @rulings.filter(ruling => ruling.settled) }
 }
 
 pub fn Side.other(self) -> Side {
