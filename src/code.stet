@@ -10,6 +10,7 @@ pub data Code {
   served_in: ServedIn,
   annulled_cards: AnnulledCards,
   good_faith_protects: Bool,  // No forfeit comes of a suspension that a club couldn't know of.
+  fines: Tariff,
 }
 
 // What each result earns. `forfeit` takes the place of `loss`, and is negative for a deduction.
@@ -35,5 +36,13 @@ pub data ServedIn {
 
 // What becomes of the cards that were shown in a match that's annulled.
 pub type AnnulledCards = all_stand | sendings_off_stand | none_stand
+
+// What a club pays for each card that stands, and for each match that it forfeits.
+pub data Tariff { yellow: Amount, second_yellow: Amount, red: Amount, forfeit: Amount }
+
+pub type Money = Decimal(2)
+
+// The upper limit keeps a season's total far inside what Money can hold.
+pub type Amount = Money where 0 <= it <= 1_000_000_000
 
 pub Code is Json

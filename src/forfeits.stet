@@ -1,5 +1,6 @@
 // The library's entry point: `revise` takes a season's records and returns what follows from them.
 import ./chains { rulings_behind }
+import ./fines { Adjustments, adjustments, fines_for }
 import ./grounds { Step, grounds }
 import ./replay { Outcome, Replay, replay }
 import ./results { Game, Result }
@@ -13,6 +14,7 @@ pub data Revision {
   standings: List<Row>,
   outcomes: List<Outcome>,  // There's one for every fixture, in the order of their kickoffs.
   changes: List<Change>,
+  fines: Adjustments,
   bans: List<Ban>,  // These are still to be served.
 }
 
@@ -30,11 +32,13 @@ pub fn revise(season: Season) -> Revision fails Problem {
   validate(season)
   before = replay(season.settled_part())
   after = replay(season)
+  tariff = season.code.fines
 
   Revision {
     standings: standings(season.code, season.teams, after.outcomes.map(game)),
     outcomes: after.outcomes,
     changes: changes(season, before, after),
+    fines: adjustments(fines_for(tariff, before.outcomes), fines_for(tariff, after.outcomes)),
     bans: after.suspensions.bans,
   }
 }

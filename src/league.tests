@@ -1,6 +1,6 @@
 // A small league for the tests to build seasons from. Teams are A to D, and A's players are a1 to
 // a3.
-import ./code { Accumulation, Bans, Code, Points, ServedIn }
+import ./code { Accumulation, Bans, Code, Points, ServedIn, Tariff }
 import ./results { Offender }
 import ./rulings {
   AmendScore, Annul, Award, Clear, Decision, Reassign, Rescind, Revoke, Ruling, SetBan,
@@ -26,6 +26,7 @@ pub fn strict_code() -> Code {
     },
     annulled_cards: :sendings_off_stand,
     good_faith_protects: false,
+    fines: Tariff { yellow: 2.50, second_yellow: 7, red: 20, forfeit: 100 },
   }
 }
 

@@ -32,6 +32,10 @@ pub type Verdict =
 // whose ban it went towards.
 pub data Absence { player: Text, side: Side, served: Text? }
 
+pub fn Outcome.team(self, side: Side) -> Str {
+  if side is :home { @home } else { @away }
+}
+
 // Returns the players who caused a forfeit of this match.
 pub fn Outcome.culprits(self) -> List<Text> {
   @appearances.filter(each => each.verdict is :forfeit).map(each => each.player)
