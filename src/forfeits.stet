@@ -1,5 +1,6 @@
 // The library's entry point: `revise` takes a season's records and returns what follows from them.
 import ./chains { rulings_behind }
+import ./clearances { clearance }
 import ./fines { Adjustments, adjustments, fines_for }
 import ./grounds { Step, grounds }
 import ./replay { Outcome, Replay, replay }
@@ -15,7 +16,7 @@ pub data Revision {
   outcomes: List<Outcome>,  // There's one for every fixture, in the order of their kickoffs.
   changes: List<Change>,
   fines: Adjustments,
-  bans: List<Ban>,  // These are still to be served.
+  bans: List<BanToServe>,
 }
 
 // A result that isn't what the last revision left, or for a new match, what its sheet says.
@@ -28,6 +29,9 @@ pub data Change {
   former_grounds: List<Step>,  // These are what one rested on in the last revision.
 }
 
+// `cleared_by` is a clearance that lets her play in spite of the ban, until it's revoked.
+pub data BanToServe { player: Text, card: Text, matches: Int, cleared_by: Text? }
+
 pub fn revise(season: Season) -> Revision fails Problem {
   validate(season)
   before = replay(season.settled_part())
@@ -39,12 +43,18 @@ pub fn revise(season: Season) -> Revision fails Problem {
     outcomes: after.outcomes,
     changes: changes(season, before, after),
     fines: adjustments(fines_for(tariff, before.outcomes), fines_for(tariff, after.outcomes)),
-    bans: after.suspensions.bans,
+    bans: after.suspensions.bans.map(ban => to_serve(ban, season.rulings)),
   }
 }
 
 fn game(outcome: Outcome) -> Game {
   Game { home: outcome.home, away: outcome.away, result: outcome.result }
+}
+
+fn to_serve(ban: Ban, rulings: [Ruling]) -> BanToServe {
+  latest = rulings.map(ruling => ruling.issued).max()
+  cleared_by = if latest is some(issued) { clearance(rulings, ban, issued + 1s) } else { none }
+  BanToServe { player: ban.player, card: ban.card, matches: ban.remaining, cleared_by }
 }
 
 // Both replays have an outcome for every fixture, in the same order.

@@ -59,7 +59,12 @@ test "a new match is a change only if it doesn't stand as it was played" {
 test "the table and the bans follow the revised results" {
   revision = revise(two_bans([annul(60, "M2")]))
   expect revision.standings.map(row => "{row.team} {row.points}") == ["A 4", "C 3", "B 3", "D 0"]
-  expect revision.bans.map(ban => "{ban.card} {ban.remaining}") == ["C1 1", "Y2 1"]
+  expect revision.bans.map(ban => "{ban.card} {ban.matches}") == ["C1 1", "Y2 1"]
+}
+
+test "a ban says which clearance still covers it" {
+  rulings = [annul(60, "M2"), clear(61, "a1"), clear(62, "a2"), revoke(63, "R61")]
+  expect revise(two_bans(rulings)).bans.map(ban => ban.cleared_by else "none") == ["none", "R62"]
 }
 
 expect revise(two_bans([annul(60, "M6")])) fails :unknown(:fixture, "M6", "R60")

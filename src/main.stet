@@ -3,8 +3,9 @@ import cli
 import io
 import json
 import system
+import ./forfeits { revise }
+import ./report { report }
 import ./season { Season }
-import ./validation
 
 // Revises a futsal league after a result or a card is overturned.
 data Options {
@@ -24,6 +25,7 @@ fn main() -> u8 {
   }
 
   season = json.decode_strict<Season>(input) catch e { return report_error(1, "{e}") }
-  validation.validate(season) catch problem { return report_error(1, "{problem}") }
+  revision = revise(season) catch problem { return report_error(1, "{problem}") }
+  io.write_stdout(report(revision)) catch e { return report_error(3, "output was lost: {e}") }
   0
 }

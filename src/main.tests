@@ -1,8 +1,17 @@
 // These tests run the real main on a simulated machine.
 import server/scenarios { CommandResult, run_command }
-import ./league { played, season_of, unplayed }
+import ./league {
+  amend_score, annul, award, clear, played, reassign, red, revoke, season_of, set_ban, settle,
+  two_bans, unplayed,
+}
+import ./season { Fixture }
 
-fn with_tool(scene: fn()) { scenarios.run(main, autostart: false, files: [], scene) }
+const example: Str = embed "../examples/season.json"
+const example_report: Str = embed "../examples/season.txt"
+
+fn with_tool(scene: fn()) {
+  scenarios.run(main, autostart: false, files: [("season.json", example)], scene)
+}
 
 fn refused(exit_code: u8, message: Str) -> CommandResult {
   CommandResult { exit_code, stderr: "forfeits: {message}\n" }
@@ -19,4 +28,53 @@ test "bad input is refused with the reason" with scenarios {
     expect run_command("-", input: good.replace("sheet", "shet"))
       == refused(1, `"fixtures[0]": line 1: shet isn't allowed here. Did you mean sheet?`)
   })
+}
+
+test "the example gives its report, from a file or from standard input" with scenarios {
+  with_tool(() => {
+    expect run_command("season.json") == CommandResult { stdout: example_report }
+    expect run_command("-", input: example) == CommandResult { stdout: example_report }
+  })
+}
+
+fn report_lines(season: Season) -> List<Text> {
+  report(revise(season)).lines().map(line => "{line.trim()}")
+}
+
+test "the report explains a lifted forfeit and a protected player" {
+  var season = settle(two_bans([annul(60, "M2"), set_ban(61, "C1", 3)]))
+  season.rulings += [
+    clear(35, "a1"),
+    amend_score(62, "M1", 0, 0),
+    award(63, "M3", :away),
+    revoke(64, "R61"),
+  ]
+  lines = report_lines(season)
+  expect lines.has(
+    each(
+      "M4 A v B: was 0-5 (home forfeit), now 2-1",
+      "It used to rest on:",
+      "M3: a1 served a match for C1",
+      "M3: a2 was banned for 1 match (second yellow card Y2)",
+      "R35 (1970-02-05) clears a1",
+      "R61 (1970-03-03) sets the ban for C1 to 3 matches",
+      "R62 (1970-03-04) amends M1 to 0-0",
+      "R63 (1970-03-05) declares M3 forfeited (away)",
+      "R64 (1970-03-06) revokes R61",
+      "M4: a1 (A) played while suspended, but was cleared by R35",
+      "A: 200.00 to refund",
+    )
+  )
+}
+
+test "the report says when no ruling is behind a forfeit, or a ban is covered" {
+  fixtures = [played(1, "A", "B", cards: [red("C1", "a1")]), played(2, "A", "C")]
+  expect report_lines(season_of(fixtures)).has("No ruling: this follows from the match sheets.")
+  expect report_lines(season_of(fixtures, [reassign(11, "C1", "a2"), clear(12, "a2")]))
+    .has("a2: 2 matches for C1, but she may play until R12 is revoked")
+}
+
+test "a name can't send escapes to the terminal" {
+  fixture = Fixture { ..played(1, "A", "B", cards: [red("C1", "a1")]), id: "M\u{1b}[2J" }
+  expect not report(revise(season_of([fixture]))).contains("\u{1b}")
 }
