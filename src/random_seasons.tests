@@ -1,0 +1,121 @@
+// Makes valid seasons that are small and crowded, so that bans, forfeits and rulings run into each
+// other. Rulings often tie with a kickoff or with each other, and nothing is listed in time order.
+import random { Rng }
+import ./code { Accumulation, AnnulledCards, Bans, Code, ServedIn }
+import ./league {
+  amend_score, annul, award, clear, day, reassign, red, rescind, revoke, season_of, set_ban,
+  strict_code, unplayed, yellow,
+}
+import ./results { Offender }
+import ./rulings { Ruling }
+import ./season { Card, Fixture, Score, Season, Sheet, Transfer }
+
+pub fn random_season(edit rng: Rng) -> Season {
+  var season = Season { ..season_of([]), code: random_code(edit rng) }
+  season.players.retain(player => not player.name.ends_with("3"))
+  if rng.chance(0.3) {
+    season.players[0].transfers = [Transfer { to: "B", at: day(40) }]
+  }
+
+  for number in 1..=9 {
+    opponent = pick(edit rng, ["B", "B", "C"])
+    var fixture = if rng.chance(0.5) {
+      unplayed(number, "A", opponent)
+    } else {
+      unplayed(number, opponent, "A")
+    }
+
+    if rng.chance(0.9) { fixture.sheet = random_sheet(edit rng, season, fixture) }
+    season.fixtures.push(fixture)
+  }
+
+  for number in 0..rng.below(10) {
+    ruling = random_ruling(edit rng, season) else continue
+    season.rulings.push(Ruling { ..ruling, id: "R{number}" })
+  }
+
+  rng.shuffle(edit season.fixtures)
+  season
+}
+
+fn pick<T: Copy>(edit rng: Rng, items: [T]) -> T {
+  rng.choice(items) else panic("there's a choice")
+}
+
+fn up_to(edit rng: Rng, most: u8) -> u32 { u32(rng.between(0, most)) }
+
+fn random_code(edit rng: Rng) -> Code {
+  accumulation = Accumulation { yellows: rng.between(1, 3), matches: 1 }
+  Code {
+    ..strict_code(),
+    forfeit_goals: 3,
+    bigger_win_stands: rng.chance(0.5),
+    bans: Bans { red: up_to(edit rng, 2), second_yellow: 1, accumulation },
+    served_in: ServedIn {
+      annulled: rng.chance(0.3),
+      own_forfeit: rng.chance(0.3),
+      opponent_forfeit: rng.chance(0.6),
+      walkover: rng.chance(0.5),
+    },
+    annulled_cards: pick(edit rng, AnnulledCards.all),
+    good_faith_protects: rng.chance(0.5),
+  }
+}
+
+fn random_sheet(edit rng: Rng, season: Season, fixture: Fixture) -> Sheet {
+  home_lineup = random_lineup(edit rng, season, fixture.home, fixture.kickoff)
+  away_lineup = random_lineup(edit rng, season, fixture.away, fixture.kickoff)
+  var cards = List<Card>()
+  for player in home_lineup + away_lineup {
+    id = "{fixture.id}{player}"
+    match rng.below(12) {
+      0 => cards.push(red(id, player))
+      1..=2 => cards.push(yellow(id, player))
+      3 => cards += [
+        yellow(id, player),
+        pick(edit rng, [yellow("{id}+", player), red("{id}+", player)]),
+      ]
+      else => {}
+    }
+  }
+
+  Sheet {
+    score: Score { home: up_to(edit rng, 5), away: up_to(edit rng, 5) },
+    home_lineup,
+    away_lineup,
+    cards,
+  }
+}
+
+fn random_lineup(edit rng: Rng, season: Season, team: Str, kickoff: Moment) -> List<Text> {
+  var lineup = List<Text>()
+  for player in season.players {
+    if player.team_at(kickoff) == team and rng.chance(0.5) { lineup.push(player.name) }
+  }
+
+  lineup
+}
+
+fn random_ruling(edit rng: Rng, season: Season) -> Ruling? {
+  index = rng.below(season.fixtures.size)
+  fixture = season.fixtures[index]
+  issued = 10 * (index + 1) + pick(edit rng, [0, 5, 10, 15, 25, 90])
+  match rng.below(10) {
+    0..=1 => return annul(issued, fixture.id)
+    2 => return award(issued, fixture.id, pick(edit rng, Offender.all))
+    3..=4 => return clear(issued, pick(edit rng, ["a1", "a2", "b1"]))
+    5..=6 => {
+      target = try rng.choice(season.rulings.filter(ruling => ruling.decision is not :revoke(_)))
+      return Ruling { ..revoke(0, target.id), issued: target.issued + 24h * (5 * rng.below(6)) }
+    }
+    else => {}
+  }
+
+  sheet = try fixture.sheet
+  card = rng.choice(sheet.cards) else return amend_score(issued, fixture.id, up_to(edit rng, 5), 0)
+  match rng.below(3) {
+    0 => rescind(issued, card.id)
+    1 => set_ban(issued, card.id, up_to(edit rng, 3))
+    else => reassign(issued, card.id, pick(edit rng, sheet.lineup(sheet.side_of(card.player))))
+  }
+}
