@@ -3,14 +3,16 @@
 import ./rulings { Ruling }
 import ./suspensions { Ban }
 
-// Returns the id of a ruling that lets the player play at `kickoff` in spite of this ban.
+// Returns the id of the latest ruling that lets the player play at `kickoff` in spite of this ban.
 pub fn clearance(rulings: [Ruling], ban: Ban, kickoff: Moment) -> Text? {
-  rulings.first_where(ruling => {
+  covering = rulings.filter(ruling => {
     ruling.decision is :clear(clear)
       and clear.player == ban.player
       and ban.earned_at < ruling.issued < kickoff
       and not is_revoked_before(rulings, ruling.id, kickoff)
-  })?.id
+  })
+
+  covering.max_by(ruling => ruling.issued)?.id
 }
 
 fn is_revoked_before(rulings: [Ruling], id: Str, time: Moment) -> Bool {

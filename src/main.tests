@@ -71,7 +71,7 @@ test "the report says when no ruling is behind a forfeit, or a ban is covered" {
   fixtures = [played(1, "A", "B", cards: [red("C1", "a1")]), played(2, "A", "C")]
   expect report_lines(season_of(fixtures)).has("No ruling: this follows from the match sheets.")
   expect report_lines(season_of(fixtures, [reassign(11, "C1", "a2"), clear(12, "a2")]))
-    .has("a2: 2 matches for C1, but she may play until R12 is revoked")
+    .has("a2: 2 matches for C1, but she is cleared to play by R12")
 }
 
 test "a name can't send escapes to the terminal" {

@@ -134,6 +134,7 @@ test "a clearance protects a player if it's in force at kickoff" {
   expect verdict_in_m4([clear(39, "a1")]) == :cleared("R39")
   expect verdict_in_m4([clear(35, "a1"), revoke(each(40, 41), "R35")]) == :cleared("R35")
   expect verdict_in_m4([clear(35, "a1"), revoke(36, "R35"), clear(37, "a1")]) == :cleared("R37")
+  expect verdict_in_m4([clear(35, "a1"), clear(37, "a1"), clear(36, "a1")]) == :cleared("R37")
 
   expect verdict_in_m4([clear(each(40, 41), "a1")]) == :forfeit
   expect verdict_in_m4([clear(35, "a1"), revoke(39, "R35")]) == :forfeit

@@ -159,5 +159,5 @@ fn fine_line(action: Str, fine: Fine) -> Text {
 fn ban_line(ban: BanToServe) -> Text {
   line = "{ban.player}: {matches_text(ban.matches)} for {ban.card}"
   ruling = ban.cleared_by else return line
-  "{line}, but she may play until {ruling} is revoked"
+  "{line}, but she is cleared to play by {ruling}"
 }

@@ -1,0 +1,105 @@
+// The rules in NOTES.md, tried on random seasons.
+import random
+import ./fines { Fine }
+import ./forfeits { Revision, revise }
+import ./league { settle }
+import ./random_seasons { random_season }
+import ./season { Season }
+
+fn seasons(seed: u64, count: Int = 5) -> List<Season> {
+  var rng = random.new(seed)
+  List.filled_by(count, _ => random_season(edit rng))
+}
+
+test "a ruling is named by every result that would be different without it" (seed: u64) {
+  for season in seasons(seed) {
+    for index, ruling in season.rulings {
+      var revised = settle(season)
+      revised.rulings[index].settled = false
+      for change in revise(revised).changes {
+        expect change.rulings.any(named => named.id == ruling.id)
+      }
+    }
+  }
+}
+
+test "the changes are exactly the results that new rulings moved" (seed: u64) {
+  for season in seasons(seed) {
+    earlier = Season { ..season, rulings: copy season.rulings[..season.rulings.size / 2] }
+    before = revise(earlier).outcomes
+    settled = settle(earlier)
+    revision = revise(Season {
+      ..settled,
+      rulings: settled.rulings + season.rulings[earlier.rulings.size..],
+    })
+
+    var moved = List<Text>()
+    for index, outcome in revision.outcomes {
+      if outcome.result != before[index].result { moved.push(outcome.fixture) }
+    }
+
+    expect revision.changes.map(change => change.fixture) == moved
+    expect revision.changes.all(change => change.rulings.any(ruling => not ruling.settled))
+  }
+}
+
+fn apply(edit ledger: Set<Fine>, revision: Revision) {
+  for fine in revision.fines.refunds {
+    expect ledger.has(fine)
+    _ = ledger.swap_remove(fine)
+  }
+
+  for fine in revision.fines.charges {
+    expect not ledger.any(
+      other => (other.team, other.fixture, other.reason) == (fine.team, fine.fixture, fine.reason)
+    )
+    ledger.add(fine)
+  }
+}
+
+// The sheets come in out of order, and the rulings follow.
+test "revising after every entry charges the same as revising once" (seed: u64) {
+  for season in seasons(seed, 2) {
+    var so_far = Season { ..season, rulings: [] }, ledger = Set<Fine>()
+    for edit fixture in so_far.fixtures { fixture.sheet = none }
+
+    for index, fixture in season.fixtures {
+      so_far.fixtures[index] = fixture
+      apply(edit ledger, revise(so_far))
+      so_far = settle(so_far)
+    }
+
+    for ruling in season.rulings {
+      so_far.rulings.push(ruling)
+      apply(edit ledger, revise(so_far))
+      so_far = settle(so_far)
+    }
+
+    expect ledger == Set.of(revise(season).fines.charges)
+  }
+}
+
+test "the order of the records doesn't matter" (seed: u64) {
+  var rng = random.new(seed)
+  for season in seasons(seed) {
+    var shuffled = copy season
+    rng.shuffle(edit shuffled.fixtures)
+    rng.shuffle(edit shuffled.players)
+
+    // Rulings that were issued at the same time keep their order, which decides between them.
+    shuffled.rulings.sort_by(ruling => -ruling.issued.ms())
+    expect revise(shuffled) == revise(season)
+  }
+}
+
+test "the random seasons reach every verdict, and forfeits that cause others" {
+  revisions = seasons(1, 200).map(season => revise(season))
+  verdicts = revisions
+    .flat_map(revision => revision.outcomes)
+    .flat_map(outcome => outcome.appearances.map(appearance => appearance.verdict))
+  expect verdicts.has(:forfeit) and verdicts.has(:good_faith) and verdicts.has(:annulled)
+  expect verdicts.any(verdict => verdict is :cleared(_))
+  expect revisions
+    .flat_map(revision => revision.changes)
+    .any(change => change.grounds.any(step => step.event is :not_served(:forfeited(_))))
+}
