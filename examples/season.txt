@@ -16,10 +16,7 @@ Changed results
   M5 Harriers v Ospreys: was 5-3, now 0-5 (home forfeit)
     R1 (2026-11-03) annuls M2
     It rests on:
-      M1: Ana was banned for 1 match (red card C1)
-      M2: Ana sat out a match that doesn't count: annulled
       M2: Bea was banned for 1 match (red card C4)
-      M4: Ana played while suspended, which forfeits the match
       M4: Bea sat out a match that doesn't count: 5-0 (away forfeit)
       M5: Bea played while suspended, which forfeits the match
 

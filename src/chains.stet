@@ -1,93 +1,176 @@
-// Picks out the rulings that bear on a result.
+// Works out which rulings are behind each result.
 //
-// A forfeit rests on a few cards and on a few matches that didn't count. Only a ruling about one of
-// those can bring it about or lift it, so the same steps explain a change in either direction.
+// A forfeit rests on a few cards and on a few matches that didn't count, and those matches may be
+// forfeits in their turn. Only a ruling about one of them can bring it about or lift it. So a chain
+// has every such ruling in the whole season, even one that the replay in hand doesn't apply, and
+// that's how the chain of a former forfeit comes to name the ruling that lifted it.
+import bitset { BitSet }
 import ./bookings { Booking, survives_annulment }
-import ./grounds { Step }
+import ./code { AnnulledCards }
+import ./good_faith { KnownBans }
+import ./replay { Outcome, Replay }
 import ./rulings { Ruling }
-import ./season { Card, Season }
+import ./season { Season }
 
-// The fixtures, cards and players that the steps turn on.
-type Subjects {
-  results: Set<Text>,
-  cards: Set<Text> = Set(),
-  banned_since: Map<Text, Moment> = Map(),
-  last_played: Map<Text, Moment> = Map(),
+// A set of rulings, by their positions in a RulingIndex. Chains are merged at every match.
+pub type Chain = BitSet
+
+// A season's rulings by what they're about. A revocation goes with the ruling that it revokes.
+pub type RulingIndex {
+  rulings: List<Ruling>,
+  annulled_cards: AnnulledCards,
+  on_fixture: Map<Text, Chain> = Map(),
+  on_card: Map<Text, Chain> = Map(),
+  clearances: Map<Text, List<Clearance>> = Map(),
+  ever_annulled: Set<Text> = Set(),
+  yellows: Map<Text, List<Yellow>> = Map(),  // These are the ones that were ever a player's.
 }
 
-// Returns the rulings on this fixture and on the steps behind its result, in the order they were
-// issued. Those that were later revoked are included, along with their revocations.
-pub fn rulings_behind(season: Season, fixture: Str, steps: [Step]) -> List<Ruling> {
-  var subjects = Subjects { results: Set() }
-  subjects.results.add(fixture)
-  for step in steps { subjects.add(season, step) }
+type Clearance { issued: Moment, chain: Chain }
+type Yellow { card: Text, fixture: Text, kickoff: Moment }
 
-  named = Set.of(season.rulings.filter(ruling => subjects.include(ruling)).map(ruling => ruling.id))
-  season.rulings
-    .filter(ruling => named.has(ruling.revokes() else ruling.id))
-    .sorted_by(ruling => ruling.issued)
-}
-
-fn Subjects.add(edit self, season: Season, step: Step) {
-  match step.event {
-    :banned(booking) => {
-      edit since = @banned_since.get_or_insert(step.player, step.kickoff)
-      if step.kickoff < since { since = step.kickoff }
-      @add_cards(season, step, booking)
-    }
-    :played(_) => {
-      edit last = @last_played.get_or_insert(step.player, step.kickoff)
-      if step.kickoff > last { last = step.kickoff }
-    }
-    :not_served(_) => @results.add(step.fixture)
-    :served(_) => {}
+pub fn RulingIndex.new(season: Season) -> RulingIndex {
+  rulings = season.rulings.sorted_by(ruling => ruling.issued)
+  var with_revocations = Map<Text, Chain>()
+  for position, ruling in rulings {
+    with_revocations.get_or_insert(ruling.revokes() else ruling.id, Chain.new()).add(position)
   }
-}
 
-// Adds the cards that decide this ban, and their matches if an annulment can void them.
-fn Subjects.add_cards(edit self, season: Season, step: Step, booking: Booking) {
-  can_be_voided = not survives_annulment(season.code.annulled_cards, booking.offense)
-  for fixture in season.fixtures {
-    is_relevant =
-      fixture.id == step.fixture or (booking.offense is :yellow and fixture.kickoff < step.kickoff)
-    if not is_relevant { continue }
-
-    sheet = fixture.sheet else continue
-    for card in sheet.cards {
-      if not bears_on(season, card, booking) { continue }
-      @cards.add(card.id)
-      if can_be_voided and was_ever_annulled(season, fixture.id) { @results.add(fixture.id) }
-    }
+  var index = RulingIndex { rulings, annulled_cards: season.code.annulled_cards }
+  for ruling in rulings {
+    if with_revocations.get(ruling.id) is some(chain) { index.add(ruling, chain) }
   }
+
+  index.add_yellows(season)
+  index
 }
 
-// Which yellow card brings a ban depends on every other yellow that was ever the player's.
-fn bears_on(season: Season, card: Card, booking: Booking) -> Bool {
-  if booking.offense is :red { return card.id == booking.card }
-
-  card.color is :yellow
-    and (card.player == booking.player or season.rulings.any(ruling => {
-      ruling.decision is :reassign(moved)
-        and moved.card == card.id
-        and moved.player == booking.player
-    }))
-}
-
-fn was_ever_annulled(season: Season, fixture: Str) -> Bool {
-  season.rulings.any(ruling => ruling.decision is :annul(annul) and annul.fixture == fixture)
-}
-
-fn Subjects.include(self, ruling: Ruling) -> Bool {
+fn RulingIndex.add(edit self, ruling: Ruling, chain: Chain) {
   match ruling.decision {
-    :annul(annul) => @results.has(annul.fixture)
-    :forfeit(award) => @results.has(award.fixture)
-    :amend_score(amend) => @results.has(amend.fixture)
-    :rescind(rescind) => @cards.has(rescind.card)
-    :set_ban(ban) => @cards.has(ban.card)
-    :reassign(reassign) => @cards.has(reassign.card)
-    :clear(clear) => @banned_since.get(clear.player) is some(since)
-      and @last_played.get(clear.player) is some(last)
-      and since < ruling.issued < last
-    :revoke(_) => false
+    :annul(annul) => {
+      file_under(edit @on_fixture, annul.fixture, chain)
+      @ever_annulled.add(annul.fixture)
+    }
+    :forfeit(award) => file_under(edit @on_fixture, award.fixture, chain)
+    :amend_score(amend) => file_under(edit @on_fixture, amend.fixture, chain)
+    :rescind(rescind) => file_under(edit @on_card, rescind.card, chain)
+    :set_ban(ban) => file_under(edit @on_card, ban.card, chain)
+    :reassign(reassign) => file_under(edit @on_card, reassign.card, chain)
+    :clear(clear) =>
+      @clearances.get_or_insert(clear.player, []).push(Clearance { issued: ruling.issued, chain })
+    :revoke(_) => {}
   }
+}
+
+fn file_under(edit chains: Map<Text, Chain>, subject: Str, chain: Chain) {
+  chains.get_or_insert(subject, Chain.new()).add_all(chain)
+}
+
+fn RulingIndex.add_yellows(edit self, season: Season) {
+  var moved_to = Map<Text, List<Text>>()
+  for ruling in season.rulings {
+    if ruling.decision is :reassign(moved) {
+      moved_to.get_or_insert(moved.card, []).push(moved.player)
+    }
+  }
+
+  for fixture in season.fixtures {
+    sheet = fixture.sheet else continue
+    for card in sheet.cards.filter(card => card.color is :yellow) {
+      yellow = Yellow { card: card.id, fixture: fixture.id, kickoff: fixture.kickoff }
+      for player in [card.player] + (moved_to.get(card.id) else []) {
+        @yellows.get_or_insert(player, []).push(yellow)
+      }
+    }
+  }
+}
+
+// Returns the chain's rulings in the order they were issued.
+pub fn RulingIndex.rulings_in(self, chain: Chain) -> List<Ruling> {
+  chain.list().map(position => @rulings[position])
+}
+
+fn RulingIndex.about_fixture(self, fixture: Str) -> Chain {
+  @on_fixture.get(fixture) else Chain.new()
+}
+
+// Which yellow card brings a ban depends on the player's other yellows too.
+fn RulingIndex.about_ban(self, booking: Booking, outcome: Outcome) -> Chain {
+  can_be_voided = not survives_annulment(@annulled_cards, booking.offense)
+  var chain = @about_card(booking.card, outcome.fixture, can_be_voided)
+  yellows = @yellows.get(booking.player) else return chain
+  for yellow in yellows {
+    matters = match booking.offense {
+      :red => false
+      :second_yellow => yellow.fixture == outcome.fixture
+      :yellow => yellow.kickoff <= outcome.kickoff
+    }
+
+    if matters {
+      chain.add_all(@about_card(yellow.card, yellow.fixture, can_be_voided))
+    }
+  }
+
+  chain
+}
+
+fn RulingIndex.about_card(self, card: Str, fixture: Str, can_be_voided: Bool) -> Chain {
+  var chain = @on_card.get(card) else Chain.new()
+  if can_be_voided and @ever_annulled.has(fixture) { chain.add_all(@about_fixture(fixture)) }
+  chain
+}
+
+fn RulingIndex.about_clearances(self, player: Str, since: Moment, until: Moment) -> Chain {
+  var chain = Chain.new()
+  clearances = @clearances.get(player) else return chain
+  for clearance in clearances {
+    if since < clearance.issued < until { chain.add_all(clearance.chain) }
+  }
+
+  chain
+}
+
+// Follows a replay's outcomes in order, and keeps the chain behind each player's latest suspension.
+pub type Tracer { suspensions: Map<Text, Suspension> = Map() }
+type Suspension { since: Moment, chain: Chain }
+
+pub fn Tracer.new() -> Tracer { Tracer {} }
+
+// The player has to be suspended.
+pub fn Tracer.behind(self, player: Str) -> Chain { @suspensions[player].chain }
+
+// Returns the chain behind this outcome's result.
+pub fn Tracer.follow(edit self, index: RulingIndex, known: KnownBans, outcome: Outcome) -> Chain {
+  var chain = index.about_fixture(outcome.fixture)
+  for player in outcome.culprits() {
+    suspension = @suspensions[player]
+    chain.add_all(suspension.chain)
+    chain.add_all(index.about_clearances(player, suspension.since, outcome.kickoff))
+    if known.chain(outcome.fixture, player) is some(at_kickoff) { chain.add_all(at_kickoff) }
+  }
+
+  for absence in outcome.absences {
+    if absence.served is none { @suspensions[absence.player].chain.add_all(chain) }
+  }
+
+  for booking in outcome.bookings {
+    if booking.ban == 0 { continue }
+
+    // A ban that she had finished serving has no bearing on the new one.
+    is_continued = outcome.appearances.any(appearance => appearance.player == booking.player)
+      or @suspensions.get(booking.player)?.since == outcome.kickoff
+    if not is_continued {
+      @suspensions[booking.player] = Suspension { since: outcome.kickoff, chain: Chain.new() }
+    }
+
+    @suspensions[booking.player].chain.add_all(index.about_ban(booking, outcome))
+  }
+
+  chain
+}
+
+// Returns the chain behind each of the replay's results.
+pub fn trace_results(index: RulingIndex, replay: Replay) -> List<Chain> {
+  var tracer = Tracer.new()
+  replay.outcomes.map(outcome => tracer.follow(index, replay.known, outcome))
 }

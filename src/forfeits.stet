@@ -1,5 +1,5 @@
 // The library's entry point: `revise` takes a season's records and returns what follows from them.
-import ./chains { rulings_behind }
+import ./chains { RulingIndex, trace_results }
 import ./clearances { clearance }
 import ./fines { Adjustments, adjustments, fines_for }
 import ./grounds { Step, grounds }
@@ -34,14 +34,15 @@ pub data BanToServe { player: Text, card: Text, matches: Int, cleared_by: Text? 
 
 pub fn revise(season: Season) -> Revision fails Problem {
   validate(season)
-  before = replay(season.settled_part())
-  after = replay(season)
+  index = RulingIndex.new(season)
+  before = replay(season.settled_part(), index)
+  after = replay(season, index)
   tariff = season.code.fines
 
   Revision {
     standings: standings(season.code, season.teams, after.outcomes.map(game)),
     outcomes: after.outcomes,
-    changes: changes(season, before, after),
+    changes: changes(season, index, before, after),
     fines: adjustments(fines_for(tariff, before.outcomes), fines_for(tariff, after.outcomes)),
     bans: after.suspensions.bans.map(ban => to_serve(ban, season.rulings)),
   }
@@ -58,23 +59,25 @@ fn to_serve(ban: Ban, rulings: [Ruling]) -> BanToServe {
 }
 
 // Both replays have an outcome for every fixture, in the same order.
-fn changes(season: Season, before: Replay, after: Replay) -> List<Change> {
+fn changes(season: Season, index: RulingIndex, before: Replay, after: Replay) -> List<Change> {
+  former_chains = trace_results(index, before)
+  chains = trace_results(index, after)
+
   var found = List<Change>()
-  for index, fixture in season.fixtures_in_order() {
-    was = as_recorded(fixture, before.outcomes[index].result)
-    now = after.outcomes[index].result
+  for position, fixture in season.fixtures_in_order() {
+    was = as_recorded(fixture, before.outcomes[position].result)
+    now = after.outcomes[position].result
     if was == now { continue }
 
-    current = grounds(after.outcomes[..index + 1])
-    former = grounds(before.outcomes[..index + 1])
-    steps = after.known.with_histories(current) + before.known.with_histories(former)
+    var chain = copy chains[position]
+    chain.add_all(former_chains[position])
     found.push(Change {
       fixture: fixture.id,
       was,
       now,
-      rulings: rulings_behind(season, fixture.id, steps),
-      grounds: current,
-      former_grounds: former,
+      rulings: index.rulings_in(chain),
+      grounds: grounds(after.outcomes[..position + 1]),
+      former_grounds: grounds(before.outcomes[..position + 1]),
     })
   }
 

@@ -1,10 +1,11 @@
-import ./league { annul, clear, played, red, rescind, revoke, season_of, set_ban, two_bans }
-import ./replay { replay }
+import ./league {
+  annul, clear, played, red, replayed, rescind, revoke, season_of, set_ban, two_bans,
+}
 import ./rulings { Ruling }
 
 fn verdicts(take season: Season) -> Text {
   season.code.good_faith_protects = true
-  replay(season).outcomes
+  replayed(season).outcomes
     .flat_map(outcome => outcome.appearances.map(each => "{outcome.fixture} {each.verdict}"))
     .join(", ")
 }

@@ -13,7 +13,8 @@ pub type Event =
   | played(Verdict)
 
 // Returns the steps that led players to forfeit the last of these matches, oldest first. There are
-// none if no player did.
+// none if no player did. An earlier forfeit among the steps has grounds of its own, which aren't
+// repeated here.
 pub fn grounds(outcomes: [Outcome]) -> List<Step> {
   last = outcomes.last() else return []
   culprits = last.culprits()
@@ -21,11 +22,8 @@ pub fn grounds(outcomes: [Outcome]) -> List<Step> {
     + culprits.map(player => step(last, player, :played(:forfeit)))
 }
 
-// Returns the steps that leave these players suspended after these matches, oldest first.
-//
-// It follows each player back to the card that began her suspension. Where she sat out a match that
-// didn't count because it was forfeited, it follows the players who caused that as well.
-pub fn history(outcomes: [Outcome], players: [Text]) -> List<Step> {
+// Follows each of these suspended players back to the card that began her suspension.
+fn history(outcomes: [Outcome], players: [Text]) -> List<Step> {
   var followed = Set.of(players), steps = List<Step>()
   for outcome in reverse outcomes {
     if followed.is_empty() { break }
@@ -35,12 +33,13 @@ pub fn history(outcomes: [Outcome], players: [Text]) -> List<Step> {
 
     absences = outcome.absences.filter(absence => followed.has(absence.player))
     for absence in reverse absences {
-      if absence.served is some(card) {
-        steps.push(step(outcome, absence.player, :served(card)))
+      event: Event = if absence.served is some(card) {
+        :served(card)
       } else {
-        steps.push(step(outcome, absence.player, :not_served(outcome.result)))
-        followed.extend(outcome.culprits())
+        :not_served(outcome.result)
       }
+
+      steps.push(step(outcome, absence.player, event))
     }
 
     appearances = outcome.appearances.filter(appearance => followed.has(appearance.player))

@@ -1,9 +1,8 @@
-import ./league { annul, played, red, season_of, two_bans }
-import ./replay { replay }
+import ./league { annul, played, red, replayed, season_of, two_bans }
 import ./season { Season }
 
 fn outline(season: Season, match_count: Int) -> Text {
-  steps = grounds(replay(season).outcomes[..match_count])
+  steps = grounds(replayed(season).outcomes[..match_count])
   steps
     .map(
       step => "{step.fixture} {step.player} " + match step.event {
@@ -23,10 +22,8 @@ test "a forfeit is traced back to its card" {
     == "M1 a1 banned, M2 a1 not served, M3 a1 served, M4 a1 played"
 }
 
-test "the trace goes on through another player's forfeit" {
-  expect outline(two_bans([annul(60, "M2")]), 5)
-    == "M1 a1 banned, M2 a1 not served, M3 a1 served, M3 a2 banned, M4 a1 played, "
-      + "M4 a2 not served, M5 a2 played"
+test "another player's forfeit is a step, and its own grounds aren't repeated" {
+  expect outline(two_bans([annul(60, "M2")]), 5) == "M3 a2 banned, M4 a2 not served, M5 a2 played"
 }
 
 test "an earlier ban is part of it only if it wasn't over" {

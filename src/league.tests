@@ -1,6 +1,8 @@
 // A small league for the tests to build seasons from. Teams are A to D, and A's players are a1 to
 // a3.
+import ./chains { RulingIndex }
 import ./code { Accumulation, Bans, Code, Points, ServedIn, Tariff }
+import ./replay { Replay, replay }
 import ./results { Offender }
 import ./rulings {
   AmendScore, Annul, Award, Clear, Decision, Reassign, Rescind, Revoke, Ruling, SetBan,
@@ -116,3 +118,5 @@ pub fn settle(take season: Season) -> Season {
 
   season
 }
+
+pub fn replayed(season: Season) -> Replay { replay(season, RulingIndex.new(season)) }

@@ -1,5 +1,6 @@
 // Goes through a season one match at a time, under one set of rulings.
 import ./bookings { Booking, YellowTally }
+import ./chains { RulingIndex }
 import ./code { Code }
 import ./good_faith { KnownBans }
 import ./results { Forfeit, Offender, Result }
@@ -52,9 +53,9 @@ pub type Replay {
   pub readonly outcomes: List<Outcome>,  // These are in the order of their kickoffs.
 }
 
-// The season has to be valid.
-pub fn replay(season: Season) -> Replay {
-  var state = Replay.new(season, season.rulings, KnownBans.new(season))
+// The season has to be valid. The index may have rulings that the season doesn't.
+pub fn replay(season: Season, index: RulingIndex) -> Replay {
+  var state = Replay.new(season, season.rulings, KnownBans.new(season, index))
   for fixture in season.fixtures_in_order() { state.play(fixture) }
   state
 }

@@ -1,6 +1,6 @@
 import ./league {
-  amend_score, annul, award, clear, day, played, red, rescind, revoke, season_of, two_bans,
-  unplayed,
+  amend_score, annul, award, clear, day, played, red, replayed, rescind, revoke, season_of,
+  two_bans, unplayed,
 }
 import ./season { Transfer }
 
@@ -10,11 +10,11 @@ fn forfeited(by: Offender, home: u32, away: u32) -> Result {
   :forfeited(Forfeit { by, score: Score { home, away } })
 }
 
-fn first_result(season: Season) -> Result { replay(season).outcomes[0].result }
+fn first_result(season: Season) -> Result { replayed(season).outcomes[0].result }
 
 test "matches are replayed in the order they were played" {
   postponed = Fixture { ..played(3, "A", "B"), id: "M1" }
-  expect replay(season_of([postponed, played(2, "A", "C")])).outcomes.map(each => each.fixture)
+  expect replayed(season_of([postponed, played(2, "A", "C")])).outcomes.map(each => each.fixture)
     == ["M2", "M1"]
 }
 
@@ -51,7 +51,7 @@ test "the code says whether a bigger win survives the loser's forfeit" {
 
 // Lists who played or sat out while suspended, and then the bans that are left.
 fn story(season: Season) -> Text {
-  state = replay(season)
+  state = replayed(season)
   var parts = List<Text>()
   for outcome in state.outcomes {
     for each in outcome.appearances { parts.push("{outcome.fixture} {each.player} {each.verdict}") }
@@ -71,7 +71,7 @@ test "one annulment can cost two matches" {
   expect story(season)
     == "M2 a1 serves nothing, M3 a1 serves C1, M4 a1 forfeit, "
       + "M4 a2 serves nothing, M5 a2 forfeit, M5 a1 serves nothing, a1 owes 1, a2 owes 1"
-  expect replay(season).outcomes.map(each => each.result)
+  expect replayed(season).outcomes.map(each => each.result)
     == [stands(2, 1), :annulled, stands(2, 1), forfeited(:home, 0, 5), forfeited(:home, 0, 5)]
 }
 
@@ -109,7 +109,7 @@ test "a match that wasn't played serves a ban only as a walkover that the code c
 
 test "both teams forfeit if both field a suspended player" {
   cards = [red("C1", "a1"), red("C2", "b1")]
-  expect replay(season_of([
+  expect replayed(season_of([
     played(1, "A", "B", cards: cards),
     played(2, "B", "A"),
   ])).outcomes[1].result == forfeited(:both, 0, 0)
@@ -127,7 +127,7 @@ test "a ban follows a player to her new team" {
 
 // Returns the verdict on a1's return in M4, on day 40, once M2 has been annulled.
 fn verdict_in_m4(rulings: [Ruling]) -> Verdict {
-  replay(two_bans([annul(60, "M2")] + rulings)).outcomes[3].appearances[0].verdict
+  replayed(two_bans([annul(60, "M2")] + rulings)).outcomes[3].appearances[0].verdict
 }
 
 test "a clearance protects a player if it's in force at kickoff" {
@@ -148,7 +148,7 @@ test "a clearance lasts for later matches, and serves nothing" {
     [clear(15, "a1")],
   )
   expect story(season) == `M2 a1 cleared("R15"), M3 a1 cleared("R15"), a1 owes 2`
-  expect replay(season).outcomes.all(outcome => outcome.result == stands(2, 1))
+  expect replayed(season).outcomes.all(outcome => outcome.result == stands(2, 1))
 }
 
 test "a cleared player who is sent off again has only the new ban to sit out" {

@@ -18,6 +18,13 @@ expect_text() {
   grep -qF -- "$2" "$1" || { echo "expected '$2' in $1, but got: $(cat "$1")"; exit 1; }
 }
 
+examples=$(dirname "$0")/../examples
+expect_exit 0 "$PROGRAM" "$examples/season.json"
+diff "$examples/season.txt" out
+
+sed 's/"card": "C5"/"card": "C9"/' "$examples/season.json" > typo.json
+expect_exit 1 "$PROGRAM" typo.json
+expect_text err "R2: there's no card called C9"
 
 expect_exit 2 "$PROGRAM" missing
 expect_text err 'no such file or folder'

@@ -1,0 +1,80 @@
+#!/usr/bin/env python3
+"""Revises a large season with the built program, and checks the table against the results.
+
+Usage: large.py [TEAMS [RULINGS]]. Every team plays every other at home and away.
+"""
+import datetime
+import json
+import os
+import random
+import subprocess
+import sys
+import time
+
+team_count = int(sys.argv[1]) if len(sys.argv) > 1 else 24
+ruling_count = int(sys.argv[2]) if len(sys.argv) > 2 else 200
+rng = random.Random(1)
+
+code = {
+    "points": {"win": 3, "draw": 1, "loss": 0, "forfeit": 0},
+    "tiebreaks": ["head_to_head", "goal_difference"],
+    "forfeit_goals": 5,
+    "bigger_win_stands": False,
+    "bans": {"red": 2, "second_yellow": 1, "accumulation": {"yellows": 3, "matches": 1}},
+    "served_in": {"annulled": False, "own_forfeit": False, "opponent_forfeit": True, "walkover": False},
+    "annulled_cards": "sendings_off_stand",
+    "good_faith_protects": True,
+    "fines": {"yellow": 5, "second_yellow": 10, "red": 20, "forfeit": 75},
+}
+teams = [f"T{number}" for number in range(team_count)]
+squads = {team: [f"{team}p{number}" for number in range(14)] for team in teams}
+
+
+def hour(number):
+    return (datetime.datetime(2026, 1, 1) + datetime.timedelta(hours=number)).isoformat() + "Z"
+
+
+# Lineups ignore the bans, so most matches are forfeited and the chains are as long as they get.
+pairs = [(home, away) for home in teams for away in teams if home != away]
+rng.shuffle(pairs)
+fixtures = []
+for number, (home, away) in enumerate(pairs):
+    home_lineup, away_lineup = rng.sample(squads[home], 10), rng.sample(squads[away], 10)
+    cards = [
+        {"id": f"C{number}-{player}", "player": player, "color": rng.choice(["yellow"] * 9 + ["red"])}
+        for player in rng.sample(home_lineup + away_lineup, 3)
+    ]
+    sheet = {
+        "score": {"home": rng.randrange(7), "away": rng.randrange(7)},
+        "home_lineup": home_lineup,
+        "away_lineup": away_lineup,
+        "cards": cards,
+    }
+    fixtures.append({"id": f"M{number}", "kickoff": hour(number), "home": home, "away": away, "sheet": sheet})
+
+rulings, annulled = [], set()
+for number in range(ruling_count):
+    index = rng.randrange(len(fixtures))
+    card = fixtures[index]["sheet"]["cards"][0]
+    decision = rng.choice([
+        {"type": "annul", "fixture": f"M{index}"},
+        {"type": "rescind", "card": card["id"]},
+        {"type": "clear", "player": card["player"]},
+    ])
+    if decision["type"] == "annul":
+        annulled.add(index)
+    rulings.append({"id": f"R{number}", "issued": hour(index + rng.randrange(1, 200)), "decision": decision})
+
+players = [{"name": name, "team": team} for team in teams for name in squads[team]]
+season = json.dumps({"code": code, "teams": teams, "players": players, "fixtures": fixtures, "rulings": rulings})
+
+started = time.monotonic()
+report = subprocess.run([os.environ["PROGRAM"], "-"], input=season, stdout=subprocess.PIPE, text=True, check=True).stdout
+print(f"{len(fixtures)} matches and {ruling_count} rulings: {time.monotonic() - started:.2f} s, {len(report)} bytes")
+
+rows = [[int(cell) for cell in line.split()[2:]] for line in report.split("\n\n")[0].splitlines()[2:]]
+played, won, drawn, lost, goals_for, goals_against, points = map(sum, zip(*rows))
+assert len(rows) == team_count
+assert played == 2 * (len(fixtures) - len(annulled))
+assert goals_for == goals_against and points == 3 * won + drawn
+assert report.count("now annulled\n") == len(annulled)
