@@ -37,6 +37,15 @@ fn match_fines(tariff: Tariff, outcome: Outcome) -> List<Fine> {
 }
 
 pub fn adjustments(charged: [Fine], owed: [Fine]) -> Adjustments {
+  // Exactly the fines that are newly owed are charged, and those no longer owed are refunded.
+  claim every fine: Fine {
+    result.charges.has(fine) == (owed.has(fine) and not charged.has(fine))
+  }
+
+  claim every fine: Fine {
+    result.refunds.has(fine) == (charged.has(fine) and not owed.has(fine))
+  }
+
   Adjustments { charges: missing_from(charged, owed), refunds: missing_from(owed, charged) }
 }
 

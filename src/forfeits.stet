@@ -3,6 +3,7 @@ import ./chains { RulingIndex, trace_results }
 import ./clearances { clearance }
 import ./fines { Adjustments, adjustments, fines_for }
 import ./grounds { Step, grounds }
+import ./promises { points_from }
 import ./replay { Outcome, Replay, replay }
 import ./results { Game, Result }
 import ./rulings { Ruling }
@@ -33,6 +34,20 @@ pub data Change {
 pub data BanToServe { player: Text, card: Text, matches: Int, cleared_by: Text? }
 
 pub fn revise(season: Season) -> Revision fails Problem {
+  // Every team has one row, whose points are those of the results as they now stand.
+  claim if succeeds {
+    result.standings.size == season.teams.size
+      and every team in season.teams { result.standings.any(row => row.team == team) }
+  }
+
+  claim if succeeds {
+    every row in result.standings {
+      row.points == result.outcomes.sum(outcome => {
+        points_from(season.code.points, outcome.home, outcome.away, outcome.result, row.team)
+      })
+    }
+  }
+
   validate(season)
   index = RulingIndex.new(season)
   before = replay(season.settled_part(), index)

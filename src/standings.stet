@@ -1,5 +1,6 @@
 // The league table. It's always added up afresh from the results, and never adjusted.
 import ./code { Code, Points, Tiebreak }
+import ./promises { points_from }
 import ./results { Game }
 import ./season { Side }
 
@@ -18,6 +19,9 @@ pub data Row {
 pub fn Row.played(self) -> Int { @won + @drawn + @lost }
 
 pub fn standings(code: Code, teams: [Text], games: [Game]) -> List<Row> {
+  claim result.size == teams.size and every team in teams { result.any(row => row.team == team) }
+  claim every row in result { row.points == total_points(code.points, games, row.team) }
+
   rows = teams.map(team => tally(code.points, team, games))
   merits = rows.map(row => merit(code, row, rows, games))
 
@@ -29,7 +33,13 @@ pub fn standings(code: Code, teams: [Text], games: [Game]) -> List<Row> {
   ranked.sorted_by(row => row.rank)
 }
 
+pub spec fn total_points(points: Points, games: [Game], team: Str) -> Int {
+  games.sum(game => points_from(points, game.home, game.away, game.result, team))
+}
+
 fn tally(points: Points, team: Str, games: [Game]) -> Row {
+  claim result.team == team and result.points == total_points(points, games, team)
+
   var row = Row { team }
   for game in games {
     if game.home == team { row.add(points, game, :home) }
