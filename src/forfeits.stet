@@ -3,7 +3,7 @@ import ./chains { RulingIndex, trace_results }
 import ./clearances { clearance }
 import ./fines { Adjustments, adjustments, fines_for }
 import ./grounds { Step, grounds }
-import ./promises { points_from }
+import ./promises { points_from, serves_by_the_code, unserved }
 import ./replay { Outcome, Replay, replay }
 import ./results { Game, Result }
 import ./rulings { Ruling }
@@ -45,6 +45,23 @@ pub fn revise(season: Season) -> Revision fails Problem {
       row.points == result.outcomes.sum(outcome => {
         points_from(season.code.points, outcome.home, outcome.away, outcome.result, row.team)
       })
+    }
+  }
+
+  // A ban is served only in matches that the code counts, and what isn't served is still owed.
+  claim if succeeds {
+    every outcome in result.outcomes {
+      any fixture in season.fixtures {
+        fixture.id == outcome.fixture
+          and serves_by_the_code(season.code.served_in, fixture, outcome)
+      }
+    }
+  }
+
+  claim if succeeds {
+    every player: Text {
+      result.bans.sum(ban => if ban.player == player { ban.matches } else { 0 })
+        == unserved(result.outcomes, player)
     }
   }
 

@@ -1,7 +1,11 @@
 // The terms that the library's claims are stated in. None of this is compiled, and it's kept apart
 // from the code that it judges, so that one slip can't change both.
-import ./code { Points }
+import ./bookings { Booking }
+import ./code { Points, ServedIn }
+import ./replay { Absence, Outcome }
 import ./results { Result }
+import ./season { Fixture, Side }
+import ./suspensions { Ban }
 
 // What one team gets from a result, as the home team or the away team.
 pub spec fn home_points(points: Points, result: Result) -> Int {
@@ -33,4 +37,51 @@ spec fn points_for_score(points: Points, scored: Int, conceded: Int) -> Int {
 pub spec fn points_from(points: Points, home: Str, away: Str, result: Result, team: Str) -> Int {
   (if home == team { home_points(points, result) } else { 0 })
     + (if away == team { away_points(points, result) } else { 0 })
+}
+
+spec fn code_counts(rule: ServedIn, fixture: Fixture, result: Result, side: Side) -> Bool {
+  match result {
+    :unplayed => false
+    :stands(_) => fixture.sheet is not none
+    :annulled => fixture.sheet is not none and rule.annulled
+    :forfeited(forfeit) => {
+      if fixture.sheet is none and not rule.walkover { return false }
+      match (forfeit.by, side) {
+        (:both, _) => rule.own_forfeit and rule.opponent_forfeit
+        (:home, :home) | (:away, :away) => rule.own_forfeit
+        (:home, :away) | (:away, :home) => rule.opponent_forfeit
+      }
+    }
+  }
+}
+
+spec fn is_on_sheet(fixture: Fixture, player: Text) -> Bool {
+  fixture.sheet is some(sheet) and (sheet.home_lineup.has(player) or sheet.away_lineup.has(player))
+}
+
+// Nobody serves in a match that she plays in, and an absence serves exactly if the code counts it.
+pub spec fn serves_by_the_code(rule: ServedIn, fixture: Fixture, outcome: Outcome) -> Bool {
+  every absence in outcome.absences {
+    not is_on_sheet(fixture, absence.player)
+      and (absence.served is not none) == code_counts(rule, fixture, outcome.result, absence.side)
+  }
+}
+
+// These three count a player's matches of suspension.
+pub spec fn left_to_serve(bans: [Ban], player: Text) -> Int {
+  bans.sum(ban => if ban.player == player { ban.remaining } else { 0 })
+}
+
+pub spec fn imposed(bookings: [Booking], player: Text) -> Int {
+  bookings.sum(booking => if booking.player == player { Int(booking.ban) } else { 0 })
+}
+
+pub spec fn matches_served(absences: [Absence], player: Text) -> Int {
+  absences.count(absence => absence.player == player and absence.served is not none)
+}
+
+pub spec fn unserved(outcomes: [Outcome], player: Text) -> Int {
+  outcomes.sum(
+    outcome => imposed(outcome.bookings, player) - matches_served(outcome.absences, player)
+  )
 }

@@ -3,6 +3,7 @@ import ./bookings { Booking, YellowTally }
 import ./chains { RulingIndex }
 import ./code { Code }
 import ./good_faith { KnownBans }
+import ./promises { left_to_serve, matches_served, serves_by_the_code, unserved }
 import ./results { Forfeit, Offender, Result }
 import ./rulings { Docket, Order, Ruling }
 import ./season { Fixture, Player, Score, Season, Side }
@@ -55,6 +56,18 @@ pub type Replay {
 
 // The season has to be valid. The index may have rulings that the season doesn't.
 pub fn replay(season: Season, index: RulingIndex) -> Replay {
+  spec fixtures = season.fixtures_in_order()
+
+  claim result.outcomes.size == fixtures.size
+  claim every at, outcome in result.outcomes {
+    outcome.fixture == fixtures[at].id
+      and serves_by_the_code(season.code.served_in, fixtures[at], outcome)
+  }
+
+  claim every player: Text {
+    left_to_serve(result.suspensions.bans, player) == unserved(result.outcomes, player)
+  }
+
   var state = Replay.new(season, season.rulings, KnownBans.new(season, index))
   for fixture in season.fixtures_in_order() { state.play(fixture) }
   state
@@ -77,6 +90,16 @@ pub fn Replay.new(season: Season, rulings: [Ruling], take known: KnownBans) -> R
 // The order of the steps matters. The lineups decide the result, the result decides whether the
 // match serves a ban, and a card in this match only suspends its player from the next one.
 pub fn Replay.play(edit self, fixture: Fixture) {
+  claim @code == old @code and @rulings == old @rulings
+  claim @outcomes.last() is some(outcome)
+    and @outcomes == old @outcomes + [outcome]
+    and outcome.fixture == fixture.id
+    and serves_by_the_code(@code.served_in, fixture, outcome)
+  claim every player: Text {
+    left_to_serve(@suspensions.bans, player) - unserved(@outcomes, player)
+      == left_to_serve(old @suspensions.bans, player) - unserved(old @outcomes, player)
+  }
+
   suspended = @suspensions.players()
   appearances = suspended.filter_map(player => @appearance(player, fixture))
   result = decide(@code, fixture, @docket.order(fixture.id), appearances)
@@ -113,14 +136,19 @@ fn Replay.verdict(self, player: Str, fixture: Fixture) -> Verdict {
   :forfeit
 }
 
-fn Replay.sit_out(edit self, suspended: [Text], fixture: Fixture, result: Result) -> List<Absence> {
+fn Replay.sit_out(edit self, suspended: [Text], fixture: Fixture, ending: Result) -> List<Absence> {
+  claim every other: Text {
+    left_to_serve(@suspensions.bans, other)
+      == left_to_serve(old @suspensions.bans, other) - matches_served(result, other)
+  }
+
   var absences = List<Absence>()
   for player in suspended {
     if fixture.fields(player) { continue }
     registered = @players.get(player) else panic("a valid season books only its own players")
     side = fixture.side_of(registered.team_at(fixture.kickoff)) else continue
 
-    is_counted = counts(@code.served_in, result, fixture.sheet is not none, side)
+    is_counted = counts(@code.served_in, ending, fixture.sheet is not none, side)
     served = if is_counted {
       some(@suspensions.serve(player, @rulings, fixture.kickoff))
     } else {

@@ -2,6 +2,7 @@
 import ./bookings { Booking }
 import ./clearances { clearance }
 import ./code { ServedIn }
+import ./promises { imposed, left_to_serve }
 import ./results { Result }
 import ./rulings { Ruling }
 import ./season { Side }
@@ -24,6 +25,10 @@ pub fn Suspensions.new() -> Suspensions { Suspensions {} }
 pub fn Suspensions.players(self) -> List<Text> { Set.of(@bans.map(ban => ban.player)).keys() }
 
 pub fn Suspensions.impose(edit self, bookings: [Booking], earned_at: Moment) {
+  claim every player: Text {
+    left_to_serve(@bans, player) == left_to_serve(old @bans, player) + imposed(bookings, player)
+  }
+
   for booking in bookings {
     remaining = Remaining.of(booking.ban) else continue
     @bans.push(Ban { player: booking.player, card: booking.card, earned_at, remaining })
@@ -44,6 +49,11 @@ fn Suspensions.find_uncleared(self, player: Str, rulings: [Ruling], kickoff: Mom
 // Takes one match off one of a suspended player's bans, and returns that ban's card. It picks the
 // oldest that she isn't cleared of, if there is one, since that's the ban that kept her out.
 pub fn Suspensions.serve(edit self, player: Str, rulings: [Ruling], kickoff: Moment) -> Text {
+  claim every other: Text {
+    left_to_serve(@bans, other)
+      == left_to_serve(old @bans, other) - (if other == player { 1 } else { 0 })
+  }
+
   index = @find_uncleared(player, rulings, kickoff)
     else @bans.find_where(ban => ban.player == player)
     else panic("the player is suspended")
