@@ -1,10 +1,15 @@
 // A clearance is the league's word that a player may play. A club relies on it at kickoff, so
 // nothing that's ruled afterwards can take it away.
+import ./promises { clears }
 import ./rulings { Ruling }
 import ./suspensions { Ban }
 
 // Returns the id of the latest ruling that lets the player play at `kickoff` in spite of this ban.
 pub fn clearance(rulings: [Ruling], ban: Ban, kickoff: Moment) -> Text? {
+  claim (result is not none) == any ruling in rulings {
+    clears(rulings, ruling, ban.player, kickoff) and ban.earned_at < ruling.issued
+  }
+
   covering = rulings.filter(ruling => {
     ruling.decision is :clear(clear)
       and clear.player == ban.player

@@ -3,7 +3,9 @@ import ./chains { RulingIndex, trace_results }
 import ./clearances { clearance }
 import ./fines { Adjustments, adjustments, fines_for }
 import ./grounds { Step, grounds }
-import ./promises { points_from, serves_by_the_code, unserved }
+import ./promises {
+  describes, forfeits_for_cause, honors_clearances, points_from, serves_by_the_code, unserved,
+}
 import ./replay { Outcome, Replay, replay }
 import ./results { Game, Result }
 import ./rulings { Ruling }
@@ -34,6 +36,17 @@ pub data Change {
 pub data BanToServe { player: Text, card: Text, matches: Int, cleared_by: Text? }
 
 pub fn revise(season: Season) -> Revision fails Problem {
+  // Every fixture is replayed, in the order of the kickoffs.
+  claim if succeeds {
+    result.outcomes.size == season.fixtures.size
+      and every fixture in season.fixtures {
+        result.outcomes.any(outcome => outcome.fixture == fixture.id)
+      }
+      and every at in 1..result.outcomes.size {
+        result.outcomes[at - 1].kickoff <= result.outcomes[at].kickoff
+      }
+  }
+
   // Every team has one row, whose points are those of the results as they now stand.
   claim if succeeds {
     result.standings.size == season.teams.size
@@ -52,8 +65,7 @@ pub fn revise(season: Season) -> Revision fails Problem {
   claim if succeeds {
     every outcome in result.outcomes {
       any fixture in season.fixtures {
-        fixture.id == outcome.fixture
-          and serves_by_the_code(season.code.served_in, fixture, outcome)
+        describes(outcome, fixture) and serves_by_the_code(season.code.served_in, fixture, outcome)
       }
     }
   }
@@ -62,6 +74,14 @@ pub fn revise(season: Season) -> Revision fails Problem {
     every player: Text {
       result.bans.sum(ban => if ban.player == player { ban.matches } else { 0 })
         == unserved(result.outcomes, player)
+    }
+  }
+
+  // Every forfeit has a cause, and a player who was cleared before the match is never that cause.
+  claim if succeeds {
+    every at, outcome in result.outcomes {
+      forfeits_for_cause(season.rulings, outcome)
+        and honors_clearances(season.rulings, result.outcomes[..at], outcome)
     }
   }
 

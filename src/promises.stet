@@ -3,7 +3,8 @@
 import ./bookings { Booking }
 import ./code { Points, ServedIn }
 import ./replay { Absence, Outcome }
-import ./results { Result }
+import ./results { Offender, Result }
+import ./rulings { Ruling }
 import ./season { Fixture, Side }
 import ./suspensions { Ban }
 
@@ -84,4 +85,78 @@ pub spec fn unserved(outcomes: [Outcome], player: Text) -> Int {
   outcomes.sum(
     outcome => imposed(outcome.bookings, player) - matches_served(outcome.absences, player)
   )
+}
+
+// The ruling cleared the player before kickoff, and hadn't been revoked by then.
+pub spec fn clears(rulings: [Ruling], ruling: Ruling, player: Text, kickoff: Moment) -> Bool {
+  ruling.decision is :clear(clear)
+    and clear.player == player
+    and ruling.issued < kickoff
+    and every other in rulings {
+      not (other.decision is :revoke(revoke)
+        and revoke.ruling == ruling.id
+        and other.issued < kickoff)
+    }
+}
+
+// One of these matches kicked off at `time` or later, and brought the player a ban.
+pub spec fn is_banned_since(outcomes: [Outcome], player: Text, time: Moment) -> Bool {
+  any outcome in outcomes {
+    outcome.kickoff >= time
+      and any booking in outcome.bookings { booking.player == player and booking.ban > 0 }
+  }
+}
+
+// A player who was cleared causes a forfeit only if she has been banned again since her clearance.
+pub spec fn honors_clearances(rulings: [Ruling], earlier: [Outcome], outcome: Outcome) -> Bool {
+  every appearance in outcome.appearances {
+    every ruling in rulings {
+      if appearance.verdict is :forfeit
+          and clears(rulings, ruling, appearance.player, outcome.kickoff) {
+        is_banned_since(earlier, appearance.player, ruling.issued)
+      }
+    }
+  }
+}
+
+spec fn is_forfeited_by(result: Result, side: Side) -> Bool {
+  result is :forfeited(forfeit)
+    and forfeit.by != (if side is :home { Offender.away } else { Offender.home })
+}
+
+pub spec fn is_awarded(rulings: [Ruling], fixture: Text, by: Offender) -> Bool {
+  any ruling in rulings {
+    ruling.decision is :forfeit(award) and award.fixture == fixture and award.by == by
+  }
+}
+
+spec fn has_culprit(outcome: Outcome, side: Side) -> Bool {
+  any appearance in outcome.appearances {
+    appearance.side == side and appearance.verdict is :forfeit
+  }
+}
+
+// A team forfeits if one of its appearances has that verdict, and otherwise only by a ruling.
+pub spec fn forfeits_for_cause(rulings: [Ruling], outcome: Outcome) -> Bool {
+  every side: Side {
+    if has_culprit(outcome, side) {
+      is_forfeited_by(outcome.result, side)
+    } else {
+      not is_forfeited_by(outcome.result, side)
+        or is_awarded(rulings, outcome.fixture, :both)
+        or is_awarded(rulings, outcome.fixture, if side is :home { :home } else { :away })
+    }
+  }
+}
+
+// The outcome is about this fixture, and blames only players who were in the team's lineup.
+pub spec fn describes(outcome: Outcome, fixture: Fixture) -> Bool {
+  (outcome.fixture, outcome.kickoff, outcome.home, outcome.away)
+      == (fixture.id, fixture.kickoff, fixture.home, fixture.away)
+    and every appearance in outcome.appearances {
+      fixture.sheet is some(sheet)
+        and (if appearance.side is :home { sheet.home_lineup } else { sheet.away_lineup }).has(
+          appearance.player
+        )
+    }
 }

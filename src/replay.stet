@@ -3,7 +3,10 @@ import ./bookings { Booking, YellowTally }
 import ./chains { RulingIndex }
 import ./code { Code }
 import ./good_faith { KnownBans }
-import ./promises { left_to_serve, matches_served, serves_by_the_code, unserved }
+import ./promises {
+  describes, forfeits_for_cause, honors_clearances, is_banned_since, left_to_serve, matches_served,
+  serves_by_the_code, unserved,
+}
 import ./results { Forfeit, Offender, Result }
 import ./rulings { Docket, Order, Ruling }
 import ./season { Fixture, Player, Score, Season, Side }
@@ -53,6 +56,8 @@ pub type Replay {
   pub readonly suspensions: Suspensions,
   pub readonly outcomes: List<Outcome>,  // These are in the order of their kickoffs.
 }
+  claim @docket.awards_come_from(@rulings)
+  claim every ban in @suspensions.bans { is_banned_since(@outcomes, ban.player, ban.earned_at) }
 
 // The season has to be valid. The index may have rulings that the season doesn't.
 pub fn replay(season: Season, index: RulingIndex) -> Replay {
@@ -60,8 +65,10 @@ pub fn replay(season: Season, index: RulingIndex) -> Replay {
 
   claim result.outcomes.size == fixtures.size
   claim every at, outcome in result.outcomes {
-    outcome.fixture == fixtures[at].id
+    describes(outcome, fixtures[at])
       and serves_by_the_code(season.code.served_in, fixtures[at], outcome)
+      and forfeits_for_cause(season.rulings, outcome)
+      and honors_clearances(season.rulings, result.outcomes[..at], outcome)
   }
 
   claim every player: Text {
@@ -93,8 +100,10 @@ pub fn Replay.play(edit self, fixture: Fixture) {
   claim @code == old @code and @rulings == old @rulings
   claim @outcomes.last() is some(outcome)
     and @outcomes == old @outcomes + [outcome]
-    and outcome.fixture == fixture.id
+    and describes(outcome, fixture)
     and serves_by_the_code(@code.served_in, fixture, outcome)
+    and forfeits_for_cause(@rulings, outcome)
+    and honors_clearances(@rulings, old @outcomes, outcome)
   claim every player: Text {
     left_to_serve(@suspensions.bans, player) - unserved(@outcomes, player)
       == left_to_serve(old @suspensions.bans, player) - unserved(old @outcomes, player)

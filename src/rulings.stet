@@ -1,5 +1,6 @@
 // The league's rulings, and what those that are in force add up to.
 import json { Json }
+import ./promises { is_awarded }
 import ./results { Offender }
 import ./season { Card, Score }
 
@@ -45,6 +46,8 @@ pub type Docket {
 // Applies the rulings that haven't been revoked. Where they conflict, the latest wins. Clearances
 // aren't here, since what matters is whether one was in force at a kickoff.
 pub fn Docket.new(rulings: [Ruling]) -> Docket {
+  claim result.awards_come_from(rulings)
+
   revoked = Set.of(rulings.filter_map(ruling => ruling.revokes()))
   var docket = Docket {}
   for ruling in rulings.sorted_by(ruling => ruling.issued) {
@@ -52,6 +55,12 @@ pub fn Docket.new(rulings: [Ruling]) -> Docket {
   }
 
   docket
+}
+
+pub spec fn Docket.awards_come_from(self, rulings: [Ruling]) -> Bool {
+  every fixture, order in @orders {
+    if order.status is :forfeited(by) { is_awarded(rulings, fixture, by) }
+  }
 }
 
 pub fn Ruling.revokes(self) -> Text? {
