@@ -16,3 +16,16 @@
 7. Only the order in which matches were played matters, and not the order in which they were typed in.
 
 ## Other rules
+- A match serves one match of one ban. That's the player's oldest ban that no clearance covers, or else her oldest.
+- Any absence from a match that counts serves a ban, even if the ban was only imposed on her later. Matches served for a card that's then rescinded earn no credit.
+- The two yellows of a sending-off don't count towards an accumulation. If one is rescinded, the other does. The count never resets during a season.
+- Cards in a forfeited match stand.
+- A ruling that's issued at the very moment of a kickoff comes after it. Of two rulings with the same time, the one listed later wins.
+- Of `annul`, `forfeit` and `amend_score` on one match, the latest decides how it stands, so an amended score reinstates an annulled match. A suspended player still forfeits a match whose score was amended, or that was awarded to her team.
+- A rescinded card stays rescinded until that ruling is revoked, whatever else is ruled about it. A revocation can't be revoked: the league issues the ruling again.
+- If both teams forfeit, the score is 0-0, and both get the points and the fine for a forfeit.
+- A club pays one fine for a forfeited match, however many players or rulings caused it. It pays none for an appearance that's protected, or in an annulled match. A card whose offense changes is refunded and charged afresh.
+- A clearance protects a player under every code. It doesn't stop a ruling from declaring the match forfeited.
+- The library has no clock, so a match that's awarded ahead of its date is in the table at once, and serves bans if the code counts it.
+- A change names every ruling on the cards and matches that it rests on, including settled and revoked ones. If the sheets alone cause it, as when a player ignores a red card, it names no ruling and traces the forfeit to the card.
+- Head-to-head is points from the matches among all the teams that are level on points, and isn't applied a second time to those still level. Teams that nothing separates share a rank.
