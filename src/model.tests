@@ -1,30 +1,46 @@
 // A slow, plain replay, written from the rules in README.md. It calls none of the library's code.
 import random
+import ./bookings { Offense }
+import ./fines { Fine }
 import ./forfeits { revise }
-import ./random_seasons { random_season }
+import ./random_seasons { partly_settled, random_season }
 import ./results { Forfeit, Result }
 import ./rulings { Ruling }
-import ./season { Card, Fixture, Score, Season }
+import ./season { Fixture, Score, Season, Sheet }
+import ./standings { Row }
 
+data Match { id: Text, home: Text, away: Text, result: Result }
 data Debt { player: Text, card: Text, since: Moment, left: Int }
 
 data Model {
   season: Season,
   rulings: List<Ruling>,  // These are the ones in force, oldest first.
-  results: List<Result> = [],
+  matches: List<Match> = [],
   appearances: List<Text> = [],
   debts: List<Debt> = [],
   lone_yellows: List<Text> = [],
+  fines: List<Fine> = [],
 }
 
 // Replays the matches before `time`, under the rulings that were issued before it.
 fn model_at(season: Season, time: Moment) -> Model {
   var model = Model { season, rulings: in_force(season, time) }
-  for fixture in season.fixtures.sorted_by(fixture => fixture.kickoff) {
+  for fixture in season.fixtures.sorted_by(fixture => (fixture.kickoff, fixture.id[..])) {
     if fixture.kickoff < time { model.play(fixture) }
   }
 
   model
+}
+
+fn final_model(season: Season) -> Model { model_at(season, Moment.epoch() + 24h * 1000) }
+
+fn last_revised(take season: Season) -> Model {
+  season.rulings.retain(ruling => ruling.settled)
+  for edit fixture in season.fixtures {
+    if fixture.sheet?.settled != true { fixture.sheet = none }
+  }
+
+  final_model(season)
 }
 
 fn in_force(season: Season, time: Moment) -> List<Ruling> {
@@ -62,7 +78,7 @@ fn Model.play(edit self, fixture: Fixture) {
       :amend_score(it) if it.fixture == fixture.id => {
         is_annulled = false
         forfeits = [false, false]
-        score = it.score
+        if score is not none { score = it.score }  // The amendment may be settled before the sheet.
       }
       else => {}
     }
@@ -76,7 +92,8 @@ fn Model.play(edit self, fixture: Fixture) {
     }
   }
 
-  @results.push(if is_annulled { :annulled } else { @result(score, forfeits) })
+  result: Result = if is_annulled { :annulled } else { @result(score, forfeits) }
+  @matches.push(Match { id: fixture.id, home: fixture.home, away: fixture.away, result })
 
   for side, team in [fixture.home, fixture.away] {
     var needs = List<Bool>()
@@ -85,9 +102,12 @@ fn Model.play(edit self, fixture: Fixture) {
     if forfeits[1 - side] { needs.push(code.served_in.opponent_forfeit) }
     if score is none { needs.push(forfeits.has(true) and code.served_in.walkover) }
     if not needs.has(false) { @serve(team, lineups[side], fixture.kickoff) }
+    if forfeits[side] {
+      @fines.push(Fine { team, fixture: fixture.id, reason: :forfeit, amount: code.fines.forfeit })
+    }
   }
 
-  if fixture.sheet is some(sheet) { @book(sheet.cards, fixture.kickoff, is_annulled) }
+  if fixture.sheet is some(sheet) { @book(fixture, sheet, is_annulled) }
 }
 
 fn Model.verdict(self, player: Str, fixture: Fixture, is_annulled: Bool) -> Text? {
@@ -132,8 +152,11 @@ fn Model.result(self, played: Score?, forfeits: [Bool]) -> Result {
 
 fn Model.serve(edit self, team: Str, lineup: [Text], kickoff: Moment) {
   for player in copy @season.players {
-    has_moved = player.transfers.any(transfer => transfer.at <= kickoff)
-    her_team = if has_moved { player.transfers[0].to } else { player.team }
+    var her_team = player.team
+    for transfer in player.transfers.sorted_by(transfer => transfer.at) {
+      if transfer.at <= kickoff { her_team = transfer.to }
+    }
+
     if her_team != team or lineup.has(player.name) { continue }
 
     open = List
@@ -144,9 +167,9 @@ fn Model.serve(edit self, team: Str, lineup: [Text], kickoff: Moment) {
   }
 }
 
-fn Model.book(edit self, shown: [Card], kickoff: Moment, is_annulled: Bool) {
+fn Model.book(edit self, fixture: Fixture, sheet: Sheet, is_annulled: Bool) {
   code = @season.code
-  var cards = copy shown
+  var cards = copy sheet.cards
   for ruling in @rulings {
     if ruling.decision is :rescind(it) { cards.retain(card => card.id != it.card) }
     for edit card in cards {
@@ -161,11 +184,15 @@ fn Model.book(edit self, shown: [Card], kickoff: Moment, is_annulled: Bool) {
       or (code.annulled_cards == :sendings_off_stand and card.color == :yellow and not is_second)
     if is_annulled and is_void { continue }
 
-    var left = 0
+    var left = 0, offense = Offense.yellow, amount = code.fines.yellow
     if card.color == :red {
       left = code.bans.red
+      offense = :red
+      amount = code.fines.red
     } else if is_second {
       left = code.bans.second_yellow
+      offense = :second_yellow
+      amount = code.fines.second_yellow
     } else if hers.size == 1 and code.bans.accumulation is some(rule) {
       @lone_yellows.push(card.player)
       if @lone_yellows.count(name => name == card.player) == rule.yellows {
@@ -178,18 +205,89 @@ fn Model.book(edit self, shown: [Card], kickoff: Moment, is_annulled: Bool) {
       if ruling.decision is :set_ban(it) and it.card == card.id { left = it.matches }
     }
 
-    @debts.push(Debt { player: card.player, card: card.id, since: kickoff, left })
+    @debts.push(Debt { player: card.player, card: card.id, since: fixture.kickoff, left })
+    team = if sheet.home_lineup.has(card.player) { fixture.home } else { fixture.away }
+    if amount != 0 {
+      @fines.push(Fine { team, fixture: fixture.id, reason: :card(card.id, offense), amount })
+    }
   }
 }
 
-test "results, verdicts and bans agree with the model" (seed: u64) {
+// Adds up the team's matches against these opponents.
+fn Model.row(self, team: Str, opponents: [Text]) -> Row {
+  var row = Row { team }
+  for each in @matches {
+    is_home = each.home == team and opponents.has(each.away)
+    if not is_home and not (each.away == team and opponents.has(each.home)) { continue }
+
+    score = match each.result {
+      :unplayed | :annulled => continue
+      :stands(score) => score
+      :forfeited(forfeit) => forfeit.score
+    }
+
+    (ours, theirs) = if is_home { (score.home, score.away) } else { (score.away, score.home) }
+    row.goals_for += ours
+    row.goals_against += theirs
+    if each.result is :forfeited(forfeit) {
+      if forfeit.by == :both or (forfeit.by == :home) == is_home {
+        row.forfeited += 1
+        row.lost += 1
+      } else {
+        row.won += 1
+      }
+    } else if ours > theirs {
+      row.won += 1
+    } else if ours == theirs {
+      row.drawn += 1
+    } else {
+      row.lost += 1
+    }
+  }
+
+  points = @season.code.points
+  row.points = row.won * points.win
+    + row.drawn * points.draw
+    + row.forfeited * points.forfeit
+    + (row.lost - row.forfeited) * points.loss
+  row
+}
+
+fn Model.is_above(self, a: Row, b: Row, rows: [Row]) -> Bool {
+  if a.points != b.points { return a.points > b.points }
+
+  level = rows.filter(row => row.points == a.points).map(row => row.team)
+  for tiebreak in @season.code.tiebreaks {
+    lead = match tiebreak {
+      :head_to_head => @row(a.team, level).points - @row(b.team, level).points
+      :goal_difference => (a.goals_for - a.goals_against) - (b.goals_for - b.goals_against)
+      :goals_for => a.goals_for - b.goals_for
+      :wins => a.won - b.won
+    }
+
+    if lead != 0 { return lead > 0 }
+  }
+
+  false
+}
+
+fn Model.standings(self) -> List<Row> {
+  rows = @season.teams.map(team => @row(team, @season.teams))
+  rows
+    .map(row => Row { ..row, rank: 1 + rows.count(other => @is_above(other, row, rows)) })
+    .sorted_by(row => row.rank)
+}
+
+test "results, verdicts, bans and the table agree with the model" (seed: u64) {
   var rng = random.new(seed)
   for _ in 0..5 {
     season = random_season(edit rng)
-    model = model_at(season, Moment.epoch() + 24h * 1000)
+    model = final_model(season)
     revision = revise(season)
 
-    expect revision.outcomes.map(outcome => outcome.result) == model.results
+    expect revision.outcomes.map(outcome => outcome.result)
+      == model.matches.map(each => each.result)
+    expect revision.standings == model.standings()
     expect revision.bans.map(ban => (ban.player, ban.card, ban.matches))
       == model.debts.filter(debt => debt.left > 0).map(debt => (debt.player, debt.card, debt.left))
 
@@ -199,5 +297,32 @@ test "results, verdicts and bans agree with the model" (seed: u64) {
     }))
 
     expect appearances.sorted() == model.appearances.sorted()
+  }
+}
+
+fn listed(fines: [Fine]) -> List<Text> { fines.map(fine => "{fine}").sorted() }
+
+test "the changes and the fines agree with the model, whatever is settled" (seed: u64) {
+  var rng = random.new(seed)
+  for _ in 0..3 {
+    season = partly_settled(edit rng, random_season(edit rng))
+    before = last_revised(season)
+    after = final_model(season)
+    revision = revise(season)
+
+    expect listed(revision.fines.charges)
+      == listed(after.fines.filter(fine => not before.fines.has(fine)))
+    expect listed(revision.fines.refunds)
+      == listed(before.fines.filter(fine => not after.fines.has(fine)))
+
+    var changes = List<(Text, Result, Result)>()
+    for at, now in after.matches {
+      var was = before.matches[at].result
+      sheet = season.fixtures.first_where(fixture => fixture.id == now.id)?.sheet
+      if was == :unplayed and sheet is some(late) { was = :stands(late.score) }
+      if was != now.result { changes.push((now.id, was, now.result)) }
+    }
+
+    expect revision.changes.map(change => (change.fixture, change.was, change.now)) == changes
   }
 }

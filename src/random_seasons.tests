@@ -1,7 +1,7 @@
 // Makes valid seasons that are small and crowded, so that bans, forfeits and rulings run into each
 // other. Rulings often tie with a kickoff or with each other, and nothing is listed in time order.
 import random { Rng }
-import ./code { Accumulation, AnnulledCards, Bans, Code, ServedIn }
+import ./code { Accumulation, AnnulledCards, Bans, Code, Points, ServedIn, Tiebreak }
 import ./league {
   amend_score, annul, award, clear, day, reassign, red, rescind, revoke, season_of, set_ban,
   strict_code, unplayed, yellow,
@@ -15,18 +15,32 @@ pub fn random_season(edit rng: Rng) -> Season {
   season.players.retain(player => not player.name.ends_with("3"))
   if rng.chance(0.3) {
     season.players[0].transfers = [Transfer { to: "B", at: day(40) }]
+    if rng.chance(0.3) {
+      season.players[0].transfers.insert(0, Transfer { to: "C", at: day(65) })
+    }
   }
 
   for number in 1..=9 {
     opponent = pick(edit rng, ["B", "B", "C"])
-    var fixture = if rng.chance(0.5) {
-      unplayed(number, "A", opponent)
-    } else {
-      unplayed(number, opponent, "A")
-    }
+    season.fixtures.push(
+      if rng.chance(0.5) {
+        unplayed(number, "A", opponent)
+      } else {
+        unplayed(number, opponent, "A")
+      }
+    )
 
-    if rng.chance(0.9) { fixture.sheet = random_sheet(edit rng, season, fixture) }
-    season.fixtures.push(fixture)
+    // The other two teams sometimes kick off at the same time.
+    if rng.chance(0.2) {
+      other = if opponent == "B" { "C" } else { "B" }
+      season.fixtures.push(Fixture { ..unplayed(number, other, "D"), id: "N{number}" })
+    }
+  }
+
+  for at in 0..season.fixtures.size {
+    if rng.chance(0.9) {
+      season.fixtures[at].sheet = random_sheet(edit rng, season, season.fixtures[at])
+    }
   }
 
   for number in 0..rng.below(10) {
@@ -38,6 +52,18 @@ pub fn random_season(edit rng: Rng) -> Season {
   season
 }
 
+// Settles some of the sheets and rulings, so that the rest are new or late.
+pub fn partly_settled(edit rng: Rng, take season: Season) -> Season {
+  share_of_sheets = pick(edit rng, [0.5, 0.8, 1.0])
+  share_of_rulings = pick(edit rng, [0.0, 0.5])
+  for edit ruling in season.rulings { ruling.settled = rng.chance(share_of_rulings) }
+  for edit fixture in season.fixtures {
+    if edit fixture.sheet is some(sheet) { sheet.settled = rng.chance(share_of_sheets) }
+  }
+
+  season
+}
+
 fn pick<T: Copy>(edit rng: Rng, items: [T]) -> T {
   rng.choice(items) else panic("there's a choice")
 }
@@ -45,12 +71,24 @@ fn pick<T: Copy>(edit rng: Rng, items: [T]) -> T {
 fn up_to(edit rng: Rng, most: u8) -> u32 { u32(rng.between(0, most)) }
 
 fn random_code(edit rng: Rng) -> Code {
-  accumulation = Accumulation { yellows: rng.between(1, 3), matches: 1 }
+  accumulation = Accumulation { yellows: rng.between(1, 3), matches: pick(edit rng, [1, 1, 2]) }
+  var tiebreaks = copy Tiebreak.all
+  rng.shuffle(edit tiebreaks)
+  var fines = strict_code().fines
+  if rng.chance(0.2) { fines.yellow = 0 }
+
   Code {
-    ..strict_code(),
+    // With so few points to be had, teams are often level.
+    points: pick(edit rng, [strict_code().points, Points { win: 1, draw: 0, loss: 0, forfeit: 0 }]),
+    tiebreaks: copy tiebreaks[..rng.between(0, 4)],
+    fines,
     forfeit_goals: 3,
     bigger_win_stands: rng.chance(0.5),
-    bans: Bans { red: up_to(edit rng, 2), second_yellow: 1, accumulation },
+    bans: Bans {
+      red: up_to(edit rng, 2),
+      second_yellow: pick(edit rng, [1, 1, 2]),
+      accumulation: if rng.chance(0.9) { accumulation } else { none },
+    },
     served_in: ServedIn {
       annulled: rng.chance(0.3),
       own_forfeit: rng.chance(0.3),
@@ -97,9 +135,9 @@ fn random_lineup(edit rng: Rng, season: Season, team: Str, kickoff: Moment) -> L
 }
 
 fn random_ruling(edit rng: Rng, season: Season) -> Ruling? {
-  index = rng.below(season.fixtures.size)
-  fixture = season.fixtures[index]
-  issued = 10 * (index + 1) + pick(edit rng, [0, 5, 10, 15, 25, 90])
+  fixture = pick(edit rng, season.fixtures)
+  issued =
+    (fixture.kickoff - day(0)).seconds() / 24h.seconds() + pick(edit rng, [0, 5, 10, 15, 25, 90])
   match rng.below(10) {
     0..=1 => return annul(issued, fixture.id)
     2 => return award(issued, fixture.id, pick(edit rng, Offender.all))

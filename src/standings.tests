@@ -11,8 +11,11 @@ fn forfeit(by: Offender, home_goals: u32, away_goals: u32) -> Game {
   Game { home: "A", away: "B", result: :forfeited(Forfeit { by, score }) }
 }
 
-fn order(tiebreaks: [Tiebreak], games: [Game]) -> Text {
-  rows = standings(Code { ..strict_code(), tiebreaks: copy tiebreaks }, ["A", "B", "C"], games)
+const three_teams: List<Text> = ["A", "B", "C"]
+const four_teams: List<Text> = ["A", "B", "C", "D"]
+
+fn order(tiebreaks: [Tiebreak], games: [Game], teams: [Text] = three_teams) -> Text {
+  rows = standings(Code { ..strict_code(), tiebreaks: copy tiebreaks }, teams, games)
   rows.map(row => "{row.rank}{row.team}").join(" ")
 }
 
@@ -46,6 +49,34 @@ test "one win ranks above three draws only if the code says so" {
   games = [game("C", "B", 1, 0), game("A", "B", 0, 0), game("A", "B", 0, 0), game("A", "B", 0, 0)]
   expect order([], games) == "1A 1B 1C"
   expect order([:wins], games) == "1C 2A 2B"
+}
+
+// All three end on 6 points. Among themselves, A has 6, B has 3 and C has 0, while D's matches give
+// them the opposite order on goal difference.
+test "head-to-head among three level teams counts only their matches with each other" {
+  among: List<Game> = [game("A", "B", 1, 0), game("C", "A", 0, 1), game("B", "C", 1, 0)]
+  games = among + [game("B", "D", 5, 0), game("C", "D", 9, 0), game("D", "C", 0, 9)]
+  expect order([:head_to_head, :goal_difference], games, four_teams) == "1A 2B 3C 4D"
+  expect order([:goal_difference, :head_to_head], games, four_teams) == "1C 2B 3A 4D"
+}
+
+test "three teams that beat each other in a circle go on to the next tiebreak" {
+  games = [game("A", "B", 1, 0), game("B", "C", 2, 0), game("C", "A", 6, 0)]
+  expect order([:head_to_head], games) == "1A 1B 1C"
+  expect order([:head_to_head, :goal_difference], games) == "1C 2B 3A"
+}
+
+// All three end on 6 points, and among themselves A has 6 and the others have 3. B beat C.
+test "head-to-head isn't applied again to the two that it leaves level" {
+  among: List<Game> = [
+    game("A", "B", 1, 0),
+    game("A", "C", 1, 0),
+    game("B", "C", 1, 0),
+    game("C", "A", 1, 0),
+  ]
+  games = among + [game("B", "D", 1, 0), game("C", "D", 5, 0)]
+  expect order([:head_to_head], games, four_teams) == "1A 2B 2C 4D"
+  expect order([:head_to_head, :goal_difference], games, four_teams) == "1A 2C 3B 4D"
 }
 
 expect order([:head_to_head], []) == "1A 1B 1C"
