@@ -119,4 +119,12 @@ pub fn settle(take season: Season) -> Season {
   season
 }
 
+// Strikes these rulings from the records, along with any revocation of them.
+pub fn without(take season: Season, struck: [Ruling]) -> Season {
+  season.rulings.retain(
+    ruling => not struck.any(other => other.id == ruling.id or other.id == ruling.revokes())
+  )
+  season
+}
+
 pub fn replayed(season: Season) -> Replay { replay(season, RulingIndex.new(season)) }

@@ -4,7 +4,7 @@ import random { Rng }
 import ./code { Accumulation, AnnulledCards, Bans, Code, Points, ServedIn, Tiebreak }
 import ./league {
   amend_score, annul, award, clear, day, reassign, red, rescind, revoke, season_of, set_ban,
-  strict_code, unplayed, yellow,
+  strict_code, unplayed, without, yellow,
 }
 import ./results { Offender }
 import ./rulings { Ruling }
@@ -62,6 +62,16 @@ pub fn partly_settled(edit rng: Rng, take season: Season) -> Season {
   }
 
   season
+}
+
+// Strikes about half of the rulings from the records, apart from those that are to be kept.
+pub fn struck_at_random(edit rng: Rng, season: Season, kept: [Ruling]) -> Season {
+  var struck = List<Ruling>()
+  for ruling in season.rulings {
+    if not kept.has(ruling) and rng.chance(0.5) { struck.push(ruling) }
+  }
+
+  without(season, struck)
 }
 
 fn pick<T: Copy>(edit rng: Rng, items: [T]) -> T {
