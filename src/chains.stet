@@ -3,12 +3,14 @@
 // A forfeit rests on a few cards and on a few matches that didn't count, and those matches may be
 // forfeits in their turn. Only a ruling about one of them can bring it about or lift it. So a chain
 // has every such ruling in the whole season, even one that the replay in hand doesn't apply, and
-// that's how the chain of a former forfeit comes to name the ruling that lifted it.
+// that's how the chain of a former forfeit comes to name the ruling that lifted it. A result also
+// rests on the forfeits that didn't happen, and reprieves.stet finds the rulings behind those.
 import bitset { BitSet }
 import ./bookings { Booking, survives_annulment }
 import ./code { AnnulledCards }
 import ./good_faith { KnownBans }
 import ./replay { Outcome, Replay }
+import ./reprieves { Reprieves }
 import ./rulings { Ruling }
 import ./season { Season }
 
@@ -90,12 +92,12 @@ pub fn RulingIndex.rulings_in(self, chain: Chain) -> List<Ruling> {
   chain.list().map(position => @rulings[position])
 }
 
-fn RulingIndex.about_fixture(self, fixture: Str) -> Chain {
+pub fn RulingIndex.about_fixture(self, fixture: Str) -> Chain {
   @on_fixture.get(fixture) else Chain.new()
 }
 
 // Which yellow card brings a ban depends on the player's other yellows too.
-fn RulingIndex.about_ban(self, booking: Booking, outcome: Outcome) -> Chain {
+pub fn RulingIndex.about_ban(self, booking: Booking, outcome: Outcome) -> Chain {
   can_be_voided = not survives_annulment(@annulled_cards, booking.offense)
   var chain = @about_card(booking.card, outcome.fixture, can_be_voided)
   yellows = @yellows.get(booking.player) else return chain
@@ -139,13 +141,17 @@ pub fn Tracer.new() -> Tracer { Tracer {} }
 // The player has to be suspended.
 pub fn Tracer.behind(self, player: Str) -> Chain { @suspensions[player].chain }
 
-// Returns the chain behind this outcome's result.
+// Returns the clearances that a suspended player has had since her suspension began.
+pub fn Tracer.clearances(self, index: RulingIndex, player: Str, kickoff: Moment) -> Chain {
+  index.about_clearances(player, @suspensions[player].since, kickoff)
+}
+
+// Returns the rulings on this match, and those behind the suspensions that forfeit it.
 pub fn Tracer.follow(edit self, index: RulingIndex, known: KnownBans, outcome: Outcome) -> Chain {
   var chain = index.about_fixture(outcome.fixture)
   for player in outcome.culprits() {
-    suspension = @suspensions[player]
-    chain.add_all(suspension.chain)
-    chain.add_all(index.about_clearances(player, suspension.since, outcome.kickoff))
+    chain.add_all(@behind(player))
+    chain.add_all(@clearances(index, player, outcome.kickoff))
     if known.chain(outcome.fixture, player) is some(at_kickoff) { chain.add_all(at_kickoff) }
   }
 
@@ -169,8 +175,16 @@ pub fn Tracer.follow(edit self, index: RulingIndex, known: KnownBans, outcome: O
   chain
 }
 
-// Returns the chain behind each of the replay's results.
-pub fn trace_results(index: RulingIndex, replay: Replay) -> List<Chain> {
-  var tracer = Tracer.new()
-  replay.outcomes.map(outcome => tracer.follow(index, replay.known, outcome))
+// Returns the chain behind each result of this season's replay.
+pub fn trace_results(index: RulingIndex, season: Season, replay: Replay) -> List<Chain> {
+  var tracer = Tracer.new(), reprieves = Reprieves.new(season, season.rulings)
+  var chains = List<Chain>()
+  for position, fixture in season.fixtures_in_order() {
+    outcome = replay.outcomes[position]
+    var chain = reprieves.follow(index, replay.known, tracer, fixture, outcome)
+    chain.add_all(tracer.follow(index, replay.known, outcome))
+    chains.push(chain)
+  }
+
+  chains
 }

@@ -112,8 +112,8 @@ fn to_serve(ban: Ban, rulings: [Ruling]) -> BanToServe {
 
 // Both replays have an outcome for every fixture, in the same order.
 fn changes(season: Season, index: RulingIndex, before: Replay, after: Replay) -> List<Change> {
-  former_chains = trace_results(index, before)
-  chains = trace_results(index, after)
+  former_chains = trace_results(index, season.settled_part(), before)
+  chains = trace_results(index, season, after)
 
   var found = List<Change>()
   for position, fixture in season.fixtures_in_order() {

@@ -4,8 +4,12 @@ import ./league {
 }
 
 // Settles the season, adds the rulings, and lists each changed result with its chain.
-fn chains(season: Season, rulings: [Ruling]) -> Text {
-  settled = settle(season)
+fn chains(season: Season, rulings: [Ruling], late_sheets: [Str] = []) -> Text {
+  var settled = settle(season)
+  for edit fixture in settled.fixtures {
+    if edit fixture.sheet is some(sheet) { sheet.settled = not late_sheets.has(fixture.id) }
+  }
+
   revise(Season { ..settled, rulings: settled.rulings + rulings }).changes
     .map(change => "{change.fixture}:" + change.rulings.map(ruling => " {ruling.id}").join(""))
     .join(", ")
@@ -43,6 +47,56 @@ test "a ruling that ended a club's good faith is named, though it was later revo
   var season = two_bans([set_ban(60, "C1", 3)])
   season.code.good_faith_protects = true
   expect chains(season, [annul(35, "M2"), revoke(55, "R35")]) == "M4: R35 R55 R60, M5: R35 R55 R60"
+}
+
+// a1 and a2 are sent off for one match each. Only a2 plays in M2, and only a1 in M3.
+fn taking_turns(rulings: [Ruling] = []) -> Season {
+  var season = season_of(
+    [
+      played(1, "A", "B", cards: [red("C1", "a1"), red("C2", "a2")]),
+      played(2, "A", "C", out: ["a1"]),
+      played(3, "A", "D", out: ["a2"]),
+    ],
+    rulings,
+  )
+  season.code.bans.red = 1
+  season
+}
+
+test "a ruling that lets a late sheet serve a ban is named by the forfeit that's lifted" {
+  expect chains(taking_turns(), [], ["M2"]) == "M2:"
+
+  ruling = each(rescind(60, "C2"), set_ban(60, "C2", 0), Ruling { ..clear(15, "a2"), id: "R60" })
+  expect chains(taking_turns(), [ruling], ["M2"]) == "M3: R60"
+  expect chains(taking_turns([ruling]), [], ["M2"]) == "M3: R60"
+}
+
+test "rulings that lift a forfeit together, or that each would, are all named" {
+  expect chains(taking_turns([annul(50, "M2")]), [revoke(60, "R50"), rescind(61, "C2")])
+    == "M2: R50 R60 R61, M3: R50 R60 R61"
+  expect chains(taking_turns(), [rescind(60, "C2"), clear(15, "a2")], ["M2"]) == "M3: R60"
+  expect chains(taking_turns(), [rescind(60, "C2"), set_ban(61, "C2", 0)], ["M2"]) == "M3: R60 R61"
+}
+
+test "a ruling that let a club play in good faith is named, though it was later revoked" {
+  var season = taking_turns()
+  season.code.good_faith_protects = true
+  expect chains(season, [rescind(15, "C2"), revoke(60, "R15")], ["M2"]) == "M3: R15 R60"
+}
+
+test "a ruling that spared a player is named only until she would have served the ban" {
+  season = season_of(
+    [
+      played(1, "A", "B", cards: [red("C1", "a1")]),
+      played(2, "A", "C", out: ["a1"]),
+      played(3, "A", "D"),
+      played(4, "A", "B", out: ["a1"]),
+      played(5, "A", "C"),
+    ],
+    [rescind(15, "C1")],
+  )
+  expect chains(season, [2, 3, 4, 5].map(number => amend_score(60 + number, "M{number}", 0, 0)))
+    == "M2: R62, M3: R15 R63, M4: R64, M5: R65"
 }
 
 test "a new match is a change only if it doesn't stand as it was played" {

@@ -2,17 +2,26 @@
 // that had been issued by then left its player nothing to serve.
 import ./chains { Chain, RulingIndex, Tracer }
 import ./replay { Replay }
+import ./reprieves { Reprieves }
 import ./rulings { Ruling }
 import ./season { Fixture, Season }
 
 // The appearances by players who were suspended on the record as it stood at kickoff, by fixture
 // and player. Each has the chain that was behind it then, which later rulings may have undone.
-pub type KnownBans { chains: Map<(Text, Text), Chain> = Map() }
+pub type KnownBans {
+  chains: Map<(Text, Text), Chain> = Map(),
+  reprieves: Map<(Text, Text), Chain> = Map(),  // These are for players whom rulings had spared.
+}
 
 pub fn KnownBans.has(self, fixture: Str, player: Str) -> Bool { @chains.has((fixture, player)) }
 
 pub fn KnownBans.chain(self, fixture: Str, player: Str) -> read Chain? {
   @chains.get((fixture, player))
+}
+
+// Returns the rulings without which the player might have had more to serve at that kickoff.
+pub fn KnownBans.reprieve(self, fixture: Str, player: Str) -> read Chain? {
+  @reprieves.get((fixture, player))
 }
 
 pub fn KnownBans.new(season: Season, index: RulingIndex) -> KnownBans {
@@ -31,12 +40,7 @@ pub fn KnownBans.new(season: Season, index: RulingIndex) -> KnownBans {
       for earlier in fixtures[..position] { record.play(earlier, index) }
     }
 
-    for player in record.replay.suspensions.players() {
-      if fixture.fields(player) {
-        record.replay.known.chains[(fixture.id, player)] = record.tracer.behind(player)
-      }
-    }
-
+    record.note_lineups(fixture)
     record.play(fixture, index)
   }
 
@@ -44,14 +48,32 @@ pub fn KnownBans.new(season: Season, index: RulingIndex) -> KnownBans {
 }
 
 // The season so far, as it looks under the rulings so far.
-type Record { replay: Replay, tracer: Tracer }
+type Record { replay: Replay, tracer: Tracer, reprieves: Reprieves }
 
 fn Record.new(season: Season, rulings: [Ruling], take known: KnownBans) -> Record {
-  Record { replay: Replay.new(season, rulings, known), tracer: Tracer.new() }
+  Record {
+    replay: Replay.new(season, rulings, known),
+    tracer: Tracer.new(),
+    reprieves: Reprieves.new(season, rulings),
+  }
+}
+
+// Notes what the clubs know about the players whom they're about to field.
+fn Record.note_lineups(edit self, fixture: Fixture) {
+  sheet = fixture.sheet else return
+  suspended = @replay.suspensions.players()
+  for player in sheet.home_lineup + sheet.away_lineup {
+    if suspended.has(player) {
+      @replay.known.chains[(fixture.id, player)] = @tracer.behind(player)
+    } else if @reprieves.behind(player) is some(chain) {
+      @replay.known.reprieves[(fixture.id, player)] = chain
+    }
+  }
 }
 
 fn Record.play(edit self, fixture: Fixture, index: RulingIndex) {
   @replay.play(fixture)
   outcome = @replay.outcomes.last() else panic("a fixture was just played")
+  _ = @reprieves.follow(index, @replay.known, @tracer, fixture, outcome)
   _ = @tracer.follow(index, @replay.known, outcome)
 }

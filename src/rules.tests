@@ -2,8 +2,8 @@
 import random
 import ./fines { Fine }
 import ./forfeits { Revision, revise }
-import ./league { settle }
-import ./random_seasons { random_season }
+import ./league { settle, without }
+import ./random_seasons { partly_settled, random_season, struck_at_random }
 import ./season { Season }
 
 fn seasons(seed: u64, count: Int = 5) -> List<Season> {
@@ -19,6 +19,23 @@ test "a ruling is named by every result that would be different without it" (see
       for change in revise(revised).changes {
         expect change.rulings.any(named => named.id == ruling.id)
       }
+    }
+  }
+}
+
+test "the rulings that a change names are enough to bring it about" (seed: u64) {
+  var rng = random.new(seed)
+  season = partly_settled(edit rng, random_season(edit rng))
+  for change in revise(season).changes {
+    unnamed = season.rulings.filter(ruling => not change.rulings.has(ruling))
+    if unnamed.is_empty() { continue }
+
+    // The others are struck all at once, at random, and one at a time.
+    trials = [without(season, unnamed), struck_at_random(edit rng, season, change.rulings)][..]
+      + unnamed.map(ruling => without(season, [ruling]))
+    for trial in trials {
+      expect revise(trial).changes
+        .any(same => (same.fixture, same.was, same.now) == (change.fixture, change.was, change.now))
     }
   }
 }
