@@ -52,6 +52,47 @@ pub fn random_season(edit rng: Rng) -> Season {
   season
 }
 
+// Makes a season in which rulings soften most of the cards, so that many results depend on forfeits
+// that don't happen.
+pub fn lenient_season(edit rng: Rng) -> Season {
+  var season = random_season(edit rng)
+  var softened = List<Ruling>()
+  for edit fixture in season.fixtures {
+    edit sheet = fixture.sheet else continue
+    if rng.chance(0.5) and season.rulings.all(ruling => not is_on_card_in(ruling, sheet)) {
+      sheet.cards.clear()
+    }
+
+    for card in sheet.cards {
+      issued = days(fixture.kickoff) + pick(edit rng, [5, 5, 15, 90])
+      ruling = pick(edit rng, [
+        rescind(issued, card.id),
+        set_ban(issued, card.id, 0),
+        clear(issued, card.player),
+      ])
+      if rng.chance(0.7) { softened.push(Ruling { ..ruling, id: "S{softened.size}" }) }
+    }
+  }
+
+  season.rulings += softened
+  season
+}
+
+fn is_on_card_in(ruling: Ruling, sheet: Sheet) -> Bool {
+  sheet.cards.any(card => card.id == card_of(ruling))
+}
+
+pub fn card_of(ruling: Ruling) -> Text? {
+  match ruling.decision {
+    :rescind(it) => it.card
+    :set_ban(it) => it.card
+    :reassign(it) => it.card
+    else => none
+  }
+}
+
+fn days(time: Moment) -> Int { (time - day(0)).seconds() / 24h.seconds() }
+
 // Settles some of the sheets and rulings, so that the rest are new or late.
 pub fn partly_settled(edit rng: Rng, take season: Season) -> Season {
   share_of_sheets = pick(edit rng, [0.5, 0.8, 1.0])
@@ -146,8 +187,7 @@ fn random_lineup(edit rng: Rng, season: Season, team: Str, kickoff: Moment) -> L
 
 fn random_ruling(edit rng: Rng, season: Season) -> Ruling? {
   fixture = pick(edit rng, season.fixtures)
-  issued =
-    (fixture.kickoff - day(0)).seconds() / 24h.seconds() + pick(edit rng, [0, 5, 10, 15, 25, 90])
+  issued = days(fixture.kickoff) + pick(edit rng, [0, 5, 10, 15, 25, 90])
   match rng.below(10) {
     0..=1 => return annul(issued, fixture.id)
     2 => return award(issued, fixture.id, pick(edit rng, Offender.all))
