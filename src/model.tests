@@ -9,10 +9,19 @@ import ./rulings { Ruling }
 import ./season { Fixture, Score, Season, Sheet }
 import ./standings { Row }
 
-data Match { id: Text, home: Text, away: Text, result: Result }
+pub data Match { id: Text, home: Text, away: Text, result: Result, rests_on: Set<Ground> }
 data Debt { player: Text, card: Text, since: Moment, left: Int }
 
-data Model {
+// Something that a result or a suspension rests on.
+pub type Ground =
+  | fixture(Text)
+  | ban(card: Text, player: Text, offense: Offense, fixture: Text)
+  | no_clearance(player: Text, since: Moment, until: Moment)
+
+// A player's unbroken run of being suspended.
+data Spell { since: Moment, rests_on: Set<Ground> = Set() }
+
+pub data Model {
   season: Season,
   rulings: List<Ruling>,  // These are the ones in force, oldest first.
   matches: List<Match> = [],
@@ -20,6 +29,7 @@ data Model {
   debts: List<Debt> = [],
   lone_yellows: List<Text> = [],
   fines: List<Fine> = [],
+  spells: Map<Text, Spell> = Map(),
 }
 
 // Replays the matches before `time`, under the rulings that were issued before it.
@@ -32,9 +42,9 @@ fn model_at(season: Season, time: Moment) -> Model {
   model
 }
 
-fn final_model(season: Season) -> Model { model_at(season, Moment.epoch() + 24h * 1000) }
+pub fn final_model(season: Season) -> Model { model_at(season, Moment.epoch() + 24h * 1000) }
 
-fn last_revised(take season: Season) -> Model {
+pub fn last_revised(take season: Season) -> Model {
   season.rulings.retain(ruling => ruling.settled)
   for edit fixture in season.fixtures {
     if fixture.sheet?.settled != true { fixture.sheet = none }
@@ -84,16 +94,17 @@ fn Model.play(edit self, fixture: Fixture) {
     }
   }
 
+  var rests_on = Set.of([Ground.fixture(fixture.id)])
   for side, lineup in lineups {
     for player in lineup {
-      verdict = @verdict(player, fixture, is_annulled) else continue
+      verdict = @verdict(player, fixture, is_annulled, edit rests_on) else continue
       @appearances.push("{fixture.id} {player} {verdict}")
       if verdict == "forfeit" { forfeits[side] = true }
     }
   }
 
   result: Result = if is_annulled { :annulled } else { @result(score, forfeits) }
-  @matches.push(Match { id: fixture.id, home: fixture.home, away: fixture.away, result })
+  @matches.push(Match { id: fixture.id, home: fixture.home, away: fixture.away, result, rests_on })
 
   for side, team in [fixture.home, fixture.away] {
     var needs = List<Bool>()
@@ -101,7 +112,14 @@ fn Model.play(edit self, fixture: Fixture) {
     if forfeits[side] { needs.push(code.served_in.own_forfeit) }
     if forfeits[1 - side] { needs.push(code.served_in.opponent_forfeit) }
     if score is none { needs.push(forfeits.has(true) and code.served_in.walkover) }
-    if not needs.has(false) { @serve(team, lineups[side], fixture.kickoff) }
+    for player in @absent(team, lineups[side], fixture.kickoff) {
+      if not needs.has(false) {
+        @serve(player, fixture.kickoff)
+      } else if edit @spells.get(player) is some(spell) {
+        spell.rests_on.add_all(rests_on)
+      }
+    }
+
     if forfeits[side] {
       @fines.push(Fine { team, fixture: fixture.id, reason: :forfeit, amount: code.fines.forfeit })
     }
@@ -110,19 +128,30 @@ fn Model.play(edit self, fixture: Fixture) {
   if fixture.sheet is some(sheet) { @book(fixture, sheet, is_annulled) }
 }
 
-fn Model.verdict(self, player: Str, fixture: Fixture, is_annulled: Bool) -> Text? {
+fn Model.verdict(
+  self,
+  player: Str,
+  fixture: Fixture,
+  is_annulled: Bool,
+  edit rests_on: Set<Ground>,
+) -> Text? {
   debts = @debts.filter(debt => debt.player == player and debt.left > 0)
   if debts.is_empty() { return none }
   if debts.all(debt => @is_cleared(debt, fixture.kickoff)) { return "cleared" }
   if is_annulled { return "annulled" }
-  if not @season.code.good_faith_protects { return "forfeit" }
-
-  then = model_at(@season, fixture.kickoff)
-  if then.debts.any(debt => debt.player == player and debt.left > 0) {
-    "forfeit"
-  } else {
-    "good_faith"
+  if @season.code.good_faith_protects {
+    then = model_at(@season, fixture.kickoff)
+    if not then.owes(player) { return "good_faith" }
+    rests_on.add_all(then.spells[player].rests_on)
   }
+
+  rests_on.add_all(@spells[player].rests_on)
+  rests_on.add(:no_clearance(player, @spells[player].since, fixture.kickoff))
+  "forfeit"
+}
+
+fn Model.owes(self, player: Str) -> Bool {
+  @debts.any(debt => debt.player == player and debt.left > 0)
 }
 
 fn Model.result(self, played: Score?, forfeits: [Bool]) -> Result {
@@ -150,21 +179,23 @@ fn Model.result(self, played: Score?, forfeits: [Bool]) -> Result {
   )
 }
 
-fn Model.serve(edit self, team: Str, lineup: [Text], kickoff: Moment) {
-  for player in copy @season.players {
+fn Model.absent(self, team: Str, lineup: [Text], kickoff: Moment) -> List<Text> {
+  @season.players.filter_map(player => {
     var her_team = player.team
     for transfer in player.transfers.sorted_by(transfer => transfer.at) {
       if transfer.at <= kickoff { her_team = transfer.to }
     }
 
-    if her_team != team or lineup.has(player.name) { continue }
+    if her_team == team and not lineup.has(player.name) { player.name } else { none }
+  })
+}
 
-    open = List
-      .filled_by(@debts.size, at => at)
-      .filter(at => @debts[at].player == player.name and @debts[at].left > 0)
-    first = open.min_by(at => (@is_cleared(@debts[at], kickoff), at)) else continue
-    @debts[first].left -= 1
-  }
+fn Model.serve(edit self, player: Str, kickoff: Moment) {
+  open = List
+    .filled_by(@debts.size, at => at)
+    .filter(at => @debts[at].player == player and @debts[at].left > 0)
+  first = open.min_by(at => (@is_cleared(@debts[at], kickoff), at)) else return
+  @debts[first].left -= 1
 }
 
 fn Model.book(edit self, fixture: Fixture, sheet: Sheet, is_annulled: Bool) {
@@ -203,6 +234,11 @@ fn Model.book(edit self, fixture: Fixture, sheet: Sheet, is_annulled: Bool) {
 
     for ruling in @rulings {
       if ruling.decision is :set_ban(it) and it.card == card.id { left = it.matches }
+    }
+
+    if not @owes(card.player) { @spells[card.player] = Spell { since: fixture.kickoff } }
+    if left > 0 {
+      @spells[card.player].rests_on.add(:ban(card.id, card.player, offense, fixture.id))
     }
 
     @debts.push(Debt { player: card.player, card: card.id, since: fixture.kickoff, left })

@@ -54,7 +54,7 @@ pub fn random_season(edit rng: Rng) -> Season {
 
 // Makes a season in which rulings soften most of the cards, so that many results depend on forfeits
 // that don't happen.
-pub fn lenient_season(edit rng: Rng) -> Season {
+fn lenient_season(edit rng: Rng) -> Season {
   var season = random_season(edit rng)
   var softened = List<Ruling>()
   for edit fixture in season.fixtures {
@@ -92,6 +92,12 @@ pub fn card_of(ruling: Ruling) -> Text? {
 }
 
 fn days(time: Moment) -> Int { (time - day(0)).seconds() / 24h.seconds() }
+
+// Makes a season of either kind, which is partly settled.
+pub fn mixed_season(edit rng: Rng) -> Season {
+  season = if rng.chance(0.7) { lenient_season(edit rng) } else { random_season(edit rng) }
+  partly_settled(edit rng, season)
+}
 
 // Settles some of the sheets and rulings, so that the rest are new or late.
 pub fn partly_settled(edit rng: Rng, take season: Season) -> Season {

@@ -3,7 +3,7 @@ import random
 import ./fines { Fine }
 import ./forfeits { Revision, revise }
 import ./league { settle, without }
-import ./random_seasons { lenient_season, partly_settled, random_season, struck_at_random }
+import ./random_seasons { mixed_season, random_season, struck_at_random }
 import ./season { Season }
 
 fn seasons(seed: u64, count: Int = 5) -> List<Season> {
@@ -25,8 +25,7 @@ test "a ruling is named by every result that would be different without it" (see
 
 test "the rulings that a change names are enough to bring it about" (seed: u64) {
   var rng = random.new(seed)
-  drawn = if rng.chance(0.7) { lenient_season(edit rng) } else { random_season(edit rng) }
-  season = partly_settled(edit rng, drawn)
+  season = mixed_season(edit rng)
   for change in revise(season).changes {
     unnamed = season.rulings.filter(ruling => not change.rulings.has(ruling))
     if unnamed.is_empty() { continue }
