@@ -1,0 +1,69 @@
+import ./forfeits { revise }
+import ./league {
+  amend_score, annul, award, clear, played, red, rescind, revoke, season_of, unplayed, yellow,
+}
+
+// Adds a ruling R99 that changes the last match, and lists that change's chain.
+fn named(take season: Season, last: Ruling? = none) -> Text {
+  fixture = season.fixtures[season.fixtures.size - 1].id
+  season.code.bans.red = 1
+  season.rulings.push(last else amend_score(99, fixture, 0, 0))
+  change = revise(season).changes.first_where(change => change.fixture == fixture)
+    else panic("R99 changes the match")
+  change.rulings.map(ruling => ruling.id).join(" ")
+}
+
+// a1 is sent off in M1, and plays in the match after these.
+fn comeback(between: [Fixture], rulings: [Ruling]) -> Season {
+  first = played(1, "A", "B", cards: [red("C1", "a1")])
+  season_of([first][..] + between + [played(between.size + 2, "A", "D")], rulings)
+}
+
+test "a ruling that lets a missed match count is named, unless she missed another as well" {
+  missed = played(2, "A", "C", out: ["a1"])
+  rulings = [annul(25, "M2"), each(revoke(26, "R25"), amend_score(26, "M2", 1, 1))]
+  expect named(comeback([missed], rulings)) == "R25 R26 R99"
+  expect named(comeback([missed, played(3, "A", "B", out: ["a1"])], rulings)) == "R99"
+
+  var season = comeback([unplayed(2, "A", "C")], [award(21, "M2", :away)])
+  season.code.served_in.walkover = true
+  expect named(season) == "R21 R99"
+}
+
+test "an annulment is named if it saved a missed match from being a forfeit" {
+  var season = comeback(
+    [played(2, "A", "C", out: ["a1"]), played(3, "A", "B", out: ["a2"])],
+    [annul(25, "M2")],
+  )
+  season.fixtures[0] = played(1, "A", "B", cards: [red("C1", "a1"), red("C2", "a2")])
+  season.code.served_in.annulled = true
+  expect named(season) == "R25 R99"
+}
+
+test "sparing a player has no bearing on a match that's annulled, or that her team forfeits" {
+  season = comeback([], [rescind(15, "C1")])
+  expect named(season, each(annul(99, "M2"), award(99, "M2", :home))) == "R99"
+  expect named(season, award(99, "M2", :away)) == "R15 R99"
+}
+
+test "it has none where good faith would have protected the club in any case" {
+  var season = comeback([played(2, "A", "C", out: ["a1"])], [annul(60, "M2"), revoke(61, "R60")])
+  expect named(season) == "R60 R61 R99"
+  season.code.good_faith_protects = true
+  expect named(season) == "R99"
+}
+
+test "a clearance is named along with the ruling on a later card that it wouldn't cover" {
+  season =
+    comeback([played(2, "A", "C", cards: [red("C2", "a1")])], [clear(15, "a1"), rescind(25, "C2")])
+  expect named(season) == "R15 R25 R99"
+}
+
+test "a yellow that could be a second, or complete an accumulation, depends on both" {
+  fixtures = [
+    played(1, "A", "B", cards: [yellow("Y1", "a1")]),
+    played(2, "A", "C", cards: [yellow("Y2", "a1"), yellow("Y3", "a1")]),
+    played(3, "A", "D"),
+  ]
+  expect named(season_of(fixtures, [rescind(15, "Y1"), rescind(25, "Y2")])) == "R15 R25 R99"
+}
