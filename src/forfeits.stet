@@ -4,7 +4,8 @@ import ./clearances { clearance }
 import ./fines { Adjustments, adjustments, fines_for }
 import ./grounds { Step, grounds }
 import ./promises {
-  describes, forfeits_for_cause, honors_clearances, points_from, serves_by_the_code, unserved,
+  describes, forfeits_for_cause, has_due_result, honors_clearances, points_from, serves_by_the_code,
+  unserved,
 }
 import ./replay { Outcome, Replay, replay }
 import ./results { Game, Result }
@@ -58,6 +59,16 @@ pub fn revise(season: Season) -> Revision fails Problem {
       row.points == result.outcomes.sum(outcome => {
         points_from(season.code.points, outcome.home, outcome.away, outcome.result, row.team)
       })
+    }
+  }
+
+  // Each result is the one that its sheet, the rulings in force and the verdicts call for.
+  claim if succeeds {
+    every outcome in result.outcomes {
+      any fixture in season.fixtures {
+        describes(outcome, fixture)
+          and has_due_result(season.code, season.rulings, fixture, outcome)
+      }
     }
   }
 

@@ -1,11 +1,11 @@
 // The terms that the library's claims are stated in. None of this is compiled, and it's kept apart
 // from the code that it judges, so that one slip can't change both.
 import ./bookings { Booking }
-import ./code { Points, ServedIn }
+import ./code { Code, Points, ServedIn }
 import ./replay { Absence, Outcome }
-import ./results { Offender, Result }
-import ./rulings { Ruling }
-import ./season { Fixture, Side }
+import ./results { Forfeit, Offender, Result }
+import ./rulings { Ruling, Status }
+import ./season { Fixture, Score, Side }
 import ./suspensions { Ban }
 
 // What one team gets from a result, as the home team or the away team.
@@ -119,15 +119,50 @@ pub spec fn honors_clearances(rulings: [Ruling], earlier: [Outcome], outcome: Ou
   }
 }
 
-spec fn is_forfeited_by(result: Result, side: Side) -> Bool {
-  result is :forfeited(forfeit)
-    and forfeit.by != (if side is :home { Offender.away } else { Offender.home })
+spec fn is_among(by: Offender, side: Side) -> Bool {
+  by != (if side is :home { Offender.away } else { Offender.home })
 }
 
-pub spec fn is_awarded(rulings: [Ruling], fixture: Text, by: Offender) -> Bool {
-  any ruling in rulings {
-    ruling.decision is :forfeit(award) and award.fixture == fixture and award.by == by
+spec fn is_forfeited_by(result: Result, side: Side) -> Bool {
+  result is :forfeited(forfeit) and is_among(forfeit.by, side)
+}
+
+// Those with the same time stay in the order that they're listed in.
+pub spec fn oldest_first(rulings: [Ruling]) -> [Ruling] {
+  rulings.sorted_by(ruling => ruling.issued)
+}
+
+pub spec fn in_force(rulings: [Ruling]) -> [Ruling] {
+  claim every ruling in result { rulings.has(ruling) and not is_revoked(rulings, ruling.id) }
+
+  oldest_first(rulings).filter(ruling => not is_revoked(rulings, ruling.id))
+}
+
+pub spec fn is_revoked(rulings: [Ruling], id: Text) -> Bool {
+  any ruling in rulings { ruling.decision is :revoke(revoke) and revoke.ruling == id }
+}
+
+// The latest of these rulings on a match decides how it stands.
+pub spec fn status_under(rulings: [Ruling], fixture: Text) -> Status {
+  claim if result is :forfeited(by) {
+    any ruling in rulings {
+      ruling.decision is :forfeit(it) and it.fixture == fixture and it.by == by
+    }
   }
+
+  latest = rulings.last() else return :stands
+  match latest.decision {
+    :annul(it) if it.fixture == fixture => :annulled
+    :forfeit(it) if it.fixture == fixture => :forfeited(it.by)
+    :amend_score(it) if it.fixture == fixture => :stands
+    else => status_under(rulings[..rulings.size - 1], fixture)
+  }
+}
+
+pub spec fn amended_score(rulings: [Ruling], fixture: Text) -> Score? {
+  latest = rulings.last() else return none
+  if latest.decision is :amend_score(it) and it.fixture == fixture { return it.score }
+  amended_score(rulings[..rulings.size - 1], fixture)
 }
 
 spec fn has_culprit(outcome: Outcome, side: Side) -> Bool {
@@ -136,7 +171,49 @@ spec fn has_culprit(outcome: Outcome, side: Side) -> Bool {
   }
 }
 
-// A team forfeits if one of its appearances has that verdict, and otherwise only by a ruling.
+spec fn must_forfeit(status: Status, outcome: Outcome, side: Side) -> Bool {
+  has_culprit(outcome, side) or (status is :forfeited(by) and is_among(by, side))
+}
+
+spec fn is_forfeit_score(code: Code, forfeit: Forfeit, played: Score?) -> Bool {
+  if forfeit.by is :both { return forfeit.score.home == 0 and forfeit.score.away == 0 }
+
+  if code.bigger_win_stands and played is some(score) {
+    lead = if forfeit.by is :away { score.home - score.away } else { score.away - score.home }
+    if lead > code.forfeit_goals { return forfeit.score == score }
+  }
+
+  (forfeit.score.home, forfeit.score.away)
+    == if forfeit.by is :away { (code.forfeit_goals, 0) } else { (0, code.forfeit_goals) }
+}
+
+// The result is the one that the sheet, the rulings in force and the verdicts call for.
+pub spec fn has_due_result(
+  code: Code,
+  rulings: [Ruling],
+  fixture: Fixture,
+  outcome: Outcome,
+) -> Bool {
+  opaque
+  status = status_under(in_force(rulings), fixture.id)
+  amended = amended_score(in_force(rulings), fixture.id)
+  played: Score? = if fixture.sheet is some(sheet) { amended else sheet.score } else { none }
+  home_forfeits = must_forfeit(status, outcome, :home)
+  away_forfeits = must_forfeit(status, outcome, :away)
+  is_lawful = not home_forfeits and not away_forfeits
+
+  (outcome.result is :annulled) == (status is :annulled) and match outcome.result {
+    :annulled => is_lawful
+    :unplayed => is_lawful and played is none
+    :stands(score) => is_lawful and played == score
+    :forfeited(forfeit) => is_among(forfeit.by, :home) == home_forfeits
+      and is_among(forfeit.by, :away) == away_forfeits
+      and is_forfeit_score(code, forfeit, played)
+  }
+}
+
+// A team forfeits if one of its appearances has that verdict, and otherwise only by a ruling that
+// hasn't been revoked.
 pub spec fn forfeits_for_cause(rulings: [Ruling], outcome: Outcome) -> Bool {
   every side: Side {
     if has_culprit(outcome, side) {
@@ -146,6 +223,15 @@ pub spec fn forfeits_for_cause(rulings: [Ruling], outcome: Outcome) -> Bool {
         or is_awarded(rulings, outcome.fixture, :both)
         or is_awarded(rulings, outcome.fixture, if side is :home { :home } else { :away })
     }
+  }
+}
+
+pub spec fn is_awarded(rulings: [Ruling], fixture: Text, by: Offender) -> Bool {
+  any ruling in rulings {
+    ruling.decision is :forfeit(award)
+      and award.fixture == fixture
+      and award.by == by
+      and not is_revoked(rulings, ruling.id)
   }
 }
 

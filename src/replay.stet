@@ -4,8 +4,8 @@ import ./chains { RulingIndex }
 import ./code { Code }
 import ./good_faith { KnownBans }
 import ./promises {
-  describes, forfeits_for_cause, honors_clearances, is_banned_since, left_to_serve, matches_served,
-  serves_by_the_code, unserved,
+  describes, forfeits_for_cause, has_due_result, in_force, honors_clearances, is_banned_since,
+  left_to_serve, matches_served, serves_by_the_code, unserved,
 }
 import ./results { Forfeit, Offender, Result }
 import ./rulings { Docket, Order, Ruling }
@@ -56,7 +56,7 @@ pub type Replay {
   pub readonly suspensions: Suspensions,
   pub readonly outcomes: List<Outcome>,  // These are in the order of their kickoffs.
 }
-  claim @docket.awards_come_from(@rulings)
+  claim @docket.follows(in_force(@rulings))
   claim every ban in @suspensions.bans { is_banned_since(@outcomes, ban.player, ban.earned_at) }
 
 // The season has to be valid. The index may have rulings that the season doesn't.
@@ -67,6 +67,7 @@ pub fn replay(season: Season, index: RulingIndex) -> Replay {
   claim every at, outcome in result.outcomes {
     describes(outcome, fixtures[at])
       and serves_by_the_code(season.code.served_in, fixtures[at], outcome)
+      and has_due_result(season.code, season.rulings, fixtures[at], outcome)
       and forfeits_for_cause(season.rulings, outcome)
       and honors_clearances(season.rulings, result.outcomes[..at], outcome)
   }
@@ -102,6 +103,7 @@ pub fn Replay.play(edit self, fixture: Fixture) {
     and @outcomes == old @outcomes + [outcome]
     and describes(outcome, fixture)
     and serves_by_the_code(@code.served_in, fixture, outcome)
+    and has_due_result(@code, @rulings, fixture, outcome)
     and forfeits_for_cause(@rulings, outcome)
     and honors_clearances(@rulings, old @outcomes, outcome)
   claim every player: Text {

@@ -1,6 +1,6 @@
 // The league's rulings, and what those that are in force add up to.
 import json { Json }
-import ./promises { is_awarded }
+import ./promises { amended_score, in_force, is_revoked, oldest_first, status_under }
 import ./results { Offender }
 import ./season { Card, Score }
 
@@ -46,20 +46,40 @@ pub type Docket {
 // Applies the rulings that haven't been revoked. Where they conflict, the latest wins. Clearances
 // aren't here, since what matters is whether one was in force at a kickoff.
 pub fn Docket.new(rulings: [Ruling]) -> Docket {
-  claim result.awards_come_from(rulings)
+  claim result.follows(in_force(rulings))
 
   revoked = Set.of(rulings.filter_map(ruling => ruling.revokes()))
+  by_date = rulings.sorted_by(ruling => ruling.issued)
+  prove every ruling in by_date { revoked.has(ruling.id) == is_revoked(rulings, ruling.id) }
+  prove identical(by_date, oldest_first(rulings)) by {
+    stable_sorts_agree(by_date, oldest_first(rulings), rulings, (a, b) => a.issued < b.issued)
+  }
+
+  standing = by_date.filter(ruling => not revoked.has(ruling.id))
+  prove identical(standing, in_force(rulings)) by {
+    filter_same(
+      by_date,
+      ruling => not revoked.has(ruling.id),
+      ruling => not is_revoked(rulings, ruling.id),
+    )
+  }
+
   var docket = Docket {}
-  for ruling in rulings.sorted_by(ruling => ruling.issued) {
-    if not revoked.has(ruling.id) { docket.apply(ruling.decision) }
+  for at, ruling in standing {
+    invariant docket.follows(standing[..at])
+
+    prove standing[..at + 1] == standing[..at] + [ruling]
+    docket.apply(ruling, proof_only(standing[..at]))
   }
 
   docket
 }
 
-pub spec fn Docket.awards_come_from(self, rulings: [Ruling]) -> Bool {
-  every fixture, order in @orders {
-    if order.status is :forfeited(by) { is_awarded(rulings, fixture, by) }
+// The docket says what these rulings do, if they're applied in order.
+pub spec fn Docket.follows(self, rulings: [Ruling]) -> Bool {
+  every fixture: Text {
+    @order(fixture).status == status_under(rulings, fixture)
+      and @order(fixture).score == amended_score(rulings, fixture)
   }
 }
 
@@ -67,8 +87,11 @@ pub fn Ruling.revokes(self) -> Text? {
   if @decision is :revoke(revoke) { revoke.ruling } else { none }
 }
 
-fn Docket.apply(edit self, decision: Decision) {
-  match decision {
+fn Docket.apply(edit self, ruling: Ruling, earlier: ProofOnly<List<Ruling>>) {
+  proved require @follows(earlier)
+  claim @follows(earlier + [ruling])
+
+  match ruling.decision {
     :annul(annul) => @orders.get_or_insert(annul.fixture, Order {}).status = :annulled
     :forfeit(award) => @orders.get_or_insert(award.fixture, Order {}).status = :forfeited(award.by)
     :amend_score(amend) => @orders[amend.fixture] = Order { score: amend.score }
