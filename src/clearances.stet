@@ -10,6 +10,12 @@ pub fn clearance(rulings: [Ruling], ban: Ban, kickoff: Moment) -> Text? {
     clears(rulings, ruling, ban.player, kickoff) and ban.earned_at < ruling.issued
   }
 
+  claim if result is some(id) {
+    any ruling in rulings {
+      ruling.id == id and clears(rulings, ruling, ban.player, kickoff)
+    }
+  }
+
   covering = rulings.filter(ruling => {
     ruling.decision is :clear(clear)
       and clear.player == ban.player

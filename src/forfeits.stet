@@ -4,8 +4,8 @@ import ./clearances { clearance }
 import ./fines { Adjustments, adjustments, fines_for }
 import ./grounds { Step, grounds }
 import ./promises {
-  describes, forfeits_for_cause, has_due_result, honors_clearances, points_from, serves_by_the_code,
-  unserved,
+  describes, excuses_for_cause, finds_absences, finds_appearances, forfeits_for_cause,
+  has_due_result, honors_clearances, points_from, serves_by_the_code, unserved,
 }
 import ./replay { Outcome, Replay, replay }
 import ./results { Game, Result }
@@ -60,6 +60,22 @@ pub fn revise(season: Season) -> Revision fails Problem {
         points_from(season.code.points, outcome.home, outcome.away, outcome.result, row.team)
       })
     }
+  }
+
+  // Everyone with matches to serve is found, whether she played or missed her team's match, and
+  // nobody else is.
+  claim if succeeds {
+    every at, outcome in result.outcomes {
+      any fixture in season.fixtures {
+        describes(outcome, fixture)
+          and finds_appearances(result.outcomes[..at], fixture, outcome)
+          and finds_absences(season.players, result.outcomes[..at], fixture, outcome)
+      }
+    }
+  }
+
+  claim if succeeds {
+    every outcome in result.outcomes { excuses_for_cause(season.code, season.rulings, outcome) }
   }
 
   // Each result is the one that its sheet, the rulings in force and the verdicts call for.

@@ -5,7 +5,7 @@ import ./code { Code, Points, ServedIn }
 import ./replay { Absence, Outcome }
 import ./results { Forfeit, Offender, Result }
 import ./rulings { Ruling, Status }
-import ./season { Fixture, Score, Side }
+import ./season { Fixture, Player, Score, Side }
 import ./suspensions { Ban }
 
 // What one team gets from a result, as the home team or the away team.
@@ -40,7 +40,7 @@ pub spec fn points_from(points: Points, home: Str, away: Str, result: Result, te
     + (if away == team { away_points(points, result) } else { 0 })
 }
 
-spec fn code_counts(rule: ServedIn, fixture: Fixture, result: Result, side: Side) -> Bool {
+pub spec fn code_counts(rule: ServedIn, fixture: Fixture, result: Result, side: Side) -> Bool {
   match result {
     :unplayed => false
     :stands(_) => fixture.sheet is not none
@@ -56,7 +56,7 @@ spec fn code_counts(rule: ServedIn, fixture: Fixture, result: Result, side: Side
   }
 }
 
-spec fn is_on_sheet(fixture: Fixture, player: Text) -> Bool {
+pub spec fn is_on_sheet(fixture: Fixture, player: Text) -> Bool {
   fixture.sheet is some(sheet) and (sheet.home_lineup.has(player) or sheet.away_lineup.has(player))
 }
 
@@ -87,6 +87,54 @@ pub spec fn unserved(outcomes: [Outcome], player: Text) -> Int {
   )
 }
 
+// Exactly those who were in a lineup with matches still to serve are listed, and once each.
+pub spec fn finds_appearances(earlier: [Outcome], fixture: Fixture, outcome: Outcome) -> Bool {
+  opaque
+  outcome.appearances.all_distinct(appearance => appearance.player) and every player: Text {
+    outcome.appearances.any(appearance => appearance.player == player)
+      == (is_on_sheet(fixture, player) and unserved(earlier, player) > 0)
+  }
+}
+
+// The player is with this side's team at kickoff.
+pub spec fn plays_for(players: [Player], name: Text, fixture: Fixture, side: Side) -> Bool {
+  any player in players {
+    player.name == name
+      and player.team_at(fixture.kickoff) == if side is :home { fixture.home } else { fixture.away }
+  }
+}
+
+// The player is with neither team at kickoff.
+pub spec fn plays_elsewhere(players: [Player], name: Text, fixture: Fixture) -> Bool {
+  any player in players {
+    player.name == name
+      and player.team_at(fixture.kickoff) != fixture.home
+      and player.team_at(fixture.kickoff) != fixture.away
+  }
+}
+
+// Exactly those who missed their own team's match with matches still to serve are listed, and once
+// each, so a match never serves two.
+pub spec fn finds_absences(
+  players: [Player],
+  earlier: [Outcome],
+  fixture: Fixture,
+  outcome: Outcome,
+) -> Bool {
+  opaque
+  outcome.absences.all_distinct(absence => absence.player)
+    and every absence in outcome.absences {
+      unserved(earlier, absence.player) > 0
+        and plays_for(players, absence.player, fixture, absence.side)
+    }
+    and every player: Text {
+      if unserved(earlier, player) > 0 and not is_on_sheet(fixture, player) {
+        outcome.absences.any(absence => absence.player == player)
+          or plays_elsewhere(players, player, fixture)
+      }
+    }
+}
+
 // The ruling cleared the player before kickoff, and hadn't been revoked by then.
 pub spec fn clears(rulings: [Ruling], ruling: Ruling, player: Text, kickoff: Moment) -> Bool {
   ruling.decision is :clear(clear)
@@ -115,6 +163,21 @@ pub spec fn honors_clearances(rulings: [Ruling], earlier: [Outcome], outcome: Ou
           and clears(rulings, ruling, appearance.player, outcome.kickoff) {
         is_banned_since(earlier, appearance.player, ruling.issued)
       }
+    }
+  }
+}
+
+// Nobody escapes a forfeit without a clearance, an annulment, or a code that protects good faith.
+pub spec fn excuses_for_cause(code: Code, rulings: [Ruling], outcome: Outcome) -> Bool {
+  opaque
+  every appearance in outcome.appearances {
+    match appearance.verdict {
+      :cleared(id) => any ruling in rulings {
+        ruling.id == id and clears(rulings, ruling, appearance.player, outcome.kickoff)
+      }
+      :annulled => outcome.result is :annulled
+      :good_faith => code.good_faith_protects
+      :forfeit => true
     }
   }
 }

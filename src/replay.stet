@@ -1,10 +1,11 @@
 // Goes through a season one match at a time, under one set of rulings.
 import ./bookings { Booking, YellowTally }
 import ./chains { RulingIndex }
-import ./code { Code }
+import ./code { Code, ServedIn }
 import ./good_faith { KnownBans }
 import ./promises {
-  describes, forfeits_for_cause, has_due_result, in_force, honors_clearances, is_banned_since,
+  describes, excuses_for_cause, finds_absences, finds_appearances, is_on_sheet, plays_elsewhere,
+  plays_for, forfeits_for_cause, has_due_result, in_force, honors_clearances, is_banned_since,
   left_to_serve, matches_served, serves_by_the_code, unserved,
 }
 import ./results { Forfeit, Offender, Result }
@@ -51,12 +52,17 @@ pub type Replay {
   rulings: List<Ruling>,
   docket: Docket,
   players: Map<Text, Player>,
+  roster: ProofOnly<List<Player>>,
   yellows: YellowTally,
   pub known: KnownBans,
   pub readonly suspensions: Suspensions,
   pub readonly outcomes: List<Outcome>,  // These are in the order of their kickoffs.
 }
   claim @docket.follows(in_force(@rulings))
+  claim every name, player in @players { player.name == name and @roster.has(player) }
+  claim every player: Text {
+    left_to_serve(@suspensions.bans, player) == unserved(@outcomes, player)
+  }
   claim every ban in @suspensions.bans { is_banned_since(@outcomes, ban.player, ban.earned_at) }
 
 // The season has to be valid. The index may have rulings that the season doesn't.
@@ -67,13 +73,12 @@ pub fn replay(season: Season, index: RulingIndex) -> Replay {
   claim every at, outcome in result.outcomes {
     describes(outcome, fixtures[at])
       and serves_by_the_code(season.code.served_in, fixtures[at], outcome)
+      and finds_appearances(result.outcomes[..at], fixtures[at], outcome)
+      and finds_absences(season.players, result.outcomes[..at], fixtures[at], outcome)
       and has_due_result(season.code, season.rulings, fixtures[at], outcome)
+      and excuses_for_cause(season.code, season.rulings, outcome)
       and forfeits_for_cause(season.rulings, outcome)
       and honors_clearances(season.rulings, result.outcomes[..at], outcome)
-  }
-
-  claim every player: Text {
-    left_to_serve(result.suspensions.bans, player) == unserved(result.outcomes, player)
   }
 
   var state = Replay.new(season, season.rulings, KnownBans.new(season, index))
@@ -88,6 +93,7 @@ pub fn Replay.new(season: Season, rulings: [Ruling], take known: KnownBans) -> R
     rulings: copy rulings,
     docket: Docket.new(rulings),
     players: Map.of(season.players, player => (player.name, player)),
+    roster: proof_only(season.players),
     yellows: YellowTally.new(),
     known,
     suspensions: Suspensions.new(),
@@ -98,23 +104,23 @@ pub fn Replay.new(season: Season, rulings: [Ruling], take known: KnownBans) -> R
 // The order of the steps matters. The lineups decide the result, the result decides whether the
 // match serves a ban, and a card in this match only suspends its player from the next one.
 pub fn Replay.play(edit self, fixture: Fixture) {
-  claim @code == old @code and @rulings == old @rulings
+  claim @code == old @code and @rulings == old @rulings and @roster == old @roster
   claim @outcomes.last() is some(outcome)
     and @outcomes == old @outcomes + [outcome]
     and describes(outcome, fixture)
     and serves_by_the_code(@code.served_in, fixture, outcome)
+    and finds_appearances(old @outcomes, fixture, outcome)
+    and finds_absences(@roster, old @outcomes, fixture, outcome)
     and has_due_result(@code, @rulings, fixture, outcome)
+    and excuses_for_cause(@code, @rulings, outcome)
     and forfeits_for_cause(@rulings, outcome)
     and honors_clearances(@rulings, old @outcomes, outcome)
-  claim every player: Text {
-    left_to_serve(@suspensions.bans, player) - unserved(@outcomes, player)
-      == left_to_serve(old @suspensions.bans, player) - unserved(old @outcomes, player)
-  }
 
   suspended = @suspensions.players()
-  appearances = suspended.filter_map(player => @appearance(player, fixture))
+  appearances = @appearances(suspended, fixture)
   result = decide(@code, fixture, @docket.order(fixture.id), appearances)
-  absences = @sit_out(suspended, fixture, result)
+  var absences = @absences(suspended, fixture)
+  serve_bans(edit @suspensions, edit absences, @code.served_in, @rulings, fixture, result)
   bookings = @yellows.book(@code, @docket, fixture)
   @suspensions.impose(bookings, fixture.kickoff)
 
@@ -128,6 +134,16 @@ pub fn Replay.play(edit self, fixture: Fixture) {
     absences,
     bookings,
   })
+}
+
+fn Replay.appearances(self, suspended: [Text], fixture: Fixture) -> List<Appearance> {
+  claim if suspended.all_distinct(player => player) { result.all_distinct(each => each.player) }
+  claim every player: Text {
+    result.any(each => each.player == player)
+      == (suspended.has(player) and is_on_sheet(fixture, player))
+  }
+
+  suspended.filter_map(player => @appearance(player, fixture))
 }
 
 fn Replay.appearance(self, player: Str, fixture: Fixture) -> Appearance? {
@@ -147,29 +163,58 @@ fn Replay.verdict(self, player: Str, fixture: Fixture) -> Verdict {
   :forfeit
 }
 
-fn Replay.sit_out(edit self, suspended: [Text], fixture: Fixture, ending: Result) -> List<Absence> {
-  claim every other: Text {
-    left_to_serve(@suspensions.bans, other)
-      == left_to_serve(old @suspensions.bans, other) - matches_served(result, other)
+// Lists those who missed their team's match. None of them has served in it yet.
+fn Replay.absences(self, suspended: [Text], fixture: Fixture) -> List<Absence> {
+  claim if suspended.all_distinct(player => player) { result.all_distinct(each => each.player) }
+  claim every each in result {
+    suspended.has(each.player)
+      and not is_on_sheet(fixture, each.player)
+      and plays_for(@roster, each.player, fixture, each.side)
+      and each.served is none
   }
 
-  var absences = List<Absence>()
-  for player in suspended {
-    if fixture.fields(player) { continue }
-    registered = @players.get(player) else panic("a valid season books only its own players")
-    side = fixture.side_of(registered.team_at(fixture.kickoff)) else continue
+  claim every player in suspended {
+    is_on_sheet(fixture, player)
+      or result.any(each => each.player == player)
+      or plays_elsewhere(@roster, player, fixture)
+  }
 
-    is_counted = counts(@code.served_in, ending, fixture.sheet is not none, side)
-    served = if is_counted {
-      some(@suspensions.serve(player, @rulings, fixture.kickoff))
-    } else {
-      none
+  suspended.filter_map(player => @absence(player, fixture))
+}
+
+fn Replay.absence(self, player: Str, fixture: Fixture) -> Absence? {
+  if fixture.fields(player) { return none }
+  registered = @players.get(player) else panic("a valid season books only its own players")
+  Absence { player, side: try fixture.side_of(registered.team_at(fixture.kickoff)), served: none }
+}
+
+fn serve_bans(
+  edit suspensions: Suspensions,
+  edit absences: List<Absence>,
+  rule: ServedIn,
+  rulings: [Ruling],
+  fixture: Fixture,
+  ending: Result,
+) {
+  proved require absences.all(absence => absence.served is none)
+  claim absences.size == (old absences).size
+  claim every at, absence in absences {
+    absence.player == (old absences)[at].player
+      and absence.side == (old absences)[at].side
+      and (absence.served is not none)
+        == counts(rule, ending, fixture.sheet is not none, absence.side)
+  }
+
+  claim every player: Text {
+    left_to_serve(suspensions.bans, player)
+      == left_to_serve(old suspensions.bans, player) - matches_served(absences, player)
+  }
+
+  for edit absence in absences {
+    if counts(rule, ending, fixture.sheet is not none, absence.side) {
+      absence.served = suspensions.serve(absence.player, rulings, fixture.kickoff)
     }
-
-    absences.push(Absence { player, side, served })
   }
-
-  absences
 }
 
 fn decide(code: Code, fixture: Fixture, order: Order, appearances: [Appearance]) -> Result {

@@ -63,6 +63,17 @@ pub fn Score.goals(self, side: Side) -> u32 {
 pub fn Score.lead(self, side: Side) -> Int { Int(@goals(side)) - @goals(side.other()) }
 
 pub fn Player.team_at(self, time: Moment) -> Text {
+  // It's the team of her latest transfer by then, or else her first.
+  claim if @transfers.all(transfer => transfer.at > time) {
+    result == @team
+  } else {
+    any transfer in @transfers {
+      transfer.to == result
+        and transfer.at <= time
+        and not @transfers.any(later => transfer.at < later.at <= time)
+    }
+  }
+
   latest = @transfers.filter(transfer => transfer.at <= time).max_by(transfer => transfer.at)
   latest?.to else @team
 }

@@ -22,7 +22,12 @@ pub type Suspensions { pub readonly bans: List<Ban> = [] }
 pub fn Suspensions.new() -> Suspensions { Suspensions {} }
 
 // Returns each suspended player once.
-pub fn Suspensions.players(self) -> List<Text> { Set.of(@bans.map(ban => ban.player)).keys() }
+pub fn Suspensions.players(self) -> List<Text> {
+  claim result.all_distinct(player => player)
+  claim every player: Text { result.has(player) == (left_to_serve(@bans, player) > 0) }
+
+  Set.of(@bans.map(ban => ban.player)).keys()
+}
 
 pub fn Suspensions.impose(edit self, bookings: [Booking], earned_at: Moment) {
   claim every player: Text {
