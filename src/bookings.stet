@@ -1,5 +1,6 @@
 // Works out which cards stand, and the ban that each one brings.
 import ./code { AnnulledCards, Code }
+import ./promises { books_the_cards, is_booking_of, is_voided, status_under }
 import ./rulings { Docket }
 import ./season { Card, Fixture, Side }
 
@@ -16,12 +17,30 @@ pub fn YellowTally.new() -> YellowTally { YellowTally {} }
 
 // Returns the cards that stand in this match, and counts the yellow ones. Call it in match order.
 pub fn YellowTally.book(edit self, code: Code, docket: Docket, fixture: Fixture) -> List<Booking> {
+  claim books_the_cards(code, docket.applied, fixture, result)
+
   sheet = fixture.sheet else return []
   is_annulled = docket.order(fixture.id).status is :annulled
   cards = sheet.cards.filter_map(card => docket.standing(card))
 
   var bookings = List<Booking>()
+  spec status = status_under(docket.applied, fixture.id)
+  spec ids_differ = sheet.cards.all_distinct(card => card.id)
+  prove if ids_differ { cards.all_distinct(card => card.id) }
   for index, card in cards {
+    invariant every booking in bookings {
+      not is_voided(code, status, booking.offense is not :yellow)
+        and any shown in sheet.cards { is_booking_of(code, docket.applied, sheet, shown, booking) }
+    }
+
+    invariant every done in cards[..index] {
+      is_voided(code, status, done.color is :red)
+        or bookings.any(booking => booking.card == done.id)
+    }
+
+    invariant every booking in bookings { cards[..index].any(done => done.id == booking.card) }
+    invariant if ids_differ { bookings.all_distinct(booking => booking.card) }
+
     offense = offense_of(card, cards[..index])
     if is_annulled and not survives_annulment(code.annulled_cards, offense) { continue }
 

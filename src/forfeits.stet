@@ -4,8 +4,8 @@ import ./clearances { clearance }
 import ./fines { Adjustments, adjustments, fines_for }
 import ./grounds { Step, grounds }
 import ./promises {
-  describes, excuses_for_cause, finds_absences, finds_appearances, forfeits_for_cause,
-  has_due_result, honors_clearances, points_from, serves_by_the_code, unserved,
+  books_the_cards, in_force, describes, excuses_for_cause, finds_absences, finds_appearances,
+  forfeits_for_cause, is_due_result, honors_clearances, points_from, serves_by_the_code, unserved,
 }
 import ./replay { Outcome, Replay, replay }
 import ./results { Game, Result }
@@ -62,6 +62,17 @@ pub fn revise(season: Season) -> Revision fails Problem {
     }
   }
 
+  // The bans and the cards' fines come from the cards on the sheet, as the rulings in force leave
+  // them.
+  claim if succeeds {
+    every outcome in result.outcomes {
+      any fixture in season.fixtures {
+        describes(outcome, fixture)
+          and books_the_cards(season.code, in_force(season.rulings), fixture, outcome.bookings)
+      }
+    }
+  }
+
   // Everyone with matches to serve is found, whether she played or missed her team's match, and
   // nobody else is.
   claim if succeeds {
@@ -83,7 +94,13 @@ pub fn revise(season: Season) -> Revision fails Problem {
     every outcome in result.outcomes {
       any fixture in season.fixtures {
         describes(outcome, fixture)
-          and has_due_result(season.code, season.rulings, fixture, outcome)
+          and is_due_result(
+            season.code,
+            in_force(season.rulings),
+            fixture,
+            outcome.appearances,
+            outcome.result,
+          )
       }
     }
   }

@@ -1,11 +1,11 @@
 // The terms that the library's claims are stated in. None of this is compiled, and it's kept apart
 // from the code that it judges, so that one slip can't change both.
 import ./bookings { Booking }
-import ./code { Code, Points, ServedIn }
-import ./replay { Absence, Outcome }
+import ./code { Bans, Code, Points, ServedIn }
+import ./replay { Absence, Appearance, Outcome }
 import ./results { Forfeit, Offender, Result }
 import ./rulings { Ruling, Status }
-import ./season { Fixture, Player, Score, Side }
+import ./season { Card, Fixture, Player, Score, Sheet, Side }
 import ./suspensions { Ban }
 
 // What one team gets from a result, as the home team or the away team.
@@ -228,14 +228,86 @@ pub spec fn amended_score(rulings: [Ruling], fixture: Text) -> Score? {
   amended_score(rulings[..rulings.size - 1], fixture)
 }
 
-spec fn has_culprit(outcome: Outcome, side: Side) -> Bool {
-  any appearance in outcome.appearances {
-    appearance.side == side and appearance.verdict is :forfeit
+pub spec fn is_rescinded(rulings: [Ruling], card: Text) -> Bool {
+  any ruling in rulings { ruling.decision is :rescind(it) and it.card == card }
+}
+
+pub spec fn reassigned_to(rulings: [Ruling], card: Text) -> Text? {
+  latest = rulings.last() else return none
+  if latest.decision is :reassign(it) and it.card == card { return it.player }
+  reassigned_to(rulings[..rulings.size - 1], card)
+}
+
+pub spec fn ruled_ban(rulings: [Ruling], card: Text) -> u32? {
+  latest = rulings.last() else return none
+  if latest.decision is :set_ban(it) and it.card == card { return it.matches }
+  ruled_ban(rulings[..rulings.size - 1], card)
+}
+
+// This leaves open which yellow is a second one, and which completes an accumulation.
+spec fn is_due_ban(bans: Bans, ruled: u32?, booking: Booking) -> Bool {
+  if ruled is some(matches) { return booking.ban == matches }
+  match booking.offense {
+    :red => booking.ban == bans.red
+    :second_yellow => booking.ban == bans.second_yellow
+    :yellow => booking.ban == 0 or (bans.accumulation is some(rule) and booking.ban == rule.matches)
   }
 }
 
-spec fn must_forfeit(status: Status, outcome: Outcome, side: Side) -> Bool {
-  has_culprit(outcome, side) or (status is :forfeited(by) and is_among(by, side))
+// The booking is this card of the sheet, as these rulings leave it.
+pub spec fn is_booking_of(
+  code: Code,
+  rulings: [Ruling],
+  sheet: Sheet,
+  card: Card,
+  booking: Booking,
+) -> Bool {
+  booking.card == card.id
+    and not is_rescinded(rulings, card.id)
+    and booking.player == (reassigned_to(rulings, card.id) else card.player)
+    and (booking.side is :home) == sheet.home_lineup.has(booking.player)
+    and (booking.offense is :red) == (card.color is :red)
+    and is_due_ban(code.bans, ruled_ban(rulings, card.id), booking)
+}
+
+pub spec fn is_voided(code: Code, status: Status, is_sending_off: Bool) -> Bool {
+  status is :annulled
+    and (code.annulled_cards is :none_stand
+      or (code.annulled_cards is :sendings_off_stand and not is_sending_off))
+}
+
+// A card is booked unless one of these rulings rescinds it or voids it, and nothing else is booked.
+pub spec fn books_the_cards(
+  code: Code,
+  rulings: [Ruling],
+  fixture: Fixture,
+  bookings: [Booking],
+) -> Bool {
+  opaque
+  sheet = fixture.sheet else return bookings.size == 0
+  status = status_under(rulings, fixture.id)
+  every booking in bookings {
+    not is_voided(code, status, booking.offense is not :yellow)
+      and any card in sheet.cards { is_booking_of(code, rulings, sheet, card, booking) }
+  }
+    and every card in sheet.cards {
+      is_rescinded(rulings, card.id)
+        or is_voided(code, status, card.color is :red)
+        or bookings.any(booking => booking.card == card.id)
+    }
+    and if sheet.cards.all_distinct(card => card.id) {
+      bookings.all_distinct(booking => booking.card)
+    } else {
+      true
+    }
+}
+
+spec fn has_culprit(appearances: [Appearance], side: Side) -> Bool {
+  any appearance in appearances { appearance.side == side and appearance.verdict is :forfeit }
+}
+
+spec fn must_forfeit(status: Status, appearances: [Appearance], side: Side) -> Bool {
+  has_culprit(appearances, side) or (status is :forfeited(by) and is_among(by, side))
 }
 
 spec fn is_forfeit_score(code: Code, forfeit: Forfeit, played: Score?) -> Bool {
@@ -250,23 +322,26 @@ spec fn is_forfeit_score(code: Code, forfeit: Forfeit, played: Score?) -> Bool {
     == if forfeit.by is :away { (code.forfeit_goals, 0) } else { (0, code.forfeit_goals) }
 }
 
-// The result is the one that the sheet, the rulings in force and the verdicts call for.
-pub spec fn has_due_result(
+// The result is the one that the sheet, these rulings and the verdicts call for.
+pub spec fn is_due_result(
   code: Code,
   rulings: [Ruling],
   fixture: Fixture,
-  outcome: Outcome,
+  appearances: [Appearance],
+  ending: Result,
 ) -> Bool {
   opaque
-  status = status_under(in_force(rulings), fixture.id)
-  amended = amended_score(in_force(rulings), fixture.id)
+  status = status_under(rulings, fixture.id)
+  if status is :annulled { return ending is :annulled }
+
+  amended = amended_score(rulings, fixture.id)
   played: Score? = if fixture.sheet is some(sheet) { amended else sheet.score } else { none }
-  home_forfeits = must_forfeit(status, outcome, :home)
-  away_forfeits = must_forfeit(status, outcome, :away)
+  home_forfeits = must_forfeit(status, appearances, :home)
+  away_forfeits = must_forfeit(status, appearances, :away)
   is_lawful = not home_forfeits and not away_forfeits
 
-  (outcome.result is :annulled) == (status is :annulled) and match outcome.result {
-    :annulled => is_lawful
+  match ending {
+    :annulled => false
     :unplayed => is_lawful and played is none
     :stands(score) => is_lawful and played == score
     :forfeited(forfeit) => is_among(forfeit.by, :home) == home_forfeits
@@ -279,7 +354,7 @@ pub spec fn has_due_result(
 // hasn't been revoked.
 pub spec fn forfeits_for_cause(rulings: [Ruling], outcome: Outcome) -> Bool {
   every side: Side {
-    if has_culprit(outcome, side) {
+    if has_culprit(outcome.appearances, side) {
       is_forfeited_by(outcome.result, side)
     } else {
       not is_forfeited_by(outcome.result, side)
@@ -308,4 +383,24 @@ pub spec fn describes(outcome: Outcome, fixture: Fixture) -> Bool {
           appearance.player
         )
     }
+}
+
+// All that's proved of one match, given the outcomes before it.
+pub spec fn follows_the_rules(
+  code: Code,
+  rulings: [Ruling],
+  players: [Player],
+  earlier: [Outcome],
+  fixture: Fixture,
+  outcome: Outcome,
+) -> Bool {
+  describes(outcome, fixture)
+    and finds_appearances(earlier, fixture, outcome)
+    and excuses_for_cause(code, rulings, outcome)
+    and honors_clearances(rulings, earlier, outcome)
+    and is_due_result(code, in_force(rulings), fixture, outcome.appearances, outcome.result)
+    and forfeits_for_cause(rulings, outcome)
+    and finds_absences(players, earlier, fixture, outcome)
+    and serves_by_the_code(code.served_in, fixture, outcome)
+    and books_the_cards(code, in_force(rulings), fixture, outcome.bookings)
 }

@@ -4,9 +4,9 @@ import ./chains { RulingIndex }
 import ./code { Code, ServedIn }
 import ./good_faith { KnownBans }
 import ./promises {
-  describes, excuses_for_cause, finds_absences, finds_appearances, is_on_sheet, plays_elsewhere,
-  plays_for, forfeits_for_cause, has_due_result, in_force, honors_clearances, is_banned_since,
-  left_to_serve, matches_served, serves_by_the_code, unserved,
+  follows_the_rules, in_force, is_banned_since, is_due_result, describes, finds_appearances,
+  excuses_for_cause, honors_clearances, forfeits_for_cause, finds_absences, serves_by_the_code,
+  is_on_sheet, left_to_serve, matches_served, plays_elsewhere, plays_for, unserved,
 }
 import ./results { Forfeit, Offender, Result }
 import ./rulings { Docket, Order, Ruling }
@@ -58,7 +58,7 @@ pub type Replay {
   pub readonly suspensions: Suspensions,
   pub readonly outcomes: List<Outcome>,  // These are in the order of their kickoffs.
 }
-  claim @docket.follows(in_force(@rulings))
+  claim @docket.applied == in_force(@rulings)
   claim every name, player in @players { player.name == name and @roster.has(player) }
   claim every player: Text {
     left_to_serve(@suspensions.bans, player) == unserved(@outcomes, player)
@@ -71,14 +71,14 @@ pub fn replay(season: Season, index: RulingIndex) -> Replay {
 
   claim result.outcomes.size == fixtures.size
   claim every at, outcome in result.outcomes {
-    describes(outcome, fixtures[at])
-      and serves_by_the_code(season.code.served_in, fixtures[at], outcome)
-      and finds_appearances(result.outcomes[..at], fixtures[at], outcome)
-      and finds_absences(season.players, result.outcomes[..at], fixtures[at], outcome)
-      and has_due_result(season.code, season.rulings, fixtures[at], outcome)
-      and excuses_for_cause(season.code, season.rulings, outcome)
-      and forfeits_for_cause(season.rulings, outcome)
-      and honors_clearances(season.rulings, result.outcomes[..at], outcome)
+    follows_the_rules(
+      season.code,
+      season.rulings,
+      season.players,
+      result.outcomes[..at],
+      fixtures[at],
+      outcome,
+    )
   }
 
   var state = Replay.new(season, season.rulings, KnownBans.new(season, index))
@@ -107,24 +107,17 @@ pub fn Replay.play(edit self, fixture: Fixture) {
   claim @code == old @code and @rulings == old @rulings and @roster == old @roster
   claim @outcomes.last() is some(outcome)
     and @outcomes == old @outcomes + [outcome]
-    and describes(outcome, fixture)
-    and serves_by_the_code(@code.served_in, fixture, outcome)
-    and finds_appearances(old @outcomes, fixture, outcome)
-    and finds_absences(@roster, old @outcomes, fixture, outcome)
-    and has_due_result(@code, @rulings, fixture, outcome)
-    and excuses_for_cause(@code, @rulings, outcome)
-    and forfeits_for_cause(@rulings, outcome)
-    and honors_clearances(@rulings, old @outcomes, outcome)
+    and follows_the_rules(@code, @rulings, @roster, old @outcomes, fixture, outcome)
 
   suspended = @suspensions.players()
   appearances = @appearances(suspended, fixture)
-  result = decide(@code, fixture, @docket.order(fixture.id), appearances)
+  result = decide(@code, fixture, @docket, appearances)
   var absences = @absences(suspended, fixture)
   serve_bans(edit @suspensions, edit absences, @code.served_in, @rulings, fixture, result)
   bookings = @yellows.book(@code, @docket, fixture)
   @suspensions.impose(bookings, fixture.kickoff)
 
-  @outcomes.push(Outcome {
+  outcome = Outcome {
     fixture: fixture.id,
     kickoff: fixture.kickoff,
     home: fixture.home,
@@ -133,7 +126,16 @@ pub fn Replay.play(edit self, fixture: Fixture) {
     appearances,
     absences,
     bookings,
-  })
+  }
+
+  prove describes(outcome, fixture)
+  prove finds_appearances(@outcomes, fixture, outcome)
+  prove excuses_for_cause(@code, @rulings, outcome)
+  prove honors_clearances(@rulings, @outcomes, outcome)
+  prove forfeits_for_cause(@rulings, outcome)
+  prove finds_absences(@roster, @outcomes, fixture, outcome)
+  prove serves_by_the_code(@code.served_in, fixture, outcome)
+  @outcomes.push(outcome)
 }
 
 fn Replay.appearances(self, suspended: [Text], fixture: Fixture) -> List<Appearance> {
@@ -141,6 +143,10 @@ fn Replay.appearances(self, suspended: [Text], fixture: Fixture) -> List<Appeara
   claim every player: Text {
     result.any(each => each.player == player)
       == (suspended.has(player) and is_on_sheet(fixture, player))
+  }
+
+  claim every each in result {
+    fixture.sheet is some(sheet) and sheet.lineup(each.side).has(each.player)
   }
 
   suspended.filter_map(player => @appearance(player, fixture))
@@ -217,7 +223,10 @@ fn serve_bans(
   }
 }
 
-fn decide(code: Code, fixture: Fixture, order: Order, appearances: [Appearance]) -> Result {
+fn decide(code: Code, fixture: Fixture, docket: Docket, appearances: [Appearance]) -> Result {
+  claim is_due_result(code, docket.applied, fixture, appearances, result)
+
+  order = docket.order(fixture.id)
   if order.status is :annulled { return :annulled }
 
   score = fixture.sheet.map(sheet => order.score else sheet.score)

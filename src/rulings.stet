@@ -1,6 +1,9 @@
 // The league's rulings, and what those that are in force add up to.
 import json { Json }
-import ./promises { amended_score, in_force, is_revoked, oldest_first, status_under }
+import ./promises {
+  amended_score, in_force, is_rescinded, is_revoked, oldest_first, reassigned_to, ruled_ban,
+  status_under,
+}
 import ./results { Offender }
 import ./season { Card, Score }
 
@@ -41,12 +44,23 @@ pub type Docket {
   rescinded: Set<Text> = Set(),
   bans: Map<Text, u32> = Map(),
   offenders: Map<Text, Text> = Map(),
+  pub readonly applied: ProofOnly<List<Ruling>> = proof_only([]),
 }
+  claim every fixture: Text {
+    order = @orders.get(fixture) else Order {}
+    order.status == status_under(@applied, fixture)
+      and order.score == amended_score(@applied, fixture)
+  }
+  claim every card: Text {
+    @rescinded.has(card) == is_rescinded(@applied, card)
+      and @offenders.get(card) == reassigned_to(@applied, card)
+      and @bans.get(card) == ruled_ban(@applied, card)
+  }
 
 // Applies the rulings that haven't been revoked. Where they conflict, the latest wins. Clearances
 // aren't here, since what matters is whether one was in force at a kickoff.
 pub fn Docket.new(rulings: [Ruling]) -> Docket {
-  claim result.follows(in_force(rulings))
+  claim result.applied == in_force(rulings)
 
   revoked = Set.of(rulings.filter_map(ruling => ruling.revokes()))
   by_date = rulings.sorted_by(ruling => ruling.issued)
@@ -65,32 +79,18 @@ pub fn Docket.new(rulings: [Ruling]) -> Docket {
   }
 
   var docket = Docket {}
-  for at, ruling in standing {
-    invariant docket.follows(standing[..at])
-
-    prove standing[..at + 1] == standing[..at] + [ruling]
-    docket.apply(ruling, proof_only(standing[..at]))
-  }
-
+  for ruling in standing { docket.apply(ruling) }
   docket
-}
-
-// The docket says what these rulings do, if they're applied in order.
-pub spec fn Docket.follows(self, rulings: [Ruling]) -> Bool {
-  every fixture: Text {
-    @order(fixture).status == status_under(rulings, fixture)
-      and @order(fixture).score == amended_score(rulings, fixture)
-  }
 }
 
 pub fn Ruling.revokes(self) -> Text? {
   if @decision is :revoke(revoke) { revoke.ruling } else { none }
 }
 
-fn Docket.apply(edit self, ruling: Ruling, earlier: ProofOnly<List<Ruling>>) {
-  proved require @follows(earlier)
-  claim @follows(earlier + [ruling])
+fn Docket.apply(edit self, ruling: Ruling) {
+  claim @applied == old @applied + [ruling]
 
+  @applied = proof_only(@applied + [ruling])
   match ruling.decision {
     :annul(annul) => @orders.get_or_insert(annul.fixture, Order {}).status = :annulled
     :forfeit(award) => @orders.get_or_insert(award.fixture, Order {}).status = :forfeited(award.by)
