@@ -1,6 +1,7 @@
 // What each club owes, and how that differs from what the last revision charged it.
 import ./bookings { Offense }
 import ./code { Amount, Money, Tariff }
+import ./promises { are_unambiguous, has_no_repeats, is_fine_for, is_owed, is_unambiguous }
 import ./replay { Outcome }
 import ./season { Side }
 
@@ -11,10 +12,32 @@ pub data Adjustments { charges: List<Fine>, refunds: List<Fine> }
 
 // Returns every fine that these outcomes carry. An offense whose tariff is 0 has none.
 pub fn fines_for(tariff: Tariff, outcomes: [Outcome]) -> List<Fine> {
-  outcomes.flat_map(outcome => match_fines(tariff, outcome)).filter(fine => fine.amount > 0)
+  claim every fine: Fine { result.has(fine) == is_owed(tariff, outcomes, fine) }
+  claim if are_unambiguous(outcomes) { has_no_repeats(result) }
+
+  var fines = List<Fine>()
+  for at, outcome in outcomes {
+    invariant every fine: Fine {
+      fines.has(fine) == outcomes[..at].any(earlier => is_fine_for(tariff, earlier, fine))
+    }
+
+    invariant every fine in fines {
+      outcomes[..at].any(earlier => earlier.fixture == fine.fixture)
+    }
+
+    invariant if are_unambiguous(outcomes) { has_no_repeats(fines) }
+
+    fines += match_fines(tariff, outcome)
+  }
+
+  fines.filter(fine => fine.amount > 0)
 }
 
 fn match_fines(tariff: Tariff, outcome: Outcome) -> List<Fine> {
+  claim every fine: Fine { result.has(fine) == is_fine_for(tariff, outcome, fine) }
+  claim every fine in result { fine.fixture == outcome.fixture }
+  claim if is_unambiguous(outcome) { has_no_repeats(result) }
+
   var fines = outcome.bookings.map(booking => Fine {
     team: outcome.team(booking.side),
     fixture: outcome.fixture,
@@ -45,6 +68,9 @@ pub fn adjustments(charged: [Fine], owed: [Fine]) -> Adjustments {
   claim every fine: Fine {
     result.refunds.has(fine) == (charged.has(fine) and not owed.has(fine))
   }
+
+  claim if has_no_repeats(owed) { has_no_repeats(result.charges) }
+  claim if has_no_repeats(charged) { has_no_repeats(result.refunds) }
 
   Adjustments { charges: missing_from(charged, owed), refunds: missing_from(owed, charged) }
 }

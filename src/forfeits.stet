@@ -1,11 +1,12 @@
 // The library's entry point: `revise` takes a season's records and returns what follows from them.
 import ./chains { RulingIndex, trace_results }
 import ./clearances { clearance }
-import ./fines { Adjustments, adjustments, fines_for }
+import ./fines { Adjustments, Fine, adjustments, fines_for }
 import ./grounds { Step, grounds }
 import ./promises {
-  books_the_cards, in_force, describes, excuses_for_cause, finds_absences, finds_appearances,
-  forfeits_for_cause, is_due_result, honors_clearances, points_from, serves_by_the_code, unserved,
+  books_the_cards, has_no_repeats, has_unique_names, is_owed, in_force, describes,
+  excuses_for_cause, finds_absences, finds_appearances, forfeits_for_cause, is_due_result,
+  honors_clearances, points_from, serves_by_the_code, unserved,
 }
 import ./replay { Outcome, Replay, replay }
 import ./results { Game, Result }
@@ -37,6 +38,8 @@ pub data Change {
 pub data BanToServe { player: Text, card: Text, matches: Int, cleared_by: Text? }
 
 pub fn revise(season: Season) -> Revision fails Problem {
+  claim if succeeds { has_unique_names(season) }
+
   // Every fixture is replayed, in the order of the kickoffs.
   claim if succeeds {
     result.outcomes.size == season.fixtures.size
@@ -129,7 +132,24 @@ pub fn revise(season: Season) -> Revision fails Problem {
     }
   }
 
+  // Exactly the fines that are newly owed are charged, and those no longer owed are refunded.
+  claim if succeeds {
+    former = last_revised(season)
+    every fine: Fine {
+      was_owed = is_owed(season.code.fines, former, fine)
+      is_now_owed = is_owed(season.code.fines, result.outcomes, fine)
+      result.fines.charges.has(fine) == (is_now_owed and not was_owed)
+        and result.fines.refunds.has(fine) == (was_owed and not is_now_owed)
+    }
+  }
+
+  // Nothing is charged twice, or refunded twice.
+  claim if succeeds {
+    has_no_repeats(result.fines.charges) and has_no_repeats(result.fines.refunds)
+  }
+
   validate(season)
+  prove has_unique_names(season.settled_part())
   index = RulingIndex.new(season)
   before = replay(season.settled_part(), index)
   after = replay(season, index)
@@ -142,6 +162,11 @@ pub fn revise(season: Season) -> Revision fails Problem {
     fines: adjustments(fines_for(tariff, before.outcomes), fines_for(tariff, after.outcomes)),
     bans: after.suspensions.bans.map(ban => to_serve(ban, season.rulings)),
   }
+}
+
+// The outcomes of the records that are settled.
+spec fn last_revised(season: Season) -> [Outcome] {
+  replay(season.settled_part(), RulingIndex.new(season)).outcomes
 }
 
 fn game(outcome: Outcome) -> Game {

@@ -1,11 +1,12 @@
 // The terms that the library's claims are stated in. None of this is compiled, and it's kept apart
 // from the code that it judges, so that one slip can't change both.
 import ./bookings { Booking }
-import ./code { Bans, Code, Points, ServedIn }
+import ./code { Bans, Code, Points, ServedIn, Tariff }
+import ./fines { Fine }
 import ./replay { Absence, Appearance, Outcome }
 import ./results { Forfeit, Offender, Result }
 import ./rulings { Ruling, Status }
-import ./season { Card, Fixture, Player, Score, Sheet, Side }
+import ./season { Card, Fixture, Player, Score, Season, Sheet, Side }
 import ./suspensions { Ban }
 
 // What one team gets from a result, as the home team or the away team.
@@ -403,4 +404,68 @@ pub spec fn follows_the_rules(
     and finds_absences(players, earlier, fixture, outcome)
     and serves_by_the_code(code.served_in, fixture, outcome)
     and books_the_cards(code, in_force(rulings), fixture, outcome.bookings)
+}
+
+// The club owes this fine for this match: at the tariff, for a card that stands or for a forfeit.
+pub spec fn is_fine_for(tariff: Tariff, outcome: Outcome, fine: Fine) -> Bool {
+  fine.fixture == outcome.fixture and match fine.reason {
+    :forfeit => fine.amount == tariff.forfeit
+      and ((fine.team == outcome.home and is_forfeited_by(outcome.result, :home))
+        or (fine.team == outcome.away and is_forfeited_by(outcome.result, :away)))
+    :card(card, offense) => fine.amount == match offense {
+      :yellow => tariff.yellow
+      :second_yellow => tariff.second_yellow
+      :red => tariff.red
+    }
+      and any booking in outcome.bookings {
+        booking.card == card
+          and booking.offense == offense
+          and fine.team == if booking.side is :home { outcome.home } else { outcome.away }
+      }
+  }
+}
+
+pub spec fn is_owed(tariff: Tariff, outcomes: [Outcome], fine: Fine) -> Bool {
+  fine.amount > 0 and any outcome in outcomes { is_fine_for(tariff, outcome, fine) }
+}
+
+// The fines are for the same card, or the same team's forfeit, in one match.
+pub spec fn are_for_one_thing(a: Fine, b: Fine) -> Bool {
+  a.fixture == b.fixture and match (a.reason, b.reason) {
+    (:forfeit, :forfeit) => a.team == b.team
+    (:card(first, _), :card(second, _)) => first == second
+    else => false
+  }
+}
+
+pub spec fn has_no_repeats(fines: [Fine]) -> Bool {
+  every second in 0..fines.size {
+    every first in 0..second { not are_for_one_thing(fines[first], fines[second]) }
+  }
+}
+
+// The match is between two teams, and none of its cards is booked twice.
+pub spec fn is_unambiguous(outcome: Outcome) -> Bool {
+  outcome.home != outcome.away and outcome.bookings.all_distinct(booking => booking.card)
+}
+
+pub spec fn are_unambiguous(outcomes: [Outcome]) -> Bool {
+  outcomes.all_distinct(outcome => outcome.fixture)
+    and outcomes.all(outcome => is_unambiguous(outcome))
+}
+
+// Each name in the records means one thing, so a claim about "any" such record is about that one.
+pub spec fn has_unique_names(season: Season) -> Bool {
+  season.teams.all_distinct(team => team)
+    and season.players.all_distinct(player => player.name)
+    and season.fixtures.all_distinct(fixture => fixture.id)
+    and season.rulings.all_distinct(ruling => ruling.id)
+    and every fixture in season.fixtures {
+      fixture.home != fixture.away and has_unique_cards(fixture)
+    }
+}
+
+pub spec fn has_unique_cards(fixture: Fixture) -> Bool {
+  sheet = fixture.sheet else return true
+  sheet.cards.all_distinct(card => card.id)
 }

@@ -4,9 +4,10 @@ import ./chains { RulingIndex }
 import ./code { Code, ServedIn }
 import ./good_faith { KnownBans }
 import ./promises {
-  follows_the_rules, in_force, is_banned_since, is_due_result, describes, finds_appearances,
-  excuses_for_cause, honors_clearances, forfeits_for_cause, finds_absences, serves_by_the_code,
-  is_on_sheet, left_to_serve, matches_served, plays_elsewhere, plays_for, unserved,
+  follows_the_rules, in_force, is_banned_since, are_unambiguous, has_unique_names, is_due_result,
+  describes, finds_appearances, excuses_for_cause, honors_clearances, forfeits_for_cause,
+  finds_absences, serves_by_the_code, is_on_sheet, left_to_serve, matches_served, plays_elsewhere,
+  plays_for, unserved,
 }
 import ./results { Forfeit, Offender, Result }
 import ./rulings { Docket, Order, Ruling }
@@ -80,6 +81,8 @@ pub fn replay(season: Season, index: RulingIndex) -> Replay {
       outcome,
     )
   }
+
+  claim if has_unique_names(season) { are_unambiguous(result.outcomes) }
 
   var state = Replay.new(season, season.rulings, KnownBans.new(season, index))
   for fixture in season.fixtures_in_order() { state.play(fixture) }

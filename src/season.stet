@@ -44,6 +44,13 @@ pub fn Season.fixtures_in_order(self) -> List<Fixture> {
 
 // Returns the records as the last revision had them.
 pub fn Season.settled_part(self) -> Season {
+  claim result.code == @code and result.teams == @teams and result.players == @players
+  claim result.rulings == @rulings.filter(ruling => ruling.settled)
+  claim result.fixtures.size == @fixtures.size and every at, fixture in @fixtures {
+    result.fixtures[at]
+      == if fixture.sheet?.settled == true { fixture } else { Fixture { ..fixture, sheet: none } }
+  }
+
   fixtures = @fixtures.map(fixture => {
     is_settled = fixture.sheet is some(sheet) and sheet.settled
     if is_settled { fixture } else { Fixture { ..fixture, sheet: none } }

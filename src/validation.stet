@@ -1,5 +1,6 @@
 // Refuses records that contradict each other. A misspelled name would otherwise hide an ineligible
 // player, and a match that's entered twice would serve a ban twice.
+import ./promises { has_unique_cards, has_unique_names }
 import ./rulings { Ruling }
 import ./season { Card, Fixture, Player, Season, Side }
 
@@ -45,10 +46,12 @@ Problem is Shown {
 }
 
 pub fn validate(season: Season) fails Problem {
+  claim if succeeds { has_unique_names(season) }
+
   teams = index(:team, season.teams, team => team)
   players = index(:player, season.players, player => player.name)
   fixtures = index(:fixture, season.fixtures, fixture => fixture.id)
-  cards = index(:card, season.fixtures.flat_map(shown_cards), shown => shown.card.id)
+  cards = index(:card, all_cards(season.fixtures), shown => shown.card.id)
   rulings = index(:ruling, season.rulings, ruling => ruling.id)
 
   for player in season.players { validate_player(player, teams) }
@@ -63,6 +66,8 @@ pub fn validate(season: Season) fails Problem {
 }
 
 fn index<T: Owned + Copy>(kind: Kind, items: [T], name_of: fn(T) -> Text) -> Map<Text, T> {
+  claim if succeeds { items.all_distinct(name_of) }
+
   var by_name = Map<Text, T>()
   for item in items {
     name = name_of(item)
@@ -85,6 +90,8 @@ fn validate_player(player: Player, teams: Map<Text, Text>) {
 
 // No team plays twice at once, so the order of matches with the same kickoff can't matter.
 fn validate_schedule(fixtures: [Fixture], teams: Map<Text, Text>) {
+  claim if succeeds { fixtures.all(fixture => fixture.home != fixture.away) }
+
   var booked = Set<(Text, Moment)>()
   for fixture in fixtures {
     if fixture.home == fixture.away { fail Problem.plays_itself(fixture.id) }
@@ -122,6 +129,23 @@ fn validate_cards(fixture: Fixture) {
 }
 
 type ShownCard { card: Card, fixture: Text }
+
+fn all_cards(fixtures: [Fixture]) -> List<ShownCard> {
+  claim if result.all_distinct(shown => shown.card.id) {
+    fixtures.all(fixture => has_unique_cards(fixture))
+  }
+
+  var cards = List<ShownCard>()
+  for at, fixture in fixtures {
+    invariant if cards.all_distinct(shown => shown.card.id) {
+      fixtures[..at].all(done => has_unique_cards(done))
+    }
+
+    cards += shown_cards(fixture)
+  }
+
+  cards
+}
 
 fn shown_cards(fixture: Fixture) -> List<ShownCard> {
   sheet = fixture.sheet else return []
