@@ -9,6 +9,10 @@ import bitset { BitSet }
 import ./bookings { Booking, survives_annulment }
 import ./code { AnnulledCards }
 import ./good_faith { KnownBans }
+import ./promises {
+  Subject, begins_suspension, concerns, is_banned_for, is_on, result_rests_on, sits_out_in_vain,
+  suspension_rests_on, target_of,
+}
 import ./replay { Outcome, Replay }
 import ./reprieves { Reprieves }
 import ./rulings { Ruling }
@@ -19,7 +23,7 @@ pub type Chain = BitSet
 
 // A season's rulings by what they're about. A revocation goes with the ruling that it revokes.
 pub type RulingIndex {
-  rulings: List<Ruling>,
+  pub readonly rulings: List<Ruling>,
   annulled_cards: AnnulledCards,
   on_fixture: Map<Text, Chain> = Map(),
   on_card: Map<Text, Chain> = Map(),
@@ -31,15 +35,52 @@ pub type RulingIndex {
 type Clearance { issued: Moment, chain: Chain }
 type Yellow { card: Text, fixture: Text, kickoff: Moment }
 
+// The ruling at this position is filed under the subject.
+spec fn RulingIndex.files(self, subject: Subject, position: Int) -> Bool {
+  match subject {
+    :fixture(id) => @on_fixture.get(id) is some(chain) and chain.has(position)
+    :card(id) => @on_card.get(id) is some(chain) and chain.has(position)
+  }
+}
+
+// The chain has all that's filed under the subject.
+pub spec fn RulingIndex.is_within(self, chain: Chain, subject: Subject) -> Bool {
+  every position in 0..@rulings.size {
+    if @files(subject, position) { chain.has(position) }
+  }
+}
+
+// Every ruling is filed under the match or the card that it concerns.
+pub spec fn RulingIndex.is_complete(self) -> Bool {
+  every subject: Subject {
+    every position, ruling in @rulings {
+      if concerns(@rulings, ruling, subject) { @files(subject, position) }
+    }
+  }
+}
+
 pub fn RulingIndex.new(season: Season) -> RulingIndex {
+  claim is_permutation(result.rulings, season.rulings) and result.is_complete()
+
   rulings = season.rulings.sorted_by(ruling => ruling.issued)
   var with_revocations = Map<Text, Chain>()
   for position, ruling in rulings {
+    invariant every at in 0..position {
+      with_revocations.get(target_of(rulings[at])) is some(chain) and chain.has(at)
+    }
+
     with_revocations.get_or_insert(ruling.revokes() else ruling.id, Chain.new()).add(position)
   }
 
   var index = RulingIndex { rulings, annulled_cards: season.code.annulled_cards }
-  for ruling in rulings {
+  for done, ruling in rulings {
+    invariant index.rulings == rulings
+    invariant every subject: Subject {
+      every position, other in rulings {
+        if concerns(rulings[..done], other, subject) { index.files(subject, position) }
+      }
+    }
+
     if with_revocations.get(ruling.id) is some(chain) { index.add(ruling, chain) }
   }
 
@@ -48,6 +89,15 @@ pub fn RulingIndex.new(season: Season) -> RulingIndex {
 }
 
 fn RulingIndex.add(edit self, ruling: Ruling, chain: Chain) {
+  claim @rulings == old @rulings
+  claim every subject: Subject {
+    every position in 0..@rulings.size {
+      if (old self).files(subject, position) or (is_on(ruling, subject) and chain.has(position)) {
+        @files(subject, position)
+      }
+    }
+  }
+
   match ruling.decision {
     :annul(annul) => {
       file_under(edit @on_fixture, annul.fixture, chain)
@@ -89,6 +139,12 @@ fn RulingIndex.add_yellows(edit self, season: Season) {
 
 // Returns the chain's rulings in the order they were issued.
 pub fn RulingIndex.rulings_in(self, chain: Chain) -> List<Ruling> {
+  claim every position, ruling in @rulings {
+    if chain.has(position) { result.has(ruling) }
+  }
+
+  claim every ruling in result { @rulings.has(ruling) }
+
   chain.list().map(position => @rulings[position])
 }
 
@@ -98,6 +154,8 @@ pub fn RulingIndex.about_fixture(self, fixture: Str) -> Chain {
 
 // Which yellow card brings a ban depends on the player's other yellows too.
 pub fn RulingIndex.about_ban(self, booking: Booking, outcome: Outcome) -> Chain {
+  claim @is_within(result, :card(booking.card))
+
   can_be_voided = not survives_annulment(@annulled_cards, booking.offense)
   var chain = @about_card(booking.card, outcome.fixture, can_be_voided)
   yellows = @yellows.get(booking.player) else return chain
@@ -133,8 +191,36 @@ fn RulingIndex.about_clearances(self, player: Str, since: Moment, until: Moment)
 }
 
 // Follows a replay's outcomes in order, and keeps the chain behind each player's latest suspension.
-pub type Tracer { suspensions: Map<Text, Suspension> = Map() }
+pub type Tracer {
+  suspensions: Map<Text, Suspension> = Map(),
+  followed: ProofOnly<List<Outcome>> = proof_only([]),
+}
+
 type Suspension { since: Moment, chain: Chain }
+
+spec fn Tracer.holds(self, index: RulingIndex, player: Text, subject: Subject) -> Bool {
+  @suspensions.get(player) is some(suspension) and index.is_within(suspension.chain, subject)
+}
+
+spec fn Tracer.is_complete(self, index: RulingIndex) -> Bool {
+  every player: Text {
+    every subject: Subject {
+      if suspension_rests_on(@followed, player, subject) { @holds(index, player, subject) }
+    }
+  }
+}
+
+// The chain has all that's filed under whatever the result rests on.
+pub spec fn is_whole(
+  chain: Chain,
+  index: RulingIndex,
+  earlier: [Outcome],
+  outcome: Outcome,
+) -> Bool {
+  every subject: Subject {
+    if result_rests_on(earlier, outcome, subject) { index.is_within(chain, subject) }
+  }
+}
 
 pub fn Tracer.new() -> Tracer { Tracer {} }
 
@@ -148,18 +234,82 @@ pub fn Tracer.clearances(self, index: RulingIndex, player: Str, kickoff: Moment)
 
 // Returns the rulings on this match, and those behind the suspensions that forfeit it.
 pub fn Tracer.follow(edit self, index: RulingIndex, known: KnownBans, outcome: Outcome) -> Chain {
+  claim @followed == old @followed + [outcome]
+  claim if (old self).is_complete(index) {
+    @is_complete(index) and is_whole(result, index, old @followed, outcome)
+  }
+
+  chain = @behind_result(index, known, outcome)
+  @sit_out(index, outcome, chain)
+  @book(index, outcome)
+  @followed = proof_only(@followed + [outcome])
+  chain
+}
+
+fn Tracer.behind_result(self, index: RulingIndex, known: KnownBans, outcome: Outcome) -> Chain {
+  claim if @is_complete(index) { is_whole(result, index, @followed, outcome) }
+
   var chain = index.about_fixture(outcome.fixture)
-  for player in outcome.culprits() {
+  culprits = outcome.culprits()
+  for at, player in culprits {
+    invariant index.is_within(chain, :fixture(outcome.fixture))
+    invariant every done in culprits[..at] {
+      every subject: Subject {
+        if @holds(index, done, subject) { index.is_within(chain, subject) }
+      }
+    }
+
     chain.add_all(@behind(player))
     chain.add_all(@clearances(index, player, outcome.kickoff))
     if known.chain(outcome.fixture, player) is some(at_kickoff) { chain.add_all(at_kickoff) }
   }
 
+  chain
+}
+
+fn Tracer.sit_out(edit self, index: RulingIndex, outcome: Outcome, chain: Chain) {
+  claim @followed == old @followed
+  claim every player: Text {
+    every subject: Subject {
+      if (old self).holds(index, player, subject)
+          or (sits_out_in_vain(outcome.absences, player) and index.is_within(chain, subject)) {
+        @holds(index, player, subject)
+      }
+    }
+  }
+
   for absence in outcome.absences {
     if absence.served is none { @suspensions[absence.player].chain.add_all(chain) }
   }
+}
 
-  for booking in outcome.bookings {
+fn Tracer.book(edit self, index: RulingIndex, outcome: Outcome) {
+  claim @followed == old @followed
+  claim every player: Text {
+    every subject: Subject {
+      if ((old self).holds(index, player, subject) and not begins_suspension(outcome, player))
+          or (subject is :card(card) and is_banned_for(outcome.bookings, player, card)) {
+        @holds(index, player, subject)
+      }
+    }
+  }
+
+  for at, booking in outcome.bookings {
+    invariant every player: Text {
+      every subject: Subject {
+        if ((old self).holds(index, player, subject) and not begins_suspension(outcome, player))
+            or (subject is :card(card) and is_banned_for(outcome.bookings[..at], player, card)) {
+          @holds(index, player, subject)
+        }
+      }
+    }
+
+    invariant every done in outcome.bookings[..at] {
+      done.ban == 0
+        or not begins_suspension(outcome, done.player)
+        or @suspensions.get(done.player)?.since == outcome.kickoff
+    }
+
     if booking.ban == 0 { continue }
 
     // A ban that she had finished serving has no bearing on the new one.
@@ -171,15 +321,24 @@ pub fn Tracer.follow(edit self, index: RulingIndex, known: KnownBans, outcome: O
 
     @suspensions[booking.player].chain.add_all(index.about_ban(booking, outcome))
   }
-
-  chain
 }
 
 // Returns the chain behind each result of this season's replay.
 pub fn trace_results(index: RulingIndex, season: Season, replay: Replay) -> List<Chain> {
+  claim result.size == season.fixtures.size
+  claim every at, chain in result {
+    at < replay.outcomes.size and is_whole(chain, index, replay.outcomes[..at], replay.outcomes[at])
+  }
+
   var tracer = Tracer.new(), reprieves = Reprieves.new(season, season.rulings)
   var chains = List<Chain>()
   for position, fixture in season.fixtures_in_order() {
+    invariant chains.size == position and position <= replay.outcomes.size
+    invariant tracer.followed == replay.outcomes[..position] and tracer.is_complete(index)
+    invariant every at, chain in chains {
+      is_whole(chain, index, replay.outcomes[..at], replay.outcomes[at])
+    }
+
     outcome = replay.outcomes[position]
     var chain = reprieves.follow(index, replay.known, tracer, fixture, outcome)
     chain.add_all(tracer.follow(index, replay.known, outcome))

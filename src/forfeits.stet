@@ -4,14 +4,15 @@ import ./clearances { clearance }
 import ./fines { Adjustments, Fine, adjustments, fines_for }
 import ./grounds { Step, grounds }
 import ./promises {
-  books_the_cards, has_no_repeats, has_unique_names, is_owed, in_force, describes,
-  excuses_for_cause, finds_absences, finds_appearances, forfeits_for_cause, is_due_result,
-  honors_clearances, points_from, serves_by_the_code, unserved,
+  books_the_cards, explains, former_result, lists_the_changes, names_the_chain, has_no_repeats,
+  has_unique_names, is_owed, in_force, describes, excuses_for_cause, finds_absences,
+  finds_appearances, forfeits_for_cause, is_due_result, honors_clearances, points_from,
+  serves_by_the_code, unserved,
 }
 import ./replay { Outcome, Replay, replay }
 import ./results { Game, Result }
 import ./rulings { Ruling }
-import ./season { Fixture, Season }
+import ./season { Fixture, Season, settled_in_same_order }
 import ./standings { Row, standings }
 import ./suspensions { Ban }
 import ./validation { Problem, validate }
@@ -132,6 +133,18 @@ pub fn revise(season: Season) -> Revision fails Problem {
     }
   }
 
+  // Every changed result is listed, and names each ruling on the cards and matches that it rests on
+  // or used to rest on, however far back they go.
+  claim if succeeds {
+    lists_the_changes(
+      result.changes,
+      season.rulings,
+      season.fixtures_in_order(),
+      last_revised(season),
+      result.outcomes,
+    )
+  }
+
   // Exactly the fines that are newly owed are charged, and those no longer owed are refunded.
   claim if succeeds {
     former = last_revised(season)
@@ -150,6 +163,7 @@ pub fn revise(season: Season) -> Revision fails Problem {
 
   validate(season)
   prove has_unique_names(season.settled_part())
+  proof settled_in_same_order(season)
   index = RulingIndex.new(season)
   before = replay(season.settled_part(), index)
   after = replay(season, index)
@@ -181,22 +195,57 @@ fn to_serve(ban: Ban, rulings: [Ruling]) -> BanToServe {
 
 // Both replays have an outcome for every fixture, in the same order.
 fn changes(season: Season, index: RulingIndex, before: Replay, after: Replay) -> List<Change> {
+  spec fixtures = season.fixtures_in_order()
+  proved require is_permutation(index.rulings, season.rulings) and index.is_complete()
+  proved require fixtures.all_distinct(fixture => fixture.id)
+  proved require before.outcomes.size == fixtures.size and after.outcomes.size == fixtures.size
+  proved require every at, fixture in fixtures {
+    before.outcomes[at].fixture == fixture.id and after.outcomes[at].fixture == fixture.id
+  }
+
+  claim lists_the_changes(result, season.rulings, fixtures, before.outcomes, after.outcomes)
+
   former_chains = trace_results(index, season.settled_part(), before)
   chains = trace_results(index, season, after)
 
   var found = List<Change>()
   for position, fixture in season.fixtures_in_order() {
+    invariant found.all_distinct(change => change.fixture)
+    invariant every at in 0..position {
+      after.outcomes[at].result == former_result(fixtures[at], before.outcomes[at])
+        or found.any(change => change.fixture == fixtures[at].id)
+    }
+
+    invariant every change in found {
+      any at in 0..position {
+        explains(change, season.rulings, fixtures, before.outcomes, after.outcomes, at)
+      }
+    }
+
     was = as_recorded(fixture, before.outcomes[position].result)
     now = after.outcomes[position].result
     if was == now { continue }
 
     var chain = copy chains[position]
     chain.add_all(former_chains[position])
+    rulings = index.rulings_in(chain)
+    prove names_the_chain(
+      rulings,
+      season.rulings,
+      after.outcomes[..position],
+      after.outcomes[position],
+    )
+    prove names_the_chain(
+      rulings,
+      season.rulings,
+      before.outcomes[..position],
+      before.outcomes[position],
+    )
     found.push(Change {
       fixture: fixture.id,
       was,
       now,
-      rulings: index.rulings_in(chain),
+      rulings,
       grounds: grounds(after.outcomes[..position + 1]),
       former_grounds: grounds(before.outcomes[..position + 1]),
     })

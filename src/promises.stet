@@ -3,6 +3,7 @@
 import ./bookings { Booking }
 import ./code { Bans, Code, Points, ServedIn, Tariff }
 import ./fines { Fine }
+import ./forfeits { Change }
 import ./replay { Absence, Appearance, Outcome }
 import ./results { Forfeit, Offender, Result }
 import ./rulings { Ruling, Status }
@@ -468,4 +469,131 @@ pub spec fn has_unique_names(season: Season) -> Bool {
 pub spec fn has_unique_cards(fixture: Fixture) -> Bool {
   sheet = fixture.sheet else return true
   sheet.cards.all_distinct(card => card.id)
+}
+
+pub spec type Subject = fixture(Text) | card(Text)
+
+pub spec fn is_on(ruling: Ruling, subject: Subject) -> Bool {
+  match ruling.decision {
+    :annul(it) => subject is :fixture(id) and id == it.fixture
+    :forfeit(it) => subject is :fixture(id) and id == it.fixture
+    :amend_score(it) => subject is :fixture(id) and id == it.fixture
+    :rescind(it) => subject is :card(id) and id == it.card
+    :set_ban(it) => subject is :card(id) and id == it.card
+    :reassign(it) => subject is :card(id) and id == it.card
+    :clear(_) | :revoke(_) => false
+  }
+}
+
+// Returns the id of the ruling that this one revokes, or else its own.
+pub spec fn target_of(ruling: Ruling) -> Text {
+  if ruling.decision is :revoke(revoke) { revoke.ruling } else { ruling.id }
+}
+
+// The ruling is on the subject, or revokes one that is.
+pub spec fn concerns(rulings: [Ruling], ruling: Ruling, subject: Subject) -> Bool {
+  any target in rulings { target.id == target_of(ruling) and is_on(target, subject) }
+}
+
+// A result rests on its own match, and on the suspension of each player who forfeits it.
+pub spec fn result_rests_on(earlier: [Outcome], outcome: Outcome, subject: Subject) -> Bool {
+  decreases (earlier.size, 1)
+
+  (subject is :fixture(id) and id == outcome.fixture) or any appearance in outcome.appearances {
+    appearance.verdict is :forfeit and suspension_rests_on(earlier, appearance.player, subject)
+  }
+}
+
+// A suspension rests on each card that has banned her since it began, and on whatever is behind the
+// result of each match that she sat out in vain.
+pub spec fn suspension_rests_on(outcomes: [Outcome], player: Text, subject: Subject) -> Bool {
+  decreases (outcomes.size, 0)
+
+  latest = outcomes.last() else return false
+  earlier = outcomes[..outcomes.size - 1]
+  if subject is :card(id) and is_banned_for(latest.bookings, player, id) { return true }
+  if begins_suspension(latest, player) { return false }
+  suspension_rests_on(earlier, player, subject)
+    or (sits_out_in_vain(latest.absences, player) and result_rests_on(earlier, latest, subject))
+}
+
+pub spec fn is_banned_for(bookings: [Booking], player: Text, card: Text) -> Bool {
+  any booking in bookings {
+    booking.player == player and booking.ban > 0 and booking.card == card
+  }
+}
+
+pub spec fn begins_suspension(outcome: Outcome, player: Text) -> Bool {
+  outcome.bookings.any(booking => booking.player == player and booking.ban > 0)
+    and not outcome.appearances.any(appearance => appearance.player == player)
+}
+
+pub spec fn sits_out_in_vain(absences: [Absence], player: Text) -> Bool {
+  any absence in absences { absence.player == player and absence.served is none }
+}
+
+// Every ruling that concerns a card or a match that the result rests on is named.
+pub spec fn names_the_chain(
+  named: [Ruling],
+  rulings: [Ruling],
+  earlier: [Outcome],
+  outcome: Outcome,
+) -> Bool {
+  every subject: Subject {
+    every ruling in rulings {
+      if result_rests_on(earlier, outcome, subject) and concerns(rulings, ruling, subject) {
+        named.has(ruling)
+      }
+    }
+  }
+}
+
+// What the last revision left, or for a match that it didn't have, what the sheet says.
+pub spec fn former_result(fixture: Fixture, former: Outcome) -> Result {
+  if former.result is :unplayed and fixture.sheet is some(sheet) {
+    :stands(sheet.score)
+  } else {
+    former.result
+  }
+}
+
+// The change is that of the match at this position, and names what it rests on and used to rest on.
+pub spec fn explains(
+  change: Change,
+  rulings: [Ruling],
+  fixtures: [Fixture],
+  former: [Outcome],
+  outcomes: [Outcome],
+  at: Int,
+) -> Bool {
+  0 <= at < min(fixtures.size, min(former.size, outcomes.size))
+    and change.fixture == fixtures[at].id
+    and change.was == former_result(fixtures[at], former[at])
+    and change.now == outcomes[at].result
+    and change.was != change.now
+    and change.rulings.all(ruling => rulings.has(ruling))
+    and names_the_chain(change.rulings, rulings, outcomes[..at], outcomes[at])
+    and names_the_chain(change.rulings, rulings, former[..at], former[at])
+}
+
+// Exactly the results that differ are listed, and each with its chain.
+pub spec fn lists_the_changes(
+  changes: [Change],
+  rulings: [Ruling],
+  fixtures: [Fixture],
+  former: [Outcome],
+  outcomes: [Outcome],
+) -> Bool {
+  former.size == fixtures.size
+    and outcomes.size == fixtures.size
+    and changes.all_distinct(change => change.fixture)
+    and every at, fixture in fixtures {
+      outcomes[at].fixture == fixture.id
+        and former[at].fixture == fixture.id
+        and (outcomes[at].result == former_result(fixture, former[at])
+          or changes.any(change => change.fixture == fixture.id))
+    }
+    and every change in changes {
+      any at in 0..fixtures.size { explains(change, rulings, fixtures, former, outcomes, at) }
+    }
 }

@@ -59,6 +59,22 @@ pub fn Season.settled_part(self) -> Season {
   Season { ..self, fixtures, rulings: @rulings.filter(ruling => ruling.settled) }
 }
 
+pub spec fn slot(fixture: Fixture) -> (Moment, Text) { (fixture.kickoff, fixture.id) }
+
+// Leaving out some of the sheets doesn't change the order of the fixtures.
+pub proof fn settled_in_same_order(season: Season) {
+  spec all = season.fixtures_in_order()
+  spec settled = season.settled_part().fixtures_in_order()
+  claim settled.size == all.size and every at, fixture in all { settled[at].id == fixture.id }
+
+  unsorted = season.settled_part().fixtures
+  prove identical(unsorted.map(slot), season.fixtures.map(slot))
+  permutation_map(all, season.fixtures, slot)
+  permutation_map(settled, unsorted, slot)
+  permutation_sorted(settled.map(slot), all.map(slot), (a, b) => a < b)
+  prove every at in 0..all.size { settled.map(slot)[at] == all.map(slot)[at] }
+}
+
 pub fn Side.other(self) -> Side {
   if self is :home { :away } else { :home }
 }
