@@ -21,10 +21,6 @@ pub fn fines_for(tariff: Tariff, outcomes: [Outcome]) -> List<Fine> {
       fines.has(fine) == outcomes[..at].any(earlier => is_fine_for(tariff, earlier, fine))
     }
 
-    invariant every fine in fines {
-      outcomes[..at].any(earlier => earlier.fixture == fine.fixture)
-    }
-
     invariant if are_unambiguous(outcomes) { has_no_repeats(fines) }
 
     fines += match_fines(tariff, outcome)

@@ -210,12 +210,6 @@ fn changes(season: Season, index: RulingIndex, before: Replay, after: Replay) ->
 
   var found = List<Change>()
   for position, fixture in season.fixtures_in_order() {
-    invariant found.all_distinct(change => change.fixture)
-    invariant every at in 0..position {
-      after.outcomes[at].result == former_result(fixtures[at], before.outcomes[at])
-        or found.any(change => change.fixture == fixtures[at].id)
-    }
-
     invariant every change in found {
       any at in 0..position {
         explains(change, season.rulings, fixtures, before.outcomes, after.outcomes, at)

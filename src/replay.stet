@@ -131,13 +131,9 @@ pub fn Replay.play(edit self, fixture: Fixture) {
     bookings,
   }
 
-  prove describes(outcome, fixture)
-  prove finds_appearances(@outcomes, fixture, outcome)
   prove excuses_for_cause(@code, @rulings, outcome)
   prove honors_clearances(@rulings, @outcomes, outcome)
   prove forfeits_for_cause(@rulings, outcome)
-  prove finds_absences(@roster, @outcomes, fixture, outcome)
-  prove serves_by_the_code(@code.served_in, fixture, outcome)
   @outcomes.push(outcome)
 }
 

@@ -70,13 +70,7 @@ pub fn Docket.new(rulings: [Ruling]) -> Docket {
   }
 
   standing = by_date.filter(ruling => not revoked.has(ruling.id))
-  prove identical(standing, in_force(rulings)) by {
-    filter_same(
-      by_date,
-      ruling => not revoked.has(ruling.id),
-      ruling => not is_revoked(rulings, ruling.id),
-    )
-  }
+  prove identical(standing, in_force(rulings))
 
   var docket = Docket {}
   for ruling in standing { docket.apply(ruling) }

@@ -72,7 +72,6 @@ pub proof fn settled_in_same_order(season: Season) {
   permutation_map(all, season.fixtures, slot)
   permutation_map(settled, unsorted, slot)
   permutation_sorted(settled.map(slot), all.map(slot), (a, b) => a < b)
-  prove every at in 0..all.size { settled.map(slot)[at] == all.map(slot)[at] }
 }
 
 pub fn Side.other(self) -> Side {

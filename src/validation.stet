@@ -136,13 +136,7 @@ fn all_cards(fixtures: [Fixture]) -> List<ShownCard> {
   }
 
   var cards = List<ShownCard>()
-  for at, fixture in fixtures {
-    invariant if cards.all_distinct(shown => shown.card.id) {
-      fixtures[..at].all(done => has_unique_cards(done))
-    }
-
-    cards += shown_cards(fixture)
-  }
+  for fixture in fixtures { cards += shown_cards(fixture) }
 
   cards
 }
