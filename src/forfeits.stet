@@ -4,10 +4,10 @@ import ./clearances { clearance }
 import ./fines { Adjustments, Fine, adjustments, fines_for }
 import ./grounds { Step, grounds }
 import ./promises {
-  books_the_cards, explains, former_result, lists_the_changes, names_the_chain, has_no_repeats,
-  has_unique_names, is_owed, in_force, describes, excuses_for_cause, finds_absences,
-  finds_appearances, forfeits_for_cause, is_due_result, honors_clearances, points_from,
-  serves_by_the_code, unserved,
+  books_the_cards, describes, excuses_for_cause, explains, finds_absences, finds_appearances,
+  forfeits_for_cause, former_result, has_no_repeats, has_unique_names, honors_clearances, in_force,
+  is_due_result, is_owed, lists_the_changes, names_the_chain, points_from, serves_by_the_code,
+  unserved,
 }
 import ./replay { Outcome, Replay, replay }
 import ./results { Game, Result }
@@ -39,6 +39,7 @@ pub data Change {
 pub data BanToServe { player: Text, card: Text, matches: Int, cleared_by: Text? }
 
 pub fn revise(season: Season) -> Revision fails Problem {
+  // Each name means one record, so "any fixture" in the claims below is the outcome's own.
   claim if succeeds { has_unique_names(season) }
 
   // Every fixture is replayed, in the order of the kickoffs.
@@ -89,6 +90,7 @@ pub fn revise(season: Season) -> Revision fails Problem {
     }
   }
 
+  // A suspended player forfeits the match, unless something on record excuses her.
   claim if succeeds {
     every outcome in result.outcomes { excuses_for_cause(season.code, season.rulings, outcome) }
   }

@@ -1,10 +1,11 @@
 // These tests run the real main on a simulated machine.
 import server/scenarios { CommandResult, run_command }
 import ./league {
-  amend_score, annul, award, clear, played, reassign, red, revoke, season_of, set_ban, settle,
-  two_bans, unplayed,
+  amend_score, annul, award, clear, played, reassign, red, rescind, revoke, season_of, set_ban,
+  settle, two_bans, unplayed,
 }
-import ./season { Fixture }
+import ./rulings { Ruling }
+import ./season { Fixture, Score, Sheet }
 
 const example: Str = embed "../examples/season.json"
 const example_report: Str = embed "../examples/season.txt"
@@ -72,6 +73,29 @@ test "the report says when no ruling is behind a forfeit, or a ban is covered" {
   expect report_lines(season_of(fixtures)).has("No ruling: this follows from the match sheets.")
   expect report_lines(season_of(fixtures, [reassign(11, "C1", "a2"), clear(12, "a2")]))
     .has("a2: 2 matches for C1, but she is cleared to play by R12")
+}
+
+test "the report names a ruling that lifts a forfeit by way of a late sheet" {
+  var season = json.decode_strict<Season>(example)
+  season.rulings = [Ruling { ..rescind(0, "C2"), id: "R1", issued: season.fixtures[3].kickoff }]
+  season.fixtures.truncate(3)
+  lineups: List<List<Text>> = [["Ana", "Bea"], ["Bea"], ["Ana"]]
+  for at, edit fixture in season.fixtures {
+    fixture.home = "Harriers"
+    fixture.away = "Kestrels"
+    fixture.sheet = Sheet {
+      score: Score { home: 2, away: 1 },
+      home_lineup: lineups[at],
+      away_lineup: ["Hana"],
+      cards: if at == 0 { [red("C1", "Ana"), red("C2", "Bea")] } else { [] },
+      settled: at != 1,
+    }
+  }
+
+  expect report(revise(season)).contains(
+    "Changed results\n  M3 Harriers v Kestrels: was 0-5 (home forfeit), now 2-1\n"
+      + "    R1 (2026-10-24) rescinds C2\n    It used to rest on:\n"
+  )
 }
 
 test "a name can't send escapes to the terminal" {

@@ -471,6 +471,7 @@ pub spec fn has_unique_cards(fixture: Fixture) -> Bool {
   sheet.cards.all_distinct(card => card.id)
 }
 
+// What a ruling can be on, apart from a player or another ruling.
 pub spec type Subject = fixture(Text) | card(Text)
 
 pub spec fn is_on(ruling: Ruling, subject: Subject) -> Bool {

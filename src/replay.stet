@@ -4,10 +4,10 @@ import ./chains { RulingIndex }
 import ./code { Code, ServedIn }
 import ./good_faith { KnownBans }
 import ./promises {
-  follows_the_rules, in_force, is_banned_since, are_unambiguous, has_unique_names, is_due_result,
-  describes, finds_appearances, excuses_for_cause, honors_clearances, forfeits_for_cause,
-  finds_absences, serves_by_the_code, is_on_sheet, left_to_serve, matches_served, plays_elsewhere,
-  plays_for, unserved,
+  are_unambiguous, describes, excuses_for_cause, finds_absences, finds_appearances,
+  follows_the_rules, forfeits_for_cause, has_unique_names, honors_clearances, in_force,
+  is_banned_since, is_due_result, is_on_sheet, left_to_serve, matches_served, plays_elsewhere,
+  plays_for, serves_by_the_code, unserved,
 }
 import ./results { Forfeit, Offender, Result }
 import ./rulings { Docket, Order, Ruling }
@@ -53,7 +53,7 @@ pub type Replay {
   rulings: List<Ruling>,
   docket: Docket,
   players: Map<Text, Player>,
-  roster: ProofOnly<List<Player>>,
+  roster: ProofOnly<List<Player>>,  // These are the players as the season lists them.
   yellows: YellowTally,
   pub known: KnownBans,
   pub readonly suspensions: Suspensions,

@@ -98,8 +98,14 @@ test "revising after every entry charges the same as revising once" (seed: u64) 
 
 test "the order of the records doesn't matter" (seed: u64) {
   var rng = random.new(seed)
-  for season in seasons(seed) {
+  for season in seasons(seed) + [mixed_season(edit rng)] {
     var shuffled = copy season
+    for edit fixture in shuffled.fixtures {
+      edit sheet = fixture.sheet else continue
+      rng.shuffle(edit sheet.home_lineup)
+      rng.shuffle(edit sheet.away_lineup)
+    }
+
     rng.shuffle(edit shuffled.fixtures)
     rng.shuffle(edit shuffled.players)
 
