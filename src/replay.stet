@@ -188,9 +188,11 @@ fn Replay.absences(self, suspended: [Text], fixture: Fixture) -> List<Absence> {
 }
 
 fn Replay.absence(self, player: Str, fixture: Fixture) -> Absence? {
-  if fixture.fields(player) { return none }
   registered = @players.get(player) else panic("a valid season books only its own players")
-  Absence { player, side: try fixture.side_of(registered.team_at(fixture.kickoff)), served: none }
+  side = try fixture.side_of(registered.team_at(fixture.kickoff))
+  if fixture.fields(player) { return none }
+
+  Absence { player, side, served: none }
 }
 
 fn serve_bans(
