@@ -5,12 +5,13 @@
 2. **What is good faith?** Here, a club acted in good faith if the rulings issued before kickoff left the player nothing to serve. The code says whether that protects the club. The ban stays to be served.
 3. **Changed from what, and refunded from what?** The secretary supplies no ledger. So she marks the match sheets and rulings that the last revision covered as `settled`, and the league is taken to have acted on that revision, under the same code.
 4. **Does a forfeit pay off the ban?** Here it doesn't. A player who keeps playing stays suspended, and can cost her team every one of those matches. Some real codes stop after the first.
+5. **Is a ruling behind a result if it only kept a forfeit from happening?** Here it is, even if it's settled. So once a red card is rescinded, that ruling is named by each changed result that its player would have forfeited, until she has missed enough matches to have served the ban. The owner may prefer shorter chains.
 
 ## Rules that must always hold
 1. A suspension is served only in matches that the code counts, and that the player sat out. It never shrinks in any other way than that, or a ruling.
 2. A player who was formally cleared before a match never causes its forfeit.
 3. No team loses a match by forfeit unless a ruling says so, or it fielded a suspended player without protection.
-4. Every changed result names the chain of rulings behind it.
+4. Every changed result names the chain of rulings behind it. It would be the same change without the rulings that it doesn't name.
 5. Table points always match the results as they now stand.
 6. No club is fined twice for one thing, or refunded what it wasn't charged.
 7. Only the order in which matches were played matters, and not the order in which they were typed in.
@@ -28,4 +29,5 @@
 - A clearance protects a player under every code. It doesn't stop a ruling from declaring the match forfeited.
 - The library has no clock, so a match that's awarded ahead of its date is in the table at once, and serves bans if the code counts it.
 - A change names every ruling on the cards and matches that it rests on, including settled and revoked ones. If the sheets alone cause it, as when a player ignores a red card, it names no ruling and traces the forfeit to the card.
+- A change also names the rulings that spared a player in its match, by lightening her card, clearing her, or letting a match that she missed count. It leaves those out if the match is annulled or her team forfeits it anyway. Where it can't tell whether such a ruling mattered, it names it.
 - Head-to-head is points from the matches among all the teams that are level on points, and isn't applied a second time to those still level. Teams that nothing separates share a rank.

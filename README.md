@@ -61,14 +61,26 @@ Start from [examples/season.json](examples/season.json). Times are RFC 3339, nam
 
 These are proved of every revision that `revise` returns. The claims are on that function, and their terms are in src/promises.stet.
 
-- Every fixture is replayed, in the order of the kickoffs.
-- A ban is served only in a match that the code counts and that the player wasn't in. What she has left to serve is exactly what her cards brought, less what she served. Which cards stand, what ban each brings, and finding the matches of her team that she missed are only tested.
-- A player who was cleared before a match, by a clearance that wasn't revoked before it, never causes its forfeit, unless she was banned in a match that kicked off since the clearance.
-- A team forfeits only if a ruling declared it, or a player in its lineup got the verdict `forfeit`, and that verdict always costs it the match. Finding the ineligible players, judging good faith, the score of a forfeit, and which of several rulings prevails are only tested.
-- Every team has a row in the table, whose points are the sum of what its results now earn. The other columns and the ranking are only tested.
+- **Order.** Every fixture is replayed, in the order of the kickoffs.
+- **Cards.** Bans come only from cards on the sheets. Each goes to the player and is of the length that the rulings in force give it, or else the sheet and the code. A card is dropped only if it's rescinded, or voided with its match. Which yellow is a second one, and which completes an accumulation, is only tested.
+- **Suspended players.** Exactly those with matches to serve are found, whether they were in a lineup or missed a match of the team that they were with at kickoff.
+- **Serving.** A player serves one match for each such absence that the code counts, and in no other way. What she has left to serve is exactly what her cards brought, less what she served. Which of her bans a match goes towards is only tested.
+- **Clearances.** A player who was cleared before a match, by a clearance that wasn't revoked before it, never causes its forfeit, unless she was banned in a match that kicked off since the clearance.
+- **Forfeits.** A suspended player who plays costs her team the match, unless she held a clearance at kickoff, the match is annulled, or she's judged to be in good faith under a code that protects it. Otherwise a team forfeits only by an award that hasn't been revoked. Judging good faith, and that a clearance doesn't cover a later card, are only tested.
+- **Results.** A match is annulled, awarded or amended exactly as the latest ruling in force on it says. A result that stands has the score of its sheet or of the latest amendment in force, and a forfeit has the score that the code gives.
+- **Points.** Every team has a row in the table, whose points are the sum of what its results now earn. The other columns and the ranking are only tested.
+- **Changes.** Exactly the results that differ from the last revision are listed. Each names every ruling, and every revocation of one, on its own match and on what a forfeit of it rests on or used to rest on: the cards of the player's suspension, the matches that she sat out in vain, and in turn what those rest on. The rest of a chain is only tested, as described below.
+- **Fines.** Exactly the fines that are newly owed are charged, and exactly those that are no longer owed are refunded, to the right club and at the code's tariff. Neither list has a card or a team's forfeit twice.
 
-It's also proved that, given the fines charged before and those owed now, exactly the new ones are charged and exactly the lapsed ones are refunded. Making those two lists is only tested.
+In those claims, the last revision is a replay of the settled records. That it's what an earlier run reported is only tested, by keeping a ledger while the records come in one at a time. The claims say nothing of records that are refused, or of a run that panics.
 
-The chains are only tested: on random seasons, one new ruling is named by every result that it changes, and with several, each change names at least one of them. Results, verdicts and bans are compared with a separate, plain model on such seasons. Which records are accepted, and the report's text, are tested by examples.
+These are tested on random seasons, with late sheets and any mix of new and settled rulings:
 
-A season of 380 matches and 100 rulings takes a quarter of a second, even if every club ignores its bans. With good faith on, the time grows as matches × rulings × suspended players, and 1,560 such matches with 300 rulings take about 13 seconds.
+- A change comes out the same if the rulings that it doesn't name are struck from the records. This is what checks that a chain has the clearances, the rulings on a player's other yellows, those behind good faith, and those that kept a forfeit from happening.
+- A ruling that's named bears on the match, under some choice of the rulings. This is tried on a fixed sample, and has rare exceptions: about one change in 3,000 names a ruling that might have spared a player and in fact couldn't have mattered.
+- Results, verdicts, bans, the table, the changes and the fines agree with a separate, plain model.
+- The order of the fixtures, players and lineups in the records makes no difference, and nor does that of rulings with different times.
+
+Which records are refused, the steps that a forfeit is traced through, the clearance that's shown beside a ban, each club's balance and the report's text are tested by examples.
+
+A season of 380 matches and 100 rulings takes a quarter of a second, even if every club ignores its bans. With good faith on, the time grows as matches × rulings × suspended players, and 1,560 such matches with 300 rulings take about 10 seconds.
