@@ -139,7 +139,11 @@ test "a clearance protects a player if it's in force at kickoff" {
   expect verdict_in_m4([clear(each(40, 41), "a1")]) == :forfeit
   expect verdict_in_m4([clear(35, "a1"), revoke(39, "R35")]) == :forfeit
   expect verdict_in_m4([clear(39, "a2")]) == :forfeit
-  expect verdict_in_m4([clear(each(9, 10), "a1")]) == :forfeit
+  expect verdict_in_m4([clear(9, "a1")]) == :forfeit
+}
+
+test "a clearance that has the same time as a match covers that match's cards" {
+  expect verdict_in_m4([clear(10, "a1")]) == :cleared("R10")
 }
 
 test "a clearance lasts for later matches, and serves nothing" {
