@@ -149,21 +149,20 @@ pub spec fn clears(rulings: [Ruling], ruling: Ruling, player: Text, kickoff: Mom
     }
 }
 
-// One of these matches kicked off at `time` or later, and brought the player a ban.
-pub spec fn is_banned_since(outcomes: [Outcome], player: Text, time: Moment) -> Bool {
-  any outcome in outcomes {
-    outcome.kickoff >= time
-      and any booking in outcome.bookings { booking.player == player and booking.ban > 0 }
-  }
+pub spec fn brings_a_ban(outcome: Outcome, player: Text) -> Bool {
+  any booking in outcome.bookings { booking.player == player and booking.ban > 0 }
 }
 
-// A player who was cleared causes a forfeit only if she has been banned again since her clearance.
+// A player who was cleared causes a forfeit only if a match that kicked off after her clearance has
+// brought her another ban.
 pub spec fn honors_clearances(rulings: [Ruling], earlier: [Outcome], outcome: Outcome) -> Bool {
   every appearance in outcome.appearances {
     every ruling in rulings {
       if appearance.verdict is :forfeit
           and clears(rulings, ruling, appearance.player, outcome.kickoff) {
-        is_banned_since(earlier, appearance.player, ruling.issued)
+        any other in earlier {
+          other.kickoff > ruling.issued and brings_a_ban(other, appearance.player)
+        }
       }
     }
   }

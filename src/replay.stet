@@ -4,10 +4,10 @@ import ./chains { RulingIndex }
 import ./code { Code, ServedIn }
 import ./good_faith { KnownBans }
 import ./promises {
-  are_unambiguous, describes, excuses_for_cause, finds_absences, finds_appearances,
+  are_unambiguous, brings_a_ban, describes, excuses_for_cause, finds_absences, finds_appearances,
   follows_the_rules, forfeits_for_cause, has_unique_names, honors_clearances, in_force,
-  is_banned_since, is_due_result, is_on_sheet, left_to_serve, matches_served, plays_elsewhere,
-  plays_for, serves_by_the_code, unserved,
+  is_due_result, is_on_sheet, left_to_serve, matches_served, plays_elsewhere, plays_for,
+  serves_by_the_code, unserved,
 }
 import ./results { Forfeit, Offender, Result }
 import ./rulings { Docket, Order, Ruling }
@@ -64,7 +64,11 @@ pub type Replay {
   claim every player: Text {
     left_to_serve(@suspensions.bans, player) == unserved(@outcomes, player)
   }
-  claim every ban in @suspensions.bans { is_banned_since(@outcomes, ban.player, ban.earned_at) }
+  claim every ban in @suspensions.bans {
+    any outcome in @outcomes {
+      outcome.kickoff == ban.earned_at and brings_a_ban(outcome, ban.player)
+    }
+  }
 
 // The season has to be valid. The index may have rulings that the season doesn't.
 pub fn replay(season: Season, index: RulingIndex) -> Replay {

@@ -115,6 +115,22 @@ test "the order of the records doesn't matter" (seed: u64) {
   }
 }
 
+// The records' times are whole days, so a second's delay only breaks their ties with the kickoffs.
+test "a ruling at the moment of a kickoff is the same as one just after it" (seed: u64) {
+  var rng = random.new(seed)
+  for season in seasons(seed) + [mixed_season(edit rng)] {
+    var delayed = copy season
+    for edit ruling in delayed.rulings { ruling.issued += 1s }
+
+    var revision = revise(season)
+    for edit change in revision.changes {
+      for edit ruling in change.rulings { ruling.issued += 1s }
+    }
+
+    expect revise(delayed) == revision
+  }
+}
+
 test "the random seasons reach every verdict, and forfeits that cause others" {
   revisions = seasons(1, 200).map(season => revise(season))
   verdicts = revisions
