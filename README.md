@@ -65,7 +65,7 @@ These are proved of every revision that `revise` returns. The claims are on that
 - **Cards.** Bans come only from cards on the sheets. Each goes to the player and is of the length that the rulings in force give it, or else the sheet and the code. A card is dropped only if it's rescinded, or voided with its match. Which yellow is a second one, and which completes an accumulation, is only tested.
 - **Suspended players.** Exactly those with matches to serve are found, whether they were in a lineup or missed a match of the team that they were with at kickoff.
 - **Serving.** A player serves one match for each such absence that the code counts, and in no other way. What she has left to serve is exactly what her cards brought, less what she served. Which of her bans a match goes towards is only tested.
-- **Clearances.** A player who was cleared before a match, by a clearance that wasn't revoked before it, never causes its forfeit, unless she was banned in a match that kicked off since the clearance.
+- **Clearances.** A player who was cleared before a match, by a clearance that wasn't revoked before it, never causes its forfeit, unless she was banned in a match that kicked off after the clearance.
 - **Forfeits.** A suspended player who plays costs her team the match, unless she held a clearance at kickoff, the match is annulled, or she's judged to be in good faith under a code that protects it. Otherwise a team forfeits only by an award that hasn't been revoked. Judging good faith, and that a clearance doesn't cover a later card, are only tested.
 - **Results.** A match is annulled, awarded or amended exactly as the latest ruling in force on it says. A result that stands has the score of its sheet or of the latest amendment in force, and a forfeit has the score that the code gives.
 - **Points.** Every team has a row in the table, whose points are the sum of what its results now earn. The other columns and the ranking are only tested.

@@ -32,7 +32,7 @@ pub type RulingIndex {
   yellows: Map<Text, List<Yellow>> = Map(),  // These are the ones that were ever a player's.
 }
 
-type Clearance { issued: Moment, chain: Chain }
+type Clearance { ruling: Ruling, chain: Chain }
 type Yellow { card: Text, fixture: Text, kickoff: Moment }
 
 // The ruling at this position is filed under the subject.
@@ -108,8 +108,7 @@ fn RulingIndex.add(edit self, ruling: Ruling, chain: Chain) {
     :rescind(rescind) => file_under(edit @on_card, rescind.card, chain)
     :set_ban(ban) => file_under(edit @on_card, ban.card, chain)
     :reassign(reassign) => file_under(edit @on_card, reassign.card, chain)
-    :clear(clear) =>
-      @clearances.get_or_insert(clear.player, []).push(Clearance { issued: ruling.issued, chain })
+    :clear(clear) => @clearances.get_or_insert(clear.player, []).push(Clearance { ruling, chain })
     :revoke(_) => {}
   }
 }
@@ -184,7 +183,9 @@ fn RulingIndex.about_clearances(self, player: Str, since: Moment, until: Moment)
   var chain = Chain.new()
   clearances = @clearances.get(player) else return chain
   for clearance in clearances {
-    if since < clearance.issued < until { chain.add_all(clearance.chain) }
+    if not clearance.ruling.precedes(since) and clearance.ruling.precedes(until) {
+      chain.add_all(clearance.chain)
+    }
   }
 
   chain

@@ -22,7 +22,7 @@ fn is_about(season: Season, ruling: Ruling, ground: Ground) -> Bool {
   match ground {
     :fixture(id) => fixture_of(target) == id
     :no_clearance(player, since, until) =>
-      target.decision is :clear(it) and it.player == player and since < target.issued < until
+      target.decision is :clear(it) and it.player == player and since <= target.issued < until
     :ban(card, player, offense, id) => {
       shown_in = season.fixtures.first_where(fixture => fixture.id == id) else panic("it's known")
       season.fixtures.any(fixture => {

@@ -7,7 +7,7 @@ import ./suspensions { Ban }
 // Returns the id of the latest ruling that lets the player play at `kickoff` in spite of this ban.
 pub fn clearance(rulings: [Ruling], ban: Ban, kickoff: Moment) -> Text? {
   claim (result is not none) == any ruling in rulings {
-    clears(rulings, ruling, ban.player, kickoff) and ban.earned_at < ruling.issued
+    clears(rulings, ruling, ban.player, kickoff) and ban.earned_at <= ruling.issued
   }
 
   claim if result is some(id) {
@@ -19,15 +19,18 @@ pub fn clearance(rulings: [Ruling], ban: Ban, kickoff: Moment) -> Text? {
   covering = rulings.filter(ruling => {
     ruling.decision is :clear(clear)
       and clear.player == ban.player
-      and ban.earned_at < ruling.issued < kickoff
+      and not ruling.precedes(ban.earned_at)
+      and ruling.precedes(kickoff)
       and not is_revoked_before(rulings, ruling.id, kickoff)
   })
 
   covering.max_by(ruling => ruling.issued)?.id
 }
 
-fn is_revoked_before(rulings: [Ruling], id: Str, time: Moment) -> Bool {
+fn is_revoked_before(rulings: [Ruling], id: Str, kickoff: Moment) -> Bool {
   rulings.any(
-    ruling => ruling.decision is :revoke(revoke) and revoke.ruling == id and ruling.issued < time
+    ruling => ruling.decision is :revoke(revoke)
+      and revoke.ruling == id
+      and ruling.precedes(kickoff)
   )
 }

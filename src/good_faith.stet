@@ -33,7 +33,7 @@ pub fn KnownBans.new(season: Season, index: RulingIndex) -> KnownBans {
   for position, fixture in fixtures {
     // A new ruling can change any earlier match, so the record starts again. What the clubs knew at
     // those matches stays as it was.
-    issued_by_kickoff = rulings.partition_point(ruling => ruling.issued < fixture.kickoff)
+    issued_by_kickoff = rulings.partition_point(ruling => ruling.precedes(fixture.kickoff))
     if issued_by_kickoff > issued {
       issued = issued_by_kickoff
       record = Record.new(season, rulings[..issued], take record.replay.known)

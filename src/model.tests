@@ -62,7 +62,7 @@ fn in_force(season: Season, time: Moment) -> List<Ruling> {
 
 fn Model.is_cleared(self, debt: Debt, kickoff: Moment) -> Bool {
   in_force(@season, kickoff).any(ruling => {
-    ruling.decision is :clear(clear) and clear.player == debt.player and ruling.issued > debt.since
+    ruling.decision is :clear(clear) and clear.player == debt.player and ruling.issued >= debt.since
   })
 }
 

@@ -149,8 +149,21 @@ pub spec fn clears(rulings: [Ruling], ruling: Ruling, player: Text, kickoff: Mom
     }
 }
 
-pub spec fn brings_a_ban(outcome: Outcome, player: Text) -> Bool {
+spec fn brings_a_ban(outcome: Outcome, player: Text) -> Bool {
   any booking in outcome.bookings { booking.player == player and booking.ban > 0 }
+}
+
+pub spec fn is_banned_at(outcomes: [Outcome], player: Text, kickoff: Moment) -> Bool {
+  any outcome in outcomes { outcome.kickoff == kickoff and brings_a_ban(outcome, player) }
+}
+
+// No ban is new, or has another player or date than it had.
+pub spec fn has_no_new_ban(bans: [Ban], former: [Ban]) -> Bool {
+  every ban in bans {
+    any earlier in former {
+      earlier.player == ban.player and earlier.earned_at == ban.earned_at
+    }
+  }
 }
 
 // A player who was cleared causes a forfeit only if a match that kicked off after her clearance has

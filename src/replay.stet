@@ -4,10 +4,10 @@ import ./chains { RulingIndex }
 import ./code { Code, ServedIn }
 import ./good_faith { KnownBans }
 import ./promises {
-  are_unambiguous, brings_a_ban, describes, excuses_for_cause, finds_absences, finds_appearances,
-  follows_the_rules, forfeits_for_cause, has_unique_names, honors_clearances, in_force,
-  is_due_result, is_on_sheet, left_to_serve, matches_served, plays_elsewhere, plays_for,
-  serves_by_the_code, unserved,
+  are_unambiguous, describes, excuses_for_cause, finds_absences, finds_appearances,
+  follows_the_rules, forfeits_for_cause, has_no_new_ban, has_unique_names, honors_clearances,
+  in_force, is_banned_at, is_due_result, is_on_sheet, left_to_serve, matches_served,
+  plays_elsewhere, plays_for, serves_by_the_code, unserved,
 }
 import ./results { Forfeit, Offender, Result }
 import ./rulings { Docket, Order, Ruling }
@@ -64,11 +64,7 @@ pub type Replay {
   claim every player: Text {
     left_to_serve(@suspensions.bans, player) == unserved(@outcomes, player)
   }
-  claim every ban in @suspensions.bans {
-    any outcome in @outcomes {
-      outcome.kickoff == ban.earned_at and brings_a_ban(outcome, ban.player)
-    }
-  }
+  claim every ban in @suspensions.bans { is_banned_at(@outcomes, ban.player, ban.earned_at) }
 
 // The season has to be valid. The index may have rulings that the season doesn't.
 pub fn replay(season: Season, index: RulingIndex) -> Replay {
@@ -121,6 +117,7 @@ pub fn Replay.play(edit self, fixture: Fixture) {
   result = decide(@code, fixture, @docket, appearances)
   var absences = @absences(suspended, fixture)
   serve_bans(edit @suspensions, edit absences, @code.served_in, @rulings, fixture, result)
+  prove every ban in @suspensions.bans { is_banned_at(@outcomes, ban.player, ban.earned_at) }
   bookings = @yellows.book(@code, @docket, fixture)
   @suspensions.impose(bookings, fixture.kickoff)
 
@@ -220,6 +217,8 @@ fn serve_bans(
     left_to_serve(suspensions.bans, player)
       == left_to_serve(old suspensions.bans, player) - matches_served(absences, player)
   }
+
+  claim has_no_new_ban(suspensions.bans, old suspensions.bans)
 
   for edit absence in absences {
     if counts(rule, ending, fixture.sheet is not none, absence.side) {

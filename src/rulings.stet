@@ -77,6 +77,9 @@ pub fn Docket.new(rulings: [Ruling]) -> Docket {
   docket
 }
 
+// A ruling that's issued at the very moment of a kickoff comes after it.
+pub fn Ruling.precedes(self, kickoff: Moment) -> Bool { @issued < kickoff }
+
 pub fn Ruling.revokes(self) -> Text? {
   if @decision is :revoke(revoke) { revoke.ruling } else { none }
 }

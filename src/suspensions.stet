@@ -2,7 +2,7 @@
 import ./bookings { Booking }
 import ./clearances { clearance }
 import ./code { ServedIn }
-import ./promises { imposed, left_to_serve }
+import ./promises { has_no_new_ban, imposed, left_to_serve }
 import ./results { Result }
 import ./rulings { Ruling }
 import ./season { Side }
@@ -34,6 +34,12 @@ pub fn Suspensions.impose(edit self, bookings: [Booking], earned_at: Moment) {
     left_to_serve(@bans, player) == left_to_serve(old @bans, player) + imposed(bookings, player)
   }
 
+  claim every ban in @bans {
+    (old @bans).has(ban)
+      or (ban.earned_at == earned_at
+        and any booking in bookings { booking.player == ban.player and booking.ban > 0 })
+  }
+
   for booking in bookings {
     remaining = Remaining.of(booking.ban) else continue
     @bans.push(Ban { player: booking.player, card: booking.card, earned_at, remaining })
@@ -58,6 +64,8 @@ pub fn Suspensions.serve(edit self, player: Str, rulings: [Ruling], kickoff: Mom
     left_to_serve(@bans, other)
       == left_to_serve(old @bans, other) - (if other == player { 1 } else { 0 })
   }
+
+  claim has_no_new_ban(@bans, old @bans)
 
   index = @find_uncleared(player, rulings, kickoff)
     else @bans.find_where(ban => ban.player == player)

@@ -161,7 +161,7 @@ fn Subjects.validate_ruling(self, ruling: Ruling) {
     :amend_score(amend) => {
       fixture = @fixture(amend.fixture, ruling)
       if fixture.sheet is none { fail Problem.not_played(ruling.id, fixture.id) }
-      if ruling.issued < fixture.kickoff { fail Problem.too_early(ruling.id, fixture.id) }
+      if ruling.precedes(fixture.kickoff) { fail Problem.too_early(ruling.id, fixture.id) }
     }
     :rescind(rescind) => _ = @card(rescind.card, ruling)
     :set_ban(ban) => _ = @card(ban.card, ruling)
@@ -190,7 +190,7 @@ fn Subjects.fixture(self, id: Str, ruling: Ruling) -> read Fixture {
 
 fn Subjects.card(self, id: Str, ruling: Ruling) -> read ShownCard {
   shown = @cards.get(id) else fail Problem.unknown(:card, id, ruling.id)
-  if ruling.issued < @fixture(shown.fixture, ruling).kickoff {
+  if ruling.precedes(@fixture(shown.fixture, ruling).kickoff) {
     fail Problem.too_early(ruling.id, id)
   }
 
