@@ -49,3 +49,25 @@ test "ignoring a plain red card is never good faith" {
   expect verdicts(season_of([played(1, "A", "B", cards: [red("C1", "a1")]), played(2, "A", "C")]))
     == "M2 forfeit"
 }
+
+// a1 is cleared of C1, plays in M2, is sent off again, sits out both matches for it, and plays in
+// M5.
+fn cleared_comeback(rulings: [Ruling]) -> Season {
+  season_of(
+    [
+      played(1, "A", "B", cards: [red("C1", "a1")]),
+      played(2, "A", "C", cards: [red("C2", "a1")]),
+      played(3, "A", "D", out: ["a1"]),
+      played(4, "A", "B", out: ["a1"]),
+      played(5, "A", "C"),
+    ],
+    [clear(15, "a1")] + rulings,
+  )
+}
+
+test "a ban that she was cleared of doesn't cost a club its good faith" {
+  expect verdicts(cleared_comeback([])) == `M2 cleared("R15"), M5 cleared("R15")`
+  expect verdicts(cleared_comeback([annul(60, "M3")])) == `M2 cleared("R15"), M5 good_faith`
+  expect verdicts(cleared_comeback([annul(45, "M3")])) == `M2 cleared("R15"), M5 forfeit`
+  expect verdicts(cleared_comeback([revoke(45, "R15")])) == `M2 cleared("R15"), M5 forfeit`
+}
