@@ -99,6 +99,29 @@ pub fn mixed_season(edit rng: Rng) -> Season {
   partly_settled(edit rng, season)
 }
 
+// Makes a partly settled season in which good faith protects, players are often cleared, and
+// matches are annulled long after they were played.
+pub fn hindsight_season(edit rng: Rng) -> Season {
+  var season = random_season(edit rng)
+  season.code.good_faith_protects = true
+  season.code.served_in.annulled = false
+  season.code.served_in.own_forfeit = rng.chance(0.7)
+  season.code.bans.red = pick(edit rng, [1, 3])
+  for fixture in season.fixtures.filter(fixture => fixture.kickoff <= day(30)) {
+    sheet = fixture.sheet else continue
+    for card in sheet.cards {
+      ruling = clear(days(fixture.kickoff) + 5, card.player)
+      season.rulings.push(Ruling { ..ruling, id: "K{card.id}" })
+    }
+  }
+
+  for number in 4..=8 {
+    if rng.chance(0.4) { season.rulings.push(annul(200 + number, "M{number}")) }
+  }
+
+  partly_settled(edit rng, season)
+}
+
 // Settles some of the sheets and rulings, so that the rest are new or late.
 pub fn partly_settled(edit rng: Rng, take season: Season) -> Season {
   share_of_sheets = pick(edit rng, [0.5, 0.8, 1.0])

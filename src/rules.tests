@@ -2,8 +2,8 @@
 import random
 import ./fines { Fine }
 import ./forfeits { Revision, revise }
-import ./league { settle, without }
-import ./random_seasons { mixed_season, random_season, struck_at_random }
+import ./league { replayed, settle, without }
+import ./random_seasons { hindsight_season, mixed_season, random_season, struck_at_random }
 import ./season { Season }
 
 fn seasons(seed: u64, count: Int = 5) -> List<Season> {
@@ -25,7 +25,7 @@ test "a ruling is named by every result that would be different without it" (see
 
 test "the rulings that a change names are enough to bring it about" (seed: u64) {
   var rng = random.new(seed)
-  season = mixed_season(edit rng)
+  season = if each(false, true) { hindsight_season(edit rng) } else { mixed_season(edit rng) }
   for change in revise(season).changes {
     unnamed = season.rulings.filter(ruling => not change.rulings.has(ruling))
     if unnamed.is_empty() { continue }
@@ -112,6 +112,21 @@ test "the order of the records doesn't matter" (seed: u64) {
     // Rulings that were issued at the same time keep their order, which decides between them.
     shuffled.rulings.sort_by(ruling => -ruling.issued.ms())
     expect revise(shuffled) == revise(season)
+  }
+}
+
+test "under good faith, no later ruling makes a player cost her club a match" (seed: u64) {
+  var rng = random.new(seed)
+  for _ in 0..10 {
+    season = hindsight_season(edit rng)
+    for at, outcome in replayed(season).outcomes {
+      if outcome.culprits().is_empty() { continue }
+
+      rulings = season.rulings.filter(ruling => ruling.issued < outcome.kickoff)
+      at_kickoff = replayed(Season { ..season, rulings }).outcomes[at]
+      expect at_kickoff.result is :annulled
+        or outcome.culprits().all(player => at_kickoff.culprits().has(player))
+    }
   }
 }
 
