@@ -2,7 +2,7 @@
 
 ## Open questions about the spec
 1. **How far does a clearance reach?** The spec says only "formally cleared before a match". Here it covers every ban from a match that kicked off before it was issued, in every match that kicks off after it, until the league revokes it. It doesn't cover a later card. Revoking it never reaches back to a match that has kicked off. It doesn't cancel the ban either, so the league has to revoke it to make her serve.
-2. **What is good faith?** Here, a club acted in good faith if the rulings issued before kickoff left the player nothing to serve. The code says whether that protects the club. The ban stays to be served.
+2. **What is good faith?** Here, a club acted in good faith if the rulings issued before kickoff left the player nothing to serve, or only bans that she was cleared of. The code says whether that protects the club. The ban stays to be served.
 3. **Changed from what, and refunded from what?** The secretary supplies no ledger. So she marks the match sheets and rulings that the last revision covered as `settled`, and the league is taken to have acted on that revision, under the same code.
 4. **Does a forfeit pay off the ban?** Here it doesn't. A player who keeps playing stays suspended, and can cost her team every one of those matches. Some real codes stop after the first.
 5. **Is a ruling behind a result if it only kept a forfeit from happening?** Here it is, even if it's settled. So once a red card is rescinded, that ruling is named by each changed result that its player would have forfeited, until she has missed enough matches to have served the ban. The owner may prefer shorter chains.

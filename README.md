@@ -54,7 +54,7 @@ Start from [examples/season.json](examples/season.json). Times are RFC 3339, nam
 | `bans` | The matches for a `red` and a `second_yellow`, and optionally for an `accumulation` of yellows |
 | `served_in` | A ban is served by missing a match whose result stands. These say whether an `annulled` match, an `own_forfeit`, an `opponent_forfeit` and a `walkover` (a forfeit that was never played) count too. A match that's several of these counts only if they all do |
 | `annulled_cards` | `all_stand`, `sendings_off_stand` or `none_stand` |
-| `good_faith_protects` | Whether a club is spared when the rulings issued before kickoff left its player nothing to serve |
+| `good_faith_protects` | Whether a club is spared when the rulings issued before kickoff left its player nothing to serve, or only bans that she was cleared of |
 | `fines` | What a club pays for a `yellow`, a `second_yellow`, a `red` and a `forfeit`, from 0 to a billion, with two decimal places |
 
 ## What's proved, and what's tested

@@ -1,13 +1,15 @@
 // Works out what a club could have known at each kickoff. A club acted in good faith if the rulings
-// that had been issued by then left its player nothing to serve.
+// that had been issued by then left its player free to play: she had nothing to serve, or only bans
+// that she was cleared of.
 import ./chains { Chain, RulingIndex, Tracer }
 import ./replay { Replay }
 import ./reprieves { Reprieves }
 import ./rulings { Ruling }
 import ./season { Fixture, Season }
 
-// The appearances by players who were suspended on the record as it stood at kickoff, by fixture
-// and player. Each has the chain that was behind it then, which later rulings may have undone.
+// The appearances by players who weren't free to play on the record as it stood at kickoff, by
+// fixture and player. Each has the chain that was behind it then, which later rulings may have
+// undone.
 pub type KnownBans {
   chains: Map<(Text, Text), Chain> = Map(),
   reprieves: Map<(Text, Text), Chain> = Map(),  // These are for players whom rulings had spared.
@@ -19,7 +21,7 @@ pub fn KnownBans.chain(self, fixture: Str, player: Str) -> read Chain? {
   @chains.get((fixture, player))
 }
 
-// Returns the rulings without which the player might have had more to serve at that kickoff.
+// Returns the rulings without which the player might not have been free to play at that kickoff.
 pub fn KnownBans.reprieve(self, fixture: Str, player: Str) -> read Chain? {
   @reprieves.get((fixture, player))
 }
@@ -40,7 +42,7 @@ pub fn KnownBans.new(season: Season, index: RulingIndex) -> KnownBans {
       for earlier in fixtures[..position] { record.play(earlier, index) }
     }
 
-    record.note_lineups(fixture)
+    record.note_lineups(fixture, index)
     record.play(fixture, index)
   }
 
@@ -59,13 +61,24 @@ fn Record.new(season: Season, rulings: [Ruling], take known: KnownBans) -> Recor
 }
 
 // Notes what the clubs know about the players whom they're about to field.
-fn Record.note_lineups(edit self, fixture: Fixture) {
+fn Record.note_lineups(edit self, fixture: Fixture, index: RulingIndex) {
   sheet = fixture.sheet else return
   suspended = @replay.suspensions.players()
   for player in sheet.home_lineup + sheet.away_lineup {
-    if suspended.has(player) {
-      @replay.known.chains[(fixture.id, player)] = @tracer.behind(player)
-    } else if @reprieves.behind(player) is some(chain) {
+    if not suspended.has(player) {
+      if @reprieves.behind(player) is some(chain) {
+        @replay.known.reprieves[(fixture.id, player)] = chain
+      }
+
+      continue
+    }
+
+    var chain = @tracer.clearances(index, player, fixture.kickoff)
+    if @replay.clearance(player, fixture.kickoff) is none {
+      chain.add_all(@tracer.behind(player))
+      @replay.known.chains[(fixture.id, player)] = chain
+    } else {
+      if @reprieves.behind(player) is some(reprieve) { chain.add_all(reprieve) }
       @replay.known.reprieves[(fixture.id, player)] = chain
     }
   }

@@ -141,8 +141,10 @@ fn Model.verdict(
   if is_annulled { return "annulled" }
   if @season.code.good_faith_protects {
     then = model_at(@season, fixture.kickoff)
-    if not then.owes(player) { return "good_faith" }
+    known = then.debts.filter(debt => debt.player == player and debt.left > 0)
+    if known.all(debt => @is_cleared(debt, fixture.kickoff)) { return "good_faith" }
     rests_on.add_all(then.spells[player].rests_on)
+    rests_on.add(:no_clearance(player, then.spells[player].since, fixture.kickoff))
   }
 
   rests_on.add_all(@spells[player].rests_on)

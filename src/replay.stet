@@ -159,11 +159,13 @@ fn Replay.appearance(self, player: Str, fixture: Fixture) -> Appearance? {
   Appearance { player, side: sheet.side_of(player), verdict: @verdict(player, fixture) }
 }
 
-fn Replay.verdict(self, player: Str, fixture: Fixture) -> Verdict {
-  if @suspensions.full_clearance(player, @rulings, fixture.kickoff) is some(ruling) {
-    return :cleared(ruling)
-  }
+// Returns a clearance that lets a suspended player play at this kickoff, in spite of all her bans.
+pub fn Replay.clearance(self, player: Str, kickoff: Moment) -> Text? {
+  @suspensions.full_clearance(player, @rulings, kickoff)
+}
 
+fn Replay.verdict(self, player: Str, fixture: Fixture) -> Verdict {
+  if @clearance(player, fixture.kickoff) is some(ruling) { return :cleared(ruling) }
   if @docket.order(fixture.id).status is :annulled { return :annulled }
   if @code.good_faith_protects and not @known.has(fixture.id, player) { return :good_faith }
   :forfeit

@@ -59,6 +59,13 @@ test "a clearance is named along with the ruling on a later card that it wouldn'
   expect named(season) == "R15 R25 R99"
 }
 
+test "a clearance is named if the club's good faith rests on it" {
+  between = [played(2, "A", "C", cards: [red("C2", "a1")]), played(3, "A", "B", out: ["a1"])]
+  var season = comeback(between, [clear(15, "a1"), annul(60, "M3")])
+  season.code.good_faith_protects = true
+  expect named(season) == "R15 R99"
+}
+
 test "a yellow that could be a second, or complete an accumulation, depends on both" {
   fixtures = [
     played(1, "A", "B", cards: [yellow("Y1", "a1")]),
