@@ -116,6 +116,26 @@ test "the table and the bans follow the revised results" {
   expect revision.bans.map(ban => "{ban.card} {ban.matches}") == ["C1 1", "Y2 1"]
 }
 
+// a1 is sent off for two matches in M1, and M2 to M4 have no sheets. A walkover serves a ban.
+fn matches_to_serve(rulings: [Ruling], others: [Fixture] = []) -> Int {
+  fixtures = [played(1, "A", "B", cards: [red("C1", "a1")])][..]
+    + [2, 3, 4].map(number => unplayed(number, "A", "B"))
+  var season = season_of(fixtures + others, rulings)
+  season.code.served_in.walkover = true
+  revise(season).bans.sum(ban => ban.matches)
+}
+
+test "a walkover serves no ban while she has an earlier match still to come" {
+  expect matches_to_serve([award(11, "M3", :away), award(12, "M4", :away)]) == 2
+  expect matches_to_serve([award(11, "M2", :away), award(12, "M4", :away)]) == 1
+  expect matches_to_serve([award(11, "M2", :away), award(12, "M3", :away)]) == 0
+
+  // An annulled match isn't to come, and nor is one whose date the league has passed.
+  expect matches_to_serve([annul(11, "M2"), award(12, "M3", :away)]) == 1
+  expect matches_to_serve([award(11, "M3", :away)], [Fixture { ..played(2, "C", "D"), id: "N2" }])
+    == 1
+}
+
 test "a ban says which clearance still covers it" {
   rulings = [annul(60, "M2"), clear(61, "a1"), clear(62, "a2"), revoke(63, "R61")]
   expect revise(two_bans(rulings)).bans.map(ban => ban.cleared_by else "none") == ["none", "R62"]
