@@ -122,6 +122,31 @@ pub fn hindsight_season(edit rng: Rng) -> Season {
   partly_settled(edit rng, season)
 }
 
+// Makes the records of a season that's under way, in which some later matches are already awarded.
+pub fn unfinished_season(edit rng: Rng) -> Season {
+  var season = hindsight_season(edit rng)
+  season.code.good_faith_protects = rng.chance(0.5)
+  cut = day(10 * rng.between(2, 7))
+  today = season.fixtures
+      .filter(fixture => fixture.sheet is not none and fixture.kickoff <= cut)
+      .map(fixture => fixture.kickoff + 24h * 5)
+      .max()
+    else day(0)
+
+  season.rulings.retain(ruling => ruling.issued <= today)
+  for edit fixture in season.fixtures {
+    if fixture.kickoff < today { continue }
+
+    fixture.sheet = none
+    ruling = award(days(today), fixture.id, pick(edit rng, Offender.all))
+    if rng.chance(0.4) {
+      season.rulings.push(Ruling { ..ruling, id: "W{fixture.id}" })
+    }
+  }
+
+  season
+}
+
 // Settles some of the sheets and rulings, so that the rest are new or late.
 pub fn partly_settled(edit rng: Rng, take season: Season) -> Season {
   share_of_sheets = pick(edit rng, [0.5, 0.8, 1.0])

@@ -3,8 +3,10 @@ import random
 import ./fines { Fine }
 import ./forfeits { Revision, revise }
 import ./league { replayed, settle, without }
-import ./random_seasons { hindsight_season, mixed_season, random_season, struck_at_random }
-import ./season { Season }
+import ./random_seasons {
+  hindsight_season, mixed_season, random_season, struck_at_random, unfinished_season,
+}
+import ./season { Player, Score, Season, Sheet }
 
 fn seasons(seed: u64, count: Int = 5) -> List<Season> {
   var rng = random.new(seed)
@@ -126,6 +128,42 @@ test "under good faith, no later ruling makes a player cost her club a match" (s
       at_kickoff = replayed(Season { ..season, rulings }).outcomes[at]
       expect at_kickoff.result is :annulled
         or outcome.culprits().all(player => at_kickoff.culprits().has(player))
+    }
+  }
+}
+
+// Fields the player in her next match, if she has one, and says whether that forfeits it.
+fn forfeits_next_match(take season: Season, revision: Revision, player: Player) -> Bool? {
+  next = try revision.outcomes.first_where(outcome => {
+    outcome.result is :unplayed
+      and [outcome.home, outcome.away].has(player.team_at(outcome.kickoff))
+      and season.fixtures.all(fixture => fixture.sheet is none or fixture.kickoff < outcome.kickoff)
+  })
+
+  var sheet = Sheet { score: Score { home: 1, away: 1 }, home_lineup: [], away_lineup: [] }
+  if next.home == player.team_at(next.kickoff) {
+    sheet.home_lineup.push(player.name)
+  } else {
+    sheet.away_lineup.push(player.name)
+  }
+
+  for edit fixture in season.fixtures {
+    if fixture.id == next.fixture { fixture.sheet = sheet }
+  }
+
+  revise(season).outcomes
+    .any(outcome => outcome.fixture == next.fixture and outcome.result is :forfeited(_))
+}
+
+test "the bans say exactly who would forfeit her next match by playing in it" (seed: u64) {
+  var rng = random.new(seed)
+  for _ in 0..3 {
+    season = unfinished_season(edit rng)
+    revision = revise(season)
+    for player in season.players {
+      would_forfeit = forfeits_next_match(season, revision, player) else continue
+      expect would_forfeit
+        == revision.bans.any(ban => ban.player == player.name and ban.cleared_by is none)
     }
   }
 }
