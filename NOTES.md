@@ -27,7 +27,7 @@
 - If both teams forfeit, the score is 0-0, and both get the points and the fine for a forfeit.
 - A club pays one fine for a forfeited match, however many players or rulings caused it. It pays none for an appearance that's protected, or in an annulled match. A card whose offense changes is refunded and charged afresh.
 - A clearance protects a player under every code. It doesn't stop a ruling from declaring the match forfeited.
-- The library has no clock, so a match that's awarded ahead of its date is in the table at once, and serves bans if the code counts it.
+- The library has no clock, so a match that's awarded ahead of its date is in the table at once. If the code counts it, it serves a player's ban only once she has no earlier match to come. A match is to come if it has no result and is dated after every sheet, so a postponed one needs its new date.
 - A change names every ruling on the cards and matches that it rests on, including settled and revoked ones. If the sheets alone cause it, as when a player ignores a red card, it names no ruling and traces the forfeit to the card.
 - A change also names the rulings that spared a player in its match, by lightening her card, clearing her, or letting a match that she missed count. It leaves those out if the match is annulled or her team forfeits it anyway. Where it can't tell whether such a ruling mattered, it names it.
 - Head-to-head is points from the matches among all the teams that are level on points, and isn't applied a second time to those still level. Teams that nothing separates share a rank.

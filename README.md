@@ -64,7 +64,7 @@ These are proved of every revision that `revise` returns. The claims are on that
 - **Order.** Every fixture is replayed, in the order of the kickoffs.
 - **Cards.** Bans come only from cards on the sheets. Each goes to the player and is of the length that the rulings in force give it, or else the sheet and the code. A card is dropped only if it's rescinded, or voided with its match. Which yellow is a second one, and which completes an accumulation, is only tested.
 - **Suspended players.** Exactly those with matches to serve are found, whether they were in a lineup or missed a match of the team that they were with at kickoff.
-- **Serving.** A player serves one match for each such absence that the code counts, and in no other way. What she has left to serve is exactly what her cards brought, less what she served. Which of her bans a match goes towards is only tested.
+- **Serving.** A player serves one match for each such absence that the code counts, and in no other way. A walkover doesn't count while she has an earlier match still to come. What she has left to serve is exactly what her cards brought, less what she served. Which of her bans a match goes towards is only tested.
 - **Clearances.** A player who was cleared before a match, by a clearance that wasn't revoked before it, never causes its forfeit, unless she was banned in a match that kicked off after the clearance.
 - **Forfeits.** A suspended player who plays costs her team the match, unless she held a clearance at kickoff, the match is annulled, or she's judged to be in good faith under a code that protects it. Otherwise a team forfeits only by an award that hasn't been revoked. Judging good faith, and that a clearance doesn't cover a later card, are only tested.
 - **Results.** A match is annulled, awarded or amended exactly as the latest ruling in force on it says. A result that stands has the score of its sheet or of the latest amendment in force, and a forfeit has the score that the code gives.
@@ -78,6 +78,8 @@ These are tested on random seasons, with late sheets and any mix of new and sett
 
 - A change comes out the same if the rulings that it doesn't name are struck from the records. This is what checks that a chain has the clearances, the rulings on a player's other yellows, those behind good faith, and those that kept a forfeit from happening.
 - A ruling that's named bears on the match, under some choice of the rulings. This is tried on a fixed sample, and has rare exceptions: about one change in 3,000 names a ruling that might have spared a player and in fact couldn't have mattered.
+- The bans say exactly who would forfeit her next match by playing in it.
+- Where good faith protects, a ruling that came after kickoff never makes a player forfeit a match that she was free to play in.
 - Results, verdicts, bans, the table, the changes and the fines agree with a separate, plain model.
 - The order of the fixtures, players and lineups in the records makes no difference, and nor does that of rulings with different times.
 

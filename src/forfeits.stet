@@ -113,9 +113,16 @@ pub fn revise(season: Season) -> Revision fails Problem {
 
   // A ban is served only in matches that the code counts, and what isn't served is still owed.
   claim if succeeds {
-    every outcome in result.outcomes {
+    every at, outcome in result.outcomes {
       any fixture in season.fixtures {
-        describes(outcome, fixture) and serves_by_the_code(season.code.served_in, fixture, outcome)
+        describes(outcome, fixture)
+          and serves_by_the_code(
+            season.code.served_in,
+            season.last_played(),
+            result.outcomes[..at],
+            fixture,
+            outcome,
+          )
       }
     }
   }

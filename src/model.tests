@@ -29,6 +29,7 @@ pub data Model {
   debts: List<Debt> = [],
   lone_yellows: List<Text> = [],
   fines: List<Fine> = [],
+  held_back: Set<Text> = Set(),  // These players' bans wait for a match that's still to come.
   spells: Map<Text, Spell> = Map(),
 }
 
@@ -106,6 +107,8 @@ fn Model.play(edit self, fixture: Fixture) {
   result: Result = if is_annulled { :annulled } else { @result(score, forfeits) }
   @matches.push(Match { id: fixture.id, home: fixture.home, away: fixture.away, result, rests_on })
 
+  is_after_every_sheet =
+    @season.fixtures.all(other => other.sheet is none or other.kickoff < fixture.kickoff)
   for side, team in [fixture.home, fixture.away] {
     var needs = List<Bool>()
     if is_annulled { needs.push(code.served_in.annulled) }
@@ -113,7 +116,8 @@ fn Model.play(edit self, fixture: Fixture) {
     if forfeits[1 - side] { needs.push(code.served_in.opponent_forfeit) }
     if score is none { needs.push(forfeits.has(true) and code.served_in.walkover) }
     for player in @absent(team, lineups[side], fixture.kickoff) {
-      if not needs.has(false) {
+      if result == :unplayed and is_after_every_sheet { @held_back.add(player) }
+      if not needs.has(false) and not @held_back.has(player) {
         @serve(player, fixture.kickoff)
       } else if edit @spells.get(player) is some(spell) {
         spell.rests_on.add_all(rests_on)

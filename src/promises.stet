@@ -62,11 +62,29 @@ pub spec fn is_on_sheet(fixture: Fixture, player: Text) -> Bool {
   fixture.sheet is some(sheet) and (sheet.home_lineup.has(player) or sheet.away_lineup.has(player))
 }
 
-// Nobody serves in a match that she plays in, and an absence serves exactly if the code counts it.
-pub spec fn serves_by_the_code(rule: ServedIn, fixture: Fixture, outcome: Outcome) -> Bool {
+// She's suspended for one of these matches that has no result, and is later than every sheet.
+pub spec fn has_match_to_come(outcomes: [Outcome], last_played: Moment?, player: Text) -> Bool {
+  any outcome in outcomes {
+    outcome.result is :unplayed
+      and (last_played is some(last) and last < outcome.kickoff)
+      and any absence in outcome.absences { absence.player == player }
+  }
+}
+
+// Nobody serves in a match that she plays in. An absence serves exactly if the code counts it,
+// unless it's from a walkover that's dated after a match she has still to come.
+pub spec fn serves_by_the_code(
+  rule: ServedIn,
+  last_played: Moment?,
+  earlier: [Outcome],
+  fixture: Fixture,
+  outcome: Outcome,
+) -> Bool {
   every absence in outcome.absences {
+    is_early = fixture.sheet is none and has_match_to_come(earlier, last_played, absence.player)
     not is_on_sheet(fixture, absence.player)
-      and (absence.served is not none) == code_counts(rule, fixture, outcome.result, absence.side)
+      and (absence.served is not none)
+        == (code_counts(rule, fixture, outcome.result, absence.side) and not is_early)
   }
 }
 
@@ -404,6 +422,7 @@ pub spec fn follows_the_rules(
   code: Code,
   rulings: [Ruling],
   players: [Player],
+  last_played: Moment?,
   earlier: [Outcome],
   fixture: Fixture,
   outcome: Outcome,
@@ -415,7 +434,7 @@ pub spec fn follows_the_rules(
     and is_due_result(code, in_force(rulings), fixture, outcome.appearances, outcome.result)
     and forfeits_for_cause(rulings, outcome)
     and finds_absences(players, earlier, fixture, outcome)
-    and serves_by_the_code(code.served_in, fixture, outcome)
+    and serves_by_the_code(code.served_in, last_played, earlier, fixture, outcome)
     and books_the_cards(code, in_force(rulings), fixture, outcome.bookings)
 }
 

@@ -1,13 +1,13 @@
 // Goes through a season one match at a time, under one set of rulings.
 import ./bookings { Booking, YellowTally }
 import ./chains { RulingIndex }
-import ./code { Code, ServedIn }
+import ./code { Code }
 import ./good_faith { KnownBans }
 import ./promises {
   are_unambiguous, describes, excuses_for_cause, finds_absences, finds_appearances,
-  follows_the_rules, forfeits_for_cause, has_no_new_ban, has_unique_names, honors_clearances,
-  in_force, is_banned_at, is_due_result, is_on_sheet, left_to_serve, matches_served,
-  plays_elsewhere, plays_for, serves_by_the_code, unserved,
+  follows_the_rules, forfeits_for_cause, has_match_to_come, has_no_new_ban, has_unique_names,
+  honors_clearances, in_force, is_banned_at, is_due_result, is_on_sheet, left_to_serve,
+  matches_served, plays_elsewhere, plays_for, serves_by_the_code, unserved,
 }
 import ./results { Forfeit, Offender, Result }
 import ./rulings { Docket, Order, Ruling }
@@ -54,6 +54,7 @@ pub type Replay {
   docket: Docket,
   players: Map<Text, Player>,
   roster: ProofOnly<List<Player>>,  // These are the players as the season lists them.
+  last_played: Moment?,
   yellows: YellowTally,
   pub known: KnownBans,
   pub readonly suspensions: Suspensions,
@@ -76,6 +77,7 @@ pub fn replay(season: Season, index: RulingIndex) -> Replay {
       season.code,
       season.rulings,
       season.players,
+      season.last_played(),
       result.outcomes[..at],
       fixtures[at],
       outcome,
@@ -97,6 +99,7 @@ pub fn Replay.new(season: Season, rulings: [Ruling], take known: KnownBans) -> R
     docket: Docket.new(rulings),
     players: Map.of(season.players, player => (player.name, player)),
     roster: proof_only(season.players),
+    last_played: season.last_played(),
     yellows: YellowTally.new(),
     known,
     suspensions: Suspensions.new(),
@@ -108,15 +111,17 @@ pub fn Replay.new(season: Season, rulings: [Ruling], take known: KnownBans) -> R
 // match serves a ban, and a card in this match only suspends its player from the next one.
 pub fn Replay.play(edit self, fixture: Fixture) {
   claim @code == old @code and @rulings == old @rulings and @roster == old @roster
+  claim @last_played == old @last_played
   claim @outcomes.last() is some(outcome)
     and @outcomes == old @outcomes + [outcome]
-    and follows_the_rules(@code, @rulings, @roster, old @outcomes, fixture, outcome)
+    and follows_the_rules(@code, @rulings, @roster, @last_played, old @outcomes, fixture, outcome)
 
   suspended = @suspensions.players()
   appearances = @appearances(suspended, fixture)
   result = decide(@code, fixture, @docket, appearances)
   var absences = @absences(suspended, fixture)
-  serve_bans(edit @suspensions, edit absences, @code.served_in, @rulings, fixture, result)
+  serving = @serving(absences, fixture, result)
+  serve_bans(edit @suspensions, edit absences, serving, @rulings, fixture.kickoff)
   prove every ban in @suspensions.bans { is_banned_at(@outcomes, ban.player, ban.earned_at) }
   bookings = @yellows.book(@code, @docket, fixture)
   @suspensions.impose(bookings, fixture.kickoff)
@@ -198,21 +203,44 @@ fn Replay.absence(self, player: Str, fixture: Fixture) -> Absence? {
   Absence { player, side, served: none }
 }
 
+// Says of each absence whether it serves a ban. A match can be awarded long before its date, so a
+// walkover mustn't free a player for an earlier match that's still to come.
+fn Replay.serving(self, absences: [Absence], fixture: Fixture, ending: Result) -> List<Bool> {
+  claim result.size == absences.size and every at, absence in absences {
+    is_early = fixture.sheet is none and has_match_to_come(@outcomes, @last_played, absence.player)
+    result[at]
+      == (counts(@code.served_in, ending, fixture.sheet is not none, absence.side) and not is_early)
+  }
+
+  was_played = fixture.sheet is not none
+  absences.map(absence => {
+    counts(@code.served_in, ending, was_played, absence.side)
+      and (was_played or not @is_awaiting_a_match(absence.player))
+  })
+}
+
+fn Replay.is_awaiting_a_match(self, player: Str) -> Bool {
+  last_played = @last_played else return false
+  @outcomes.any(outcome => {
+    outcome.kickoff > last_played
+      and outcome.result is :unplayed
+      and outcome.absences.any(absence => absence.player == player)
+  })
+}
+
 fn serve_bans(
   edit suspensions: Suspensions,
   edit absences: List<Absence>,
-  rule: ServedIn,
+  serving: [Bool],
   rulings: [Ruling],
-  fixture: Fixture,
-  ending: Result,
+  kickoff: Moment,
 ) {
-  proved require absences.all(absence => absence.served is none)
+  proved require serving.size == absences.size and absences.all(absence => absence.served is none)
   claim absences.size == (old absences).size
   claim every at, absence in absences {
     absence.player == (old absences)[at].player
       and absence.side == (old absences)[at].side
-      and (absence.served is not none)
-        == counts(rule, ending, fixture.sheet is not none, absence.side)
+      and (absence.served is not none) == serving[at]
   }
 
   claim every player: Text {
@@ -222,9 +250,9 @@ fn serve_bans(
 
   claim has_no_new_ban(suspensions.bans, old suspensions.bans)
 
-  for edit absence in absences {
-    if counts(rule, ending, fixture.sheet is not none, absence.side) {
-      absence.served = suspensions.serve(absence.player, rulings, fixture.kickoff)
+  for at, edit absence in absences {
+    if serving[at] {
+      absence.served = suspensions.serve(absence.player, rulings, kickoff)
     }
   }
 }

@@ -42,6 +42,19 @@ pub fn Season.fixtures_in_order(self) -> List<Fixture> {
   @fixtures.sorted_by(fixture => (fixture.kickoff, fixture.id[..]))
 }
 
+// Returns the latest kickoff that has a sheet. There's no clock, so this stands in for today.
+pub fn Season.last_played(self) -> Moment? {
+  claim every fixture in @fixtures {
+    fixture.sheet is none or (result is some(last) and fixture.kickoff <= last)
+  }
+
+  claim if result is some(last) {
+    any fixture in @fixtures { fixture.sheet is not none and fixture.kickoff == last }
+  }
+
+  @fixtures.filter(fixture => fixture.sheet is not none).map(fixture => fixture.kickoff).max()
+}
+
 // Returns the records as the last revision had them.
 pub fn Season.settled_part(self) -> Season {
   claim result.code == @code and result.teams == @teams and result.players == @players
