@@ -75,6 +75,15 @@ test "the report says when no ruling is behind a forfeit, or a ban is covered" {
     .has("a2: 2 matches for C1, but she is cleared to play by R12")
 }
 
+test "the report doesn't call a player cleared to play while she has a ban that isn't covered" {
+  fixtures = [
+    played(1, "A", "B", cards: [red("C1", "a1")]),
+    played(2, "A", "C", cards: [red("C2", "a1")]),
+  ]
+  expect report_lines(season_of(fixtures, [clear(15, "a1")])).last_items(2)
+    == ["a1: 2 matches for C1, which R15 covers, but she has another ban", "a1: 2 matches for C2"]
+}
+
 test "the report names a ruling that lifts a forfeit by way of a late sheet" {
   var season = json.decode_strict<Season>(example)
   season.rulings = [Ruling { ..rescind(0, "C2"), id: "R1", issued: season.fixtures[3].kickoff }]
