@@ -6,6 +6,7 @@ import ./league { replayed, settle, without }
 import ./random_seasons {
   hindsight_season, mixed_season, random_season, struck_at_random, unfinished_season,
 }
+import ./report { report }
 import ./season { Player, Score, Season, Sheet }
 
 fn seasons(seed: u64, count: Int = 5) -> List<Season> {
@@ -160,10 +161,15 @@ test "the bans say exactly who would forfeit her next match by playing in it" (s
   for _ in 0..3 {
     season = unfinished_season(edit rng)
     revision = revise(season)
+    text = report(revision)
     for player in season.players {
       would_forfeit = forfeits_next_match(season, revision, player) else continue
       expect would_forfeit
         == revision.bans.any(ban => ban.player == player.name and ban.cleared_by is none)
+
+      for line in text.lines().filter(line => line.starts_with("  {player.name}: ")) {
+        expect line.contains("cleared to play") == not would_forfeit
+      }
     }
   }
 }
