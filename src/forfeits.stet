@@ -35,7 +35,8 @@ pub data Change {
   former_grounds: List<Step>,  // These are what one rested on in the last revision.
 }
 
-// `cleared_by` is a clearance that lets her play in spite of the ban, until it's revoked.
+// `cleared_by` is a clearance that covers this ban, until it's revoked. She may play only if all of
+// her bans are covered.
 pub data BanToServe { player: Text, card: Text, matches: Int, cleared_by: Text? }
 
 pub fn revise(season: Season) -> Revision fails Problem {

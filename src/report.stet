@@ -20,7 +20,7 @@ pub fn report(revision: Revision) -> Text {
     section("Changed results", changes),
     section("Ineligible appearances", revision.outcomes.flat_map(appearance_lines)),
     section("Fines", revision.standings.flat_map(row => fine_lines(revision.fines, row.team))),
-    section("Bans still to serve", revision.bans.map(ban_line)),
+    section("Bans still to serve", revision.bans.map(ban => ban_line(ban, revision.bans))),
   ]
 
   sections.join("\n")
@@ -156,8 +156,12 @@ fn fine_line(action: Str, fine: Fine) -> Text {
   "  {action} {fine.amount} for {reason} in {fine.fixture}"
 }
 
-fn ban_line(ban: BanToServe) -> Text {
+fn ban_line(ban: BanToServe, bans: [BanToServe]) -> Text {
   line = "{ban.player}: {matches_text(ban.matches)} for {ban.card}"
   ruling = ban.cleared_by else return line
-  "{line}, but she is cleared to play by {ruling}"
+  if bans.any(other => other.player == ban.player and other.cleared_by is none) {
+    "{line}, which {ruling} covers, but she has another ban"
+  } else {
+    "{line}, but she is cleared to play by {ruling}"
+  }
 }
