@@ -1,0 +1,26 @@
+#!/bin/sh
+# Adds the library to another project, as README.md says, and calls it from there. It runs in an
+# empty folder.
+set -eu
+
+library=$(cd "$(dirname "$0")/.." && pwd)
+stet new caller tool empty > /dev/null
+cd caller
+stet add "$library" league/forfeits
+cp "$library/examples/season.json" src/
+
+cat > src/caller.tests <<'END'
+import json
+import league/forfeits { Season, revise }
+
+const example: Str = embed "season.json"
+
+test "the example is revised, and contradictory records are refused" {
+  var season = json.decode_strict<Season>(example)
+  expect revise(season).changes.map(change => change.fixture) == ["M2", "M4", "M5"]
+
+  season.rulings[0].decision = :annul(forfeits.Annul { fixture: "M9" })
+  expect revise(season) fails :unknown(:fixture, "M9", "R1")
+}
+END
+stet test src/caller.tests
