@@ -13,12 +13,11 @@ In that season, the league annuls the match that Ana sat out. So her next match 
 
 ## The library
 
-`revise` in src/forfeits.stet takes a `Season` (src/season.stet) and returns a `Revision`, or fails with a `Problem`. It reads no file and no clock. From a module in src/:
+`revise` takes a `Season` (src/season.stet) and returns a `Revision`, or fails with a `Problem`. It reads no file and no clock. To use it in another Stet project, run `stet add THIS_FOLDER league/forfeits` there, and then:
 
 ```stet
 import json
-import ./forfeits { revise }
-import ./season { Season }
+import league/forfeits { Season, revise }
 
 fn changed_results(records: Str) -> List<Text> {
   revision = revise(json.decode_strict<Season>(records))
@@ -59,7 +58,7 @@ Start from [examples/season.json](examples/season.json). Times are RFC 3339, nam
 
 ## What's proved, and what's tested
 
-These are proved of every revision that `revise` returns. The claims are on that function, and their terms are in src/promises.stet.
+These are proved of every revision that `revise` returns. The claims are in src/forfeits.stet, and their terms are in src/promises.stet.
 
 - **Order.** Every fixture is replayed, in the order of the kickoffs.
 - **Cards.** Bans come only from cards on the sheets. Each goes to the player and is of the length that the rulings in force give it, or else the sheet and the code. A card is dropped only if it's rescinded, or voided with its match. Which yellow is a second one, and which completes an accumulation, is only tested.

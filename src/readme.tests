@@ -1,7 +1,6 @@
 // The README's example of calling the library.
 import json
-import ./forfeits { revise }
-import ./season { Season }
+import /forfeits { Season, revise }
 
 fn changed_results(records: Str) -> List<Text> {
   revision = revise(json.decode_strict<Season>(records))
