@@ -52,7 +52,7 @@ pub fn Season.last_played(self) -> Moment? {
     any fixture in @fixtures { fixture.sheet is not none and fixture.kickoff == last }
   }
 
-  @fixtures.filter(fixture => fixture.sheet is not none).map(fixture => fixture.kickoff).max()
+  @fixtures.filter_map(fixture => if fixture.sheet is none { none } else { fixture.kickoff }).max()
 }
 
 // Returns the records as the last revision had them.
