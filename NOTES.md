@@ -1,11 +1,13 @@
 # Notes
 
 ## Open questions about the spec
-1. **How far does a clearance reach?** The spec says only "formally cleared before a match". Here it covers every ban from a match that kicked off before it was issued, in every match that kicks off after it, until the league revokes it. It doesn't cover a later card. Revoking it never reaches back to a match that has kicked off. It doesn't cancel the ban either, so the league has to revoke it to make her serve.
-2. **What is good faith?** Here, a club acted in good faith if the rulings issued before kickoff left the player nothing to serve, or only bans that she was cleared of. The code says whether that protects the club. The ban stays to be served.
-3. **Changed from what, and refunded from what?** The secretary supplies no ledger. So she marks the match sheets and rulings that the last revision covered as `settled`, and the league is taken to have acted on that revision, under the same code.
+1. **How far does a clearance reach?** The spec says only "formally cleared before a match". Here it covers every ban from a match that kicked off before it was issued, in every match that kicks off after it, until the league revokes it. It doesn't cover a later card. Revoking it never reaches back to a match that has kicked off. It doesn't cancel the ban either, so the league has to revoke it to make her serve, even after a ruling that lengthens the ban.
+2. **What is good faith?** Here, a club acted in good faith if the rulings issued before kickoff left the player nothing to serve, or only bans that she was cleared of. The code says whether that protects the club. The ban stays to be served. A club is held to know all that follows from the sheets. So if the code doesn't count an opponent's forfeit, a club can lose a match because its last opponent fielded a suspended player, before anyone had found that out. The owner may prefer to protect it.
+3. **Changed from what, and refunded from what?** The secretary supplies no ledger. So she marks the match sheets and rulings that the last revision covered as `settled`, and the league is taken to have acted on that revision, under the same code, kickoffs and transfers. Those have no `settled` mark, so a late edit to one can change the table with no change listed and no fine, and that fine can later be refunded though it was never charged. A loan that's entered after its matches were settled does this. Only supplying the last revision itself would close the gap.
 4. **Does a forfeit pay off the ban?** Here it doesn't. A player who keeps playing stays suspended, and can cost her team every one of those matches. Some real codes stop after the first.
 5. **Is a ruling behind a result if it only kept a forfeit from happening?** Here it is, even if it's settled. So once a red card is rescinded, that ruling is named by each changed result that its player would have forfeited, until she has missed enough matches to have served the ban. The owner may prefer shorter chains.
+6. **Should incomplete records be refused?** Here they're taken at their word. A match whose sheet is late serves no ban, so a player who sat it out forfeits her next one until the sheet comes in. A lineup that's left empty serves the ban of everyone in that team.
+7. **Can a ruling send a player off twice in a match?** Here it can, though a sheet can't. A red card that's moved to a teammate who already has one gives her both bans, and a third yellow is fined and counts towards nothing.
 
 ## Rules that must always hold
 1. A suspension is served only in matches that the code counts, and that the player sat out. It never shrinks in any other way than that, or a ruling.
@@ -20,8 +22,9 @@
 - A match serves one match of one ban. That's the player's oldest ban that no clearance covers, or else her oldest.
 - Any absence from a match that counts serves a ban, even if the ban was only imposed on her later. Matches served for a card that's then rescinded earn no credit.
 - The two yellows of a sending-off don't count towards an accumulation. If one is rescinded, the other does. The count never resets during a season.
+- The ban for two yellows belongs to the one that's listed second, so `set_ban` has to name that one. A ban that a ruling set stays with its card, even if the other yellow is rescinded.
 - Cards in a forfeited match stand.
-- A ruling that's issued at the very moment of a kickoff comes after it. Of two rulings with the same time, the one listed later wins.
+- A ruling that's issued at the very moment of a kickoff comes after it. Of two rulings with the same time, the one listed later wins. The report gives a ruling's date in UTC.
 - Of `annul`, `forfeit` and `amend_score` on one match, the latest decides how it stands, so an amended score reinstates an annulled match. A suspended player still forfeits a match whose score was amended, or that was awarded to her team.
 - A rescinded card stays rescinded until that ruling is revoked, whatever else is ruled about it. A revocation can't be revoked: the league issues the ruling again.
 - If both teams forfeit, the score is 0-0, and both get the points and the fine for a forfeit.

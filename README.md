@@ -31,7 +31,7 @@ Start from [examples/season.json](examples/season.json). Times are RFC 3339, nam
 
 - **`players`** have a `name` and a `team`, and may have `transfers`, each `{"to": TEAM, "at": TIME}`. A ban follows the player.
 - **`fixtures`** have a `sheet` once they're played, with the score, the lineups and the cards. A lineup is everyone who was named, substitutes included. Enter a sending-off for two yellows as the two yellows, with no red.
-- **`settled`**: once you've acted on a report, set `"settled": true` on every sheet and ruling that it covered. The next report gives the changes and fines since then. With nothing settled, every fine is still to charge. Correct a settled record by a ruling, and not by editing it.
+- **`settled`**: once you've acted on a report, set `"settled": true` on every sheet and ruling that it covered. The next report gives the changes and fines since then. With nothing settled, every fine is still to charge. Correct a settled record by a ruling, and not by editing it. A late edit to the code, a kickoff or a transfer can change settled results without their being listed or fined.
 - **`rulings`** have an `id`, the time they were `issued`, and a `decision`. Where two conflict, the later one wins.
 
 | A decision's `type` | Its fields | What it does |
@@ -71,7 +71,7 @@ These are proved of every revision that `revise` returns. The claims are in src/
 - **Changes.** Exactly the results that differ from the last revision are listed. Each names every ruling, and every revocation of one, on its own match and on what a forfeit of it rests on or used to rest on: the cards of the player's suspension, the matches that she sat out in vain, and in turn what those rest on. The rest of a chain is only tested, as described below.
 - **Fines.** Exactly the fines that are newly owed are charged, and exactly those that are no longer owed are refunded, to the right club and at the code's tariff. Neither list has a card or a team's forfeit twice.
 
-In those claims, the last revision is a replay of the settled records. That it's what an earlier run reported is only tested, by keeping a ledger while the records come in one at a time. The claims say nothing of records that are refused, or of a run that panics.
+In those claims, the last revision is a replay of the settled records, under today's code, kickoffs and transfers. That it's what an earlier run reported is only tested, by keeping a ledger while the records come in one at a time. The claims say nothing of records that are refused, or of a run that panics.
 
 These are tested on random seasons, with late sheets and any mix of new and settled rulings:
 
@@ -82,6 +82,6 @@ These are tested on random seasons, with late sheets and any mix of new and sett
 - Results, verdicts, bans, the table, the changes and the fines agree with a separate, plain model.
 - The order of the fixtures, players and lineups in the records makes no difference, and nor does that of rulings with different times.
 
-Which records are refused, the steps that a forfeit is traced through, the clearance that's shown beside a ban, each club's balance and the report's text are tested by examples.
+Which records are refused, the steps that a forfeit is traced through, which clearance is shown beside a ban, each club's balance and the report's text are tested by examples.
 
 A season of 380 matches and 100 rulings takes a quarter of a second, even if every club ignores its bans. With good faith on, the time grows as matches × rulings × suspended players, and 1,560 such matches with 300 rulings take about 10 seconds.
