@@ -4,10 +4,10 @@ import ./league {
   amend_score, annul, award, clear, played, reassign, red, rescind, revoke, season_of, set_ban,
   settle, two_bans, unplayed,
 }
+import ./october { example, three_wins }
 import ./rulings { Ruling }
 import ./season { Fixture, Score, Sheet }
 
-const example: Str = embed "../examples/season.json"
 const example_report: Str = embed "../examples/season.txt"
 
 fn with_tool(scene: fn()) {
@@ -35,6 +35,16 @@ test "the example gives its report, from a file or from standard input" with sce
   with_tool(() => {
     expect run_command("season.json") == CommandResult { stdout: example_report }
     expect run_command("-", input: example) == CommandResult { stdout: example_report }
+  })
+}
+
+fn run_on(season: Season) -> CommandResult { run_command("-", input: json.encode(season)) }
+
+test "a sheet with an empty lineup is refused" with scenarios {
+  var season = three_wins()
+  if edit season.fixtures[1].sheet is some(sheet) { sheet.home_lineup.clear() }
+  with_tool(() => {
+    expect run_on(season) == refused(1, "M2: the lineup of Harriers is empty")
   })
 }
 
