@@ -5,9 +5,9 @@ import ./fines { Adjustments, Fine, adjustments, fines_for }
 import ./grounds { Step, grounds }
 import ./promises {
   books_the_cards, describes, excuses_for_cause, explains, finds_absences, finds_appearances,
-  forfeits_for_cause, former_result, has_no_repeats, has_unique_names, honors_clearances, in_force,
-  is_due_result, is_owed, lists_the_changes, names_the_chain, points_from, serves_by_the_code,
-  unserved,
+  forfeits_for_cause, former_result, has_every_lineup, has_no_repeats, has_unique_names,
+  honors_clearances, in_force, is_due_result, is_owed, lists_the_changes, names_the_chain,
+  points_from, serves_by_the_code, unserved,
 }
 import ./replay { Outcome, Replay, replay }
 import ./results { Game, Result }
@@ -42,6 +42,9 @@ pub data BanToServe { player: Text, card: Text, matches: Int, cleared_by: Text? 
 pub fn revise(season: Season) -> Revision fails Problem {
   // Each name means one record, so "any fixture" in the claims below is the outcome's own.
   claim if succeeds { has_unique_names(season) }
+
+  // No ban is served by way of a lineup that names nobody.
+  claim if succeeds { has_every_lineup(season) }
 
   // Every fixture is replayed, in the order of the kickoffs.
   claim if succeeds {

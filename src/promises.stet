@@ -502,6 +502,13 @@ pub spec fn has_unique_cards(fixture: Fixture) -> Bool {
   sheet.cards.all_distinct(card => card.id)
 }
 
+// Each sheet says who played for both teams, so being left off it means that she sat out.
+pub spec fn has_every_lineup(season: Season) -> Bool {
+  every fixture in season.fixtures {
+    if fixture.sheet is some(sheet) { sheet.home_lineup.size > 0 and sheet.away_lineup.size > 0 }
+  }
+}
+
 // What a ruling can be on, apart from a player or another ruling.
 pub spec type Subject = fixture(Text) | card(Text)
 
