@@ -6,7 +6,7 @@
 3. **Changed from what, and refunded from what?** The secretary supplies no ledger. So she marks the match sheets and rulings that the last revision covered as `settled`, and the league is taken to have acted on that revision, under the same code, kickoffs and transfers. Those have no `settled` mark, so a late edit to one can change the table with no change listed and no fine, and that fine can later be refunded though it was never charged. A loan that's entered after its matches were settled does this. Only supplying the last revision itself would close the gap.
 4. **Does a forfeit pay off the ban?** Here it doesn't. A player who keeps playing stays suspended, and can cost her team every one of those matches. Some real codes stop after the first.
 5. **Is a ruling behind a result if it only kept a forfeit from happening?** Here it is, even if it's settled. So once a red card is rescinded, that ruling is named by each changed result that its player would have forfeited, until she has missed enough matches to have served the ban. The owner may prefer shorter chains.
-6. **Should incomplete records be refused?** Here they're taken at their word. A match whose sheet is late serves no ban, so a player who sat it out forfeits her next one until the sheet comes in. A lineup that's left empty serves the ban of everyone in that team.
+6. **Should incomplete records be refused?** Here they're taken at their word. A match whose sheet is late serves no ban, so a player who sat it out forfeits her next one until the sheet comes in.
 7. **Can a ruling send a player off twice in a match?** Here it can, though a sheet can't. A red card that's moved to a teammate who already has one gives her both bans, and a third yellow is fined and counts towards nothing.
 
 ## Rules that must always hold

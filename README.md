@@ -30,7 +30,7 @@ fn changed_results(records: Str) -> List<Text> {
 Start from [examples/season.json](examples/season.json). Times are RFC 3339, names have to match exactly, and an unknown field is refused.
 
 - **`players`** have a `name` and a `team`, and may have `transfers`, each `{"to": TEAM, "at": TIME}`. A ban follows the player.
-- **`fixtures`** have a `sheet` once they're played, with the score, the lineups and the cards. A lineup is everyone who was named, substitutes included. Enter a sending-off for two yellows as the two yellows, with no red.
+- **`fixtures`** have a `sheet` once they're played, with the score, the lineups and the cards. A lineup is everyone who was named, substitutes included, and an empty one is refused. Enter a sending-off for two yellows as the two yellows, with no red.
 - **`settled`**: once you've acted on a report, set `"settled": true` on every sheet and ruling that it covered. The next report gives the changes and fines since then. With nothing settled, every fine is still to charge. Correct a settled record by a ruling, and not by editing it. A late edit to the code, a kickoff or a transfer can change settled results without their being listed or fined.
 - **`rulings`** have an `id`, the time they were `issued`, and a `decision`. Where two conflict, the later one wins.
 
@@ -61,6 +61,7 @@ Start from [examples/season.json](examples/season.json). Times are RFC 3339, nam
 These are proved of every revision that `revise` returns. The claims are in src/forfeits.stet, and their terms are in src/promises.stet.
 
 - **Order.** Every fixture is replayed, in the order of the kickoffs.
+- **Lineups.** Every sheet names somebody for each team.
 - **Cards.** Bans come only from cards on the sheets. Each goes to the player and is of the length that the rulings in force give it, or else the sheet and the code. A card is dropped only if it's rescinded, or voided with its match. Which yellow is a second one, and which completes an accumulation, is only tested.
 - **Suspended players.** Exactly those with matches to serve are found, whether they were in a lineup or missed a match of the team that they were with at kickoff.
 - **Serving.** A player serves one match for each such absence that the code counts, and in no other way. A walkover doesn't count while she has an earlier match still to come. What she has left to serve is exactly what her cards brought, less what she served. Which of her bans a match goes towards is only tested.

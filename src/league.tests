@@ -13,6 +13,9 @@ pub fn day(number: Int) -> Moment { Moment.epoch() + 24h * number }
 
 pub fn squad(team: Str) -> List<Text> { [1, 2, 3].map(number => "{team.lower_ascii()}{number}") }
 
+// The random seasons never book this player, so she can fill any lineup.
+pub fn reserve(team: Str) -> Text { squad(team)[2] }
+
 pub fn strict_code() -> Code {
   Code {
     points: Points { win: 3, draw: 1, loss: 0, forfeit: -1 },

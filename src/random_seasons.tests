@@ -3,8 +3,8 @@
 import random { Rng }
 import ./code { Accumulation, AnnulledCards, Bans, Code, Points, ServedIn, Tiebreak }
 import ./league {
-  amend_score, annul, award, clear, day, reassign, red, rescind, revoke, season_of, set_ban,
-  strict_code, unplayed, without, yellow,
+  amend_score, annul, award, clear, day, reassign, red, rescind, reserve, revoke, season_of,
+  set_ban, strict_code, unplayed, without, yellow,
 }
 import ./results { Offender }
 import ./rulings { Ruling }
@@ -12,7 +12,6 @@ import ./season { Card, Fixture, Score, Season, Sheet, Transfer }
 
 pub fn random_season(edit rng: Rng) -> Season {
   var season = Season { ..season_of([]), code: random_code(edit rng) }
-  season.players.retain(player => not player.name.ends_with("3"))
   if rng.chance(0.3) {
     season.players[0].transfers = [Transfer { to: "B", at: day(40) }]
     if rng.chance(0.3) {
@@ -224,8 +223,8 @@ fn random_sheet(edit rng: Rng, season: Season, fixture: Fixture) -> Sheet {
 
   Sheet {
     score: Score { home: up_to(edit rng, 5), away: up_to(edit rng, 5) },
-    home_lineup,
-    away_lineup,
+    home_lineup: if home_lineup.is_empty() { [reserve(fixture.home)] } else { home_lineup },
+    away_lineup: if away_lineup.is_empty() { [reserve(fixture.away)] } else { away_lineup },
     cards,
   }
 }
@@ -233,6 +232,7 @@ fn random_sheet(edit rng: Rng, season: Season, fixture: Fixture) -> Sheet {
 fn random_lineup(edit rng: Rng, season: Season, team: Str, kickoff: Moment) -> List<Text> {
   var lineup = List<Text>()
   for player in season.players {
+    if player.name == reserve(player.team) { continue }
     if player.team_at(kickoff) == team and rng.chance(0.5) { lineup.push(player.name) }
   }
 

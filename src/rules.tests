@@ -2,7 +2,7 @@
 import random
 import ./fines { Fine }
 import ./forfeits { Revision, revise }
-import ./league { replayed, settle, without }
+import ./league { replayed, reserve, settle, without }
 import ./random_seasons {
   hindsight_season, mixed_season, random_season, struck_at_random, unfinished_season,
 }
@@ -141,11 +141,16 @@ fn forfeits_next_match(take season: Season, revision: Revision, player: Player) 
       and season.fixtures.all(fixture => fixture.sheet is none or fixture.kickoff < outcome.kickoff)
   })
 
-  var sheet = Sheet { score: Score { home: 1, away: 1 }, home_lineup: [], away_lineup: [] }
+  var sheet = Sheet {
+    score: Score { home: 1, away: 1 },
+    home_lineup: [reserve(next.home)],
+    away_lineup: [reserve(next.away)],
+  }
+
   if next.home == player.team_at(next.kickoff) {
-    sheet.home_lineup.push(player.name)
+    sheet.home_lineup = [player.name]
   } else {
-    sheet.away_lineup.push(player.name)
+    sheet.away_lineup = [player.name]
   }
 
   for edit fixture in season.fixtures {

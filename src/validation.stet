@@ -1,6 +1,6 @@
 // Refuses records that contradict each other. A misspelled name would otherwise hide an ineligible
 // player, and a match that's entered twice would serve a ban twice.
-import ./promises { has_unique_cards, has_unique_names }
+import ./promises { has_every_lineup, has_unique_cards, has_unique_names }
 import ./rulings { Ruling }
 import ./season { Card, Fixture, Player, Season, Side }
 
@@ -10,6 +10,7 @@ pub type Problem =
   | simultaneous_transfers(player: Text)
   | plays_itself(fixture: Text)
   | double_booked(team: Text, fixture: Text)
+  | empty_lineup(team: Text, fixture: Text)
   | listed_twice(player: Text, fixture: Text)
   | not_registered(player: Text, team: Text, fixture: Text)
   | not_in_lineup(player: Text, card: Text)
@@ -29,6 +30,7 @@ Problem is Shown {
       :simultaneous_transfers(player) => "{player}: two transfers have the same time"
       :plays_itself(fixture) => "{fixture}: a team can't play itself"
       :double_booked(team, fixture) => "{fixture}: {team} has another match with the same kickoff"
+      :empty_lineup(team, fixture) => "{fixture}: the lineup of {team} is empty"
       :listed_twice(player, fixture) => "{fixture}: {player} is in the lineup twice"
       :not_registered(player, team, fixture) => "{fixture}: {player} isn't with {team} at kickoff"
       :not_in_lineup(player, card) => "{card}: {player} isn't in either lineup"
@@ -46,7 +48,7 @@ Problem is Shown {
 }
 
 pub fn validate(season: Season) fails Problem {
-  claim if succeeds { has_unique_names(season) }
+  claim if succeeds { has_unique_names(season) and has_every_lineup(season) }
 
   teams = index(:team, season.teams, team => team)
   players = index(:player, season.players, player => player.name)
@@ -106,6 +108,7 @@ fn validate_lineups(fixture: Fixture, players: Map<Text, Player>) {
   sheet = fixture.sheet else return
   var listed = Set<Text>()
   for side in Side.all {
+    if sheet.lineup(side).is_empty() { fail Problem.empty_lineup(fixture.team(side), fixture.id) }
     for name in sheet.lineup(side) {
       player = players.get(name) else fail Problem.unknown(:player, name, fixture.id)
       if not listed.add(name) { fail Problem.listed_twice(name, fixture.id) }

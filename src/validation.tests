@@ -1,6 +1,6 @@
 import ./league {
   amend_score, annul, award, clear, day, played, reassign, red, rescind, revoke, season_of, set_ban,
-  unplayed, yellow,
+  squad, unplayed, yellow,
 }
 import ./season { Transfer }
 
@@ -40,6 +40,14 @@ test "a lineup holds the team's own players, once each" {
   expect refusal(with_extra_player("A1")) == "M1: there's no player called A1"
   expect refusal(with_extra_player("a1")) == "M1: a1 is in the lineup twice"
   expect refusal(with_extra_player("c1")) == "M1: c1 isn't with A at kickoff"
+}
+
+test "a lineup names somebody" {
+  team = each("A", "B")
+  out = squad(team)
+  expect refusal(season_of([played(1, "A", "B", out: [out[0], out[1]])])) == "accepted"
+  expect refusal(season_of([played(1, "A", "B", out: [out[0], out[1], out[2]])]))
+    == "M1: the lineup of {team} is empty"
 }
 
 fn with_transfers(transfers: [(Str, Int)]) -> Season {
