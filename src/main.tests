@@ -4,7 +4,7 @@ import ./league {
   amend_score, annul, award, clear, played, reassign, red, rescind, revoke, season_of, set_ban,
   settle, two_bans, unplayed,
 }
-import ./october { example, three_wins }
+import ./october { example, october, three_wins }
 import ./rulings { Ruling }
 import ./season { Fixture, Score, Sheet }
 
@@ -45,6 +45,22 @@ test "a sheet with an empty lineup is refused" with scenarios {
   if edit season.fixtures[1].sheet is some(sheet) { sheet.home_lineup.clear() }
   with_tool(() => {
     expect run_on(season) == refused(1, "M2: the lineup of Harriers is empty")
+  })
+}
+
+test "a ruling can't send a player off twice, and a further ruling puts it right" with scenarios {
+  var season = three_wins()
+  season.fixtures.truncate(1)
+  if edit season.fixtures[0].sheet is some(sheet) { sheet.cards.push(red("C2", "Bea")) }
+  with_tool(() => {
+    season.rulings.push(Ruling { ..reassign(1, "C1", "Bea"), issued: october(4) })
+    expect run_on(season) == refused(1, "M1: the rulings leave Bea with two reds or three cards")
+
+    season.rulings.push(Ruling { ..rescind(2, "C2"), issued: october(5) })
+    expect run_on(season).stdout.ends_with(
+      "Fines\n  Harriers: 20.00 to refund\n    refund 20.00 for red card C2 in M1\n\n"
+        + "Bans still to serve\n  Bea: 1 match for C1\n"
+    )
   })
 }
 
