@@ -3,10 +3,10 @@ import random
 import ./bookings { Offense }
 import ./fines { Fine }
 import ./forfeits { revise }
-import ./random_seasons { partly_settled, random_season }
+import ./random_seasons { misbooked_season, partly_settled, random_season }
 import ./results { Forfeit, Result }
 import ./rulings { Ruling }
-import ./season { Fixture, Score, Season, Sheet }
+import ./season { Card, Fixture, Score, Season, Sheet }
 import ./standings { Row }
 
 pub data Match { id: Text, home: Text, away: Text, result: Result, rests_on: Set<Ground> }
@@ -31,6 +31,7 @@ pub data Model {
   fines: List<Fine> = [],
   held_back: Set<Text> = Set(),  // These players' bans wait for a match that's still to come.
   spells: Map<Text, Spell> = Map(),
+  excess: List<(Text, Card)> = [],  // Each is a fixture, and a card too many for its player.
 }
 
 // Replays the matches before `time`, under the rulings that were issued before it.
@@ -52,6 +53,11 @@ pub fn last_revised(take season: Season) -> Model {
   }
 
   final_model(season)
+}
+
+pub fn excess_cards(take season: Season) -> List<(Text, Card)> {
+  season.code.good_faith_protects = false  // It has no bearing on the cards, and it's slow.
+  final_model(season).excess
 }
 
 fn in_force(season: Season, time: Moment) -> List<Ruling> {
@@ -214,12 +220,21 @@ fn Model.book(edit self, fixture: Fixture, sheet: Sheet, is_annulled: Bool) {
     }
   }
 
+  var booked = List<Text>(), sent_off = List<Text>()
   for card in cards {
     hers = cards.filter(other => other.player == card.player and other.color == :yellow)
     is_second = hers.size > 1 and hers[1].id == card.id
     is_void = code.annulled_cards == :none_stand
       or (code.annulled_cards == :sendings_off_stand and card.color == :yellow and not is_second)
     if is_annulled and is_void { continue }
+
+    if booked.count(name => name == card.player) >= 2
+        or ((card.color == :red or is_second) and sent_off.has(card.player)) {
+      @excess.push((fixture.id, card))
+    }
+
+    booked.push(card.player)
+    if card.color == :red or is_second { sent_off.push(card.player) }
 
     var left = 0, offense = Offense.yellow, amount = code.fines.yellow
     if card.color == :red {
@@ -339,6 +354,27 @@ test "results, verdicts, bans and the table agree with the model" (seed: u64) {
     }))
 
     expect appearances.sorted() == model.appearances.sorted()
+  }
+}
+
+fn refusal(season: Season) -> Text? {
+  _ = revise(season) catch problem { return "{problem}" }
+  none
+}
+
+test "records are refused exactly if the rulings leave a player a card too many" (seed: u64) {
+  var rng = random.new(seed)
+  for _ in 0..3 {
+    season = misbooked_season(edit rng)
+    messages = excess_cards(season).map(((fixture, card)) => {
+      "{fixture}: the rulings leave {card.player} with two reds or three cards"
+    })
+
+    if refusal(season) is some(message) {
+      expect messages.has(message)
+    } else {
+      expect messages == []
+    }
   }
 }
 

@@ -77,6 +77,30 @@ fn lenient_season(edit rng: Rng) -> Season {
   season
 }
 
+// Makes a season in which many cards are moved to a teammate, who may be left with too many.
+pub fn misbooked_season(edit rng: Rng) -> Season {
+  var season = random_season(edit rng)
+  for fixture in season.fixtures {
+    sheet = fixture.sheet else continue
+    for card in sheet.cards {
+      if rng.chance(0.5) { continue }
+
+      issued = days(fixture.kickoff) + 5
+      teammate = pick(edit rng, sheet.lineup(sheet.side_of(card.player)))
+      season.rulings.push(Ruling { ..reassign(issued, card.id, teammate), id: "T{card.id}" })
+      next = pick(edit rng, [
+        annul(issued, fixture.id),
+        rescind(issued, card.id),
+        reassign(issued, card.id, card.player),
+        revoke(issued, "T{card.id}"),
+      ])
+      if rng.chance(0.4) { season.rulings.push(Ruling { ..next, id: "U{card.id}" }) }
+    }
+  }
+
+  season
+}
+
 fn is_on_card_in(ruling: Ruling, sheet: Sheet) -> Bool {
   sheet.cards.any(card => card.id == card_of(ruling))
 }
