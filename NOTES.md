@@ -7,7 +7,6 @@
 4. **Does a forfeit pay off the ban?** Here it doesn't. A player who keeps playing stays suspended, and can cost her team every one of those matches. Some real codes stop after the first.
 5. **Is a ruling behind a result if it only kept a forfeit from happening?** Here it is, even if it's settled. So once a red card is rescinded, that ruling is named by each changed result that its player would have forfeited, until she has missed enough matches to have served the ban. The owner may prefer shorter chains.
 6. **Should incomplete records be refused?** Here they're taken at their word. A match whose sheet is late serves no ban, so a player who sat it out forfeits her next one until the sheet comes in.
-7. **Can a ruling send a player off twice in a match?** Here it can, though a sheet can't. A red card that's moved to a teammate who already has one gives her both bans, and a third yellow is fined and counts towards nothing.
 
 ## Rules that must always hold
 1. A suspension is served only in matches that the code counts, and that the player sat out. It never shrinks in any other way than that, or a ruling.
@@ -24,6 +23,7 @@
 - The two yellows of a sending-off don't count towards an accumulation. If one is rescinded, the other does. The count never resets during a season.
 - The ban for two yellows belongs to the one that's listed second, so `set_ban` has to name that one. A ban that a ruling set stays with its card, even if the other yellow is rescinded.
 - Cards in a forfeited match stand.
+- A card that the code voids with its annulled match isn't among those that can be too many for a player. She still can't be left with both a second yellow and a red.
 - A ruling that's issued at the very moment of a kickoff comes after it. Of two rulings with the same time, the one listed later wins. The report gives a ruling's date in UTC.
 - Of `annul`, `forfeit` and `amend_score` on one match, the latest decides how it stands, so an amended score reinstates an annulled match. A suspended player still forfeits a match whose score was amended, or that was awarded to her team.
 - A rescinded card stays rescinded until that ruling is revoked, whatever else is ruled about it. A revocation can't be revoked: the league issues the ruling again.

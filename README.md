@@ -41,7 +41,7 @@ Start from [examples/season.json](examples/season.json). Times are RFC 3339, nam
 | `amend_score` | `fixture`, `score` | Replaces the score |
 | `rescind` | `card` | Strikes the card, with its ban and its fine |
 | `set_ban` | `card`, `matches` | Replaces the card's automatic ban |
-| `reassign` | `card`, `player` | Moves the card to a teammate |
+| `reassign` | `card`, `player` | Moves the card to a teammate. The records are refused if all the rulings in force leave a player with two reds or three cards in a match |
 | `clear` | `player` | Lets her play in spite of bans from earlier matches, until it's revoked |
 | `revoke` | `ruling` | Sets a ruling aside. A clearance still protects the matches that had kicked off |
 
@@ -78,11 +78,12 @@ These are tested on random seasons, with late sheets and any mix of new and sett
 
 - A change comes out the same if the rulings that it doesn't name are struck from the records. This is what checks that a chain has the clearances, the rulings on a player's other yellows, those behind good faith, and those that kept a forfeit from happening.
 - A ruling that's named bears on the match, under some choice of the rulings. This is tried on a fixed sample, and has rare exceptions: about one change in 3,000 names a ruling that might have spared a player and in fact couldn't have mattered.
+- Records are refused if the rulings leave a player with a card too many, and accepted once that's put right.
 - The bans say exactly who would forfeit her next match by playing in it.
 - Where good faith protects, a ruling that came after kickoff never makes a player forfeit a match that she was free to play in.
 - Results, verdicts, bans, the table, the changes and the fines agree with a separate, plain model.
 - The order of the fixtures, players and lineups in the records makes no difference, and nor does that of rulings with different times.
 
-Which records are refused, the steps that a forfeit is traced through, which clearance is shown beside a ban, each club's balance and the report's text are tested by examples.
+Which other records are refused, the steps that a forfeit is traced through, which clearance is shown beside a ban, each club's balance and the report's text are tested by examples.
 
 A season of 380 matches and 100 rulings takes a quarter of a second, even if every club ignores its bans. With good faith on, the time grows as matches × rulings × suspended players, and 1,560 such matches with 300 rulings take about 10 seconds.

@@ -6,6 +6,7 @@ import ./league {
   amend_score, annul, award, clear, day, reassign, red, rescind, reserve, revoke, season_of,
   set_ban, strict_code, unplayed, without, yellow,
 }
+import ./model { excess_cards }
 import ./results { Offender }
 import ./rulings { Ruling }
 import ./season { Card, Fixture, Score, Season, Sheet, Transfer }
@@ -48,6 +49,15 @@ pub fn random_season(edit rng: Rng) -> Season {
   }
 
   rng.shuffle(edit season.fixtures)
+  put_right(season, day(300))
+}
+
+// Rescinds the cards that the rulings have left a player too many of.
+fn put_right(take season: Season, issued: Moment) -> Season {
+  while excess_cards(season).first() is some((_, card)) {
+    season.rulings.push(Ruling { ..rescind(0, card.id), id: "X{card.id}", issued })
+  }
+
   season
 }
 
@@ -167,7 +177,7 @@ pub fn unfinished_season(edit rng: Rng) -> Season {
     }
   }
 
-  season
+  put_right(season, today)
 }
 
 // Settles some of the sheets and rulings, so that the rest are new or late.

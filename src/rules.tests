@@ -3,6 +3,7 @@ import random
 import ./fines { Fine }
 import ./forfeits { Revision, revise }
 import ./league { replayed, reserve, settle, without }
+import ./model { excess_cards }
 import ./random_seasons {
   hindsight_season, mixed_season, random_season, struck_at_random, unfinished_season,
 }
@@ -37,6 +38,8 @@ test "the rulings that a change names are enough to bring it about" (seed: u64) 
     trials = [without(season, unnamed), struck_at_random(edit rng, season, change.rulings)][..]
       + unnamed.map(ruling => without(season, [ruling]))
     for trial in trials {
+      if not excess_cards(trial).is_empty() { continue }  // Such records are refused.
+
       expect revise(trial).changes
         .any(same => (same.fixture, same.was, same.now) == (change.fixture, change.was, change.now))
     }
@@ -46,7 +49,7 @@ test "the rulings that a change names are enough to bring it about" (seed: u64) 
 test "the changes are exactly the results that new rulings moved" (seed: u64) {
   for season in seasons(seed) {
     earlier = Season { ..season, rulings: copy season.rulings[..season.rulings.size / 2] }
-    before = revise(earlier).outcomes
+    before = replayed(earlier).outcomes
     settled = settle(earlier)
     revision = revise(Season {
       ..settled,
@@ -91,6 +94,8 @@ test "revising after every entry charges the same as revising once" (seed: u64) 
 
     for ruling in season.rulings {
       so_far.rulings.push(ruling)
+      if not excess_cards(so_far).is_empty() { continue }  // She waits for a further ruling.
+
       apply(edit ledger, revise(so_far))
       so_far = settle(so_far)
     }

@@ -1,7 +1,8 @@
 // Refuses records that contradict each other. A misspelled name would otherwise hide an ineligible
 // player, and a match that's entered twice would serve a ban twice.
+import ./bookings { YellowTally }
 import ./promises { has_every_lineup, has_unique_cards, has_unique_names }
-import ./rulings { Ruling }
+import ./rulings { Docket, Ruling }
 import ./season { Card, Fixture, Player, Season, Side }
 
 pub type Problem =
@@ -15,6 +16,7 @@ pub type Problem =
   | not_registered(player: Text, team: Text, fixture: Text)
   | not_in_lineup(player: Text, card: Text)
   | too_many_cards(player: Text, fixture: Text)
+  | too_many_cards_by_ruling(player: Text, fixture: Text)
   | not_a_teammate(ruling: Text, player: Text)
   | too_early(ruling: Text, subject: Text)
   | not_played(ruling: Text, fixture: Text)
@@ -36,6 +38,9 @@ Problem is Shown {
       :not_in_lineup(player, card) => "{card}: {player} isn't in either lineup"
       :too_many_cards(player, fixture) => {
         "{fixture}: {player} is sent off twice (enter a second yellow without its red)"
+      }
+      :too_many_cards_by_ruling(player, fixture) => {
+        "{fixture}: the rulings leave {player} with two reds or three cards"
       }
       :not_a_teammate(ruling, player) => "{ruling}: {player} wasn't in the booked player's lineup"
       :too_early(ruling, subject) => "{ruling}: it's dated before {subject}"
@@ -65,6 +70,7 @@ pub fn validate(season: Season) fails Problem {
 
   subjects = Subjects { players, fixtures, cards, rulings }
   for ruling in season.rulings { subjects.validate_ruling(ruling) }
+  validate_bookings(season)
 }
 
 fn index<T: Owned + Copy>(kind: Kind, items: [T], name_of: fn(T) -> Text) -> Map<Text, T> {
@@ -127,6 +133,21 @@ fn validate_cards(fixture: Fixture) {
     hers = sheet.cards.filter(other => other.player == card.player)
     if hers.size > 2 or hers.count(other => other.color is :red) > 1 {
       fail Problem.too_many_cards(card.player, fixture.id)
+    }
+  }
+}
+
+// Only the cards that stand in the end count, so a further ruling can put an earlier one right.
+fn validate_bookings(season: Season) {
+  docket = Docket.new(season.rulings)
+  var tally = YellowTally.new()
+  for fixture in season.fixtures_in_order() {
+    bookings = tally.book(season.code, docket, fixture)
+    for booking in bookings {
+      hers = bookings.filter(other => other.player == booking.player)
+      if hers.size > 2 or hers.count(other => other.offense is not :yellow) > 1 {
+        fail Problem.too_many_cards_by_ruling(booking.player, fixture.id)
+      }
     }
   }
 }

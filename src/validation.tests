@@ -107,3 +107,23 @@ test "a ruling on a card comes after it, and can only move it to a teammate" {
   expect card_refusal(cards, [reassign(11, "C1", other)])
     == "R11: {other} wasn't in the booked player's lineup"
 }
+
+test "the rulings in force leave nobody with two reds or three cards" {
+  refused = "M1: the rulings leave a2 with two reds or three cards"
+  moved = each(red("C1", "a1"), yellow("C1", "a1"))
+  cards = [moved, yellow("Y1", "a2"), each(yellow("C2", "a2"), red("C2", "a2"))]
+  expect card_refusal(cards, [reassign(11, "C1", "a2")]) == refused
+
+  remedy = each(rescind(12, "C2"), reassign(12, "C2", "a1"), revoke(12, "R11"))
+  expect card_refusal(cards, [reassign(11, "C1", "a2"), remedy]) == "accepted"
+  expect card_refusal(cards, [reassign(11, "C1", "a2"), rescind(12, "C2"), revoke(13, "R12")])
+    == refused
+}
+
+test "an annulment puts two reds right only if the code voids them" {
+  fixture = played(1, "A", "B", cards: [red("C1", "a1"), red("C2", "a2")])
+  var season = season_of([fixture], [reassign(11, "C1", "a2"), annul(12, "M1")])
+  expect refusal(season) == "M1: the rulings leave a2 with two reds or three cards"
+  season.code.annulled_cards = :none_stand
+  expect refusal(season) == "accepted"
+}
