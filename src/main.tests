@@ -64,6 +64,22 @@ test "a ruling can't send a player off twice, and a further ruling puts it right
   })
 }
 
+test "the report opens with a sheet that's missing, until its match has a new date" with scenarios {
+  var season = three_wins()
+  season.fixtures[1].sheet = none
+  if edit season.fixtures[2].sheet is some(sheet) { sheet.settled = false }
+  with_tool(() => {
+    warned = run_on(season).stdout
+    season.fixtures[1].kickoff = october(24)
+    postponed = run_on(season).stdout
+
+    expect warned == "Sheets missing\n  M2 Harriers v Ospreys (suspended: Ana)\n\n" + postponed
+    expect postponed.starts_with("Table\n")
+    expect postponed.contains("M3 Harriers v Kestrels: was 2-1, now 0-5 (home forfeit)\n")
+    expect postponed.contains("Harriers: 75.00 to pay\n")
+  })
+}
+
 fn report_lines(season: Season) -> List<Text> {
   report(revise(season)).lines().map(line => "{line.trim()}")
 }
