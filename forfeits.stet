@@ -58,6 +58,7 @@ pub type Revoke = rulings.Revoke
 pub type Revision = forfeits.Revision
 pub type Change = forfeits.Change
 pub type BanToServe = forfeits.BanToServe
+pub type MissingSheet = forfeits.MissingSheet
 pub type Row = standings.Row
 pub type Outcome = replay.Outcome
 pub type Appearance = replay.Appearance

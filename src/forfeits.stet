@@ -6,8 +6,8 @@ import ./grounds { Step, grounds }
 import ./promises {
   books_the_cards, describes, excuses_for_cause, explains, finds_absences, finds_appearances,
   forfeits_for_cause, former_result, has_every_lineup, has_no_repeats, has_unique_names,
-  honors_clearances, in_force, is_due_result, is_owed, lists_the_changes, names_the_chain,
-  points_from, serves_by_the_code, unserved,
+  honors_clearances, in_force, is_due_result, is_owed, lists_the_changes, lists_the_missing_sheets,
+  names_the_chain, points_from, serves_by_the_code, unserved,
 }
 import ./replay { Outcome, Replay, replay }
 import ./results { Game, Result }
@@ -23,6 +23,15 @@ pub data Revision {
   changes: List<Change>,
   fines: Adjustments,
   bans: List<BanToServe>,
+  // These are only warnings, and nothing above depends on them.
+  missing_sheets: List<MissingSheet>,
+}
+
+// A fixture that has no result, though it kicked off no later than the latest sheet. Its sheet may
+// be late, or it may have been postponed.
+pub data MissingSheet {
+  fixture: Text,
+  suspended: List<Text>,  // Its teams' players who had matches to serve, in order of name.
 }
 
 // A result that isn't what the last revision left, or for a new match, what its sheet says.
@@ -174,6 +183,11 @@ pub fn revise(season: Season) -> Revision fails Problem {
     has_no_repeats(result.fines.charges) and has_no_repeats(result.fines.refunds)
   }
 
+  // Every match whose sheet may be late is listed, with the players who may have served in it.
+  claim if succeeds {
+    lists_the_missing_sheets(result.missing_sheets, season.fixtures, result.outcomes)
+  }
+
   validate(season)
   prove has_unique_names(season.settled_part())
   proof settled_in_same_order(season)
@@ -188,6 +202,7 @@ pub fn revise(season: Season) -> Revision fails Problem {
     changes: changes(season, index, before, after),
     fines: adjustments(fines_for(tariff, before.outcomes), fines_for(tariff, after.outcomes)),
     bans: after.suspensions.bans.map(ban => to_serve(ban, season.rulings)),
+    missing_sheets: [],
   }
 }
 

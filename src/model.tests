@@ -2,7 +2,7 @@
 import random
 import ./bookings { Offense }
 import ./fines { Fine }
-import ./forfeits { revise }
+import ./forfeits { MissingSheet, revise }
 import ./random_seasons { misbooked_season, partly_settled, random_season }
 import ./results { Forfeit, Result }
 import ./rulings { Ruling }
@@ -31,6 +31,7 @@ pub data Model {
   fines: List<Fine> = [],
   held_back: Set<Text> = Set(),  // These players' bans wait for a match that's still to come.
   spells: Map<Text, Spell> = Map(),
+  missing_sheets: List<MissingSheet> = [],
   excess: List<(Text, Card)> = [],  // Each is a fixture, and a card too many for its player.
 }
 
@@ -115,6 +116,13 @@ fn Model.play(edit self, fixture: Fixture) {
 
   is_after_every_sheet =
     @season.fixtures.all(other => other.sheet is none or other.kickoff < fixture.kickoff)
+  if result == :unplayed and not is_after_every_sheet {
+    players =
+      @absent(fixture.home, [], fixture.kickoff) + @absent(fixture.away, [], fixture.kickoff)
+    suspended = players.filter(player => @owes(player)).sorted()
+    @missing_sheets.push(MissingSheet { fixture: fixture.id, suspended })
+  }
+
   for side, team in [fixture.home, fixture.away] {
     var needs = List<Bool>()
     if is_annulled { needs.push(code.served_in.annulled) }
@@ -335,7 +343,7 @@ fn Model.standings(self) -> List<Row> {
     .sorted_by(row => row.rank)
 }
 
-test "results, verdicts, bans and the table agree with the model" (seed: u64) {
+test "results, verdicts, bans, warnings and the table agree with the model" (seed: u64) {
   var rng = random.new(seed)
   for _ in 0..5 {
     season = random_season(edit rng)
@@ -345,6 +353,7 @@ test "results, verdicts, bans and the table agree with the model" (seed: u64) {
     expect revision.outcomes.map(outcome => outcome.result)
       == model.matches.map(each => each.result)
     expect revision.standings == model.standings()
+    expect revision.missing_sheets == model.missing_sheets
     expect revision.bans.map(ban => (ban.player, ban.card, ban.matches))
       == model.debts.filter(debt => debt.left > 0).map(debt => (debt.player, debt.card, debt.left))
 

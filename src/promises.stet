@@ -3,7 +3,7 @@
 import ./bookings { Booking }
 import ./code { Bans, Code, Points, ServedIn, Tariff }
 import ./fines { Fine }
-import ./forfeits { Change }
+import ./forfeits { Change, MissingSheet }
 import ./replay { Absence, Appearance, Outcome }
 import ./results { Forfeit, Offender, Result }
 import ./rulings { Ruling, Status }
@@ -506,6 +506,27 @@ pub spec fn has_unique_cards(fixture: Fixture) -> Bool {
 pub spec fn has_every_lineup(season: Season) -> Bool {
   every fixture in season.fixtures {
     if fixture.sheet is some(sheet) { sheet.home_lineup.size > 0 and sheet.away_lineup.size > 0 }
+  }
+}
+
+// The match has no result, though one that kicked off no earlier has a sheet.
+pub spec fn is_overdue(fixtures: [Fixture], outcome: Outcome) -> Bool {
+  outcome.result is :unplayed and any fixture in fixtures {
+    fixture.sheet is not none and outcome.kickoff <= fixture.kickoff
+  }
+}
+
+// Exactly the overdue matches are listed, in order, each with its teams' suspended players.
+pub spec fn lists_the_missing_sheets(
+  missing: [MissingSheet],
+  fixtures: [Fixture],
+  outcomes: [Outcome],
+) -> Bool {
+  overdue = outcomes.filter(outcome => is_overdue(fixtures, outcome))
+  missing.size == overdue.size and every at, outcome in overdue {
+    missing[at].fixture == outcome.fixture
+      and missing[at].suspended.is_sorted()
+      and is_permutation(missing[at].suspended, outcome.absences.map(absence => absence.player))
   }
 }
 
