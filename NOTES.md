@@ -6,7 +6,6 @@
 3. **Changed from what, and refunded from what?** The secretary supplies no ledger. So she marks the match sheets and rulings that the last revision covered as `settled`, and the league is taken to have acted on that revision, under the same code, kickoffs and transfers. Those have no `settled` mark, so a late edit to one can change the table with no change listed and no fine, and that fine can later be refunded though it was never charged. A loan that's entered after its matches were settled does this. Only supplying the last revision itself would close the gap.
 4. **Does a forfeit pay off the ban?** Here it doesn't. A player who keeps playing stays suspended, and can cost her team every one of those matches. Some real codes stop after the first.
 5. **Is a ruling behind a result if it only kept a forfeit from happening?** Here it is, even if it's settled. So once a red card is rescinded, that ruling is named by each changed result that its player would have forfeited, until she has missed enough matches to have served the ban. The owner may prefer shorter chains.
-6. **Should incomplete records be refused?** Here they're taken at their word. A match whose sheet is late serves no ban, so a player who sat it out forfeits her next one until the sheet comes in.
 
 ## Rules that must always hold
 1. A suspension is served only in matches that the code counts, and that the player sat out. It never shrinks in any other way than that, or a ruling.
@@ -16,6 +15,7 @@
 5. Table points always match the results as they now stand.
 6. No club is fined twice for one thing, or refunded what it wasn't charged.
 7. Only the order in which matches were played matters, and not the order in which they were typed in.
+8. A warning changes no result, fine or ban.
 
 ## Other rules
 - A match serves one match of one ban. That's the player's oldest ban that no clearance covers, or else her oldest.
@@ -31,6 +31,7 @@
 - A club pays one fine for a forfeited match, however many players or rulings caused it. It pays none for an appearance that's protected, or in an annulled match. A card whose offense changes is refunded and charged afresh.
 - A clearance protects a player under every code. It doesn't stop a ruling from declaring the match forfeited.
 - The library has no clock, so a match that's awarded ahead of its date is in the table at once. If the code counts it, it serves a player's ban only once she has no earlier match to come. A match is to come if it has no result and is dated after every sheet, so a postponed one needs its new date.
+- A match that's awarded or annulled has a result, so its sheet isn't missing. A missing sheet's suspended players include those who are cleared to play. Their names are ordered by code point, so capitals come first and accented letters last.
 - A change names every ruling on the cards and matches that it rests on, including settled and revoked ones. If the sheets alone cause it, as when a player ignores a red card, it names no ruling and traces the forfeit to the card.
 - A change also names the rulings that spared a player in its match, by lightening her card, clearing her, or letting a match that she missed count. It leaves those out if the match is annulled or her team forfeits it anyway. Where it can't tell whether such a ruling mattered, it names it.
 - Head-to-head is points from the matches among all the teams that are level on points, and isn't applied a second time to those still level. Teams that nothing separates share a rank.

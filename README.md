@@ -9,6 +9,8 @@ A library, and a small command, that revises a futsal league after a result or a
 
 In that season, the league annuls the match that Ana sat out. So her next match is forfeited, so Bea served nothing by missing that one, and the match after it is forfeited too. [examples/season.txt](examples/season.txt) is the whole report.
 
+The report opens with `Sheets missing` if a fixture has no result, though it kicked off no later than the latest sheet. Each line ends with the two teams' players who had matches to serve, as in `(suspended: Ana, Bea)`. The records can't tell a late sheet from a postponement, so nobody has served a ban in that match yet. **Enter the sheet or the new date before you act on a forfeit that rests on one.** The library returns these fixtures as `missing_sheets`.
+
 `-` reads the season from standard input. The command exits with 1 if the records are malformed or contradict each other, 2 if it can't read them, and 3 if it can't write the report.
 
 ## The library
@@ -71,6 +73,7 @@ These are proved of every revision that `revise` returns. The claims are in src/
 - **Points.** Every team has a row in the table, whose points are the sum of what its results now earn. The other columns and the ranking are only tested.
 - **Changes.** Exactly the results that differ from the last revision are listed. Each names every ruling, and every revocation of one, on its own match and on what a forfeit of it rests on or used to rest on: the cards of the player's suspension, the matches that she sat out in vain, and in turn what those rest on. The rest of a chain is only tested, as described below.
 - **Fines.** Exactly the fines that are newly owed are charged, and exactly those that are no longer owed are refunded, to the right club and at the code's tariff. Neither list has a card or a team's forfeit twice.
+- **Missing sheets.** Exactly the fixtures that have no result and kicked off no later than the latest sheet are listed, in the order of replay, each with its teams' suspended players in order of name. The claims above hold whether or not there are any.
 
 In those claims, the last revision is a replay of the settled records, under today's code, kickoffs and transfers. That it's what an earlier run reported is only tested, by keeping a ledger while the records come in one at a time. The claims say nothing of records that are refused, or of a run that panics.
 
@@ -81,7 +84,7 @@ These are tested on random seasons, with late sheets and any mix of new and sett
 - Records are refused if the rulings leave a player with a card too many, and accepted once that's put right.
 - The bans say exactly who would forfeit her next match by playing in it.
 - Where good faith protects, a ruling that came after kickoff never makes a player forfeit a match that she was free to play in.
-- Results, verdicts, bans, the table, the changes and the fines agree with a separate, plain model.
+- Results, verdicts, bans, the table, the warnings, the changes and the fines agree with a separate, plain model.
 - The order of the fixtures, players and lineups in the records makes no difference, and nor does that of rulings with different times.
 
 Which other records are refused, the steps that a forfeit is traced through, which clearance is shown beside a ban, each club's balance and the report's text are tested by examples.

@@ -202,7 +202,7 @@ pub fn revise(season: Season) -> Revision fails Problem {
     changes: changes(season, index, before, after),
     fines: adjustments(fines_for(tariff, before.outcomes), fines_for(tariff, after.outcomes)),
     bans: after.suspensions.bans.map(ban => to_serve(ban, season.rulings)),
-    missing_sheets: [],
+    missing_sheets: missing_sheets(season, after.outcomes),
   }
 }
 
@@ -219,6 +219,18 @@ fn to_serve(ban: Ban, rulings: [Ruling]) -> BanToServe {
   latest = rulings.map(ruling => ruling.issued).max()
   cleared_by = if latest is some(issued) { clearance(rulings, ban, issued + 1s) } else { none }
   BanToServe { player: ban.player, card: ban.card, matches: ban.remaining, cleared_by }
+}
+
+fn missing_sheets(season: Season, outcomes: [Outcome]) -> List<MissingSheet> {
+  claim lists_the_missing_sheets(result, season.fixtures, outcomes)
+
+  last_played = season.last_played() else return []
+  outcomes
+    .filter(outcome => outcome.result is :unplayed and outcome.kickoff <= last_played)
+    .map(outcome => MissingSheet {
+      fixture: outcome.fixture,
+      suspended: outcome.absences.map(absence => absence.player).sorted(),
+    })
 }
 
 // Both replays have an outcome for every fixture, in the same order.

@@ -73,7 +73,11 @@ test "the report opens with a sheet that's missing, until its match has a new da
     season.fixtures[1].kickoff = october(24)
     postponed = run_on(season).stdout
 
-    expect warned == "Sheets missing\n  M2 Harriers v Ospreys (suspended: Ana)\n\n" + postponed
+    // Once M2 comes after M3, it's no longer among the steps that M3's forfeit rests on.
+    step = "      M2: Ana sat out a match that doesn't count: not played\n"
+    expect warned.contains(step)
+    expect warned.replace(step, "")
+      == "Sheets missing\n  M2 Harriers v Ospreys (suspended: Ana)\n\n" + postponed
     expect postponed.starts_with("Table\n")
     expect postponed.contains("M3 Harriers v Kestrels: was 2-1, now 0-5 (home forfeit)\n")
     expect postponed.contains("Harriers: 75.00 to pay\n")
@@ -82,6 +86,28 @@ test "the report opens with a sheet that's missing, until its match has a new da
 
 fn report_lines(season: Season) -> List<Text> {
   report(revise(season)).lines().map(line => "{line.trim()}")
+}
+
+test "a sheet is missing if its match has no result and is no later than the latest sheet" {
+  cards = [red("C1", "b1"), red("C2", "a2"), red("C3", "a1")]
+  fixtures = [
+    unplayed(6, "A", "B"),
+    played(5, "A", "D"),
+    Fixture { ..unplayed(5, "C", "B"), id: "N5" },
+    unplayed(4, "A", "B"),
+    unplayed(3, "B", "A"),
+    played(2, "A", "B", cards: cards),
+    unplayed(1, "A", "B"),
+  ]
+  rulings = [clear(21, "a1"), each(annul(41, "M4"), award(41, "M4", :home))]
+  expect report_lines(season_of(fixtures, rulings)).first_items(5) == [
+    "Sheets missing",
+    "M1 A v B",
+    "M3 B v A (suspended: a1, a2, b1)",
+    "N5 C v B (suspended: b1)",
+    "",
+  ]
+  expect report_lines(season_of([unplayed(1, "A", "B")]))[0] == "Table"
 }
 
 test "the report explains a lifted forfeit and a protected player" {

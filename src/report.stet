@@ -4,7 +4,7 @@ import time
 import unicode
 import ./bookings { Offense }
 import ./fines { Adjustments, Fine }
-import ./forfeits { BanToServe, Change, Revision }
+import ./forfeits { BanToServe, Change, MissingSheet, Revision }
 import ./grounds { Step }
 import ./replay { Outcome, Verdict }
 import ./results { Result }
@@ -15,7 +15,7 @@ import ./standings { Row }
 pub fn report(revision: Revision) -> Text {
   outcomes = Map.of(revision.outcomes, outcome => (outcome.fixture, outcome))
   changes = revision.changes.flat_map(change => change_lines(change, outcomes[change.fixture]))
-  sections = [
+  var sections: List<Text> = [
     section("Table", table_lines(revision.standings)),
     section("Changed results", changes),
     section("Ineligible appearances", revision.outcomes.flat_map(appearance_lines)),
@@ -23,6 +23,8 @@ pub fn report(revision: Revision) -> Text {
     section("Bans still to serve", revision.bans.map(ban => ban_line(ban, revision.bans))),
   ]
 
+  warnings = revision.missing_sheets.map(each => missing_line(each, outcomes[each.fixture]))
+  if not warnings.is_empty() { sections.insert(0, section("Sheets missing", warnings)) }
   sections.join("\n")
 }
 
@@ -30,6 +32,12 @@ pub fn report(revision: Revision) -> Text {
 fn section(title: Str, lines: [Text]) -> Text {
   if lines.is_empty() { return "{title}\n  none\n" }
   "{title}\n" + lines.map(line => "  {printf.replace_control_chars(line)}\n").join("")
+}
+
+fn missing_line(missing: MissingSheet, outcome: Outcome) -> Text {
+  line = "{missing.fixture} {outcome.home} v {outcome.away}"
+  if missing.suspended.is_empty() { return line }
+  "{line} (suspended: {missing.suspended.join(", ")})"
 }
 
 fn table_lines(rows: [Row]) -> List<Text> {
