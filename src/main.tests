@@ -1,10 +1,11 @@
 // These tests run the real main on a simulated machine.
+import io
 import server/scenarios { CommandResult, run_command }
 import ./league {
   amend_score, annul, award, clear, played, reassign, red, rescind, revoke, season_of, set_ban,
   settle, two_bans, unplayed,
 }
-import ./october { example, october, three_wins }
+import ./october { example, october, three_wins, with_loan, with_loan_and_no_card }
 import ./rulings { Ruling }
 import ./season { Fixture, Score, Sheet }
 
@@ -81,6 +82,80 @@ test "the report opens with a sheet that's missing, until its match has a new da
     expect postponed.starts_with("Table\n")
     expect postponed.contains("M3 Harriers v Kestrels: was 2-1, now 0-5 (home forfeit)\n")
     expect postponed.contains("Harriers: 75.00 to pay\n")
+  })
+}
+
+fn run_since(season: Season, last: Season) -> CommandResult {
+  io.save("last.json", json.encode(last))
+  run_command("- --since last.json", input: json.encode(season))
+}
+
+// Returns the report from its changed results on.
+fn news(season: Season, last: Season) -> Text {
+  output = run_since(season, last)
+  expect (output.exit_code, output.stderr) == (0, "")
+  output.stdout.cut_text("Changed results\n").1 else panic("every report has this section")
+}
+
+const m3_is_forfeited = """
+    M3 Harriers v Kestrels: was 2-1, now 0-5 (home forfeit)
+      No ruling: this follows from the records.
+      It rests on:
+        M1: Ana was banned for 1 match (red card C1)
+        M3: Ana played while suspended, which forfeits the match
+
+  Ineligible appearances
+    M3: Ana (Harriers) played while suspended, which forfeits the match
+
+  Fines
+    Harriers: 75.00 to pay
+      charge 75.00 for the forfeit in M3
+
+  Bans still to serve
+
+  """
+
+const no_change = "  none\n\nIneligible appearances\n  none\n\nFines\n"
+
+test "a loan that's entered late is listed and fined" with scenarios {
+  with_tool(() => {
+    expect news(with_loan(), three_wins()) == m3_is_forfeited + "  Ana: 1 match for C1\n"
+  })
+}
+
+test "a club is refunded just what it was charged" with scenarios {
+  rescinded = with_loan_and_no_card()
+  with_tool(() => {
+    expect news(rescinded, three_wins()).starts_with(
+      no_change + "  Harriers: 20.00 to refund\n    refund 20.00 for red card C1 in M1\n\n"
+    )
+
+    lifted = news(rescinded, with_loan())
+    expect lifted.starts_with(
+      "  M3 Harriers v Kestrels: was 0-5 (home forfeit), now 2-1\n    R1 (2026-10-20) rescinds C1\n"
+    )
+    expect lifted.contains("Fines\n  Harriers: 95.00 to refund\n")
+    expect news(rescinded, rescinded).starts_with(no_change + "  none\n")
+  })
+}
+
+test "a kickoff that's corrected late is listed and fined" with scenarios {
+  var season = three_wins()
+  season.fixtures[1].kickoff = october(24)
+  with_tool(() => {
+    expect news(season, three_wins()) == m3_is_forfeited + "  none\n"
+  })
+}
+
+test "a fine whose amount has changed is refunded and charged afresh" with scenarios {
+  var season = three_wins()
+  season.code.fines.red = 25
+  with_tool(() => {
+    expect news(season, three_wins()).starts_with(
+      no_change
+        + "  Harriers: 5.00 to pay\n    charge 25.00 for red card C1 in M1\n"
+        + "    refund 20.00 for red card C1 in M1\n\n"
+    )
   })
 }
 

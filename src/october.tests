@@ -1,8 +1,9 @@
 // A short season under the example's code, for the tests that run the command.
 import json
 import time
-import ./league { red }
-import ./season { Card, Fixture, Score, Season, Sheet }
+import ./league { red, rescind }
+import ./rulings { Ruling }
+import ./season { Card, Fixture, Score, Season, Sheet, Transfer }
 
 pub const example: Str = embed "../examples/season.json"
 
@@ -19,6 +20,20 @@ pub fn three_wins() -> Season {
   ]
 
   Season { ..json.decode_strict<Season>(example), fixtures: copy fixtures[..], rulings: [] }
+}
+
+// Ana turns out to have been on loan for M2, so she served nothing by missing it.
+pub fn with_loan() -> Season {
+  var season = three_wins()
+  season.players[0].transfers = [
+    Transfer { to: "Kestrels", at: october(5) },
+    Transfer { to: "Harriers", at: october(15) },
+  ]
+  season
+}
+
+pub fn with_loan_and_no_card() -> Season {
+  Season { ..with_loan(), rulings: [Ruling { ..rescind(1, "C1"), issued: october(20) }] }
 }
 
 fn win(id: Str, day: Int, away: Str, lineup: [Text], opponent: Str, cards: [Card] = []) -> Fixture {
