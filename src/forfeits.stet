@@ -6,8 +6,8 @@ import ./grounds { Step, grounds }
 import ./promises {
   books_the_cards, describes, excuses_for_cause, explains, finds_absences, finds_appearances,
   forfeits_for_cause, former_result, has_every_lineup, has_no_repeats, has_unique_names,
-  honors_clearances, in_force, is_due_result, is_owed, lists_the_changes, lists_the_missing_sheets,
-  names_the_chain, points_from, serves_by_the_code, unserved,
+  honors_clearances, in_force, is_accounted_for, is_due_result, is_owed, lists_the_changes,
+  lists_the_missing_sheets, names_the_chain, points_from, serves_by_the_code, unserved,
 }
 import ./replay { Outcome, Replay, replay }
 import ./results { Game, Result }
@@ -48,7 +48,9 @@ pub data Change {
 // her bans are covered.
 pub data BanToServe { player: Text, card: Text, matches: Int, cleared_by: Text? }
 
-pub fn revise(season: Season) -> Revision fails Problem {
+// `since` is the records that were last acted on. Without it, they're taken to be the part of the
+// season that's marked as settled.
+pub fn revise(season: Season, since: Season? = none) -> Revision fails Problem {
   // Each name means one record, so "any fixture" in the claims below is the outcome's own.
   claim if succeeds { has_unique_names(season) }
 
@@ -162,16 +164,24 @@ pub fn revise(season: Season) -> Revision fails Problem {
       result.changes,
       season.rulings,
       season.fixtures_in_order(),
-      last_revised(season),
+      last_revised(season, since),
       result.outcomes,
     )
   }
 
+  // Whatever was edited, no result of the last revision is lost or changed without being listed.
+  claim if succeeds {
+    every former in last_revised(season, since) {
+      former.result is :unplayed or is_accounted_for(former, result.outcomes, result.changes)
+    }
+  }
+
   // Exactly the fines that are newly owed are charged, and those no longer owed are refunded.
   claim if succeeds {
-    former = last_revised(season)
+    former = last_revised(season, since)
+    former_tariff = since?.code.fines else season.code.fines
     every fine: Fine {
-      was_owed = is_owed(season.code.fines, former, fine)
+      was_owed = is_owed(former_tariff, former, fine)
       is_now_owed = is_owed(season.code.fines, result.outcomes, fine)
       result.fines.charges.has(fine) == (is_now_owed and not was_owed)
         and result.fines.refunds.has(fine) == (was_owed and not is_now_owed)
@@ -206,9 +216,10 @@ pub fn revise(season: Season) -> Revision fails Problem {
   }
 }
 
-// The outcomes of the records that are settled.
-spec fn last_revised(season: Season) -> [Outcome] {
-  replay(season.settled_part(), RulingIndex.new(season)).outcomes
+// The outcomes of the records that were last acted on. A replay's index only goes into its chains.
+spec fn last_revised(season: Season, since: Season?) -> [Outcome] {
+  last = since else return replay(season.settled_part(), RulingIndex.new(season)).outcomes
+  replay(last, RulingIndex.new(Season { ..last, rulings: season.rulings })).outcomes
 }
 
 fn game(outcome: Outcome) -> Game {

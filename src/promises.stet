@@ -608,13 +608,10 @@ pub spec fn names_the_chain(
   }
 }
 
-// What the last revision left, or for a match that it didn't have, what the sheet says.
-pub spec fn former_result(fixture: Fixture, former: Outcome) -> Result {
-  if former.result is :unplayed and fixture.sheet is some(sheet) {
-    :stands(sheet.score)
-  } else {
-    former.result
-  }
+// What the last revision left, or for a match that it had no result for, what the sheet says.
+pub spec fn former_result(fixture: Fixture, former: [Outcome]) -> Result {
+  left: Result = former.first_where(outcome => outcome.fixture == fixture.id)?.result else :unplayed
+  if left is :unplayed and fixture.sheet is some(sheet) { :stands(sheet.score) } else { left }
 }
 
 // The change is that of the match at this position, and names what it rests on and used to rest on.
@@ -626,14 +623,17 @@ pub spec fn explains(
   outcomes: [Outcome],
   at: Int,
 ) -> Bool {
-  0 <= at < min(fixtures.size, min(former.size, outcomes.size))
+  0 <= at < min(fixtures.size, outcomes.size)
     and change.fixture == fixtures[at].id
-    and change.was == former_result(fixtures[at], former[at])
+    and change.was == former_result(fixtures[at], former)
     and change.now == outcomes[at].result
     and change.was != change.now
     and change.rulings.all(ruling => rulings.has(ruling))
     and names_the_chain(change.rulings, rulings, outcomes[..at], outcomes[at])
-    and names_the_chain(change.rulings, rulings, former[..at], former[at])
+    and every former_at, outcome in former {
+      outcome.fixture != change.fixture
+        or names_the_chain(change.rulings, rulings, former[..former_at], outcome)
+    }
 }
 
 // Exactly the results that differ are listed, and each with its chain.
@@ -644,16 +644,26 @@ pub spec fn lists_the_changes(
   former: [Outcome],
   outcomes: [Outcome],
 ) -> Bool {
-  former.size == fixtures.size
-    and outcomes.size == fixtures.size
+  outcomes.size == fixtures.size
     and changes.all_distinct(change => change.fixture)
     and every at, fixture in fixtures {
       outcomes[at].fixture == fixture.id
-        and former[at].fixture == fixture.id
-        and (outcomes[at].result == former_result(fixture, former[at])
+        and (outcomes[at].result == former_result(fixture, former)
           or changes.any(change => change.fixture == fixture.id))
     }
     and every change in changes {
       any at in 0..fixtures.size { explains(change, rulings, fixtures, former, outcomes, at) }
     }
+}
+
+// The match is still between the same teams, and either has the same result or is listed.
+pub spec fn is_accounted_for(former: Outcome, outcomes: [Outcome], changes: [Change]) -> Bool {
+  any outcome in outcomes {
+    (outcome.fixture, outcome.home, outcome.away) == (former.fixture, former.home, former.away)
+      and (outcome.result == former.result or any change in changes {
+        change.fixture == former.fixture
+          and change.was == former.result
+          and change.now == outcome.result
+      })
+  }
 }
