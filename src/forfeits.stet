@@ -4,10 +4,11 @@ import ./clearances { clearance }
 import ./fines { Adjustments, Fine, adjustments, fines_for }
 import ./grounds { Step, grounds }
 import ./promises {
-  books_the_cards, describes, excuses_for_cause, explains, finds_absences, finds_appearances,
-  forfeits_for_cause, former_result, has_every_lineup, has_no_repeats, has_unique_names,
-  honors_clearances, in_force, is_accounted_for, is_due_result, is_owed, lists_the_changes,
-  lists_the_missing_sheets, names_the_chain, points_from, serves_by_the_code, unserved,
+  books_the_cards, carries_on, describes, excuses_for_cause, explains, finds_absences,
+  finds_appearances, forfeits_for_cause, former_result, has_every_lineup, has_no_repeats,
+  has_unique_names, honors_clearances, in_force, is_accounted_for, is_due_result, is_owed,
+  lists_the_changes, lists_the_missing_sheets, names_the_chain, points_from, serves_by_the_code,
+  unserved,
 }
 import ./replay { Outcome, Replay, replay }
 import ./results { Game, Result }
@@ -15,7 +16,7 @@ import ./rulings { Ruling }
 import ./season { Fixture, Season, settled_in_same_order }
 import ./standings { Row, standings }
 import ./suspensions { Ban }
-import ./validation { Problem, validate }
+import ./validation { Problem, validate, validate_since }
 
 pub data Revision {
   standings: List<Row>,
@@ -53,6 +54,10 @@ pub data BanToServe { player: Text, card: Text, matches: Int, cleared_by: Text? 
 pub fn revise(season: Season, since: Season? = none) -> Revision fails Problem {
   // Each name means one record, so "any fixture" in the claims below is the outcome's own.
   claim if succeeds { has_unique_names(season) }
+
+  // Nothing that was acted on is gone, so every refund has a club, and every old ruling can be
+  // named.
+  claim if succeeds and since is some(last) { has_unique_names(last) and carries_on(season, last) }
 
   // No ban is served by way of a lineup that names nobody.
   claim if succeeds { has_every_lineup(season) }
@@ -198,6 +203,7 @@ pub fn revise(season: Season, since: Season? = none) -> Revision fails Problem {
     lists_the_missing_sheets(result.missing_sheets, season.fixtures, result.outcomes)
   }
 
+  if since is some(last) { validate_since(season, last) }
   validate(season)
   prove has_unique_names(season.settled_part())
   proof settled_in_same_order(season)

@@ -10,9 +10,10 @@ import ./season { Season }
 // Revises a futsal league after a result or a card is overturned.
 data Options {
   season: cli.FileOrDash,  // the season's records as JSON, or - for standard input
+  since: cli.File?,        // the records that you last acted on, in place of the settled marks
 }
 
-Options is cli.Cli { season as "SEASON" }
+Options is cli.Cli { season as "SEASON", since as "--since LAST" }
 
 fn report_error(exit_code: u8, message: Str) -> u8 {
   io.report(exit_code, "forfeits: {system.unquoted_line(message)}")
@@ -25,7 +26,13 @@ fn main() -> u8 {
   }
 
   season = json.decode_strict<Season>(input) catch e { return report_error(1, "{e}") }
-  revision = revise(season) catch problem { return report_error(1, "{problem}") }
+  var last: Season? = none
+  if options.since is some(file) {
+    records = io.reader(file.path()).read_all() catch e { return report_error(2, "LAST: {e}") }
+    last = json.decode_strict<Season>(records) catch e { return report_error(1, "LAST: {e}") }
+  }
+
+  revision = revise(season, since: last) catch problem { return report_error(1, "{problem}") }
   io.write_stdout(report(revision)) catch e { return report_error(3, "output was lost: {e}") }
   0
 }

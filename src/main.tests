@@ -159,6 +159,33 @@ test "a fine whose amount has changed is refunded and charged afresh" with scena
   })
 }
 
+test "a ruling or a sheet that's gone is refused" with scenarios {
+  var season = three_wins()
+  season.fixtures[1].sheet = none
+  with_tool(() => {
+    expect run_since(with_loan(), with_loan_and_no_card())
+      == refused(1, "R1: this ruling was in the last records, and is gone")
+    expect run_since(season, three_wins())
+      == refused(1, "M2: its sheet was in the last records, and is gone")
+  })
+}
+
+test "the message says when the trouble is in LAST" with scenarios {
+  var misspelled = three_wins()
+  misspelled.fixtures[0].away = "Kestrel"
+  with_tool(() => {
+    expect run_command("season.json --since x") == refused(2, `LAST: "x": no such file or folder`)
+    expect run_since(three_wins(), misspelled)
+      == refused(1, "LAST: M1: there's no team called Kestrel")
+
+    io.save("last.json", example.replace(`"home": 4`, `"home": -4`))
+    expect run_command("season.json --since last.json")
+      == refused(1, `LAST: "fixtures[0].sheet.score.home": must be 0 to 4294967295`)
+    expect run_command("last.json --since season.json")
+      == refused(1, `"fixtures[0].sheet.score.home": must be 0 to 4294967295`)
+  })
+}
+
 fn report_lines(season: Season) -> List<Text> {
   report(revise(season)).lines().map(line => "{line.trim()}")
 }

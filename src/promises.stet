@@ -530,6 +530,26 @@ pub spec fn lists_the_missing_sheets(
   }
 }
 
+// The season still has every team, sheet and ruling of the last records, with each ruling as it
+// was, and each match that had a result between the same teams.
+pub spec fn carries_on(season: Season, last: Season) -> Bool {
+  last.teams.all(team => season.teams.has(team))
+    and every former in last.rulings {
+      any ruling in season.rulings {
+        ruling.id == former.id
+          and ruling.issued == former.issued
+          and ruling.decision == former.decision
+      }
+    }
+    and every former in last.fixtures {
+      (former.sheet is none and status_under(in_force(last.rulings), former.id) is :stands)
+        or any fixture in season.fixtures {
+          (fixture.id, fixture.home, fixture.away) == (former.id, former.home, former.away)
+            and (former.sheet is none or fixture.sheet is not none)
+        }
+    }
+}
+
 // What a ruling can be on, apart from a player or another ruling.
 pub spec type Subject = fixture(Text) | card(Text)
 

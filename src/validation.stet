@@ -1,7 +1,7 @@
 // Refuses records that contradict each other. A misspelled name would otherwise hide an ineligible
 // player, and a match that's entered twice would serve a ban twice.
 import ./bookings { YellowTally }
-import ./promises { has_every_lineup, has_unique_cards, has_unique_names }
+import ./promises { carries_on, has_every_lineup, has_unique_cards, has_unique_names }
 import ./rulings { Docket, Ruling }
 import ./season { Card, Fixture, Player, Season, Side }
 
@@ -21,6 +21,11 @@ pub type Problem =
   | too_early(ruling: Text, subject: Text)
   | not_played(ruling: Text, fixture: Text)
   | revokes_revocation(ruling: Text)
+  | in_last(Problem)  // The trouble is in the records that were last acted on.
+  | gone(kind: Kind, name: Text)
+  | sheet_gone(fixture: Text)
+  | altered(ruling: Text)
+  | other_teams(fixture: Text)
 
 pub type Kind = team | player | fixture | card | ruling
 
@@ -48,6 +53,12 @@ Problem is Shown {
       :revokes_revocation(ruling) => {
         "{ruling}: a revocation can't be revoked, so issue the first ruling again"
       }
+      :in_last(problem) => "LAST: {problem}"
+      :gone(kind, name) => "{name}: this {kind.name} was in the last records, and is gone"
+      :sheet_gone(fixture) => "{fixture}: its sheet was in the last records, and is gone"
+      :altered(ruling) =>
+        "{ruling}: it's been altered since the last records (issue another ruling)"
+      :other_teams(fixture) => "{fixture}: it had a result, and now has another home or away team"
     }
   }
 }
@@ -71,6 +82,37 @@ pub fn validate(season: Season) fails Problem {
   subjects = Subjects { players, fixtures, cards, rulings }
   for ruling in season.rulings { subjects.validate_ruling(ruling) }
   validate_bookings(season)
+}
+
+// Checks the records that were last acted on, and that the season has kept what came of them.
+pub fn validate_since(season: Season, last: Season) fails Problem {
+  claim if succeeds { has_unique_names(last) and carries_on(season, last) }
+
+  validate(last) catch problem { fail Problem.in_last(problem) }
+  for team in last.teams {
+    if not season.teams.has(team) { fail Problem.gone(:team, team) }
+  }
+
+  rulings = index(:ruling, season.rulings, ruling => ruling.id)
+  for former in last.rulings {
+    ruling = rulings.get(former.id) else fail Problem.gone(:ruling, former.id)
+    if ruling.issued != former.issued or ruling.decision != former.decision {
+      fail Problem.altered(former.id)
+    }
+  }
+
+  fixtures = index(:fixture, season.fixtures, fixture => fixture.id)
+  docket = Docket.new(last.rulings)
+  for former in last.fixtures {
+    had_result = former.sheet is not none or docket.order(former.id).status is not :stands
+    if not had_result { continue }
+
+    fixture = fixtures.get(former.id) else fail Problem.gone(:fixture, former.id)
+    if former.sheet is not none and fixture.sheet is none { fail Problem.sheet_gone(former.id) }
+    if fixture.home != former.home or fixture.away != former.away {
+      fail Problem.other_teams(former.id)
+    }
+  }
 }
 
 fn index<T: Owned + Copy>(kind: Kind, items: [T], name_of: fn(T) -> Text) -> Map<Text, T> {

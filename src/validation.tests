@@ -127,3 +127,63 @@ test "an annulment puts two reds right only if the code voids them" {
   season.code.annulled_cards = :none_stand
   expect refusal(season) == "accepted"
 }
+
+// M1 was played, M2 was awarded, M3 was annulled, M4's award was revoked, and M5 has no ruling.
+fn acted_on() -> Season {
+  fixtures = [played(1, "A", "B")][..] + [2, 3, 4, 5].map(number => unplayed(number, "A", "B"))
+  season_of(fixtures, [
+    award(21, "M2", :home),
+    annul(31, "M3"),
+    award(41, "M4", :home),
+    revoke(42, "R41"),
+  ])
+}
+
+fn refusal_since(season: Season) -> Text {
+  validate_since(season, acted_on()) catch problem { return "{problem}" }
+  refusal(season)
+}
+
+test "a team may be added, but not dropped" {
+  var season = acted_on()
+  season.teams.push("E")
+  season.players.push(Player { name: "e1", team: "E" })
+  expect refusal_since(season) == "accepted"
+  season.teams.retain(team => team != "D")
+  expect refusal_since(season) == "D: this team was in the last records, and is gone"
+}
+
+test "only a fixture with no sheet or ruling may be dropped" {
+  var season = acted_on()
+  dropped = season.fixtures.remove(each(0..5))
+  expect refusal_since(season) == match dropped.id[..] {
+    "M4" => "R41: there's no fixture called M4"
+    "M5" => "accepted"
+    else => "{dropped.id}: this fixture was in the last records, and is gone"
+  }
+}
+
+test "a fixture keeps its teams once it has had a result" {
+  var season = acted_on()
+  at = each(0..5)
+  (home, away) = each(("B", "A"), ("C", "B"), ("A", "C"))
+  season.fixtures[at] = played(at + 1, home, away)
+  expect refusal_since(season)
+    == if at < 3 {
+      "M{at + 1}: it had a result, and now has another home or away team"
+    } else {
+      "accepted"
+    }
+}
+
+test "a ruling may be marked or listed elsewhere, but not altered" {
+  var season = acted_on()
+  season.rulings.reverse()
+  season.rulings[3].settled = true
+  expect refusal_since(season) == "accepted"
+
+  season.rulings[3] =
+    each(award(21, "M2", :away), Ruling { ..award(21, "M2", :home), issued: day(22) })
+  expect refusal_since(season)
+    == "R21: it's been altered since the last records (issue another ruling)"
+}
