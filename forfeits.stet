@@ -14,9 +14,12 @@ import ./src/season
 import ./src/standings
 import ./src/validation
 
-// Replays the season, and returns what follows from its records. The claims are in
-// src/forfeits.stet.
-pub fn revise(records: Season) -> Revision fails Problem { forfeits.revise(records) }
+// Replays the season, and returns what follows from its records. The changes and the fines are
+// those since the records that were last acted on, or else since the part that's marked as settled.
+// The claims are in src/forfeits.stet.
+pub fn revise(records: Season, since: Season? = none) -> Revision fails Problem {
+  forfeits.revise(records, since)
+}
 
 // The records.
 pub type Season = season.Season

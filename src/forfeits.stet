@@ -13,7 +13,7 @@ import ./promises {
 import ./replay { Outcome, Replay, replay }
 import ./results { Game, Result }
 import ./rulings { Ruling }
-import ./season { Fixture, Season, settled_in_same_order }
+import ./season { Fixture, Season }
 import ./standings { Row, standings }
 import ./suspensions { Ban }
 import ./validation { Problem, validate, validate_since }
@@ -40,7 +40,7 @@ pub data Change {
   fixture: Text,
   was: Result,
   now: Result,
-  rulings: List<Ruling>,       // This is empty only if the match sheets alone caused the change.
+  rulings: List<Ruling>,       // This is empty only if the records alone caused the change.
   grounds: List<Step>,         // These are what a player's forfeit of the match now rests on.
   former_grounds: List<Step>,  // These are what one rested on in the last revision.
 }
@@ -203,20 +203,28 @@ pub fn revise(season: Season, since: Season? = none) -> Revision fails Problem {
     lists_the_missing_sheets(result.missing_sheets, season.fixtures, result.outcomes)
   }
 
-  if since is some(last) { validate_since(season, last) }
+  if since is some(given) { validate_since(season, given) }
   validate(season)
-  prove has_unique_names(season.settled_part())
-  proof settled_in_same_order(season)
+  last = since else season.settled_part()
+  prove has_unique_names(last)
+
+  // A former result's chain has today's rulings too, since one of them may be what changed it.
   index = RulingIndex.new(season)
-  before = replay(season.settled_part(), index)
+  former_index = if since is none {
+    copy index
+  } else {
+    RulingIndex.new(Season { ..last, rulings: season.rulings })
+  }
+
+  before = replay(last, former_index)
   after = replay(season, index)
-  tariff = season.code.fines
+  charged = fines_for(last.code.fines, before.outcomes)
 
   Revision {
     standings: standings(season.code, season.teams, after.outcomes.map(game)),
     outcomes: after.outcomes,
-    changes: changes(season, index, before, after),
-    fines: adjustments(fines_for(tariff, before.outcomes), fines_for(tariff, after.outcomes)),
+    changes: changes(season, index, after, last, former_index, before),
+    fines: adjustments(charged, fines_for(season.code.fines, after.outcomes)),
     bans: after.suspensions.bans.map(ban => to_serve(ban, season.rulings)),
     missing_sheets: missing_sheets(season, after.outcomes),
   }
@@ -250,19 +258,28 @@ fn missing_sheets(season: Season, outcomes: [Outcome]) -> List<MissingSheet> {
     })
 }
 
-// Both replays have an outcome for every fixture, in the same order.
-fn changes(season: Season, index: RulingIndex, before: Replay, after: Replay) -> List<Change> {
+// The two replays may have different fixtures, in different orders. Their indexes have the same
+// rulings, so that their chains can be merged.
+fn changes(
+  season: Season,
+  index: RulingIndex,
+  after: Replay,
+  last: Season,
+  former_index: RulingIndex,
+  before: Replay,
+) -> List<Change> {
   spec fixtures = season.fixtures_in_order()
   proved require is_permutation(index.rulings, season.rulings) and index.is_complete()
+  proved require former_index.rulings == index.rulings and former_index.is_complete()
   proved require fixtures.all_distinct(fixture => fixture.id)
-  proved require before.outcomes.size == fixtures.size and after.outcomes.size == fixtures.size
-  proved require every at, fixture in fixtures {
-    before.outcomes[at].fixture == fixture.id and after.outcomes[at].fixture == fixture.id
-  }
+  proved require before.outcomes.all_distinct(outcome => outcome.fixture)
+  proved require before.outcomes.size == last.fixtures.size and after.outcomes.size == fixtures.size
+  proved require every at, fixture in fixtures { after.outcomes[at].fixture == fixture.id }
 
   claim lists_the_changes(result, season.rulings, fixtures, before.outcomes, after.outcomes)
 
-  former_chains = trace_results(index, season.settled_part(), before)
+  former_positions = positions(before.outcomes)
+  former_chains = trace_results(former_index, last, before)
   chains = trace_results(index, season, after)
 
   var found = List<Change>()
@@ -273,12 +290,17 @@ fn changes(season: Season, index: RulingIndex, before: Replay, after: Replay) ->
       }
     }
 
-    was = as_recorded(fixture, before.outcomes[position].result)
+    former = former_positions.get(fixture.id)
+    was = as_recorded(fixture, former.map(at => before.outcomes[at].result) else :unplayed)
     now = after.outcomes[position].result
     if was == now { continue }
 
-    var chain = copy chains[position]
-    chain.add_all(former_chains[position])
+    var chain = copy chains[position], former_grounds = List<Step>()
+    if former is some(at) {
+      chain.add_all(former_chains[at])
+      former_grounds = grounds(before.outcomes[..at + 1])
+    }
+
     rulings = index.rulings_in(chain)
     prove names_the_chain(
       rulings,
@@ -286,23 +308,27 @@ fn changes(season: Season, index: RulingIndex, before: Replay, after: Replay) ->
       after.outcomes[..position],
       after.outcomes[position],
     )
-    prove names_the_chain(
-      rulings,
-      season.rulings,
-      before.outcomes[..position],
-      before.outcomes[position],
-    )
+    prove if former is some(at) {
+      names_the_chain(rulings, season.rulings, before.outcomes[..at], before.outcomes[at])
+    }
+
     found.push(Change {
       fixture: fixture.id,
       was,
       now,
       rulings,
       grounds: grounds(after.outcomes[..position + 1]),
-      former_grounds: grounds(before.outcomes[..position + 1]),
+      former_grounds,
     })
   }
 
   found
+}
+
+fn positions(outcomes: [Outcome]) -> Map<Text, Size> {
+  var by_fixture = Map<Text, Size>()
+  for at, outcome in outcomes { by_fixture[outcome.fixture] = at }
+  by_fixture
 }
 
 // Playing a match doesn't count as changing its result.

@@ -33,6 +33,7 @@ fn main() -> u8 {
   }
 
   revision = revise(season, since: last) catch problem { return report_error(1, "{problem}") }
-  io.write_stdout(report(revision)) catch e { return report_error(3, "output was lost: {e}") }
+  text = report(revision, is_since: last is not none)
+  io.write_stdout(text) catch e { return report_error(3, "output was lost: {e}") }
   0
 }

@@ -138,7 +138,7 @@ fn Model.play(edit self, fixture: Fixture) {
       }
     }
 
-    if forfeits[side] {
+    if forfeits[side] and code.fines.forfeit != 0 {
       @fines.push(Fine { team, fixture: fixture.id, reason: :forfeit, amount: code.fines.forfeit })
     }
   }

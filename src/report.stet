@@ -12,9 +12,11 @@ import ./rulings { Ruling }
 import ./season { Score }
 import ./standings { Row }
 
-pub fn report(revision: Revision) -> Text {
+// `is_since` says that the revision was compared with the last records, and not with the marks.
+pub fn report(revision: Revision, is_since: Bool = false) -> Text {
   outcomes = Map.of(revision.outcomes, outcome => (outcome.fixture, outcome))
-  changes = revision.changes.flat_map(change => change_lines(change, outcomes[change.fixture]))
+  changes =
+    revision.changes.flat_map(change => change_lines(change, outcomes[change.fixture], is_since))
   var sections: List<Text> = [
     section("Table", table_lines(revision.standings)),
     section("Changed results", changes),
@@ -62,14 +64,15 @@ fn table_lines(rows: [Row]) -> List<Text> {
   unicode.format_table(cells, alignments).lines().map(line => "{line}")
 }
 
-fn change_lines(change: Change, outcome: Outcome) -> List<Text> {
+fn change_lines(change: Change, outcome: Outcome, is_since: Bool) -> List<Text> {
   var lines: List<Text> = [
     "{change.fixture} {outcome.home} v {outcome.away}: was {result_text(change.was)}, "
       + "now {result_text(change.now)}",
   ]
   lines += change.rulings.map(ruling => "  {ruling_text(ruling)}")
   if change.rulings.is_empty() {
-    lines.push("  No ruling: this follows from the match sheets.")
+    source = if is_since { "records" } else { "match sheets" }
+    lines.push("  No ruling: this follows from the {source}.")
   }
 
   lines += step_lines("It rests on:", change.grounds)

@@ -55,7 +55,7 @@ pub fn Season.last_played(self) -> Moment? {
   @fixtures.filter_map(fixture => if fixture.sheet is none { none } else { fixture.kickoff }).max()
 }
 
-// Returns the records as the last revision had them.
+// Returns the records as the last revision had them, as far as the marks can tell.
 pub fn Season.settled_part(self) -> Season {
   claim result.code == @code and result.teams == @teams and result.players == @players
   claim result.rulings == @rulings.filter(ruling => ruling.settled)
@@ -70,21 +70,6 @@ pub fn Season.settled_part(self) -> Season {
   })
 
   Season { ..self, fixtures, rulings: @rulings.filter(ruling => ruling.settled) }
-}
-
-pub spec fn slot(fixture: Fixture) -> (Moment, Text) { (fixture.kickoff, fixture.id) }
-
-// Leaving out some of the sheets doesn't change the order of the fixtures.
-pub proof fn settled_in_same_order(season: Season) {
-  spec all = season.fixtures_in_order()
-  spec settled = season.settled_part().fixtures_in_order()
-  claim settled.size == all.size and every at, fixture in all { settled[at].id == fixture.id }
-
-  unsorted = season.settled_part().fixtures
-  prove identical(unsorted.map(slot), season.fixtures.map(slot))
-  permutation_map(all, season.fixtures, slot)
-  permutation_map(settled, unsorted, slot)
-  permutation_sorted(settled.map(slot), all.map(slot), (a, b) => a < b)
 }
 
 pub fn Side.other(self) -> Side {
