@@ -10,8 +10,8 @@ import ./bookings { Booking, survives_annulment }
 import ./code { AnnulledCards }
 import ./good_faith { KnownBans }
 import ./promises {
-  Subject, begins_suspension, concerns, is_banned_for, is_on, result_rests_on, sits_out_in_vain,
-  suspension_rests_on, target_of,
+  Subject, begins_suspension, concerns, is_banned_for, is_on, oldest_first, result_rests_on,
+  sits_out_in_vain, suspension_rests_on, target_of,
 }
 import ./replay { Outcome, Replay }
 import ./reprieves { Reprieves }
@@ -61,8 +61,18 @@ pub spec fn RulingIndex.is_complete(self) -> Bool {
 
 pub fn RulingIndex.new(season: Season) -> RulingIndex {
   claim is_permutation(result.rulings, season.rulings) and result.is_complete()
+  claim result.rulings == oldest_first(season.rulings)
 
   rulings = season.rulings.sorted_by(ruling => ruling.issued)
+  prove identical(rulings, oldest_first(season.rulings)) by {
+    stable_sorts_agree(
+      rulings,
+      oldest_first(season.rulings),
+      season.rulings,
+      (a, b) => a.issued < b.issued,
+    )
+  }
+
   var with_revocations = Map<Text, Chain>()
   for position, ruling in rulings {
     invariant every at in 0..position {

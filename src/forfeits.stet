@@ -7,8 +7,8 @@ import ./promises {
   books_the_cards, carries_on, describes, excuses_for_cause, explains, finds_absences,
   finds_appearances, forfeits_for_cause, former_result, has_every_lineup, has_no_repeats,
   has_unique_names, honors_clearances, in_force, is_accounted_for, is_due_result, is_owed,
-  lists_the_changes, lists_the_missing_sheets, names_the_chain, points_from, serves_by_the_code,
-  unserved,
+  lists_the_changes, lists_the_missing_sheets, names_the_chain, points_from, result_has_a_record,
+  result_is_accounted_for, serves_by_the_code, unserved,
 }
 import ./replay { Outcome, Replay, replay }
 import ./results { Game, Result }
@@ -219,11 +219,27 @@ pub fn revise(season: Season, since: Season? = none) -> Revision fails Problem {
   before = replay(last, former_index)
   after = replay(season, index)
   charged = fines_for(last.code.fines, before.outcomes)
+  changed = changes(season, index, after, last, former_index, before)
+
+  prove carries_on(season, last)
+  prove every at, former in before.outcomes {
+    former.result is :unplayed or is_accounted_for(former, after.outcomes, changed)
+  } by {
+    result_has_a_record(last.code, in_force(last.rulings), last.fixtures_in_order()[at], former)
+    result_is_accounted_for(
+      changed,
+      season.rulings,
+      season.fixtures_in_order(),
+      before.outcomes,
+      after.outcomes,
+      former,
+    )
+  }
 
   Revision {
     standings: standings(season.code, season.teams, after.outcomes.map(game)),
     outcomes: after.outcomes,
-    changes: changes(season, index, after, last, former_index, before),
+    changes: changed,
     fines: adjustments(charged, fines_for(season.code.fines, after.outcomes)),
     bans: after.suspensions.bans.map(ban => to_serve(ban, season.rulings)),
     missing_sheets: missing_sheets(season, after.outcomes),
@@ -293,6 +309,7 @@ fn changes(
     former = former_positions.get(fixture.id)
     was = as_recorded(fixture, former.map(at => before.outcomes[at].result) else :unplayed)
     now = after.outcomes[position].result
+    prove was == former_result(fixture, before.outcomes)
     if was == now { continue }
 
     var chain = copy chains[position], former_grounds = List<Step>()
@@ -312,6 +329,8 @@ fn changes(
       names_the_chain(rulings, season.rulings, before.outcomes[..at], before.outcomes[at])
     }
 
+    prove every at, outcome in before.outcomes { outcome.fixture != fixture.id or former == at }
+
     found.push(Change {
       fixture: fixture.id,
       was,
@@ -326,6 +345,9 @@ fn changes(
 }
 
 fn positions(outcomes: [Outcome]) -> Map<Text, Size> {
+  claim every outcome in outcomes { result.has(outcome.fixture) }
+  claim every fixture, at in result { at < outcomes.size and outcomes[at].fixture == fixture }
+
   var by_fixture = Map<Text, Size>()
   for at, outcome in outcomes { by_fixture[outcome.fixture] = at }
   by_fixture

@@ -687,3 +687,39 @@ pub spec fn is_accounted_for(former: Outcome, outcomes: [Outcome], changes: [Cha
       })
   }
 }
+
+// A match only has a result by way of its sheet or a ruling.
+pub proof fn result_has_a_record(
+  code: Code,
+  rulings: [Ruling],
+  fixture: Fixture,
+  outcome: Outcome,
+) {
+  require describes(outcome, fixture)
+  require is_due_result(code, rulings, fixture, outcome.appearances, outcome.result)
+  claim outcome.result is :unplayed
+    or fixture.sheet is not none
+    or status_under(rulings, fixture.id) is not :stands
+
+  unfold is_due_result(code, rulings, fixture, outcome.appearances, outcome.result)
+}
+
+// The list of changes covers a former result, so long as its match is still in the season.
+pub proof fn result_is_accounted_for(
+  changes: [Change],
+  rulings: [Ruling],
+  fixtures: [Fixture],
+  formers: [Outcome],
+  outcomes: [Outcome],
+  former: Outcome,
+) {
+  require lists_the_changes(changes, rulings, fixtures, formers, outcomes)
+  require fixtures.all_distinct(fixture => fixture.id)
+  require formers.all_distinct(outcome => outcome.fixture) and formers.has(former)
+  require every at, fixture in fixtures { describes(outcomes[at], fixture) }
+  require former.result is :unplayed or any fixture in fixtures {
+    (fixture.id, fixture.home, fixture.away) == (former.fixture, former.home, former.away)
+  }
+
+  claim former.result is :unplayed or is_accounted_for(former, outcomes, changes)
+}

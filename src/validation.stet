@@ -115,8 +115,11 @@ pub fn validate_since(season: Season, last: Season) fails Problem {
   }
 }
 
-fn index<T: Owned + Copy>(kind: Kind, items: [T], name_of: fn(T) -> Text) -> Map<Text, T> {
+fn index<T: Owned + Copy + Equal>(kind: Kind, items: [T], name_of: fn(T) -> Text) -> Map<Text, T> {
   claim if succeeds { items.all_distinct(name_of) }
+  claim if succeeds {
+    every name, item in result { items.has(item) and name_of(item) == name }
+  }
 
   var by_name = Map<Text, T>()
   for item in items {

@@ -1,0 +1,97 @@
+// Runs of revisions, each made since the one before, with any of the records edited in between.
+import random
+import ./code { Money }
+import ./fines { Fine }
+import ./forfeits { Revision, revise }
+import ./league { settle, without }
+import ./model { excess_cards, final_model }
+import ./random_seasons { edited, mixed_season, partly_settled }
+import ./results { Result }
+import ./season { Season }
+
+fn changed(revision: Revision) -> List<(Text, Result, Result)> {
+  revision.changes.map(change => (change.fixture, change.was, change.now))
+}
+
+test "every result that differs from the last report is listed, whatever was edited" (seed: u64) {
+  var rng = random.new(seed)
+  var last = mixed_season(edit rng)
+  var reported = revise(last).outcomes
+  for _ in 0..4 {
+    season = edited(edit rng, last)
+    revision = revise(season, since: last)
+
+    var differences = List<(Text, Result, Result)>()
+    for now in revision.outcomes {
+      var was =
+        reported.first_where(outcome => outcome.fixture == now.fixture)?.result else :unplayed
+      sheet = season.fixtures.first_where(fixture => fixture.id == now.fixture)?.sheet
+      if was == :unplayed and sheet is some(new) { was = :stands(new.score) }
+      if was != now.result { differences.push((now.fixture, was, now.result)) }
+    }
+
+    expect changed(revision) == differences
+    last = season
+    reported = revision.outcomes
+  }
+}
+
+test "over a run of revisions, a club's charges less its refunds are what it now owes" (seed: u64) {
+  var rng = random.new(seed)
+  var season = mixed_season(edit rng)
+  var last = Season { ..season, fixtures: [], rulings: [] }
+  var ledger = List<Fine>(), paid = Map<Text, Money>()
+  for _ in 0..4 {
+    revision = revise(season, since: last)
+    for fine in revision.fines.refunds {
+      expect ledger.has(fine)
+      ledger.retain(charged => charged != fine)
+    }
+
+    ledger += revision.fines.charges
+    for row in revision.standings {
+      paid.get_or_insert(row.team, 0) += revision.fines.balance(row.team)
+    }
+
+    owed = final_model(season).fines
+    expect ledger.size == owed.size and Set.of(ledger) == Set.of(owed)
+    for team, total in paid {
+      expect total == owed.filter(fine => fine.team == team).sum(fine => fine.amount)
+    }
+
+    last = season
+    season = edited(edit rng, season)
+  }
+}
+
+test "the rulings that a change names are enough to bring it about, given the edits" (seed: u64) {
+  var rng = random.new(seed)
+  last = mixed_season(edit rng)
+  season = edited(edit rng, last)
+  for change in revise(season, since: last).changes {
+    unnamed = season.rulings.filter(ruling => not change.rulings.has(ruling))
+    for struck in [unnamed][..] + unnamed.map(ruling => List.filled(1, ruling)) {
+      (before, after) = (without(last, struck), without(season, struck))
+      if excess_cards(before) + excess_cards(after) != [] { continue }  // They'd be refused.
+
+      expect changed(revise(after, since: before)).has((change.fixture, change.was, change.now))
+    }
+  }
+}
+
+// The rulings that a change names carry their marks, so this takes those off.
+fn unmarked(take revision: Revision) -> Revision {
+  for edit change in revision.changes {
+    for edit ruling in change.rulings { ruling.settled = false }
+  }
+
+  revision
+}
+
+test "the marks count for nothing in either of the records" (seed: u64) {
+  var rng = random.new(seed)
+  last = mixed_season(edit rng)
+  season = edited(edit rng, last)
+  expect unmarked(revise(season, since: last))
+    == unmarked(revise(settle(season), since: partly_settled(edit rng, last)))
+}
