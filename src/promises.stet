@@ -700,8 +700,6 @@ pub proof fn result_has_a_record(
   claim outcome.result is :unplayed
     or fixture.sheet is not none
     or status_under(rulings, fixture.id) is not :stands
-
-  unfold is_due_result(code, rulings, fixture, outcome.appearances, outcome.result)
 }
 
 // The list of changes covers a former result, so long as its match is still in the season.
