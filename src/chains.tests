@@ -4,7 +4,7 @@ import ./bookings { Offense }
 import ./forfeits { Change, revise }
 import ./league { without }
 import ./model { Ground, final_model, last_revised }
-import ./random_seasons { card_of, mixed_season }
+import ./random_seasons { card_of, edited, mixed_season }
 import ./season { Card, Fixture }
 
 fn fixture_of(ruling: Ruling) -> Text? {
@@ -72,6 +72,22 @@ test "a change names every ruling on the cards and matches that it rests on" (se
     expect change.rulings == season.rulings
       .filter(ruling => change.rulings.has(ruling))
       .sorted_by(ruling => ruling.issued)
+  }
+}
+
+test "after edits, a change names the rulings on what it rests on in either record" (seed: u64) {
+  var rng = random.new(seed)
+  last = mixed_season(edit rng)
+  season = edited(edit rng, last)
+  changes = revise(season, since: last).changes
+  for records in [last, season] {
+    with_every_ruling = Season { ..records, rulings: season.rulings }
+    for each in final_model(records).matches {
+      change = changes.first_where(change => change.fixture == each.id) else continue
+      expect season.rulings
+        .filter(ruling => each.rests_on.any(ground => is_about(with_every_ruling, ruling, ground)))
+        .all(ruling => change.rulings.has(ruling))
+    }
   }
 }
 

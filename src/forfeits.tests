@@ -1,5 +1,5 @@
 import ./league {
-  amend_score, annul, award, clear, played, reassign, red, rescind, revoke, season_of, set_ban,
+  amend_score, annul, award, clear, day, played, reassign, red, rescind, revoke, season_of, set_ban,
   settle, two_bans, unplayed, yellow,
 }
 
@@ -97,6 +97,24 @@ test "a ruling that spared a player is named only until she would have served th
   )
   expect chains(season, [2, 3, 4, 5].map(number => amend_score(60 + number, "M{number}", 0, 0)))
     == "M2: R62, M3: R15 R63, M4: R64, M5: R65"
+}
+
+test "a former forfeit is traced under the kickoffs that it had" {
+  last = season_of(
+    [
+      played(1, "A", "B", cards: [yellow("Y1", "a1")]),
+      played(2, "A", "C", cards: [yellow("Y2", "a1")]),
+      played(3, "A", "D"),
+    ],
+    [set_ban(60, "Y1", 0)],
+  )
+  var season = copy last
+  season.fixtures[0].kickoff = day(40)
+  season.fixtures.push(played(0, "C", "D"))
+
+  [change] = revise(season, since: last).changes else panic("one result changed")
+  expect change.fixture == "M3" and change.rulings == last.rulings and change.grounds == []
+  expect change.former_grounds.map(step => step.fixture) == ["M2", "M3"]
 }
 
 test "a new match is a change only if it doesn't stand as it was played" {

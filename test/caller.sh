@@ -19,8 +19,12 @@ test "the example is revised, and contradictory records are refused" {
   var season = json.decode_strict<Season>(example)
   expect revise(season).changes.map(change => change.fixture) == ["M2", "M4", "M5"]
 
+  last = copy season
+  expect revise(season, since: last).changes == []
+
   season.rulings[0].decision = :annul(forfeits.Annul { fixture: "M9" })
   expect revise(season) fails :unknown(:fixture, "M9", "R1")
+  expect revise(season, since: last) fails :altered("R1")
 }
 END
 stet test src/caller.tests

@@ -1,5 +1,6 @@
 #!/usr/bin/env python3
-"""Revises a large season with the built program, and checks the table against the results.
+"""Revises a large season with the built program, and checks the table against the results. Then
+it amends the code, and checks the fines since that revision.
 
 Usage: large.py [TEAMS [RULINGS]]. Every team plays every other at home and away.
 """
@@ -66,15 +67,30 @@ for number in range(ruling_count):
     rulings.append({"id": f"R{number}", "issued": hour(index + rng.randrange(1, 200)), "decision": decision})
 
 players = [{"name": name, "team": team} for team in teams for name in squads[team]]
-season = json.dumps({"code": code, "teams": teams, "players": players, "fixtures": fixtures, "rulings": rulings})
+season = {"code": code, "teams": teams, "players": players, "fixtures": fixtures, "rulings": rulings}
 
-started = time.monotonic()
-report = subprocess.run([os.environ["PROGRAM"], "-"], input=season, stdout=subprocess.PIPE, text=True, check=True).stdout
-print(f"{len(fixtures)} matches and {ruling_count} rulings: {time.monotonic() - started:.2f} s, {len(report)} bytes")
 
+def revise(*options):
+    started = time.monotonic()
+    command = [os.environ["PROGRAM"], "-", *options]
+    report = subprocess.run(command, input=json.dumps(season), stdout=subprocess.PIPE, text=True, check=True).stdout
+    print(f"{len(fixtures)} matches and {ruling_count} rulings:", *options, f"{time.monotonic() - started:.2f} s, {len(report)} bytes")
+    return report
+
+
+report = revise()
 rows = [[int(cell) for cell in line.split()[2:]] for line in report.split("\n\n")[0].splitlines()[2:]]
 played, won, drawn, lost, goals_for, goals_against, points = map(sum, zip(*rows))
 assert len(rows) == team_count
 assert played == 2 * (len(fixtures) - len(annulled))
 assert goals_for == goals_against and points == 3 * won + drawn
 assert report.count("now annulled\n") == len(annulled)
+
+# Every fine was charged by that report. Once the code is amended, only the forfeits' are adjusted.
+with open("last.json", "w") as last:
+    json.dump(season, last)
+code["fines"]["forfeit"] = 80
+amended = revise("--since", "last.json")
+assert "Changed results\n  none\n" in amended
+assert amended.count("  refund 75.00 ") == amended.count("  charge 80.00 ") == report.count("  charge 75.00 ") > 0
+assert amended.count("  refund ") == amended.count("  charge ") == amended.count("  charge 80.00 ")

@@ -26,6 +26,13 @@ sed 's/"card": "C5"/"card": "C9"/' "$examples/season.json" > typo.json
 expect_exit 1 "$PROGRAM" typo.json
 expect_text err "R2: there's no card called C9"
 
+sed 's/"red": 20/"red": 25/' "$examples/season.json" > dearer.json
+expect_exit 0 "$PROGRAM" dearer.json --since "$examples/season.json"
+expect_text out 'Ospreys: 5.00 to pay'
+
+expect_exit 1 "$PROGRAM" "$examples/season.json" --since typo.json
+expect_text err "LAST: R2: there's no card called C9"
+
 expect_exit 2 "$PROGRAM" missing
 expect_text err 'no such file or folder'
 
