@@ -9,13 +9,27 @@ A library, and a small command, that revises a futsal league after a result or a
 
 In that season, the league annuls the match that Ana sat out. So her next match is forfeited, so Bea served nothing by missing that one, and the match after it is forfeited too. [examples/season.txt](examples/season.txt) is the whole report.
 
+Once you've acted on a report, keep a copy of its records, and supply it the next time:
+
+    cp season.json last.json
+    # Enter new sheets and rulings in season.json, and correct whatever was wrong.
+    tmp/main season.json --since last.json
+
+The last revision is then what all of LAST gives, under its own code, kickoffs, transfers and sheets, and `settled` marks count for nothing in either file.
+
+- Every result that differs from it is listed, whatever was edited. A newly played match is compared with its sheet.
+- A fine is refunded to the club that was charged, at the amount that was charged. One whose amount has changed is refunded and charged afresh.
+- Fixtures, players and teams may be added, and a fixture with no sheet or ruling may be dropped.
+- The season is refused if a team, sheet or ruling of LAST is gone, a ruling has been altered, or a fixture that had a result has another home or away team.
+- LAST is a file, and is checked as any records are. A message about it begins with `LAST:`.
+
 The report opens with `Sheets missing` if a fixture has no result, though it kicked off no later than the latest sheet. Each line ends with the two teams' players who had matches to serve, as in `(suspended: Ana, Bea)`. The records can't tell a late sheet from a postponement, so nobody has served a ban in that match yet. **Enter the sheet or the new date before you act on a forfeit that rests on one.** The library returns these fixtures as `missing_sheets`.
 
 `-` reads the season from standard input. The command exits with 1 if the records are malformed or contradict each other, 2 if it can't read them, and 3 if it can't write the report.
 
 ## The library
 
-`revise` takes a `Season` (src/season.stet) and returns a `Revision`, or fails with a `Problem`. It reads no file and no clock. To use it in another Stet project, run `stet add THIS_FOLDER league/forfeits` there, and then:
+`revise` takes a `Season` (src/season.stet) and returns a `Revision`, or fails with a `Problem`. `revise(season, since: last)` does what `--since` does. It reads no file and no clock. To use it in another Stet project, run `stet add THIS_FOLDER league/forfeits` there, and then:
 
 ```stet
 import json
@@ -33,7 +47,7 @@ Start from [examples/season.json](examples/season.json). Times are RFC 3339, nam
 
 - **`players`** have a `name` and a `team`, and may have `transfers`, each `{"to": TEAM, "at": TIME}`. A ban follows the player.
 - **`fixtures`** have a `sheet` once they're played, with the score, the lineups and the cards. A lineup is everyone who was named, substitutes included, and an empty one is refused. Enter a sending-off for two yellows as the two yellows, with no red.
-- **`settled`**: once you've acted on a report, set `"settled": true` on every sheet and ruling that it covered. The next report gives the changes and fines since then. With nothing settled, every fine is still to charge. Correct a settled record by a ruling, and not by editing it. A late edit to the code, a kickoff or a transfer can change settled results without their being listed or fined.
+- **`settled`**: this is for running without `--since`. Once you've acted on a report, set `"settled": true` on every sheet and ruling that it covered. The next report gives the changes and fines since then. With nothing settled, every fine is still to charge. The marks can't see an edit. A late one to a settled record, the code, a kickoff or a transfer can change results without their being listed or fined, and a later report can then refund a fine that was never charged. So use `--since` where you can.
 - **`rulings`** have an `id`, the time they were `issued`, and a `decision`. Where two conflict, the later one wins.
 
 | A decision's `type` | Its fields | What it does |
@@ -71,15 +85,17 @@ These are proved of every revision that `revise` returns. The claims are in src/
 - **Forfeits.** A suspended player who plays costs her team the match, unless she held a clearance at kickoff, the match is annulled, or she's judged to be in good faith under a code that protects it. Otherwise a team forfeits only by an award that hasn't been revoked. Judging good faith, and that a clearance doesn't cover a later card, are only tested.
 - **Results.** A match is annulled, awarded or amended exactly as the latest ruling in force on it says. A result that stands has the score of its sheet or of the latest amendment in force, and a forfeit has the score that the code gives.
 - **Points.** Every team has a row in the table, whose points are the sum of what its results now earn. The other columns and the ranking are only tested.
-- **Changes.** Exactly the results that differ from the last revision are listed. Each names every ruling, and every revocation of one, on its own match and on what a forfeit of it rests on or used to rest on: the cards of the player's suspension, the matches that she sat out in vain, and in turn what those rest on. The rest of a chain is only tested, as described below.
-- **Fines.** Exactly the fines that are newly owed are charged, and exactly those that are no longer owed are refunded, to the right club and at the code's tariff. Neither list has a card or a team's forfeit twice.
+- **Continuity.** With `--since`, the season has every team, sheet and ruling of LAST, with each ruling as it was.
+- **Changes.** Exactly the results that differ from the last revision are listed, where a match that had no result is compared with its sheet. Every match that had a result is still there, between the same teams. Each change names every ruling, and every revocation of one, on its own match and on what a forfeit of it rests on or used to rest on: the cards of the player's suspension, the matches that she sat out in vain, and in turn what those rest on. The rest of a chain is only tested, as described below.
+- **Fines.** Exactly the fines that are newly owed are charged, and exactly those that are no longer owed are refunded, to the right club. A charge is at today's tariff, and a refund at the last revision's. Neither list has a card or a team's forfeit twice.
 - **Missing sheets.** Exactly the fixtures that have no result and kicked off no later than the latest sheet are listed, in the order of replay, each with its teams' suspended players in order of name. The claims above hold whether or not there are any.
 
-In those claims, the last revision is a replay of the settled records, under today's code, kickoffs and transfers. That it's what an earlier run reported is only tested, by keeping a ledger while the records come in one at a time. The claims say nothing of records that are refused, or of a run that panics.
+In those claims, the last revision is a replay of LAST, or without `--since`, of the settled records under today's code, kickoffs and transfers. That it's what an earlier run reported is only tested, and so is the rule that follows from that: over a run of revisions, a club's charges less its refunds are what it now owes. The claims say nothing of records that are refused, or of a run that panics.
 
 These are tested on random seasons, with late sheets and any mix of new and settled rulings:
 
-- A change comes out the same if the rulings that it doesn't name are struck from the records. This is what checks that a chain has the clearances, the rulings on a player's other yellows, those behind good faith, and those that kept a forfeit from happening.
+- Over runs of revisions with `--since`, and edits to the code, kickoffs, transfers, sheets and fixtures in between, the changes are exactly the results that differ from the report before, and each club's ledger comes to what it owes. With the marks, the ledger is kept while sheets and rulings come in one at a time.
+- A change comes out the same if the rulings that it doesn't name are struck from the records, and from LAST, so long as what's left isn't refused. This is what checks that a chain has the clearances, the rulings on a player's other yellows, those behind good faith, and those that kept a forfeit from happening.
 - A ruling that's named bears on the match, under some choice of the rulings. This is tried on a fixed sample, and has rare exceptions: about one change in 3,000 names a ruling that might have spared a player and in fact couldn't have mattered.
 - Records are refused if the rulings leave a player with a card too many, and accepted once that's put right.
 - The bans say exactly who would forfeit her next match by playing in it.
@@ -89,4 +105,4 @@ These are tested on random seasons, with late sheets and any mix of new and sett
 
 Which other records are refused, the steps that a forfeit is traced through, which clearance is shown beside a ban, each club's balance and the report's text are tested by examples.
 
-A season of 380 matches and 100 rulings takes a quarter of a second, even if every club ignores its bans. With good faith on, the time grows as matches × rulings × suspended players, and 1,560 such matches with 300 rulings take about 10 seconds.
+A season of 380 matches and 100 rulings takes a quarter of a second, even if every club ignores its bans. With good faith on, the time grows as matches × rulings × suspended players, and 1,560 such matches with 300 rulings take about 10 seconds. It takes up to twice as long when the last revision has as many matches to replay.
