@@ -1,30 +1,35 @@
 # Notes
 
 ## Open questions about the spec
-1. **Should a report that goes by the marks say "records" too?** A change that names no ruling says `No ruling: this follows from the records.` only with `--since`. Without it, the line still ends `from the match sheets.`, since that report is to stay as it was.
-2. **Does an annulment put right a card too many?** Here it does if the code voids the card with its match, since she then has no ban or fine for it. Two sendings-off that both stand are still refused, even if one is a second yellow whose first is void.
-3. **What if records that were already acted on are now refused?** LAST is checked as any records are, so one with an empty lineup or a card too many has to be corrected first. What that correction itself changes isn't listed or fined. For an empty lineup, naming a player in LAST who had no ban keeps its results as they were.
+1. **Can a ruling that comes after the closing still bring on a forfeit, if she wasn't free to play by then?** Here it can, since the deadline only asks whether she was free. So she forfeits a match that stood annulled at its closing and is reinstated later, and one where her ban at the closing is later replaced by another.
+2. **Should a change name a protest that had no effect?** Here a protest is named like any ruling on its match, even if it came too late or the code has no deadline.
 
 ## Rules that must always hold
-1. A suspension is served only in matches that the code counts, and that the player sat out. It never shrinks in any other way than that, or a ruling.
+1. A suspension is served only in a match that the code counts: one that the player sat out or, if the code says so, one that her own appearance forfeited. It never shrinks in any other way than that, or a ruling.
 2. A player who was formally cleared before a match never causes its forfeit.
 3. No team loses a match by forfeit unless a ruling says so, or it fielded a suspended player without protection.
-4. Every changed result names the chain of rulings behind it. It would be the same change without the rulings that it doesn't name.
+4. Every changed result names the chain of rulings behind it, including those that kept a match open or paid off a ban. It would be the same change without the rulings that it doesn't name.
 5. Table points always match the results as they now stand.
 6. No club is fined twice for one thing, or refunded what it wasn't charged. Over any run of revisions, each made `--since` the one before, its charges less its refunds are exactly what it now owes. The marks can only keep this while no settled record, kickoff, transfer or code is edited.
 7. Only the order in which matches were played matters, and not the order in which they were typed in.
 8. With `--since`, no result differs from the last revision without being listed, whatever was edited.
 9. A warning changes no result, fine or ban.
+10. No player forfeits a closed match that she was free to play in under the rulings issued by its closing.
 
 ## Other rules
 - A clearance covers every ban from a match that kicked off no later than it was issued, in every match that kicks off after it, until the league revokes it. It doesn't cover a later card. Revoking it never reaches back to a match that has kicked off. It doesn't cancel the ban either, so the league has to revoke it to make her serve, even after a ruling that lengthens the ban.
 - A club acted in good faith if the rulings issued before kickoff left the player nothing to serve, or only bans that she was cleared of. The ban stays to be served. A club is held to know all that follows from the sheets, even that its last opponent fielded a suspended player and so forfeited.
-- A forfeit doesn't pay off the ban. A player who keeps playing stays suspended, and can cost her team every one of those matches.
+- Unless the code has `forfeit_serves_ban`, a forfeit doesn't pay off the ban. A player who keeps playing stays suspended, and can cost her team every one of those matches.
+- A forfeit pays off a ban that she had at kickoff, and never one from the same match. If she's banned again in that match, her suspension is traced as one unbroken run.
+- What a club could have known at kickoff is judged with all of the code, so it allows for the matches that had closed and the bans that were paid off.
+- A protest may be dated before its match, or be of one that has no sheet. If the code has no deadline, it's never too late, and is listed as still open until it's revoked. `Protests` comes after `Sheets missing`, and those with the same time are in the order that they're listed in.
+- A ruling is in time or late by its `issued`, whenever it's entered. A closing moves with its kickoff, and with the code.
 - A match serves one match of one ban. That's the player's oldest ban that no clearance covers, or else her oldest.
 - Any absence from a match that counts serves a ban, even if the ban was only imposed on her later. Matches served for a card that's then rescinded earn no credit.
 - The two yellows of a sending-off don't count towards an accumulation. If one is rescinded, the other does. The count never resets during a season.
 - The ban for two yellows belongs to the one that's listed second, so `set_ban` has to name that one. A ban that a ruling set stays with its card, even if the other yellow is rescinded.
 - Cards in a forfeited match stand.
+- An annulment puts right a card too many only if the code voids the card with its match. Two sendings-off that both stand are refused, even if one is a second yellow whose first is void.
 - A ruling that's issued at the very moment of a kickoff comes after it. Of two rulings with the same time, the one listed later wins. The report gives a ruling's date in UTC.
 - Of `annul`, `forfeit` and `amend_score` on one match, the latest decides how it stands, so an amended score reinstates an annulled match. A suspended player still forfeits a match whose score was amended, or that was awarded to her team.
 - A rescinded card stays rescinded until that ruling is revoked, whatever else is ruled about it. A revocation can't be revoked: the league issues the ruling again.
@@ -34,7 +39,10 @@
 - The library has no clock, so a match that's awarded ahead of its date is in the table at once. If the code counts it, it serves a player's ban only once she has no earlier match to come. A match is to come if it has no result and is dated after every sheet, so a postponed one needs its new date.
 - A match that's awarded or annulled has a result, so its sheet isn't missing, and with `--since` it keeps its teams.
 - With `--since`, a sheet's score, lineups and cards may be corrected, and a player whom nothing names may be dropped. A ruling isn't altered by being listed elsewhere. If both files are contradictory, LAST's trouble is reported first.
+- LAST is checked as any records are, so one with an empty lineup or a card too many has to be corrected first. What that correction itself changes isn't listed or fined. For an empty lineup, naming a player in LAST who had no ban keeps its results as they were.
+- A change that names no ruling says `No ruling: this follows from the records.` with `--since`. Without it, the line ends `from the match sheets.`
 - A missing sheet's suspended players include those who are cleared to play. Their names are ordered by code point, so capitals come first and accented letters last.
 - A change names every ruling on the cards and matches that it rests on, including settled and revoked ones. If there's none, as when a player ignores a red card, it just traces the forfeit to the card. It doesn't say which record was edited.
-- A change also names the rulings that spared a player in its match, by lightening her card, clearing her, or letting a match that she missed count, even if they're settled. That lasts until she has missed enough matches to have served the ban. It leaves those out if the match is annulled or her team forfeits it anyway. Where it can't tell whether such a ruling mattered, it names it.
+- Where a forfeit pays off a ban, a suspension also rests on whatever excused her earlier appearances during it.
+- A change also names the rulings that spared a player in its match, by lightening her card, clearing her, letting a match that she missed count, letting her match close, or keeping a forfeit that paid off her ban from being excused, even if they're settled. That lasts until she would surely have served the ban. It leaves those out if the match is annulled or her team forfeits it anyway. Where it can't tell whether such a ruling mattered, it names it.
 - Head-to-head is points from the matches among all the teams that are level on points, and isn't applied a second time to those still level. Teams that nothing separates share a rank.
