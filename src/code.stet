@@ -1,4 +1,5 @@
-// The league's disciplinary code. Leagues differ on every one of these, so none has a default.
+// The league's disciplinary code. Leagues differ on every one of these, so only the rules that a
+// code may simply lack have a default.
 import json { Json }
 
 pub data Code {
@@ -11,6 +12,7 @@ pub data Code {
   annulled_cards: AnnulledCards,
   good_faith_protects: Bool,  // No forfeit comes of a suspension that a club couldn't know of.
   fines: Tariff,
+  forfeit_serves_ban: Bool = false,  // A player serves a match by an appearance that forfeits it.
 }
 
 // What each result earns. `forfeit` takes the place of `loss`, and is negative for a deduction.

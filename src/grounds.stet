@@ -1,6 +1,6 @@
 // Traces a forfeit back through the replay, to the cards that it rests on.
 import ./bookings { Booking }
-import ./replay { Outcome, Verdict }
+import ./replay { Appearance, Outcome, Verdict }
 import ./results { Result }
 
 // One thing that happened to one player.
@@ -11,15 +11,20 @@ pub type Event =
   | served(card: Text)
   | not_served(Result)  // She sat the match out, but with this result it doesn't count.
   | played(Verdict)
+  | paid_off(card: Text)  // She played and forfeited the match, which served one for this card.
+
+pub fn event_of(appearance: Appearance) -> Event {
+  if appearance.served is some(card) { :paid_off(card) } else { :played(appearance.verdict) }
+}
 
 // Returns the steps that led players to forfeit the last of these matches, oldest first. There are
 // none if no player did. An earlier forfeit among the steps has grounds of its own, which aren't
 // repeated here.
 pub fn grounds(outcomes: [Outcome]) -> List<Step> {
   last = outcomes.last() else return []
-  culprits = last.culprits()
-  history(outcomes[..outcomes.size - 1], culprits)
-    + culprits.map(player => step(last, player, :played(:forfeit)))
+  forfeits = last.appearances.filter(appearance => appearance.verdict is :forfeit)
+  history(outcomes[..outcomes.size - 1], last.culprits())
+    + forfeits.map(appearance => step(last, appearance.player, event_of(appearance)))
 }
 
 // Follows each of these suspended players back to the card that began her suspension.
@@ -44,7 +49,7 @@ fn history(outcomes: [Outcome], players: [Text]) -> List<Step> {
 
     appearances = outcome.appearances.filter(appearance => followed.has(appearance.player))
     for appearance in reverse appearances {
-      steps.push(step(outcome, appearance.player, :played(appearance.verdict)))
+      steps.push(step(outcome, appearance.player, event_of(appearance)))
     }
 
     for booking in bans {

@@ -10,6 +10,7 @@ fn outline(season: Season, match_count: Int) -> Text {
         :served(_) => "served"
         :not_served(_) => "not served"
         :played(_) => "played"
+        :paid_off(_) => "paid off"
       }
     )
     .join(", ")
@@ -37,4 +38,12 @@ test "an earlier ban is part of it only if it wasn't over" {
   expect outline(season, 5) == "M4 a1 banned, M5 a1 played"
   expect outline(Season { ..season, rulings: [annul(60, "M2")] }, 5)
     == "M1 a1 banned, M2 a1 not served, M3 a1 served, M4 a1 played, M4 a1 banned, M5 a1 played"
+}
+
+test "a forfeit that pays off a match is a step" {
+  var season = two_bans([annul(60, "M2"), annul(61, "M3")])
+  season.code.forfeit_serves_ban = true
+  season.fixtures[4] = played(5, "A", "C", out: ["a2"])
+  expect outline(season, 5)
+    == "M1 a1 banned, M2 a1 not served, M3 a1 not served, M4 a1 paid off, M5 a1 paid off"
 }

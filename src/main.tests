@@ -186,6 +186,62 @@ test "the message says when the trouble is in LAST" with scenarios {
   })
 }
 
+// This is the example season, with Ana in the lineup for M5 as well.
+fn with_ana_in_m5(take season: Season) -> Season {
+  if edit season.fixtures[4].sheet is some(sheet) { sheet.home_lineup.push("Ana") }
+  season
+}
+
+fn example_season() -> Season { json.decode_strict<Season>(example) }
+
+// Returns the lines of one section of a report, without those that are indented under another.
+fn headlines(output: CommandResult, title: Str) -> List<Text> {
+  expect (output.exit_code, output.stderr) == (0, "")
+  rest = output.stdout.cut_text("{title}\n").1 else return []
+  rest.cut_text("\n\n").0
+    .lines()
+    .filter(line => not line.starts_with("    "))
+    .map(line => "{line.trim()}")
+}
+
+const m2_annulled = "M2 Ospreys v Harriers: was 1-3, now annulled"
+const m4_forfeited = "M4 Kestrels v Harriers: was 1-2, now 5-0 (away forfeit)"
+const m5_forfeited = "M5 Harriers v Ospreys: was 5-3, now 0-5 (home forfeit)"
+const c5_refunded = "Kestrels: 20.00 to refund"
+
+test "a forfeit pays off the ban only if the code says so" with scenarios {
+  var season = with_ana_in_m5(example_season())
+  season.code.served_in.own_forfeit = true
+  with_tool(() => {
+    unpaid = run_on(season)
+    expect headlines(unpaid, "Changed results") == [m2_annulled, m4_forfeited, m5_forfeited]
+    expect headlines(unpaid, "Fines") == [c5_refunded, "Harriers: 150.00 to pay"]
+    expect headlines(unpaid, "Bans still to serve") == ["Ana: 1 match for C1"]
+
+    season.code.forfeit_serves_ban = true
+    paid = run_on(season)
+    ending = "played while suspended, which forfeits the match and serves a match for C1"
+    expect headlines(paid, "Changed results") == [m2_annulled, m4_forfeited]
+    expect paid.stdout.contains("      M4: Ana {ending}\n")
+    expect headlines(paid, "Ineligible appearances") == ["M4: Ana (Harriers) {ending}"]
+    expect headlines(paid, "Fines").sorted() == ["Harriers: 75.00 to pay", c5_refunded]
+    expect headlines(paid, "Bans still to serve") == ["none"]
+  })
+}
+
+fn run_with_code(field: Str, value: Str) -> CommandResult {
+  run_command("-", input: example.replace(`"points"`, "\"{field}\": {value}, \"points\""))
+}
+
+test "forfeit_serves_ban has to be true or false" with scenarios {
+  with_tool(() => {
+    for value in ["1", `"true"`, "null"] {
+      output = run_with_code("forfeit_serves_ban", value)
+      expect output.exit_code == 1 and output.stderr.contains(`"code.forfeit_serves_ban"`)
+    }
+  })
+}
+
 fn report_lines(season: Season) -> List<Text> {
   report(revise(season)).lines().map(line => "{line.trim()}")
 }

@@ -26,8 +26,9 @@ pub data Outcome {
   bookings: List<Booking>,
 }
 
-// A suspended player who was in the lineup.
-pub data Appearance { player: Text, side: Side, verdict: Verdict }
+// A suspended player who was in the lineup. If her forfeit pays off a match, `served` names the
+// card whose ban it went towards.
+pub data Appearance { player: Text, side: Side, verdict: Verdict, served: Text? = none }
 
 pub type Verdict =
   | forfeit
@@ -117,7 +118,11 @@ pub fn Replay.play(edit self, fixture: Fixture) {
     and follows_the_rules(@code, @rulings, @roster, @last_played, old @outcomes, fixture, outcome)
 
   suspended = @suspensions.players()
-  appearances = @appearances(suspended, fixture)
+  var appearances = @appearances(suspended, fixture)
+  if @code.forfeit_serves_ban {
+    pay_off_bans(edit @suspensions, edit appearances, @rulings, fixture.kickoff)
+  }
+
   result = decide(@code, fixture, @docket, appearances)
   var absences = @absences(suspended, fixture)
   serving = @serving(absences, fixture, result)
@@ -253,6 +258,20 @@ fn serve_bans(
   for at, edit absence in absences {
     if serving[at] {
       absence.served = suspensions.serve(absence.player, rulings, kickoff)
+    }
+  }
+}
+
+// A player who forfeits a match has a ban that no clearance covers, so that's the one she serves.
+fn pay_off_bans(
+  edit suspensions: Suspensions,
+  edit appearances: List<Appearance>,
+  rulings: [Ruling],
+  kickoff: Moment,
+) {
+  for edit appearance in appearances {
+    if appearance.verdict is :forfeit {
+      appearance.served = suspensions.serve(appearance.player, rulings, kickoff)
     }
   }
 }

@@ -54,7 +54,11 @@ fn story(season: Season) -> Text {
   state = replayed(season)
   var parts = List<Text>()
   for outcome in state.outcomes {
-    for each in outcome.appearances { parts.push("{outcome.fixture} {each.player} {each.verdict}") }
+    for each in outcome.appearances {
+      paid = if each.served is some(card) { " serves {card}" } else { "" }
+      parts.push("{outcome.fixture} {each.player} {each.verdict}{paid}")
+    }
+
     for each in outcome.absences {
       parts.push("{outcome.fixture} {each.player} serves {each.served else "nothing"}")
     }
@@ -170,4 +174,35 @@ test "a cleared player who is sent off again has only the new ban to sit out" {
   expect story(season)
     == `M2 a1 cleared("R15"), M3 a1 forfeit, M4 a1 serves C2, M5 a1 serves C2, `
       + `M6 a1 cleared("R15"), a1 owes 2`
+}
+
+fn paying_off(take season: Season) -> Season {
+  season.code.forfeit_serves_ban = true
+  season
+}
+
+test "a forfeit can pay off a ban, and teammates who sat out still go by the code" {
+  expect story(paying_off(two_bans([annul(60, "M2")])))
+    == "M2 a1 serves nothing, M3 a1 serves C1, M4 a1 forfeit serves C1, "
+      + "M4 a2 serves nothing, M5 a2 forfeit serves Y2"
+}
+
+test "each player who forfeits pays off one match, whatever else forfeits it" {
+  cards = [red("C1", "a1"), red("C2", "a2")]
+  fixtures = [played(1, "A", "B", cards: cards), played(2, "A", "C")]
+  expect story(paying_off(season_of(fixtures, [award(21, "M2", each(Offender.all))])))
+    == "M2 a1 forfeit serves C1, M2 a2 forfeit serves C2, a1 owes 1, a2 owes 1"
+}
+
+test "an excused appearance pays off nothing, and a forfeit passes over a ban that's cleared" {
+  fixtures = [
+    played(1, "A", "B", cards: [red("C1", "a1")]),
+    played(2, "A", "C", cards: [red("C2", "a1")]),
+    played(3, "A", "D"),
+    played(4, "A", "B", cards: [red("C3", "a1")]),
+    played(5, "A", "C"),
+  ]
+  expect story(paying_off(season_of(fixtures, [clear(15, "a1"), annul(35, "M3")])))
+    == `M2 a1 cleared("R15"), M3 a1 annulled, M4 a1 forfeit serves C2, M5 a1 forfeit serves C2, `
+      + "a1 owes 2, a1 owes 2"
 }

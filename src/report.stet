@@ -5,7 +5,7 @@ import unicode
 import ./bookings { Offense }
 import ./fines { Adjustments, Fine }
 import ./forfeits { BanToServe, Change, MissingSheet, Revision }
-import ./grounds { Step }
+import ./grounds { Event, Step, event_of }
 import ./replay { Outcome, Verdict }
 import ./results { Result }
 import ./rulings { Ruling }
@@ -113,16 +113,17 @@ fn matches_text(count: Int) -> Text { count.with_noun("match", "matches") }
 
 fn step_lines(title: Str, steps: [Step]) -> List<Text> {
   if steps.is_empty() { return [] }
-  ["  {title}"] + steps.map(step => "    {step.fixture}: {step.player} {event_text(step)}")
+  ["  {title}"] + steps.map(step => "    {step.fixture}: {step.player} {event_text(step.event)}")
 }
 
-fn event_text(step: Step) -> Text {
-  match step.event {
+fn event_text(event: Event) -> Text {
+  match event {
     :banned(booking) =>
       "was banned for {matches_text(booking.ban)} ({card_text(booking.offense, booking.card)})"
     :served(card) => "served a match for {card}"
     :not_served(result) => "sat out a match that doesn't count: {result_text(result)}"
     :played(verdict) => verdict_text(verdict)
+    :paid_off(card) => "{verdict_text(:forfeit)} and serves a match for {card}"
   }
 }
 
@@ -139,7 +140,7 @@ fn verdict_text(verdict: Verdict) -> Text {
 
 fn appearance_lines(outcome: Outcome) -> List<Text> {
   outcome.appearances.map(each => {
-    "{outcome.fixture}: {each.player} ({outcome.team(each.side)}) {verdict_text(each.verdict)}"
+    "{outcome.fixture}: {each.player} ({outcome.team(each.side)}) {event_text(event_of(each))}"
   })
 }
 
