@@ -7,13 +7,13 @@
 // rests on the forfeits that didn't happen, and reprieves.stet finds the rulings behind those.
 import bitset { BitSet }
 import ./bookings { Booking, survives_annulment }
-import ./code { AnnulledCards }
+import ./code { Code }
 import ./good_faith { KnownBans }
 import ./promises {
   Subject, begins_suspension, concerns, is_banned_for, is_on, oldest_first, result_rests_on,
   sits_out_in_vain, suspension_rests_on, target_of,
 }
-import ./replay { Outcome, Replay }
+import ./replay { Appearance, Outcome, Replay }
 import ./reprieves { Reprieves }
 import ./rulings { Ruling }
 import ./season { Season }
@@ -24,7 +24,7 @@ pub type Chain = BitSet
 // A season's rulings by what they're about. A revocation goes with the ruling that it revokes.
 pub type RulingIndex {
   pub readonly rulings: List<Ruling>,
-  annulled_cards: AnnulledCards,
+  code: Code,
   on_fixture: Map<Text, Chain> = Map(),
   on_card: Map<Text, Chain> = Map(),
   clearances: Map<Text, List<Clearance>> = Map(),
@@ -82,7 +82,7 @@ pub fn RulingIndex.new(season: Season) -> RulingIndex {
     with_revocations.get_or_insert(ruling.revokes() else ruling.id, Chain.new()).add(position)
   }
 
-  var index = RulingIndex { rulings, annulled_cards: season.code.annulled_cards }
+  var index = RulingIndex { rulings, code: season.code }
   for done, ruling in rulings {
     invariant index.rulings == rulings
     invariant every subject: Subject {
@@ -165,7 +165,7 @@ pub fn RulingIndex.about_fixture(self, fixture: Str) -> Chain {
 pub fn RulingIndex.about_ban(self, booking: Booking, outcome: Outcome) -> Chain {
   claim @is_within(result, :card(booking.card))
 
-  can_be_voided = not survives_annulment(@annulled_cards, booking.offense)
+  can_be_voided = not survives_annulment(@code.annulled_cards, booking.offense)
   var chain = @about_card(booking.card, outcome.fixture, can_be_voided)
   yellows = @yellows.get(booking.player) else return chain
   for yellow in yellows {
@@ -200,6 +200,8 @@ fn RulingIndex.about_clearances(self, player: Str, since: Moment, until: Moment)
 
   chain
 }
+
+pub fn RulingIndex.ever_clears(self, player: Str) -> Bool { @clearances.has(player) }
 
 // Follows a replay's outcomes in order, and keeps the chain behind each player's latest suspension.
 pub type Tracer {
@@ -243,6 +245,36 @@ pub fn Tracer.clearances(self, index: RulingIndex, player: Str, kickoff: Moment)
   index.about_clearances(player, @suspensions[player].since, kickoff)
 }
 
+// Returns the rulings without which this appearance might not be excused.
+pub fn Tracer.why_excused(
+  self,
+  index: RulingIndex,
+  known: KnownBans,
+  outcome: Outcome,
+  appearance: Appearance,
+) -> Chain {
+  match appearance.verdict {
+    :cleared(_) => @clearances(index, appearance.player, outcome.kickoff)
+    :good_faith => known.reprieve(outcome.fixture, appearance.player) else Chain.new()
+    :annulled => index.about_fixture(outcome.fixture)
+    :forfeit => Chain.new()
+  }
+}
+
+// Returns the rulings without which a player who forfeits this match might be excused, other than
+// by its annulment.
+pub fn Tracer.why_unexcused(
+  self,
+  index: RulingIndex,
+  known: KnownBans,
+  outcome: Outcome,
+  player: Str,
+) -> Chain {
+  var chain = @clearances(index, player, outcome.kickoff)
+  if known.chain(outcome.fixture, player) is some(at_kickoff) { chain.add_all(at_kickoff) }
+  chain
+}
+
 // Returns the rulings on this match, and those behind the suspensions that forfeit it.
 pub fn Tracer.follow(edit self, index: RulingIndex, known: KnownBans, outcome: Outcome) -> Chain {
   claim @followed == old @followed + [outcome]
@@ -252,6 +284,7 @@ pub fn Tracer.follow(edit self, index: RulingIndex, known: KnownBans, outcome: O
 
   chain = @behind_result(index, known, outcome)
   @sit_out(index, outcome, chain)
+  if index.code.forfeit_serves_ban { @play(index, known, outcome) }
   @book(index, outcome)
   @followed = proof_only(@followed + [outcome])
   chain
@@ -271,8 +304,7 @@ fn Tracer.behind_result(self, index: RulingIndex, known: KnownBans, outcome: Out
     }
 
     chain.add_all(@behind(player))
-    chain.add_all(@clearances(index, player, outcome.kickoff))
-    if known.chain(outcome.fixture, player) is some(at_kickoff) { chain.add_all(at_kickoff) }
+    chain.add_all(@why_unexcused(index, known, outcome, player))
   }
 
   chain
@@ -291,6 +323,14 @@ fn Tracer.sit_out(edit self, index: RulingIndex, outcome: Outcome, chain: Chain)
 
   for absence in outcome.absences {
     if absence.served is none { @suspensions[absence.player].chain.add_all(chain) }
+  }
+}
+
+// Without her excuse, a player would have forfeited the match and paid off some of her ban.
+fn Tracer.play(edit self, index: RulingIndex, known: KnownBans, outcome: Outcome) {
+  for appearance in outcome.appearances {
+    excuse = @why_excused(index, known, outcome, appearance)
+    @suspensions[appearance.player].chain.add_all(excuse)
   }
 }
 

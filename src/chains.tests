@@ -4,7 +4,7 @@ import ./bookings { Offense }
 import ./forfeits { Change, revise }
 import ./league { without }
 import ./model { Ground, final_model, last_revised }
-import ./random_seasons { card_of, edited, mixed_season }
+import ./random_seasons { basic_mixed_season, card_of, edited, mixed_season }
 import ./season { Card, Fixture }
 
 fn fixture_of(ruling: Ruling) -> Text? {
@@ -117,7 +117,7 @@ test "a change names no ruling that has no bearing on it" {
   var needless = List<Text>(), sparing = 0
   for seed in 0..5000 {
     var rng = random.new(u64(seed))
-    season = mixed_season(edit rng)
+    season = basic_mixed_season(edit rng)
     if season.rulings.size > 8 { continue }  // Every choice of them may have to be tried.
 
     for change in revise(season).changes {

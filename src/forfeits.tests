@@ -99,6 +99,20 @@ test "a ruling that spared a player is named only until she would have served th
     == "M2: R62, M3: R15 R63, M4: R64, M5: R65"
 }
 
+test "a forfeit names the ruling that kept an earlier one from paying off the ban" {
+  var season = season_of([
+    played(1, "A", "B", cards: [red("C1", "a1")]),
+    played(2, "A", "C"),
+    played(3, "A", "D"),
+  ])
+  season.code.bans.red = 1
+  season.code.forfeit_serves_ban = true
+  expect chains(season, [annul(60, "M2")]) == "M2: R60, M3: R60"
+
+  season.rulings = [annul(60, "M2")]
+  expect chains(season, [revoke(61, "R60")]) == "M2: R60 R61, M3: R60 R61"
+}
+
 test "a former forfeit is traced under the kickoffs that it had" {
   last = season_of(
     [

@@ -26,6 +26,7 @@ pub data Model {
   rulings: List<Ruling>,  // These are the ones in force, oldest first.
   matches: List<Match> = [],
   appearances: List<Text> = [],
+  paid_off: List<Text> = [],
   debts: List<Debt> = [],
   lone_yellows: List<Text> = [],
   fines: List<Fine> = [],
@@ -108,6 +109,13 @@ fn Model.play(edit self, fixture: Fixture) {
       verdict = @verdict(player, fixture, is_annulled, edit rests_on) else continue
       @appearances.push("{fixture.id} {player} {verdict}")
       if verdict == "forfeit" { forfeits[side] = true }
+      if not code.forfeit_serves_ban { continue }
+
+      if verdict == "forfeit" {
+        @paid_off.push("{fixture.id} {player} {@serve(player, fixture.kickoff) else ""}")
+      }
+
+      if verdict == "annulled" { @spells[player].rests_on.add(:fixture(fixture.id)) }
     }
   }
 
@@ -132,7 +140,7 @@ fn Model.play(edit self, fixture: Fixture) {
     for player in @absent(team, lineups[side], fixture.kickoff) {
       if result == :unplayed and is_after_every_sheet { @held_back.add(player) }
       if not needs.has(false) and not @held_back.has(player) {
-        @serve(player, fixture.kickoff)
+        _ = @serve(player, fixture.kickoff)
       } else if edit @spells.get(player) is some(spell) {
         spell.rests_on.add_all(rests_on)
       }
@@ -210,12 +218,14 @@ fn Model.absent(self, team: Str, lineup: [Text], kickoff: Moment) -> List<Text> 
   })
 }
 
-fn Model.serve(edit self, player: Str, kickoff: Moment) {
+// Returns the card that she served a match for, if she owed one.
+fn Model.serve(edit self, player: Str, kickoff: Moment) -> Text? {
   open = List
     .filled_by(@debts.size, at => at)
     .filter(at => @debts[at].player == player and @debts[at].left > 0)
-  first = open.min_by(at => (@is_cleared(@debts[at], kickoff), at)) else return
+  first = try open.min_by(at => (@is_cleared(@debts[at], kickoff), at))
   @debts[first].left -= 1
+  @debts[first].card
 }
 
 fn Model.book(edit self, fixture: Fixture, sheet: Sheet, is_annulled: Bool) {
@@ -265,7 +275,11 @@ fn Model.book(edit self, fixture: Fixture, sheet: Sheet, is_annulled: Bool) {
       if ruling.decision is :set_ban(it) and it.card == card.id { left = it.matches }
     }
 
-    if not @owes(card.player) { @spells[card.player] = Spell { since: fixture.kickoff } }
+    has_just_paid = @paid_off.any(paid => paid.starts_with("{fixture.id} {card.player} "))
+    if not @owes(card.player) and not has_just_paid {
+      @spells[card.player] = Spell { since: fixture.kickoff }
+    }
+
     if left > 0 {
       @spells[card.player].rests_on.add(:ban(card.id, card.player, offense, fixture.id))
     }
@@ -363,6 +377,12 @@ test "results, verdicts, bans, warnings and the table agree with the model" (see
     }))
 
     expect appearances.sorted() == model.appearances.sorted()
+
+    paid_off = revision.outcomes.flat_map(outcome => outcome.appearances.filter_map(each => {
+      "{outcome.fixture} {each.player} {try each.served}"
+    }))
+
+    expect paid_off.sorted() == model.paid_off.sorted()
   }
 }
 

@@ -12,7 +12,15 @@ import ./rulings { Ruling }
 import ./season { Card, Fixture, Score, Season, Sheet, Transfer }
 import ./validation { validate }
 
-pub fn random_season(edit rng: Rng) -> Season {
+pub fn random_season(edit rng: Rng) -> Season { with_options(edit rng, basic_season(edit rng)) }
+
+// Adds some of the rules that a code may leave out.
+fn with_options(edit rng: Rng, take season: Season) -> Season {
+  season.code.forfeit_serves_ban = rng.chance(0.5)
+  season
+}
+
+fn basic_season(edit rng: Rng) -> Season {
   var season = Season { ..season_of([]), code: random_code(edit rng) }
   if rng.chance(0.3) {
     season.players[0].transfers = [Transfer { to: "B", at: day(40) }]
@@ -65,7 +73,7 @@ fn put_right(take season: Season, issued: Moment) -> Season {
 // Makes a season in which rulings soften most of the cards, so that many results depend on forfeits
 // that don't happen.
 fn lenient_season(edit rng: Rng) -> Season {
-  var season = random_season(edit rng)
+  var season = basic_season(edit rng)
   var softened = List<Ruling>()
   for edit fixture in season.fixtures {
     edit sheet = fixture.sheet else continue
@@ -129,7 +137,12 @@ fn days(time: Moment) -> Int { (time - day(0)).seconds() / 24h.seconds() }
 
 // Makes a season of either kind, which is partly settled.
 pub fn mixed_season(edit rng: Rng) -> Season {
-  season = if rng.chance(0.7) { lenient_season(edit rng) } else { random_season(edit rng) }
+  partly_settled(edit rng, with_options(edit rng, basic_mixed_season(edit rng)))
+}
+
+// Makes one that uses none of the rules that a code may leave out.
+pub fn basic_mixed_season(edit rng: Rng) -> Season {
+  season = if rng.chance(0.7) { lenient_season(edit rng) } else { basic_season(edit rng) }
   partly_settled(edit rng, season)
 }
 
@@ -210,7 +223,7 @@ fn with_one_edit(edit rng: Rng, take season: Season) -> Season {
   fixture = season.fixtures[at]
   name = "E{rng.below(1000)}"
   match rng.below(10) {
-    0 => season.code = random_code(edit rng)
+    0 => season = with_options(edit rng, Season { ..season, code: random_code(edit rng) })
     1 => {
       season.code.fines.red = pick(edit rng, [0, 20, 25])
       season.code.fines.forfeit = pick(edit rng, [0, 75, 100])

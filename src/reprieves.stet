@@ -3,7 +3,8 @@
 // The replay has no trace of a ban that a ruling took away, so a Tracer can't name that ruling. Yet
 // without it the player may have forfeited a match, and then a teammate who sat that match out
 // would have served nothing. So this follows how much more each player could owe if rulings were
-// struck from the records, and which rulings ensure that she doesn't.
+// struck from the records, and which rulings ensure that she doesn't. Those include the rulings
+// without which a forfeit that paid off her ban might have been excused.
 import ./chains { Chain, RulingIndex, Tracer }
 import ./code { Code }
 import ./good_faith { KnownBans }
@@ -53,6 +54,7 @@ pub fn Reprieves.follow(
     @sit_out(fixture, outcome, side, @why_it_counts(index, fixture, side, protections))
   }
 
+  if @code.forfeit_serves_ban { @pay_off(index, known, tracer, fixture, outcome) }
   @book(index, fixture, outcome)
 
   var chain = Chain.new()
@@ -76,8 +78,8 @@ fn Reprieves.protection(
   if outcome.result.finish(side) == :forfeited { return chain }
 
   for player in sheet.lineup(side) {
-    verdict = outcome.appearances.first_where(each => each.player == player)?.verdict
-    if verdict is none and not @spared.has(player) { continue }
+    appearance = outcome.appearances.first_where(each => each.player == player)
+    if appearance is none and not @spared.has(player) { continue }
 
     // If she was free at kickoff whatever had been ruled, good faith protects her in any case.
     at_kickoff = known.reprieve(fixture.id, player)
@@ -85,15 +87,12 @@ fn Reprieves.protection(
       continue
     }
 
-    if verdict is none or verdict is some(:cleared(_)) {
+    if appearance is none or appearance?.verdict is some(:cleared(_)) {
       if @behind(player) is some(reprieve) { chain.add_all(reprieve) }
     }
 
-    match verdict else continue {
-      :cleared(_) => chain.add_all(tracer.clearances(index, player, fixture.kickoff))
-      :good_faith => if at_kickoff is some(reprieve) { chain.add_all(reprieve) }
-      :annulled => chain.add_all(index.about_fixture(fixture.id))
-      :forfeit => {}
+    if appearance is some(excused) {
+      chain.add_all(tracer.why_excused(index, known, outcome, excused))
     }
   }
 
@@ -161,6 +160,35 @@ fn Reprieves.sit_out(
 
     @spared.retain((_, reprieve) => reprieve.matches > 0)
   }
+}
+
+fn Reprieves.pay_off(
+  edit self,
+  index: RulingIndex,
+  known: KnownBans,
+  tracer: Tracer,
+  fixture: Fixture,
+  outcome: Outcome,
+) {
+  can_be_annulled = @possible.statuses_of(fixture.id).has(:annulled)
+  for player in outcome.culprits() {
+    var chain = tracer.why_unexcused(index, known, outcome, player)
+    if can_be_annulled { chain.add_all(index.about_fixture(fixture.id)) }
+    if not chain.is_empty() { @add(player, 1, chain) }
+  }
+
+  if can_be_annulled or @code.good_faith_protects { return }
+
+  // Only a clearance could excuse her, so one who is free and plays would have paid off a match.
+  for player, edit reprieve in @spared {
+    if fixture.fields(player)
+        and not index.ever_clears(player)
+        and not outcome.appearances.any(appearance => appearance.player == player) {
+      reprieve.matches -= 1
+    }
+  }
+
+  @spared.retain((_, reprieve) => reprieve.matches > 0)
 }
 
 fn Reprieves.book(edit self, index: RulingIndex, fixture: Fixture, outcome: Outcome) {

@@ -74,3 +74,30 @@ test "a yellow that could be a second, or complete an accumulation, depends on b
   ]
   expect named(season_of(fixtures, [rescind(15, "Y1"), rescind(25, "Y2")])) == "R15 R25 R99"
 }
+
+fn paying_off(take season: Season) -> Season {
+  season.code.forfeit_serves_ban = true
+  season
+}
+
+test "a ruling is named if a forfeit that paid off a ban would be excused without it" {
+  forfeited = [played(2, "A", "C")]
+  expect named(paying_off(comeback(forfeited, [award(25, "M2", :away)]))) == "R99"
+  expect named(paying_off(comeback(forfeited, [annul(25, "M2"), revoke(26, "R25")])))
+    == "R25 R26 R99"
+  expect named(paying_off(comeback(forfeited, [clear(15, "a1"), revoke(16, "R15")])))
+    == "R15 R16 R99"
+
+  // With R35 alone, she would be in good faith in M3, and would forfeit M4.
+  between = [played(2, "A", "C", out: ["a1"]), played(3, "A", "B")]
+  var season = paying_off(comeback(between, [annul(25, "M2"), annul(35, "M2")]))
+  expect named(season) == "R99"
+  season.code.good_faith_protects = true
+  expect named(season) == "R25 R35 R99"
+}
+
+test "a ruling that spared a player is named only until she would have paid off the ban" {
+  season = comeback([played(2, "A", "C")], [rescind(15, "C1")])
+  expect named(season) == "R15 R99"
+  expect named(paying_off(season)) == "R99"
+}
