@@ -8,7 +8,7 @@
 import bitset { BitSet }
 import ./bookings { Booking, survives_annulment }
 import ./code { Code }
-import ./good_faith { KnownBans }
+import ./known_bans { KnownBans }
 import ./promises {
   Subject, begins_suspension, concerns, is_banned_for, is_on, oldest_first, result_rests_on,
   sits_out_in_vain, suspension_rests_on, target_of,

@@ -2,7 +2,7 @@
 import ./bookings { Booking, YellowTally }
 import ./chains { RulingIndex }
 import ./code { Code }
-import ./good_faith { KnownBans }
+import ./known_bans { KnownBans }
 import ./promises {
   are_unambiguous, describes, excuses_for_cause, finds_absences, finds_appearances,
   follows_the_rules, forfeits_for_cause, has_match_to_come, has_no_new_ban, has_unique_names,

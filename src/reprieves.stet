@@ -7,7 +7,7 @@
 // without which a forfeit that paid off her ban might have been excused.
 import ./chains { Chain, RulingIndex, Tracer }
 import ./code { Code }
-import ./good_faith { KnownBans }
+import ./known_bans { KnownBans }
 import ./possibilities { Possibilities }
 import ./replay { Outcome }
 import ./results { Forfeit, Offender, Result }

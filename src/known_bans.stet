@@ -2,6 +2,7 @@
 // that had been issued by then left its player free to play: she had nothing to serve, or only bans
 // that she was cleared of.
 import ./chains { Chain, RulingIndex, Tracer }
+import ./code { Code }
 import ./replay { Replay }
 import ./reprieves { Reprieves }
 import ./rulings { Ruling }
@@ -27,26 +28,41 @@ pub fn KnownBans.reprieve(self, fixture: Str, player: Str) -> read Chain? {
 }
 
 pub fn KnownBans.new(season: Season, index: RulingIndex) -> KnownBans {
-  if not season.code.good_faith_protects { return KnownBans {} }  // Then nothing depends on it.
-
   fixtures = season.fixtures_in_order()
   rulings = season.rulings.sorted_by(ruling => ruling.issued)
-  var issued = 0, record = Record.new(season, [], KnownBans {})
-  for position, fixture in fixtures {
-    // A new ruling can change any earlier match, so the record starts again. What the clubs knew at
-    // those matches stays as it was.
-    issued_by_kickoff = rulings.partition_point(ruling => ruling.precedes(fixture.kickoff))
-    if issued_by_kickoff > issued {
-      issued = issued_by_kickoff
-      record = Record.new(season, rulings[..issued], take record.replay.known)
-      for earlier in fixtures[..position] { record.play(earlier, index) }
+  checks = checks_due(season.code, fixtures, rulings).sorted_by(check => check.issued)
+
+  // A new ruling can change any earlier match, so the record starts again. What was known under
+  // fewer rulings stays as it was, and is all that the new record needs.
+  var known = KnownBans {}
+  for group in checks.chunks_by(check => check.issued) {
+    var record = Record.new(season, rulings[..group[0].issued], known)
+    for check in group {
+      played = record.replay.outcomes.size
+      for earlier in fixtures[played..check.position] { record.play(earlier, index) }
+      record.note_lineups(fixtures[check.position], index)
     }
 
-    record.note_lineups(fixture, index)
-    record.play(fixture, index)
+    known = take record.replay.known
   }
 
-  record.replay.known
+  known
+}
+
+// The lineups of the fixture at this position are to be judged under the first `issued` rulings.
+type Check { position: Size, issued: Size }
+
+// The fixtures and the rulings have to be in order.
+fn checks_due(code: Code, fixtures: [Fixture], rulings: [Ruling]) -> List<Check> {
+  var checks = List<Check>()
+  for position, fixture in fixtures {
+    if code.good_faith_protects {
+      issued = rulings.partition_point(ruling => ruling.precedes(fixture.kickoff))
+      checks.push(Check { position, issued })
+    }
+  }
+
+  checks
 }
 
 // The season so far, as it looks under the rulings so far.
