@@ -41,6 +41,7 @@ pub type Accumulation = code.Accumulation
 pub type YellowCount = code.YellowCount
 pub type ServedIn = code.ServedIn
 pub type AnnulledCards = code.AnnulledCards
+pub type ProtestDays = code.ProtestDays
 pub type Tariff = code.Tariff
 pub type Money = code.Money
 pub type Amount = code.Amount

@@ -8,7 +8,7 @@
 import bitset { BitSet }
 import ./bookings { Booking, survives_annulment }
 import ./code { Code }
-import ./known_bans { KnownBans }
+import ./known_bans { KnownBans, Occasion }
 import ./promises {
   Subject, begins_suspension, concerns, is_banned_for, is_on, oldest_first, result_rests_on,
   sits_out_in_vain, suspension_rests_on, target_of,
@@ -255,7 +255,8 @@ pub fn Tracer.why_excused(
 ) -> Chain {
   match appearance.verdict {
     :cleared(_) => @clearances(index, appearance.player, outcome.kickoff)
-    :good_faith => known.reprieve(outcome.fixture, appearance.player) else Chain.new()
+    :good_faith => known.reprieve(:kickoff, outcome.fixture, appearance.player) else Chain.new()
+    :closed => known.reprieve(:closing, outcome.fixture, appearance.player) else Chain.new()
     :annulled => index.about_fixture(outcome.fixture)
     :forfeit => Chain.new()
   }
@@ -271,7 +272,10 @@ pub fn Tracer.why_unexcused(
   player: Str,
 ) -> Chain {
   var chain = @clearances(index, player, outcome.kickoff)
-  if known.chain(outcome.fixture, player) is some(at_kickoff) { chain.add_all(at_kickoff) }
+  for occasion in Occasion.all {
+    if known.chain(occasion, outcome.fixture, player) is some(then) { chain.add_all(then) }
+  }
+
   chain
 }
 

@@ -12,8 +12,11 @@ pub data Code {
   annulled_cards: AnnulledCards,
   good_faith_protects: Bool,  // No forfeit comes of a suspension that a club couldn't know of.
   fines: Tariff,
-  forfeit_serves_ban: Bool = false,  // A player serves a match by an appearance that forfeits it.
+  protest_days: ProtestDays? = none,  // A match closes this many times 24 hours after its kickoff.
+  forfeit_serves_ban: Bool = false,   // A player serves a match by an appearance that forfeits it.
 }
+
+pub type ProtestDays = Int where 1 <= it <= 366
 
 // What each result earns. `forfeit` takes the place of `loss`, and is negative for a deduction.
 pub data Points { win: i32, draw: i32, loss: i32, forfeit: i32 }

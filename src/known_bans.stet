@@ -1,30 +1,45 @@
-// Works out what a club could have known at each kickoff. A club acted in good faith if the rulings
-// that had been issued by then left its player free to play: she had nothing to serve, or only bans
-// that she was cleared of.
+// Works out who was free to play in each match under the rulings that had been issued by its
+// kickoff, and by its closing. A player was free if she had nothing to serve, or only bans that she
+// was cleared of. The first is what makes good faith, and the second is what a closed match goes
+// by.
 import ./chains { Chain, RulingIndex, Tracer }
+import ./closings { closing, has_closed }
 import ./code { Code }
 import ./replay { Replay }
 import ./reprieves { Reprieves }
 import ./rulings { Ruling }
 import ./season { Fixture, Season }
 
-// The appearances by players who weren't free to play on the record as it stood at kickoff, by
+pub type Occasion = kickoff | closing
+
+// The appearances by players who weren't free to play on the record as it then stood, by occasion,
 // fixture and player. Each has the chain that was behind it then, which later rulings may have
 // undone.
 pub type KnownBans {
-  chains: Map<(Text, Text), Chain> = Map(),
-  reprieves: Map<(Text, Text), Chain> = Map(),  // These are for players whom rulings had spared.
+  chains: Map<(Occasion, Text, Text), Chain> = Map(),
+  // These are for those whom rulings spared.
+  reprieves: Map<(Occasion, Text, Text), Chain> = Map(),
+  judged: Set<(Occasion, Text)> = Set(),
 }
 
-pub fn KnownBans.has(self, fixture: Str, player: Str) -> Bool { @chains.has((fixture, player)) }
-
-pub fn KnownBans.chain(self, fixture: Str, player: Str) -> read Chain? {
-  @chains.get((fixture, player))
+pub fn KnownBans.has(self, occasion: Occasion, fixture: Str, player: Str) -> Bool {
+  @chains.has((occasion, fixture, player))
 }
 
-// Returns the rulings without which the player might not have been free to play at that kickoff.
-pub fn KnownBans.reprieve(self, fixture: Str, player: Str) -> read Chain? {
-  @reprieves.get((fixture, player))
+pub fn KnownBans.chain(self, occasion: Occasion, fixture: Str, player: Str) -> read Chain? {
+  @chains.get((occasion, fixture, player))
+}
+
+// Returns the rulings without which the player might not have been free to play.
+pub fn KnownBans.reprieve(self, occasion: Occasion, fixture: Str, player: Str) -> read Chain? {
+  @reprieves.get((occasion, fixture, player))
+}
+
+// Says whether the player was found free to play, and would be whatever rulings were struck.
+pub fn KnownBans.is_surely_free(self, occasion: Occasion, fixture: Str, player: Str) -> Bool {
+  @judged.has((occasion, fixture))
+    and not @has(occasion, fixture, player)
+    and @reprieve(occasion, fixture, player) is none
 }
 
 pub fn KnownBans.new(season: Season, index: RulingIndex) -> KnownBans {
@@ -40,7 +55,7 @@ pub fn KnownBans.new(season: Season, index: RulingIndex) -> KnownBans {
     for check in group {
       played = record.replay.outcomes.size
       for earlier in fixtures[played..check.position] { record.play(earlier, index) }
-      record.note_lineups(fixtures[check.position], index)
+      record.note_lineups(check.occasion, fixtures[check.position], index)
     }
 
     known = take record.replay.known
@@ -50,7 +65,7 @@ pub fn KnownBans.new(season: Season, index: RulingIndex) -> KnownBans {
 }
 
 // The lineups of the fixture at this position are to be judged under the first `issued` rulings.
-type Check { position: Size, issued: Size }
+type Check { occasion: Occasion, position: Size, issued: Size }
 
 // The fixtures and the rulings have to be in order.
 fn checks_due(code: Code, fixtures: [Fixture], rulings: [Ruling]) -> List<Check> {
@@ -58,7 +73,12 @@ fn checks_due(code: Code, fixtures: [Fixture], rulings: [Ruling]) -> List<Check>
   for position, fixture in fixtures {
     if code.good_faith_protects {
       issued = rulings.partition_point(ruling => ruling.precedes(fixture.kickoff))
-      checks.push(Check { position, issued })
+      checks.push(Check { occasion: :kickoff, position, issued })
+    }
+
+    if has_closed(code, rulings, fixture) and closing(code, fixture) is some(time) {
+      issued = rulings.partition_point(ruling => ruling.issued <= time)
+      checks.push(Check { occasion: :closing, position, issued })
     }
   }
 
@@ -76,14 +96,15 @@ fn Record.new(season: Season, rulings: [Ruling], take known: KnownBans) -> Recor
   }
 }
 
-// Notes what the clubs know about the players whom they're about to field.
-fn Record.note_lineups(edit self, fixture: Fixture, index: RulingIndex) {
+// Notes what this record says of the players who are about to be fielded.
+fn Record.note_lineups(edit self, occasion: Occasion, fixture: Fixture, index: RulingIndex) {
   sheet = fixture.sheet else return
+  @replay.known.judged.add((occasion, fixture.id))
   suspended = @replay.suspensions.players()
   for player in sheet.home_lineup + sheet.away_lineup {
     if not suspended.has(player) {
       if @reprieves.behind(player) is some(chain) {
-        @replay.known.reprieves[(fixture.id, player)] = chain
+        @replay.known.reprieves[(occasion, fixture.id, player)] = chain
       }
 
       continue
@@ -92,10 +113,10 @@ fn Record.note_lineups(edit self, fixture: Fixture, index: RulingIndex) {
     var chain = @tracer.clearances(index, player, fixture.kickoff)
     if @replay.clearance(player, fixture.kickoff) is none {
       chain.add_all(@tracer.behind(player))
-      @replay.known.chains[(fixture.id, player)] = chain
+      @replay.known.chains[(occasion, fixture.id, player)] = chain
     } else {
       if @reprieves.behind(player) is some(reprieve) { chain.add_all(reprieve) }
-      @replay.known.reprieves[(fixture.id, player)] = chain
+      @replay.known.reprieves[(occasion, fixture.id, player)] = chain
     }
   }
 }

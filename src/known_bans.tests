@@ -5,6 +5,10 @@ import ./rulings { Ruling }
 
 fn verdicts(take season: Season) -> Text {
   season.code.good_faith_protects = true
+  listed_verdicts(season)
+}
+
+fn listed_verdicts(season: Season) -> Text {
   replayed(season).outcomes
     .flat_map(outcome => outcome.appearances.map(each => "{outcome.fixture} {each.verdict}"))
     .join(", ")
@@ -70,4 +74,36 @@ test "a ban that she was cleared of doesn't cost a club its good faith" {
   expect verdicts(cleared_comeback([annul(60, "M3")])) == `M2 cleared("R15"), M5 good_faith`
   expect verdicts(cleared_comeback([annul(45, "M3")])) == `M2 cleared("R15"), M5 forfeit`
   expect verdicts(cleared_comeback([revoke(45, "R15")])) == `M2 cleared("R15"), M5 forfeit`
+}
+
+// Each match closes five days after its kickoff.
+fn closed_verdicts(take season: Season) -> Text {
+  season.code.protest_days = 5
+  listed_verdicts(season)
+}
+
+test "a closed match goes by the rulings that were issued no later than its closing" {
+  expect closed_verdicts(comeback([annul(45, "M2")])) == "M4 forfeit, M5 forfeit"
+  expect closed_verdicts(comeback([annul(each(46, 55), "M2")])) == "M4 closed, M5 forfeit"
+  expect closed_verdicts(comeback([annul(56, "M2")])) == "M4 closed, M5 closed"
+  expect closed_verdicts(cleared_comeback([annul(60, "M3")])) == `M2 cleared("R15"), M5 closed`
+}
+
+test "those rulings are replayed with the deadline too" {
+  // By M5's closing, a2 had served in M4, but only because M4 had closed.
+  expect closed_verdicts(two_bans([annul(50, "M2"), annul(60, "M4")])) == "M4 annulled, M5 closed"
+}
+
+test "a clearance, an annulment or good faith is reported ahead of the closing" {
+  var season = comeback([annul(60, "M2"), annul(61, "M4"), clear(45, "a1")])
+  expect closed_verdicts(season) == `M4 annulled, M5 cleared("R45")`
+  season = comeback([annul(60, "M2")])
+  season.code.good_faith_protects = true
+  expect closed_verdicts(season) == "M4 good_faith, M5 good_faith"
+}
+
+test "a ban that follows from the sheets costs a closed match, even if it was annulled for a time" {
+  fixtures = [played(1, "A", "B", cards: [red("C1", "a1")]), played(2, "A", "C")]
+  expect closed_verdicts(season_of(fixtures, [set_ban(60, "C1", 3)])) == "M2 forfeit"
+  expect closed_verdicts(season_of(fixtures, [annul(21, "M2"), revoke(60, "R21")])) == "M2 forfeit"
 }

@@ -1,6 +1,8 @@
 // These tests run the real main on a simulated machine.
 import io
+import time
 import server/scenarios { CommandResult, run_command }
+import ./code { ProtestDays }
 import ./league {
   amend_score, annul, award, clear, played, reassign, red, rescind, revoke, season_of, set_ban,
   settle, two_bans, unplayed,
@@ -224,7 +226,7 @@ test "a forfeit pays off the ban only if the code says so" with scenarios {
     expect headlines(paid, "Changed results") == [m2_annulled, m4_forfeited]
     expect paid.stdout.contains("      M4: Ana {ending}\n")
     expect headlines(paid, "Ineligible appearances") == ["M4: Ana (Harriers) {ending}"]
-    expect headlines(paid, "Fines").sorted() == ["Harriers: 75.00 to pay", c5_refunded]
+    expect headlines(paid, "Fines") == ["Harriers: 75.00 to pay", c5_refunded]
     expect headlines(paid, "Bans still to serve") == ["none"]
   })
 }
@@ -238,6 +240,99 @@ test "forfeit_serves_ban has to be true or false" with scenarios {
     for value in ["1", `"true"`, "null"] {
       output = run_with_code("forfeit_serves_ban", value)
       expect output.exit_code == 1 and output.stderr.contains(`"code.forfeit_serves_ban"`)
+    }
+  })
+}
+
+test "protest_days has to be a whole number from 1 to 366" with scenarios {
+  with_tool(() => {
+    for value in ["0", "367", "1.5", "-1", `"7"`] {
+      output = run_with_code("protest_days", value)
+      expect output.exit_code == 1 and output.stderr.contains(`"code.protest_days"`)
+    }
+
+    for value in ["1", "366"] { expect run_with_code("protest_days", value).exit_code == 0 }
+  })
+}
+
+fn closing_after(days: ProtestDays) -> Season {
+  var season = example_season()
+  season.code.protest_days = days
+  season
+}
+
+fn issued_on(id: Str, date: Str, take ruling: Ruling) -> Ruling {
+  Ruling { ..ruling, id, issued: time.parse("{date}T12:00:00Z") else panic("it's a date") }
+}
+
+// Returns a report's results, fines and bans.
+fn upshot(output: CommandResult) -> List<List<Text>> {
+  ["Changed results", "Fines", "Bans still to serve"].map(title => headlines(output, title))
+}
+
+const had_closed = "played while suspended, but the match had closed"
+
+test "a ruling that comes after a match has closed doesn't forfeit it" with scenarios {
+  var season = closing_after(7)
+  with_tool(() => {
+    closed = run_on(season)
+    expect upshot(closed) == [[m2_annulled], [c5_refunded], ["none"]]
+    expect headlines(closed, "Ineligible appearances") == ["M4: Ana (Harriers) {had_closed}"]
+
+    season.rulings[0].issued = october(31)
+    expect upshot(run_on(season)) == upshot(run_command("season.json"))
+    season.rulings[0].issued += 1s
+    expect upshot(run_on(season)) == upshot(closed)
+  })
+}
+
+test "the ban outlasts a closed match, and can cost the next one" with scenarios {
+  var season = with_ana_in_m5(closing_after(7))
+  results: List<Text> = [m2_annulled, m5_forfeited]
+  fines: List<Text> = ["Harriers: 75.00 to pay", c5_refunded]
+  with_tool(() => {
+    output = run_on(season)
+    expect upshot(output) == [results, fines, ["Ana: 1 match for C1"]]
+    expect output.stdout.contains("{m5_forfeited}\n    R1 (2026-11-03) annuls M2\n")
+
+    season.code.forfeit_serves_ban = true
+    expect upshot(run_on(season)) == [results, fines, ["none"]]
+  })
+}
+
+test "a closed match can still be awarded, which pays off no ban" with scenarios {
+  var season = closing_after(7)
+  season.code.forfeit_serves_ban = true
+  season.rulings.push(issued_on("R3", "2026-11-20", award(0, "M4", :away)))
+  with_tool(() => {
+    output = run_on(season)
+    expect upshot(output) == [
+      [m2_annulled, m4_forfeited],
+      ["Harriers: 75.00 to pay", c5_refunded],
+      ["Bea: 1 match for C4"],
+    ]
+    expect headlines(output, "Ineligible appearances")
+      == ["M4: Ana (Harriers) {had_closed}", "M5: Bea (Harriers) {had_closed}"]
+  })
+}
+
+test "a new deadline lifts forfeits, and so does a ruling after the closing" with scenarios {
+  lifted: List<Text> = [
+    "M4 Kestrels v Harriers: was 5-0 (away forfeit), now 1-2",
+    "M5 Harriers v Ospreys: was 0-5 (home forfeit), now 5-3",
+  ]
+  var season = closing_after(14)
+  season.rulings.push(issued_on("R3", "2026-12-01", rescind(0, "C1")))
+  with_tool(() => {
+    expect upshot(run_since(closing_after(7), example_season()))
+      == [lifted, ["Harriers: 150.00 to refund"], ["none"]]
+
+    output = run_since(season, closing_after(14))
+    expect upshot(output) == [lifted, ["Harriers: 170.00 to refund"], ["none"]]
+    for line in lifted {
+      expect output.stdout.contains(
+        "{line}\n    R1 (2026-11-03) annuls M2\n    R3 (2026-12-01) rescinds C1\n"
+      )
     }
   })
 }

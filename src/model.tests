@@ -36,9 +36,11 @@ pub data Model {
   excess: List<(Text, Card)> = [],  // Each is a fixture, and a card too many for its player.
 }
 
-// Replays the matches before `time`, under the rulings that were issued before it.
-fn model_at(season: Season, time: Moment) -> Model {
-  var model = Model { season, rulings: in_force(season, time) }
+// Replays the matches before `time`, under just the rulings that were issued no later than
+// `ruled_by`.
+fn model_at(take season: Season, time: Moment, ruled_by: Moment) -> Model {
+  season.rulings.retain(ruling => ruling.issued <= ruled_by)
+  var model = Model { season, rulings: in_force(season, end_of_time()) }
   for fixture in season.fixtures.sorted_by(fixture => (fixture.kickoff, fixture.id[..])) {
     if fixture.kickoff < time { model.play(fixture) }
   }
@@ -46,7 +48,14 @@ fn model_at(season: Season, time: Moment) -> Model {
   model
 }
 
-pub fn final_model(season: Season) -> Model { model_at(season, Moment.epoch() + 24h * 1000) }
+fn end_of_time() -> Moment { Moment.epoch() + 24h * 1000 }
+
+pub fn final_model(season: Season) -> Model { model_at(season, end_of_time(), end_of_time()) }
+
+// Returns when the match closes, if it does.
+pub fn closes_at(season: Season, fixture: Fixture) -> Moment? {
+  fixture.kickoff + 1h * (24 * try season.code.protest_days)
+}
 
 pub fn last_revised(take season: Season) -> Model {
   season.rulings.retain(ruling => ruling.settled)
@@ -58,7 +67,9 @@ pub fn last_revised(take season: Season) -> Model {
 }
 
 pub fn excess_cards(take season: Season) -> List<(Text, Card)> {
-  season.code.good_faith_protects = false  // It has no bearing on the cards, and it's slow.
+  // These have no bearing on the cards, and they're slow.
+  season.code.good_faith_protects = false
+  season.code.protest_days = none
   final_model(season).excess
 }
 
@@ -161,21 +172,32 @@ fn Model.verdict(
   is_annulled: Bool,
   edit rests_on: Set<Ground>,
 ) -> Text? {
-  debts = @debts.filter(debt => debt.player == player and debt.left > 0)
-  if debts.is_empty() { return none }
-  if debts.all(debt => @is_cleared(debt, fixture.kickoff)) { return "cleared" }
+  if not @owes(player) { return none }
+
+  var grounds = @why_not_free(player, fixture.kickoff) else return "cleared"
   if is_annulled { return "annulled" }
   if @season.code.good_faith_protects {
-    then = model_at(@season, fixture.kickoff)
-    known = then.debts.filter(debt => debt.player == player and debt.left > 0)
-    if known.all(debt => @is_cleared(debt, fixture.kickoff)) { return "good_faith" }
-    rests_on.add_all(then.spells[player].rests_on)
-    rests_on.add(:no_clearance(player, then.spells[player].since, fixture.kickoff))
+    then = model_at(@season, fixture.kickoff, fixture.kickoff - 1ms)
+    grounds.add_all(then.why_not_free(player, fixture.kickoff) else return "good_faith")
   }
 
-  rests_on.add_all(@spells[player].rests_on)
-  rests_on.add(:no_clearance(player, @spells[player].since, fixture.kickoff))
+  if closes_at(@season, fixture) is some(time)
+      and @season.rulings.any(ruling => ruling.issued > time) {
+    then = model_at(@season, fixture.kickoff, time)
+    grounds.add_all(then.why_not_free(player, fixture.kickoff) else return "closed")
+  }
+
+  rests_on.add_all(grounds)
   "forfeit"
+}
+
+// Returns none if she has nothing to serve, or only bans that she's cleared of.
+fn Model.why_not_free(self, player: Str, kickoff: Moment) -> Set<Ground>? {
+  debts = @debts.filter(debt => debt.player == player and debt.left > 0)
+  if debts.all(debt => @is_cleared(debt, kickoff)) { return none }
+
+  spell = @spells[player]
+  spell.rests_on.union(Set.of([Ground.no_clearance(player, spell.since, kickoff)]))
 }
 
 fn Model.owes(self, player: Str) -> Bool {

@@ -199,7 +199,8 @@ pub spec fn honors_clearances(rulings: [Ruling], earlier: [Outcome], outcome: Ou
   }
 }
 
-// Nobody escapes a forfeit without a clearance, an annulment, or a code that protects good faith.
+// Nobody escapes a forfeit without a clearance, an annulment, or a code that protects good faith
+// or closes a match.
 pub spec fn excuses_for_cause(code: Code, rulings: [Ruling], outcome: Outcome) -> Bool {
   opaque
   every appearance in outcome.appearances {
@@ -209,6 +210,7 @@ pub spec fn excuses_for_cause(code: Code, rulings: [Ruling], outcome: Outcome) -
       }
       :annulled => outcome.result is :annulled
       :good_faith => code.good_faith_protects
+      :closed => code.protest_days is not none
       :forfeit => true
     }
   }

@@ -1,5 +1,6 @@
 // Makes valid seasons that are small and crowded, so that bans, forfeits and rulings run into each
-// other. Rulings often tie with a kickoff or with each other, and nothing is listed in time order.
+// other. Rulings often tie with a kickoff, a closing or each other, and nothing is listed in time
+// order.
 import random { Rng }
 import ./code { Accumulation, AnnulledCards, Bans, Code, Points, ServedIn, Tiebreak }
 import ./league {
@@ -17,6 +18,7 @@ pub fn random_season(edit rng: Rng) -> Season { with_options(edit rng, basic_sea
 // Adds some of the rules that a code may leave out.
 fn with_options(edit rng: Rng, take season: Season) -> Season {
   season.code.forfeit_serves_ban = rng.chance(0.5)
+  season.code.protest_days = if rng.chance(0.6) { pick(edit rng, [2, 5, 10, 15, 30]) } else { none }
   season
 }
 
@@ -167,6 +169,14 @@ pub fn hindsight_season(edit rng: Rng) -> Season {
   }
 
   partly_settled(edit rng, season)
+}
+
+// Makes one like that, but in which matches close, and good faith may not protect.
+pub fn closing_season(edit rng: Rng) -> Season {
+  var season = hindsight_season(edit rng)
+  season.code.good_faith_protects = rng.chance(0.3)
+  season.code.protest_days = pick(edit rng, [5, 10, 15])
+  season
 }
 
 // Makes the records of a season that's under way, in which some later matches are already awarded.

@@ -1,6 +1,7 @@
 // Goes through a season one match at a time, under one set of rulings.
 import ./bookings { Booking, YellowTally }
 import ./chains { RulingIndex }
+import ./closings { has_closed }
 import ./code { Code }
 import ./known_bans { KnownBans }
 import ./promises {
@@ -34,6 +35,7 @@ pub type Verdict =
   | forfeit
   | cleared(ruling: Text)
   | good_faith
+  | closed    // She was free to play under the rulings that were issued by the match's closing.
   | annulled  // The match has no result to forfeit.
 
 // A suspended player who missed her team's match. If the match counts, `served` names the card
@@ -177,7 +179,14 @@ pub fn Replay.clearance(self, player: Str, kickoff: Moment) -> Text? {
 fn Replay.verdict(self, player: Str, fixture: Fixture) -> Verdict {
   if @clearance(player, fixture.kickoff) is some(ruling) { return :cleared(ruling) }
   if @docket.order(fixture.id).status is :annulled { return :annulled }
-  if @code.good_faith_protects and not @known.has(fixture.id, player) { return :good_faith }
+  if @code.good_faith_protects and not @known.has(:kickoff, fixture.id, player) {
+    return :good_faith
+  }
+
+  if has_closed(@code, @rulings, fixture) and not @known.has(:closing, fixture.id, player) {
+    return :closed
+  }
+
   :forfeit
 }
 

@@ -134,6 +134,7 @@ fn verdict_text(verdict: Verdict) -> Text {
     :forfeit => "which forfeits the match"
     :cleared(ruling) => "but was cleared by {ruling}"
     :good_faith => "but in good faith"
+    :closed => "but the match had closed"
     :annulled => "but the match is annulled"
   }
 }

@@ -81,11 +81,9 @@ fn Reprieves.protection(
     appearance = outcome.appearances.first_where(each => each.player == player)
     if appearance is none and not @spared.has(player) { continue }
 
-    // If she was free at kickoff whatever had been ruled, good faith protects her in any case.
-    at_kickoff = known.reprieve(fixture.id, player)
-    if @code.good_faith_protects and at_kickoff is none and not known.has(fixture.id, player) {
-      continue
-    }
+    // Good faith, or the match's closing, may protect her in any case.
+    if known.is_surely_free(:kickoff, fixture.id, player) { continue }
+    if known.is_surely_free(:closing, fixture.id, player) { continue }
 
     if appearance is none or appearance?.verdict is some(:cleared(_)) {
       if @behind(player) is some(reprieve) { chain.add_all(reprieve) }
@@ -177,7 +175,7 @@ fn Reprieves.pay_off(
     if not chain.is_empty() { @add(player, 1, chain) }
   }
 
-  if can_be_annulled or @code.good_faith_protects { return }
+  if can_be_annulled or @code.good_faith_protects or @code.protest_days is not none { return }
 
   // Only a clearance could excuse her, so one who is free and plays would have paid off a match.
   for player, edit reprieve in @spared {

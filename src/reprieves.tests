@@ -101,3 +101,13 @@ test "a ruling that spared a player is named only until she would have paid off 
   expect named(season) == "R15 R99"
   expect named(paying_off(season)) == "R99"
 }
+
+test "a ruling is named if a match was only safe by its closing because of it" {
+  var season = comeback([], [rescind(15, "C1"), revoke(60, "R15")])
+  season.code.protest_days = 5
+  expect named(season) == "R15 R60 R99"
+
+  season = comeback([played(2, "A", "C", out: ["a1"])], [annul(60, "M2"), revoke(61, "R60")])
+  season.code.protest_days = 5
+  expect named(season) == "R99"
+}

@@ -3,9 +3,10 @@ import random
 import ./fines { Fine }
 import ./forfeits { Revision, revise }
 import ./league { replayed, reserve, settle, without }
-import ./model { excess_cards }
+import ./model { closes_at, excess_cards }
 import ./random_seasons {
-  hindsight_season, mixed_season, random_season, struck_at_random, unfinished_season,
+  closing_season, hindsight_season, mixed_season, random_season, struck_at_random,
+  unfinished_season,
 }
 import ./report { report }
 import ./season { Player, Score, Season, Sheet }
@@ -29,7 +30,12 @@ test "a ruling is named by every result that would be different without it" (see
 
 test "the rulings that a change names are enough to bring it about" (seed: u64) {
   var rng = random.new(seed)
-  season = if each(false, true) { hindsight_season(edit rng) } else { mixed_season(edit rng) }
+  season = match each(0..3) {
+    0 => mixed_season(edit rng)
+    1 => hindsight_season(edit rng)
+    else => closing_season(edit rng)
+  }
+
   for change in revise(season).changes {
     unnamed = season.rulings.filter(ruling => not change.rulings.has(ruling))
     if unnamed.is_empty() { continue }
@@ -138,6 +144,23 @@ test "under good faith, no later ruling makes a player cost her club a match" (s
   }
 }
 
+test "nobody forfeits a closed match that she was free to play in by its closing" (seed: u64) {
+  var rng = random.new(seed)
+  for _ in 0..3 {
+    season = closing_season(edit rng)
+    outcomes = revise(season).outcomes
+    for at, fixture in season.fixtures_in_order() {
+      time = closes_at(season, fixture) else continue
+      rulings = season.rulings.filter(ruling => ruling.issued <= time)
+      then = replayed(Season { ..season, rulings }).outcomes[at].appearances
+      for now in outcomes[at].appearances {
+        was_free = then.all(each => each.player != now.player or each.verdict is :cleared(_))
+        expect now.verdict != if was_free { :forfeit } else { :closed }
+      }
+    }
+  }
+}
+
 // Fields the player in her next match, if she has one, and says whether that forfeits it.
 fn forfeits_next_match(take season: Season, revision: Revision, player: Player) -> Bool? {
   next = try revision.outcomes.first_where(outcome => {
@@ -187,7 +210,13 @@ test "the bans say exactly who would forfeit her next match by playing in it" (s
 // The records' times are whole days, so a second's delay only breaks their ties with the kickoffs.
 test "a ruling at the moment of a kickoff is the same as one just after it" (seed: u64) {
   var rng = random.new(seed)
-  for season in seasons(seed) + [mixed_season(edit rng)] {
+  for drawn in seasons(seed) + [mixed_season(edit rng)] {
+    // It would also break their ties with the closings, so those are kept from having any.
+    var season = copy drawn
+    if season.code.protest_days is some(days) and days % 5 == 0 {
+      season.code.protest_days = days + 1
+    }
+
     var delayed = copy season
     for edit ruling in delayed.rulings { ruling.issued += 1s }
 
@@ -206,7 +235,7 @@ test "the random seasons reach every verdict, and forfeits that cause others" {
     .flat_map(revision => revision.outcomes)
     .flat_map(outcome => outcome.appearances.map(appearance => appearance.verdict))
   expect verdicts.has(:forfeit) and verdicts.has(:good_faith) and verdicts.has(:annulled)
-  expect verdicts.any(verdict => verdict is :cleared(_))
+  expect verdicts.has(:closed) and verdicts.any(verdict => verdict is :cleared(_))
   expect revisions
     .flat_map(revision => revision.changes)
     .any(change => change.grounds.any(step => step.event is :not_served(:forfeited(_))))
