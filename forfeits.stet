@@ -56,6 +56,7 @@ pub type Rescind = rulings.Rescind
 pub type SetBan = rulings.SetBan
 pub type Reassign = rulings.Reassign
 pub type Clear = rulings.Clear
+pub type Protest = rulings.Protest
 pub type Revoke = rulings.Revoke
 
 // What a revision returns.

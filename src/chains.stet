@@ -7,6 +7,7 @@
 // rests on the forfeits that didn't happen, and reprieves.stet finds the rulings behind those.
 import bitset { BitSet }
 import ./bookings { Booking, survives_annulment }
+import ./closings { is_too_late }
 import ./code { Code }
 import ./known_bans { KnownBans, Occasion }
 import ./promises {
@@ -27,12 +28,15 @@ pub type RulingIndex {
   code: Code,
   on_fixture: Map<Text, Chain> = Map(),
   on_card: Map<Text, Chain> = Map(),
-  clearances: Map<Text, List<Clearance>> = Map(),
+  clearances: Map<Text, List<Dated>> = Map(),
+  protests: Map<Text, List<Dated>> = Map(),
   ever_annulled: Set<Text> = Set(),
   yellows: Map<Text, List<Yellow>> = Map(),  // These are the ones that were ever a player's.
 }
 
-type Clearance { ruling: Ruling, chain: Chain }
+// A ruling whose effect depends on its date, with a chain of it and its revocations.
+type Dated { ruling: Ruling, chain: Chain }
+
 type Yellow { card: Text, fixture: Text, kickoff: Moment }
 
 // The ruling at this position is filed under the subject.
@@ -118,7 +122,11 @@ fn RulingIndex.add(edit self, ruling: Ruling, chain: Chain) {
     :rescind(rescind) => file_under(edit @on_card, rescind.card, chain)
     :set_ban(ban) => file_under(edit @on_card, ban.card, chain)
     :reassign(reassign) => file_under(edit @on_card, reassign.card, chain)
-    :clear(clear) => @clearances.get_or_insert(clear.player, []).push(Clearance { ruling, chain })
+    :clear(clear) => @clearances.get_or_insert(clear.player, []).push(Dated { ruling, chain })
+    :protest(protest) => {
+      file_under(edit @on_fixture, protest.fixture, chain)
+      @protests.get_or_insert(protest.fixture, []).push(Dated { ruling, chain })
+    }
     :revoke(_) => {}
   }
 }
@@ -201,6 +209,19 @@ fn RulingIndex.about_clearances(self, player: Str, since: Moment, until: Moment)
   chain
 }
 
+// Returns the protests and revocations that decide when this match closes.
+pub fn RulingIndex.about_closing(self, outcome: Outcome) -> Chain {
+  var chain = Chain.new()
+  if @code.protest_days is none { return chain }
+
+  protests = @protests.get(outcome.fixture) else return chain
+  for protest in protests {
+    if not is_too_late(@code, protest.ruling, outcome.kickoff) { chain.add_all(protest.chain) }
+  }
+
+  chain
+}
+
 pub fn RulingIndex.ever_clears(self, player: Str) -> Bool { @clearances.has(player) }
 
 // Follows a replay's outcomes in order, and keeps the chain behind each player's latest suspension.
@@ -256,7 +277,14 @@ pub fn Tracer.why_excused(
   match appearance.verdict {
     :cleared(_) => @clearances(index, appearance.player, outcome.kickoff)
     :good_faith => known.reprieve(:kickoff, outcome.fixture, appearance.player) else Chain.new()
-    :closed => known.reprieve(:closing, outcome.fixture, appearance.player) else Chain.new()
+    :closed => {
+      var chain = index.about_closing(outcome)
+      if known.reprieve(:closing, outcome.fixture, appearance.player) is some(reprieve) {
+        chain.add_all(reprieve)
+      }
+
+      chain
+    }
     :annulled => index.about_fixture(outcome.fixture)
     :forfeit => Chain.new()
   }
@@ -272,6 +300,7 @@ pub fn Tracer.why_unexcused(
   player: Str,
 ) -> Chain {
   var chain = @clearances(index, player, outcome.kickoff)
+  chain.add_all(index.about_closing(outcome))
   for occasion in Occasion.all {
     if known.chain(occasion, outcome.fixture, player) is some(then) { chain.add_all(then) }
   }

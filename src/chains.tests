@@ -12,6 +12,7 @@ fn fixture_of(ruling: Ruling) -> Text? {
     :annul(it) => it.fixture
     :forfeit(it) => it.fixture
     :amend_score(it) => it.fixture
+    :protest(it) => it.fixture
     else => none
   }
 }

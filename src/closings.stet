@@ -1,16 +1,38 @@
 // When a match closes. A ruling that's issued after that can't make a player forfeit it, if she was
-// free to play in it until then.
+// free to play in it until then. A protest that's made in time keeps it open.
 import ./code { Code }
 import ./rulings { Ruling }
 import ./season { Fixture }
 
-// Returns none if the match doesn't close.
-pub fn closing(code: Code, fixture: Fixture) -> Moment? {
+// This is when a match closes if nobody protests it.
+fn ordinary_closing(code: Code, kickoff: Moment) -> Moment? {
   days = try code.protest_days
-  fixture.kickoff + 24h * days
+  kickoff + 24h * days
+}
+
+pub fn is_too_late(code: Code, protest: Ruling, kickoff: Moment) -> Bool {
+  ordinary_closing(code, kickoff) is some(time) and protest.issued > time
+}
+
+// Returns none if the code has no deadline, or a protest still keeps the match open.
+pub fn closing(code: Code, rulings: [Ruling], fixture: Fixture) -> Moment? {
+  var time = try ordinary_closing(code, fixture.kickoff)
+  for ruling in rulings {
+    if ruling.decision is :protest(protest)
+        and protest.fixture == fixture.id
+        and not is_too_late(code, ruling, fixture.kickoff) {
+      time = max(time, try first_revoked(rulings, ruling.id))
+    }
+  }
+
+  time
+}
+
+fn first_revoked(rulings: [Ruling], id: Str) -> Moment? {
+  rulings.filter(ruling => ruling.revokes() == id).map(ruling => ruling.issued).min()
 }
 
 // Says whether any of these rulings came after the match had closed.
 pub fn has_closed(code: Code, rulings: [Ruling], fixture: Fixture) -> Bool {
-  closing(code, fixture) is some(time) and rulings.any(ruling => ruling.issued > time)
+  closing(code, rulings, fixture) is some(time) and rulings.any(ruling => ruling.issued > time)
 }

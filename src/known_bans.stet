@@ -76,7 +76,7 @@ fn checks_due(code: Code, fixtures: [Fixture], rulings: [Ruling]) -> List<Check>
       checks.push(Check { occasion: :kickoff, position, issued })
     }
 
-    if has_closed(code, rulings, fixture) and closing(code, fixture) is some(time) {
+    if has_closed(code, rulings, fixture) and closing(code, rulings, fixture) is some(time) {
       issued = rulings.partition_point(ruling => ruling.issued <= time)
       checks.push(Check { occasion: :closing, position, issued })
     }

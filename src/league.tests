@@ -5,7 +5,7 @@ import ./code { Accumulation, Bans, Code, Points, ServedIn, Tariff }
 import ./replay { Replay, replay }
 import ./results { Offender }
 import ./rulings {
-  AmendScore, Annul, Award, Clear, Decision, Reassign, Rescind, Revoke, Ruling, SetBan,
+  AmendScore, Annul, Award, Clear, Decision, Protest, Reassign, Rescind, Revoke, Ruling, SetBan,
 }
 import ./season { Card, Fixture, Player, Score, Season, Sheet }
 
@@ -94,6 +94,10 @@ pub fn reassign(number: Int, card: Str, player: Str) -> Ruling {
 }
 
 pub fn clear(number: Int, player: Str) -> Ruling { ruling_on(number, :clear(Clear { player })) }
+
+pub fn protest(number: Int, fixture: Str) -> Ruling {
+  ruling_on(number, :protest(Protest { fixture }))
+}
 
 pub fn revoke(number: Int, ruling: Str) -> Ruling { ruling_on(number, :revoke(Revoke { ruling })) }
 

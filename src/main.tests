@@ -4,8 +4,8 @@ import time
 import server/scenarios { CommandResult, run_command }
 import ./code { ProtestDays }
 import ./league {
-  amend_score, annul, award, clear, played, reassign, red, rescind, revoke, season_of, set_ban,
-  settle, two_bans, unplayed,
+  amend_score, annul, award, clear, played, protest, reassign, red, rescind, revoke, season_of,
+  set_ban, settle, two_bans, unplayed,
 }
 import ./october { example, october, three_wins, with_loan, with_loan_and_no_card }
 import ./rulings { Ruling }
@@ -334,6 +334,48 @@ test "a new deadline lifts forfeits, and so does a ruling after the closing" wit
         "{line}\n    R1 (2026-11-03) annuls M2\n    R3 (2026-12-01) rescinds C1\n"
       )
     }
+  })
+}
+
+fn protested_on(date: Str) -> Season {
+  var season = closing_after(7)
+  season.rulings.push(issued_on("P1", date, protest(0, "M4")))
+  season
+}
+
+const p1_and_r1 = "    P1 (2026-10-26) protests M4\n    R1 (2026-11-03) annuls M2\n"
+
+test "a protest keeps its match open, unless it's too late" with scenarios {
+  with_tool(() => {
+    open = run_on(protested_on("2026-10-26"))
+    expect upshot(open) == upshot(run_command("season.json"))
+    for line in [m4_forfeited, m5_forfeited] { expect open.stdout.contains("{line}\n{p1_and_r1}") }
+
+    late = run_on(protested_on("2026-11-01"))
+    expect upshot(late) == upshot(run_on(closing_after(7)))
+  })
+}
+
+test "a protested match closes when the protest is revoked" with scenarios {
+  var season = protested_on("2026-10-26")
+  season.rulings.push(issued_on("R3", "2026-11-03", revoke(0, "P1")))
+  with_tool(() => {
+    output = run_on(season)
+    expect output.stdout.starts_with("Table\n")
+    expect upshot(output) == upshot(run_command("season.json"))
+    for line in [m4_forfeited, m5_forfeited] {
+      expect output.stdout.contains("{line}\n{p1_and_r1}    R3 (2026-11-03) revokes P1\n")
+    }
+
+    season.rulings[3].issued -= 24h
+    expect upshot(run_on(season)) == upshot(run_on(closing_after(7)))
+  })
+}
+
+test "a protest of an unknown fixture is refused" with scenarios {
+  input = example.replace(`"annul", "fixture": "M2"`, `"protest", "fixture": "M9"`)
+  with_tool(() => {
+    expect run_command("-", input: input) == refused(1, "R1: there's no fixture called M9")
   })
 }
 

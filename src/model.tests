@@ -54,7 +54,16 @@ pub fn final_model(season: Season) -> Model { model_at(season, end_of_time(), en
 
 // Returns when the match closes, if it does.
 pub fn closes_at(season: Season, fixture: Fixture) -> Moment? {
-  fixture.kickoff + 1h * (24 * try season.code.protest_days)
+  ordinary = fixture.kickoff + 1h * (24 * try season.code.protest_days)
+  protests = season.rulings.filter(ruling => {
+    ruling.decision is :protest(it) and it.fixture == fixture.id and ruling.issued <= ordinary
+  })
+
+  // It's the first time from then on that finds them all revoked.
+  times =
+    [ordinary][..] + season.rulings.map(ruling => ruling.issued).filter(time => time > ordinary)
+  times.sorted()
+    .first_where(time => in_force(season, time + 1ms).all(ruling => not protests.has(ruling)))
 }
 
 pub fn last_revised(take season: Season) -> Model {

@@ -29,7 +29,7 @@ pub fn Possibilities.new(rulings: [Ruling]) -> Possibilities {
         longest = max(longest, ban.matches)
       }
       :reassign(moved) => possible.moved_to.get_or_insert(moved.card, []).push_unique(moved.player)
-      :amend_score(_) | :clear(_) | :revoke(_) => {}
+      :amend_score(_) | :clear(_) | :protest(_) | :revoke(_) => {}
     }
   }
 

@@ -560,6 +560,7 @@ pub spec fn is_on(ruling: Ruling, subject: Subject) -> Bool {
     :annul(it) => subject is :fixture(id) and id == it.fixture
     :forfeit(it) => subject is :fixture(id) and id == it.fixture
     :amend_score(it) => subject is :fixture(id) and id == it.fixture
+    :protest(it) => subject is :fixture(id) and id == it.fixture
     :rescind(it) => subject is :card(id) and id == it.card
     :set_ban(it) => subject is :card(id) and id == it.card
     :reassign(it) => subject is :card(id) and id == it.card

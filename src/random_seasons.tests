@@ -4,8 +4,8 @@
 import random { Rng }
 import ./code { Accumulation, AnnulledCards, Bans, Code, Points, ServedIn, Tiebreak }
 import ./league {
-  amend_score, annul, award, clear, day, reassign, red, rescind, reserve, revoke, season_of,
-  set_ban, strict_code, unplayed, without, yellow,
+  amend_score, annul, award, clear, day, protest, reassign, red, rescind, reserve, revoke,
+  season_of, set_ban, strict_code, unplayed, without, yellow,
 }
 import ./model { excess_cards }
 import ./results { Offender }
@@ -15,10 +15,22 @@ import ./validation { validate }
 
 pub fn random_season(edit rng: Rng) -> Season { with_options(edit rng, basic_season(edit rng)) }
 
-// Adds some of the rules that a code may leave out.
+// Adds some of the rules that a code may leave out, and some protests.
 fn with_options(edit rng: Rng, take season: Season) -> Season {
   season.code.forfeit_serves_ban = rng.chance(0.5)
   season.code.protest_days = if rng.chance(0.6) { pick(edit rng, [2, 5, 10, 15, 30]) } else { none }
+  for fixture in season.fixtures {
+    while rng.chance(0.12) {
+      issued = days(fixture.kickoff) + pick(edit rng, [-5, 0, 5, 5, 10, 15])
+      id = "P{season.rulings.size}"
+      season.rulings.push(Ruling { ..protest(issued, fixture.id), id })
+      while rng.chance(0.5) {
+        revocation = revoke(issued + pick(edit rng, [0, 10, 20, 30, 90]), id)
+        season.rulings.push(Ruling { ..revocation, id: "P{season.rulings.size}" })
+      }
+    }
+  }
+
   season
 }
 
@@ -142,7 +154,7 @@ pub fn mixed_season(edit rng: Rng) -> Season {
   partly_settled(edit rng, with_options(edit rng, basic_mixed_season(edit rng)))
 }
 
-// Makes one that uses none of the rules that a code may leave out.
+// Makes one that uses none of the rules that a code may leave out, and has no protests.
 pub fn basic_mixed_season(edit rng: Rng) -> Season {
   season = if rng.chance(0.7) { lenient_season(edit rng) } else { basic_season(edit rng) }
   partly_settled(edit rng, season)

@@ -103,6 +103,7 @@ fn ruling_text(ruling: Ruling) -> Text {
     :set_ban(ban) => "sets the ban for {ban.card} to {matches_text(ban.matches)}"
     :reassign(reassign) => "moves {reassign.card} to {reassign.player}"
     :clear(clear) => "clears {clear.player}"
+    :protest(protest) => "protests {protest.fixture}"
     :revoke(revoke) => "revokes {revoke.ruling}"
   }
 

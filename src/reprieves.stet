@@ -81,9 +81,13 @@ fn Reprieves.protection(
     appearance = outcome.appearances.first_where(each => each.player == player)
     if appearance is none and not @spared.has(player) { continue }
 
-    // Good faith, or the match's closing, may protect her in any case.
+    // Good faith, or the match's closing, may protect her in any case. But a protest could move the
+    // closing to a time when she wasn't free.
     if known.is_surely_free(:kickoff, fixture.id, player) { continue }
-    if known.is_surely_free(:closing, fixture.id, player) { continue }
+    if known.is_surely_free(:closing, fixture.id, player)
+        and index.about_closing(outcome).is_empty() {
+      continue
+    }
 
     if appearance is none or appearance?.verdict is some(:cleared(_)) {
       if @behind(player) is some(reprieve) { chain.add_all(reprieve) }

@@ -1,6 +1,7 @@
 import ./forfeits { revise }
 import ./league {
-  amend_score, annul, award, clear, played, red, rescind, revoke, season_of, unplayed, yellow,
+  amend_score, annul, award, clear, played, protest, red, rescind, revoke, season_of, unplayed,
+  yellow,
 }
 
 // Adds a ruling R99 that changes the last match, and lists that change's chain.
@@ -110,4 +111,16 @@ test "a ruling is named if a match was only safe by its closing because of it" {
   season = comeback([played(2, "A", "C", out: ["a1"])], [annul(60, "M2"), revoke(61, "R60")])
   season.code.protest_days = 5
   expect named(season) == "R99"
+}
+
+test "a protest is named if it let a match close, or kept it open for a ban to be paid off" {
+  between = [played(2, "A", "C", out: ["a1"]), played(3, "A", "B")]
+  var season =
+    paying_off(comeback(between, [protest(31, "M3"), protest(36, "M3"), annul(38, "M2")]))
+  season.code.protest_days = 5
+  expect named(season) == "R31 R99"  // Without R38 she would have had no ban to pay off.
+
+  // Now M3 closes before R38, so she pays off nothing in it, and forfeits M4.
+  season.rulings.push(revoke(37, "R31"))
+  expect named(season) == "R31 R37 R38 R99"
 }

@@ -22,6 +22,7 @@ pub type Decision =
   | set_ban(SetBan)
   | reassign(Reassign)
   | clear(Clear)
+  | protest(Protest)
   | revoke(Revoke)
 
 pub data Annul { fixture: Text }
@@ -31,6 +32,7 @@ pub data Rescind { card: Text }
 pub data SetBan { card: Text, matches: u32 }
 pub data Reassign { card: Text, player: Text }  // The referee booked the wrong player.
 pub data Clear { player: Text }
+pub data Protest { fixture: Text }  // It decides nothing, but may keep the match open.
 pub data Revoke { ruling: Text }
 
 pub Decision is Json { tag = :member("type") }
@@ -95,7 +97,7 @@ fn Docket.apply(edit self, ruling: Ruling) {
     :rescind(rescind) => @rescinded.add(rescind.card)
     :set_ban(ban) => @bans[ban.card] = ban.matches
     :reassign(reassign) => @offenders[reassign.card] = reassign.player
-    :clear(_) | :revoke(_) => {}
+    :clear(_) | :protest(_) | :revoke(_) => {}
   }
 }
 

@@ -227,6 +227,7 @@ fn Subjects.validate_ruling(self, ruling: Ruling) {
   match ruling.decision {
     :annul(annul) => _ = @fixture(annul.fixture, ruling)
     :forfeit(award) => _ = @fixture(award.fixture, ruling)
+    :protest(protest) => _ = @fixture(protest.fixture, ruling)
     :amend_score(amend) => {
       fixture = @fixture(amend.fixture, ruling)
       if fixture.sheet is none { fail Problem.not_played(ruling.id, fixture.id) }

@@ -1,6 +1,6 @@
 import ./league {
-  amend_score, annul, award, clear, day, played, reassign, red, rescind, revoke, season_of, set_ban,
-  squad, unplayed, yellow,
+  amend_score, annul, award, clear, day, played, protest, reassign, red, rescind, revoke, season_of,
+  set_ban, squad, unplayed, yellow,
 }
 import ./season { Transfer }
 
@@ -73,6 +73,8 @@ test "a ruling is about something that exists by then" {
     == "there's more than one ruling called R11"
   expect ruling_refusal([annul(11, "M3")]) == "R11: there's no fixture called M3"
   expect ruling_refusal([award(11, "M3", :home)]) == "R11: there's no fixture called M3"
+  expect ruling_refusal([protest(11, "M3")]) == "R11: there's no fixture called M3"
+  expect ruling_refusal([protest(11, "M2")]) == "accepted"
   expect ruling_refusal([amend_score(21, "M2", 0, 0)]) == "R21: M2 has no sheet, so it has no score"
   expect ruling_refusal([amend_score(9, "M1", 0, 0)]) == "R9: it's dated before M1"
   expect ruling_refusal([clear(11, "e1")]) == "R11: there's no player called e1"
