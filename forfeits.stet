@@ -64,6 +64,7 @@ pub type Revision = forfeits.Revision
 pub type Change = forfeits.Change
 pub type BanToServe = forfeits.BanToServe
 pub type MissingSheet = forfeits.MissingSheet
+pub type PendingProtest = forfeits.PendingProtest
 pub type Row = standings.Row
 pub type Outcome = replay.Outcome
 pub type Appearance = replay.Appearance

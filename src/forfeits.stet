@@ -1,6 +1,7 @@
 // The library's entry point: `revise` takes a season's records and returns what follows from them.
 import ./chains { RulingIndex, trace_results }
 import ./clearances { clearance }
+import ./closings { is_too_late }
 import ./fines { Adjustments, Fine, adjustments, fines_for }
 import ./grounds { Step, grounds }
 import ./promises {
@@ -12,7 +13,7 @@ import ./promises {
 }
 import ./replay { Outcome, Replay, replay }
 import ./results { Game, Result }
-import ./rulings { Ruling }
+import ./rulings { Ruling, unrevoked }
 import ./season { Fixture, Season }
 import ./standings { Row, standings }
 import ./suspensions { Ban }
@@ -26,7 +27,11 @@ pub data Revision {
   bans: List<BanToServe>,
   // These are only warnings, and nothing above depends on them.
   missing_sheets: List<MissingSheet>,
+  protests: List<PendingProtest>,  // These are in the order they were issued.
 }
+
+// A protest that hasn't been revoked. It keeps its match open, unless it came too late.
+pub data PendingProtest { ruling: Text, fixture: Text, is_too_late: Bool }
 
 // A fixture that has no result, though it kicked off no later than the latest sheet. Its sheet may
 // be late, or it may have been postponed.
@@ -243,6 +248,7 @@ pub fn revise(season: Season, since: Season? = none) -> Revision fails Problem {
     fines: adjustments(charged, fines_for(season.code.fines, after.outcomes)),
     bans: after.suspensions.bans.map(ban => to_serve(ban, season.rulings)),
     missing_sheets: missing_sheets(season, after.outcomes),
+    protests: pending_protests(season),
   }
 }
 
@@ -272,6 +278,19 @@ fn missing_sheets(season: Season, outcomes: [Outcome]) -> List<MissingSheet> {
       fixture: outcome.fixture,
       suspended: outcome.absences.map(absence => absence.player).sorted(),
     })
+}
+
+fn pending_protests(season: Season) -> List<PendingProtest> {
+  unrevoked(season.rulings).filter_map(ruling => {
+    :protest(protest) = ruling.decision else return none
+    fixture = season.fixtures.first_where(fixture => fixture.id == protest.fixture)
+      else panic("a valid season protests only its own fixtures")
+    PendingProtest {
+      ruling: ruling.id,
+      fixture: fixture.id,
+      is_too_late: is_too_late(season.code, ruling, fixture.kickoff),
+    }
+  })
 }
 
 // The two replays may have different fixtures, in different orders. Their indexes have the same

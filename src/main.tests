@@ -348,10 +348,14 @@ const p1_and_r1 = "    P1 (2026-10-26) protests M4\n    R1 (2026-11-03) annuls M
 test "a protest keeps its match open, unless it's too late" with scenarios {
   with_tool(() => {
     open = run_on(protested_on("2026-10-26"))
+    expect open.stdout.starts_with(
+      "Protests\n  P1: M4 Kestrels v Harriers is still open\n\nTable\n"
+    )
     expect upshot(open) == upshot(run_command("season.json"))
     for line in [m4_forfeited, m5_forfeited] { expect open.stdout.contains("{line}\n{p1_and_r1}") }
 
     late = run_on(protested_on("2026-11-01"))
+    expect headlines(late, "Protests") == ["P1: M4 Kestrels v Harriers was protested too late"]
     expect upshot(late) == upshot(run_on(closing_after(7)))
   })
 }
@@ -403,6 +407,31 @@ test "a sheet is missing if its match has no result and is no later than the lat
     "",
   ]
   expect report_lines(season_of([unplayed(1, "A", "B")]))[0] == "Table"
+}
+
+test "the protests that aren't revoked come just before the table, in order of issue" {
+  rulings = [
+    protest(28, "M2"),
+    protest(18, "M1"),
+    protest(17, "M1"),
+    protest(11, "M2"),
+    revoke(12, "R11"),
+  ]
+  var season = season_of([unplayed(1, "A", "B"), played(2, "A", "C")], rulings)
+  expect revise(season).protests.map(each => each.is_too_late) == [false, false, false]
+
+  season.code.protest_days = 7
+  expect report_lines(season).first_items(9) == [
+    "Sheets missing",
+    "M1 A v B",
+    "",
+    "Protests",
+    "R17: M1 A v B is still open",
+    "R18: M1 A v B was protested too late",
+    "R28: M2 A v C was protested too late",
+    "",
+    "Table",
+  ]
 }
 
 test "the report explains a lifted forfeit and a protected player" {

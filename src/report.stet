@@ -4,7 +4,7 @@ import time
 import unicode
 import ./bookings { Offense }
 import ./fines { Adjustments, Fine }
-import ./forfeits { BanToServe, Change, MissingSheet, Revision }
+import ./forfeits { BanToServe, Change, MissingSheet, PendingProtest, Revision }
 import ./grounds { Event, Step, event_of }
 import ./replay { Outcome, Verdict }
 import ./results { Result }
@@ -25,6 +25,9 @@ pub fn report(revision: Revision, is_since: Bool = false) -> Text {
     section("Bans still to serve", revision.bans.map(ban => ban_line(ban, revision.bans))),
   ]
 
+  protests = revision.protests.map(each => protest_line(each, outcomes[each.fixture]))
+  if not protests.is_empty() { sections.insert(0, section("Protests", protests)) }
+
   warnings = revision.missing_sheets.map(each => missing_line(each, outcomes[each.fixture]))
   if not warnings.is_empty() { sections.insert(0, section("Sheets missing", warnings)) }
   sections.join("\n")
@@ -40,6 +43,11 @@ fn missing_line(missing: MissingSheet, outcome: Outcome) -> Text {
   line = "{missing.fixture} {outcome.home} v {outcome.away}"
   if missing.suspended.is_empty() { return line }
   "{line} (suspended: {missing.suspended.join(", ")})"
+}
+
+fn protest_line(protest: PendingProtest, outcome: Outcome) -> Text {
+  state = if protest.is_too_late { "was protested too late" } else { "is still open" }
+  "{protest.ruling}: {protest.fixture} {outcome.home} v {outcome.away} {state}"
 }
 
 fn table_lines(rows: [Row]) -> List<Text> {

@@ -64,6 +64,15 @@ pub type Docket {
 pub fn Docket.new(rulings: [Ruling]) -> Docket {
   claim result.applied == in_force(rulings)
 
+  var docket = Docket {}
+  for ruling in unrevoked(rulings) { docket.apply(ruling) }
+  docket
+}
+
+// Returns the rulings that haven't been revoked, in the order they were issued.
+pub fn unrevoked(rulings: [Ruling]) -> List<Ruling> {
+  claim result == in_force(rulings)
+
   revoked = Set.of(rulings.filter_map(ruling => ruling.revokes()))
   by_date = rulings.sorted_by(ruling => ruling.issued)
   prove every ruling in by_date { revoked.has(ruling.id) == is_revoked(rulings, ruling.id) }
@@ -73,10 +82,7 @@ pub fn Docket.new(rulings: [Ruling]) -> Docket {
 
   standing = by_date.filter(ruling => not revoked.has(ruling.id))
   prove identical(standing, in_force(rulings))
-
-  var docket = Docket {}
-  for ruling in standing { docket.apply(ruling) }
-  docket
+  standing
 }
 
 // A ruling that's issued at the very moment of a kickoff comes after it.

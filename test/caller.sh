@@ -22,6 +22,12 @@ test "the example is revised, and contradictory records are refused" {
   last = copy season
   expect revise(season, since: last).changes == []
 
+  season.code.protest_days = 7
+  season.rulings[1].decision = :protest(forfeits.Protest { fixture: "M4" })
+  expect revise(season).changes.map(change => change.fixture) == ["M2"]
+  expect revise(season).protests
+    == [forfeits.PendingProtest { ruling: "R2", fixture: "M4", is_too_late: true }]
+
   season.rulings[0].decision = :annul(forfeits.Annul { fixture: "M9" })
   expect revise(season) fails :unknown(:fixture, "M9", "R1")
   expect revise(season, since: last) fails :altered("R1")
