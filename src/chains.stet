@@ -361,6 +361,13 @@ fn Tracer.sit_out(edit self, index: RulingIndex, outcome: Outcome, chain: Chain)
 
 // Without her excuse, a player would have forfeited the match and paid off some of her ban.
 fn Tracer.play(edit self, index: RulingIndex, known: KnownBans, outcome: Outcome) {
+  claim @followed == old @followed
+  claim every player: Text {
+    every subject: Subject {
+      if (old self).holds(index, player, subject) { @holds(index, player, subject) }
+    }
+  }
+
   for appearance in outcome.appearances {
     excuse = @why_excused(index, known, outcome, appearance)
     @suspensions[appearance.player].chain.add_all(excuse)

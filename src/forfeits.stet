@@ -8,8 +8,9 @@ import ./promises {
   books_the_cards, carries_on, describes, excuses_for_cause, explains, finds_absences,
   finds_appearances, forfeits_for_cause, former_result, has_every_lineup, has_no_repeats,
   has_unique_names, honors_clearances, in_force, is_accounted_for, is_due_result, is_owed,
-  lists_the_changes, lists_the_missing_sheets, names_the_chain, points_from, result_has_a_record,
-  result_is_accounted_for, serves_by_the_code, unserved,
+  lists_the_changes, lists_the_missing_sheets, lists_the_protests, names_the_chain,
+  pays_off_by_the_code, points_from, result_has_a_record, result_is_accounted_for,
+  serves_by_the_code, unserved,
 }
 import ./replay { Outcome, Replay, replay }
 import ./results { Game, Result }
@@ -153,6 +154,10 @@ pub fn revise(season: Season, since: Season? = none) -> Revision fails Problem {
   }
 
   claim if succeeds {
+    every outcome in result.outcomes { pays_off_by_the_code(season.code, outcome.appearances) }
+  }
+
+  claim if succeeds {
     every player: Text {
       result.bans.sum(ban => if ban.player == player { ban.matches } else { 0 })
         == unserved(result.outcomes, player)
@@ -207,6 +212,9 @@ pub fn revise(season: Season, since: Season? = none) -> Revision fails Problem {
   claim if succeeds {
     lists_the_missing_sheets(result.missing_sheets, season.fixtures, result.outcomes)
   }
+
+  // Every protest that isn't revoked is listed, and says whether it came too late.
+  claim if succeeds { lists_the_protests(result.protests, season) }
 
   if since is some(given) { validate_since(season, given) }
   validate(season)
@@ -281,6 +289,8 @@ fn missing_sheets(season: Season, outcomes: [Outcome]) -> List<MissingSheet> {
 }
 
 fn pending_protests(season: Season) -> List<PendingProtest> {
+  claim lists_the_protests(result, season)
+
   unrevoked(season.rulings).filter_map(ruling => {
     :protest(protest) = ruling.decision else return none
     fixture = season.fixtures.first_where(fixture => fixture.id == protest.fixture)

@@ -3,7 +3,7 @@
 import ./bookings { Booking }
 import ./code { Bans, Code, Points, ServedIn, Tariff }
 import ./fines { Fine }
-import ./forfeits { Change, MissingSheet }
+import ./forfeits { Change, MissingSheet, PendingProtest }
 import ./replay { Absence, Appearance, Outcome }
 import ./results { Forfeit, Offender, Result }
 import ./rulings { Ruling, Status }
@@ -71,7 +71,7 @@ pub spec fn has_match_to_come(outcomes: [Outcome], last_played: Moment?, player:
   }
 }
 
-// Nobody serves in a match that she plays in. An absence serves exactly if the code counts it,
+// Nobody is absent from a match that she plays in. An absence serves exactly if the code counts it,
 // unless it's from a walkover that's dated after a match she has still to come.
 pub spec fn serves_by_the_code(
   rule: ServedIn,
@@ -88,7 +88,14 @@ pub spec fn serves_by_the_code(
   }
 }
 
-// These three count a player's matches of suspension.
+// An appearance serves exactly if it forfeits the match, under a code that says so.
+pub spec fn pays_off_by_the_code(code: Code, appearances: [Appearance]) -> Bool {
+  every appearance in appearances {
+    (appearance.served is not none) == (code.forfeit_serves_ban and appearance.verdict is :forfeit)
+  }
+}
+
+// These count a player's matches of suspension.
 pub spec fn left_to_serve(bans: [Ban], player: Text) -> Int {
   bans.sum(ban => if ban.player == player { ban.remaining } else { 0 })
 }
@@ -101,9 +108,15 @@ pub spec fn matches_served(absences: [Absence], player: Text) -> Int {
   absences.count(absence => absence.player == player and absence.served is not none)
 }
 
+pub spec fn matches_paid_off(appearances: [Appearance], player: Text) -> Int {
+  appearances.count(appearance => appearance.player == player and appearance.served is not none)
+}
+
 pub spec fn unserved(outcomes: [Outcome], player: Text) -> Int {
   outcomes.sum(
-    outcome => imposed(outcome.bookings, player) - matches_served(outcome.absences, player)
+    outcome => imposed(outcome.bookings, player)
+      - matches_served(outcome.absences, player)
+      - matches_paid_off(outcome.appearances, player)
   )
 }
 
@@ -199,8 +212,66 @@ pub spec fn honors_clearances(rulings: [Ruling], earlier: [Outcome], outcome: Ou
   }
 }
 
-// Nobody escapes a forfeit without a clearance, an annulment, or a code that protects good faith
-// or closes a match.
+// The code has a deadline, and it ran out before this time.
+pub spec fn is_past_deadline(code: Code, kickoff: Moment, time: Moment) -> Bool {
+  code.protest_days is some(days) and time > kickoff + 24h * days
+}
+
+pub spec fn protests(ruling: Ruling, fixture: Text) -> Bool {
+  ruling.decision is :protest(it) and it.fixture == fixture
+}
+
+// The deadline ran out before this time, and each protest that met it had been revoked.
+pub spec fn is_closed_before(
+  code: Code,
+  rulings: [Ruling],
+  fixture: Text,
+  kickoff: Moment,
+  time: Moment,
+) -> Bool {
+  is_past_deadline(code, kickoff, time)
+    and every ruling in rulings { lets_it_close(code, rulings, ruling, fixture, kickoff, time) }
+}
+
+pub spec fn lets_it_close(
+  code: Code,
+  rulings: [Ruling],
+  ruling: Ruling,
+  fixture: Text,
+  kickoff: Moment,
+  time: Moment,
+) -> Bool {
+  not protests(ruling, fixture)
+    or is_past_deadline(code, kickoff, ruling.issued)
+    or is_revoked_before(rulings, ruling.id, time)
+}
+
+pub spec fn is_revoked_before(rulings: [Ruling], id: Text, time: Moment) -> Bool {
+  any ruling in rulings {
+    ruling.decision is :revoke(revoke) and revoke.ruling == id and ruling.issued < time
+  }
+}
+
+pub spec fn has_late_ruling(code: Code, rulings: [Ruling], fixture: Text, kickoff: Moment) -> Bool {
+  any ruling in rulings {
+    is_closed_before(code, rulings, fixture, kickoff, ruling.issued)
+  }
+}
+
+// Exactly the protests that are in force are listed, oldest first, and each as late if it was.
+pub spec fn lists_the_protests(pending: [PendingProtest], season: Season) -> Bool {
+  standing = in_force(season.rulings).filter(ruling => ruling.decision is :protest(_))
+  pending.size == standing.size and every at, ruling in standing {
+    pending[at].ruling == ruling.id and any fixture in season.fixtures {
+      protests(ruling, fixture.id)
+        and pending[at].fixture == fixture.id
+        and pending[at].is_too_late == is_past_deadline(season.code, fixture.kickoff, ruling.issued)
+    }
+  }
+}
+
+// Nobody escapes a forfeit without a clearance, an annulment, a code that protects good faith, or a
+// ruling that came after the match had closed.
 pub spec fn excuses_for_cause(code: Code, rulings: [Ruling], outcome: Outcome) -> Bool {
   opaque
   every appearance in outcome.appearances {
@@ -210,7 +281,7 @@ pub spec fn excuses_for_cause(code: Code, rulings: [Ruling], outcome: Outcome) -
       }
       :annulled => outcome.result is :annulled
       :good_faith => code.good_faith_protects
-      :closed => code.protest_days is not none
+      :closed => has_late_ruling(code, rulings, outcome.fixture, outcome.kickoff)
       :forfeit => true
     }
   }
@@ -437,6 +508,7 @@ pub spec fn follows_the_rules(
     and forfeits_for_cause(rulings, outcome)
     and finds_absences(players, earlier, fixture, outcome)
     and serves_by_the_code(code.served_in, last_played, earlier, fixture, outcome)
+    and pays_off_by_the_code(code, outcome.appearances)
     and books_the_cards(code, in_force(rulings), fixture, outcome.bookings)
 }
 

@@ -8,7 +8,8 @@ import ./promises {
   are_unambiguous, describes, excuses_for_cause, finds_absences, finds_appearances,
   follows_the_rules, forfeits_for_cause, has_match_to_come, has_no_new_ban, has_unique_names,
   honors_clearances, in_force, is_banned_at, is_due_result, is_on_sheet, left_to_serve,
-  matches_served, plays_elsewhere, plays_for, serves_by_the_code, unserved,
+  matches_paid_off, matches_served, pays_off_by_the_code, plays_elsewhere, plays_for,
+  serves_by_the_code, unserved,
 }
 import ./results { Forfeit, Offender, Result }
 import ./rulings { Docket, Order, Ruling }
@@ -121,14 +122,14 @@ pub fn Replay.play(edit self, fixture: Fixture) {
 
   suspended = @suspensions.players()
   var appearances = @appearances(suspended, fixture)
-  if @code.forfeit_serves_ban {
-    pay_off_bans(edit @suspensions, edit appearances, @rulings, fixture.kickoff)
-  }
-
   result = decide(@code, fixture, @docket, appearances)
   var absences = @absences(suspended, fixture)
   serving = @serving(absences, fixture, result)
   serve_bans(edit @suspensions, edit absences, serving, @rulings, fixture.kickoff)
+  if @code.forfeit_serves_ban {
+    pay_off_bans(edit @suspensions, edit appearances, @rulings, fixture.kickoff)
+  }
+
   prove every ban in @suspensions.bans { is_banned_at(@outcomes, ban.player, ban.earned_at) }
   bookings = @yellows.book(@code, @docket, fixture)
   @suspensions.impose(bookings, fixture.kickoff)
@@ -158,7 +159,9 @@ fn Replay.appearances(self, suspended: [Text], fixture: Fixture) -> List<Appeara
   }
 
   claim every each in result {
-    fixture.sheet is some(sheet) and sheet.lineup(each.side).has(each.player)
+    fixture.sheet is some(sheet)
+      and sheet.lineup(each.side).has(each.player)
+      and each.served is none
   }
 
   suspended.filter_map(player => @appearance(player, fixture))
@@ -278,6 +281,22 @@ fn pay_off_bans(
   rulings: [Ruling],
   kickoff: Moment,
 ) {
+  proved require appearances.all(appearance => appearance.served is none)
+  claim appearances.size == (old appearances).size
+  claim every at, appearance in appearances {
+    appearance.player == (old appearances)[at].player
+      and appearance.side == (old appearances)[at].side
+      and appearance.verdict == (old appearances)[at].verdict
+      and (appearance.served is not none) == (appearance.verdict is :forfeit)
+  }
+
+  claim every player: Text {
+    left_to_serve(suspensions.bans, player)
+      == left_to_serve(old suspensions.bans, player) - matches_paid_off(appearances, player)
+  }
+
+  claim has_no_new_ban(suspensions.bans, old suspensions.bans)
+
   for edit appearance in appearances {
     if appearance.verdict is :forfeit {
       appearance.served = suspensions.serve(appearance.player, rulings, kickoff)
