@@ -1,6 +1,7 @@
 #!/usr/bin/env python3
 """Revises a large season with the built program, and checks the table against the results. Then
-it amends the code, and checks the fines since that revision.
+it amends the code, and checks the fines since that revision. Last, it turns on the deadline and
+paying off, and makes some of the rulings protests.
 
 Usage: large.py [TEAMS [RULINGS]]. Every team plays every other at home and away.
 """
@@ -94,3 +95,16 @@ amended = revise("--since", "last.json")
 assert "Changed results\n  none\n" in amended
 assert amended.count("  refund 75.00 ") == amended.count("  charge 80.00 ") == report.count("  charge 75.00 ") > 0
 assert amended.count("  refund ") == amended.count("  charge ") == amended.count("  charge 80.00 ")
+
+code.update(protest_days=2, forfeit_serves_ban=True)
+protests = rulings[::5]
+for ruling in protests:
+    index = rng.randrange(len(fixtures))
+    ruling.update(issued=hour(index + rng.randrange(1, 96)), decision={"type": "protest", "fixture": f"M{index}"})
+report = revise()
+assert report.count(" is still open\n") + report.count(" was protested too late\n") == len(protests)
+assert "and serves a match for" in report and "which forfeits the match\n" not in report
+
+with open("last.json", "w") as last:
+    json.dump(season, last)
+assert "Changed results\n  none\n" in revise("--since", "last.json")
