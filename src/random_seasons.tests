@@ -191,6 +191,43 @@ pub fn closing_season(edit rng: Rng) -> Season {
   season
 }
 
+// Makes a season with few cards and many rulings, so that a chain rarely names a ruling by
+// accident. Some later matches are amended, so that they have a chain whatever else happens.
+pub fn sparse_season(edit rng: Rng) -> Season {
+  var season = Season { ..season_of([]), code: random_code(edit rng) }
+  season.code.bans.red = pick(edit rng, [1, 1, 2])
+  for number in 1..=6 {
+    var fixture = unplayed(number, "A", "B")
+    var sheet = random_sheet(edit rng, season, fixture)
+    players = (sheet.home_lineup + sheet.away_lineup).filter(name => ["a1", "a2", "b1"].has(name))
+    sheet.cards.clear()
+    for player in players {
+      if rng.chance(if number == 1 { 0.8 } else { 0.1 }) {
+        sheet.cards.push(red("C{number}{player}", player))
+      }
+    }
+
+    fixture.sheet = sheet
+    season.fixtures.push(fixture)
+  }
+
+  for number in 0..rng.between(3, 9) {
+    ruling = random_ruling(edit rng, season) else continue
+    if ruling.decision is not :reassign(_) {
+      season.rulings.push(Ruling { ..ruling, id: "R{number}" })
+    }
+  }
+
+  season = partly_settled(edit rng, with_options(edit rng, season))
+  for number in 4..=6 {
+    if rng.chance(0.5) {
+      season.rulings.push(amend_score(400 + number, "M{number}", 9, 9))
+    }
+  }
+
+  season
+}
+
 // Makes the records of a season that's under way, in which some later matches are already awarded.
 pub fn unfinished_season(edit rng: Rng) -> Season {
   var season = hindsight_season(edit rng)

@@ -1,7 +1,7 @@
 import ./forfeits { revise }
 import ./league {
-  amend_score, annul, award, clear, played, protest, red, rescind, revoke, season_of, unplayed,
-  yellow,
+  amend_score, annul, award, clear, played, protest, red, rescind, revoke, season_of, set_ban,
+  unplayed, yellow,
 }
 
 // Adds a ruling R99 that changes the last match, and lists that change's chain.
@@ -103,6 +103,31 @@ test "a ruling that spared a player is named only until she would have paid off 
   expect named(paying_off(season)) == "R99"
 }
 
+test "a match that she played in pays off nothing more if she owed one, or might be excused" {
+  between = [played(2, "A", "C")]
+  expect named(paying_off(comeback(between, [set_ban(11, "C1", 2), set_ban(12, "C1", 1)])))
+    == "R11 R12 R99"
+
+  excuse: List<Ruling> = if each(false, true) {
+    [annul(21, "M2")]
+  } else {
+    [clear(12, "a1"), revoke(25, "R12")]
+  }
+
+  expect named(paying_off(comeback(between, [rescind(15, "C1")][..] + excuse))) == "R15 R99"
+
+  var season =
+    paying_off(comeback(between, [rescind(15, "C1"), revoke(26, "R15"), set_ban(27, "C1", 0)]))
+  expect named(season) == "R99"
+  if each(false, true) {
+    season.code.good_faith_protects = true
+  } else {
+    season.code.protest_days = 5
+  }
+
+  expect named(season) == "R15 R26 R27 R99"
+}
+
 test "a ruling is named if a match was only safe by its closing because of it" {
   var season = comeback([], [rescind(15, "C1"), revoke(60, "R15")])
   season.code.protest_days = 5
@@ -111,6 +136,10 @@ test "a ruling is named if a match was only safe by its closing because of it" {
   season = comeback([played(2, "A", "C", out: ["a1"])], [annul(60, "M2"), revoke(61, "R60")])
   season.code.protest_days = 5
   expect named(season) == "R99"
+
+  // Without R32, the match would still be open.
+  season.rulings += [protest(31, "M3"), revoke(32, "R31")]
+  expect named(season) == "R31 R32 R60 R61 R99"
 }
 
 test "a protest is named if it let a match close, or kept it open for a ban to be paid off" {

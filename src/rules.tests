@@ -5,7 +5,7 @@ import ./forfeits { Revision, revise }
 import ./league { replayed, reserve, settle, without }
 import ./model { closes_at, excess_cards }
 import ./random_seasons {
-  closing_season, hindsight_season, mixed_season, random_season, struck_at_random,
+  closing_season, hindsight_season, mixed_season, random_season, sparse_season, struck_at_random,
   unfinished_season,
 }
 import ./report { report }
@@ -30,10 +30,11 @@ test "a ruling is named by every result that would be different without it" (see
 
 test "the rulings that a change names are enough to bring it about" (seed: u64) {
   var rng = random.new(seed)
-  season = match each(0..3) {
+  season = match each(0..4) {
     0 => mixed_season(edit rng)
     1 => hindsight_season(edit rng)
-    else => closing_season(edit rng)
+    2 => closing_season(edit rng)
+    else => sparse_season(edit rng)
   }
 
   for change in revise(season).changes {
