@@ -25,6 +25,8 @@ The last revision is then what all of LAST gives, under its own code, kickoffs, 
 
 The report opens with `Sheets missing` if a fixture has no result, though it kicked off no later than the latest sheet. Each line ends with the two teams' players who had matches to serve, as in `(suspended: Ana, Bea)`. The records can't tell a late sheet from a postponement, so nobody has served a ban in that match yet. **Enter the sheet or the new date before you act on a forfeit that rests on one.** The library returns these fixtures as `missing_sheets`.
 
+If any protests aren't revoked, `Protests` comes just before the table, and says of each that its match `is still open` or `was protested too late`. The library returns them as `protests`.
+
 `-` reads the season from standard input. The command exits with 1 if the records are malformed or contradict each other, 2 if it can't read them, and 3 if it can't write the report.
 
 ## The library
@@ -59,6 +61,7 @@ Start from [examples/season.json](examples/season.json). Times are RFC 3339, nam
 | `set_ban` | `card`, `matches` | Replaces the card's automatic ban |
 | `reassign` | `card`, `player` | Moves the card to a teammate. The records are refused if all the rulings in force leave a player with two reds or three cards in a match |
 | `clear` | `player` | Lets her play in spite of bans from earlier matches, until it's revoked |
+| `protest` | `fixture` | Decides nothing, but keeps the match open until it's revoked, if it's issued by the match's ordinary closing |
 | `revoke` | `ruling` | Sets a ruling aside. A clearance still protects the matches that had kicked off |
 
 | In the `code` | What it says |
@@ -71,6 +74,16 @@ Start from [examples/season.json](examples/season.json). Times are RFC 3339, nam
 | `annulled_cards` | `all_stand`, `sendings_off_stand` or `none_stand` |
 | `good_faith_protects` | Whether a club is spared when the rulings issued before kickoff left its player nothing to serve, or only bans that she was cleared of |
 | `fines` | What a club pays for a `yellow`, a `second_yellow`, a `red` and a `forfeit`, from 0 to a billion, with two decimal places |
+| `protest_days` | Optional, from 1 to 366. A match closes this many times 24 hours after its kickoff. Without it, no match closes |
+| `forfeit_serves_ban` | Optional, and false if left out. Whether each player whose appearance forfeits a match serves one match by it, of her oldest ban that no clearance covers, whatever `served_in` says. An appearance that's excused serves nothing |
+
+### Closed matches
+
+A suspended player doesn't forfeit a match if the rulings issued no later than its closing left her nothing to serve at its kickoff, or only bans that she was cleared of. That's judged by replaying the season under those rulings alone, with all of the code. Her line ends `but the match had closed`, unless a clearance, an annulment or good faith excuses her, and her ban stays to be served.
+
+- A match that was protested in time closes at the latest of its ordinary closing and the first revocation of each such protest. A protest after the ordinary closing has no effect.
+- Closing does nothing else. A later ruling may still annul, award or amend the match, or lift a forfeit.
+- **Only rulings can be late.** A ban that follows from the sheets costs the match whenever they're entered, so a late or corrected sheet can forfeit a match long after it closed.
 
 ## What's proved, and what's tested
 
@@ -80,29 +93,32 @@ These are proved of every revision that `revise` returns. The claims are in src/
 - **Lineups.** Every sheet names somebody for each team.
 - **Cards.** Bans come only from cards on the sheets. Each goes to the player and is of the length that the rulings in force give it, or else the sheet and the code. A card is dropped only if it's rescinded, or voided with its match. Which yellow is a second one, and which completes an accumulation, is only tested.
 - **Suspended players.** Exactly those with matches to serve are found, whether they were in a lineup or missed a match of the team that they were with at kickoff.
-- **Serving.** A player serves one match for each such absence that the code counts, and in no other way. A walkover doesn't count while she has an earlier match still to come. What she has left to serve is exactly what her cards brought, less what she served. Which of her bans a match goes towards is only tested.
+- **Serving.** A player serves one match for each such absence that the code counts, and with `forfeit_serves_ban`, one for each appearance of hers that forfeits a match, and in no other way. A walkover doesn't count while she has an earlier match still to come. What she has left to serve is exactly what her cards brought, less what she served. Which of her bans a match goes towards is only tested.
 - **Clearances.** A player who was cleared before a match, by a clearance that wasn't revoked before it, never causes its forfeit, unless she was banned in a match that kicked off after the clearance.
-- **Forfeits.** A suspended player who plays costs her team the match, unless she held a clearance at kickoff, the match is annulled, or she's judged to be in good faith under a code that protects it. Otherwise a team forfeits only by an award that hasn't been revoked. Judging good faith, and that a clearance doesn't cover a later card, are only tested.
+- **Forfeits.** A suspended player who plays costs her team the match, unless she held a clearance at kickoff, the match is annulled, she's judged to be in good faith under a code that protects it, or she's judged to have been free to play by the match's closing. Otherwise a team forfeits only by an award that hasn't been revoked. Judging good faith, and that a clearance doesn't cover a later card, are only tested.
+- **Closing.** A player is excused by a closing only if some ruling was issued after the deadline, and after the revocation of each protest that met it. Judging whether she was free to play by then is only tested, and so it's only tested that a closed match isn't forfeited by a late ruling's ban.
+- **Protests.** Exactly those that aren't revoked are listed, in order of issue, and as too late exactly if they missed the deadline.
 - **Results.** A match is annulled, awarded or amended exactly as the latest ruling in force on it says. A result that stands has the score of its sheet or of the latest amendment in force, and a forfeit has the score that the code gives.
 - **Points.** Every team has a row in the table, whose points are the sum of what its results now earn. The other columns and the ranking are only tested.
 - **Continuity.** With `--since`, the season has every team, sheet and ruling of LAST, with each ruling as it was.
-- **Changes.** Exactly the results that differ from the last revision are listed, where a match that had no result is compared with its sheet. Every match that had a result is still there, between the same teams. Each change names every ruling, and every revocation of one, on its own match and on what a forfeit of it rests on or used to rest on: the cards of the player's suspension, the matches that she sat out in vain, and in turn what those rest on. The rest of a chain is only tested, as described below.
+- **Changes.** Exactly the results that differ from the last revision are listed, where a match that had no result is compared with its sheet. Every match that had a result is still there, between the same teams. Each change names every ruling, protests included, and every revocation of one, on its own match and on what a forfeit of it rests on or used to rest on: the cards of the player's suspension, the matches that she sat out in vain, and in turn what those rest on. The rest of a chain is only tested, as described below.
 - **Fines.** Exactly the fines that are newly owed are charged, and exactly those that are no longer owed are refunded, to the right club. A charge is at today's tariff, and a refund at the last revision's. Neither list has a card or a team's forfeit twice.
 - **Missing sheets.** Exactly the fixtures that have no result and kicked off no later than the latest sheet are listed, in the order of replay, each with its teams' suspended players in order of name. The claims above hold whether or not there are any.
 
 In those claims, the last revision is a replay of LAST, or without `--since`, of the settled records under today's code, kickoffs and transfers. That it's what an earlier run reported is only tested, and so is the rule that follows from that: over a run of revisions, a club's charges less its refunds are what it now owes. The claims say nothing of records that are refused, or of a run that panics.
 
-These are tested on random seasons, with late sheets and any mix of new and settled rulings:
+These are tested on random seasons, with late sheets, deadlines, protests, paying off and any mix of new and settled rulings:
 
 - Over runs of revisions with `--since`, and edits to the code, kickoffs, transfers, sheets and fixtures in between, the changes are exactly the results that differ from the report before, and each club's ledger comes to what it owes. With the marks, the ledger is kept while sheets and rulings come in one at a time.
-- A change comes out the same if the rulings that it doesn't name are struck from the records, and from LAST, so long as what's left isn't refused. This is what checks that a chain has the clearances, the rulings on a player's other yellows, those behind good faith, and those that kept a forfeit from happening.
-- A ruling that's named bears on the match, under some choice of the rulings. This is tried on a fixed sample, and has rare exceptions: about one change in 3,000 names a ruling that might have spared a player and in fact couldn't have mattered.
+- A change comes out the same if the rulings that it doesn't name are struck from the records, and from LAST, so long as what's left isn't refused. This is what checks that a chain has the clearances, the rulings on a player's other yellows, those behind good faith, a closing or a ban that was paid off, and those that kept a forfeit from happening.
+- A ruling that's named bears on the match, under some choice of the rulings. This is tried on a fixed sample with no deadline, protests or paying off, and has rare exceptions: about one change in 3,000 names a ruling that might have spared a player and in fact couldn't have mattered. With those, it's only tried on examples.
 - Records are refused if the rulings leave a player with a card too many, and accepted once that's put right.
 - The bans say exactly who would forfeit her next match by playing in it.
 - Where good faith protects, a ruling that came after kickoff never makes a player forfeit a match that she was free to play in.
-- Results, verdicts, bans, the table, the warnings, the changes and the fines agree with a separate, plain model.
+- No player forfeits a closed match that she was free to play in under the rulings issued by its closing, and the closing excuses nobody else.
+- Results, verdicts, bans and what's paid off them, the table, the warnings, the changes and the fines agree with a separate, plain model.
 - The order of the fixtures, players and lineups in the records makes no difference, and nor does that of rulings with different times.
 
 Which other records are refused, the steps that a forfeit is traced through, which clearance is shown beside a ban, each club's balance and the report's text are tested by examples.
 
-A season of 380 matches and 100 rulings takes a quarter of a second, even if every club ignores its bans. With good faith on, the time grows as matches × rulings × suspended players, and 1,560 such matches with 300 rulings take about 10 seconds. It takes up to twice as long when the last revision has as many matches to replay.
+A season of 380 matches and 100 rulings takes about a quarter of a second, with everything on or even if every club ignores its bans. With good faith or a deadline on, the time grows as matches × rulings × suspended players, and 1,560 such matches with 300 rulings take about 10 seconds. It takes up to twice as long when the last revision has as many matches to replay.
