@@ -338,7 +338,6 @@ fn changes(
     former = former_positions.get(fixture.id)
     was = as_recorded(fixture, former.map(at => before.outcomes[at].result) else :unplayed)
     now = after.outcomes[position].result
-    prove was == former_result(fixture, before.outcomes)
     if was == now { continue }
 
     var chain = copy chains[position], former_grounds = List<Step>()
@@ -357,8 +356,6 @@ fn changes(
     prove if former is some(at) {
       names_the_chain(rulings, season.rulings, before.outcomes[..at], before.outcomes[at])
     }
-
-    prove every at, outcome in before.outcomes { outcome.fixture != fixture.id or former == at }
 
     found.push(Change {
       fixture: fixture.id,

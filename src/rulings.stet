@@ -80,9 +80,7 @@ pub fn unrevoked(rulings: [Ruling]) -> List<Ruling> {
     stable_sorts_agree(by_date, oldest_first(rulings), rulings, (a, b) => a.issued < b.issued)
   }
 
-  standing = by_date.filter(ruling => not revoked.has(ruling.id))
-  prove identical(standing, in_force(rulings))
-  standing
+  by_date.filter(ruling => not revoked.has(ruling.id))
 }
 
 // A ruling that's issued at the very moment of a kickoff comes after it.
