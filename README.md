@@ -96,7 +96,7 @@ These are proved of every revision that `revise` returns. The claims are in src/
 - **Serving.** A player serves one match for each such absence that the code counts, and with `forfeit_serves_ban`, one for each appearance of hers that forfeits a match, and in no other way. A walkover doesn't count while she has an earlier match still to come. What she has left to serve is exactly what her cards brought, less what she served. Which of her bans a match goes towards is only tested.
 - **Clearances.** A player who was cleared before a match, by a clearance that wasn't revoked before it, never causes its forfeit, unless she was banned in a match that kicked off after the clearance.
 - **Forfeits.** A suspended player who plays costs her team the match, unless she held a clearance at kickoff, the match is annulled, she's judged to be in good faith under a code that protects it, or she's judged to have been free to play by the match's closing. Otherwise a team forfeits only by an award that hasn't been revoked. Judging good faith, and that a clearance doesn't cover a later card, are only tested.
-- **Closing.** A player is excused by a closing only if some ruling was issued after the deadline, and after the revocation of each protest that met it. Judging whether she was free to play by then is only tested, and so it's only tested that a closed match isn't forfeited by a late ruling's ban.
+- **Closing.** A player is excused by a closing only if some ruling was issued after the deadline, and after the revocation of each protest that met it. Judging whether she was free to play by then is only tested, and so is the rule that a player who was free never forfeits a closed match.
 - **Protests.** Exactly those that aren't revoked are listed, in order of issue, and as too late exactly if they missed the deadline.
 - **Results.** A match is annulled, awarded or amended exactly as the latest ruling in force on it says. A result that stands has the score of its sheet or of the latest amendment in force, and a forfeit has the score that the code gives.
 - **Points.** Every team has a row in the table, whose points are the sum of what its results now earn. The other columns and the ranking are only tested.

@@ -164,6 +164,7 @@ fn Reprieves.sit_out(
   }
 }
 
+// A forfeit that pays off a ban spares her that match, for as long as nothing could excuse it.
 fn Reprieves.pay_off(
   edit self,
   index: RulingIndex,
