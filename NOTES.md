@@ -1,8 +1,8 @@
 # Notes
 
 ## Open questions about the spec
-1. **Can a ruling that comes after the closing still bring on a forfeit, if she wasn't free to play by then?** Here it can, since the deadline only asks whether she was free. So she forfeits a match that stood annulled at its closing and is reinstated later, and one where her ban at the closing is later replaced by another.
-2. **Should a change name a protest that had no effect?** Here a protest is named like any ruling on its match, even if it came too late or the code has no deadline.
+1. **Should `Return to play` name a coming fixture that's already awarded or annulled?** Here it doesn't, since there's no match to sit out or to come back for. A walkover that the code counts still serves one match of her ban when its turn comes, so `misses` can be shorter than the ban.
+2. **What if a clearance is issued or revoked after a coming fixture's kickoff?** Here she has a line exactly if `Bans still to serve` shows a ban of hers with no clearance, which goes by all the rulings. So a clearance that's dated after her next fixture takes her line away, though it doesn't cover that fixture. Within a line, each fixture goes by the clearances at its own kickoff, and she's taken to play wherever she's free to. So `back for` is the first after the last that she misses, and if she misses none, the line is just `Ana: back for M7 (Harriers)`.
 
 ## Rules that must always hold
 1. A suspension is served only in a match that the code counts: one that the player sat out or, if the code says so, one that her own appearance forfeited. It never shrinks in any other way than that, or a ruling.
@@ -15,6 +15,7 @@
 8. With `--since`, no result differs from the last revision without being listed, whatever was edited.
 9. A warning changes no result, fine or ban.
 10. No player forfeits a closed match that she was free to play in under the rulings issued by its closing.
+11. Every player who has a ban to serve that no clearance covers has exactly one line under `Return to play`, and nobody else has one.
 
 ## Other rules
 - A clearance covers every ban from a match that kicked off no later than it was issued, in every match that kicks off after it, until the league revokes it. It doesn't cover a later card. Revoking it never reaches back to a match that has kicked off. It doesn't cancel the ban either, so the league has to revoke it to make her serve, even after a ruling that lengthens the ban.
@@ -23,6 +24,8 @@
 - A forfeit pays off a ban that she had at kickoff, and never one from the same match. If she's banned again in that match, her suspension is traced as one unbroken run.
 - What a club could have known at kickoff is judged with all of the code, so it allows for the matches that had closed and the bans that were paid off.
 - A protest may be dated before its match, or be of one that has no sheet. If the code has no deadline, it's never too late, and is listed as still open until it's revoked. `Protests` comes after `Sheets missing`, and those with the same time are in the order that they're listed in.
+- The deadline only asks whether she was free to play at the closing. If she wasn't, a later ruling can still bring on a forfeit, as when it reinstates a match that stood annulled at its closing, or replaces her ban with another.
+- A change names a protest like any ruling on its match, even if it came too late or the code has no deadline.
 - A ruling is in time or late by its `issued`, whenever it's entered. A closing moves with its kickoff, and with the code.
 - A match serves one match of one ban. That's the player's oldest ban that no clearance covers, or else her oldest.
 - Any absence from a match that counts serves a ban, even if the ban was only imposed on her later. Matches served for a card that's then rescinded earn no credit.
@@ -41,7 +44,8 @@
 - With `--since`, a sheet's score, lineups and cards may be corrected, and a player whom nothing names may be dropped. A ruling isn't altered by being listed elsewhere. If both files are contradictory, LAST's trouble is reported first.
 - LAST is checked as any records are, so one with an empty lineup or a card too many has to be corrected first. What that correction itself changes isn't listed or fined. For an empty lineup, naming a player in LAST who had no ban keeps its results as they were.
 - A change that names no ruling says `No ruling: this follows from the records.` with `--since`. Without it, the line ends `from the match sheets.`
-- A missing sheet's suspended players include those who are cleared to play. Their names are ordered by code point, so capitals come first and accented letters last.
+- A missing sheet's suspended players include those who are cleared to play. Their names, and those under `Return to play`, are ordered by code point, so capitals come first and accented letters last.
+- `Return to play` takes it that each fixture she misses is played on its date and stands, and that she serves nothing in one whose sheet is missing.
 - A change names every ruling on the cards and matches that it rests on, including settled and revoked ones. If there's none, as when a player ignores a red card, it just traces the forfeit to the card. It doesn't say which record was edited.
 - Where a forfeit pays off a ban, a suspension also rests on whatever excused her earlier appearances during it.
 - A change also names the rulings that spared a player in its match, by lightening her card, clearing her, letting a match that she missed count, letting her match close, or keeping a forfeit that paid off her ban from being excused, even if they're settled. That lasts until she would surely have served the ban. It leaves those out if the match is annulled or her team forfeits it anyway. Where it can't tell whether such a ruling mattered, it names it.
