@@ -9,6 +9,7 @@ import ./src/forfeits
 import ./src/grounds
 import ./src/replay
 import ./src/results
+import ./src/returns
 import ./src/rulings
 import ./src/season
 import ./src/standings
@@ -63,6 +64,8 @@ pub type Revoke = rulings.Revoke
 pub type Revision = forfeits.Revision
 pub type Change = forfeits.Change
 pub type BanToServe = forfeits.BanToServe
+pub type ReturnToPlay = returns.ReturnToPlay
+pub type ComingMatch = returns.ComingMatch
 pub type MissingSheet = forfeits.MissingSheet
 pub type PendingProtest = forfeits.PendingProtest
 pub type Row = standings.Row

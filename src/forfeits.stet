@@ -14,6 +14,7 @@ import ./promises {
 }
 import ./replay { Outcome, Replay, replay }
 import ./results { Game, Result }
+import ./returns { ReturnToPlay, returns_to_play }
 import ./rulings { Ruling, unrevoked }
 import ./season { Fixture, Season }
 import ./standings { Row, standings }
@@ -26,6 +27,7 @@ pub data Revision {
   changes: List<Change>,
   fines: Adjustments,
   bans: List<BanToServe>,
+  returns: List<ReturnToPlay>,  // These are in order of name.
   // These are only warnings, and nothing above depends on them.
   missing_sheets: List<MissingSheet>,
   protests: List<PendingProtest>,  // These are in the order they were issued.
@@ -249,12 +251,14 @@ pub fn revise(season: Season, since: Season? = none) -> Revision fails Problem {
     )
   }
 
+  bans = after.suspensions.bans.map(ban => to_serve(ban, season.rulings))
   Revision {
     standings: standings(season.code, season.teams, after.outcomes.map(game)),
     outcomes: after.outcomes,
     changes: changed,
     fines: adjustments(charged, fines_for(season.code.fines, after.outcomes)),
-    bans: after.suspensions.bans.map(ban => to_serve(ban, season.rulings)),
+    bans,
+    returns: returns_to_play(season, after, bans),
     missing_sheets: missing_sheets(season, after.outcomes),
     protests: pending_protests(season),
   }

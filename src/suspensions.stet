@@ -53,6 +53,11 @@ pub fn Suspensions.full_clearance(self, player: Str, rulings: [Ruling], kickoff:
   clearance(rulings, latest, kickoff)
 }
 
+// Says whether the player has a ban that no clearance covers at this kickoff.
+pub fn Suspensions.keeps_out(self, player: Str, rulings: [Ruling], kickoff: Moment) -> Bool {
+  @find_uncleared(player, rulings, kickoff) is not none
+}
+
 fn Suspensions.find_uncleared(self, player: Str, rulings: [Ruling], kickoff: Moment) -> Size? {
   @bans.find_where(ban => ban.player == player and clearance(rulings, ban, kickoff) is none)
 }
