@@ -34,3 +34,7 @@ Fines
 Bans still to serve
   Ana: 1 match for C1
   Bea: 1 match for C4
+
+Return to play
+  Ana: no return is scheduled
+  Bea: no return is scheduled

@@ -9,7 +9,7 @@ import ./league {
 }
 import ./october { example, october, three_wins, with_loan, with_loan_and_no_card }
 import ./rulings { Ruling }
-import ./season { Fixture, Score, Sheet }
+import ./season { Fixture, Score, Sheet, Transfer }
 
 const example_report: Str = embed "../examples/season.txt"
 
@@ -62,7 +62,8 @@ test "a ruling can't send a player off twice, and a further ruling puts it right
     season.rulings.push(Ruling { ..rescind(2, "C2"), issued: october(5) })
     expect run_on(season).stdout.ends_with(
       "Fines\n  Harriers: 20.00 to refund\n    refund 20.00 for red card C2 in M1\n\n"
-        + "Bans still to serve\n  Bea: 1 match for C1\n"
+        + "Bans still to serve\n  Bea: 1 match for C1\n\n"
+        + "Return to play\n  Bea: no return is scheduled\n"
     )
   })
 }
@@ -79,7 +80,12 @@ test "the report opens with a sheet that's missing, until its match has a new da
     // Once M2 comes after M3, it's no longer among the steps that M3's forfeit rests on.
     step = "      M2: Ana sat out a match that doesn't count: not played\n"
     expect warned.contains(step)
-    expect warned.replace(step, "")
+
+    // It's then a coming fixture too, which Ana has to sit out.
+    expect warned.ends_with("Return to play\n  Ana: no return is scheduled\n")
+    expect warned
+        .replace(step, "")
+        .replace("Ana: no return", "Ana: misses M2 (Harriers); no return")
       == "Sheets missing\n  M2 Harriers v Ospreys (suspended: Ana)\n\n" + postponed
     expect postponed.starts_with("Table\n")
     expect postponed.contains("M3 Harriers v Kestrels: was 2-1, now 0-5 (home forfeit)\n")
@@ -121,7 +127,9 @@ const no_change = "  none\n\nIneligible appearances\n  none\n\nFines\n"
 
 test "a loan that's entered late is listed and fined" with scenarios {
   with_tool(() => {
-    expect news(with_loan(), three_wins()) == m3_is_forfeited + "  Ana: 1 match for C1\n"
+    expect news(with_loan(), three_wins())
+      == m3_is_forfeited
+        + "  Ana: 1 match for C1\n\nReturn to play\n  Ana: no return is scheduled\n"
   })
 }
 
@@ -261,8 +269,10 @@ fn closing_after(days: ProtestDays) -> Season {
   season
 }
 
+fn noon_on(date: Str) -> Moment { time.parse("{date}T12:00:00Z") else panic("it's a date") }
+
 fn issued_on(id: Str, date: Str, take ruling: Ruling) -> Ruling {
-  Ruling { ..ruling, id, issued: time.parse("{date}T12:00:00Z") else panic("it's a date") }
+  Ruling { ..ruling, id, issued: noon_on(date) }
 }
 
 // Returns a report's results, fines and bans.
@@ -383,6 +393,115 @@ test "a protest of an unknown fixture is refused" with scenarios {
   })
 }
 
+// This is the example season, with three more fixtures for Harriers.
+fn with_more_fixtures() -> Season {
+  var season = example_season()
+  season.fixtures += [
+    Fixture { id: "M7", kickoff: noon_on("2026-11-21") + 6h, home: "Harriers", away: "Kestrels" },
+    Fixture { id: "M8", kickoff: noon_on("2026-11-28") + 6h, home: "Ospreys", away: "Harriers" },
+    Fixture { id: "M9", kickoff: noon_on("2026-12-05") + 6h, home: "Kestrels", away: "Harriers" },
+  ]
+  season
+}
+
+fn returns_in(season: Season) -> List<Text> { headlines(run_on(season), "Return to play") }
+
+const misses_m7 = "misses M7 (Harriers); back for M8 (Harriers)"
+const misses_m7_and_m8 = "misses M7 (Harriers), M8 (Harriers); back for M9 (Harriers)"
+
+test "the report ends with what each suspended player misses, and when she's back" with scenarios {
+  var season = with_more_fixtures()
+  ending = "  Bea: 1 match for C4\n\nReturn to play\n  Ana: {misses_m7}\n  Bea: {misses_m7}\n"
+  with_tool(() => {
+    expect run_on(season).stdout.ends_with(ending)
+    expect run_since(season, example_season()).stdout.ends_with(ending)
+    season.fixtures.reverse()
+    expect run_on(season).stdout.ends_with(ending)
+  })
+}
+
+test "a longer ban costs more fixtures, and may outlast them" with scenarios {
+  var season = with_more_fixtures()
+  with_tool(() => {
+    season.rulings.push(issued_on("R3", "2026-11-05", set_ban(0, "C1", 2)))
+    expect returns_in(season) == ["Ana: {misses_m7_and_m8}", "Bea: {misses_m7}"]
+
+    season.rulings[2] = issued_on("R3", "2026-11-05", set_ban(0, "C1", 3))
+    expect returns_in(season) == [
+      "Ana: misses M7 (Harriers), M8 (Harriers), M9 (Harriers); no return is scheduled",
+      "Bea: {misses_m7}",
+    ]
+  })
+}
+
+test "a player's fixtures are those of the team that she's with at each kickoff" with scenarios {
+  var season = with_more_fixtures()
+  with_tool(() => {
+    season.players[0].transfers = [Transfer { to: "Ospreys", at: noon_on("2026-11-10") }]
+    expect returns_in(season)
+      == ["Ana: misses M6 (Ospreys); back for M8 (Ospreys)", "Bea: {misses_m7}"]
+
+    season.players[0].transfers[0].at = noon_on("2026-11-25")
+    expect returns_in(season)
+      == ["Ana: misses M7 (Harriers); back for M8 (Ospreys)", "Bea: {misses_m7}"]
+  })
+}
+
+test "a player who is cleared has no line, though her ban is still to serve" with scenarios {
+  var season = with_more_fixtures()
+  with_tool(() => {
+    season.rulings.push(issued_on("R3", "2026-11-05", clear(0, "Ana")))
+    expect returns_in(season) == ["Bea: {misses_m7}"]
+
+    season.rulings.push(issued_on("R4", "2026-11-05", clear(0, "Bea")))
+    expect run_on(season).stdout.ends_with(
+      "Bans still to serve\n  Ana: 1 match for C1, but she is cleared to play by R3\n"
+        + "  Bea: 1 match for C4, but she is cleared to play by R4\n"
+    )
+  })
+}
+
+test "two bans share one line, which leaves out one that's covered" with scenarios {
+  var season = with_more_fixtures()
+  if edit season.fixtures[4].sheet is some(sheet) { sheet.cards.push(red("C6", "Bea")) }
+  with_tool(() => {
+    expect returns_in(season) == ["Ana: {misses_m7}", "Bea: {misses_m7_and_m8}"]
+
+    season.rulings.push(issued_on("R3", "2026-10-25", clear(0, "Bea")))
+    expect returns_in(season) == ["Bea: {misses_m7}"]
+  })
+}
+
+test "a fixture whose sheet is missing isn't coming" with scenarios {
+  var season = with_more_fixtures()
+  season.fixtures[6].kickoff = october(28)
+  line = "misses M8 (Harriers); back for M9 (Harriers)"
+  with_tool(() => {
+    expect headlines(run_on(season), "Sheets missing")
+      == ["M7 Harriers v Kestrels (suspended: Ana, Bea)"]
+    expect returns_in(season) == ["Ana: {line}", "Bea: {line}"]
+  })
+}
+
+test "with no ban left, nobody has to return" with scenarios {
+  var season = with_more_fixtures()
+  season.code.protest_days = 7
+  with_tool(() => {
+    expect run_on(season).stdout.ends_with("Bans still to serve\n  none\n")
+  })
+}
+
+test "a player who is cleared for all her fixtures, but no longer, misses none" with scenarios {
+  var season = with_more_fixtures()
+  season.rulings += [
+    issued_on("R3", "2026-11-05", clear(0, "Ana")),
+    issued_on("R4", "2026-12-10", revoke(0, "R3")),
+  ]
+  with_tool(() => {
+    expect returns_in(season) == ["Ana: back for M7 (Harriers)", "Bea: {misses_m7}"]
+  })
+}
+
 fn report_lines(season: Season) -> List<Text> {
   report(revise(season)).lines().map(line => "{line.trim()}")
 }
@@ -472,8 +591,13 @@ test "the report doesn't call a player cleared to play while she has a ban that 
     played(1, "A", "B", cards: [red("C1", "a1")]),
     played(2, "A", "C", cards: [red("C2", "a1")]),
   ]
-  expect report_lines(season_of(fixtures, [clear(15, "a1")])).last_items(2)
-    == ["a1: 2 matches for C1, which R15 covers, but she has another ban", "a1: 2 matches for C2"]
+  expect report_lines(season_of(fixtures, [clear(15, "a1")])).last_items(5) == [
+    "a1: 2 matches for C1, which R15 covers, but she has another ban",
+    "a1: 2 matches for C2",
+    "",
+    "Return to play",
+    "a1: no return is scheduled",
+  ]
 }
 
 test "the report names a ruling that lifts a forfeit by way of a late sheet" {

@@ -8,6 +8,7 @@ import ./forfeits { BanToServe, Change, MissingSheet, PendingProtest, Revision }
 import ./grounds { Event, Step, event_of }
 import ./replay { Outcome, Verdict }
 import ./results { Result }
+import ./returns { ComingMatch, ReturnToPlay }
 import ./rulings { Ruling }
 import ./season { Score }
 import ./standings { Row }
@@ -24,6 +25,9 @@ pub fn report(revision: Revision, is_since: Bool = false) -> Text {
     section("Fines", revision.standings.flat_map(row => fine_lines(revision.fines, row.team))),
     section("Bans still to serve", revision.bans.map(ban => ban_line(ban, revision.bans))),
   ]
+
+  returns = revision.returns.map(return_line)
+  if not returns.is_empty() { sections.push(section("Return to play", returns)) }
 
   protests = revision.protests.map(each => protest_line(each, outcomes[each.fixture]))
   if not protests.is_empty() { sections.insert(0, section("Protests", protests)) }
@@ -187,3 +191,11 @@ fn ban_line(ban: BanToServe, bans: [BanToServe]) -> Text {
     "{line}, but she is cleared to play by {ruling}"
   }
 }
+
+fn return_line(plan: ReturnToPlay) -> Text {
+  ending = plan.back_for.map(next => "back for {coming_text(next)}") else "no return is scheduled"
+  if plan.misses.is_empty() { return "{plan.player}: {ending}" }
+  "{plan.player}: misses {plan.misses.map(coming_text).join(", ")}; {ending}"
+}
+
+fn coming_text(coming: ComingMatch) -> Text { "{coming.fixture} ({coming.team})" }
