@@ -3,8 +3,9 @@ import random
 import ./bookings { Offense }
 import ./fines { Fine }
 import ./forfeits { MissingSheet, revise }
-import ./random_seasons { misbooked_season, partly_settled, random_season }
+import ./random_seasons { forward_season, misbooked_season, partly_settled, random_season }
 import ./results { Forfeit, Result }
+import ./returns { ComingMatch, ReturnToPlay }
 import ./rulings { Ruling }
 import ./season { Card, Fixture, Score, Season, Sheet }
 import ./standings { Row }
@@ -414,6 +415,51 @@ test "results, verdicts, bans, warnings and the table agree with the model" (see
     }))
 
     expect paid_off.sorted() == model.paid_off.sorted()
+  }
+}
+
+// Plays out the coming fixtures that have no result, with her in the lineup whenever she's free.
+fn Model.return_of(self, player: Str) -> ReturnToPlay {
+  fixtures = @season.fixtures.sorted_by(fixture => (fixture.kickoff, fixture.id[..]))
+  latest = fixtures.last_where(fixture => fixture.sheet is not none) else panic("she was booked")
+  var future = model_at(@season, latest.kickoff + 1ms, end_of_time())
+  var misses = List<ComingMatch>(), played = List<(Size, ComingMatch)>()
+  for at, fixture in fixtures {
+    if fixture.kickoff <= latest.kickoff { continue }
+    if @matches[at].result != :unplayed {
+      future.play(fixture)
+      continue
+    }
+
+    var sheet = Sheet { score: Score { home: 0, away: 0 }, home_lineup: [], away_lineup: [] }
+    for team in [fixture.home, fixture.away] {
+      if not @absent(team, [], fixture.kickoff).has(player) { continue }
+
+      hers = ComingMatch { fixture: fixture.id, team }
+      if future.why_not_free(player, fixture.kickoff) is not none {
+        misses.push(hers)
+        continue
+      }
+
+      played.push((misses.size, hers))
+      if team == fixture.home { sheet.home_lineup = [player] } else { sheet.away_lineup = [player] }
+    }
+
+    future.play(Fixture { ..fixture, sheet })
+  }
+
+  back_for = played.first_where(((missed, _)) => missed == misses.size)?.1
+  ReturnToPlay { player, misses, back_for }
+}
+
+test "the returns to play agree with the model" (seed: u64) {
+  var rng = random.new(seed)
+  for season in [random_season(edit rng), forward_season(edit rng), forward_season(edit rng)] {
+    model = final_model(season)
+    players = season.players
+      .map(player => player.name)
+      .filter(player => model.why_not_free(player, end_of_time()) is not none)
+    expect revise(season).returns == players.sorted().map(player => model.return_of(player))
   }
 }
 

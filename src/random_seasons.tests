@@ -253,6 +253,38 @@ pub fn unfinished_season(edit rng: Rng) -> Season {
   put_right(season, today)
 }
 
+// Makes one like that, in which a1 often moves, some later matches are annulled, and clearances
+// come and go, even after the latest sheet.
+pub fn forward_season(edit rng: Rng) -> Season {
+  var season = unfinished_season(edit rng)
+  today = season.last_played() else day(0)
+  if rng.chance(0.5) {
+    transfer = Transfer { to: pick(edit rng, ["B", "C"]), at: today + 24h * rng.between(9, 31) }
+    if season.players[0].transfers.is_empty() { season.players[0].transfers.push(transfer) }
+  }
+
+  for fixture in season.fixtures {
+    if fixture.kickoff > today and rng.chance(0.1) {
+      season.rulings.push(Ruling { ..annul(days(today) + 5, fixture.id), id: "V{fixture.id}" })
+    }
+  }
+
+  for player in ["a1", "a2", "b1"] {
+    ruling = clear(days(today) + 5 * rng.below(6), player)
+    if rng.chance(0.3) { season.rulings.push(Ruling { ..ruling, id: "L{player}" }) }
+  }
+
+  for ruling in season.rulings.filter(ruling => ruling.decision is :clear(_)) {
+    revocation = revoke(days(ruling.issued) + 5 * rng.below(12), ruling.id)
+    if rng.chance(0.6) {
+      season.rulings.push(Ruling { ..revocation, id: "Z{ruling.id}" })
+    }
+  }
+
+  rng.shuffle(edit season.fixtures)
+  season
+}
+
 // Settles some of the sheets and rulings, so that the rest are new or late.
 pub fn partly_settled(edit rng: Rng, take season: Season) -> Season {
   share_of_sheets = pick(edit rng, [0.5, 0.8, 1.0])

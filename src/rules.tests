@@ -5,9 +5,10 @@ import ./forfeits { Revision, revise }
 import ./league { replayed, reserve, settle, without }
 import ./model { closes_at, excess_cards }
 import ./random_seasons {
-  closing_season, hindsight_season, mixed_season, random_season, sparse_season, struck_at_random,
-  unfinished_season,
+  closing_season, forward_season, hindsight_season, mixed_season, random_season, sparse_season,
+  struck_at_random, unfinished_season,
 }
+import ./replay { Verdict }
 import ./report { report }
 import ./season { Player, Score, Season, Sheet }
 
@@ -204,6 +205,56 @@ test "the bans say exactly who would forfeit her next match by playing in it" (s
       for line in text.lines().filter(line => line.starts_with("  {player.name}: ")) {
         expect line.contains("cleared to play") == not would_forfeit
       }
+    }
+  }
+}
+
+// Plays every coming fixture that has no result, with the player in all of hers but those that she
+// skips. Returns the verdict on each of those that she was suspended for.
+fn verdicts_if_she_skips(take season: Season, name: Str, skipped: [Text]) -> Map<Text, Verdict> {
+  player = season.players.first_where(player => player.name == name) else panic("she's a player")
+  today = season.last_played() else panic("she was booked")
+  coming = replayed(season).outcomes
+    .filter(outcome => outcome.result is :unplayed and outcome.kickoff > today)
+    .map(outcome => outcome.fixture)
+
+  for edit fixture in season.fixtures {
+    if not coming.has(fixture.id) { continue }
+
+    lineups = [fixture.home, fixture.away].map(team => {
+      plays = team == player.team_at(fixture.kickoff) and not skipped.has(fixture.id)
+      if plays { player.name } else { reserve(team) }
+    })
+
+    fixture.sheet = Sheet {
+      score: Score { home: 1, away: 1 },
+      home_lineup: [lineups[0]],
+      away_lineup: [lineups[1]],
+    }
+  }
+
+  var verdicts = Map<Text, Verdict>()
+  for outcome in revise(season).outcomes.filter(outcome => coming.has(outcome.fixture)) {
+    for appearance in outcome.appearances { verdicts[outcome.fixture] = appearance.verdict }
+  }
+
+  verdicts
+}
+
+test "a club that follows her line forfeits nothing, and rests her no more than it must" (
+  seed: u64,
+) {
+  var rng = random.new(seed)
+  var season = forward_season(edit rng)
+
+  // These could excuse an appearance that she had no right to.
+  season.code.good_faith_protects = false
+  season.code.protest_days = none
+  for plan in revise(season).returns {
+    misses = plan.misses.map(missed => missed.fixture)
+    expect verdicts_if_she_skips(season, plan.player, misses).values().all(it => it is :cleared(_))
+    for at, missed in misses {
+      expect verdicts_if_she_skips(season, plan.player, misses[..at]).get(missed) == :forfeit
     }
   }
 }
