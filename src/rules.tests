@@ -245,16 +245,20 @@ test "a club that follows her line forfeits nothing, and rests her no more than 
   seed: u64,
 ) {
   var rng = random.new(seed)
-  var season = forward_season(edit rng)
+  for _ in 0..5 {
+    var season = forward_season(edit rng)
 
-  // These could excuse an appearance that she had no right to.
-  season.code.good_faith_protects = false
-  season.code.protest_days = none
-  for plan in revise(season).returns {
-    misses = plan.misses.map(missed => missed.fixture)
-    expect verdicts_if_she_skips(season, plan.player, misses).values().all(it => it is :cleared(_))
-    for at, missed in misses {
-      expect verdicts_if_she_skips(season, plan.player, misses[..at]).get(missed) == :forfeit
+    // These could excuse an appearance that she had no right to.
+    season.code.good_faith_protects = false
+    season.code.protest_days = none
+    for plan in revise(season).returns {
+      misses = plan.misses.map(missed => missed.fixture)
+      expect verdicts_if_she_skips(season, plan.player, misses)
+        .values()
+        .all(it => it is :cleared(_))
+      for at, missed in misses {
+        expect verdicts_if_she_skips(season, plan.player, misses[..at]).get(missed) == :forfeit
+      }
     }
   }
 }
