@@ -1,6 +1,6 @@
 // A clearance is the league's word that a player may play. A club relies on it at kickoff, so
 // nothing that's ruled afterwards can take it away.
-import ./promises { clears }
+import ./promises { clears, is_covered }
 import ./rulings { Ruling }
 import ./suspensions { Ban }
 
@@ -17,14 +17,29 @@ pub fn clearance(rulings: [Ruling], ban: Ban, kickoff: Moment) -> Text? {
   }
 
   covering = rulings.filter(ruling => {
-    ruling.decision is :clear(clear)
-      and clear.player == ban.player
-      and not ruling.precedes(ban.earned_at)
+    covers(ruling, ban)
       and ruling.precedes(kickoff)
       and not is_revoked_before(rulings, ruling.id, kickoff)
   })
 
   covering.max_by(ruling => ruling.issued)?.id
+}
+
+// Returns the id of the latest ruling that covers this ban, and that nothing on record revokes.
+pub fn standing_clearance(rulings: [Ruling], ban: Ban) -> Text? {
+  claim (result is not none) == is_covered(rulings, ban)
+
+  covering = rulings.filter(ruling => {
+    covers(ruling, ban) and not rulings.any(other => other.revokes() == ruling.id)
+  })
+
+  covering.max_by(ruling => ruling.issued)?.id
+}
+
+fn covers(ruling: Ruling, ban: Ban) -> Bool {
+  ruling.decision is :clear(clear)
+    and clear.player == ban.player
+    and not ruling.precedes(ban.earned_at)
 }
 
 fn is_revoked_before(rulings: [Ruling], id: Str, kickoff: Moment) -> Bool {

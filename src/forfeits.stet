@@ -1,16 +1,16 @@
 // The library's entry point: `revise` takes a season's records and returns what follows from them.
 import ./chains { RulingIndex, trace_results }
-import ./clearances { clearance }
+import ./clearances { standing_clearance }
 import ./closings { is_too_late }
 import ./fines { Adjustments, Fine, adjustments, fines_for }
 import ./grounds { Step, grounds }
 import ./promises {
-  books_the_cards, carries_on, describes, excuses_for_cause, explains, finds_absences,
-  finds_appearances, forfeits_for_cause, former_result, has_every_lineup, has_no_repeats,
-  has_unique_names, honors_clearances, in_force, is_accounted_for, is_due_result, is_owed,
-  lists_the_changes, lists_the_missing_sheets, lists_the_protests, names_the_chain,
-  pays_off_by_the_code, points_from, result_has_a_record, result_is_accounted_for,
-  serves_by_the_code, unserved,
+  after_every_sheet, is_covered, lists_the_returns, looks_ahead, books_the_cards, carries_on,
+  describes, excuses_for_cause, explains, finds_absences, finds_appearances, forfeits_for_cause,
+  former_result, has_every_lineup, has_no_repeats, has_unique_names, honors_clearances, in_force,
+  is_accounted_for, is_due_result, is_owed, lists_the_changes, lists_the_missing_sheets,
+  lists_the_protests, names_the_chain, pays_off_by_the_code, points_from, result_has_a_record,
+  result_is_accounted_for, serves_by_the_code, unserved,
 }
 import ./replay { Outcome, Replay, replay }
 import ./results { Game, Result }
@@ -166,6 +166,25 @@ pub fn revise(season: Season, since: Season? = none) -> Revision fails Problem {
     }
   }
 
+  // Everyone with a ban that no clearance covers has one line on her return, and nobody else has.
+  claim if succeeds { lists_the_returns(result.returns, result.bans) }
+  claim if succeeds {
+    left = replay(season, RulingIndex.new(season)).suspensions.bans
+    result.bans.size == left.size and every at, ban in left {
+      result.bans[at].player == ban.player
+        and (result.bans[at].cleared_by is not none) == is_covered(season.rulings, ban)
+    }
+  }
+
+  // She's told to sit out only her own coming matches, and no more of them than she owes. With no
+  // clearance or award to allow for, she's back as soon as she has served, and no sooner.
+  claim if succeeds {
+    coming = after_every_sheet(season.last_played(), result.outcomes)
+    every plan in result.returns {
+      looks_ahead(plan, season.rulings, coming, unserved(result.outcomes, plan.player))
+    }
+  }
+
   // Every forfeit has a cause, and a player who was cleared before the match is never that cause.
   claim if succeeds {
     every at, outcome in result.outcomes {
@@ -275,8 +294,7 @@ fn game(outcome: Outcome) -> Game {
 }
 
 fn to_serve(ban: Ban, rulings: [Ruling]) -> BanToServe {
-  latest = rulings.map(ruling => ruling.issued).max()
-  cleared_by = if latest is some(issued) { clearance(rulings, ban, issued + 1s) } else { none }
+  cleared_by = standing_clearance(rulings, ban)
   BanToServe { player: ban.player, card: ban.card, matches: ban.remaining, cleared_by }
 }
 

@@ -3,9 +3,10 @@
 import ./bookings { Booking }
 import ./code { Bans, Code, Points, ServedIn, Tariff }
 import ./fines { Fine }
-import ./forfeits { Change, MissingSheet, PendingProtest }
+import ./forfeits { BanToServe, Change, MissingSheet, PendingProtest }
 import ./replay { Absence, Appearance, Outcome }
 import ./results { Forfeit, Offender, Result }
+import ./returns { ComingMatch, ReturnToPlay }
 import ./rulings { Ruling, Status }
 import ./season { Card, Fixture, Player, Score, Season, Sheet, Side }
 import ./suspensions { Ban }
@@ -602,6 +603,79 @@ pub spec fn lists_the_missing_sheets(
       and missing[at].suspended.is_sorted()
       and is_permutation(missing[at].suspended, outcome.absences.map(absence => absence.player))
   }
+}
+
+// She was cleared no earlier than the match that brought this ban, and that's never been revoked.
+pub spec fn is_covered(rulings: [Ruling], ban: Ban) -> Bool {
+  any ruling in rulings {
+    ruling.decision is :clear(clear)
+      and clear.player == ban.player
+      and ban.earned_at <= ruling.issued
+      and not is_revoked(rulings, ruling.id)
+  }
+}
+
+// Each player with a ban that's shown with no clearance is listed once, in order, and nobody else.
+pub spec fn lists_the_returns(returns: [ReturnToPlay], bans: [BanToServe]) -> Bool {
+  returns.all_distinct(plan => plan.player)
+    and returns.map(plan => plan.player).is_sorted()
+    and every player: Text {
+      returns.any(plan => plan.player == player)
+        == bans.any(ban => ban.player == player and ban.cleared_by is none)
+    }
+}
+
+pub spec fn after_every_sheet(last_played: Moment?, outcomes: [Outcome]) -> [Outcome] {
+  outcomes.filter(outcome => last_played is some(last) and last < outcome.kickoff)
+}
+
+// The match is her team's, and has yet to be played.
+pub spec fn awaits(outcome: Outcome, player: Text) -> Bool {
+  outcome.result is :unplayed and outcome.absences.any(absence => absence.player == player)
+}
+
+pub spec fn is_hers(coming: [Outcome], player: Text, named: ComingMatch) -> Bool {
+  any outcome in coming {
+    outcome.fixture == named.fixture
+      and outcome.result is :unplayed
+      and any absence in outcome.absences {
+        absence.player == player
+          and named.team == if absence.side is :home { outcome.home } else { outcome.away }
+      }
+  }
+}
+
+// She has never been cleared, and none of her coming matches is already awarded.
+pub spec fn is_plain_case(rulings: [Ruling], coming: [Outcome], player: Text) -> Bool {
+  not rulings.any(ruling => ruling.decision is :clear(clear) and clear.player == player)
+    and every outcome in coming {
+      outcome.result is :unplayed
+        or outcome.result is :annulled
+        or not outcome.absences.any(absence => absence.player == player)
+    }
+}
+
+// She misses her next matches, as many as she owes, and is back for the one after.
+pub spec fn sits_out_just_her_ban(plan: ReturnToPlay, coming: [Outcome], owed: Int) -> Bool {
+  hers = coming.filter(outcome => awaits(outcome, plan.player))
+  plan.misses.size == min(owed, hers.size)
+    and every at, missed in plan.misses { missed.fixture == hers[at].fixture }
+    and plan.back_for?.fixture == hers.get(plan.misses.size)?.fixture
+}
+
+// The plan names only matches of hers that are to be played, and never rests her for more than she
+// owes.
+pub spec fn looks_ahead(
+  plan: ReturnToPlay,
+  rulings: [Ruling],
+  coming: [Outcome],
+  owed: Int,
+) -> Bool {
+  plan.misses.all(missed => is_hers(coming, plan.player, missed))
+    and (plan.back_for is not some(next) or is_hers(coming, plan.player, next))
+    and plan.misses.size <= owed
+    and (not is_plain_case(rulings, coming, plan.player)
+      or sits_out_just_her_ban(plan, coming, owed))
 }
 
 // The season still has every team, sheet and ruling of the last records, with each ruling as it

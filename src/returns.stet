@@ -1,6 +1,9 @@
 // Looks ahead to the fixtures that suspended players have to sit out, and the ones they're back
 // for.
 import ./forfeits { BanToServe }
+import ./promises {
+  after_every_sheet, is_plain_case, left_to_serve, lists_the_returns, looks_ahead, unserved,
+}
 import ./replay { Outcome, Replay }
 import ./season { Season }
 import ./suspensions { Suspensions, counts }
@@ -19,10 +22,28 @@ pub data ComingMatch { fixture: Text, team: Text }
 // Returns one for each player with a ban that no clearance covers, in order of name. `bans` are
 // those that the replay left.
 pub fn returns_to_play(season: Season, replayed: Replay, bans: [BanToServe]) -> List<ReturnToPlay> {
-  last_played = season.last_played() else return []
-  coming = replayed.outcomes.filter(outcome => outcome.kickoff > last_played)
-  players = Set.of(bans.filter(ban => ban.cleared_by is none).map(ban => ban.player)).keys()
-  players.sorted().map(player => return_to_play(season, coming, replayed.suspensions, player))
+  claim lists_the_returns(result, bans)
+  claim every plan in result {
+    looks_ahead(
+      plan,
+      season.rulings,
+      after_every_sheet(season.last_played(), replayed.outcomes),
+      unserved(replayed.outcomes, plan.player),
+    )
+  }
+
+  last_played = season.last_played()
+  coming = replayed.outcomes.filter(outcome => last_played is some(last) and outcome.kickoff > last)
+  players =
+    Set.of(bans.filter(ban => ban.cleared_by is none).map(ban => ban.player)).keys().sorted()
+  prove players.all_distinct(player => player)
+  prove every player: Text {
+    players.has(player) == bans.any(ban => ban.player == player and ban.cleared_by is none)
+  }
+
+  returns = players.map(player => return_to_play(season, coming, replayed.suspensions, player))
+  prove returns.map(plan => plan.player) == players
+  returns
 }
 
 // Her bans outlast the replay, so it has her absent from every coming fixture of hers.
@@ -32,8 +53,18 @@ fn return_to_play(
   suspensions: Suspensions,
   player: Str,
 ) -> ReturnToPlay {
+  spec owed = left_to_serve(suspensions.bans, player)
+
+  claim result.player == player and looks_ahead(result, season.rulings, coming, owed)
+
   var left = copy suspensions, plan = ReturnToPlay { player }
-  for outcome in coming {
+  for at, outcome in coming {
+    invariant plan.player == player and looks_ahead(plan, season.rulings, coming[..at], owed)
+    invariant 0 <= left_to_serve(left.bans, player) <= owed - plan.misses.size
+    invariant if is_plain_case(season.rulings, coming[..at], player) {
+      left_to_serve(left.bans, player) == owed - plan.misses.size
+    }
+
     absence = outcome.absences.first_where(each => each.player == player) else continue
     if outcome.result is :unplayed {
       next = ComingMatch { fixture: outcome.fixture, team: outcome.team(absence.side) }

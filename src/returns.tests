@@ -89,3 +89,9 @@ test "each fixture goes by the clearances at its own kickoff" {
   expect outlook(sent_off([clear(11, "a1"), revoke(55, "R11")])) == "a1 misses, back for M2"
   expect outlook(sent_off([clear(25, "a1")])) == ""
 }
+
+test "a clearance counts even if it's dated the last moment that there is" {
+  ruling = Ruling { ..clear(11, "a1"), issued: day(11) + Duration.from_ms(Int.max_value()) }
+  expect ruling.issued + 1s == ruling.issued
+  expect outlook(sent_off([ruling])) == ""
+}
