@@ -22,6 +22,12 @@ test "the example is revised, and contradictory records are refused" {
   last = copy season
   expect revise(season, since: last).changes == []
 
+  season.fixtures[5].away = "Harriers"
+  expect revise(season).returns[0] == forfeits.ReturnToPlay {
+    player: "Ana",
+    misses: [forfeits.ComingMatch { fixture: "M6", team: "Harriers" }],
+  }
+
   season.code.protest_days = 7
   season.rulings[1].decision = :protest(forfeits.Protest { fixture: "M4" })
   expect revise(season).changes.map(change => change.fixture) == ["M2"]

@@ -1,10 +1,12 @@
 #!/usr/bin/env python3
 """Revises a large season with the built program, and checks the table against the results. Then
-it amends the code, and checks the fines since that revision. Last, it turns on the deadline and
-paying off, and makes some of the rulings protests.
+it amends the code, and checks the fines since that revision. Next, it turns on the deadline and
+paying off, and makes some of the rulings protests. Last, it goes back to the middle of the season,
+and checks the returns to play against the bans and the fixtures.
 
 Usage: large.py [TEAMS [RULINGS]]. Every team plays every other at home and away.
 """
+import collections
 import datetime
 import json
 import os
@@ -108,3 +110,22 @@ assert "and serves a match for" in report and "which forfeits the match\n" not i
 with open("last.json", "w") as last:
     json.dump(season, last)
 assert "Changed results\n  none\n" in revise("--since", "last.json")
+
+halfway = len(fixtures) // 2
+for fixture in fixtures[halfway:]:
+    del fixture["sheet"]
+season["rulings"] = []
+code.update(forfeit_serves_ban=False)
+bans, returns = revise().split("Bans still to serve\n")[1].split("\nReturn to play\n")
+owed = collections.Counter()
+for line in bans.splitlines():
+    player, matches = line.split()[:2]
+    owed[player.rstrip(":")] += int(matches)
+
+expected = []
+for player, matches in sorted(owed.items()):
+    team = player.split("p")[0]
+    hers = [f"{each['id']} ({team})" for each in fixtures[halfway:] if team in (each["home"], each["away"])]
+    ending = f"back for {hers[matches]}" if matches < len(hers) else "no return is scheduled"
+    expected.append(f"  {player}: misses {', '.join(hers[:matches])}; {ending}")
+assert returns.splitlines() == expected
