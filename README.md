@@ -1,6 +1,6 @@
 # Forfeits and unserved suspensions
 
-A library, and a small command, that revises a futsal league after a result or a card is overturned. It replays the season in the order the matches were played, finds ineligible appearances, and applies forfeits or protection as the league's code directs. It returns the corrected table, each changed result with the rulings behind it, the fines to charge or refund, and the bans still to serve.
+A library, and a small command, that revises a futsal league after a result or a card is overturned. It replays the season in the order the matches were played, finds ineligible appearances, and applies forfeits or protection as the league's code directs. It returns the corrected table, each changed result with the rulings behind it, the fines to charge or refund, the bans still to serve, and the matches that each suspended player misses.
 
 ## Running it
 
@@ -26,6 +26,18 @@ The last revision is then what all of LAST gives, under its own code, kickoffs, 
 The report opens with `Sheets missing` if a fixture has no result, though it kicked off no later than the latest sheet. Each line ends with the two teams' players who had matches to serve, as in `(suspended: Ana, Bea)`. The records can't tell a late sheet from a postponement, so nobody has served a ban in that match yet. **Enter the sheet or the new date before you act on a forfeit that rests on one.** The library returns these fixtures as `missing_sheets`.
 
 If any protests aren't revoked, `Protests` comes just before the table, and says of each that its match `is still open` or `was protested too late`. The library returns them as `protests`.
+
+The report ends with `Return to play` if anyone has a ban to serve that no clearance covers. Each such player has one line, in order of name, and the library returns them as `returns`:
+
+    Ana: misses M7 (Harriers), M8 (Harriers); back for M9 (Harriers)
+    Bea: misses M7 (Harriers); no return is scheduled
+    Nia: no return is scheduled
+
+- A fixture is coming if it kicks off after the latest sheet. It's hers if she's with one of its teams at its kickoff, and that team is the one in brackets.
+- `misses` lists those that she has to sit out, in order of kickoff, and `back for` is the first that she's then free to play in, if she gets no more cards. If her fixtures run out first, `no return is scheduled`.
+- She needn't sit out a ban that a clearance covers.
+- A fixture that's already awarded or annulled isn't named, though a walkover that the code counts serves one match.
+- If a match that she misses is postponed, or ends in a way that the code doesn't count, her return can move. So go by the latest report.
 
 `-` reads the season from standard input. The command exits with 1 if the records are malformed or contradict each other, 2 if it can't read them, and 3 if it can't write the report.
 
@@ -104,6 +116,7 @@ These are proved of every revision that `revise` returns. The claims are in src/
 - **Changes.** Exactly the results that differ from the last revision are listed, where a match that had no result is compared with its sheet. Every match that had a result is still there, between the same teams. Each change names every ruling, protests included, and every revocation of one, on its own match and on what a forfeit of it rests on or used to rest on: the cards of the player's suspension, the matches that she sat out in vain, and in turn what those rest on. The rest of a chain is only tested, as described below.
 - **Fines.** Exactly the fines that are newly owed are charged, and exactly those that are no longer owed are refunded, to the right club. A charge is at today's tariff, and a refund at the last revision's. Neither list has a card or a team's forfeit twice.
 - **Missing sheets.** Exactly the fixtures that have no result and kicked off no later than the latest sheet are listed, in the order of replay, each with its teams' suspended players in order of name. The claims above hold whether or not there are any.
+- **Return to play.** Exactly the players with a ban to serve that no unrevoked clearance covers are listed, once each and in order of name. Each fixture that's named is a coming one of hers with no result, beside the team that she's then with, and she misses no more than she has left to serve. If she has never been cleared and none of her coming fixtures is awarded, she misses exactly her next ones until her bans are served, and is back for the one after, if there is one. Otherwise, which of them she misses and is back for is only tested.
 
 In those claims, the last revision is a replay of LAST, or without `--since`, of the settled records under today's code, kickoffs and transfers. That it's what an earlier run reported is only tested, and so is the rule that follows from that: over a run of revisions, a club's charges less its refunds are what it now owes. The claims say nothing of records that are refused, or of a run that panics.
 
@@ -114,9 +127,10 @@ These are tested on random seasons, with late sheets, deadlines, protests, payin
 - A ruling that's named bears on the match, under some choice of the rulings. This is tried on a fixed sample with no deadline, protests or paying off, and has rare exceptions: about one change in 3,000 names a ruling that might have spared a player and in fact couldn't have mattered. With those, it's only tried on examples.
 - Records are refused if the rulings leave a player with a card too many, and accepted once that's put right.
 - The bans say exactly who would forfeit her next match by playing in it.
+- When the coming fixtures are played out, a player who sits out just those on her line forfeits nothing, and would forfeit any of them by coming back for it.
 - Where good faith protects, a ruling that came after kickoff never makes a player forfeit a match that she was free to play in.
 - No player forfeits a closed match that she was free to play in under the rulings issued by its closing, and the closing excuses nobody else.
-- Results, verdicts, bans and what's paid off them, the table, the warnings, the changes and the fines agree with a separate, plain model.
+- Results, verdicts, bans and what's paid off them, the returns to play, the table, the warnings, the changes and the fines agree with a separate, plain model.
 - The order of the fixtures, players and lineups in the records makes no difference, and nor does that of rulings with different times.
 
 Which other records are refused, the steps that a forfeit is traced through, which clearance is shown beside a ban, each club's balance and the report's text are tested by examples.
