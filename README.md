@@ -99,26 +99,34 @@ A suspended player doesn't forfeit a match if the rulings issued no later than i
 
 ## What's proved, and what's tested
 
-These are proved of every revision that `revise` returns. The claims are in src/forfeits.stet, and their terms are in src/promises.stet.
+These rules are proved of every revision that `revise` returns, apart from the gaps listed after them. The claims are in src/forfeits.stet, and their terms are in src/promises.stet. A ruling is in force if it hasn't been revoked.
 
 - **Order.** Every fixture is replayed, in the order of the kickoffs.
 - **Lineups.** Every sheet names somebody for each team.
-- **Cards.** Bans come only from cards on the sheets. Each goes to the player and is of the length that the rulings in force give it, or else the sheet and the code. A card is dropped only if it's rescinded, or voided with its match. Which yellow is a second one, and which completes an accumulation, is only tested.
-- **Suspended players.** Exactly those with matches to serve are found, whether they were in a lineup or missed a match of the team that they were with at kickoff.
-- **Serving.** A player serves one match for each such absence that the code counts, and with `forfeit_serves_ban`, one for each appearance of hers that forfeits a match, and in no other way. A walkover doesn't count while she has an earlier match still to come. What she has left to serve is exactly what her cards brought, less what she served. Which of her bans a match goes towards is only tested.
-- **Clearances.** A player who was cleared before a match, by a clearance that wasn't revoked before it, never causes its forfeit, unless she was banned in a match that kicked off after the clearance.
-- **Forfeits.** A suspended player who plays costs her team the match, unless she held a clearance at kickoff, the match is annulled, she's judged to be in good faith under a code that protects it, or she's judged to have been free to play by the match's closing. Otherwise a team forfeits only by an award that hasn't been revoked. Judging good faith, and that a clearance doesn't cover a later card, are only tested.
-- **Closing.** A player is excused by a closing only if some ruling was issued after the deadline, and after the revocation of each protest that met it. Judging whether she was free to play by then is only tested, and so is the rule that a player who was free never forfeits a closed match.
-- **Protests.** Exactly those that aren't revoked are listed, in order of issue, and as too late exactly if they missed the deadline.
-- **Results.** A match is annulled, awarded or amended exactly as the latest ruling in force on it says. A result that stands has the score of its sheet or of the latest amendment in force, and a forfeit has the score that the code gives.
-- **Points.** Every team has a row in the table, whose points are the sum of what its results now earn. The other columns and the ranking are only tested.
-- **Continuity.** With `--since`, the season has every team, sheet and ruling of LAST, with each ruling as it was.
-- **Changes.** Exactly the results that differ from the last revision are listed, where a match that had no result is compared with its sheet. Every match that had a result is still there, between the same teams. Each change names every ruling, protests included, and every revocation of one, on its own match and on what a forfeit of it rests on or used to rest on: the cards of the player's suspension, the matches that she sat out in vain, and in turn what those rest on. The rest of a chain is only tested, as described below.
-- **Fines.** Exactly the fines that are newly owed are charged, and exactly those that are no longer owed are refunded, to the right club. A charge is at today's tariff, and a refund at the last revision's. Neither list has a card or a team's forfeit twice.
-- **Missing sheets.** Exactly the fixtures that have no result and kicked off no later than the latest sheet are listed, in the order of replay, each with its teams' suspended players in order of name. The claims above hold whether or not there are any.
-- **Return to play.** Exactly the players with a ban to serve that no unrevoked clearance covers are listed, once each and in order of name. Each fixture that's named is a coming one of hers with no result, beside the team that she's then with, and she misses no more than she has left to serve. If she has never been cleared and none of her coming fixtures is awarded, she misses exactly her next ones until her bans are served, and is back for the one after, if there is one. Otherwise, which of them she misses and is back for is only tested.
+- **Cards.** Bans come only from cards on the sheets. The sheet says whose card it is and the code says how long its ban is, unless a ruling in force says otherwise. A card is dropped only if it's rescinded, or voided with its match.
+- **Suspended players.** At each match, exactly the players with matches to serve are found, whether they played or missed their team's match.
+- **Serving.** A player serves one match for each match that she misses and the code counts. With `forfeit_serves_ban`, she also serves one for each match that she forfeits by playing. A walkover doesn't count while she has an earlier match still to come. Her total left to serve is exactly what her cards brought, less those matches.
+- **Clearances.** A player who holds a clearance at kickoff never causes a forfeit, unless she was banned in a match that kicked off after the clearance.
+- **Forfeits.** A suspended player who plays costs her team the match, unless she's excused. The only excuses are a clearance that she held at kickoff, an annulment, good faith under a code that protects it, and the match having closed. Otherwise a team forfeits only by a ruling in force.
+- **Closing.** Nobody is excused because a match had closed, unless some ruling was issued after its closing.
+- **Protests.** Exactly those in force are listed, in order of issue. One is called too late exactly if it missed the deadline.
+- **Results.** A match is annulled, awarded or amended as the latest ruling in force on it says, though a suspended player can still forfeit one that's awarded or amended. A forfeit has the score that the code gives. A result that stands has its latest amended score, or else its sheet's.
+- **Points.** Every team has a row in the table, and its points are the sum of what its results now earn.
+- **Continuity.** With `--since`, every team and ruling of LAST is still there, and no ruling is altered. Every match that had a result is still between the same teams, and still has a sheet if it had one, though the sheet may have been corrected.
+- **Changes.** Exactly the results that differ from the last revision are listed. A newly played match is compared with its sheet.
+- **Chains.** A change names every ruling on its match, with protests and revocations. If a player forfeits the match, or used to, it also names those on the cards that suspended her and on the matches that she missed without serving. If one of those was itself forfeited by a player, it names the rulings behind that too, however far back they go.
+- **Fines.** Exactly the fines that are newly owed are charged, at today's amounts. Exactly those that are no longer owed are refunded, at the last revision's amounts. Each goes to the right club, and none is listed twice.
+- **Missing sheets.** Exactly the fixtures that have no result and kicked off no later than the latest sheet are listed, in order of kickoff, each with its teams' suspended players in order of name.
+- **Return to play.** Exactly the players who are left with a ban that no clearance in force covers have a line, once each and in order of name. It names only her own coming fixtures that have no result, each with her team at the time, and she misses no more than she has left to serve. If she has never been cleared and none of her coming fixtures is awarded, she misses exactly her next ones until her bans are served, and is back for the one after, if there is one.
 
-In those claims, the last revision is a replay of LAST, or without `--since`, of the settled records under today's code, kickoffs and transfers. That it's what an earlier run reported is only tested, and so is the rule that follows from that: over a run of revisions, a club's charges less its refunds are what it now owes. The claims say nothing of records that are refused, or of a run that panics.
+These are the gaps. The proofs take each of these answers as given, so a mistake in one could reach the results, fines, bans and returns without breaking a proof. They're only tested:
+
+- **Whether a club acted in good faith, or a player was free to play by a match's closing.** So it isn't proved that either excuse goes to everyone who deserves it, or to nobody else.
+- **Which yellow is a second one, and which completes an accumulation.**
+- **Which of a player's bans a match goes towards, and that a clearance never covers a later card.** So for a player who has been cleared, it isn't proved that she forfeits, or has a line under `Return to play`, whenever she should.
+- **That the last revision is what you were told last time.** It's worked out afresh: from LAST, or without `--since`, from the settled records under today's code, kickoffs and transfers. So it isn't proved that, over several reports, a club's charges less its refunds are what it owes. With the marks, a late edit can break that.
+
+The rest of a chain, the table's other columns and its ranking, and the fixtures on a line beside a clearance or an award are only tested too. So are reading the JSON and printing the report. Nothing proves that sound records are accepted, or that a run never panics. And every rule goes by the records as they're entered, so a missing sheet can bring a forfeit that the sheet would lift.
 
 These are tested on random seasons, with late sheets, deadlines, protests, paying off and any mix of new and settled rulings:
 
@@ -126,7 +134,7 @@ These are tested on random seasons, with late sheets, deadlines, protests, payin
 - A change comes out the same if the rulings that it doesn't name are struck from the records, and from LAST, so long as what's left isn't refused. This is what checks that a chain has the clearances, the rulings on a player's other yellows, those behind good faith, a closing or a ban that was paid off, and those that kept a forfeit from happening.
 - A ruling that's named bears on the match, under some choice of the rulings. This is tried on a fixed sample with no deadline, protests or paying off, and has rare exceptions: about one change in 3,000 names a ruling that might have spared a player and in fact couldn't have mattered. With those, it's only tried on examples.
 - Records are refused if the rulings leave a player with a card too many, and accepted once that's put right.
-- The bans say exactly who would forfeit her next match by playing in it.
+- The bans say exactly who would forfeit her next match by playing in it, so long as that match is dated after every sheet and ruling.
 - When the coming fixtures are played out, a player who sits out just those on her line forfeits nothing, and would forfeit any of them by coming back for it.
 - Where good faith protects, a ruling that came after kickoff never makes a player forfeit a match that she was free to play in.
 - No player forfeits a closed match that she was free to play in under the rulings issued by its closing, and the closing excuses nobody else.
