@@ -2,14 +2,14 @@
 import io
 import time
 import server/scenarios { CommandResult, run_command }
-import ./code { ProtestDays }
+import ./code { Accumulation, ProtestDays }
 import ./league {
   amend_score, annul, award, clear, played, protest, reassign, red, rescind, revoke, season_of,
-  set_ban, settle, two_bans, unplayed,
+  set_ban, settle, two_bans, unplayed, yellow,
 }
 import ./october { example, october, three_wins, with_loan, with_loan_and_no_card }
 import ./rulings { Ruling }
-import ./season { Fixture, Score, Sheet, Transfer }
+import ./season { Card, Fixture, Score, Sheet, Transfer }
 
 const example_report: Str = embed "../examples/season.txt"
 
@@ -499,6 +499,55 @@ test "a player who is cleared for all her fixtures, but no longer, misses none" 
   ]
   with_tool(() => {
     expect returns_in(season) == ["Ana: back for M7 (Harriers)", "Bea: {misses_m7}"]
+  })
+}
+
+// This is the season with three more fixtures, under other rulings than the example's.
+fn ruled(rulings: [Ruling]) -> Season { Season { ..with_more_fixtures(), rulings: copy rulings } }
+
+fn add_card(edit fixture: Fixture, card: Card) {
+  edit sheet = fixture.sheet else panic("it was played")
+  sheet.cards.push(card)
+}
+
+// Cleo is banned for her second yellow, in M2. She's cleared, plays on, and is booked again in M4.
+fn cleo_is_cleared(later: [Ruling] = []) -> Season {
+  var season = ruled([issued_on("R1", "2026-10-12", clear(0, "Cleo"))][..] + later)
+  season.code.bans.accumulation = Accumulation { yellows: 2, matches: 1 }
+  for (at, id) in [(0, "C6"), (1, "C7"), (3, "C8")] {
+    add_card(edit season.fixtures[at], yellow(id, "Cleo"))
+  }
+
+  season
+}
+
+fn appeal_won_on(date: Str) -> Ruling { issued_on("R2", date, rescind(0, "C6")) }
+fn clearance_revoked_on(date: Str) -> Ruling { issued_on("R3", date, revoke(0, "R1")) }
+
+test "winning an appeal doesn't cost a cleared player a match" with scenarios {
+  var later: List<Ruling> = [appeal_won_on("2026-11-05")]
+  if each(false, true) { later.push(clearance_revoked_on("2026-11-06")) }
+  with_tool(() => {
+    output = run_since(cleo_is_cleared(later), cleo_is_cleared())
+    expect upshot(output) == [["none"], ["Harriers: 5.00 to refund"], ["Cleo: 1 match for C8"]]
+    expect not output.stdout.contains("charge")
+    expect headlines(output, "Ineligible appearances")
+      == ["M5: Cleo (Harriers) played while suspended, but was cleared by R1"]
+    expect headlines(output, "Return to play") == ["Cleo: {misses_m7}"]
+  })
+}
+
+test "she forfeits it if the appeal was won, or the clearance revoked, by kickoff" with scenarios {
+  later: List<Ruling> = if each(false, true) {
+    [appeal_won_on("2026-10-27")]
+  } else {
+    [clearance_revoked_on("2026-10-28"), appeal_won_on("2026-11-05")]
+  }
+
+  with_tool(() => {
+    output = run_since(cleo_is_cleared(later), cleo_is_cleared())
+    expect headlines(output, "Changed results") == [m5_forfeited]
+    expect output.stdout.contains("    charge 75.00 for the forfeit in M5\n")
   })
 }
 
