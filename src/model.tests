@@ -3,7 +3,9 @@ import random
 import ./bookings { Offense }
 import ./fines { Fine }
 import ./forfeits { MissingSheet, revise }
-import ./random_seasons { forward_season, misbooked_season, partly_settled, random_season }
+import ./random_seasons {
+  appealed_season, forward_season, misbooked_season, partly_settled, random_season,
+}
 import ./results { Forfeit, Result }
 import ./returns { ComingMatch, ReturnToPlay }
 import ./rulings { Ruling }
@@ -88,6 +90,12 @@ fn in_force(season: Season, time: Moment) -> List<Ruling> {
   issued.filter(
     ruling => not issued.any(other => other.decision is :revoke(r) and r.ruling == ruling.id)
   )
+}
+
+// Returns the latest clearance that she holds at this kickoff, whatever it covers.
+pub fn clearance_held(season: Season, player: Str, kickoff: Moment) -> Text? {
+  in_force(season, kickoff)
+    .last_where(ruling => ruling.decision is :clear(clear) and clear.player == player)?.id
 }
 
 fn Model.is_cleared(self, debt: Debt, kickoff: Moment) -> Bool {
@@ -195,6 +203,13 @@ fn Model.verdict(
       and @season.rulings.any(ruling => ruling.issued > time) {
     then = model_at(@season, fixture.kickoff, time)
     grounds.add_all(then.why_not_free(player, fixture.kickoff) else return "closed")
+  }
+
+  if clearance_held(@season, player, fixture.kickoff) is some(id) {
+    then = model_at(@season, fixture.kickoff, fixture.kickoff - 1ms)
+    grounds.add_all(
+      then.why_not_free(player, fixture.kickoff) else return "cleared_at_kickoff(\"{id}\")"
+    )
   }
 
   rests_on.add_all(grounds)
@@ -391,8 +406,8 @@ fn Model.standings(self) -> List<Row> {
 
 test "results, verdicts, bans, warnings and the table agree with the model" (seed: u64) {
   var rng = random.new(seed)
-  for _ in 0..5 {
-    season = random_season(edit rng)
+  for round in 0..7 {
+    season = if round < 5 { random_season(edit rng) } else { appealed_season(edit rng) }
     model = final_model(season)
     revision = revise(season)
 

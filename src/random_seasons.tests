@@ -228,6 +228,45 @@ pub fn sparse_season(edit rng: Rng) -> Season {
   season
 }
 
+// Makes a season in which players are cleared early, and later rulings move, lengthen or restore
+// the bans that they get afterwards. Good faith seldom protects them.
+pub fn appealed_season(edit rng: Rng) -> Season {
+  var season = if rng.chance(0.5) { sparse_season(edit rng) } else { random_season(edit rng) }
+  season.code.good_faith_protects = rng.chance(0.1)
+  for player in ["a1", "a2", "b1"] {
+    while rng.chance(0.6) {
+      (id, issued) = ("K{season.rulings.size}", 5 * rng.below(6))
+      season.rulings.push(Ruling { ..clear(issued, player), id })
+      if rng.chance(0.3) {
+        season.rulings.push(Ruling { ..revoke(issued + 5 * rng.below(12), id), id: "Z{id}" })
+      }
+    }
+  }
+
+  for fixture in season.fixtures {
+    sheet = fixture.sheet else continue
+    for card in sheet.cards {
+      issued = days(fixture.kickoff) + pick(edit rng, [10, 20, 25, 90])
+      id = "A{card.id}"
+      ruling = pick(edit rng, [
+        rescind(issued, card.id),
+        set_ban(issued, card.id, 3),
+        annul(issued, fixture.id),
+      ])
+      if rng.chance(0.3) {
+        season.rulings.push(Ruling { ..ruling, id })
+      } else if rng.chance(0.5) {
+        season.rulings += [
+          Ruling { ..set_ban(days(fixture.kickoff) + 5, card.id, 0), id },
+          Ruling { ..revoke(issued, id), id: "Z{id}" },
+        ]
+      }
+    }
+  }
+
+  partly_settled(edit rng, season)
+}
+
 // Makes the records of a season that's under way, in which some later matches are already awarded.
 pub fn unfinished_season(edit rng: Rng) -> Season {
   var season = hindsight_season(edit rng)

@@ -3,10 +3,10 @@ import random
 import ./fines { Fine }
 import ./forfeits { Revision, revise }
 import ./league { replayed, reserve, settle, without }
-import ./model { closes_at, excess_cards }
+import ./model { clearance_held, closes_at, excess_cards }
 import ./random_seasons {
-  closing_season, forward_season, hindsight_season, mixed_season, random_season, sparse_season,
-  struck_at_random, unfinished_season,
+  appealed_season, closing_season, forward_season, hindsight_season, mixed_season, random_season,
+  sparse_season, struck_at_random, unfinished_season,
 }
 import ./replay { Verdict }
 import ./report { report }
@@ -31,10 +31,11 @@ test "a ruling is named by every result that would be different without it" (see
 
 test "the rulings that a change names are enough to bring it about" (seed: u64) {
   var rng = random.new(seed)
-  season = match each(0..4) {
+  season = match each(0..5) {
     0 => mixed_season(edit rng)
     1 => hindsight_season(edit rng)
     2 => closing_season(edit rng)
+    3 => appealed_season(edit rng)
     else => sparse_season(edit rng)
   }
 
@@ -142,6 +143,24 @@ test "under good faith, no later ruling makes a player cost her club a match" (s
       at_kickoff = replayed(Season { ..season, rulings }).outcomes[at]
       expect at_kickoff.result is :annulled
         or outcome.culprits().all(player => at_kickoff.culprits().has(player))
+    }
+  }
+}
+
+test "no later ruling makes a cleared player forfeit a match she was free to play in" (seed: u64) {
+  var rng = random.new(seed)
+  for _ in 0..5 {
+    season = appealed_season(edit rng)
+    for at, outcome in revise(season).outcomes {
+      for player in outcome.culprits() {
+        if clearance_held(season, player, outcome.kickoff) is none { continue }
+
+        rulings = season.rulings.filter(ruling => ruling.issued < outcome.kickoff)
+        then = replayed(Season { ..season, rulings }).outcomes[at]
+        expect then.appearances.any(each => {
+          each.player == player and (each.verdict is :forfeit or each.verdict is :annulled)
+        })
+      }
     }
   }
 }
