@@ -6,7 +6,7 @@
 
 ## Rules that must always hold
 1. A suspension is served only in a match that the code counts: one that the player sat out or, if the code says so, one that her own appearance forfeited. It never shrinks in any other way than that, or a ruling.
-2. A player who was formally cleared before a match never causes its forfeit.
+2. A player who was formally cleared before a match never causes its forfeit. No later ruling makes a player forfeit a match that she played while she held a clearance and was free to play.
 3. No team loses a match by forfeit unless a ruling says so, or it fielded a suspended player without protection.
 4. Every changed result names the chain of rulings behind it, including those that kept a match open or paid off a ban. It would be the same change without the rulings that it doesn't name.
 5. Table points always match the results as they now stand.
@@ -18,7 +18,7 @@
 11. Every player who has a ban to serve that no clearance covers has exactly one line under `Return to play`, and nobody else has one.
 
 ## Other rules
-- A clearance covers every ban from a match that kicked off no later than it was issued, in every match that kicks off after it, until the league revokes it. It doesn't cover a later card. Revoking it never reaches back to a match that has kicked off. It doesn't cancel the ban either, so the league has to revoke it to make her serve, even after a ruling that lengthens the ban.
+- A clearance covers every ban from a match that kicked off no later than it was issued, in every match that kicks off after it, until the league revokes it. It doesn't cover a later card. But any clearance that she holds at kickoff, even one from before all her cards, protects her from the rulings that come after that kickoff, as README.md says. Revoking it never reaches back to a match that has kicked off. It doesn't cancel the ban either, so the league has to revoke it to make her serve, even after a ruling that lengthens the ban.
 - A club acted in good faith if the rulings issued before kickoff left the player nothing to serve, or only bans that she was cleared of. The ban stays to be served. A club is held to know all that follows from the sheets, even that its last opponent fielded a suspended player and so forfeited.
 - Unless the code has `forfeit_serves_ban`, a forfeit doesn't pay off the ban. A player who keeps playing stays suspended, and can cost her team every one of those matches.
 - A forfeit pays off a ban that she had at kickoff, and never one from the same match. If she's banned again in that match, her suspension is traced as one unbroken run.
@@ -48,5 +48,6 @@
 - `Return to play` takes it that each fixture she misses is played on its date and stands, and that she serves nothing in one whose sheet is missing.
 - A change names every ruling on the cards and matches that it rests on, including settled and revoked ones. If there's none, as when a player ignores a red card, it just traces the forfeit to the card. It doesn't say which record was edited.
 - Where a forfeit pays off a ban, a suspension also rests on whatever excused her earlier appearances during it.
+- A forfeit by a player who was free to play under the rulings issued before kickoff names all her earlier clearances, with their revocations.
 - A change also names the rulings that spared a player in its match, by lightening her card, clearing her, letting a match that she missed count, letting her match close, or keeping a forfeit that paid off her ban from being excused, even if they're settled. That lasts until she would surely have served the ban. It leaves those out if the match is annulled or her team forfeits it anyway. Where it can't tell whether such a ruling mattered, it names it.
 - Head-to-head is points from the matches among all the teams that are level on points, and isn't applied a second time to those still level. Teams that nothing separates share a rank.

@@ -89,6 +89,12 @@ Start from [examples/season.json](examples/season.json). Times are RFC 3339, nam
 | `protest_days` | Optional, from 1 to 366. A match closes this many times 24 hours after its kickoff. Without it, no match closes |
 | `forfeit_serves_ban` | Optional, and false if left out. Whether each player whose appearance forfeits a match serves one match by it, of her oldest ban that no clearance covers, whatever `served_in` says. An appearance that's excused serves nothing |
 
+### Cleared players
+
+A clearance covers a player's bans from earlier matches, and not those from a later card. But a ruling can move a ban onto a later card, after she has played on. So under every code, a player who holds a clearance at kickoff doesn't forfeit the match if the rulings issued before kickoff left her nothing to serve, or only bans that she was cleared of.
+
+Her line then ends `but was cleared by R1`, with the latest clearance that she held, unless an annulment, good faith or the match's closing excuses her. The library's verdict is `cleared_at_kickoff`. Her ban stays to be served.
+
 ### Closed matches
 
 A suspended player doesn't forfeit a match if the rulings issued no later than its closing left her nothing to serve at its kickoff, or only bans that she was cleared of. That's judged by replaying the season under those rulings alone, with all of the code. Her line ends `but the match had closed`, unless a clearance, an annulment or good faith excuses her, and her ban stays to be served.
@@ -121,7 +127,7 @@ These rules are proved of every revision that `revise` returns, apart from the g
 
 These are the gaps. The proofs take each of these answers as given, so a mistake in one could reach the results, fines, bans and returns without breaking a proof. They're only tested:
 
-- **Whether a club acted in good faith, or a player was free to play by a match's closing.** So it isn't proved that either excuse goes to everyone who deserves it, or to nobody else.
+- **Whether a player was free to play under the rulings issued before kickoff, or by a match's closing.** Good faith and the closing rest on that, and so does a cleared player's protection from later rulings. So it isn't proved that those excuses go to everyone who deserves them, or to nobody else.
 - **Which yellow is a second one, and which completes an accumulation.**
 - **Which of a player's bans a match goes towards, and that a clearance never covers a later card.** So for a player who has been cleared, it isn't proved that she forfeits, or has a line under `Return to play`, whenever she should.
 - **That the last revision is what you were told last time.** It's worked out afresh: from LAST, or without `--since`, from the settled records under today's code, kickoffs and transfers. So it isn't proved that, over several reports, a club's charges less its refunds are what it owes. With the marks, a late edit can break that.
@@ -136,11 +142,11 @@ These are tested on random seasons, with late sheets, deadlines, protests, payin
 - Records are refused if the rulings leave a player with a card too many, and accepted once that's put right.
 - The bans say exactly who would forfeit her next match by playing in it, so long as that match is dated after every sheet and ruling.
 - When the coming fixtures are played out, a player who sits out just those on her line forfeits nothing, and would forfeit any of them by coming back for it.
-- Where good faith protects, a ruling that came after kickoff never makes a player forfeit a match that she was free to play in.
+- Where good faith protects, or she held a clearance, a ruling that came after kickoff never makes a player forfeit a match that she was free to play in.
 - No player forfeits a closed match that she was free to play in under the rulings issued by its closing, and the closing excuses nobody else.
 - Results, verdicts, bans and what's paid off them, the returns to play, the table, the warnings, the changes and the fines agree with a separate, plain model.
 - The order of the fixtures, players and lineups in the records makes no difference, and nor does that of rulings with different times.
 
 Which other records are refused, the steps that a forfeit is traced through, which clearance is shown beside a ban, each club's balance and the report's text are tested by examples.
 
-A season of 380 matches and 100 rulings takes about a quarter of a second, with everything on or even if every club ignores its bans. With good faith or a deadline on, the time grows as matches × rulings × suspended players, and 1,560 such matches with 300 rulings take about 10 seconds. It takes up to twice as long when the last revision has as many matches to replay.
+A season of 380 matches and 100 rulings takes about a quarter of a second, with everything on or even if every club ignores its bans. With good faith, a deadline or cleared players, the time grows as matches × rulings × suspended players, and 1,560 such matches with 300 rulings take about 10 seconds. It takes up to twice as long when the last revision has as many matches to replay.

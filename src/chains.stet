@@ -197,13 +197,12 @@ fn RulingIndex.about_card(self, card: Str, fixture: Str, can_be_voided: Bool) ->
   chain
 }
 
-fn RulingIndex.about_clearances(self, player: Str, since: Moment, until: Moment) -> Chain {
+fn RulingIndex.about_clearances(self, player: Str, until: Moment, since: Moment? = none) -> Chain {
   var chain = Chain.new()
   clearances = @clearances.get(player) else return chain
   for clearance in clearances {
-    if not clearance.ruling.precedes(since) and clearance.ruling.precedes(until) {
-      chain.add_all(clearance.chain)
-    }
+    if since is some(start) and clearance.ruling.precedes(start) { continue }
+    if clearance.ruling.precedes(until) { chain.add_all(clearance.chain) }
   }
 
   chain
@@ -223,6 +222,11 @@ pub fn RulingIndex.about_closing(self, outcome: Outcome) -> Chain {
 }
 
 pub fn RulingIndex.ever_clears(self, player: Str) -> Bool { @clearances.has(player) }
+
+// Says whether it can matter that she was free to play under the rulings issued before kickoff.
+pub fn RulingIndex.is_judged_at_kickoff(self, player: Str, kickoff: Moment) -> Bool {
+  @code.good_faith_protects or not @about_clearances(player, kickoff).is_empty()
+}
 
 // Follows a replay's outcomes in order, and keeps the chain behind each player's latest suspension.
 pub type Tracer {
@@ -263,7 +267,7 @@ pub fn Tracer.behind(self, player: Str) -> Chain { @suspensions[player].chain }
 
 // Returns the clearances that a suspended player has had since her suspension began.
 pub fn Tracer.clearances(self, index: RulingIndex, player: Str, kickoff: Moment) -> Chain {
-  index.about_clearances(player, @suspensions[player].since, kickoff)
+  index.about_clearances(player, kickoff, since: @suspensions[player].since)
 }
 
 // Returns the rulings without which this appearance might not be excused.
@@ -276,6 +280,14 @@ pub fn Tracer.why_excused(
 ) -> Chain {
   match appearance.verdict {
     :cleared(_) => @clearances(index, appearance.player, outcome.kickoff)
+    :cleared_at_kickoff(_) => {
+      var chain = index.about_clearances(appearance.player, outcome.kickoff)
+      if known.reprieve(:kickoff, outcome.fixture, appearance.player) is some(reprieve) {
+        chain.add_all(reprieve)
+      }
+
+      chain
+    }
     :good_faith => known.reprieve(:kickoff, outcome.fixture, appearance.player) else Chain.new()
     :closed => {
       var chain = index.about_closing(outcome)
@@ -303,6 +315,11 @@ pub fn Tracer.why_unexcused(
   chain.add_all(index.about_closing(outcome))
   for occasion in Occasion.all {
     if known.chain(occasion, outcome.fixture, player) is some(then) { chain.add_all(then) }
+  }
+
+  // If she was free at kickoff, even a clearance from before her suspension would have excused her.
+  if not known.has(:kickoff, outcome.fixture, player) {
+    chain.add_all(index.about_clearances(player, outcome.kickoff))
   }
 
   chain

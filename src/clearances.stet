@@ -25,6 +25,27 @@ pub fn clearance(rulings: [Ruling], ban: Ban, kickoff: Moment) -> Text? {
   covering.max_by(ruling => ruling.issued)?.id
 }
 
+// Returns the id of the latest clearance that the player holds at `kickoff`, whatever it covers.
+pub fn held_clearance(rulings: [Ruling], player: Str, kickoff: Moment) -> Text? {
+  claim every ruling in rulings {
+    if clears(rulings, ruling, player, kickoff) { result is not none }
+  }
+
+  claim if result is some(id) {
+    any ruling in rulings { ruling.id == id and clears(rulings, ruling, player, kickoff) }
+  }
+
+  held = rulings.filter(ruling => {
+    ruling.decision is :clear(clear)
+      and clear.player == player
+      and ruling.precedes(kickoff)
+      and not is_revoked_before(rulings, ruling.id, kickoff)
+  })
+
+  // Of two with the same time, the one that's listed later wins.
+  held.reversed().max_by(ruling => ruling.issued)?.id
+}
+
 // Returns the id of the latest ruling that covers this ban, and that nothing on record revokes.
 pub fn standing_clearance(rulings: [Ruling], ban: Ban) -> Text? {
   claim (result is not none) == is_covered(rulings, ban)

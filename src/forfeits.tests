@@ -27,7 +27,11 @@ test "a settled ruling changes nothing again, and is named with the one that und
   expect chains(season, [revoke(61, "R60")]) == "M2: R60 R61, M4: R60 R61, M5: R60 R61"
   expect chains(season, [rescind(61, "C1")]) == "M4: R60 R61, M5: R60 R61"
   expect chains(season, [clear(35, "a1"), clear(5, "a1"), clear(55, "a1")])
-    == "M4: R35 R60, M5: R35 R60"
+    == "M4: R5 R35 R60, M5: R5 R35 R60"
+
+  // R5 came before her card, so it has no bearing unless she was free at kickoff.
+  expect chains(two_bans([annul(30, "M2")]), [clear(35, "a1"), clear(5, "a1"), clear(55, "a1")])
+    == "M4: R30 R35, M5: R30 R35"
 }
 
 test "a ruling on an earlier yellow card is named by the ban that it moves" {

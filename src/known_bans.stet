@@ -1,7 +1,7 @@
 // Works out who was free to play in each match under the rulings that had been issued by its
 // kickoff, and by its closing. A player was free if she had nothing to serve, or only bans that she
-// was cleared of. The first is what makes good faith, and the second is what a closed match goes
-// by.
+// was cleared of. The first is what makes good faith, and what protects a player who held a
+// clearance. The second is what a closed match goes by.
 import ./chains { Chain, RulingIndex, Tracer }
 import ./closings { closing, has_closed }
 import ./code { Code }
@@ -45,7 +45,7 @@ pub fn KnownBans.is_surely_free(self, occasion: Occasion, fixture: Str, player: 
 pub fn KnownBans.new(season: Season, index: RulingIndex) -> KnownBans {
   fixtures = season.fixtures_in_order()
   rulings = season.rulings.sorted_by(ruling => ruling.issued)
-  checks = checks_due(season.code, fixtures, rulings).sorted_by(check => check.issued)
+  checks = checks_due(season.code, fixtures, rulings, index).sorted_by(check => check.issued)
 
   // A new ruling can change any earlier match, so the record starts again. What was known under
   // fewer rulings stays as it was, and is all that the new record needs.
@@ -68,10 +68,15 @@ pub fn KnownBans.new(season: Season, index: RulingIndex) -> KnownBans {
 type Check { occasion: Occasion, position: Size, issued: Size }
 
 // The fixtures and the rulings have to be in order.
-fn checks_due(code: Code, fixtures: [Fixture], rulings: [Ruling]) -> List<Check> {
+fn checks_due(
+  code: Code,
+  fixtures: [Fixture],
+  rulings: [Ruling],
+  index: RulingIndex,
+) -> List<Check> {
   var checks = List<Check>()
   for position, fixture in fixtures {
-    if code.good_faith_protects {
+    if lineups(fixture).any(player => index.is_judged_at_kickoff(player, fixture.kickoff)) {
       issued = rulings.partition_point(ruling => ruling.precedes(fixture.kickoff))
       checks.push(Check { occasion: :kickoff, position, issued })
     }
@@ -83,6 +88,11 @@ fn checks_due(code: Code, fixtures: [Fixture], rulings: [Ruling]) -> List<Check>
   }
 
   checks
+}
+
+fn lineups(fixture: Fixture) -> List<Text> {
+  sheet = fixture.sheet else return []
+  sheet.home_lineup + sheet.away_lineup
 }
 
 // The season so far, as it looks under the rulings so far.
@@ -98,10 +108,10 @@ fn Record.new(season: Season, rulings: [Ruling], take known: KnownBans) -> Recor
 
 // Notes what this record says of the players who are about to be fielded.
 fn Record.note_lineups(edit self, occasion: Occasion, fixture: Fixture, index: RulingIndex) {
-  sheet = fixture.sheet else return
   @replay.known.judged.add((occasion, fixture.id))
   suspended = @replay.suspensions.players()
-  for player in sheet.home_lineup + sheet.away_lineup {
+  for player in lineups(fixture) {
+    if occasion is :kickoff and not index.is_judged_at_kickoff(player, fixture.kickoff) { continue }
     if not suspended.has(player) {
       if @reprieves.behind(player) is some(chain) {
         @replay.known.reprieves[(occasion, fixture.id, player)] = chain

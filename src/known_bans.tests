@@ -102,6 +102,14 @@ test "a clearance, an annulment or good faith is reported ahead of the closing" 
   expect closed_verdicts(season) == "M4 good_faith, M5 good_faith"
 }
 
+test "a clearance that doesn't cover her ban is reported only if nothing else excuses her" {
+  season = comeback([clear(5, "a1"), annul(48, "M2")])
+  expect listed_verdicts(season) == `M4 cleared_at_kickoff("R5"), M5 forfeit`
+  expect verdicts(season) == "M4 good_faith, M5 forfeit"
+  expect closed_verdicts(season) == "M4 closed, M5 forfeit"
+  expect listed_verdicts(comeback(season.rulings + [annul(60, "M4")])) == "M4 annulled, M5 forfeit"
+}
+
 test "a ban that follows from the sheets costs a closed match, even if it was annulled for a time" {
   fixtures = [played(1, "A", "B", cards: [red("C1", "a1")]), played(2, "A", "C")]
   expect closed_verdicts(season_of(fixtures, [set_ban(60, "C1", 3)])) == "M2 forfeit"

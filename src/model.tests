@@ -205,11 +205,16 @@ fn Model.verdict(
     grounds.add_all(then.why_not_free(player, fixture.kickoff) else return "closed")
   }
 
-  if clearance_held(@season, player, fixture.kickoff) is some(id) {
+  // With no later ruling, this is how it stood at kickoff too.
+  if @season.rulings.any(ruling => ruling.issued >= fixture.kickoff) {
     then = model_at(@season, fixture.kickoff, fixture.kickoff - 1ms)
-    grounds.add_all(
-      then.why_not_free(player, fixture.kickoff) else return "cleared_at_kickoff(\"{id}\")"
-    )
+    held = clearance_held(@season, player, fixture.kickoff)
+    if then.why_not_free(player, fixture.kickoff) is some(reasons) {
+      if held is not none { grounds.add_all(reasons) }
+    } else {
+      if held is some(id) { return "cleared_at_kickoff(\"{id}\")" }
+      grounds.add(:no_clearance(player, Moment.epoch(), fixture.kickoff))
+    }
   }
 
   rests_on.add_all(grounds)

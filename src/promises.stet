@@ -277,7 +277,7 @@ pub spec fn excuses_for_cause(code: Code, rulings: [Ruling], outcome: Outcome) -
   opaque
   every appearance in outcome.appearances {
     match appearance.verdict {
-      :cleared(id) => any ruling in rulings {
+      :cleared(id) | :cleared_at_kickoff(id) => any ruling in rulings {
         ruling.id == id and clears(rulings, ruling, appearance.player, outcome.kickoff)
       }
       :annulled => outcome.result is :annulled

@@ -1,6 +1,7 @@
 // Goes through a season one match at a time, under one set of rulings.
 import ./bookings { Booking, YellowTally }
 import ./chains { RulingIndex }
+import ./clearances { held_clearance }
 import ./closings { has_closed }
 import ./code { Code }
 import ./known_bans { KnownBans }
@@ -38,6 +39,9 @@ pub type Verdict =
   | good_faith
   | closed    // She was free to play under the rulings that were issued by the match's closing.
   | annulled  // The match has no result to forfeit.
+  // This clearance doesn't cover all her bans as they now stand. But she held it at kickoff, and
+  // was free to play under the rulings that were issued before then.
+  | cleared_at_kickoff(ruling: Text)
 
 // A suspended player who missed her team's match. If the match counts, `served` names the card
 // whose ban it went towards.
@@ -188,6 +192,11 @@ fn Replay.verdict(self, player: Str, fixture: Fixture) -> Verdict {
 
   if has_closed(@code, @rulings, fixture) and not @known.has(:closing, fixture.id, player) {
     return :closed
+  }
+
+  if not @known.has(:kickoff, fixture.id, player)
+      and held_clearance(@rulings, player, fixture.kickoff) is some(ruling) {
+    return :cleared_at_kickoff(ruling)
   }
 
   :forfeit

@@ -143,7 +143,19 @@ test "a clearance protects a player if it's in force at kickoff" {
   expect verdict_in_m4([clear(each(40, 41), "a1")]) == :forfeit
   expect verdict_in_m4([clear(35, "a1"), revoke(39, "R35")]) == :forfeit
   expect verdict_in_m4([clear(39, "a2")]) == :forfeit
-  expect verdict_in_m4([clear(9, "a1")]) == :forfeit
+  expect verdict_in_m4([clear(9, "a1"), annul(39, "M2")]) == :forfeit
+}
+
+test "a clearance from before her card protects her only from a ruling that comes after kickoff" {
+  expect verdict_in_m4([clear(9, "a1"), annul(40, "M2")]) == :cleared_at_kickoff("R9")
+  expect verdict_in_m4([clear(9, "a1"), revoke(40, "R9")]) == :cleared_at_kickoff("R9")
+  expect verdict_in_m4([clear(9, "a1"), revoke(39, "R9")]) == :forfeit
+
+  // It's the latest that she held.
+  expect verdict_in_m4([clear(8, "a1"), clear(7, "a1"), clear(9, "a1"), revoke(39, "R9")])
+    == :cleared_at_kickoff("R8")
+  expect verdict_in_m4([clear(9, "a1"), Ruling { ..clear(9, "a1"), id: "K9" }])
+    == :cleared_at_kickoff("K9")
 }
 
 test "a clearance that has the same time as a match covers that match's cards" {

@@ -145,7 +145,7 @@ fn card_text(offense: Offense, card: Str) -> Text { "{offense.name.replace("_", 
 fn verdict_text(verdict: Verdict) -> Text {
   "played while suspended, " + match verdict {
     :forfeit => "which forfeits the match"
-    :cleared(ruling) => "but was cleared by {ruling}"
+    :cleared(ruling) | :cleared_at_kickoff(ruling) => "but was cleared by {ruling}"
     :good_faith => "but in good faith"
     :closed => "but the match had closed"
     :annulled => "but the match is annulled"

@@ -83,7 +83,7 @@ fn Reprieves.protection(
 
     // Good faith, or the match's closing, may protect her in any case. But a protest could move the
     // closing to a time when she wasn't free.
-    if known.is_surely_free(:kickoff, fixture.id, player) { continue }
+    if @code.good_faith_protects and known.is_surely_free(:kickoff, fixture.id, player) { continue }
     if known.is_surely_free(:closing, fixture.id, player)
         and index.about_closing(outcome).is_empty() {
       continue

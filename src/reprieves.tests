@@ -67,6 +67,18 @@ test "a clearance is named if the club's good faith rests on it" {
   expect named(season) == "R15 R99"
 }
 
+test "a clearance from before her card is named if she was free at kickoff, and so is its revocation" {
+  between = [played(2, "A", "C", out: ["a1"])]
+  expect named(comeback(between, [clear(5, "a1"), annul(60, "M2")])) == "R5 R99"
+  expect named(comeback(between, [clear(5, "a1"), revoke(6, "R5"), annul(60, "M2")]))
+    == "R5 R6 R60 R99"
+  expect named(comeback(between, [clear(5, "a1"), revoke(6, "R5"), annul(25, "M2")])) == "R25 R99"
+
+  // Without R15, she wouldn't have been free.
+  expect named(comeback([], [clear(5, "a1"), rescind(15, "C1"), revoke(60, "R15")]))
+    == "R5 R15 R60 R99"
+}
+
 test "a yellow that could be a second, or complete an accumulation, depends on both" {
   fixtures = [
     played(1, "A", "B", cards: [yellow("Y1", "a1")]),

@@ -310,6 +310,7 @@ test "the random seasons reach every verdict, and forfeits that cause others" {
     .flat_map(revision => revision.outcomes)
     .flat_map(outcome => outcome.appearances.map(appearance => appearance.verdict))
   expect verdicts.has(:forfeit) and verdicts.has(:good_faith) and verdicts.has(:annulled)
+  expect verdicts.any(verdict => verdict is :cleared_at_kickoff(_))
   expect verdicts.has(:closed) and verdicts.any(verdict => verdict is :cleared(_))
   expect revisions
     .flat_map(revision => revision.changes)
