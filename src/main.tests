@@ -502,6 +502,17 @@ test "a player who is cleared for all her fixtures, but no longer, misses none" 
   })
 }
 
+test "a player has a line if her clearance comes too late for her next fixture" with scenarios {
+  var season = with_more_fixtures()
+  season.rulings.push(issued_on("R3", "2026-11-25", clear(0, "Ana")))
+  with_tool(() => {
+    expect returns_in(season) == ["Ana: {misses_m7}", "Bea: {misses_m7}"]
+
+    season.rulings.push(issued_on("R4", "2026-11-05", set_ban(0, "C1", 3)))
+    expect returns_in(season) == ["Ana: {misses_m7}", "Bea: {misses_m7}"]
+  })
+}
+
 // This is the season with three more fixtures, under other rulings than the example's.
 fn ruled(rulings: [Ruling]) -> Season { Season { ..with_more_fixtures(), rulings: copy rulings } }
 
