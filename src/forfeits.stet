@@ -10,7 +10,7 @@ import ./promises {
   former_result, has_every_lineup, has_no_repeats, has_unique_names, honors_clearances, in_force,
   is_accounted_for, is_due_result, is_owed, lists_the_changes, lists_the_missing_sheets,
   lists_the_protests, names_the_chain, pays_off_by_the_code, points_from, result_has_a_record,
-  result_is_accounted_for, serves_by_the_code, unserved,
+  result_is_accounted_for, serves_by_the_code, unserved, warns_of_every_miss,
 }
 import ./replay { Outcome, Replay, replay }
 import ./results { Game, Result }
@@ -166,8 +166,18 @@ pub fn revise(season: Season, since: Season? = none) -> Revision fails Problem {
     }
   }
 
-  // Everyone with a ban that no clearance covers has one line on her return, and nobody else has.
+  // Everyone with a match to miss, or a ban that no clearance covers, has one line on her return,
+  // and nobody else has.
   claim if succeeds { lists_the_returns(result.returns, result.bans) }
+  claim if succeeds {
+    warns_of_every_miss(
+      result.returns,
+      season.rulings,
+      replay(season, RulingIndex.new(season)).suspensions.bans,
+      after_every_sheet(season.last_played(), result.outcomes),
+    )
+  }
+
   claim if succeeds {
     left = replay(season, RulingIndex.new(season)).suspensions.bans
     result.bans.size == left.size and every at, ban in left {

@@ -476,10 +476,11 @@ test "the returns to play agree with the model" (seed: u64) {
   var rng = random.new(seed)
   for season in [random_season(edit rng), forward_season(edit rng), forward_season(edit rng)] {
     model = final_model(season)
-    players = season.players
-      .map(player => player.name)
-      .filter(player => model.why_not_free(player, end_of_time()) is not none)
-    expect revise(season).returns == players.sorted().map(player => model.return_of(player))
+    players = season.players.map(player => player.name).filter(player => model.owes(player))
+    expect revise(season).returns
+      == players.sorted().map(player => model.return_of(player)).filter(plan => {
+        plan.misses != [] or model.why_not_free(plan.player, end_of_time()) is not none
+      })
   }
 }
 

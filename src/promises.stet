@@ -615,13 +615,18 @@ pub spec fn is_covered(rulings: [Ruling], ban: Ban) -> Bool {
   }
 }
 
-// Each player with a ban that's shown with no clearance is listed once, in order, and nobody else.
-pub spec fn lists_the_returns(returns: [ReturnToPlay], bans: [BanToServe]) -> Bool {
-  returns.all_distinct(plan => plan.player)
-    and returns.map(plan => plan.player).is_sorted()
-    and every player: Text {
-      returns.any(plan => plan.player == player)
-        == bans.any(ban => ban.player == player and ban.cleared_by is none)
+// Each player with a ban that's shown with no clearance is listed, and otherwise only one with a
+// ban who misses a match. They're listed once each, in order.
+pub spec fn lists_the_returns(plans: [ReturnToPlay], bans: [BanToServe]) -> Bool {
+  plans.all_distinct(plan => plan.player)
+    and plans.map(plan => plan.player).is_sorted()
+    and every ban in bans {
+      ban.cleared_by is not none or plans.any(plan => plan.player == ban.player)
+    }
+    and every plan in plans {
+      any ban in bans {
+        ban.player == plan.player and (ban.cleared_by is none or plan.misses.size > 0)
+      }
     }
 }
 
@@ -645,14 +650,51 @@ pub spec fn is_hers(coming: [Outcome], player: Text, named: ComingMatch) -> Bool
   }
 }
 
-// She has never been cleared, and none of her coming matches is already awarded.
+// None of her coming matches is already awarded.
+pub spec fn has_no_award(coming: [Outcome], player: Text) -> Bool {
+  every outcome in coming {
+    outcome.result is :unplayed
+      or outcome.result is :annulled
+      or not outcome.absences.any(absence => absence.player == player)
+  }
+}
+
+// She has never been cleared, and has no award to allow for.
 pub spec fn is_plain_case(rulings: [Ruling], coming: [Outcome], player: Text) -> Bool {
   not rulings.any(ruling => ruling.decision is :clear(clear) and clear.player == player)
-    and every outcome in coming {
-      outcome.result is :unplayed
-        or outcome.result is :annulled
-        or not outcome.absences.any(absence => absence.player == player)
+    and has_no_award(coming, player)
+}
+
+// One of these matches of hers kicks off when no clearance covers one of these bans of hers.
+pub spec fn has_match_to_miss(
+  rulings: [Ruling],
+  bans: [Ban],
+  coming: [Outcome],
+  player: Text,
+) -> Bool {
+  any outcome in coming {
+    awaits(outcome, player) and any ban in bans {
+      ban.player == player and not any ruling in rulings {
+        clears(rulings, ruling, player, outcome.kickoff) and ban.earned_at <= ruling.issued
+      }
     }
+  }
+}
+
+// A player is told to sit out exactly if she has a match to miss. This leaves out one who has an
+// award to allow for, since that may serve her ban first.
+pub spec fn warns_of_every_miss(
+  plans: [ReturnToPlay],
+  rulings: [Ruling],
+  bans: [Ban],
+  coming: [Outcome],
+) -> Bool {
+  every player: Text {
+    if has_no_award(coming, player) {
+      plans.any(plan => plan.player == player and plan.misses.size > 0)
+        == has_match_to_miss(rulings, bans, coming, player)
+    }
+  }
 }
 
 // She misses her next matches, as many as she owes, and is back for the one after.

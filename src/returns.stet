@@ -3,6 +3,7 @@
 import ./forfeits { BanToServe }
 import ./promises {
   after_every_sheet, is_plain_case, left_to_serve, lists_the_returns, looks_ahead, unserved,
+  warns_of_every_miss,
 }
 import ./replay { Outcome, Replay }
 import ./season { Season }
@@ -23,6 +24,13 @@ pub data ComingMatch { fixture: Text, team: Text }
 // those that the replay left.
 pub fn returns_to_play(season: Season, replayed: Replay, bans: [BanToServe]) -> List<ReturnToPlay> {
   claim lists_the_returns(result, bans)
+  claim warns_of_every_miss(
+    result,
+    season.rulings,
+    replayed.suspensions.bans,
+    after_every_sheet(season.last_played(), replayed.outcomes),
+  )
+
   claim every plan in result {
     looks_ahead(
       plan,

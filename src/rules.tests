@@ -10,6 +10,7 @@ import ./random_seasons {
 }
 import ./replay { Verdict }
 import ./report { report }
+import ./returns { ReturnToPlay }
 import ./season { Player, Score, Season, Sheet }
 
 fn seasons(seed: u64, count: Int = 5) -> List<Season> {
@@ -260,7 +261,7 @@ fn verdicts_if_she_skips(take season: Season, name: Str, skipped: [Text]) -> Map
   verdicts
 }
 
-test "a club that follows her line forfeits nothing, and rests her no more than it must" (
+test "a club that follows the report forfeits nothing, and rests her no more than it must" (
   seed: u64,
 ) {
   var rng = random.new(seed)
@@ -270,7 +271,11 @@ test "a club that follows her line forfeits nothing, and rests her no more than 
     // These could excuse an appearance that she had no right to.
     season.code.good_faith_protects = false
     season.code.protest_days = none
-    for plan in revise(season).returns {
+    revision = revise(season)
+    for player in Set.of(revision.bans.map(ban => ban.player)) {
+      // A player with no line plays in everything.
+      plan = revision.returns.first_where(each => each.player == player)
+        else ReturnToPlay { player }
       misses = plan.misses.map(missed => missed.fixture)
       expect verdicts_if_she_skips(season, plan.player, misses)
         .values()
