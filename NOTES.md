@@ -1,8 +1,7 @@
 # Notes
 
 ## Open questions about the spec
-1. **Should `Return to play` name a coming fixture that's already awarded or annulled?** Here it doesn't, since there's no match to sit out or to come back for. A walkover that the code counts still serves one match of her ban when its turn comes, so `misses` can be shorter than the ban.
-2. **What if a clearance is issued or revoked after a coming fixture's kickoff?** Here she has a line exactly if `Bans still to serve` shows a ban of hers with no clearance, which goes by all the rulings. So a clearance that's dated after her next fixture takes her line away, though it doesn't cover that fixture. Within a line, each fixture goes by the clearances at its own kickoff, and she's taken to play wherever she's free to. So `back for` is the first after the last that she misses, and if she misses none, the line is just `Ana: back for M7 (Harriers)`.
+None.
 
 ## Rules that must always hold
 1. A suspension is served only in a match that the code counts: one that the player sat out or, if the code says so, one that her own appearance forfeited. It never shrinks in any other way than that, or a ruling.
@@ -15,7 +14,7 @@
 8. With `--since`, no result differs from the last revision without being listed, whatever was edited.
 9. A warning changes no result, fine or ban.
 10. No player forfeits a closed match that she was free to play in under the rulings issued by its closing.
-11. Every player who has a ban to serve that no clearance covers has exactly one line under `Return to play`, and nobody else has one.
+11. Every player who has a coming fixture to miss, or a ban to serve that no clearance covers, has exactly one line under `Return to play`, and nobody else has one.
 
 ## Other rules
 - A clearance covers every ban from a match that kicked off no later than it was issued, in every match that kicks off after it, until the league revokes it. It doesn't cover a later card. But any clearance that she holds at kickoff, even one from before all her cards, protects her from the rulings that come after that kickoff, as README.md says. Revoking it never reaches back to a match that has kicked off. It doesn't cancel the ban either, so the league has to revoke it to make her serve, even after a ruling that lengthens the ban.
@@ -46,6 +45,9 @@
 - A change that names no ruling says `No ruling: this follows from the records.` with `--since`. Without it, the line ends `from the match sheets.`
 - A missing sheet's suspended players include those who are cleared to play. Their names, and those under `Return to play`, are ordered by code point, so capitals come first and accented letters last.
 - `Return to play` takes it that each fixture she misses is played on its date and stands, and that she serves nothing in one whose sheet is missing.
+- `Return to play` doesn't name a coming fixture that's already awarded or annulled. A walkover that the code counts still serves one match of her ban when its turn comes, so `misses` can be shorter than the ban.
+- Under `Return to play`, each fixture goes by her bans as they now stand and the clearances at its own kickoff, and she's taken to play wherever she's free to. So `back for` is the first after the last that she misses, and if she misses none, the line is just `Ana: back for M7 (Harriers)`. It doesn't count on her being excused because a ruling is dated after that kickoff.
+- `Bans still to serve` shows a clearance that nothing revokes, whatever its date. So a player can be `cleared to play` there, and still miss a fixture that kicks off before her clearance.
 - A change names every ruling on the cards and matches that it rests on, including settled and revoked ones. If there's none, as when a player ignores a red card, it just traces the forfeit to the card. It doesn't say which record was edited.
 - Where a forfeit pays off a ban, a suspension also rests on whatever excused her earlier appearances during it.
 - A forfeit by a player who was free to play under the rulings issued before kickoff names all her earlier clearances, with their revocations.

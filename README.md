@@ -27,7 +27,7 @@ The report opens with `Sheets missing` if a fixture has no result, though it kic
 
 If any protests aren't revoked, `Protests` comes just before the table, and says of each that its match `is still open` or `was protested too late`. The library returns them as `protests`.
 
-The report ends with `Return to play` if anyone has a ban to serve that no clearance covers. Each such player has one line, in order of name, and the library returns them as `returns`:
+The report ends with `Return to play` if anyone has a coming fixture to miss, or a ban to serve that no clearance covers. Each such player has one line, in order of name, and the library returns them as `returns`:
 
     Ana: misses M7 (Harriers), M8 (Harriers); back for M9 (Harriers)
     Bea: misses M7 (Harriers); no return is scheduled
@@ -35,7 +35,7 @@ The report ends with `Return to play` if anyone has a ban to serve that no clear
 
 - A fixture is coming if it kicks off after the latest sheet. It's hers if she's with one of its teams at its kickoff, and that team is the one in brackets.
 - `misses` lists those that she has to sit out, in order of kickoff, and `back for` is the first that she's then free to play in, if she gets no more cards. If her fixtures run out first, `no return is scheduled`.
-- She needn't sit out a ban that a clearance covers.
+- She needn't sit out a ban that a clearance covers at that fixture's kickoff. One that's dated later is no help.
 - A fixture that's already awarded or annulled isn't named, though a walkover that the code counts serves one match.
 - If a match that she misses is postponed, or ends in a way that the code doesn't count, her return can move. So go by the latest report.
 
@@ -123,7 +123,7 @@ These rules are proved of every revision that `revise` returns, apart from the g
 - **Chains.** A change names every ruling on its match, with protests and revocations. If a player forfeits the match, or used to, it also names those on the cards that suspended her and on the matches that she missed without serving. If one of those was itself forfeited by a player, it names the rulings behind that too, however far back they go.
 - **Fines.** Exactly the fines that are newly owed are charged, at today's amounts. Exactly those that are no longer owed are refunded, at the last revision's amounts. Each goes to the right club, and none is listed twice.
 - **Missing sheets.** Exactly the fixtures that have no result and kicked off no later than the latest sheet are listed, in order of kickoff, each with its teams' suspended players in order of name.
-- **Return to play.** Exactly the players who are left with a ban that no clearance in force covers have a line, once each and in order of name. It names only her own coming fixtures that have no result, each with her team at the time, and she misses no more than she has left to serve. If she has never been cleared and none of her coming fixtures is awarded, she misses exactly her next ones until her bans are served, and is back for the one after, if there is one.
+- **Return to play.** Every player who is left with a ban that no clearance in force covers has a line, and anyone else has one only if it has her miss a fixture. They're listed once each, in order of name. Unless one of her coming fixtures is awarded, a player is told to sit out exactly if one that has no result kicks off when no clearance covers a ban of hers. A line names only her own coming fixtures that have no result, each with her team at the time, and she misses no more than she has left to serve. If she has never been cleared and none of her coming fixtures is awarded, she misses exactly her next ones until her bans are served, and is back for the one after, if there is one.
 
 These are the gaps. The proofs take each of these answers as given, so a mistake in one could reach the results, fines, bans and returns without breaking a proof. They're only tested:
 
@@ -141,7 +141,7 @@ These are tested on random seasons, with late sheets, deadlines, protests, payin
 - A ruling that's named bears on the match, under some choice of the rulings. This is tried on a fixed sample with no deadline, protests or paying off, and has rare exceptions: about one change in 3,000 names a ruling that might have spared a player and in fact couldn't have mattered. With those, it's only tried on examples.
 - Records are refused if the rulings leave a player with a card too many, and accepted once that's put right.
 - The bans say exactly who would forfeit her next match by playing in it, so long as that match is dated after every sheet and ruling.
-- When the coming fixtures are played out, a player who sits out just those on her line forfeits nothing, and would forfeit any of them by coming back for it.
+- When the coming fixtures are played out, a player who sits out just those on her line, or none if she has no line, forfeits nothing. She would forfeit any of them by coming back for it, unless she's excused because a ruling is dated after it.
 - Where good faith protects, or she held a clearance, a ruling that came after kickoff never makes a player forfeit a match that she was free to play in.
 - No player forfeits a closed match that she was free to play in under the rulings issued by its closing, and the closing excuses nobody else.
 - Results, verdicts, bans and what's paid off them, the returns to play, the table, the warnings, the changes and the fines agree with a separate, plain model.

@@ -2,8 +2,8 @@
 // for.
 import ./forfeits { BanToServe }
 import ./promises {
-  after_every_sheet, is_plain_case, left_to_serve, lists_the_returns, looks_ahead, unserved,
-  warns_of_every_miss,
+  after_every_sheet, has_match_to_miss, has_no_award, is_plain_case, left_to_serve,
+  lists_the_returns, looks_ahead, unserved, warns_of_every_miss,
 }
 import ./replay { Outcome, Replay }
 import ./season { Season }
@@ -20,9 +20,11 @@ pub data ReturnToPlay {
 // A fixture that kicks off after the latest sheet, and the team that the player is with by then.
 pub data ComingMatch { fixture: Text, team: Text }
 
-// Returns one for each player with a ban that no clearance covers, in order of name. `bans` are
-// those that the replay left.
+// Returns one for each player with a match to miss, or a ban that no clearance covers, in order of
+// name. `bans` are those that the replay left.
 pub fn returns_to_play(season: Season, replayed: Replay, bans: [BanToServe]) -> List<ReturnToPlay> {
+  proved require bans.map(ban => ban.player) == replayed.suspensions.bans.map(ban => ban.player)
+
   claim lists_the_returns(result, bans)
   claim warns_of_every_miss(
     result,
@@ -42,16 +44,29 @@ pub fn returns_to_play(season: Season, replayed: Replay, bans: [BanToServe]) -> 
 
   last_played = season.last_played()
   coming = replayed.outcomes.filter(outcome => last_played is some(last) and outcome.kickoff > last)
-  players =
-    Set.of(bans.filter(ban => ban.cleared_by is none).map(ban => ban.player)).keys().sorted()
+  players = replayed.suspensions.players().sorted()
   prove players.all_distinct(player => player)
-  prove every player: Text {
-    players.has(player) == bans.any(ban => ban.player == player and ban.cleared_by is none)
+  prove every player: Text { players.has(player) == bans.any(ban => ban.player == player) }
+  prove every ban in replayed.suspensions.bans { players.has(ban.player) }
+  plans = players.map(player => return_to_play(season, coming, replayed.suspensions, player))
+  prove plans.map(plan => plan.player) == players
+  prove warns_of_every_miss(plans, season.rulings, replayed.suspensions.bans, coming)
+
+  prove every plan in plans { bans.any(ban => ban.player == plan.player) }
+  prove every b in 0..plans.size {
+    every a in 0..b { plans[a].player < plans[b].player }
   }
 
-  returns = players.map(player => return_to_play(season, coming, replayed.suspensions, player))
-  prove returns.map(plan => plan.player) == players
-  returns
+  listed = plans.filter(plan => {
+    not plan.misses.is_empty()
+      or bans.any(ban => ban.player == plan.player and ban.cleared_by is none)
+  })
+
+  prove every b in 0..listed.size {
+    every a in 0..b { listed[a].player < listed[b].player }
+  }
+
+  listed
 }
 
 // Her bans outlast the replay, so it has her absent from every coming fixture of hers.
@@ -64,6 +79,9 @@ fn return_to_play(
   spec owed = left_to_serve(suspensions.bans, player)
 
   claim result.player == player and looks_ahead(result, season.rulings, coming, owed)
+  claim if has_no_award(coming, player) {
+    (result.misses.size > 0) == has_match_to_miss(season.rulings, suspensions.bans, coming, player)
+  }
 
   var left = copy suspensions, plan = ReturnToPlay { player }
   for at, outcome in coming {
@@ -71,6 +89,12 @@ fn return_to_play(
     invariant 0 <= left_to_serve(left.bans, player) <= owed - plan.misses.size
     invariant if is_plain_case(season.rulings, coming[..at], player) {
       left_to_serve(left.bans, player) == owed - plan.misses.size
+    }
+
+    invariant if has_no_award(coming[..at], player) {
+      (plan.misses.size > 0)
+          == has_match_to_miss(season.rulings, suspensions.bans, coming[..at], player)
+        and (plan.misses.size > 0 or left.bans == suspensions.bans)
     }
 
     absence = outcome.absences.first_where(each => each.player == player) else continue

@@ -87,11 +87,14 @@ test "each fixture goes by the clearances at its own kickoff" {
   expect outlook(sent_off([clear(11, "a1"), revoke(20, "R11")])) == "a1 misses M3 M4, back for M5"
   expect outlook(sent_off([clear(25, "a1"), revoke(35, "R25")])) == "a1 misses M2 M4, back for M5"
   expect outlook(sent_off([clear(11, "a1"), revoke(55, "R11")])) == "a1 misses, back for M2"
-  expect outlook(sent_off([clear(25, "a1")])) == ""
+  expect outlook(sent_off([clear(each(20, 25), "a1")])) == "a1 misses M2, back for M3"
+  expect outlook(sent_off([clear(11, "a1"), revoke(25, "R11"), clear(35, "a1")]))
+    == "a1 misses M3, back for M4"
 }
 
 test "a clearance counts even if it's dated the last moment that there is" {
   ruling = Ruling { ..clear(11, "a1"), issued: day(11) + Duration.from_ms(Int.max_value()) }
   expect ruling.issued + 1s == ruling.issued
-  expect outlook(sent_off([ruling])) == ""
+  expect revise(sent_off([ruling])).bans.map(ban => ban.cleared_by else "none") == ["R11"]
+  expect outlook(sent_off([ruling])) == "a1 misses M2 M3, back for M4"
 }
