@@ -4,7 +4,8 @@ import ./bookings { Offense }
 import ./fines { Fine }
 import ./forfeits { MissingSheet, revise }
 import ./random_seasons {
-  appealed_season, forward_season, misbooked_season, partly_settled, random_season,
+  appealed_season, early_annulment_season, forward_season, misbooked_season, partly_settled,
+  random_season,
 }
 import ./results { Forfeit, Result }
 import ./returns { ComingMatch, ReturnToPlay }
@@ -83,6 +84,23 @@ pub fn excess_cards(take season: Season) -> List<(Text, Card)> {
   season.code.good_faith_protects = false
   season.code.protest_days = none
   final_model(season).excess
+}
+
+// Returns each fixture that has a sheet, and the ruling from before its kickoff that annuls it.
+pub fn lost_sheets(season: Season) -> List<(Text, Text)> {
+  rulings = in_force(season, end_of_time())
+  season.fixtures.filter_map(fixture => {
+    latest = try rulings.last_where(ruling => match ruling.decision {
+      :annul(it) => it.fixture == fixture.id
+      :forfeit(it) => it.fixture == fixture.id
+      :amend_score(it) => it.fixture == fixture.id
+      else => false
+    })
+
+    is_lost =
+      fixture.sheet is not none and latest.decision is :annul(_) and latest.issued < fixture.kickoff
+    if is_lost { (fixture.id, latest.id) } else { none }
+  })
 }
 
 fn in_force(season: Season, time: Moment) -> List<Ruling> {
@@ -502,6 +520,16 @@ test "records are refused exactly if the rulings leave a player a card too many"
     } else {
       expect messages == []
     }
+  }
+}
+
+test "records are refused exactly if a sheet is annulled from before its kickoff" (seed: u64) {
+  var rng = random.new(seed)
+  for _ in 0..3 {
+    season = early_annulment_season(edit rng)
+    expect refusal(season) == lost_sheets(season).first().map(((fixture, ruling)) => {
+      "{fixture}: it has a sheet, but {ruling} annulled it before its kickoff (enter a replay as a new fixture)"
+    })
   }
 }
 

@@ -584,6 +584,19 @@ pub spec fn has_every_lineup(season: Season) -> Bool {
   }
 }
 
+// A sheet is only set aside by a ruling that came once its match had kicked off. An earlier one
+// can't have been about that match.
+pub spec fn loses_no_sheet(season: Season) -> Bool {
+  rulings = in_force(season.rulings)
+  every fixture in season.fixtures {
+    if fixture.sheet is not none and status_under(rulings, fixture.id) is :annulled {
+      any ruling in rulings {
+        ruling.decision is :annul(it) and it.fixture == fixture.id and fixture.kickoff <= ruling.issued
+      }
+    }
+  }
+}
+
 // The match has no result, though one that kicked off no earlier has a sheet.
 pub spec fn is_overdue(fixtures: [Fixture], outcome: Outcome) -> Bool {
   outcome.result is :unplayed and any fixture in fixtures {

@@ -1,7 +1,7 @@
 // Refuses records that contradict each other. A misspelled name would otherwise hide an ineligible
 // player, and a match that's entered twice would serve a ban twice.
 import ./bookings { YellowTally }
-import ./promises { carries_on, has_every_lineup, has_unique_cards, has_unique_names }
+import ./promises { carries_on, has_every_lineup, has_unique_cards, has_unique_names, loses_no_sheet }
 import ./rulings { Docket, Ruling }
 import ./season { Card, Fixture, Player, Season, Side }
 
@@ -65,6 +65,7 @@ Problem is Shown {
 
 pub fn validate(season: Season) fails Problem {
   claim if succeeds { has_unique_names(season) and has_every_lineup(season) }
+  claim if succeeds { loses_no_sheet(season) }
 
   teams = index(:team, season.teams, team => team)
   players = index(:player, season.players, player => player.name)
