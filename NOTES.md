@@ -15,6 +15,7 @@ None.
 9. A warning changes no result, fine or ban.
 10. No player forfeits a closed match that she was free to play in under the rulings issued by its closing.
 11. Every player who has a coming fixture to miss, or a ban to serve that no clearance covers, has exactly one line under `Return to play`, and nobody else has one.
+12. No sheet is set aside by an annulment from before its kickoff.
 
 ## Other rules
 - A clearance covers every ban from a match that kicked off no later than it was issued, in every match that kicks off after it, until the league revokes it. It doesn't cover a later card. But any clearance that she holds at kickoff, even one from before all her cards, protects her from the rulings that come after that kickoff, as README.md says. Revoking it never reaches back to a match that has kicked off. It doesn't cancel the ban either, so the league has to revoke it to make her serve, even after a ruling that lengthens the ban.
@@ -35,13 +36,14 @@ None.
 - A ruling that's issued at the very moment of a kickoff comes after it. Of two rulings with the same time, the one listed later wins. The report gives a ruling's date in UTC.
 - Of `annul`, `forfeit` and `amend_score` on one match, the latest decides how it stands, so an amended score reinstates an annulled match. A suspended player still forfeits a match whose score was amended, or that was awarded to her team.
 - A rescinded card stays rescinded until that ruling is revoked, whatever else is ruled about it. A revocation can't be revoked: the league issues the ruling again.
+- If a match is annulled more than once, only the latest annulment in force has to come after the kickoff of its sheet.
 - If both teams forfeit, the score is 0-0, and both get the points and the fine for a forfeit.
 - A club pays one fine for a forfeited match, however many players or rulings caused it. It pays none for an appearance that's protected, or in an annulled match. A card whose offense changes is refunded and charged afresh.
 - A clearance protects a player under every code. It doesn't stop a ruling from declaring the match forfeited.
 - The library has no clock, so a match that's awarded ahead of its date is in the table at once. If the code counts it, it serves a player's ban only once she has no earlier match to come. A match is to come if it has no result and is dated after every sheet, so a postponed one needs its new date.
 - A match that's awarded or annulled has a result, so its sheet isn't missing, and with `--since` it keeps its teams.
 - With `--since`, a sheet's score, lineups and cards may be corrected, and a player whom nothing names may be dropped. A ruling isn't altered by being listed elsewhere. If both files are contradictory, LAST's trouble is reported first.
-- LAST is checked as any records are, so one with an empty lineup or a card too many has to be corrected first. What that correction itself changes isn't listed or fined. For an empty lineup, naming a player in LAST who had no ban keeps its results as they were.
+- LAST is checked as any records are, so one with an empty lineup, a card too many or a lost replay has to be corrected first. What that correction itself changes isn't listed or fined. For an empty lineup, naming a player in LAST who had no ban keeps its results as they were. For a replay that was entered on the annulled fixture, annulling that fixture again in both files, after the replay's kickoff, does the same.
 - A change that names no ruling says `No ruling: this follows from the records.` with `--since`. Without it, the line ends `from the match sheets.`
 - A missing sheet's suspended players include those who are cleared to play. Their names, and those under `Return to play`, are ordered by code point, so capitals come first and accented letters last.
 - `Return to play` takes it that each fixture she misses is played on its date and stands, and that she serves nothing in one whose sheet is missing.

@@ -61,6 +61,7 @@ Start from [examples/season.json](examples/season.json). Times are RFC 3339, nam
 
 - **`players`** have a `name` and a `team`, and may have `transfers`, each `{"to": TEAM, "at": TIME}`. A ban follows the player.
 - **`fixtures`** have a `sheet` once they're played, with the score, the lineups and the cards. A lineup is everyone who was named, substitutes included, and an empty one is refused. Enter a sending-off for two yellows as the two yellows, with no red.
+- **Enter a replay as a new fixture,** and leave the annulled one as it was. The records are refused if a fixture has a sheet, and the ruling that leaves it annulled was issued before its kickoff. An overwritten sheet can't be noticed if the kickoff isn't moved.
 - **`settled`**: this is for running without `--since`. Once you've acted on a report, set `"settled": true` on every sheet and ruling that it covered. The next report gives the changes and fines since then. With nothing settled, every fine is still to charge. The marks can't see an edit. A late one to a settled record, the code, a kickoff or a transfer can change results without their being listed or fined, and a later report can then refund a fine that was never charged. So use `--since` where you can.
 - **`rulings`** have an `id`, the time they were `issued`, and a `decision`. Where two conflict, the later one wins.
 
@@ -109,6 +110,7 @@ These rules are proved of every revision that `revise` returns, apart from the g
 
 - **Order.** Every fixture is replayed, in the order of the kickoffs.
 - **Lineups.** Every sheet names somebody for each team.
+- **Replays.** A match with a sheet is annulled only if an annulment in force was issued no earlier than its kickoff.
 - **Cards.** Bans come only from cards on the sheets. The sheet says whose card it is and the code says how long its ban is, unless a ruling in force says otherwise. A card is dropped only if it's rescinded, or voided with its match.
 - **Suspended players.** At each match, exactly the players with matches to serve are found, whether they played or missed their team's match.
 - **Serving.** A player serves one match for each match that she misses and the code counts. With `forfeit_serves_ban`, she also serves one for each match that she forfeits by playing. A walkover doesn't count while she has an earlier match still to come. Her total left to serve is exactly what her cards brought, less those matches.
@@ -139,7 +141,7 @@ These are tested on random seasons, with late sheets, deadlines, protests, payin
 - Over runs of revisions with `--since`, and edits to the code, kickoffs, transfers, sheets and fixtures in between, the changes are exactly the results that differ from the report before, and each club's ledger comes to what it owes. With the marks, the ledger is kept while sheets and rulings come in one at a time.
 - A change comes out the same if the rulings that it doesn't name are struck from the records, and from LAST, so long as what's left isn't refused. This is what checks that a chain has the clearances, the rulings on a player's other yellows, those behind good faith, a closing or a ban that was paid off, and those that kept a forfeit from happening.
 - A ruling that's named bears on the match, under some choice of the rulings. This is tried on a fixed sample with no deadline, protests or paying off, and has rare exceptions: about one change in 3,000 names a ruling that might have spared a player and in fact couldn't have mattered. With those, it's only tried on examples.
-- Records are refused if the rulings leave a player with a card too many, and accepted once that's put right.
+- Records are refused if the rulings leave a player with a card too many, and accepted once that's put right. They're refused for a sheet that's dated after its annulment, and for no other annulment.
 - The bans say exactly who would forfeit her next match by playing in it, so long as that match is dated after every sheet and ruling.
 - When the coming fixtures are played out, a player who sits out just those on her line, or none if she has no line, forfeits nothing. She would forfeit any of them by coming back for it, unless she's excused because a ruling is dated after it.
 - Where good faith protects, or she held a clearance, a ruling that came after kickoff never makes a player forfeit a match that she was free to play in.

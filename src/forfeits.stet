@@ -9,8 +9,8 @@ import ./promises {
   describes, excuses_for_cause, explains, finds_absences, finds_appearances, forfeits_for_cause,
   former_result, has_every_lineup, has_no_repeats, has_unique_names, honors_clearances, in_force,
   is_accounted_for, is_due_result, is_owed, lists_the_changes, lists_the_missing_sheets,
-  lists_the_protests, loses_no_sheet, names_the_chain, pays_off_by_the_code, points_from, result_has_a_record,
-  result_is_accounted_for, serves_by_the_code, unserved, warns_of_every_miss,
+  lists_the_protests, loses_no_sheet, names_the_chain, pays_off_by_the_code, points_from,
+  result_has_a_record, result_is_accounted_for, serves_by_the_code, unserved, warns_of_every_miss,
 }
 import ./replay { Outcome, Replay, replay }
 import ./results { Game, Result }

@@ -4,7 +4,7 @@ import ./code { Money }
 import ./fines { Fine }
 import ./forfeits { Revision, revise }
 import ./league { settle, without }
-import ./model { excess_cards, final_model }
+import ./model { excess_cards, final_model, lost_sheets }
 import ./random_seasons { edited, mixed_season, partly_settled }
 import ./results { Result }
 import ./season { Season }
@@ -73,6 +73,7 @@ test "the rulings that a change names are enough to bring it about, given the ed
     for struck in [unnamed][..] + unnamed.map(ruling => List.filled(1, ruling)) {
       (before, after) = (without(last, struck), without(season, struck))
       if excess_cards(before) + excess_cards(after) != [] { continue }  // They'd be refused.
+      if lost_sheets(before) + lost_sheets(after) != [] { continue }    // So would these.
 
       expect changed(revise(after, since: before)).has((change.fixture, change.was, change.now))
     }

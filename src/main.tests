@@ -589,6 +589,21 @@ test "a replay that's entered on the annulled fixture is refused" with scenarios
   })
 }
 
+test "a lost replay that was acted on can be put right, with its fines" with scenarios {
+  var last = with_more_fixtures(), season = with_more_fixtures()
+  last.fixtures[1] = replay_as("M2")
+  season.fixtures.push(replay_as("M10"))
+  with_tool(() => {
+    expect run_since(season, last) == refused(1, "LAST: {lost_replay}")
+
+    again = issued_on("R3", "2026-11-08", annul(0, "M2"))
+    last.rulings.push(again)
+    season.rulings.push(again)
+    expect upshot(run_since(season, last))
+      == [[m5_forfeited], ["Ospreys: 20.00 to pay", "Harriers: 95.00 to pay"], ["none"]]
+  })
+}
+
 test "a fixture with no sheet may be annulled ahead of its date" with scenarios {
   var season = with_more_fixtures()
   season.rulings.push(issued_on("R3", "2026-11-05", annul(0, "M7")))

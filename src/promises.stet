@@ -591,7 +591,9 @@ pub spec fn loses_no_sheet(season: Season) -> Bool {
   every fixture in season.fixtures {
     if fixture.sheet is not none and status_under(rulings, fixture.id) is :annulled {
       any ruling in rulings {
-        ruling.decision is :annul(it) and it.fixture == fixture.id and fixture.kickoff <= ruling.issued
+        ruling.decision is :annul(it)
+          and it.fixture == fixture.id
+          and fixture.kickoff <= ruling.issued
       }
     }
   }

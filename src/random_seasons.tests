@@ -134,7 +134,8 @@ pub fn misbooked_season(edit rng: Rng) -> Season {
   season
 }
 
-// Makes a season in which a few matches are annulled around their kickoffs, and then ruled on again.
+// Makes a season in which a few matches are annulled around their kickoffs, and then ruled on
+// again.
 pub fn early_annulment_season(edit rng: Rng) -> Season {
   var season = random_season(edit rng)
   for fixture in season.fixtures {
@@ -143,7 +144,8 @@ pub fn early_annulment_season(edit rng: Rng) -> Season {
     (id, issued) = ("V{fixture.id}", days(fixture.kickoff) + pick(edit rng, [-10, -5, 0]))
     season.rulings.push(Ruling { ..annul(issued, fixture.id), id })
     later = issued + 5 * rng.below(4)
-    next = pick(edit rng, [annul(later, fixture.id), award(later, fixture.id, :home), revoke(later, id)])
+    next =
+      pick(edit rng, [annul(later, fixture.id), award(later, fixture.id, :home), revoke(later, id)])
     if rng.chance(0.6) { season.rulings.push(Ruling { ..next, id: "U{fixture.id}" }) }
   }
 

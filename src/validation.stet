@@ -1,8 +1,10 @@
 // Refuses records that contradict each other. A misspelled name would otherwise hide an ineligible
 // player, and a match that's entered twice would serve a ban twice.
 import ./bookings { YellowTally }
-import ./promises { carries_on, has_every_lineup, has_unique_cards, has_unique_names, loses_no_sheet }
-import ./rulings { Docket, Ruling }
+import ./promises {
+  carries_on, has_every_lineup, has_unique_cards, has_unique_names, loses_no_sheet,
+}
+import ./rulings { Docket, Ruling, unrevoked }
 import ./season { Card, Fixture, Player, Season, Side }
 
 pub type Problem =
@@ -21,6 +23,7 @@ pub type Problem =
   | too_early(ruling: Text, subject: Text)
   | not_played(ruling: Text, fixture: Text)
   | revokes_revocation(ruling: Text)
+  | annulled_before_kickoff(fixture: Text, ruling: Text)
   | in_last(Problem)  // The trouble is in the records that were last acted on.
   | gone(kind: Kind, name: Text)
   | sheet_gone(fixture: Text)
@@ -53,6 +56,10 @@ Problem is Shown {
       :revokes_revocation(ruling) => {
         "{ruling}: a revocation can't be revoked, so issue the first ruling again"
       }
+      :annulled_before_kickoff(fixture, ruling) => {
+        "{fixture}: it has a sheet, but {ruling} annulled it before its kickoff "
+          + "(enter a replay as a new fixture)"
+      }
       :in_last(problem) => "LAST: {problem}"
       :gone(kind, name) => "{name}: this {kind.name} was in the last records, and is gone"
       :sheet_gone(fixture) => "{fixture}: its sheet was in the last records, and is gone"
@@ -83,6 +90,7 @@ pub fn validate(season: Season) fails Problem {
   subjects = Subjects { players, fixtures, cards, rulings }
   for ruling in season.rulings { subjects.validate_ruling(ruling) }
   validate_bookings(season)
+  validate_annulments(season)
 }
 
 // Checks the records that were last acted on, and that the season has kept what came of them.
@@ -194,6 +202,24 @@ fn validate_bookings(season: Season) {
       if hers.size > 2 or hers.count(other => other.offense is not :yellow) > 1 {
         fail Problem.too_many_cards_by_ruling(booking.player, fixture.id)
       }
+    }
+  }
+}
+
+// A sheet that's dated after its annulment is a replay's, which would count for nothing.
+fn validate_annulments(season: Season) {
+  claim if succeeds { loses_no_sheet(season) }
+
+  docket = Docket.new(season.rulings)
+  rulings = unrevoked(season.rulings)
+  for fixture in season.fixtures {
+    if fixture.sheet is none or docket.order(fixture.id).status is not :annulled { continue }
+
+    latest = rulings.last_where(
+      ruling => ruling.decision is :annul(it) and it.fixture == fixture.id
+    ) else panic("a ruling annulled it")
+    if latest.precedes(fixture.kickoff) {
+      fail Problem.annulled_before_kickoff(fixture.id, latest.id)
     }
   }
 }

@@ -85,6 +85,18 @@ test "a ruling is about something that exists by then" {
     == "R13: a revocation can't be revoked, so issue the first ruling again"
 }
 
+test "a sheet is refused if the ruling that leaves it annulled came before its kickoff" {
+  refused =
+    "M1: it has a sheet, but R9 annulled it before its kickoff (enter a replay as a new fixture)"
+  expect ruling_refusal([annul(9, "M1")]) == refused
+  expect ruling_refusal([annul(9, "M1"), annul(8, "M1")]) == refused
+  expect ruling_refusal([annul(9, "M1"), annul(11, "M1"), revoke(12, "R11")]) == refused
+
+  later =
+    each(annul(10, "M1"), award(10, "M1", :home), amend_score(10, "M1", 0, 0), revoke(10, "R9"))
+  expect ruling_refusal([later, annul(9, "M1")]) == "accepted"
+}
+
 fn card_refusal(cards: [Card], rulings: [Ruling] = []) -> Text {
   refusal(season_of([played(1, "A", "B", out: ["a3"], cards: cards)], rulings))
 }
