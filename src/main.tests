@@ -620,6 +620,26 @@ test "a replay that's entered as a new fixture earns points and serves bans" wit
   })
 }
 
+// Cleo is sent off in M5 for two yellows, C6 and C7.
+fn bans_for_two_yellows(rulings: [Ruling]) -> List<Text> {
+  var season = ruled(rulings)
+  for id in ["C6", "C7"] { add_card(edit season.fixtures[4], yellow(id, "Cleo")) }
+  headlines(run_on(season), "Bans still to serve")
+}
+
+test "a ban that's set on either of two yellows is the sending-off's one ban" with scenarios {
+  lifted = issued_on("R1", "2026-11-05", set_ban(0, "C6", 0))
+  doubled = issued_on("R1", "2026-11-05", set_ban(0, "C6", 2))
+  with_tool(() => {
+    expect bans_for_two_yellows([lifted]) == ["none"]
+    expect bans_for_two_yellows([doubled]) == ["Cleo: 2 matches for C7"]
+    expect bans_for_two_yellows([doubled, issued_on("R2", "2026-11-03", set_ban(0, "C7", 3))])
+      == ["Cleo: 2 matches for C7"]
+    expect bans_for_two_yellows([doubled, issued_on("R2", "2026-11-06", rescind(0, "C7"))])
+      == ["Cleo: 2 matches for C6"]
+  })
+}
+
 fn report_lines(season: Season) -> List<Text> {
   report(revise(season)).lines().map(line => "{line.trim()}")
 }
