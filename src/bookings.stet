@@ -1,6 +1,6 @@
 // Works out which cards stand, and the ban that each one brings.
 import ./code { AnnulledCards, Code }
-import ./promises { books_the_cards, is_booking_of, is_voided, status_under }
+import ./promises { bans_once_for_yellows, books_the_cards, is_booking_of, is_voided, status_under }
 import ./rulings { Docket }
 import ./season { Card, Fixture, Side }
 
@@ -18,6 +18,7 @@ pub fn YellowTally.new() -> YellowTally { YellowTally {} }
 // Returns the cards that stand in this match, and counts the yellow ones. Call it in match order.
 pub fn YellowTally.book(edit self, code: Code, docket: Docket, fixture: Fixture) -> List<Booking> {
   claim books_the_cards(code, docket.applied, fixture, result)
+  claim bans_once_for_yellows(result)
 
   sheet = fixture.sheet else return []
   is_annulled = docket.order(fixture.id).status is :annulled

@@ -5,7 +5,7 @@ import ./closings { is_too_late }
 import ./fines { Adjustments, Fine, adjustments, fines_for }
 import ./grounds { Step, grounds }
 import ./promises {
-  after_every_sheet, is_covered, lists_the_returns, looks_ahead, books_the_cards, carries_on,
+  after_every_sheet, bans_once_for_yellows, is_covered, lists_the_returns, looks_ahead, books_the_cards, carries_on,
   describes, excuses_for_cause, explains, finds_absences, finds_appearances, forfeits_for_cause,
   former_result, has_every_lineup, has_no_repeats, has_unique_names, honors_clearances, in_force,
   is_accounted_for, is_due_result, is_owed, lists_the_changes, lists_the_missing_sheets,
@@ -107,6 +107,11 @@ pub fn revise(season: Season, since: Season? = none) -> Revision fails Problem {
           and books_the_cards(season.code, in_force(season.rulings), fixture, outcome.bookings)
       }
     }
+  }
+
+  // Two yellows in one match bring one ban at most, whatever the rulings say.
+  claim if succeeds {
+    every outcome in result.outcomes { bans_once_for_yellows(outcome.bookings) }
   }
 
   // Everyone with matches to serve is found, whether she played or missed her team's match, and

@@ -5,7 +5,7 @@ import ./fines { Fine }
 import ./forfeits { MissingSheet, revise }
 import ./random_seasons {
   appealed_season, early_annulment_season, forward_season, misbooked_season, partly_settled,
-  random_season,
+  random_season, two_yellows_season,
 }
 import ./results { Forfeit, Result }
 import ./returns { ComingMatch, ReturnToPlay }
@@ -341,8 +341,14 @@ fn Model.book(edit self, fixture: Fixture, sheet: Sheet, is_annulled: Bool) {
       }
     }
 
+    // A sending-off for two yellows has one ban, which is listed under the second.
     for ruling in @rulings {
-      if ruling.decision is :set_ban(it) and it.card == card.id { left = it.matches }
+      :set_ban(it) = ruling.decision else continue
+      if is_second {
+        if it.card == hers[0].id or it.card == hers[1].id { left = it.matches }
+      } else if it.card == card.id and (card.color == :red or hers.size == 1) {
+        left = it.matches
+      }
     }
 
     has_just_paid = @paid_off.any(paid => paid.starts_with("{fixture.id} {card.player} "))
@@ -429,8 +435,13 @@ fn Model.standings(self) -> List<Row> {
 
 test "results, verdicts, bans, warnings and the table agree with the model" (seed: u64) {
   var rng = random.new(seed)
-  for round in 0..7 {
-    season = if round < 5 { random_season(edit rng) } else { appealed_season(edit rng) }
+  for round in 0..8 {
+    season = match round {
+      0..=4 => random_season(edit rng)
+      5..=6 => appealed_season(edit rng)
+      else => two_yellows_season(edit rng)
+    }
+
     model = final_model(season)
     revision = revise(season)
 

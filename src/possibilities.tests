@@ -2,7 +2,7 @@ import random
 import ./league {
   annul, played, reassign, red, replayed, rescind, revoke, season_of, set_ban, yellow,
 }
-import ./random_seasons { random_season, struck_at_random }
+import ./random_seasons { random_season, struck_at_random, two_yellows_season }
 import ./season { Season }
 
 fn possible_bookings(season: Season) -> List<Booking> {
@@ -36,8 +36,8 @@ test "no choice of rulings brings a longer ban, and with no rulings the bans are
   seed: u64,
 ) {
   var rng = random.new(seed)
-  for _ in 0..5 {
-    season = random_season(edit rng)
+  for round in 0..7 {
+    season = if round < 5 { random_season(edit rng) } else { two_yellows_season(edit rng) }
     possible = possible_bookings(season)
     for ban in bans(struck_at_random(edit rng, season, [])) {
       expect possible.any(

@@ -408,6 +408,19 @@ pub spec fn books_the_cards(
     }
 }
 
+// However many yellows a player has in one match, only one of them bans her.
+pub spec fn bans_once_for_yellows(bookings: [Booking]) -> Bool {
+  every later in 0..bookings.size {
+    every earlier in 0..later {
+      bookings[earlier].player != bookings[later].player
+        or not is_ban_for_yellows(bookings[earlier])
+        or not is_ban_for_yellows(bookings[later])
+    }
+  }
+}
+
+pub spec fn is_ban_for_yellows(booking: Booking) -> Bool { booking.offense is not :red and booking.ban > 0 }
+
 spec fn has_culprit(appearances: [Appearance], side: Side) -> Bool {
   any appearance in appearances { appearance.side == side and appearance.verdict is :forfeit }
 }
@@ -511,6 +524,7 @@ pub spec fn follows_the_rules(
     and serves_by_the_code(code.served_in, last_played, earlier, fixture, outcome)
     and pays_off_by_the_code(code, outcome.appearances)
     and books_the_cards(code, in_force(rulings), fixture, outcome.bookings)
+    and bans_once_for_yellows(outcome.bookings)
 }
 
 // The club owes this fine for this match: at the tariff, for a card that stands or for a forfeit.

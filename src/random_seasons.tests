@@ -285,6 +285,38 @@ pub fn appealed_season(edit rng: Rng) -> Season {
   partly_settled(edit rng, season)
 }
 
+// Makes a season with few cards, most of them pairs of yellows, and many rulings on those. Some set
+// a ban on one of the two, and others break the pair up or make a new one.
+pub fn two_yellows_season(edit rng: Rng) -> Season {
+  var season = sparse_season(edit rng)
+  var rulings = List<Ruling>()
+  for edit fixture in season.fixtures {
+    edit sheet = fixture.sheet else continue
+    for card in copy sheet.cards {
+      if rng.chance(0.2) { continue }
+
+      teammates = sheet.lineup(sheet.side_of(card.player))
+      pair = [yellow(card.id, card.player), yellow("{card.id}+", card.player)]
+      for _ in 0..rng.below(4) {
+        (id, issued) = (pick(edit rng, pair).id, days(fixture.kickoff) + pick(edit rng, [5, 15, 90]))
+        ruling = match rng.below(6) {
+          0 => rescind(issued, id)
+          1 => reassign(issued, id, pick(edit rng, teammates))
+          else => set_ban(issued, id, up_to(edit rng, 3))
+        }
+
+        rulings.push(Ruling { ..ruling, id: "Y{rulings.size}" })
+      }
+
+      sheet.cards.retain(other => other.id != card.id)
+      sheet.cards += pair
+    }
+  }
+
+  season.rulings += rulings
+  partly_settled(edit rng, put_right(season, day(300)))
+}
+
 // Makes the records of a season that's under way, in which some later matches are already awarded.
 pub fn unfinished_season(edit rng: Rng) -> Season {
   var season = hindsight_season(edit rng)

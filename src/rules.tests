@@ -6,7 +6,7 @@ import ./league { replayed, reserve, settle, without }
 import ./model { clearance_held, closes_at, excess_cards }
 import ./random_seasons {
   appealed_season, closing_season, forward_season, hindsight_season, mixed_season, random_season,
-  sparse_season, struck_at_random, unfinished_season,
+  sparse_season, struck_at_random, two_yellows_season, unfinished_season,
 }
 import ./replay { Verdict }
 import ./report { report }
@@ -32,11 +32,12 @@ test "a ruling is named by every result that would be different without it" (see
 
 test "the rulings that a change names are enough to bring it about" (seed: u64) {
   var rng = random.new(seed)
-  season = match each(0..5) {
+  season = match each(0..6) {
     0 => mixed_season(edit rng)
     1 => hindsight_season(edit rng)
     2 => closing_season(edit rng)
     3 => appealed_season(edit rng)
+    4 => two_yellows_season(edit rng)
     else => sparse_season(edit rng)
   }
 
