@@ -16,6 +16,7 @@ None.
 10. No player forfeits a closed match that she was free to play in under the rulings issued by its closing.
 11. Every player who has a coming fixture to miss, or a ban to serve that no clearance covers, has exactly one line under `Return to play`, and nobody else has one.
 12. No sheet is set aside by an annulment from before its kickoff.
+13. Two yellows in one match bring one ban at most, whichever of them the rulings name.
 
 ## Other rules
 - A clearance covers every ban from a match that kicked off no later than it was issued, in every match that kicks off after it, until the league revokes it. It doesn't cover a later card. But any clearance that she holds at kickoff, even one from before all her cards, protects her from the rulings that come after that kickoff, as README.md says. Revoking it never reaches back to a match that has kicked off. It doesn't cancel the ban either, so the league has to revoke it to make her serve, even after a ruling that lengthens the ban.
@@ -30,7 +31,7 @@ None.
 - A match serves one match of one ban. That's the player's oldest ban that no clearance covers, or else her oldest.
 - Any absence from a match that counts serves a ban, even if the ban was only imposed on her later. Matches served for a card that's then rescinded earn no credit.
 - The two yellows of a sending-off don't count towards an accumulation. If one is rescinded, the other does. The count never resets during a season.
-- The ban for two yellows belongs to the one that's listed second, so `set_ban` has to name that one. A ban that a ruling set stays with its card, even if the other yellow is rescinded.
+- Two yellows make a sending-off even if a ruling moved one to her, or an annulment voids the first. So a ban that's set on either is still its ban. A yellow that's followed by a red keeps a ban of its own.
 - Cards in a forfeited match stand.
 - An annulment puts right a card too many only if the code voids the card with its match. Two sendings-off that both stand are refused, even if one is a second yellow whose first is void.
 - A ruling that's issued at the very moment of a kickoff comes after it. Of two rulings with the same time, the one listed later wins. The report gives a ruling's date in UTC.

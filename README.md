@@ -71,7 +71,7 @@ Start from [examples/season.json](examples/season.json). Times are RFC 3339, nam
 | `forfeit` | `fixture`, `by` (`home`, `away` or `both`) | Declares a forfeit, even of a match that wasn't played |
 | `amend_score` | `fixture`, `score` | Replaces the score |
 | `rescind` | `card` | Strikes the card, with its ban and its fine |
-| `set_ban` | `card`, `matches` | Replaces the card's automatic ban |
+| `set_ban` | `card`, `matches` | Replaces the card's automatic ban. While two yellows make a sending-off, the latest that's set on either is its one ban, and is listed under the second. If the pair is broken up, each card keeps only a ban that was set on it |
 | `reassign` | `card`, `player` | Moves the card to a teammate. The records are refused if all the rulings in force leave a player with two reds or three cards in a match |
 | `clear` | `player` | Lets her play in spite of bans from earlier matches, until it's revoked |
 | `protest` | `fixture` | Decides nothing, but keeps the match open until it's revoked, if it's issued by the match's ordinary closing |
@@ -111,7 +111,7 @@ These rules are proved of every revision that `revise` returns, apart from the g
 - **Order.** Every fixture is replayed, in the order of the kickoffs.
 - **Lineups.** Every sheet names somebody for each team.
 - **Replays.** A match with a sheet is annulled only if an annulment in force was issued no earlier than its kickoff.
-- **Cards.** Bans come only from cards on the sheets. The sheet says whose card it is and the code says how long its ban is, unless a ruling in force says otherwise. A card is dropped only if it's rescinded, or voided with its match.
+- **Cards.** Bans come only from cards on the sheets. The sheet says whose card it is and the code says how long its ban is, unless a ruling in force says otherwise. A card is dropped only if it's rescinded, or voided with its match. A player's yellows in one match bring one ban at most, and a second yellow has the latest ban that's set on it or on her other one.
 - **Suspended players.** At each match, exactly the players with matches to serve are found, whether they played or missed their team's match.
 - **Serving.** A player serves one match for each match that she misses and the code counts. With `forfeit_serves_ban`, she also serves one for each match that she forfeits by playing. A walkover doesn't count while she has an earlier match still to come. Her total left to serve is exactly what her cards brought, less those matches.
 - **Clearances.** A player who holds a clearance at kickoff never causes a forfeit, unless she was banned in a match that kicked off after the clearance.
@@ -140,7 +140,7 @@ These are tested on random seasons, with late sheets, deadlines, protests, payin
 
 - Over runs of revisions with `--since`, and edits to the code, kickoffs, transfers, sheets and fixtures in between, the changes are exactly the results that differ from the report before, and each club's ledger comes to what it owes. With the marks, the ledger is kept while sheets and rulings come in one at a time.
 - A change comes out the same if the rulings that it doesn't name are struck from the records, and from LAST, so long as what's left isn't refused. This is what checks that a chain has the clearances, the rulings on a player's other yellows, those behind good faith, a closing or a ban that was paid off, and those that kept a forfeit from happening.
-- A ruling that's named bears on the match, under some choice of the rulings. This is tried on a fixed sample with no deadline, protests or paying off, and has rare exceptions: about one change in 3,000 names a ruling that might have spared a player and in fact couldn't have mattered. With those, it's only tried on examples.
+- A ruling that's named bears on the match, under some choice of the rulings. This is tried on a fixed sample with no deadline, protests or paying off, and has rare exceptions: about one change in 2,000 names a ruling that might have spared a player and in fact couldn't have mattered. With those, it's only tried on examples.
 - Records are refused if the rulings leave a player with a card too many, and accepted once that's put right. They're refused for a sheet that's dated after its annulment, and for no other annulment.
 - The bans say exactly who would forfeit her next match by playing in it, so long as that match is dated after every sheet and ruling.
 - When the coming fixtures are played out, a player who sits out just those on her line, or none if she has no line, forfeits nothing. She would forfeit any of them by coming back for it, unless she's excused because a ruling is dated after it.

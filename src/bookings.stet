@@ -1,6 +1,9 @@
 // Works out which cards stand, and the ban that each one brings.
 import ./code { AnnulledCards, Code }
-import ./promises { bans_once_for_yellows, books_the_cards, is_booking_of, is_voided, status_under }
+import ./promises {
+  bans_once_for_yellows, books_the_cards, is_ban_for_yellows, is_booking_of, is_due_ban,
+  is_other_yellow, is_voided, status_under,
+}
 import ./rulings { Docket }
 import ./season { Card, Fixture, Side }
 
@@ -41,27 +44,60 @@ pub fn YellowTally.book(edit self, code: Code, docket: Docket, fixture: Fixture)
 
     invariant every booking in bookings { cards[..index].any(done => done.id == booking.card) }
     invariant if ids_differ { bookings.all_distinct(booking => booking.card) }
+    invariant bans_once_for_yellows(bookings)
+    invariant every booking in bookings {
+      if is_ban_for_yellows(booking) {
+        yellows(cards[..index], booking.player) >= min(2, yellows(cards, booking.player))
+          and yellows(cards[..index], booking.player) >= 1
+      }
+    }
 
     offense = offense_of(card, cards[..index])
     if is_annulled and not survives_annulment(code.annulled_cards, offense) { continue }
 
-    automatic_ban: u32 = match offense {
-      :red => code.bans.red
-      :second_yellow => code.bans.second_yellow
-      // The two yellows of a sending-off are punished by its ban, and don't count again.
-      :yellow => if yellows(cards, card.player) == 1 { @count(code, card.player) } else { 0 }
+    ban = @ban_for(code, docket, cards, card, offense)
+    side = sheet.side_of(card.player)
+    booking = Booking { card: card.id, player: card.player, side, offense, ban }
+    prove if ids_differ and offense is :yellow {
+      (yellows(cards, card.player) > 1)
+        == cards.any(other => other.id != card.id and is_her_yellow(other, card.player))
     }
 
-    bookings.push(Booking {
-      card: card.id,
-      player: card.player,
-      side: sheet.side_of(card.player),
-      offense,
-      ban: docket.ban_for(card.id) else automatic_ban,
-    })
+    prove if ids_differ {
+      cards.any(other => other.id != card.id and is_her_yellow(other, card.player))
+        == sheet.cards.any(other => is_other_yellow(docket.applied, other, booking))
+    }
+
+    prove if ids_differ { is_due_ban(code.bans, docket.applied, sheet.cards, booking) }
+    bookings.push(booking)
   }
 
   bookings
+}
+
+// Returns the ban that one of a match's standing cards brings, and counts it if it's a lone yellow.
+fn YellowTally.ban_for(
+  edit self,
+  code: Code,
+  docket: Docket,
+  cards: [Card],
+  card: Card,
+  offense: Offense,
+) -> u32 {
+  match offense {
+    :red => docket.ban_for(card.id) else code.bans.red
+    :second_yellow => {
+      first = cards.first_where(other => is_her_yellow(other, card.player))
+        else panic("this is her second")
+      docket.ban_for_either(first.id, card.id) else code.bans.second_yellow
+    }
+    // The two yellows of a sending-off are punished by its one ban, and don't count again.
+    :yellow if yellows(cards, card.player) > 1 => 0
+    :yellow => {
+      automatic_ban = @count(code, card.player)
+      docket.ban_for(card.id) else automatic_ban
+    }
+  }
 }
 
 // Counts one yellow card, and returns the ban that it brings.
@@ -72,9 +108,11 @@ fn YellowTally.count(edit self, code: Code, player: Str) -> u32 {
   if count % rule.yellows == 0 { rule.matches } else { 0 }
 }
 
-fn yellows(cards: [Card], player: Str) -> Int {
-  cards.count(card => card.player == player and card.color is :yellow)
+pub fn is_her_yellow(card: Card, player: Str) -> Bool {
+  card.player == player and card.color is :yellow
 }
+
+fn yellows(cards: [Card], player: Str) -> Int { cards.count(card => is_her_yellow(card, player)) }
 
 fn offense_of(card: Card, earlier: [Card]) -> Offense {
   match card.color {

@@ -42,6 +42,26 @@ test "a ruling changes a card's ban or its player" {
   expect booked(matches, [rescind(11, "C1"), revoke(12, "R11")]) == "C1 a1 2"
 }
 
+test "a sending-off has the latest ban that's set on either yellow, until the pair is broken up" {
+  matches: List<List<Card>> = [[yellow("Y1", "a1"), yellow("Y2", "a1")]]
+  both = [set_ban(12, "Y1", 2), set_ban(11, "Y2", 3)][..]
+  expect booked(matches, both) == "Y1 a1 0, Y2 a1 2"
+  expect booked(matches, both + [Ruling { ..set_ban(12, "Y2", 4), id: "S12" }])
+    == "Y1 a1 0, Y2 a1 4"
+  expect booked(matches, both + [revoke(13, "R12")]) == "Y1 a1 0, Y2 a1 3"
+  expect booked(matches, both + [annul(13, "M1")]) == "Y2 a1 2"
+  expect booked(matches, both + [rescind(13, "Y1")]) == "Y2 a1 3"
+  expect booked(matches, both + [reassign(13, "Y2", "a2")]) == "Y1 a1 2, Y2 a2 3"
+
+  apart: List<List<Card>> = [[yellow("Y1", "a2"), yellow("Y2", "a1")]]
+  expect booked(apart, both + [reassign(13, "Y1", "a1")]) == "Y1 a1 0, Y2 a1 2"
+}
+
+test "a yellow before a red keeps a ban of its own" {
+  expect booked([[yellow("Y1", "a1"), red("C1", "a1")]], [set_ban(11, "Y1", 1)])
+    == "Y1 a1 1, C1 a1 2"
+}
+
 test "the code says which cards survive an annulment" {
   matches: List<List<Card>> = [[yellow("Y1", "a1"), yellow("Y2", "a1"), red("C1", "b1")]]
   rule = each(AnnulledCards.all)

@@ -5,12 +5,13 @@ import ./closings { is_too_late }
 import ./fines { Adjustments, Fine, adjustments, fines_for }
 import ./grounds { Step, grounds }
 import ./promises {
-  after_every_sheet, bans_once_for_yellows, is_covered, lists_the_returns, looks_ahead, books_the_cards, carries_on,
-  describes, excuses_for_cause, explains, finds_absences, finds_appearances, forfeits_for_cause,
-  former_result, has_every_lineup, has_no_repeats, has_unique_names, honors_clearances, in_force,
-  is_accounted_for, is_due_result, is_owed, lists_the_changes, lists_the_missing_sheets,
-  lists_the_protests, loses_no_sheet, names_the_chain, pays_off_by_the_code, points_from,
-  result_has_a_record, result_is_accounted_for, serves_by_the_code, unserved, warns_of_every_miss,
+  after_every_sheet, bans_once_for_yellows, is_covered, lists_the_returns, looks_ahead,
+  books_the_cards, carries_on, describes, excuses_for_cause, explains, finds_absences,
+  finds_appearances, forfeits_for_cause, former_result, has_every_lineup, has_no_repeats,
+  has_unique_names, honors_clearances, in_force, is_accounted_for, is_due_result, is_owed,
+  lists_the_changes, lists_the_missing_sheets, lists_the_protests, loses_no_sheet, names_the_chain,
+  pays_off_by_the_code, points_from, result_has_a_record, result_is_accounted_for,
+  serves_by_the_code, unserved, warns_of_every_miss,
 }
 import ./replay { Outcome, Replay, replay }
 import ./results { Game, Result }

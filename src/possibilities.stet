@@ -1,5 +1,5 @@
 // What the cards and the matches could come to, if any of the rulings were struck from the records.
-import ./bookings { Booking, Offense }
+import ./bookings { Booking, Offense, is_her_yellow }
 import ./code { Code }
 import ./rulings { Ruling, Status }
 import ./season { Card, Fixture }
@@ -67,8 +67,8 @@ fn Possibilities.is_certain(self, card: Card) -> Bool {
   not @rescinded.has(card.id) and not @moved_to.has(card.id)
 }
 
-// A card that could bring a ban either as a first yellow or as a second is given as a first, since
-// that offense depends on more of the rulings.
+// A card that could bring a ban either as a lone yellow or as a second is given as a lone one,
+// since that offense depends on more of the rulings.
 fn Possibilities.harshest(
   edit self,
   code: Code,
@@ -81,8 +81,8 @@ fn Possibilities.harshest(
   if card.color is :red { return (:red, max(ruled, code.bans.red)) }
 
   others = (earlier + later).filter(other => is_her_yellow(other, card.player))
-  as_first = if others.any(other => @is_certain(other)) {
-    ruled
+  as_lone: u32 = if others.any(other => @is_certain(other)) {
+    0
   } else {
     can_be_voided = code.annulled_cards is not :all_stand and @statuses_of(fixture).has(:annulled)
     max(
@@ -91,13 +91,14 @@ fn Possibilities.harshest(
     )
   }
 
-  can_be_second = earlier.any(other => is_her_yellow(other, card.player))
-  as_second: u32 = if can_be_second { code.bans.second_yellow } else { 0 }
-  if as_first > 0 { (:yellow, max(as_first, as_second)) } else { (:second_yellow, as_second) }
-}
+  // A sending-off has the ban that's set on either of its yellows.
+  var as_second: u32 = 0
+  for first in earlier.filter(other => is_her_yellow(other, card.player)) {
+    as_second =
+      max(as_second, max(code.bans.second_yellow, max(ruled, @longest_bans.get(first.id) else 0)))
+  }
 
-fn is_her_yellow(card: Card, player: Str) -> Bool {
-  card.player == player and card.color is :yellow
+  if as_lone > 0 { (:yellow, max(as_lone, as_second)) } else { (:second_yellow, as_second) }
 }
 
 // Counts a yellow card, and returns the ban for an accumulation if it could complete one.

@@ -32,6 +32,12 @@ test "a yellow card that may not count leaves it open which later one brings the
   expect longest(matches, [each(rescind(40, "Y1"), annul(40, "M1"))]) == "Y2 a1 1, Y3 a1 1"
 }
 
+test "a ban that's set on the first of two yellows could be its own only if the pair could break" {
+  matches: List<List<Card>> = [[yellow("Y1", "a1"), yellow("Y2", "a1")]]
+  expect longest(matches, [set_ban(11, "Y1", 3)]) == "Y2 a1 3"
+  expect longest(matches, [set_ban(11, "Y1", 3), rescind(12, "Y2")]) == "Y1 a1 3, Y2 a1 3"
+}
+
 test "no choice of rulings brings a longer ban, and with no rulings the bans are exact" (
   seed: u64,
 ) {

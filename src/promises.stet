@@ -344,19 +344,35 @@ pub spec fn reassigned_to(rulings: [Ruling], card: Text) -> Text? {
   reassigned_to(rulings[..rulings.size - 1], card)
 }
 
-pub spec fn ruled_ban(rulings: [Ruling], card: Text) -> u32? {
+// The latest ban that's set on either card. For one card, name it twice.
+pub spec fn ruled_ban(rulings: [Ruling], card: Text, other: Text) -> u32? {
   latest = rulings.last() else return none
-  if latest.decision is :set_ban(it) and it.card == card { return it.matches }
-  ruled_ban(rulings[..rulings.size - 1], card)
+  if latest.decision is :set_ban(it) and (it.card == card or it.card == other) { return it.matches }
+  ruled_ban(rulings[..rulings.size - 1], card, other)
+}
+
+// The card is another yellow that these rulings leave the booked player with.
+pub spec fn is_other_yellow(rulings: [Ruling], card: Card, booking: Booking) -> Bool {
+  card.id != booking.card
+    and card.color is :yellow
+    and not is_rescinded(rulings, card.id)
+    and booking.player == (reassigned_to(rulings, card.id) else card.player)
 }
 
 // This leaves open which yellow is a second one, and which completes an accumulation.
-spec fn is_due_ban(bans: Bans, ruled: u32?, booking: Booking) -> Bool {
-  if ruled is some(matches) { return booking.ban == matches }
+pub spec fn is_due_ban(bans: Bans, rulings: [Ruling], cards: [Card], booking: Booking) -> Bool {
+  ruled = ruled_ban(rulings, booking.card, booking.card)
   match booking.offense {
-    :red => booking.ban == bans.red
-    :second_yellow => booking.ban == bans.second_yellow
-    :yellow => booking.ban == 0 or (bans.accumulation is some(rule) and booking.ban == rule.matches)
+    :red => booking.ban == (ruled else bans.red)
+    :second_yellow => any first in cards {
+      is_other_yellow(rulings, first, booking)
+        and booking.ban == (ruled_ban(rulings, first.id, booking.card) else bans.second_yellow)
+    }
+    :yellow => {
+      if cards.any(card => is_other_yellow(rulings, card, booking)) { return booking.ban == 0 }
+      if ruled is some(matches) { return booking.ban == matches }
+      booking.ban == 0 or (bans.accumulation is some(rule) and booking.ban == rule.matches)
+    }
   }
 }
 
@@ -373,7 +389,8 @@ pub spec fn is_booking_of(
     and booking.player == (reassigned_to(rulings, card.id) else card.player)
     and (booking.side is :home) == sheet.home_lineup.has(booking.player)
     and (booking.offense is :red) == (card.color is :red)
-    and is_due_ban(code.bans, ruled_ban(rulings, card.id), booking)
+    and (not sheet.cards.all_distinct(each => each.id)
+      or is_due_ban(code.bans, rulings, sheet.cards, booking))
 }
 
 pub spec fn is_voided(code: Code, status: Status, is_sending_off: Bool) -> Bool {
@@ -419,7 +436,9 @@ pub spec fn bans_once_for_yellows(bookings: [Booking]) -> Bool {
   }
 }
 
-pub spec fn is_ban_for_yellows(booking: Booking) -> Bool { booking.offense is not :red and booking.ban > 0 }
+pub spec fn is_ban_for_yellows(booking: Booking) -> Bool {
+  booking.offense is not :red and booking.ban > 0
+}
 
 spec fn has_culprit(appearances: [Appearance], side: Side) -> Bool {
   any appearance in appearances { appearance.side == side and appearance.verdict is :forfeit }

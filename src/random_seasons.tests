@@ -298,7 +298,8 @@ pub fn two_yellows_season(edit rng: Rng) -> Season {
       teammates = sheet.lineup(sheet.side_of(card.player))
       pair = [yellow(card.id, card.player), yellow("{card.id}+", card.player)]
       for _ in 0..rng.below(4) {
-        (id, issued) = (pick(edit rng, pair).id, days(fixture.kickoff) + pick(edit rng, [5, 15, 90]))
+        (id, issued) =
+          (pick(edit rng, pair).id, days(fixture.kickoff) + pick(edit rng, [5, 15, 90]))
         ruling = match rng.below(6) {
           0 => rescind(issued, id)
           1 => reassign(issued, id, pick(edit rng, teammates))

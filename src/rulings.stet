@@ -41,10 +41,14 @@ pub Decision is Json { tag = :member("type") }
 pub data Order { status: Status = :stands, score: Score? = none }
 pub type Status = stands | annulled | forfeited(Offender)
 
+// Of two of these, the one with the higher number was set later.
+data RuledBan { matches: u32, number: Int }
+
 pub type Docket {
   orders: Map<Text, Order> = Map(),
   rescinded: Set<Text> = Set(),
-  bans: Map<Text, u32> = Map(),
+  bans: Map<Text, RuledBan> = Map(),
+  bans_set: Int = 0,
   offenders: Map<Text, Text> = Map(),
   pub readonly applied: ProofOnly<List<Ruling>> = proof_only([]),
 }
@@ -56,7 +60,12 @@ pub type Docket {
   claim every card: Text {
     @rescinded.has(card) == is_rescinded(@applied, card)
       and @offenders.get(card) == reassigned_to(@applied, card)
-      and @bans.get(card) == ruled_ban(@applied, card)
+  }
+  claim every _, ban in @bans { ban.number < @bans_set }
+  claim every card: Text {
+    every other: Text {
+      later_ban(@bans.get(card), @bans.get(other)) == ruled_ban(@applied, card, other)
+    }
   }
 
 // Applies the rulings that haven't been revoked. Where they conflict, the latest wins. Clearances
@@ -99,7 +108,10 @@ fn Docket.apply(edit self, ruling: Ruling) {
     :forfeit(award) => @orders.get_or_insert(award.fixture, Order {}).status = :forfeited(award.by)
     :amend_score(amend) => @orders[amend.fixture] = Order { score: amend.score }
     :rescind(rescind) => @rescinded.add(rescind.card)
-    :set_ban(ban) => @bans[ban.card] = ban.matches
+    :set_ban(ban) => {
+      @bans[ban.card] = RuledBan { matches: ban.matches, number: @bans_set }
+      @bans_set += 1
+    }
     :reassign(reassign) => @offenders[reassign.card] = reassign.player
     :clear(_) | :protest(_) | :revoke(_) => {}
   }
@@ -114,4 +126,14 @@ pub fn Docket.standing(self, card: Card) -> Card? {
 }
 
 // Returns the ban that a ruling has put in place of the card's automatic one.
-pub fn Docket.ban_for(self, card: Str) -> u32? { @bans.get(card) }
+pub fn Docket.ban_for(self, card: Str) -> u32? { @bans.get(card)?.matches }
+
+// Returns the latest ban that a ruling has set on either of these cards.
+pub fn Docket.ban_for_either(self, card: Str, other: Str) -> u32? {
+  later_ban(@bans.get(card), @bans.get(other))
+}
+
+fn later_ban(a: read RuledBan?, b: read RuledBan?) -> u32? {
+  first = a else return b?.matches
+  if b is some(second) and second.number > first.number { second.matches } else { first.matches }
+}
