@@ -640,6 +640,24 @@ test "a ban that's set on either of two yellows is the sending-off's one ban" wi
   })
 }
 
+test "a change that names only old rulings says that it follows from the records" with scenarios {
+  last = ruled([
+    issued_on("R1", "2026-10-04", protest(0, "M1")),
+    issued_on("R2", "2026-10-05", revoke(0, "R1")),
+  ])
+  var season = copy last
+  if edit season.fixtures[0].sheet is some(sheet) { sheet.score = Score { home: 2, away: 4 } }
+  with_tool(() => {
+    expect news(season, last).starts_with(
+      "  M1 Harriers v Kestrels: was 4-2, now 2-4\n"
+        + "    R1 (2026-10-04) protests M1\n"
+        + "    R2 (2026-10-05) revokes R1\n"
+        + "    No new ruling: this follows from the records.\n\n"
+    )
+    expect not news(with_more_fixtures(), ruled([])).contains("No new ruling")
+  })
+}
+
 fn report_lines(season: Season) -> List<Text> {
   report(revise(season)).lines().map(line => "{line.trim()}")
 }
