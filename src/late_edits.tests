@@ -6,6 +6,7 @@ import ./forfeits { Revision, revise }
 import ./league { settle, without }
 import ./model { excess_cards, final_model, lost_sheets }
 import ./random_seasons { edited, mixed_season, partly_settled }
+import ./report { report }
 import ./results { Result }
 import ./season { Season }
 
@@ -78,6 +79,29 @@ test "the rulings that a change names are enough to bring it about, given the ed
       expect changed(revise(after, since: before)).has((change.fixture, change.was, change.now))
     }
   }
+}
+
+// Counts the changes that the report puts down to the records, and not to the league.
+fn put_down_to_the_records(revision: Revision) -> Int {
+  report(revision, is_since: true)
+    .lines()
+    .count(line => line.ends_with("this follows from the records."))
+}
+
+test "the report never puts an edit down to the league, or a new ruling to the records" (
+  seed: u64,
+) {
+  var rng = random.new(seed)
+  last = mixed_season(edit rng)
+  season = edited(edit rng, last)
+
+  // The edits are made first, and then the new rulings are entered.
+  halfway = without(season, season.rulings[last.rulings.size..])
+  if excess_cards(halfway) != [] or lost_sheets(halfway) != [] { return }  // It would be refused.
+
+  edits = revise(halfway, since: last)
+  expect put_down_to_the_records(edits) == edits.changes.size
+  expect put_down_to_the_records(revise(season, since: halfway)) == 0
 }
 
 // The rulings that a change names carry their marks, so this takes those off.
