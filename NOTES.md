@@ -45,7 +45,7 @@ None.
 - A match that's awarded or annulled has a result, so its sheet isn't missing, and with `--since` it keeps its teams.
 - With `--since`, a sheet's score, lineups and cards may be corrected, and a player whom nothing names may be dropped. A ruling isn't altered by being listed elsewhere. If both files are contradictory, LAST's trouble is reported first.
 - LAST is checked as any records are, so one with an empty lineup, a card too many or a lost replay has to be corrected first. What that correction itself changes isn't listed or fined. For an empty lineup, naming a player in LAST who had no ban keeps its results as they were. For a replay that was entered on the annulled fixture, annulling that fixture again in both files, after the replay's kickoff, does the same.
-- A change that names no ruling says `No ruling: this follows from the records.` with `--since`. Without it, the line ends `from the match sheets.`
+- A change that names no ruling says `No ruling: this follows from the records.` with `--since`. Without it, the line ends `from the match sheets.`, and there's never a line `No new ruling`, even if all of a change's rulings are settled.
 - A missing sheet's suspended players include those who are cleared to play. Their names, and those under `Return to play`, are ordered by code point, so capitals come first and accented letters last.
 - `Return to play` takes it that each fixture she misses is played on its date and stands, and that she serves nothing in one whose sheet is missing.
 - `Return to play` doesn't name a coming fixture that's already awarded or annulled. A walkover that the code counts still serves one match of her ban when its turn comes, so `misses` can be shorter than the ban.

@@ -18,6 +18,7 @@ Once you've acted on a report, keep a copy of its records, and supply it the nex
 The last revision is then what all of LAST gives, under its own code, kickoffs, transfers and sheets, and `settled` marks count for nothing in either file.
 
 - Every result that differs from it is listed, whatever was edited. A newly played match is compared with its sheet.
+- If a change names rulings and all of them were in LAST, they're followed by `No new ruling: this follows from the records.` So look for an edit or a new sheet. The library sets the change's `names_only_old_rulings`. An edit beside a new ruling isn't pointed out.
 - A fine is refunded to the club that was charged, at the amount that was charged. One whose amount has changed is refunded and charged afresh.
 - Fixtures, players and teams may be added, and a fixture with no sheet or ruling may be dropped.
 - The season is refused if a team, sheet or ruling of LAST is gone, a ruling has been altered, or a fixture that had a result has another home or away team.
@@ -121,7 +122,7 @@ These rules are proved of every revision that `revise` returns, apart from the g
 - **Results.** A match is annulled, awarded or amended as the latest ruling in force on it says, though a suspended player can still forfeit one that's awarded or amended. A forfeit has the score that the code gives. A result that stands has its latest amended score, or else its sheet's.
 - **Points.** Every team has a row in the table, and its points are the sum of what its results now earn.
 - **Continuity.** With `--since`, every team and ruling of LAST is still there, and no ruling is altered. Every match that had a result is still between the same teams, and still has a sheet if it had one, though the sheet may have been corrected.
-- **Changes.** Exactly the results that differ from the last revision are listed. A newly played match is compared with its sheet.
+- **Changes.** Exactly the results that differ from the last revision are listed. A newly played match is compared with its sheet. A change is marked as having no new ruling exactly if it names some, and all of them were in LAST.
 - **Chains.** A change names every ruling on its match, with protests and revocations. If a player forfeits the match, or used to, it also names those on the cards that suspended her and on the matches that she missed without serving. If one of those was itself forfeited by a player, it names the rulings behind that too, however far back they go.
 - **Fines.** Exactly the fines that are newly owed are charged, at today's amounts. Exactly those that are no longer owed are refunded, at the last revision's amounts. Each goes to the right club, and none is listed twice.
 - **Missing sheets.** Exactly the fixtures that have no result and kicked off no later than the latest sheet are listed, in order of kickoff, each with its teams' suspended players in order of name.
@@ -139,6 +140,7 @@ The rest of a chain, the table's other columns and its ranking, and the fixtures
 These are tested on random seasons, with late sheets, deadlines, protests, paying off and any mix of new and settled rulings:
 
 - Over runs of revisions with `--since`, and edits to the code, kickoffs, transfers, sheets and fixtures in between, the changes are exactly the results that differ from the report before, and each club's ledger comes to what it owes. With the marks, the ledger is kept while sheets and rulings come in one at a time.
+- With `--since`, every change that comes of edits alone is put down to the records, and none that comes of new rulings alone.
 - A change comes out the same if the rulings that it doesn't name are struck from the records, and from LAST, so long as what's left isn't refused. This is what checks that a chain has the clearances, the rulings on a player's other yellows, those behind good faith, a closing or a ban that was paid off, and those that kept a forfeit from happening.
 - A ruling that's named bears on the match, under some choice of the rulings. This is tried on a fixed sample with no deadline, protests or paying off, and has rare exceptions: about one change in 2,000 names a ruling that might have spared a player and in fact couldn't have mattered. With those, it's only tried on examples.
 - Records are refused if the rulings leave a player with a card too many, and accepted once that's put right. They're refused for a sheet that's dated after its annulment, and for no other annulment.

@@ -10,8 +10,8 @@ import ./promises {
   finds_appearances, forfeits_for_cause, former_result, has_every_lineup, has_no_repeats,
   has_unique_names, honors_clearances, in_force, is_accounted_for, is_due_result, is_owed,
   lists_the_changes, lists_the_missing_sheets, lists_the_protests, loses_no_sheet, names_the_chain,
-  pays_off_by_the_code, points_from, result_has_a_record, result_is_accounted_for,
-  serves_by_the_code, unserved, warns_of_every_miss,
+  notes_old_rulings, pays_off_by_the_code, points_from, result_has_a_record,
+  result_is_accounted_for, serves_by_the_code, unserved, warns_of_every_miss,
 }
 import ./replay { Outcome, Replay, replay }
 import ./results { Game, Result }
@@ -52,6 +52,8 @@ pub data Change {
   rulings: List<Ruling>,       // This is empty only if the records alone caused the change.
   grounds: List<Step>,         // These are what a player's forfeit of the match now rests on.
   former_grounds: List<Step>,  // These are what one rested on in the last revision.
+  // It names rulings, but all of them were in `since`, so it follows from the other records.
+  names_only_old_rulings: Bool = false,
 }
 
 // `cleared_by` is a clearance that covers this ban, until it's revoked. She may play only if all of
@@ -224,6 +226,11 @@ pub fn revise(season: Season, since: Season? = none) -> Revision fails Problem {
     )
   }
 
+  // A change says so if the last records had all the rulings that it names.
+  claim if succeeds {
+    every change in result.changes { notes_old_rulings(change, since?.rulings else []) }
+  }
+
   // Whatever was edited, no result of the last revision is lost or changed without being listed.
   claim if succeeds {
     every former in last_revised(season, since) {
@@ -272,7 +279,7 @@ pub fn revise(season: Season, since: Season? = none) -> Revision fails Problem {
   before = replay(last, former_index)
   after = replay(season, index)
   charged = fines_for(last.code.fines, before.outcomes)
-  changed = changes(season, index, after, last, former_index, before)
+  changed = changes(season, index, after, last, former_index, before, since?.rulings else [])
 
   prove carries_on(season, last)
   prove every at, former in before.outcomes {
@@ -353,6 +360,7 @@ fn changes(
   last: Season,
   former_index: RulingIndex,
   before: Replay,
+  old_rulings: [Ruling],
 ) -> List<Change> {
   spec fixtures = season.fixtures_in_order()
   proved require is_permutation(index.rulings, season.rulings) and index.is_complete()
@@ -363,7 +371,9 @@ fn changes(
   proved require every at, fixture in fixtures { after.outcomes[at].fixture == fixture.id }
 
   claim lists_the_changes(result, season.rulings, fixtures, before.outcomes, after.outcomes)
+  claim every change in result { notes_old_rulings(change, old_rulings) }
 
+  old_ids = Set.of(old_rulings.map(ruling => ruling.id))
   former_positions = positions(before.outcomes)
   former_chains = trace_results(former_index, last, before)
   chains = trace_results(index, season, after)
@@ -375,6 +385,8 @@ fn changes(
         explains(change, season.rulings, fixtures, before.outcomes, after.outcomes, at)
       }
     }
+
+    invariant every change in found { notes_old_rulings(change, old_rulings) }
 
     former = former_positions.get(fixture.id)
     was = as_recorded(fixture, former.map(at => before.outcomes[at].result) else :unplayed)
@@ -405,6 +417,8 @@ fn changes(
       rulings,
       grounds: grounds(after.outcomes[..position + 1]),
       former_grounds,
+      names_only_old_rulings: not rulings.is_empty()
+        and rulings.all(ruling => old_ids.has(ruling.id)),
     })
   }
 

@@ -1,6 +1,6 @@
 import ./league {
-  amend_score, annul, award, clear, day, played, reassign, red, rescind, revoke, season_of, set_ban,
-  settle, two_bans, unplayed, yellow,
+  amend_score, annul, award, clear, day, played, protest, reassign, red, rescind, revoke, season_of,
+  set_ban, settle, two_bans, unplayed, yellow,
 }
 
 // Settles the season, adds the rulings, and lists each changed result with its chain.
@@ -133,6 +133,22 @@ test "a former forfeit is traced under the kickoffs that it had" {
   [change] = revise(season, since: last).changes else panic("one result changed")
   expect change.fixture == "M3" and change.rulings == last.rulings and change.grounds == []
   expect change.former_grounds.map(step => step.fixture) == ["M2", "M3"]
+}
+
+test "a change is marked if it names only rulings that were in the last records" {
+  last = season_of([played(1, "A", "B")], [protest(11, "M1")])
+  var season = settle(Season { ..last, fixtures: [played(1, "A", "B", (0, 3))] })
+  expect revise(season, since: last).changes.map(change => change.names_only_old_rulings) == [true]
+
+  // An edit beside a new ruling isn't pointed out.
+  season.rulings.push(revoke(12, "R11"))
+  expect revise(season, since: last).changes.map(change => change.names_only_old_rulings) == [false]
+}
+
+test "without the last records, no change is marked, even if its rulings are settled" {
+  var season = two_bans([annul(60, "M2")])
+  season.rulings[0].settled = true
+  expect revise(season).changes.map(change => change.names_only_old_rulings) == [false, false]
 }
 
 test "a new match is a change only if it doesn't stand as it was played" {

@@ -915,6 +915,14 @@ pub spec fn lists_the_changes(
     }
 }
 
+// The change is marked exactly if it names a ruling, and none but these.
+pub spec fn notes_old_rulings(change: Change, former: [Ruling]) -> Bool {
+  change.names_only_old_rulings
+    == (change.rulings.size > 0 and every ruling in change.rulings {
+      any other in former { other.id == ruling.id }
+    })
+}
+
 // The match is still between the same teams, and either has the same result or is listed.
 pub spec fn is_accounted_for(former: Outcome, outcomes: [Outcome], changes: [Change]) -> Bool {
   any outcome in outcomes {

@@ -85,6 +85,8 @@ fn change_lines(change: Change, outcome: Outcome, is_since: Bool) -> List<Text> 
   if change.rulings.is_empty() {
     source = if is_since { "records" } else { "match sheets" }
     lines.push("  No ruling: this follows from the {source}.")
+  } else if change.names_only_old_rulings {
+    lines.push("  No new ruling: this follows from the records.")
   }
 
   lines += step_lines("It rests on:", change.grounds)

@@ -22,6 +22,11 @@ test "the example is revised, and contradictory records are refused" {
   last = copy season
   expect revise(season, since: last).changes == []
 
+  var retyped = copy season
+  retyped.code.forfeit_goals = 3
+  expect revise(retyped, since: last).changes.map(change => change.names_only_old_rulings)
+    == [true, true]
+
   season.fixtures[5].away = "Harriers"
   expect revise(season).returns[0] == forfeits.ReturnToPlay {
     player: "Ana",
