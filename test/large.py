@@ -1,8 +1,9 @@
 #!/usr/bin/env python3
 """Revises a large season with the built program, and checks the table against the results. Then
-it amends the code, and checks the fines since that revision. Next, it turns on the deadline and
-paying off, and makes some of the rulings protests. Last, it goes back to the middle of the season,
-and checks the returns to play against the bans and the fixtures.
+it amends the code, and checks the fines since that revision, and the cleared players without good
+faith. Next, it turns on the deadline and paying off, and makes some of the rulings protests. Last,
+it goes back to the middle of the season, and checks the returns to play against the bans and the
+fixtures.
 
 Usage: large.py [TEAMS [RULINGS]]. Every team plays every other at home and away.
 """
@@ -81,6 +82,11 @@ def revise(*options):
     return report
 
 
+def excused(report, *endings):
+    lines = report.split("Ineligible appearances\n")[1].split("\n\n")[0].splitlines()
+    return [line.split(" played ")[0] for line in lines if any(ending in line for ending in endings)]
+
+
 report = revise()
 rows = [[int(cell) for cell in line.split()[2:]] for line in report.split("\n\n")[0].splitlines()[2:]]
 played, won, drawn, lost, goals_for, goals_against, points = map(sum, zip(*rows))
@@ -98,7 +104,19 @@ assert "Changed results\n  none\n" in amended
 assert amended.count("  refund 75.00 ") == amended.count("  charge 80.00 ") == report.count("  charge 75.00 ") > 0
 assert amended.count("  refund ") == amended.count("  charge ") == amended.count("  charge 80.00 ")
 
-code.update(protest_days=2, forfeit_serves_ban=True)
+# If everyone is cleared before the season, that covers no card, but excuses just as good faith did.
+code.update(good_faith_protects=False)
+season["rulings"] = rulings + [
+    {"id": f"K{each['name']}", "issued": hour(-1), "decision": {"type": "clear", "player": each["name"]}}
+    for each in players
+]
+cleared = revise()
+assert cleared.split("\n\n")[0] == report.split("\n\n")[0]
+assert "but in good faith" in report
+assert excused(cleared, "but was cleared by") == excused(report, "but was cleared by", "but in good faith")
+
+season["rulings"] = rulings
+code.update(good_faith_protects=True, protest_days=2, forfeit_serves_ban=True)
 protests = rulings[::5]
 for ruling in protests:
     index = rng.randrange(len(fixtures))
