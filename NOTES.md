@@ -1,7 +1,7 @@
 # Notes
 
 ## Open questions about the spec
-None.
+1. **Should `Bans still to serve` call a player `cleared to play` if her clearance is dated after a coming fixture?** Here it does, since it shows any clearance that nothing revokes. Only her line under `Return to play` says that she misses that fixture.
 
 ## Rules that must always hold
 1. A suspension is served only in a match that the code counts: one that the player sat out or, if the code says so, one that her own appearance forfeited. It never shrinks in any other way than that, or a ruling.
@@ -37,7 +37,7 @@ None.
 - A ruling that's issued at the very moment of a kickoff comes after it. Of two rulings with the same time, the one listed later wins. The report gives a ruling's date in UTC.
 - Of `annul`, `forfeit` and `amend_score` on one match, the latest decides how it stands, so an amended score reinstates an annulled match. A suspended player still forfeits a match whose score was amended, or that was awarded to her team.
 - A rescinded card stays rescinded until that ruling is revoked, whatever else is ruled about it. A revocation can't be revoked: the league issues the ruling again.
-- If a match is annulled more than once, only the latest annulment in force has to come after the kickoff of its sheet.
+- If a match is annulled more than once, only the latest annulment in force has to be no earlier than the kickoff, if it has a sheet.
 - If both teams forfeit, the score is 0-0, and both get the points and the fine for a forfeit.
 - A club pays one fine for a forfeited match, however many players or rulings caused it. It pays none for an appearance that's protected, or in an annulled match. A card whose offense changes is refunded and charged afresh.
 - A clearance protects a player under every code. It doesn't stop a ruling from declaring the match forfeited.
@@ -50,7 +50,6 @@ None.
 - `Return to play` takes it that each fixture she misses is played on its date and stands, and that she serves nothing in one whose sheet is missing.
 - `Return to play` doesn't name a coming fixture that's already awarded or annulled. A walkover that the code counts still serves one match of her ban when its turn comes, so `misses` can be shorter than the ban.
 - Under `Return to play`, each fixture goes by her bans as they now stand and the clearances at its own kickoff, and she's taken to play wherever she's free to. So `back for` is the first after the last that she misses, and if she misses none, the line is just `Ana: back for M7 (Harriers)`. It doesn't count on her being excused because a ruling is dated after that kickoff.
-- `Bans still to serve` shows a clearance that nothing revokes, whatever its date. So a player can be `cleared to play` there, and still miss a fixture that kicks off before her clearance.
 - A change names every ruling on the cards and matches that it rests on, including settled and revoked ones. If there's none, as when a player ignores a red card, it just traces the forfeit to the card. It doesn't say which record was edited.
 - Where a forfeit pays off a ban, a suspension also rests on whatever excused her earlier appearances during it.
 - A forfeit by a player who was free to play under the rulings issued before kickoff names all her earlier clearances, with their revocations.

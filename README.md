@@ -132,7 +132,7 @@ These are the gaps. The proofs take each of these answers as given, so a mistake
 
 - **Whether a player was free to play under the rulings issued before kickoff, or by a match's closing.** Good faith and the closing rest on that, and so does a cleared player's protection from later rulings. So it isn't proved that those excuses go to everyone who deserves them, or to nobody else.
 - **Which yellow is a second one, and which completes an accumulation.**
-- **Which of a player's bans a match goes towards, and that a clearance never covers a later card.** So for a player who has been cleared, it isn't proved that she forfeits, or has a line under `Return to play`, whenever she should.
+- **Which of a player's bans a match goes towards, and that a clearance never covers a later card.** So for a player who has been cleared, it isn't proved that she forfeits whenever she should, or that her line under `Return to play` goes by the right bans.
 - **That the last revision is what you were told last time.** It's worked out afresh: from LAST, or without `--since`, from the settled records under today's code, kickoffs and transfers. So it isn't proved that, over several reports, a club's charges less its refunds are what it owes. With the marks, a late edit can break that.
 
 The rest of a chain, the table's other columns and its ranking, and the fixtures on a line beside a clearance or an award are only tested too. So are reading the JSON and printing the report. Nothing proves that sound records are accepted, or that a run never panics. And every rule goes by the records as they're entered, so a missing sheet can bring a forfeit that the sheet would lift.
@@ -151,6 +151,6 @@ These are tested on random seasons, with late sheets, deadlines, protests, payin
 - Results, verdicts, bans and what's paid off them, the returns to play, the table, the warnings, the changes and the fines agree with a separate, plain model.
 - The order of the fixtures, players and lineups in the records makes no difference, and nor does that of rulings with different times.
 
-Which other records are refused, the steps that a forfeit is traced through, which clearance is shown beside a ban, each club's balance and the report's text are tested by examples.
+Which other records are refused, the steps that a forfeit is traced through, which clearance is shown beside a ban or an appearance, each club's balance and the report's text are tested by examples.
 
 A season of 380 matches and 100 rulings takes about a quarter of a second, with everything on or even if every club ignores its bans. With good faith, a deadline or cleared players, the time grows as matches × rulings × suspended players, and 1,560 such matches with 300 rulings take about 10 seconds. It takes up to twice as long when the last revision has as many matches to replay.

@@ -1,5 +1,7 @@
 # Reviews
 
+Behaviors 1, 3, 7, 10 and the first half of 4 have since been fixed. The owner has chosen to keep the others.
+
 ## 9 January 2027, at a9050e9
 
 **No bug was found.** All of this went through the built command, which calls the library's `revise`.
