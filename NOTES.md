@@ -1,8 +1,5 @@
 # Notes
 
-## Open questions about the spec
-1. **Should `Bans still to serve` call a player `cleared to play` if her clearance is dated after a coming fixture?** Here it does, since it shows any clearance that nothing revokes. Only her line under `Return to play` says that she misses that fixture.
-
 ## Rules that must always hold
 1. A suspension is served only in a match that the code counts: one that the player sat out or, if the code says so, one that her own appearance forfeited. It never shrinks in any other way than that, or a ruling.
 2. A player who was formally cleared before a match never causes its forfeit. No later ruling makes a player forfeit a match that she played while she held a clearance and was free to play.
@@ -20,6 +17,7 @@
 
 ## Other rules
 - A clearance covers every ban from a match that kicked off no later than it was issued, in every match that kicks off after it, until the league revokes it. It doesn't cover a later card. But any clearance that she holds at kickoff, even one from before all her cards, protects her from the rulings that come after that kickoff, as README.md says. Revoking it never reaches back to a match that has kicked off. It doesn't cancel the ban either, so the league has to revoke it to make her serve, even after a ruling that lengthens the ban.
+- `Bans still to serve` shows any clearance that nothing revokes, so it calls a player `cleared to play` even if her clearance is dated after a coming fixture. Only her line under `Return to play` says that she misses that fixture.
 - A club acted in good faith if the rulings issued before kickoff left the player nothing to serve, or only bans that she was cleared of. The ban stays to be served. A club is held to know all that follows from the sheets, even that its last opponent fielded a suspended player and so forfeited.
 - Unless the code has `forfeit_serves_ban`, a forfeit doesn't pay off the ban. A player who keeps playing stays suspended, and can cost her team every one of those matches.
 - A forfeit pays off a ban that she had at kickoff, and never one from the same match. If she's banned again in that match, her suspension is traced as one unbroken run.
@@ -34,7 +32,8 @@
 - Two yellows make a sending-off even if a ruling moved one to her, or an annulment voids the first. So a ban that's set on either is still its ban. A yellow that's followed by a red keeps a ban of its own.
 - Cards in a forfeited match stand.
 - An annulment puts right a card too many only if the code voids the card with its match. Two sendings-off that both stand are refused, even if one is a second yellow whose first is void.
-- A ruling that's issued at the very moment of a kickoff comes after it. Of two rulings with the same time, the one listed later wins. The report gives a ruling's date in UTC.
+- A ruling that's issued at the very moment of a kickoff comes after it. Of two rulings with the same time, the one listed later wins, except in which clearance is named. The report gives a ruling's date in UTC.
+- If a player's latest clearances have the same time, the one listed first is named beside a ban that they cover, and beside an appearance if they cover all her bans. The one listed last is named if she's only excused because she was free at kickoff (`cleared_at_kickoff`). No result depends on which is named.
 - Of `annul`, `forfeit` and `amend_score` on one match, the latest decides how it stands, so an amended score reinstates an annulled match. A suspended player still forfeits a match whose score was amended, or that was awarded to her team.
 - A rescinded card stays rescinded until that ruling is revoked, whatever else is ruled about it. A revocation can't be revoked: the league issues the ruling again.
 - If a match is annulled more than once, only the latest annulment in force has to be no earlier than the kickoff, if it has a sheet.
