@@ -507,6 +507,8 @@ test "a player has a line if her clearance comes too late for her next fixture" 
   season.rulings.push(issued_on("R3", "2026-11-25", clear(0, "Ana")))
   with_tool(() => {
     expect returns_in(season) == ["Ana: {misses_m7}", "Bea: {misses_m7}"]
+    expect headlines(run_on(season), "Bans still to serve")
+      == ["Ana: 1 match for C1, but she is cleared to play by R3", "Bea: 1 match for C4"]
 
     season.rulings.push(issued_on("R4", "2026-11-05", set_ban(0, "C1", 3)))
     expect returns_in(season) == ["Ana: {misses_m7}", "Bea: {misses_m7}"]
@@ -655,6 +657,100 @@ test "a change that names only old rulings says that it follows from the records
         + "    No new ruling: this follows from the records.\n\n"
     )
     expect not news(with_more_fixtures(), ruled([])).contains("No new ruling")
+  })
+}
+
+test "of two clearances with the same time, the first is named if it covers her ban"
+    with scenarios {
+  (date, title, line) = each(
+    ("2026-10-20", "Ineligible appearances", "M4: Ana (Harriers) {was_cleared} R3"),
+    ("2026-10-01", "Ineligible appearances", "M4: Ana (Harriers) {was_cleared} R4"),
+    ("2026-11-05", "Bans still to serve", "Ana: 1 match for C1, but she is cleared to play by R3"),
+  )
+  var season = with_more_fixtures()
+  for id in ["R3", "R4"] { season.rulings.push(issued_on(id, date, clear(0, "Ana"))) }
+  with_tool(() => {
+    expect headlines(run_on(season), title).filter(each => each != "Bea: 1 match for C4") == [line]
+  })
+}
+
+const was_cleared = "played while suspended, but was cleared by"
+
+test "a ruling's date is printed in UTC" with scenarios {
+  input = example.replace("2026-11-03T12:00:00Z", "2026-11-03T23:30:00-05:00")
+  with_tool(() => {
+    expect run_command("-", input: input)
+      == CommandResult { stdout: example_report.replace("R1 (2026-11-03)", "R1 (2026-11-04)") }
+  })
+}
+
+test "an amended score lifts a forfeit that was declared earlier" with scenarios {
+  last = ruled([issued_on("R1", "2026-11-03", award(0, "M5", :home))])
+  season = ruled(last.rulings + [issued_on("R2", "2026-11-05", amend_score(0, "M5", 5, 4))])
+  with_tool(() => {
+    expect news(season, last).starts_with(
+      "  M5 Harriers v Ospreys: was 0-5 (home forfeit), now 5-4\n"
+        + "    R1 (2026-11-03) declares M5 forfeited (home)\n"
+        + "    R2 (2026-11-05) amends M5 to 5-4\n\n"
+    )
+    expect headlines(run_since(season, last), "Fines") == ["Harriers: 75.00 to refund"]
+  })
+}
+
+test "a match that both teams forfeit fines both, and serves no ban" with scenarios {
+  season = ruled([issued_on("R1", "2026-11-05", award(0, "M3", :both))])
+  changes: List<Text> = [
+    "M3 Kestrels v Ospreys: was 2-2, now 0-0 (both forfeit)",
+    "M5 Harriers v Ospreys: was 5-3, now 5-0 (away forfeit)",
+  ]
+  with_tool(() => {
+    output = run_since(season, ruled([]))
+    expect headlines(output, "Changed results") == changes
+    for line in changes {
+      expect output.stdout.contains("{line}\n    R1 (2026-11-05) declares M3 forfeited (both)\n")
+    }
+
+    expect headlines(output, "Fines") == ["Kestrels: 75.00 to pay", "Ospreys: 150.00 to pay"]
+    expect headlines(output, "Return to play")
+      == ["Nia: misses M6 (Ospreys); back for M8 (Ospreys)"]
+  })
+}
+
+test "a club whose charges and refunds cancel out has nothing to pay" with scenarios {
+  var season = ruled([])
+  season.code.fines.yellow = 10
+  season.code.fines.red = 15
+  with_tool(() => {
+    output = run_since(season, ruled([]))
+    expect headlines(output, "Fines")
+      == ["Harriers: 10.00 to refund", "Kestrels: 0.00 to pay", "Ospreys: 5.00 to refund"]
+    expect output.stdout.contains(
+      "  Kestrels: 0.00 to pay\n"
+        + "    charge 10.00 for yellow card C2 in M1\n"
+        + "    charge 15.00 for red card C5 in M3\n"
+        + "    refund 5.00 for yellow card C2 in M1\n"
+        + "    refund 20.00 for red card C5 in M3\n  Ospreys"
+    )
+  })
+}
+
+test "bans are listed as they were earned, and returns by the code points of the names"
+    with scenarios {
+  input = json.encode(with_more_fixtures()).replace(`"Ana"`, `"Ána"`)
+  with_tool(() => {
+    output = run_command("-", input: input)
+    expect headlines(output, "Bans still to serve")
+      == ["Ána: 1 match for C1", "Bea: 1 match for C4"]
+    expect headlines(output, "Return to play") == ["Bea: {misses_m7}", "Ána: {misses_m7}"]
+  })
+}
+
+test "if both records are contradictory, the trouble in LAST is reported" with scenarios {
+  var season = example_season()
+  season.fixtures[5].away = "Kestrel"
+  last = json.decode_strict<Season>(example.replace(`"card": "C5"`, `"card": "C9"`))
+  with_tool(() => {
+    expect run_since(season, last) == refused(1, "LAST: R2: there's no card called C9")
   })
 }
 

@@ -36,5 +36,11 @@ expect_text err "LAST: R2: there's no card called C9"
 expect_exit 2 "$PROGRAM" missing
 expect_text err 'no such file or folder'
 
+# Some systems have no device that acts as a full disk.
+if [ -c /dev/full ]; then
+  expect_exit 3 sh -c '"$0" "$1" > /dev/full' "$PROGRAM" "$examples/season.json"
+  grep -q '^forfeits: output was lost' err || { echo "a full disk gave: $(cat err)"; exit 1; }
+fi
+
 expect_exit 0 "$PROGRAM" --help
 expect_text out usage
