@@ -5,6 +5,7 @@ import ./forfeits { Change, revise }
 import ./league { without }
 import ./model { Ground, final_model, last_revised }
 import ./random_seasons { basic_mixed_season, card_of, edited, mixed_season }
+import ./rulings { Ruling }
 import ./season { Card, Fixture }
 
 fn fixture_of(ruling: Ruling) -> Text? {

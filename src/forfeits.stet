@@ -1,21 +1,22 @@
 // The library's entry point: `revise` takes a season's records and returns what follows from them.
-import ./chains { RulingIndex, trace_results }
+import ./chains { trace_results }
 import ./clearances { standing_clearance }
 import ./closings { is_too_late }
 import ./fines { Adjustments, Fine, adjustments, fines_for }
 import ./grounds { Step, grounds }
 import ./promises {
-  after_every_sheet, bans_once_for_yellows, is_covered, lists_the_returns, looks_ahead,
-  books_the_cards, carries_on, describes, excuses_for_cause, explains, finds_absences,
-  finds_appearances, forfeits_for_cause, former_result, has_every_lineup, has_no_repeats,
-  has_unique_names, honors_clearances, in_force, is_accounted_for, is_due_result, is_owed,
-  lists_the_changes, lists_the_missing_sheets, lists_the_protests, loses_no_sheet, names_the_chain,
+  after_every_sheet, bans_once_for_yellows, books_the_cards, carries_on, describes,
+  excuses_for_cause, explains, finds_absences, finds_appearances, forfeits_for_cause,
+  has_every_lineup, has_no_repeats, has_unique_names, honors_clearances, in_force, is_accounted_for,
+  is_covered, is_due_result, is_owed, lists_the_changes, lists_the_missing_sheets,
+  lists_the_protests, lists_the_returns, looks_ahead, loses_no_sheet, names_the_chain,
   notes_old_rulings, pays_off_by_the_code, points_from, result_has_a_record,
   result_is_accounted_for, serves_by_the_code, unserved, warns_of_every_miss,
 }
 import ./replay { Outcome, Replay, replay }
 import ./results { Game, Result }
 import ./returns { ReturnToPlay, returns_to_play }
+import ./ruling_index { RulingIndex }
 import ./rulings { Ruling, unrevoked }
 import ./season { Fixture, Season }
 import ./standings { Row, standings }

@@ -2,11 +2,12 @@
 // kickoff, and by its closing. A player was free if she had nothing to serve, or only bans that she
 // was cleared of. The first is what makes good faith, and what protects a player who held a
 // clearance. The second is what a closed match goes by.
-import ./chains { Chain, RulingIndex, Tracer }
+import ./chains { Tracer }
 import ./closings { closing, has_closed }
 import ./code { Code }
 import ./replay { Replay }
 import ./reprieves { Reprieves }
+import ./ruling_index { Chain, RulingIndex }
 import ./rulings { Ruling }
 import ./season { Fixture, Season }
 

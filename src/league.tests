@@ -1,9 +1,9 @@
 // A small league for the tests to build seasons from. Teams are A to D, and A's players are a1 to
 // a3.
-import ./chains { RulingIndex }
 import ./code { Accumulation, Bans, Code, Points, ServedIn, Tariff }
 import ./replay { Replay, replay }
 import ./results { Offender }
+import ./ruling_index { RulingIndex }
 import ./rulings {
   AmendScore, Annul, Award, Clear, Decision, Protest, Reassign, Rescind, Revoke, Ruling, SetBan,
 }

@@ -1,18 +1,17 @@
 // Goes through a season one match at a time, under one set of rulings.
 import ./bookings { Booking, YellowTally }
-import ./chains { RulingIndex }
 import ./clearances { held_clearance }
 import ./closings { has_closed }
 import ./code { Code }
 import ./known_bans { KnownBans }
 import ./promises {
-  are_unambiguous, describes, excuses_for_cause, finds_absences, finds_appearances,
-  follows_the_rules, forfeits_for_cause, has_match_to_come, has_no_new_ban, has_unique_names,
-  honors_clearances, in_force, is_banned_at, is_due_result, is_on_sheet, left_to_serve,
-  matches_paid_off, matches_served, pays_off_by_the_code, plays_elsewhere, plays_for,
-  serves_by_the_code, unserved,
+  are_unambiguous, excuses_for_cause, follows_the_rules, forfeits_for_cause, has_match_to_come,
+  has_no_new_ban, has_unique_names, honors_clearances, in_force, is_banned_at, is_due_result,
+  is_on_sheet, left_to_serve, matches_paid_off, matches_served, plays_elsewhere, plays_for,
+  unserved,
 }
 import ./results { Forfeit, Offender, Result }
+import ./ruling_index { RulingIndex }
 import ./rulings { Docket, Order, Ruling }
 import ./season { Fixture, Player, Score, Season, Side }
 import ./suspensions { Suspensions, counts }

@@ -5,12 +5,13 @@
 // would have served nothing. So this follows how much more each player could owe if rulings were
 // struck from the records, and which rulings ensure that she doesn't. Those include the rulings
 // without which a forfeit that paid off her ban might have been excused.
-import ./chains { Chain, RulingIndex, Tracer }
+import ./chains { Tracer }
 import ./code { Code }
 import ./known_bans { KnownBans }
 import ./possibilities { Possibilities }
 import ./replay { Outcome }
-import ./results { Forfeit, Offender, Result }
+import ./results { Forfeit, Result }
+import ./ruling_index { Chain, RulingIndex }
 import ./rulings { Ruling, Status }
 import ./season { Fixture, Player, Score, Season, Side }
 import ./suspensions { counts }
