@@ -68,19 +68,13 @@ pub fn Tracer.why_excused(
     :cleared(_) => @clearances(index, appearance.player, outcome.kickoff)
     :cleared_at_kickoff(_) => {
       var chain = index.about_clearances(appearance.player, outcome.kickoff)
-      if known.reprieve(:kickoff, outcome.fixture, appearance.player) is some(reprieve) {
-        chain.add_all(reprieve)
-      }
-
+      chain.add_all(known.reprieve(:kickoff, outcome.fixture, appearance.player))
       chain
     }
-    :good_faith => known.reprieve(:kickoff, outcome.fixture, appearance.player) else Chain.new()
+    :good_faith => known.reprieve(:kickoff, outcome.fixture, appearance.player)
     :closed => {
       var chain = index.about_closing(outcome)
-      if known.reprieve(:closing, outcome.fixture, appearance.player) is some(reprieve) {
-        chain.add_all(reprieve)
-      }
-
+      chain.add_all(known.reprieve(:closing, outcome.fixture, appearance.player))
       chain
     }
     :annulled => index.about_fixture(outcome.fixture)
@@ -100,12 +94,13 @@ pub fn Tracer.why_unexcused(
   var chain = @clearances(index, player, outcome.kickoff)
   chain.add_all(index.about_closing(outcome))
   for occasion in Occasion.all {
-    if known.chain(occasion, outcome.fixture, player) is some(then) { chain.add_all(then) }
-  }
-
-  // If she was free at kickoff, even a clearance from before her suspension would have excused her.
-  if not known.has(:kickoff, outcome.fixture, player) {
-    chain.add_all(index.about_clearances(player, outcome.kickoff))
+    finding = known.finding(occasion, outcome.fixture, player) else continue
+    if finding is :suspended(then) {
+      chain.add_all(then)
+    } else if occasion is :kickoff {
+      // She was free, so even a clearance from before her suspension would have excused her.
+      chain.add_all(index.about_clearances(player, outcome.kickoff))
+    }
   }
 
   chain

@@ -310,7 +310,8 @@ pub fn revise(season: Season, since: Season? = none) -> Revision fails Problem {
   }
 }
 
-// The outcomes of the records that were last acted on. A replay's index only goes into its chains.
+// The outcomes of the records that were last acted on. A replay's index also decides who is checked
+// for being free at kickoff, so each of these has the index that `revise` gives it.
 spec fn last_revised(season: Season, since: Season?) -> [Outcome] {
   last = since else return replay(season.settled_part(), RulingIndex.new(season)).outcomes
   replay(last, RulingIndex.new(Season { ..last, rulings: season.rulings })).outcomes

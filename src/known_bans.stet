@@ -13,40 +13,38 @@ import ./season { Fixture, Season }
 
 pub type Occasion = kickoff | closing
 
-// The appearances by players who weren't free to play on the record as it then stood, by occasion,
-// fixture and player. Each has the chain that was behind it then, which later rulings may have
-// undone.
-pub type KnownBans {
-  chains: Map<(Occasion, Text, Text), Chain> = Map(),
-  // These are for those whom rulings spared.
-  reprieves: Map<(Occasion, Text, Text), Chain> = Map(),
-  judged: Set<(Occasion, Text)> = Set(),
+// How a player in a lineup stood under the rulings that had been issued by then.
+pub type Finding =
+  | suspended(Chain)  // The chain was behind it then, though later rulings may have undone it.
+  | spared(Chain)     // She was free, but might not have been without these rulings.
+  | surely_free       // She was free, and would be whatever rulings were struck.
+
+// The findings are by occasion, fixture and player. There's one for everyone who was checked, and
+// `checks_due` says who that is.
+pub type KnownBans { findings: Map<(Occasion, Text, Text), Finding> = Map() }
+
+// Returns none if the player hasn't been checked, which says nothing of whether she was free.
+pub fn KnownBans.finding(self, occasion: Occasion, fixture: Str, player: Str) -> read Finding? {
+  @findings.get((occasion, fixture, player))
 }
 
-pub fn KnownBans.has(self, occasion: Occasion, fixture: Str, player: Str) -> Bool {
-  @chains.has((occasion, fixture, player))
+// The player has to be one whom being free on this occasion would excuse.
+pub fn KnownBans.was_free(self, occasion: Occasion, fixture: Str, player: Str) -> Bool {
+  finding =
+    @finding(occasion, fixture, player) else panic("everyone who could be excused has been checked")
+  finding is not :suspended(_)
 }
 
-pub fn KnownBans.chain(self, occasion: Occasion, fixture: Str, player: Str) -> read Chain? {
-  @chains.get((occasion, fixture, player))
-}
-
-// Returns the rulings without which the player might not have been free to play.
-pub fn KnownBans.reprieve(self, occasion: Occasion, fixture: Str, player: Str) -> read Chain? {
-  @reprieves.get((occasion, fixture, player))
-}
-
-// Says whether the player was found free to play, and would be whatever rulings were struck.
-pub fn KnownBans.is_surely_free(self, occasion: Occasion, fixture: Str, player: Str) -> Bool {
-  @judged.has((occasion, fixture))
-    and not @has(occasion, fixture, player)
-    and @reprieve(occasion, fixture, player) is none
+// Returns the rulings without which a player who was free might not have been.
+pub fn KnownBans.reprieve(self, occasion: Occasion, fixture: Str, player: Str) -> Chain {
+  if @finding(occasion, fixture, player) is some(:spared(chain)) { chain } else { Chain.new() }
 }
 
 pub fn KnownBans.new(season: Season, index: RulingIndex) -> KnownBans {
   fixtures = season.fixtures_in_order()
   rulings = season.rulings.sorted_by(ruling => ruling.issued)
-  checks = checks_due(season.code, fixtures, rulings, index).sorted_by(check => check.issued)
+  var checks = checks_due(season.code, fixtures, rulings, index)
+  checks.sort_by(check => check.issued)
 
   // A new ruling can change any earlier match, so the record starts again. What was known under
   // fewer rulings stays as it was, and is all that the new record needs.
@@ -56,7 +54,7 @@ pub fn KnownBans.new(season: Season, index: RulingIndex) -> KnownBans {
     for check in group {
       played = record.replay.outcomes.size
       for earlier in fixtures[played..check.position] { record.play(earlier, index) }
-      record.note_lineups(check.occasion, fixtures[check.position], index)
+      record.note_findings(check, fixtures[check.position], index)
     }
 
     known = take record.replay.known
@@ -65,8 +63,8 @@ pub fn KnownBans.new(season: Season, index: RulingIndex) -> KnownBans {
   known
 }
 
-// The lineups of the fixture at this position are to be judged under the first `issued` rulings.
-type Check { occasion: Occasion, position: Size, issued: Size }
+// These players of the fixture at this position are to be judged under the first `issued` rulings.
+type Check { occasion: Occasion, position: Size, issued: Size, players: List<Text> }
 
 // The fixtures and the rulings have to be in order.
 fn checks_due(
@@ -77,18 +75,31 @@ fn checks_due(
 ) -> List<Check> {
   var checks = List<Check>()
   for position, fixture in fixtures {
-    if lineups(fixture).any(player => index.is_judged_at_kickoff(player, fixture.kickoff)) {
+    players = checked_at_kickoff(code, index, fixture)
+    if not players.is_empty() {
       issued = rulings.partition_point(ruling => ruling.precedes(fixture.kickoff))
-      checks.push(Check { occasion: :kickoff, position, issued })
+      checks.push(Check { occasion: :kickoff, position, issued, players })
     }
 
     if has_closed(code, rulings, fixture) and closing(code, rulings, fixture) is some(time) {
       issued = rulings.partition_point(ruling => ruling.issued <= time)
-      checks.push(Check { occasion: :closing, position, issued })
+      checks.push(Check { occasion: :closing, position, issued, players: lineups(fixture) })
     }
   }
 
   checks
+}
+
+// A check can cost a replay, so this leaves out those whom being free at kickoff couldn't excuse.
+// It has to take in everyone that Replay.verdict asks about: all the players under good faith, and
+// otherwise each who holds a clearance. The chains also need those who would hold one under some
+// other choice of the index's rulings, so it takes anyone who was ever cleared before the kickoff.
+fn checked_at_kickoff(code: Code, index: RulingIndex, fixture: Fixture) -> List<Text> {
+  var players = lineups(fixture)
+  if code.good_faith_protects { return players }
+
+  players.retain(player => not index.about_clearances(player, fixture.kickoff).is_empty())
+  players
 }
 
 fn lineups(fixture: Fixture) -> List<Text> {
@@ -107,29 +118,32 @@ fn Record.new(season: Season, rulings: [Ruling], take known: KnownBans) -> Recor
   }
 }
 
-// Notes what this record says of the players who are about to be fielded.
-fn Record.note_lineups(edit self, occasion: Occasion, fixture: Fixture, index: RulingIndex) {
-  @replay.known.judged.add((occasion, fixture.id))
+// The record has to have played every match before the check's fixture.
+fn Record.note_findings(edit self, check: Check, fixture: Fixture, index: RulingIndex) {
   suspended = @replay.suspensions.players()
-  for player in lineups(fixture) {
-    if occasion is :kickoff and not index.is_judged_at_kickoff(player, fixture.kickoff) { continue }
-    if not suspended.has(player) {
-      if @reprieves.behind(player) is some(chain) {
-        @replay.known.reprieves[(occasion, fixture.id, player)] = chain
-      }
-
-      continue
-    }
-
-    var chain = @tracer.clearances(index, player, fixture.kickoff)
-    if @replay.clearance(player, fixture.kickoff) is none {
-      chain.add_all(@tracer.behind(player))
-      @replay.known.chains[(occasion, fixture.id, player)] = chain
+  for player in check.players {
+    finding = if suspended.has(player) {
+      @finding_with_bans(player, fixture.kickoff, index)
+    } else if @reprieves.behind(player) is some(reprieve) {
+      Finding.spared(reprieve)
     } else {
-      if @reprieves.behind(player) is some(reprieve) { chain.add_all(reprieve) }
-      @replay.known.reprieves[(occasion, fixture.id, player)] = chain
+      Finding.surely_free
     }
+
+    @replay.known.findings[(check.occasion, fixture.id, player)] = finding
   }
+}
+
+// A player who has bans to serve is only free if she's cleared of them all.
+fn Record.finding_with_bans(self, player: Str, kickoff: Moment, index: RulingIndex) -> Finding {
+  var chain = @tracer.clearances(index, player, kickoff)
+  if @replay.clearance(player, kickoff) is none {
+    chain.add_all(@tracer.behind(player))
+    return :suspended(chain)
+  }
+
+  if @reprieves.behind(player) is some(reprieve) { chain.add_all(reprieve) }
+  :spared(chain)
 }
 
 fn Record.play(edit self, fixture: Fixture, index: RulingIndex) {

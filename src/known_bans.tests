@@ -115,3 +115,15 @@ test "a ban that follows from the sheets costs a closed match, even if it was an
   expect closed_verdicts(season_of(fixtures, [set_ban(60, "C1", 3)])) == "M2 forfeit"
   expect closed_verdicts(season_of(fixtures, [annul(21, "M2"), revoke(60, "R21")])) == "M2 forfeit"
 }
+
+// a1 and a3 both play in M4, with nothing to serve.
+test "a player who was found free isn't mistaken for one who was never checked" {
+  var season = comeback([clear(5, "a1")])
+  known = replayed(season).known
+  expect known.finding(:kickoff, "M4", "a1") is some(:surely_free)
+  expect known.finding(:kickoff, "M4", "a3") is none
+  expect known.finding(:closing, "M4", "a1") is none
+
+  season.code.good_faith_protects = true
+  expect replayed(season).known.finding(:kickoff, "M4", "a3") is some(:surely_free)
+}

@@ -74,7 +74,7 @@ pub type Replay {
   }
   claim every ban in @suspensions.bans { is_banned_at(@outcomes, ban.player, ban.earned_at) }
 
-// The season has to be valid. The index may have rulings that the season doesn't.
+// The season has to be valid. The index has to have all of its rulings, and may have others.
 pub fn replay(season: Season, index: RulingIndex) -> Replay {
   spec fixtures = season.fixtures_in_order()
 
@@ -185,16 +185,19 @@ pub fn Replay.clearance(self, player: Str, kickoff: Moment) -> Text? {
 fn Replay.verdict(self, player: Str, fixture: Fixture) -> Verdict {
   if @clearance(player, fixture.kickoff) is some(ruling) { return :cleared(ruling) }
   if @docket.order(fixture.id).status is :annulled { return :annulled }
-  if @code.good_faith_protects and not @known.has(:kickoff, fixture.id, player) {
+
+  // The other excuses are for a player who was free under fewer rulings. KnownBans doesn't check
+  // everyone, but does check whoever meets the first half of a condition here, so that comes first.
+  if @code.good_faith_protects and @known.was_free(:kickoff, fixture.id, player) {
     return :good_faith
   }
 
-  if has_closed(@code, @rulings, fixture) and not @known.has(:closing, fixture.id, player) {
+  if has_closed(@code, @rulings, fixture) and @known.was_free(:closing, fixture.id, player) {
     return :closed
   }
 
-  if not @known.has(:kickoff, fixture.id, player)
-      and held_clearance(@rulings, player, fixture.kickoff) is some(ruling) {
+  if held_clearance(@rulings, player, fixture.kickoff) is some(ruling)
+      and @known.was_free(:kickoff, fixture.id, player) {
     return :cleared_at_kickoff(ruling)
   }
 

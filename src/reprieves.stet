@@ -84,8 +84,12 @@ fn Reprieves.protection(
 
     // Good faith, or the match's closing, may protect her in any case. But a protest could move the
     // closing to a time when she wasn't free.
-    if @code.good_faith_protects and known.is_surely_free(:kickoff, fixture.id, player) { continue }
-    if known.is_surely_free(:closing, fixture.id, player)
+    if @code.good_faith_protects
+        and known.finding(:kickoff, fixture.id, player) is some(:surely_free) {
+      continue
+    }
+
+    if known.finding(:closing, fixture.id, player) is some(:surely_free)
         and index.about_closing(outcome).is_empty() {
       continue
     }

@@ -218,8 +218,3 @@ pub fn RulingIndex.about_closing(self, outcome: Outcome) -> Chain {
 }
 
 pub fn RulingIndex.ever_clears(self, player: Str) -> Bool { @clearances.has(player) }
-
-// Says whether it can matter that she was free to play under the rulings issued before kickoff.
-pub fn RulingIndex.is_judged_at_kickoff(self, player: Str, kickoff: Moment) -> Bool {
-  @code.good_faith_protects or not @about_clearances(player, kickoff).is_empty()
-}
