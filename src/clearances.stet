@@ -1,72 +1,65 @@
 // A clearance is the league's word that a player may play. A club relies on it at kickoff, so
 // nothing that's ruled afterwards can take it away.
+//
+// There are two questions to ask. `is_cleared_of` decides whether a ban keeps her out, and
+// `latest_clearance` picks the ruling to name.
 import ./promises { clears, is_covered }
 import ./rulings { Ruling }
 import ./suspensions { Ban }
 
-// Returns the id of the latest ruling that lets the player play at `kickoff` in spite of this ban.
-pub fn clearance(rulings: [Ruling], ban: Ban, kickoff: Moment) -> Text? {
-  claim (result is not none) == any ruling in rulings {
-    clears(rulings, ruling, ban.player, kickoff) and ban.earned_at <= ruling.issued
+// Which of her clearances count.
+pub type Held =
+  | at_kickoff(Moment)  // Those that were issued before this kickoff, and not revoked before it.
+  | unrevoked           // Those that nothing on record revokes, whatever their dates.
+
+// Which to name of two clearances with the same time. No result depends on it.
+pub type Tie = listed_first | listed_last
+
+// Says whether one of her clearances covers this ban. If any does, so does her latest.
+pub fn is_cleared_of(rulings: [Ruling], ban: Ban, held: Held) -> Bool {
+  claim result == match held {
+    :at_kickoff(kickoff) => any ruling in rulings {
+      clears(rulings, ruling, ban.player, kickoff) and ban.earned_at <= ruling.issued
+    }
+    :unrevoked => is_covered(rulings, ban)
   }
 
-  claim if result is some(id) {
-    any ruling in rulings {
-      ruling.id == id and clears(rulings, ruling, ban.player, kickoff)
+  rulings.any(ruling => {
+    is_hers(ruling, ban.player)
+      and not ruling.precedes(ban.earned_at)
+      and is_held(rulings, ruling, held)
+  })
+}
+
+// Returns the id of her latest clearance, whatever it covers.
+pub fn latest_clearance(rulings: [Ruling], player: Str, held: Held, tie: Tie) -> Text? {
+  claim if held is :at_kickoff(kickoff) {
+    if result is some(id) {
+      any ruling in rulings { ruling.id == id and clears(rulings, ruling, player, kickoff) }
+    } else {
+      every ruling in rulings { not clears(rulings, ruling, player, kickoff) }
     }
   }
 
-  covering = rulings.filter(ruling => {
-    covers(ruling, ban)
-      and ruling.precedes(kickoff)
-      and not is_revoked_before(rulings, ruling.id, kickoff)
-  })
-
-  covering.max_by(ruling => ruling.issued)?.id
-}
-
-// Returns the id of the latest clearance that the player holds at `kickoff`, whatever it covers.
-pub fn held_clearance(rulings: [Ruling], player: Str, kickoff: Moment) -> Text? {
-  claim every ruling in rulings {
-    if clears(rulings, ruling, player, kickoff) { result is not none }
+  claim if held is :unrevoked and result is none {
+    every ban: Ban { ban.player != player or not is_covered(rulings, ban) }
   }
 
-  claim if result is some(id) {
-    any ruling in rulings { ruling.id == id and clears(rulings, ruling, player, kickoff) }
+  hers = rulings.filter(ruling => is_hers(ruling, player) and is_held(rulings, ruling, held))
+  match tie {
+    :listed_first => hers.max_by(ruling => ruling.issued)?.id
+    :listed_last => hers.reversed().max_by(ruling => ruling.issued)?.id
   }
-
-  held = rulings.filter(ruling => {
-    ruling.decision is :clear(clear)
-      and clear.player == player
-      and ruling.precedes(kickoff)
-      and not is_revoked_before(rulings, ruling.id, kickoff)
-  })
-
-  // Of two with the same time, the one that's listed later wins.
-  held.reversed().max_by(ruling => ruling.issued)?.id
 }
 
-// Returns the id of the latest ruling that covers this ban, and that nothing on record revokes.
-pub fn standing_clearance(rulings: [Ruling], ban: Ban) -> Text? {
-  claim (result is not none) == is_covered(rulings, ban)
-
-  covering = rulings.filter(ruling => {
-    covers(ruling, ban) and not rulings.any(other => other.revokes() == ruling.id)
-  })
-
-  covering.max_by(ruling => ruling.issued)?.id
+fn is_hers(ruling: Ruling, player: Str) -> Bool {
+  ruling.decision is :clear(clear) and clear.player == player
 }
 
-fn covers(ruling: Ruling, ban: Ban) -> Bool {
-  ruling.decision is :clear(clear)
-    and clear.player == ban.player
-    and not ruling.precedes(ban.earned_at)
-}
-
-fn is_revoked_before(rulings: [Ruling], id: Str, kickoff: Moment) -> Bool {
-  rulings.any(
-    ruling => ruling.decision is :revoke(revoke)
-      and revoke.ruling == id
-      and ruling.precedes(kickoff)
-  )
+fn is_held(rulings: [Ruling], clearance: Ruling, held: Held) -> Bool {
+  match held {
+    :at_kickoff(kickoff) => clearance.precedes(kickoff)
+      and not rulings.any(other => other.revokes() == clearance.id and other.precedes(kickoff))
+    :unrevoked => not rulings.any(other => other.revokes() == clearance.id)
+  }
 }

@@ -1,6 +1,6 @@
 // The library's entry point: `revise` takes a season's records and returns what follows from them.
 import ./chains { trace_results }
-import ./clearances { standing_clearance }
+import ./clearances { is_cleared_of, latest_clearance }
 import ./closings { is_too_late }
 import ./fines { Adjustments, Fine, adjustments, fines_for }
 import ./grounds { Step, grounds }
@@ -322,7 +322,12 @@ fn game(outcome: Outcome) -> Game {
 }
 
 fn to_serve(ban: Ban, rulings: [Ruling]) -> BanToServe {
-  cleared_by = standing_clearance(rulings, ban)
+  cleared_by = if is_cleared_of(rulings, ban, :unrevoked) {
+    latest_clearance(rulings, ban.player, :unrevoked, :listed_first)
+  } else {
+    none
+  }
+
   BanToServe { player: ban.player, card: ban.card, matches: ban.remaining, cleared_by }
 }
 

@@ -137,7 +137,7 @@ fn Record.note_findings(edit self, check: Check, fixture: Fixture, index: Ruling
 // A player who has bans to serve is only free if she's cleared of them all.
 fn Record.finding_with_bans(self, player: Str, kickoff: Moment, index: RulingIndex) -> Finding {
   var chain = @tracer.clearances(index, player, kickoff)
-  if @replay.clearance(player, kickoff) is none {
+  if @replay.suspensions.keeps_out(player, @replay.rulings, :at_kickoff(kickoff)) {
     chain.add_all(@tracer.behind(player))
     return :suspended(chain)
   }

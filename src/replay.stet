@@ -1,6 +1,6 @@
 // Goes through a season one match at a time, under one set of rulings.
 import ./bookings { Booking, YellowTally }
-import ./clearances { held_clearance }
+import ./clearances { Held, latest_clearance }
 import ./closings { has_closed }
 import ./code { Code }
 import ./known_bans { KnownBans }
@@ -57,7 +57,7 @@ pub fn Outcome.culprits(self) -> List<Text> {
 
 pub type Replay {
   code: Code,
-  rulings: List<Ruling>,
+  pub readonly rulings: List<Ruling>,
   docket: Docket,
   players: Map<Text, Player>,
   roster: ProofOnly<List<Player>>,  // These are the players as the season lists them.
@@ -177,17 +177,19 @@ fn Replay.appearance(self, player: Str, fixture: Fixture) -> Appearance? {
   Appearance { player, side: sheet.side_of(player), verdict: @verdict(player, fixture) }
 }
 
-// Returns a clearance that lets a suspended player play at this kickoff, in spite of all her bans.
-pub fn Replay.clearance(self, player: Str, kickoff: Moment) -> Text? {
-  @suspensions.full_clearance(player, @rulings, kickoff)
-}
-
+// The player has to be suspended, and in one of the lineups.
 fn Replay.verdict(self, player: Str, fixture: Fixture) -> Verdict {
-  if @clearance(player, fixture.kickoff) is some(ruling) { return :cleared(ruling) }
+  held = Held.at_kickoff(fixture.kickoff)
+  if not @suspensions.keeps_out(player, @rulings, held) {
+    ruling = latest_clearance(@rulings, player, held, :listed_first)
+      else panic("a clearance covers her bans")
+    return :cleared(ruling)
+  }
+
   if @docket.order(fixture.id).status is :annulled { return :annulled }
 
-  // The other excuses are for a player who was free under fewer rulings. KnownBans doesn't check
-  // everyone, but does check whoever meets the first half of a condition here, so that comes first.
+  // The other excuses are for a player who was free under fewer rulings. KnownBans has checked the
+  // whole lineup for these two, wherever the first half of the condition holds.
   if @code.good_faith_protects and @known.was_free(:kickoff, fixture.id, player) {
     return :good_faith
   }
@@ -196,12 +198,16 @@ fn Replay.verdict(self, player: Str, fixture: Fixture) -> Verdict {
     return :closed
   }
 
-  if held_clearance(@rulings, player, fixture.kickoff) is some(ruling)
-      and @known.was_free(:kickoff, fixture.id, player) {
-    return :cleared_at_kickoff(ruling)
+  // For this one she may not have been checked, but only if she holds no clearance.
+  finding = @known.finding(:kickoff, fixture.id, player)
+  if finding is some(:suspended(_)) { return :forfeit }
+
+  ruling = latest_clearance(@rulings, player, held, :listed_last) else return :forfeit
+  if finding is none {
+    panic("everyone who holds a clearance is checked at kickoff")
   }
 
-  :forfeit
+  :cleared_at_kickoff(ruling)
 }
 
 // Lists those who missed their team's match. None of them has served in it yet.

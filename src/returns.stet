@@ -100,7 +100,7 @@ fn return_to_play(
     absence = outcome.absences.first_where(each => each.player == player) else continue
     if outcome.result is :unplayed {
       next = ComingMatch { fixture: outcome.fixture, team: outcome.team(absence.side) }
-      if left.keeps_out(player, season.rulings, outcome.kickoff) {
+      if left.keeps_out(player, season.rulings, :at_kickoff(outcome.kickoff)) {
         _ = left.serve(player, season.rulings, outcome.kickoff)
         plan.misses.push(next)
         plan.back_for = none  // An earlier one was under a clearance that's revoked by now.

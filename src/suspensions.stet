@@ -1,6 +1,6 @@
 // The bans that are still to be served, and the matches that serve them.
 import ./bookings { Booking }
-import ./clearances { clearance }
+import ./clearances { Held, is_cleared_of }
 import ./code { ServedIn }
 import ./promises { has_no_new_ban, imposed, left_to_serve }
 import ./results { Result }
@@ -46,20 +46,13 @@ pub fn Suspensions.impose(edit self, bookings: [Booking], earned_at: Moment) {
   }
 }
 
-// Returns a clearance that lets a suspended player play in spite of all her bans.
-pub fn Suspensions.full_clearance(self, player: Str, rulings: [Ruling], kickoff: Moment) -> Text? {
-  if @find_uncleared(player, rulings, kickoff) is not none { return none }
-  latest = @bans.last_where(ban => ban.player == player) else panic("the player is suspended")
-  clearance(rulings, latest, kickoff)
+// Says whether the player has a ban that no clearance covers.
+pub fn Suspensions.keeps_out(self, player: Str, rulings: [Ruling], held: Held) -> Bool {
+  @find_uncleared(player, rulings, held) is not none
 }
 
-// Says whether the player has a ban that no clearance covers at this kickoff.
-pub fn Suspensions.keeps_out(self, player: Str, rulings: [Ruling], kickoff: Moment) -> Bool {
-  @find_uncleared(player, rulings, kickoff) is not none
-}
-
-fn Suspensions.find_uncleared(self, player: Str, rulings: [Ruling], kickoff: Moment) -> Size? {
-  @bans.find_where(ban => ban.player == player and clearance(rulings, ban, kickoff) is none)
+fn Suspensions.find_uncleared(self, player: Str, rulings: [Ruling], held: Held) -> Size? {
+  @bans.find_where(ban => ban.player == player and not is_cleared_of(rulings, ban, held))
 }
 
 // Takes one match off one of a suspended player's bans, and returns that ban's card. It picks the
@@ -72,7 +65,7 @@ pub fn Suspensions.serve(edit self, player: Str, rulings: [Ruling], kickoff: Mom
 
   claim has_no_new_ban(@bans, old @bans)
 
-  index = @find_uncleared(player, rulings, kickoff)
+  index = @find_uncleared(player, rulings, :at_kickoff(kickoff))
     else @bans.find_where(ban => ban.player == player)
     else panic("the player is suspended")
   ban = @bans[index]
