@@ -3,6 +3,7 @@
 pub module
 
 import ./src/bookings
+import ./src/changes
 import ./src/code
 import ./src/fines
 import ./src/forfeits
@@ -14,6 +15,7 @@ import ./src/rulings
 import ./src/season
 import ./src/standings
 import ./src/validation
+import ./src/warnings
 
 // Replays the season, and returns what follows from its records. The changes and the fines are
 // those since the records that were last acted on, or else since the part that's marked as settled.
@@ -62,12 +64,12 @@ pub type Revoke = rulings.Revoke
 
 // What a revision returns.
 pub type Revision = forfeits.Revision
-pub type Change = forfeits.Change
+pub type Change = changes.Change
 pub type BanToServe = forfeits.BanToServe
 pub type ReturnToPlay = returns.ReturnToPlay
 pub type ComingMatch = returns.ComingMatch
-pub type MissingSheet = forfeits.MissingSheet
-pub type PendingProtest = forfeits.PendingProtest
+pub type MissingSheet = warnings.MissingSheet
+pub type PendingProtest = warnings.PendingProtest
 pub type Row = standings.Row
 pub type Outcome = replay.Outcome
 pub type Appearance = replay.Appearance

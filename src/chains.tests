@@ -1,7 +1,8 @@
 // Compares each chain with what the model says that its result rests on.
 import random
 import ./bookings { Offense }
-import ./forfeits { Change, revise }
+import ./changes { Change }
+import ./forfeits { revise }
 import ./league { without }
 import ./model { Ground, final_model, last_revised }
 import ./random_seasons { basic_mixed_season, card_of, edited, mixed_season }

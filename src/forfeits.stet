@@ -1,27 +1,26 @@
 // The library's entry point: `revise` takes a season's records and returns what follows from them.
-import ./chains { trace_results }
+import ./changes { Change, changes }
 import ./clearances { is_cleared_of, latest_clearance }
-import ./closings { is_too_late }
 import ./fines { Adjustments, Fine, adjustments, fines_for }
-import ./grounds { Step, grounds }
 import ./promises {
   after_every_sheet, bans_once_for_yellows, books_the_cards, carries_on, describes,
-  excuses_for_cause, explains, finds_absences, finds_appearances, forfeits_for_cause,
-  has_every_lineup, has_no_repeats, has_unique_names, honors_clearances, in_force, is_accounted_for,
-  is_covered, is_due_result, is_owed, lists_the_changes, lists_the_missing_sheets,
-  lists_the_protests, lists_the_returns, looks_ahead, loses_no_sheet, names_the_chain,
-  notes_old_rulings, pays_off_by_the_code, points_from, result_has_a_record,
-  result_is_accounted_for, serves_by_the_code, unserved, warns_of_every_miss,
+  excuses_for_cause, finds_absences, finds_appearances, forfeits_for_cause, has_every_lineup,
+  has_no_repeats, has_unique_names, honors_clearances, in_force, is_accounted_for, is_covered,
+  is_due_result, is_owed, lists_the_changes, lists_the_missing_sheets, lists_the_protests,
+  lists_the_returns, looks_ahead, loses_no_sheet, notes_old_rulings, pays_off_by_the_code,
+  points_from, result_has_a_record, result_is_accounted_for, serves_by_the_code, unserved,
+  warns_of_every_miss,
 }
-import ./replay { Outcome, Replay, replay }
-import ./results { Game, Result }
+import ./replay { Outcome, replay }
+import ./results { Game }
 import ./returns { ReturnToPlay, returns_to_play }
 import ./ruling_index { RulingIndex }
-import ./rulings { Ruling, unrevoked }
-import ./season { Fixture, Season }
+import ./rulings { Ruling }
+import ./season { Season }
 import ./standings { Row, standings }
 import ./suspensions { Ban }
 import ./validation { Problem, validate, validate_since }
+import ./warnings { MissingSheet, PendingProtest, missing_sheets, pending_protests }
 
 pub data Revision {
   standings: List<Row>,
@@ -33,28 +32,6 @@ pub data Revision {
   // These are only warnings, and nothing above depends on them.
   missing_sheets: List<MissingSheet>,
   protests: List<PendingProtest>,  // These are in the order they were issued.
-}
-
-// A protest that hasn't been revoked. It keeps its match open, unless it came too late.
-pub data PendingProtest { ruling: Text, fixture: Text, is_too_late: Bool }
-
-// A fixture that has no result, though it kicked off no later than the latest sheet. Its sheet may
-// be late, or it may have been postponed.
-pub data MissingSheet {
-  fixture: Text,
-  suspended: List<Text>,  // Its teams' players who had matches to serve, in order of name.
-}
-
-// A result that isn't what the last revision left, or for a new match, what its sheet says.
-pub data Change {
-  fixture: Text,
-  was: Result,
-  now: Result,
-  rulings: List<Ruling>,       // This is empty only if the records alone caused the change.
-  grounds: List<Step>,         // These are what a player's forfeit of the match now rests on.
-  former_grounds: List<Step>,  // These are what one rested on in the last revision.
-  // It names rulings, but all of them were in `since`, so it follows from the other records.
-  names_only_old_rulings: Bool = false,
 }
 
 // `cleared_by` is a clearance that covers this ban, until it's revoked. She may play only if all of
@@ -329,120 +306,4 @@ fn to_serve(ban: Ban, rulings: [Ruling]) -> BanToServe {
   }
 
   BanToServe { player: ban.player, card: ban.card, matches: ban.remaining, cleared_by }
-}
-
-fn missing_sheets(season: Season, outcomes: [Outcome]) -> List<MissingSheet> {
-  claim lists_the_missing_sheets(result, season.fixtures, outcomes)
-
-  last_played = season.last_played() else return []
-  outcomes
-    .filter(outcome => outcome.result is :unplayed and outcome.kickoff <= last_played)
-    .map(outcome => MissingSheet {
-      fixture: outcome.fixture,
-      suspended: outcome.absences.map(absence => absence.player).sorted(),
-    })
-}
-
-fn pending_protests(season: Season) -> List<PendingProtest> {
-  claim lists_the_protests(result, season)
-
-  unrevoked(season.rulings).filter_map(ruling => {
-    :protest(protest) = ruling.decision else return none
-    fixture = season.fixtures.first_where(fixture => fixture.id == protest.fixture)
-      else panic("a valid season protests only its own fixtures")
-    PendingProtest {
-      ruling: ruling.id,
-      fixture: fixture.id,
-      is_too_late: is_too_late(season.code, ruling, fixture.kickoff),
-    }
-  })
-}
-
-// The two replays may have different fixtures, in different orders. Their indexes have the same
-// rulings, so that their chains can be merged.
-fn changes(
-  season: Season,
-  index: RulingIndex,
-  after: Replay,
-  last: Season,
-  former_index: RulingIndex,
-  before: Replay,
-  old_rulings: [Ruling],
-) -> List<Change> {
-  spec fixtures = season.fixtures_in_order()
-  proved require is_permutation(index.rulings, season.rulings) and index.is_complete()
-  proved require former_index.rulings == index.rulings and former_index.is_complete()
-  proved require fixtures.all_distinct(fixture => fixture.id)
-  proved require before.outcomes.all_distinct(outcome => outcome.fixture)
-  proved require before.outcomes.size == last.fixtures.size and after.outcomes.size == fixtures.size
-  proved require every at, fixture in fixtures { after.outcomes[at].fixture == fixture.id }
-
-  claim lists_the_changes(result, season.rulings, fixtures, before.outcomes, after.outcomes)
-  claim every change in result { notes_old_rulings(change, old_rulings) }
-
-  old_ids = Set.of(old_rulings.map(ruling => ruling.id))
-  former_positions = positions(before.outcomes)
-  former_chains = trace_results(former_index, last, before)
-  chains = trace_results(index, season, after)
-
-  var found = List<Change>()
-  for position, fixture in season.fixtures_in_order() {
-    invariant every change in found {
-      any at in 0..position {
-        explains(change, season.rulings, fixtures, before.outcomes, after.outcomes, at)
-      }
-    }
-
-    invariant every change in found { notes_old_rulings(change, old_rulings) }
-
-    former = former_positions.get(fixture.id)
-    was = as_recorded(fixture, former.map(at => before.outcomes[at].result) else :unplayed)
-    now = after.outcomes[position].result
-    if was == now { continue }
-
-    var chain = copy chains[position], former_grounds = List<Step>()
-    if former is some(at) {
-      chain.add_all(former_chains[at])
-      former_grounds = grounds(before.outcomes[..at + 1])
-    }
-
-    rulings = index.rulings_in(chain)
-    prove names_the_chain(
-      rulings,
-      season.rulings,
-      after.outcomes[..position],
-      after.outcomes[position],
-    )
-    prove if former is some(at) {
-      names_the_chain(rulings, season.rulings, before.outcomes[..at], before.outcomes[at])
-    }
-
-    found.push(Change {
-      fixture: fixture.id,
-      was,
-      now,
-      rulings,
-      grounds: grounds(after.outcomes[..position + 1]),
-      former_grounds,
-      names_only_old_rulings: not rulings.is_empty()
-        and rulings.all(ruling => old_ids.has(ruling.id)),
-    })
-  }
-
-  found
-}
-
-fn positions(outcomes: [Outcome]) -> Map<Text, Size> {
-  claim every outcome in outcomes { result.has(outcome.fixture) }
-  claim every fixture, at in result { at < outcomes.size and outcomes[at].fixture == fixture }
-
-  var by_fixture = Map<Text, Size>()
-  for at, outcome in outcomes { by_fixture[outcome.fixture] = at }
-  by_fixture
-}
-
-// Playing a match doesn't count as changing its result.
-fn as_recorded(fixture: Fixture, last_revised: Result) -> Result {
-  if last_revised is :unplayed and fixture.sheet is some(sheet) { return :stands(sheet.score) }
-  last_revised
 }

@@ -2,7 +2,7 @@
 import random
 import ./bookings { Offense }
 import ./fines { Fine }
-import ./forfeits { MissingSheet, revise }
+import ./forfeits { revise }
 import ./random_seasons {
   appealed_season, early_annulment_season, forward_season, misbooked_season, partly_settled,
   random_season, two_yellows_season,
@@ -12,6 +12,7 @@ import ./returns { ComingMatch, ReturnToPlay }
 import ./rulings { Ruling }
 import ./season { Card, Fixture, Score, Season, Sheet }
 import ./standings { Row }
+import ./warnings { MissingSheet }
 
 pub data Match { id: Text, home: Text, away: Text, result: Result, rests_on: Set<Ground> }
 data Debt { player: Text, card: Text, since: Moment, left: Int }

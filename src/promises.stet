@@ -1,15 +1,17 @@
 // The terms that the library's claims are stated in. None of this is compiled, and it's kept apart
 // from the code that it judges, so that one slip can't change both.
 import ./bookings { Booking }
+import ./changes { Change }
 import ./code { Bans, Code, Points, ServedIn, Tariff }
 import ./fines { Fine }
-import ./forfeits { BanToServe, Change, MissingSheet, PendingProtest }
+import ./forfeits { BanToServe }
 import ./replay { Absence, Appearance, Outcome }
 import ./results { Forfeit, Offender, Result }
 import ./returns { ComingMatch, ReturnToPlay }
 import ./rulings { Ruling, Status }
 import ./season { Card, Fixture, Player, Score, Season, Sheet, Side }
 import ./suspensions { Ban }
+import ./warnings { MissingSheet, PendingProtest }
 
 // What one team gets from a result, as the home team or the away team.
 pub spec fn home_points(points: Points, result: Result) -> Int {

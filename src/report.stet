@@ -3,8 +3,9 @@ import printf
 import time
 import unicode
 import ./bookings { Offense }
+import ./changes { Change }
 import ./fines { Adjustments, Fine }
-import ./forfeits { BanToServe, Change, MissingSheet, PendingProtest, Revision }
+import ./forfeits { BanToServe, Revision }
 import ./grounds { Event, Step, event_of }
 import ./replay { Outcome, Verdict }
 import ./results { Result }
@@ -12,6 +13,7 @@ import ./returns { ComingMatch, ReturnToPlay }
 import ./rulings { Ruling }
 import ./season { Score }
 import ./standings { Row }
+import ./warnings { MissingSheet, PendingProtest }
 
 // `is_since` says that the revision was compared with the last records, and not with the marks.
 pub fn report(revision: Revision, is_since: Bool = false) -> Text {
