@@ -14,6 +14,7 @@ import ./src/returns
 import ./src/rulings
 import ./src/season
 import ./src/standings
+import ./src/suspensions
 import ./src/validation
 import ./src/warnings
 
@@ -65,7 +66,7 @@ pub type Revoke = rulings.Revoke
 // What a revision returns.
 pub type Revision = forfeits.Revision
 pub type Change = changes.Change
-pub type BanToServe = forfeits.BanToServe
+pub type BanToServe = suspensions.BanToServe
 pub type ReturnToPlay = returns.ReturnToPlay
 pub type ComingMatch = returns.ComingMatch
 pub type MissingSheet = warnings.MissingSheet

@@ -20,63 +20,59 @@ pub data Change {
   names_only_old_rulings: Bool = false,
 }
 
-// The two replays may have different fixtures, in different orders. Their indexes have the same
-// rulings, so that their chains can be merged.
-pub fn changes(
-  season: Season,
-  index: RulingIndex,
-  after: Replay,
-  last: Season,
-  former_index: RulingIndex,
-  before: Replay,
-  old_rulings: [Ruling],
-) -> List<Change> {
-  spec fixtures = season.fixtures_in_order()
-  proved require is_permutation(index.rulings, season.rulings) and index.is_complete()
-  proved require former_index.rulings == index.rulings and former_index.is_complete()
-  proved require fixtures.all_distinct(fixture => fixture.id)
-  proved require before.outcomes.all_distinct(outcome => outcome.fixture)
-  proved require before.outcomes.size == last.fixtures.size and after.outcomes.size == fixtures.size
-  proved require every at, fixture in fixtures { after.outcomes[at].fixture == fixture.id }
+// One version of the records, with the index that it was replayed under and what came of that.
+pub data Version { season: read Season, index: read RulingIndex, replay: read Replay }
 
-  claim lists_the_changes(result, season.rulings, fixtures, before.outcomes, after.outcomes)
+// The two versions may have different fixtures, in different orders. Their indexes have the same
+// rulings, so that their chains can be merged.
+pub fn changes(before: Version, after: Version, old_rulings: [Ruling]) -> List<Change> {
+  spec fixtures = after.season.fixtures_in_order()
+  proved require is_permutation(after.index.rulings, after.season.rulings)
+  proved require before.index.rulings == after.index.rulings
+  proved require before.index.is_complete() and after.index.is_complete()
+  proved require fixtures.all_distinct(fixture => fixture.id)
+  proved require before.replay.outcomes.all_distinct(outcome => outcome.fixture)
+  proved require before.replay.outcomes.size == before.season.fixtures.size
+  proved require after.replay.outcomes.size == fixtures.size
+  proved require every at, fixture in fixtures { after.replay.outcomes[at].fixture == fixture.id }
+
+  claim lists_the_changes(
+    result, after.season.rulings, fixtures, before.replay.outcomes, after.replay.outcomes,
+  )
   claim every change in result { notes_old_rulings(change, old_rulings) }
 
+  former_outcomes = before.replay.outcomes
+  outcomes = after.replay.outcomes
   old_ids = Set.of(old_rulings.map(ruling => ruling.id))
-  former_positions = positions(before.outcomes)
-  former_chains = trace_results(former_index, last, before)
-  chains = trace_results(index, season, after)
+  former_positions = positions(former_outcomes)
+  former_chains = trace_results(before.index, before.season, before.replay)
+  chains = trace_results(after.index, after.season, after.replay)
 
   var found = List<Change>()
-  for position, fixture in season.fixtures_in_order() {
+  for position, fixture in after.season.fixtures_in_order() {
     invariant every change in found {
       any at in 0..position {
-        explains(change, season.rulings, fixtures, before.outcomes, after.outcomes, at)
+        explains(change, after.season.rulings, fixtures, former_outcomes, outcomes, at)
       }
     }
 
     invariant every change in found { notes_old_rulings(change, old_rulings) }
 
     former = former_positions.get(fixture.id)
-    was = as_recorded(fixture, former.map(at => before.outcomes[at].result) else :unplayed)
-    now = after.outcomes[position].result
+    was = as_recorded(fixture, former.map(at => former_outcomes[at].result) else :unplayed)
+    now = outcomes[position].result
     if was == now { continue }
 
     var chain = copy chains[position], former_grounds = List<Step>()
     if former is some(at) {
       chain.add_all(former_chains[at])
-      former_grounds = grounds(before.outcomes[..at + 1])
+      former_grounds = grounds(former_outcomes[..at + 1])
     }
 
-    rulings = index.rulings_in(chain)
-    prove names_the_chain(
-      rulings,
-      season.rulings,
-      after.outcomes[..position],
-      after.outcomes[position],
-    )
+    rulings = after.index.rulings_in(chain)
+    prove names_the_chain(rulings, after.season.rulings, outcomes[..position], outcomes[position])
     prove if former is some(at) {
-      names_the_chain(rulings, season.rulings, before.outcomes[..at], before.outcomes[at])
+      names_the_chain(rulings, after.season.rulings, former_outcomes[..at], former_outcomes[at])
     }
 
     found.push(Change {
@@ -84,7 +80,7 @@ pub fn changes(
       was,
       now,
       rulings,
-      grounds: grounds(after.outcomes[..position + 1]),
+      grounds: grounds(outcomes[..position + 1]),
       former_grounds,
       names_only_old_rulings: not rulings.is_empty()
         and rulings.all(ruling => old_ids.has(ruling.id)),

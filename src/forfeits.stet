@@ -1,6 +1,5 @@
 // The library's entry point: `revise` takes a season's records and returns what follows from them.
-import ./changes { Change, changes }
-import ./clearances { is_cleared_of, latest_clearance }
+import ./changes { Change, Version, changes }
 import ./fines { Adjustments, Fine, adjustments, fines_for }
 import ./promises {
   after_every_sheet, bans_once_for_yellows, books_the_cards, carries_on, describes,
@@ -15,10 +14,9 @@ import ./replay { Outcome, replay }
 import ./results { Game }
 import ./returns { ReturnToPlay, returns_to_play }
 import ./ruling_index { RulingIndex }
-import ./rulings { Ruling }
 import ./season { Season }
 import ./standings { Row, standings }
-import ./suspensions { Ban }
+import ./suspensions { BanToServe }
 import ./validation { Problem, validate, validate_since }
 import ./warnings { MissingSheet, PendingProtest, missing_sheets, pending_protests }
 
@@ -33,10 +31,6 @@ pub data Revision {
   missing_sheets: List<MissingSheet>,
   protests: List<PendingProtest>,  // These are in the order they were issued.
 }
-
-// `cleared_by` is a clearance that covers this ban, until it's revoked. She may play only if all of
-// her bans are covered.
-pub data BanToServe { player: Text, card: Text, matches: Int, cleared_by: Text? }
 
 // `since` is the records that were last acted on. Without it, they're taken to be the part of the
 // season that's marked as settled.
@@ -257,7 +251,11 @@ pub fn revise(season: Season, since: Season? = none) -> Revision fails Problem {
   before = replay(last, former_index)
   after = replay(season, index)
   charged = fines_for(last.code.fines, before.outcomes)
-  changed = changes(season, index, after, last, former_index, before, since?.rulings else [])
+  changed = changes(
+    Version { season: last, index: former_index, replay: before },
+    Version { season, index, replay: after },
+    since?.rulings else [],
+  )
 
   prove carries_on(season, last)
   prove every at, former in before.outcomes {
@@ -274,14 +272,13 @@ pub fn revise(season: Season, since: Season? = none) -> Revision fails Problem {
     )
   }
 
-  bans = after.suspensions.bans.map(ban => to_serve(ban, season.rulings))
   Revision {
     standings: standings(season.code, season.teams, after.outcomes.map(game)),
     outcomes: after.outcomes,
     changes: changed,
     fines: adjustments(charged, fines_for(season.code.fines, after.outcomes)),
-    bans,
-    returns: returns_to_play(season, after, bans),
+    bans: after.suspensions.to_serve(season.rulings),
+    returns: returns_to_play(season, after),
     missing_sheets: missing_sheets(season, after.outcomes),
     protests: pending_protests(season),
   }
@@ -296,14 +293,4 @@ spec fn last_revised(season: Season, since: Season?) -> [Outcome] {
 
 fn game(outcome: Outcome) -> Game {
   Game { home: outcome.home, away: outcome.away, result: outcome.result }
-}
-
-fn to_serve(ban: Ban, rulings: [Ruling]) -> BanToServe {
-  cleared_by = if is_cleared_of(rulings, ban, :unrevoked) {
-    latest_clearance(rulings, ban.player, :unrevoked, :listed_first)
-  } else {
-    none
-  }
-
-  BanToServe { player: ban.player, card: ban.card, matches: ban.remaining, cleared_by }
 }

@@ -2,6 +2,7 @@ import ./league {
   amend_score, annul, award, clear, day, played, protest, reassign, red, rescind, revoke, season_of,
   set_ban, settle, two_bans, unplayed, yellow,
 }
+import ./rulings { Ruling }
 import ./season { Fixture }
 
 // Settles the season, adds the rulings, and lists each changed result with its chain.

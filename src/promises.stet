@@ -4,13 +4,12 @@ import ./bookings { Booking }
 import ./changes { Change }
 import ./code { Bans, Code, Points, ServedIn, Tariff }
 import ./fines { Fine }
-import ./forfeits { BanToServe }
 import ./replay { Absence, Appearance, Outcome }
 import ./results { Forfeit, Offender, Result }
 import ./returns { ComingMatch, ReturnToPlay }
 import ./rulings { Ruling, Status }
 import ./season { Card, Fixture, Player, Score, Season, Sheet, Side }
-import ./suspensions { Ban }
+import ./suspensions { Ban, BanToServe }
 import ./warnings { MissingSheet, PendingProtest }
 
 // What one team gets from a result, as the home team or the away team.

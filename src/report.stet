@@ -5,7 +5,7 @@ import unicode
 import ./bookings { Offense }
 import ./changes { Change }
 import ./fines { Adjustments, Fine }
-import ./forfeits { BanToServe, Revision }
+import ./forfeits { Revision }
 import ./grounds { Event, Step, event_of }
 import ./replay { Outcome, Verdict }
 import ./results { Result }
@@ -13,6 +13,7 @@ import ./returns { ComingMatch, ReturnToPlay }
 import ./rulings { Ruling }
 import ./season { Score }
 import ./standings { Row }
+import ./suspensions { BanToServe }
 import ./warnings { MissingSheet, PendingProtest }
 
 // `is_since` says that the revision was compared with the last records, and not with the marks.

@@ -1,6 +1,5 @@
 // Looks ahead to the fixtures that suspended players have to sit out, and the ones they're back
 // for.
-import ./forfeits { BanToServe }
 import ./promises {
   after_every_sheet, has_match_to_miss, has_no_award, is_plain_case, left_to_serve,
   lists_the_returns, looks_ahead, unserved, warns_of_every_miss,
@@ -21,9 +20,9 @@ pub data ReturnToPlay {
 pub data ComingMatch { fixture: Text, team: Text }
 
 // Returns one for each player with a match to miss, or a ban that no clearance covers, in order of
-// name. `bans` are those that the replay left.
-pub fn returns_to_play(season: Season, replayed: Replay, bans: [BanToServe]) -> List<ReturnToPlay> {
-  proved require bans.map(ban => ban.player) == replayed.suspensions.bans.map(ban => ban.player)
+// name.
+pub fn returns_to_play(season: Season, replayed: Replay) -> List<ReturnToPlay> {
+  spec bans = replayed.suspensions.to_serve(season.rulings)
 
   claim lists_the_returns(result, bans)
   claim warns_of_every_miss(
@@ -59,7 +58,7 @@ pub fn returns_to_play(season: Season, replayed: Replay, bans: [BanToServe]) -> 
 
   listed = plans.filter(plan => {
     not plan.misses.is_empty()
-      or bans.any(ban => ban.player == plan.player and ban.cleared_by is none)
+      or replayed.suspensions.keeps_out(plan.player, season.rulings, :unrevoked)
   })
 
   prove every b in 0..listed.size {

@@ -1,6 +1,6 @@
 // The bans that are still to be served, and the matches that serve them.
 import ./bookings { Booking }
-import ./clearances { Held, is_cleared_of }
+import ./clearances { Held, is_cleared_of, latest_clearance }
 import ./code { ServedIn }
 import ./promises { has_no_new_ban, imposed, left_to_serve }
 import ./results { Result }
@@ -15,6 +15,10 @@ pub data Ban {
 }
 
 pub type Remaining = Int where it >= 1
+
+// `cleared_by` is a clearance that covers this ban, until it's revoked. She may play only if all of
+// her bans are covered.
+pub data BanToServe { player: Text, card: Text, matches: Int, cleared_by: Text? }
 
 // The bans are in the order that they were earned.
 pub type Suspensions { pub readonly bans: List<Ban> = [] }
@@ -44,6 +48,19 @@ pub fn Suspensions.impose(edit self, bookings: [Booking], earned_at: Moment) {
     remaining = Remaining.of(booking.ban) else continue
     @bans.push(Ban { player: booking.player, card: booking.card, earned_at, remaining })
   }
+}
+
+// Returns the bans as a revision lists them.
+pub fn Suspensions.to_serve(self, rulings: [Ruling]) -> List<BanToServe> {
+  @bans.map(ban => {
+    cleared_by = if is_cleared_of(rulings, ban, :unrevoked) {
+      latest_clearance(rulings, ban.player, :unrevoked, :listed_first)
+    } else {
+      none
+    }
+
+    BanToServe { player: ban.player, card: ban.card, matches: ban.remaining, cleared_by }
+  })
 }
 
 // Says whether the player has a ban that no clearance covers.
