@@ -35,6 +35,8 @@ pub data Revision {
 // `since` is the records that were last acted on. Without it, they're taken to be the part of the
 // season that's marked as settled.
 pub fn revise(season: Season, since: Season? = none) -> Revision fails Problem {
+  // ---- The records ----
+
   // Each name means one record, so "any fixture" in the claims below is the outcome's own.
   claim if succeeds { has_unique_names(season) }
 
@@ -48,6 +50,8 @@ pub fn revise(season: Season, since: Season? = none) -> Revision fails Problem {
   // No match that was played is left out of the table by a ruling from before it.
   claim if succeeds { loses_no_sheet(season) }
 
+  // ---- The order of the matches ----
+
   // Every fixture is replayed, in the order of the kickoffs.
   claim if succeeds {
     result.outcomes.size == season.fixtures.size
@@ -59,19 +63,7 @@ pub fn revise(season: Season, since: Season? = none) -> Revision fails Problem {
       }
   }
 
-  // Every team has one row, whose points are those of the results as they now stand.
-  claim if succeeds {
-    result.standings.size == season.teams.size
-      and every team in season.teams { result.standings.any(row => row.team == team) }
-  }
-
-  claim if succeeds {
-    every row in result.standings {
-      row.points == result.outcomes.sum(outcome => {
-        points_from(season.code.points, outcome.home, outcome.away, outcome.result, row.team)
-      })
-    }
-  }
+  // ---- Cards and bans ----
 
   // The bans and the cards' fines come from the cards on the sheet, as the rulings in force leave
   // them.
@@ -101,9 +93,57 @@ pub fn revise(season: Season, since: Season? = none) -> Revision fails Problem {
     }
   }
 
+  // Missing a match serves a ban exactly if the code counts that match.
+  claim if succeeds {
+    every at, outcome in result.outcomes {
+      any fixture in season.fixtures {
+        describes(outcome, fixture)
+          and serves_by_the_code(
+            season.code.served_in,
+            season.last_played(),
+            result.outcomes[..at],
+            fixture,
+            outcome,
+          )
+      }
+    }
+  }
+
+  // Playing in one serves a ban exactly if she forfeits it, under a code that says so.
+  claim if succeeds {
+    every outcome in result.outcomes { pays_off_by_the_code(season.code, outcome.appearances) }
+  }
+
+  // What isn't served is still owed.
+  claim if succeeds {
+    every player: Text {
+      result.bans.sum(ban => if ban.player == player { ban.matches } else { 0 })
+        == unserved(result.outcomes, player)
+    }
+  }
+
+  // The bans that the replay left are listed, each with a clearance exactly if one covers it.
+  claim if succeeds {
+    left = replay(season, RulingIndex.new(season)).suspensions.bans
+    result.bans.size == left.size and every at, ban in left {
+      result.bans[at].player == ban.player
+        and (result.bans[at].cleared_by is not none) == is_covered(season.rulings, ban)
+    }
+  }
+
+  // ---- Verdicts and results ----
+
   // A suspended player forfeits the match, unless something on record excuses her.
   claim if succeeds {
     every outcome in result.outcomes { excuses_for_cause(season.code, season.rulings, outcome) }
+  }
+
+  // Every forfeit has a cause, and a player who was cleared before the match is never that cause.
+  claim if succeeds {
+    every at, outcome in result.outcomes {
+      forfeits_for_cause(season.rulings, outcome)
+        and honors_clearances(season.rulings, result.outcomes[..at], outcome)
+    }
   }
 
   // Each result is the one that its sheet, the rulings in force and the verdicts call for.
@@ -122,69 +162,24 @@ pub fn revise(season: Season, since: Season? = none) -> Revision fails Problem {
     }
   }
 
-  // A ban is served only in matches that the code counts, and what isn't served is still owed.
+  // ---- The table ----
+
+  // Every team has one row.
   claim if succeeds {
-    every at, outcome in result.outcomes {
-      any fixture in season.fixtures {
-        describes(outcome, fixture)
-          and serves_by_the_code(
-            season.code.served_in,
-            season.last_played(),
-            result.outcomes[..at],
-            fixture,
-            outcome,
-          )
-      }
+    result.standings.size == season.teams.size
+      and every team in season.teams { result.standings.any(row => row.team == team) }
+  }
+
+  // A team's points are those of its results as they now stand.
+  claim if succeeds {
+    every row in result.standings {
+      row.points == result.outcomes.sum(outcome => {
+        points_from(season.code.points, outcome.home, outcome.away, outcome.result, row.team)
+      })
     }
   }
 
-  claim if succeeds {
-    every outcome in result.outcomes { pays_off_by_the_code(season.code, outcome.appearances) }
-  }
-
-  claim if succeeds {
-    every player: Text {
-      result.bans.sum(ban => if ban.player == player { ban.matches } else { 0 })
-        == unserved(result.outcomes, player)
-    }
-  }
-
-  // Everyone with a match to miss, or a ban that no clearance covers, has one line on her return,
-  // and nobody else has.
-  claim if succeeds { lists_the_returns(result.returns, result.bans) }
-  claim if succeeds {
-    warns_of_every_miss(
-      result.returns,
-      season.rulings,
-      replay(season, RulingIndex.new(season)).suspensions.bans,
-      after_every_sheet(season.last_played(), result.outcomes),
-    )
-  }
-
-  claim if succeeds {
-    left = replay(season, RulingIndex.new(season)).suspensions.bans
-    result.bans.size == left.size and every at, ban in left {
-      result.bans[at].player == ban.player
-        and (result.bans[at].cleared_by is not none) == is_covered(season.rulings, ban)
-    }
-  }
-
-  // She's told to sit out only her own coming matches, and no more of them than she owes. With no
-  // clearance or award to allow for, she's back as soon as she has served, and no sooner.
-  claim if succeeds {
-    coming = after_every_sheet(season.last_played(), result.outcomes)
-    every plan in result.returns {
-      looks_ahead(plan, season.rulings, coming, unserved(result.outcomes, plan.player))
-    }
-  }
-
-  // Every forfeit has a cause, and a player who was cleared before the match is never that cause.
-  claim if succeeds {
-    every at, outcome in result.outcomes {
-      forfeits_for_cause(season.rulings, outcome)
-        and honors_clearances(season.rulings, result.outcomes[..at], outcome)
-    }
-  }
+  // ---- Changes ----
 
   // Every changed result is listed, and names each ruling on the cards and matches that it rests on
   // or used to rest on, however far back they go.
@@ -210,6 +205,8 @@ pub fn revise(season: Season, since: Season? = none) -> Revision fails Problem {
     }
   }
 
+  // ---- Fines ----
+
   // Exactly the fines that are newly owed are charged, and those no longer owed are refunded.
   claim if succeeds {
     former = last_revised(season, since)
@@ -226,6 +223,33 @@ pub fn revise(season: Season, since: Season? = none) -> Revision fails Problem {
   claim if succeeds {
     has_no_repeats(result.fines.charges) and has_no_repeats(result.fines.refunds)
   }
+
+  // ---- Return to play ----
+
+  // Everyone with a match to miss, or a ban that no clearance covers, has one line on her return,
+  // and nobody else has.
+  claim if succeeds { lists_the_returns(result.returns, result.bans) }
+
+  // Unless she has an award to allow for, she's told to sit out exactly if she has a match to miss.
+  claim if succeeds {
+    warns_of_every_miss(
+      result.returns,
+      season.rulings,
+      replay(season, RulingIndex.new(season)).suspensions.bans,
+      after_every_sheet(season.last_played(), result.outcomes),
+    )
+  }
+
+  // She's told to sit out only her own coming matches, and no more of them than she owes. With no
+  // clearance or award to allow for, she's back as soon as she has served, and no sooner.
+  claim if succeeds {
+    coming = after_every_sheet(season.last_played(), result.outcomes)
+    every plan in result.returns {
+      looks_ahead(plan, season.rulings, coming, unserved(result.outcomes, plan.player))
+    }
+  }
+
+  // ---- Warnings ----
 
   // Every match whose sheet may be late is listed, with the players who may have served in it.
   claim if succeeds {
