@@ -3,7 +3,7 @@
 //
 // There are two questions to ask. `is_cleared_of` decides whether a ban keeps her out, and
 // `latest_clearance` picks the ruling to name.
-import ./promises { clears, is_covered }
+import ./promises { clears, is_covered, is_covered_at }
 import ./rulings { Ruling }
 import ./suspensions { Ban }
 
@@ -18,9 +18,7 @@ pub type Tie = listed_first | listed_last
 // Says whether one of her clearances covers this ban. If any does, so does her latest.
 pub fn is_cleared_of(rulings: [Ruling], ban: Ban, held: Held) -> Bool {
   claim result == match held {
-    :at_kickoff(kickoff) => any ruling in rulings {
-      clears(rulings, ruling, ban.player, kickoff) and ban.earned_at <= ruling.issued
-    }
+    :at_kickoff(kickoff) => is_covered_at(rulings, ban, kickoff)
     :unrevoked => is_covered(rulings, ban)
   }
 

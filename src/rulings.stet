@@ -2,7 +2,7 @@
 import json { Json }
 import ./promises {
   amended_score, in_force, is_rescinded, is_revoked, oldest_first, reassigned_to, ruled_ban,
-  status_under,
+  ruled_ban_for_pair, status_under,
 }
 import ./results { Offender }
 import ./season { Card, Score }
@@ -60,11 +60,12 @@ pub type Docket {
   claim every card: Text {
     @rescinded.has(card) == is_rescinded(@applied, card)
       and @offenders.get(card) == reassigned_to(@applied, card)
+      and @bans.get(card)?.matches == ruled_ban(@applied, card)
   }
   claim every _, ban in @bans { ban.number < @bans_set }
   claim every card: Text {
     every other: Text {
-      later_ban(@bans.get(card), @bans.get(other)) == ruled_ban(@applied, card, other)
+      later_ban(@bans.get(card), @bans.get(other)) == ruled_ban_for_pair(@applied, card, other)
     }
   }
 

@@ -52,12 +52,13 @@ pub spec fn is_booking_of(
 
 // This leaves open which yellow is a second one, and which completes an accumulation.
 pub spec fn is_due_ban(bans: Bans, rulings: [Ruling], cards: [Card], booking: Booking) -> Bool {
-  ruled = ruled_ban(rulings, booking.card, booking.card)
+  ruled = ruled_ban(rulings, booking.card)
   match booking.offense {
     :red => booking.ban == (ruled else bans.red)
     :second_yellow => any first in cards {
       is_other_yellow(rulings, first, booking)
-        and booking.ban == (ruled_ban(rulings, first.id, booking.card) else bans.second_yellow)
+        and booking.ban
+          == (ruled_ban_for_pair(rulings, first.id, booking.card) else bans.second_yellow)
     }
     :yellow => {
       if cards.any(card => is_other_yellow(rulings, card, booking)) { return booking.ban == 0 }

@@ -50,7 +50,7 @@ pub spec fn suspension_rests_on(outcomes: [Outcome], player: Text, subject: Subj
 }
 
 pub spec fn begins_suspension(outcome: Outcome, player: Text) -> Bool {
-  outcome.bookings.any(booking => booking.player == player and booking.ban > 0)
+  brings_a_ban(outcome, player)
     and not outcome.appearances.any(appearance => appearance.player == player)
 }
 

@@ -1,23 +1,28 @@
 // When a player holds a clearance, and what it protects her from.
 part of promises
 
+spec fn is_clearance_of(ruling: Ruling, player: Text) -> Bool {
+  ruling.decision is :clear(clear) and clear.player == player
+}
+
 // The ruling cleared the player before kickoff, and hadn't been revoked by then.
 pub spec fn clears(rulings: [Ruling], ruling: Ruling, player: Text, kickoff: Moment) -> Bool {
-  ruling.decision is :clear(clear)
-    and clear.player == player
+  is_clearance_of(ruling, player)
     and ruling.issued < kickoff
-    and every other in rulings {
-      not (other.decision is :revoke(revoke)
-        and revoke.ruling == ruling.id
-        and other.issued < kickoff)
-    }
+    and not is_revoked_before(rulings, ruling.id, kickoff)
+}
+
+// She was cleared no earlier than the match that brought this ban, and holds that at this kickoff.
+pub spec fn is_covered_at(rulings: [Ruling], ban: Ban, kickoff: Moment) -> Bool {
+  any ruling in rulings {
+    clears(rulings, ruling, ban.player, kickoff) and ban.earned_at <= ruling.issued
+  }
 }
 
 // She was cleared no earlier than the match that brought this ban, and that's never been revoked.
 pub spec fn is_covered(rulings: [Ruling], ban: Ban) -> Bool {
   any ruling in rulings {
-    ruling.decision is :clear(clear)
-      and clear.player == ban.player
+    is_clearance_of(ruling, ban.player)
       and ban.earned_at <= ruling.issued
       and not is_revoked(rulings, ruling.id)
   }

@@ -38,9 +38,7 @@ pub spec fn has_match_to_miss(
 ) -> Bool {
   any outcome in coming {
     awaits(outcome, player) and any ban in bans {
-      ban.player == player and not any ruling in rulings {
-        clears(rulings, ruling, player, outcome.kickoff) and ban.earned_at <= ruling.issued
-      }
+      ban.player == player and not is_covered_at(rulings, ban, outcome.kickoff)
     }
   }
 }
@@ -74,8 +72,7 @@ pub spec fn is_hers(coming: [Outcome], player: Text, named: ComingMatch) -> Bool
 
 // She has never been cleared, and has no award to allow for.
 pub spec fn is_plain_case(rulings: [Ruling], coming: [Outcome], player: Text) -> Bool {
-  not rulings.any(ruling => ruling.decision is :clear(clear) and clear.player == player)
-    and has_no_award(coming, player)
+  not rulings.any(ruling => is_clearance_of(ruling, player)) and has_no_award(coming, player)
 }
 
 // She misses her next matches, as many as she owes, and is back for the one after.

@@ -64,9 +64,19 @@ pub spec fn reassigned_to(rulings: [Ruling], card: Text) -> Text? {
   reassigned_to(rulings[..rulings.size - 1], card)
 }
 
-// The latest ban that's set on either card. For one card, name it twice.
-pub spec fn ruled_ban(rulings: [Ruling], card: Text, other: Text) -> u32? {
+// The latest ban that's set on the card.
+pub spec fn ruled_ban(rulings: [Ruling], card: Text) -> u32? {
   latest = rulings.last() else return none
-  if latest.decision is :set_ban(it) and (it.card == card or it.card == other) { return it.matches }
-  ruled_ban(rulings[..rulings.size - 1], card, other)
+  if latest.decision is :set_ban(it) and it.card == card { return it.matches }
+  ruled_ban(rulings[..rulings.size - 1], card)
+}
+
+// The latest ban that's set on either yellow of a sending-off.
+pub spec fn ruled_ban_for_pair(rulings: [Ruling], first: Text, second: Text) -> u32? {
+  latest = rulings.last() else return none
+  if latest.decision is :set_ban(it) and (it.card == first or it.card == second) {
+    return it.matches
+  }
+
+  ruled_ban_for_pair(rulings[..rulings.size - 1], first, second)
 }

@@ -111,9 +111,7 @@ pub spec fn awaits(outcome: Outcome, player: Text) -> Bool {
 // She's suspended for one of these matches that has no result, and is later than every sheet.
 pub spec fn has_match_to_come(outcomes: [Outcome], last_played: Moment?, player: Text) -> Bool {
   any outcome in outcomes {
-    outcome.result is :unplayed
-      and (last_played is some(last) and last < outcome.kickoff)
-      and any absence in outcome.absences { absence.player == player }
+    awaits(outcome, player) and last_played is some(last) and last < outcome.kickoff
   }
 }
 
