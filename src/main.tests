@@ -1,15 +1,20 @@
 // These tests run the real main on a simulated machine.
 import io
-import time
 import server/scenarios { CommandResult, run_command }
 import ./code { Accumulation, ProtestDays }
-import ./league {
-  amend_score, annul, award, clear, played, protest, reassign, red, rescind, revoke, season_of,
-  set_ban, settle, two_bans, unplayed, yellow,
+import ./example_seasons {
+  add_card, c5_refunded, evening_on, example, example_season, issued_on, m2_annulled, m4_forfeited,
+  m5_forfeited, misses_m7, noon_on, ruled, three_wins, with_ana_in_m5, with_loan,
+  with_loan_and_no_card, with_more_fixtures,
 }
-import ./october { example, october, three_wins, with_loan, with_loan_and_no_card }
-import ./rulings { Ruling }
-import ./season { Card, Fixture, Score, Sheet, Transfer }
+import ./league {
+  amend_score, annul, award, clear, played, protest, reassign, red, revoke, season_of, set_ban,
+  settle, two_bans, unplayed, yellow,
+}
+import ./rulings {
+  AmendScore, Annul, Award, Clear, Protest, Reassign, Rescind, Revoke, Ruling, SetBan,
+}
+import ./season { Fixture, Score, Sheet, Transfer }
 
 const example_report: Str = embed "../examples/season.txt"
 
@@ -54,12 +59,16 @@ test "a sheet with an empty lineup is refused" with scenarios {
 test "a ruling can't send a player off twice, and a further ruling puts it right" with scenarios {
   var season = three_wins()
   season.fixtures.truncate(1)
-  if edit season.fixtures[0].sheet is some(sheet) { sheet.cards.push(red("C2", "Bea")) }
+  add_card(edit season.fixtures[0], red("C2", "Bea"))
   with_tool(() => {
-    season.rulings.push(Ruling { ..reassign(1, "C1", "Bea"), issued: october(4) })
+    season.rulings.push(issued_on("R1", "2026-10-04", :reassign(Reassign {
+      card: "C1",
+      player: "Bea",
+    })))
+
     expect run_on(season) == refused(1, "M1: the rulings leave Bea with two reds or three cards")
 
-    season.rulings.push(Ruling { ..rescind(2, "C2"), issued: october(5) })
+    season.rulings.push(issued_on("R2", "2026-10-05", :rescind(Rescind { card: "C2" })))
     expect run_on(season).stdout.ends_with(
       "Fines\n  Harriers: 20.00 to refund\n    refund 20.00 for red card C2 in M1\n\n"
         + "Bans still to serve\n  Bea: 1 match for C1\n\n"
@@ -74,7 +83,7 @@ test "the report opens with a sheet that's missing, until its match has a new da
   if edit season.fixtures[2].sheet is some(sheet) { sheet.settled = false }
   with_tool(() => {
     warned = run_on(season).stdout
-    season.fixtures[1].kickoff = october(24)
+    season.fixtures[1].kickoff = evening_on("2026-10-24")
     postponed = run_on(season).stdout
 
     // Once M2 comes after M3, it's no longer among the steps that M3's forfeit rests on.
@@ -151,7 +160,7 @@ test "a club is refunded just what it was charged" with scenarios {
 
 test "a kickoff that's corrected late is listed and fined" with scenarios {
   var season = three_wins()
-  season.fixtures[1].kickoff = october(24)
+  season.fixtures[1].kickoff = evening_on("2026-10-24")
   with_tool(() => {
     expect news(season, three_wins()) == m3_is_forfeited + "  none\n"
   })
@@ -196,14 +205,6 @@ test "the message says when the trouble is in LAST" with scenarios {
   })
 }
 
-// This is the example season, with Ana in the lineup for M5 as well.
-fn with_ana_in_m5(take season: Season) -> Season {
-  if edit season.fixtures[4].sheet is some(sheet) { sheet.home_lineup.push("Ana") }
-  season
-}
-
-fn example_season() -> Season { json.decode_strict<Season>(example) }
-
 // Returns the lines of one section of a report, without those that are indented under another.
 fn headlines(output: CommandResult, title: Str) -> List<Text> {
   expect (output.exit_code, output.stderr) == (0, "")
@@ -213,11 +214,6 @@ fn headlines(output: CommandResult, title: Str) -> List<Text> {
     .filter(line => not line.starts_with("    "))
     .map(line => "{line.trim()}")
 }
-
-const m2_annulled = "M2 Ospreys v Harriers: was 1-3, now annulled"
-const m4_forfeited = "M4 Kestrels v Harriers: was 1-2, now 5-0 (away forfeit)"
-const m5_forfeited = "M5 Harriers v Ospreys: was 5-3, now 0-5 (home forfeit)"
-const c5_refunded = "Kestrels: 20.00 to refund"
 
 test "a forfeit pays off the ban only if the code says so" with scenarios {
   var season = with_ana_in_m5(example_season())
@@ -269,12 +265,6 @@ fn closing_after(days: ProtestDays) -> Season {
   season
 }
 
-fn noon_on(date: Str) -> Moment { time.parse("{date}T12:00:00Z") else panic("it's a date") }
-
-fn issued_on(id: Str, date: Str, take ruling: Ruling) -> Ruling {
-  Ruling { ..ruling, id, issued: noon_on(date) }
-}
-
 // Returns a report's results, fines and bans.
 fn upshot(output: CommandResult) -> List<List<Text>> {
   ["Changed results", "Fines", "Bans still to serve"].map(title => headlines(output, title))
@@ -289,7 +279,7 @@ test "a ruling that comes after a match has closed doesn't forfeit it" with scen
     expect upshot(closed) == [[m2_annulled], [c5_refunded], ["none"]]
     expect headlines(closed, "Ineligible appearances") == ["M4: Ana (Harriers) {had_closed}"]
 
-    season.rulings[0].issued = october(31)
+    season.rulings[0].issued = evening_on("2026-10-31")  // This is the moment that M4 closes.
     expect upshot(run_on(season)) == upshot(run_command("season.json"))
     season.rulings[0].issued += 1s
     expect upshot(run_on(season)) == upshot(closed)
@@ -313,7 +303,7 @@ test "the ban outlasts a closed match, and can cost the next one" with scenarios
 test "a closed match can still be awarded, which pays off no ban" with scenarios {
   var season = closing_after(7)
   season.code.forfeit_serves_ban = true
-  season.rulings.push(issued_on("R3", "2026-11-20", award(0, "M4", :away)))
+  season.rulings.push(issued_on("R3", "2026-11-20", :forfeit(Award { fixture: "M4", by: :away })))
   with_tool(() => {
     output = run_on(season)
     expect upshot(output) == [
@@ -332,7 +322,7 @@ test "a new deadline lifts forfeits, and so does a ruling after the closing" wit
     "M5 Harriers v Ospreys: was 0-5 (home forfeit), now 5-3",
   ]
   var season = closing_after(14)
-  season.rulings.push(issued_on("R3", "2026-12-01", rescind(0, "C1")))
+  season.rulings.push(issued_on("R3", "2026-12-01", :rescind(Rescind { card: "C1" })))
   with_tool(() => {
     expect upshot(run_since(closing_after(7), example_season()))
       == [lifted, ["Harriers: 150.00 to refund"], ["none"]]
@@ -349,7 +339,7 @@ test "a new deadline lifts forfeits, and so does a ruling after the closing" wit
 
 fn protested_on(date: Str) -> Season {
   var season = closing_after(7)
-  season.rulings.push(issued_on("P1", date, protest(0, "M4")))
+  season.rulings.push(issued_on("P1", date, :protest(Protest { fixture: "M4" })))
   season
 }
 
@@ -372,7 +362,7 @@ test "a protest keeps its match open, unless it's too late" with scenarios {
 
 test "a protested match closes when the protest is revoked" with scenarios {
   var season = protested_on("2026-10-26")
-  season.rulings.push(issued_on("R3", "2026-11-03", revoke(0, "P1")))
+  season.rulings.push(issued_on("R3", "2026-11-03", :revoke(Revoke { ruling: "P1" })))
   with_tool(() => {
     output = run_on(season)
     expect output.stdout.starts_with("Table\n")
@@ -393,20 +383,8 @@ test "a protest of an unknown fixture is refused" with scenarios {
   })
 }
 
-// This is the example season, with three more fixtures for Harriers.
-fn with_more_fixtures() -> Season {
-  var season = example_season()
-  season.fixtures += [
-    Fixture { id: "M7", kickoff: noon_on("2026-11-21") + 6h, home: "Harriers", away: "Kestrels" },
-    Fixture { id: "M8", kickoff: noon_on("2026-11-28") + 6h, home: "Ospreys", away: "Harriers" },
-    Fixture { id: "M9", kickoff: noon_on("2026-12-05") + 6h, home: "Kestrels", away: "Harriers" },
-  ]
-  season
-}
-
 fn returns_in(season: Season) -> List<Text> { headlines(run_on(season), "Return to play") }
 
-const misses_m7 = "misses M7 (Harriers); back for M8 (Harriers)"
 const misses_m7_and_m8 = "misses M7 (Harriers), M8 (Harriers); back for M9 (Harriers)"
 
 test "the report ends with what each suspended player misses, and when she's back" with scenarios {
@@ -423,10 +401,10 @@ test "the report ends with what each suspended player misses, and when she's bac
 test "a longer ban costs more fixtures, and may outlast them" with scenarios {
   var season = with_more_fixtures()
   with_tool(() => {
-    season.rulings.push(issued_on("R3", "2026-11-05", set_ban(0, "C1", 2)))
+    season.rulings.push(issued_on("R3", "2026-11-05", :set_ban(SetBan { card: "C1", matches: 2 })))
     expect returns_in(season) == ["Ana: {misses_m7_and_m8}", "Bea: {misses_m7}"]
 
-    season.rulings[2] = issued_on("R3", "2026-11-05", set_ban(0, "C1", 3))
+    season.rulings[2] = issued_on("R3", "2026-11-05", :set_ban(SetBan { card: "C1", matches: 3 }))
     expect returns_in(season) == [
       "Ana: misses M7 (Harriers), M8 (Harriers), M9 (Harriers); no return is scheduled",
       "Bea: {misses_m7}",
@@ -450,10 +428,10 @@ test "a player's fixtures are those of the team that she's with at each kickoff"
 test "a player who is cleared has no line, though her ban is still to serve" with scenarios {
   var season = with_more_fixtures()
   with_tool(() => {
-    season.rulings.push(issued_on("R3", "2026-11-05", clear(0, "Ana")))
+    season.rulings.push(issued_on("R3", "2026-11-05", :clear(Clear { player: "Ana" })))
     expect returns_in(season) == ["Bea: {misses_m7}"]
 
-    season.rulings.push(issued_on("R4", "2026-11-05", clear(0, "Bea")))
+    season.rulings.push(issued_on("R4", "2026-11-05", :clear(Clear { player: "Bea" })))
     expect run_on(season).stdout.ends_with(
       "Bans still to serve\n  Ana: 1 match for C1, but she is cleared to play by R3\n"
         + "  Bea: 1 match for C4, but she is cleared to play by R4\n"
@@ -463,18 +441,18 @@ test "a player who is cleared has no line, though her ban is still to serve" wit
 
 test "two bans share one line, which leaves out one that's covered" with scenarios {
   var season = with_more_fixtures()
-  if edit season.fixtures[4].sheet is some(sheet) { sheet.cards.push(red("C6", "Bea")) }
+  add_card(edit season.fixtures[4], red("C6", "Bea"))
   with_tool(() => {
     expect returns_in(season) == ["Ana: {misses_m7}", "Bea: {misses_m7_and_m8}"]
 
-    season.rulings.push(issued_on("R3", "2026-10-25", clear(0, "Bea")))
+    season.rulings.push(issued_on("R3", "2026-10-25", :clear(Clear { player: "Bea" })))
     expect returns_in(season) == ["Bea: {misses_m7}"]
   })
 }
 
 test "a fixture whose sheet is missing isn't coming" with scenarios {
   var season = with_more_fixtures()
-  season.fixtures[6].kickoff = october(28)
+  season.fixtures[6].kickoff = evening_on("2026-10-28")
   line = "misses M8 (Harriers); back for M9 (Harriers)"
   with_tool(() => {
     expect headlines(run_on(season), "Sheets missing")
@@ -494,8 +472,8 @@ test "with no ban left, nobody has to return" with scenarios {
 test "a player who is cleared for all her fixtures, but no longer, misses none" with scenarios {
   var season = with_more_fixtures()
   season.rulings += [
-    issued_on("R3", "2026-11-05", clear(0, "Ana")),
-    issued_on("R4", "2026-12-10", revoke(0, "R3")),
+    issued_on("R3", "2026-11-05", :clear(Clear { player: "Ana" })),
+    issued_on("R4", "2026-12-10", :revoke(Revoke { ruling: "R3" })),
   ]
   with_tool(() => {
     expect returns_in(season) == ["Ana: back for M7 (Harriers)", "Bea: {misses_m7}"]
@@ -504,28 +482,20 @@ test "a player who is cleared for all her fixtures, but no longer, misses none" 
 
 test "a player has a line if her clearance comes too late for her next fixture" with scenarios {
   var season = with_more_fixtures()
-  season.rulings.push(issued_on("R3", "2026-11-25", clear(0, "Ana")))
+  season.rulings.push(issued_on("R3", "2026-11-25", :clear(Clear { player: "Ana" })))
   with_tool(() => {
     expect returns_in(season) == ["Ana: {misses_m7}", "Bea: {misses_m7}"]
     expect headlines(run_on(season), "Bans still to serve")
       == ["Ana: 1 match for C1, but she is cleared to play by R3", "Bea: 1 match for C4"]
 
-    season.rulings.push(issued_on("R4", "2026-11-05", set_ban(0, "C1", 3)))
+    season.rulings.push(issued_on("R4", "2026-11-05", :set_ban(SetBan { card: "C1", matches: 3 })))
     expect returns_in(season) == ["Ana: {misses_m7}", "Bea: {misses_m7}"]
   })
 }
 
-// This is the season with three more fixtures, under other rulings than the example's.
-fn ruled(rulings: [Ruling]) -> Season { Season { ..with_more_fixtures(), rulings: copy rulings } }
-
-fn add_card(edit fixture: Fixture, card: Card) {
-  edit sheet = fixture.sheet else panic("it was played")
-  sheet.cards.push(card)
-}
-
 // Cleo is banned for her second yellow, in M2. She's cleared, plays on, and is booked again in M4.
 fn cleo_is_cleared(later: [Ruling] = []) -> Season {
-  var season = ruled([issued_on("R1", "2026-10-12", clear(0, "Cleo"))][..] + later)
+  var season = ruled([issued_on("R1", "2026-10-12", :clear(Clear { player: "Cleo" }))][..] + later)
   season.code.bans.accumulation = Accumulation { yellows: 2, matches: 1 }
   for (at, id) in [(0, "C6"), (1, "C7"), (3, "C8")] {
     add_card(edit season.fixtures[at], yellow(id, "Cleo"))
@@ -534,8 +504,11 @@ fn cleo_is_cleared(later: [Ruling] = []) -> Season {
   season
 }
 
-fn appeal_won_on(date: Str) -> Ruling { issued_on("R2", date, rescind(0, "C6")) }
-fn clearance_revoked_on(date: Str) -> Ruling { issued_on("R3", date, revoke(0, "R1")) }
+fn appeal_won_on(date: Str) -> Ruling { issued_on("R2", date, :rescind(Rescind { card: "C6" })) }
+
+fn clearance_revoked_on(date: Str) -> Ruling {
+  issued_on("R3", date, :revoke(Revoke { ruling: "R1" }))
+}
 
 test "winning an appeal doesn't cost a cleared player a match" with scenarios {
   var later: List<Ruling> = [appeal_won_on("2026-11-05")]
@@ -572,7 +545,7 @@ fn replay_as(id: Str) -> Fixture {
     away_lineup: ["Cleo", "Dina", "Eva", "Faye", "Gia"],
   }
 
-  Fixture { id, kickoff: noon_on("2026-11-07") + 6h, home: "Ospreys", away: "Harriers", sheet }
+  Fixture { id, kickoff: evening_on("2026-11-07"), home: "Ospreys", away: "Harriers", sheet }
 }
 
 const lost_replay =
@@ -585,7 +558,7 @@ test "a replay that's entered on the annulled fixture is refused" with scenarios
     expect run_on(season) == refused(1, lost_replay)
     expect run_since(season, with_more_fixtures()) == refused(1, lost_replay)
 
-    season.rulings.push(issued_on("R3", "2026-11-08", revoke(0, "R1")))
+    season.rulings.push(issued_on("R3", "2026-11-08", :revoke(Revoke { ruling: "R1" })))
     expect run_on(season).exit_code == 0
     expect run_since(season, with_more_fixtures()).exit_code == 0
   })
@@ -598,7 +571,7 @@ test "a lost replay that was acted on can be put right, with its fines" with sce
   with_tool(() => {
     expect run_since(season, last) == refused(1, "LAST: {lost_replay}")
 
-    again = issued_on("R3", "2026-11-08", annul(0, "M2"))
+    again = issued_on("R3", "2026-11-08", :annul(Annul { fixture: "M2" }))
     last.rulings.push(again)
     season.rulings.push(again)
     expect upshot(run_since(season, last))
@@ -608,7 +581,7 @@ test "a lost replay that was acted on can be put right, with its fines" with sce
 
 test "a fixture with no sheet may be annulled ahead of its date" with scenarios {
   var season = with_more_fixtures()
-  season.rulings.push(issued_on("R3", "2026-11-05", annul(0, "M7")))
+  season.rulings.push(issued_on("R3", "2026-11-05", :annul(Annul { fixture: "M7" })))
   with_tool(() => { expect run_on(season).exit_code == 0 })
 }
 
@@ -630,22 +603,22 @@ fn bans_for_two_yellows(rulings: [Ruling]) -> List<Text> {
 }
 
 test "a ban that's set on either of two yellows is the sending-off's one ban" with scenarios {
-  lifted = issued_on("R1", "2026-11-05", set_ban(0, "C6", 0))
-  doubled = issued_on("R1", "2026-11-05", set_ban(0, "C6", 2))
+  lifted = issued_on("R1", "2026-11-05", :set_ban(SetBan { card: "C6", matches: 0 }))
+  doubled = issued_on("R1", "2026-11-05", :set_ban(SetBan { card: "C6", matches: 2 }))
+  earlier = issued_on("R2", "2026-11-03", :set_ban(SetBan { card: "C7", matches: 3 }))
+  rescinded = issued_on("R2", "2026-11-06", :rescind(Rescind { card: "C7" }))
   with_tool(() => {
     expect bans_for_two_yellows([lifted]) == ["none"]
     expect bans_for_two_yellows([doubled]) == ["Cleo: 2 matches for C7"]
-    expect bans_for_two_yellows([doubled, issued_on("R2", "2026-11-03", set_ban(0, "C7", 3))])
-      == ["Cleo: 2 matches for C7"]
-    expect bans_for_two_yellows([doubled, issued_on("R2", "2026-11-06", rescind(0, "C7"))])
-      == ["Cleo: 2 matches for C6"]
+    expect bans_for_two_yellows([doubled, earlier]) == ["Cleo: 2 matches for C7"]
+    expect bans_for_two_yellows([doubled, rescinded]) == ["Cleo: 2 matches for C6"]
   })
 }
 
 test "a change that names only old rulings says that it follows from the records" with scenarios {
   last = ruled([
-    issued_on("R1", "2026-10-04", protest(0, "M1")),
-    issued_on("R2", "2026-10-05", revoke(0, "R1")),
+    issued_on("R1", "2026-10-04", :protest(Protest { fixture: "M1" })),
+    issued_on("R2", "2026-10-05", :revoke(Revoke { ruling: "R1" })),
   ])
   var season = copy last
   if edit season.fixtures[0].sheet is some(sheet) { sheet.score = Score { home: 2, away: 4 } }
@@ -668,7 +641,10 @@ test "of two clearances with the same time, the first is named if it covers her 
     ("2026-11-05", "Bans still to serve", "Ana: 1 match for C1, but she is cleared to play by R3"),
   )
   var season = with_more_fixtures()
-  for id in ["R3", "R4"] { season.rulings.push(issued_on(id, date, clear(0, "Ana"))) }
+  for id in ["R3", "R4"] {
+    season.rulings.push(issued_on(id, date, :clear(Clear { player: "Ana" })))
+  }
+
   with_tool(() => {
     expect headlines(run_on(season), title).filter(each => each != "Bea: 1 match for C4") == [line]
   })
@@ -685,8 +661,9 @@ test "a ruling's date is printed in UTC" with scenarios {
 }
 
 test "an amended score lifts a forfeit that was declared earlier" with scenarios {
-  last = ruled([issued_on("R1", "2026-11-03", award(0, "M5", :home))])
-  season = ruled(last.rulings + [issued_on("R2", "2026-11-05", amend_score(0, "M5", 5, 4))])
+  last = ruled([issued_on("R1", "2026-11-03", :forfeit(Award { fixture: "M5", by: :home }))])
+  amendment = AmendScore { fixture: "M5", score: Score { home: 5, away: 4 } }
+  season = ruled(last.rulings + [issued_on("R2", "2026-11-05", :amend_score(amendment))])
   with_tool(() => {
     expect news(season, last).starts_with(
       "  M5 Harriers v Ospreys: was 0-5 (home forfeit), now 5-4\n"
@@ -698,7 +675,7 @@ test "an amended score lifts a forfeit that was declared earlier" with scenarios
 }
 
 test "a match that both teams forfeit fines both, and serves no ban" with scenarios {
-  season = ruled([issued_on("R1", "2026-11-05", award(0, "M3", :both))])
+  season = ruled([issued_on("R1", "2026-11-05", :forfeit(Award { fixture: "M3", by: :both }))])
   changes: List<Text> = [
     "M3 Kestrels v Ospreys: was 2-2, now 0-0 (both forfeit)",
     "M5 Harriers v Ospreys: was 5-3, now 5-0 (away forfeit)",
@@ -853,8 +830,8 @@ test "the report doesn't call a player cleared to play while she has a ban that 
 }
 
 test "the report names a ruling that lifts a forfeit by way of a late sheet" {
-  var season = json.decode_strict<Season>(example)
-  season.rulings = [Ruling { ..rescind(0, "C2"), id: "R1", issued: season.fixtures[3].kickoff }]
+  var season = example_season()
+  season.rulings = [issued_on("R1", "2026-10-24", :rescind(Rescind { card: "C2" }))]
   season.fixtures.truncate(3)
   lineups: List<List<Text>> = [["Ana", "Bea"], ["Bea"], ["Ana"]]
   for at, edit fixture in season.fixtures {
@@ -864,11 +841,11 @@ test "the report names a ruling that lifts a forfeit by way of a late sheet" {
       score: Score { home: 2, away: 1 },
       home_lineup: lineups[at],
       away_lineup: ["Hana"],
-      cards: if at == 0 { [red("C1", "Ana"), red("C2", "Bea")] } else { [] },
       settled: at != 1,
     }
   }
 
+  for card in [red("C1", "Ana"), red("C2", "Bea")] { add_card(edit season.fixtures[0], card) }
   expect report(revise(season)).contains(
     "Changed results\n  M3 Harriers v Kestrels: was 0-5 (home forfeit), now 2-1\n"
       + "    R1 (2026-10-24) rescinds C2\n    It used to rest on:\n"
