@@ -25,7 +25,7 @@ test "a forfeit that the club could work out counts against it later" {
 }
 
 // a1 serves a two-match ban, and then plays on days 40 and 50.
-fn comeback(rulings: [Ruling]) -> Season {
+fn served_and_back(rulings: [Ruling]) -> Season {
   season_of(
     [
       played(1, "A", "B", cards: [red("C1", "a1")]),
@@ -39,14 +39,14 @@ fn comeback(rulings: [Ruling]) -> Season {
 }
 
 test "protection ends once the ruling is out, and the ban is still to serve" {
-  expect verdicts(comeback([annul(45, "M2")])) == "M4 good_faith, M5 forfeit"
-  expect verdicts(comeback([set_ban(55, "C1", 3)])) == "M4 good_faith, M5 good_faith"
-  expect verdicts(comeback([annul(45, "M2"), clear(35, "a1")]))
+  expect verdicts(served_and_back([annul(45, "M2")])) == "M4 good_faith, M5 forfeit"
+  expect verdicts(served_and_back([set_ban(55, "C1", 3)])) == "M4 good_faith, M5 good_faith"
+  expect verdicts(served_and_back([annul(45, "M2"), clear(35, "a1")]))
     == `M4 cleared("R35"), M5 cleared("R35")`
 }
 
 test "a known ban that's later overturned costs nothing" {
-  expect verdicts(comeback([annul(35, "M2"), revoke(60, "R35")])) == ""
+  expect verdicts(served_and_back([annul(35, "M2"), revoke(60, "R35")])) == ""
 }
 
 test "ignoring a plain red card is never good faith" {
@@ -56,7 +56,7 @@ test "ignoring a plain red card is never good faith" {
 
 // a1 is cleared of C1, plays in M2, is sent off again, sits out both matches for it, and plays in
 // M5.
-fn cleared_comeback(rulings: [Ruling]) -> Season {
+fn cleared_and_sent_off_again(rulings: [Ruling]) -> Season {
   season_of(
     [
       played(1, "A", "B", cards: [red("C1", "a1")]),
@@ -70,10 +70,12 @@ fn cleared_comeback(rulings: [Ruling]) -> Season {
 }
 
 test "a ban that she was cleared of doesn't cost a club its good faith" {
-  expect verdicts(cleared_comeback([])) == `M2 cleared("R15"), M5 cleared("R15")`
-  expect verdicts(cleared_comeback([annul(60, "M3")])) == `M2 cleared("R15"), M5 good_faith`
-  expect verdicts(cleared_comeback([annul(45, "M3")])) == `M2 cleared("R15"), M5 forfeit`
-  expect verdicts(cleared_comeback([revoke(45, "R15")])) == `M2 cleared("R15"), M5 forfeit`
+  expect verdicts(cleared_and_sent_off_again([])) == `M2 cleared("R15"), M5 cleared("R15")`
+  expect verdicts(cleared_and_sent_off_again([annul(60, "M3")]))
+    == `M2 cleared("R15"), M5 good_faith`
+  expect verdicts(cleared_and_sent_off_again([annul(45, "M3")])) == `M2 cleared("R15"), M5 forfeit`
+  expect verdicts(cleared_and_sent_off_again([revoke(45, "R15")]))
+    == `M2 cleared("R15"), M5 forfeit`
 }
 
 // Each match closes five days after its kickoff.
@@ -83,10 +85,11 @@ fn closed_verdicts(take season: Season) -> Text {
 }
 
 test "a closed match goes by the rulings that were issued no later than its closing" {
-  expect closed_verdicts(comeback([annul(45, "M2")])) == "M4 forfeit, M5 forfeit"
-  expect closed_verdicts(comeback([annul(each(46, 55), "M2")])) == "M4 closed, M5 forfeit"
-  expect closed_verdicts(comeback([annul(56, "M2")])) == "M4 closed, M5 closed"
-  expect closed_verdicts(cleared_comeback([annul(60, "M3")])) == `M2 cleared("R15"), M5 closed`
+  expect closed_verdicts(served_and_back([annul(45, "M2")])) == "M4 forfeit, M5 forfeit"
+  expect closed_verdicts(served_and_back([annul(each(46, 55), "M2")])) == "M4 closed, M5 forfeit"
+  expect closed_verdicts(served_and_back([annul(56, "M2")])) == "M4 closed, M5 closed"
+  expect closed_verdicts(cleared_and_sent_off_again([annul(60, "M3")]))
+    == `M2 cleared("R15"), M5 closed`
 }
 
 test "those rulings are replayed with the deadline too" {
@@ -95,19 +98,20 @@ test "those rulings are replayed with the deadline too" {
 }
 
 test "a clearance, an annulment or good faith is reported ahead of the closing" {
-  var season = comeback([annul(60, "M2"), annul(61, "M4"), clear(45, "a1")])
+  var season = served_and_back([annul(60, "M2"), annul(61, "M4"), clear(45, "a1")])
   expect closed_verdicts(season) == `M4 annulled, M5 cleared("R45")`
-  season = comeback([annul(60, "M2")])
+  season = served_and_back([annul(60, "M2")])
   season.code.good_faith_protects = true
   expect closed_verdicts(season) == "M4 good_faith, M5 good_faith"
 }
 
 test "a clearance that doesn't cover her ban is reported only if nothing else excuses her" {
-  season = comeback([clear(5, "a1"), annul(48, "M2")])
+  season = served_and_back([clear(5, "a1"), annul(48, "M2")])
   expect listed_verdicts(season) == `M4 cleared_at_kickoff("R5"), M5 forfeit`
   expect verdicts(season) == "M4 good_faith, M5 forfeit"
   expect closed_verdicts(season) == "M4 closed, M5 forfeit"
-  expect listed_verdicts(comeback(season.rulings + [annul(60, "M4")])) == "M4 annulled, M5 forfeit"
+  expect listed_verdicts(served_and_back(season.rulings + [annul(60, "M4")]))
+    == "M4 annulled, M5 forfeit"
 }
 
 test "a ban that follows from the sheets costs a closed match, even if it was annulled for a time" {
@@ -118,7 +122,7 @@ test "a ban that follows from the sheets costs a closed match, even if it was an
 
 // a1 and a3 both play in M4, with nothing to serve.
 test "a player who was found free isn't mistaken for one who was never checked" {
-  var season = comeback([clear(5, "a1")])
+  var season = served_and_back([clear(5, "a1")])
   known = replayed(season).known
   expect known.finding(:kickoff, "M4", "a1") is some(:surely_free)
   expect known.finding(:kickoff, "M4", "a3") is none

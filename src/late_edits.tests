@@ -1,9 +1,8 @@
 // Runs of revisions, each made since the one before, with any of the records edited in between.
 import random
-import ./code { Money }
-import ./fines { Fine }
 import ./forfeits { Revision, revise }
 import ./league { settle, without }
+import ./ledger { Ledger }
 import ./model { excess_cards, final_model, lost_sheets }
 import ./random_seasons { edited, mixed_season, partly_settled }
 import ./report { report }
@@ -41,25 +40,10 @@ test "over a run of revisions, a club's charges less its refunds are what it now
   var rng = random.new(seed)
   var season = mixed_season(edit rng)
   var last = Season { ..season, fixtures: [], rulings: [] }
-  var ledger = List<Fine>(), paid = Map<Text, Money>()
+  var ledger = Ledger.new()
   for _ in 0..4 {
-    revision = revise(season, since: last)
-    for fine in revision.fines.refunds {
-      expect ledger.has(fine)
-      ledger.retain(charged => charged != fine)
-    }
-
-    ledger += revision.fines.charges
-    for row in revision.standings {
-      paid.get_or_insert(row.team, 0) += revision.fines.balance(row.team)
-    }
-
-    owed = final_model(season).fines
-    expect ledger.size == owed.size and Set.of(ledger) == Set.of(owed)
-    for team, total in paid {
-      expect total == owed.filter(fine => fine.team == team).sum(fine => fine.amount)
-    }
-
+    ledger.enter(revise(season, since: last))
+    ledger.expect_total(final_model(season).fines)
     last = season
     season = edited(edit rng, season)
   }

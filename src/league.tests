@@ -116,6 +116,12 @@ pub fn two_bans(rulings: [Ruling] = []) -> Season {
   )
 }
 
+// Changes the code, so that a player serves a match by forfeiting it.
+pub fn paying_off(take season: Season) -> Season {
+  season.code.forfeit_serves_ban = true
+  season
+}
+
 // Marks everything as settled, as the secretary does once she has acted on a revision.
 pub fn settle(take season: Season) -> Season {
   for edit ruling in season.rulings { ruling.settled = true }

@@ -1,6 +1,6 @@
 import ./league {
-  amend_score, annul, award, clear, day, played, red, replayed, rescind, revoke, season_of,
-  two_bans, unplayed,
+  amend_score, annul, award, clear, day, paying_off, played, red, replayed, rescind, revoke,
+  season_of, two_bans, unplayed,
 }
 import ./season { Transfer }
 
@@ -186,11 +186,6 @@ test "a cleared player who is sent off again has only the new ban to sit out" {
   expect story(season)
     == `M2 a1 cleared("R15"), M3 a1 forfeit, M4 a1 serves C2, M5 a1 serves C2, `
       + `M6 a1 cleared("R15"), a1 owes 2`
-}
-
-fn paying_off(take season: Season) -> Season {
-  season.code.forfeit_serves_ban = true
-  season
 }
 
 test "a forfeit can pay off a ban, and teammates who sat out still go by the code" {

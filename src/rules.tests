@@ -1,8 +1,8 @@
 // The rules in NOTES.md, tried on random seasons.
 import random
-import ./fines { Fine }
 import ./forfeits { Revision, revise }
 import ./league { replayed, reserve, settle, without }
+import ./ledger { Ledger }
 import ./model { clearance_held, closes_at, excess_cards }
 import ./random_seasons {
   appealed_season, closing_season, forward_season, hindsight_season, mixed_season, random_season,
@@ -77,29 +77,15 @@ test "the changes are exactly the results that new rulings moved" (seed: u64) {
   }
 }
 
-fn apply(edit ledger: Set<Fine>, revision: Revision) {
-  for fine in revision.fines.refunds {
-    expect ledger.has(fine)
-    _ = ledger.swap_remove(fine)
-  }
-
-  for fine in revision.fines.charges {
-    expect not ledger.any(
-      other => (other.team, other.fixture, other.reason) == (fine.team, fine.fixture, fine.reason)
-    )
-    ledger.add(fine)
-  }
-}
-
 // The sheets come in out of order, and the rulings follow.
 test "revising after every entry charges the same as revising once" (seed: u64) {
   for season in seasons(seed, 2) {
-    var so_far = Season { ..season, rulings: [] }, ledger = Set<Fine>()
+    var so_far = Season { ..season, rulings: [] }, ledger = Ledger.new()
     for edit fixture in so_far.fixtures { fixture.sheet = none }
 
     for index, fixture in season.fixtures {
       so_far.fixtures[index] = fixture
-      apply(edit ledger, revise(so_far))
+      ledger.enter(revise(so_far))
       so_far = settle(so_far)
     }
 
@@ -107,11 +93,11 @@ test "revising after every entry charges the same as revising once" (seed: u64) 
       so_far.rulings.push(ruling)
       if not excess_cards(so_far).is_empty() { continue }  // She waits for a further ruling.
 
-      apply(edit ledger, revise(so_far))
+      ledger.enter(revise(so_far))
       so_far = settle(so_far)
     }
 
-    expect ledger == Set.of(revise(season).fines.charges)
+    ledger.expect_total(revise(season).fines.charges)
   }
 }
 
