@@ -5,7 +5,8 @@ import ./changes { Change }
 import ./forfeits { revise }
 import ./league { without }
 import ./model { Ground, final_model, last_revised }
-import ./random_seasons { basic_mixed_season, card_of, edited, mixed_season }
+import ./random_edits { edited }
+import ./random_seasons { basic_mixed_season, card_of, mixed_season }
 import ./rulings { Ruling }
 import ./season { Card, Fixture }
 

@@ -4,7 +4,9 @@ import ./forfeits { Revision, revise }
 import ./league { settle, without }
 import ./ledger { Ledger }
 import ./model { excess_cards, final_model, lost_sheets }
-import ./random_seasons { edited, mixed_season, partly_settled }
+import ./random_edits { edited }
+import ./random_records { partly_settled }
+import ./random_seasons { mixed_season }
 import ./report { report }
 import ./results { Result }
 import ./season { Season }

@@ -3,9 +3,10 @@ import random
 import ./bookings { Offense }
 import ./fines { Fine }
 import ./forfeits { revise }
+import ./random_records { partly_settled }
 import ./random_seasons {
-  appealed_season, early_annulment_season, forward_season, misbooked_season, partly_settled,
-  random_season, two_yellows_season,
+  appealed_season, early_annulment_season, forward_season, misbooked_season, random_season,
+  two_yellows_season,
 }
 import ./results { Forfeit, Result }
 import ./returns { ComingMatch, ReturnToPlay }

@@ -2,7 +2,8 @@ import random
 import ./league {
   annul, played, reassign, red, replayed, rescind, revoke, season_of, set_ban, yellow,
 }
-import ./random_seasons { random_season, struck_at_random, two_yellows_season }
+import ./random_edits { struck_at_random }
+import ./random_seasons { random_season, two_yellows_season }
 import ./season { Season }
 
 fn possible_bookings(season: Season) -> List<Booking> {

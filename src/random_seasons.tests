@@ -2,37 +2,19 @@
 // other. Rulings often tie with a kickoff, a closing or each other, and nothing is listed in time
 // order.
 import random { Rng }
-import ./code { Accumulation, AnnulledCards, Bans, Code, Points, ServedIn, Tiebreak }
 import ./league {
-  amend_score, annul, award, clear, day, protest, reassign, red, rescind, reserve, revoke,
-  season_of, set_ban, strict_code, unplayed, without, yellow,
+  amend_score, annul, award, clear, day, reassign, red, rescind, revoke, season_of, set_ban,
+  unplayed, yellow,
 }
 import ./model { excess_cards }
+import ./random_records {
+  days, partly_settled, pick, random_code, random_ruling, random_sheet, up_to, with_options,
+}
 import ./results { Offender }
 import ./rulings { Ruling }
-import ./season { Card, Fixture, Score, Season, Sheet, Transfer }
-import ./validation { validate }
+import ./season { Fixture, Season, Sheet, Transfer }
 
 pub fn random_season(edit rng: Rng) -> Season { with_options(edit rng, basic_season(edit rng)) }
-
-// Adds some of the rules that a code may leave out, and some protests.
-fn with_options(edit rng: Rng, take season: Season) -> Season {
-  season.code.forfeit_serves_ban = rng.chance(0.5)
-  season.code.protest_days = if rng.chance(0.6) { pick(edit rng, [2, 5, 10, 15, 30]) } else { none }
-  for fixture in season.fixtures {
-    while rng.chance(0.12) {
-      issued = days(fixture.kickoff) + pick(edit rng, [-5, 0, 5, 5, 10, 15])
-      id = "P{season.rulings.size}"
-      season.rulings.push(Ruling { ..protest(issued, fixture.id), id })
-      while rng.chance(0.5) {
-        revocation = revoke(issued + pick(edit rng, [0, 10, 20, 30, 90]), id)
-        season.rulings.push(Ruling { ..revocation, id: "P{season.rulings.size}" })
-      }
-    }
-  }
-
-  season
-}
 
 fn basic_season(edit rng: Rng) -> Season {
   var season = Season { ..season_of([]), code: random_code(edit rng) }
@@ -164,8 +146,6 @@ pub fn card_of(ruling: Ruling) -> Text? {
     else => none
   }
 }
-
-fn days(time: Moment) -> Int { (time - day(0)).seconds() / 24h.seconds() }
 
 // Makes a season of either kind, which is partly settled.
 pub fn mixed_season(edit rng: Rng) -> Season {
@@ -373,162 +353,4 @@ pub fn forward_season(edit rng: Rng) -> Season {
 
   rng.shuffle(edit season.fixtures)
   season
-}
-
-// Settles some of the sheets and rulings, so that the rest are new or late.
-pub fn partly_settled(edit rng: Rng, take season: Season) -> Season {
-  share_of_sheets = pick(edit rng, [0.5, 0.8, 1.0])
-  share_of_rulings = pick(edit rng, [0.0, 0.5])
-  for edit ruling in season.rulings { ruling.settled = rng.chance(share_of_rulings) }
-  for edit fixture in season.fixtures {
-    if edit fixture.sheet is some(sheet) { sheet.settled = rng.chance(share_of_sheets) }
-  }
-
-  season
-}
-
-// Returns the records after a few more entries and corrections, of any kind that's allowed.
-pub fn edited(edit rng: Rng, take season: Season) -> Season {
-  for _ in 0..rng.between(1, 6) {
-    attempt = with_one_edit(edit rng, season)
-    validate(attempt) catch _ { continue }
-    season = attempt
-  }
-
-  partly_settled(edit rng, season)
-}
-
-// The records that this returns may contradict each other.
-fn with_one_edit(edit rng: Rng, take season: Season) -> Season {
-  at = rng.below(season.fixtures.size)
-  fixture = season.fixtures[at]
-  name = "E{rng.below(1000)}"
-  match rng.below(10) {
-    0 => season = with_options(edit rng, Season { ..season, code: random_code(edit rng) })
-    1 => {
-      season.code.fines.red = pick(edit rng, [0, 20, 25])
-      season.code.fines.forfeit = pick(edit rng, [0, 75, 100])
-    }
-    2..=3 => season.fixtures[at].kickoff = day(5 * rng.below(20))
-    4 => season.players[pick(edit rng, [0, 1, 3, 4])].transfers += [
-      Transfer { to: "D", at: fixture.kickoff - 1h },
-      Transfer { to: pick(edit rng, ["A", "B"]), at: fixture.kickoff + 1h },
-    ]
-    5..=6 => season.fixtures[at].sheet = random_sheet(edit rng, season, fixture)
-    7 => if random_ruling(edit rng, season) is some(ruling) {
-      season.rulings.push(Ruling { ..ruling, id: name })
-    }
-    8 => {
-      var added = Fixture { id: name, kickoff: day(5 * rng.below(20)), home: "A", away: "B" }
-      if rng.chance(0.7) { added.sheet = random_sheet(edit rng, season, added) }
-      season.fixtures.push(added)
-    }
-    else => season.fixtures.retain(other => other.sheet is not none or rng.chance(0.5))
-  }
-
-  season
-}
-
-// Strikes about half of the rulings from the records, apart from those that are to be kept.
-pub fn struck_at_random(edit rng: Rng, season: Season, kept: [Ruling]) -> Season {
-  var struck = List<Ruling>()
-  for ruling in season.rulings {
-    if not kept.has(ruling) and rng.chance(0.5) { struck.push(ruling) }
-  }
-
-  without(season, struck)
-}
-
-fn pick<T: Copy>(edit rng: Rng, items: [T]) -> T {
-  rng.choice(items) else panic("there's a choice")
-}
-
-fn up_to(edit rng: Rng, most: u8) -> u32 { u32(rng.between(0, most)) }
-
-fn random_code(edit rng: Rng) -> Code {
-  accumulation = Accumulation { yellows: rng.between(1, 3), matches: pick(edit rng, [1, 1, 2]) }
-  var tiebreaks = copy Tiebreak.all
-  rng.shuffle(edit tiebreaks)
-  var fines = strict_code().fines
-  if rng.chance(0.2) { fines.yellow = 0 }
-
-  Code {
-    // With so few points to be had, teams are often level.
-    points: pick(edit rng, [strict_code().points, Points { win: 1, draw: 0, loss: 0, forfeit: 0 }]),
-    tiebreaks: copy tiebreaks[..rng.between(0, 4)],
-    fines,
-    forfeit_goals: 3,
-    bigger_win_stands: rng.chance(0.5),
-    bans: Bans {
-      red: up_to(edit rng, 2),
-      second_yellow: pick(edit rng, [1, 1, 2]),
-      accumulation: if rng.chance(0.9) { accumulation } else { none },
-    },
-    served_in: ServedIn {
-      annulled: rng.chance(0.3),
-      own_forfeit: rng.chance(0.3),
-      opponent_forfeit: rng.chance(0.6),
-      walkover: rng.chance(0.5),
-    },
-    annulled_cards: pick(edit rng, AnnulledCards.all),
-    good_faith_protects: rng.chance(0.5),
-  }
-}
-
-fn random_sheet(edit rng: Rng, season: Season, fixture: Fixture) -> Sheet {
-  home_lineup = random_lineup(edit rng, season, fixture.home, fixture.kickoff)
-  away_lineup = random_lineup(edit rng, season, fixture.away, fixture.kickoff)
-  var cards = List<Card>()
-  for player in home_lineup + away_lineup {
-    id = "{fixture.id}{player}"
-    match rng.below(12) {
-      0 => cards.push(red(id, player))
-      1..=2 => cards.push(yellow(id, player))
-      3 => cards += [
-        yellow(id, player),
-        pick(edit rng, [yellow("{id}+", player), red("{id}+", player)]),
-      ]
-      else => {}
-    }
-  }
-
-  Sheet {
-    score: Score { home: up_to(edit rng, 5), away: up_to(edit rng, 5) },
-    home_lineup: if home_lineup.is_empty() { [reserve(fixture.home)] } else { home_lineup },
-    away_lineup: if away_lineup.is_empty() { [reserve(fixture.away)] } else { away_lineup },
-    cards,
-  }
-}
-
-fn random_lineup(edit rng: Rng, season: Season, team: Str, kickoff: Moment) -> List<Text> {
-  var lineup = List<Text>()
-  for player in season.players {
-    if player.name == reserve(player.team) { continue }
-    if player.team_at(kickoff) == team and rng.chance(0.5) { lineup.push(player.name) }
-  }
-
-  lineup
-}
-
-fn random_ruling(edit rng: Rng, season: Season) -> Ruling? {
-  fixture = pick(edit rng, season.fixtures)
-  issued = days(fixture.kickoff) + pick(edit rng, [0, 5, 10, 15, 25, 90])
-  match rng.below(10) {
-    0..=1 => return annul(issued, fixture.id)
-    2 => return award(issued, fixture.id, pick(edit rng, Offender.all))
-    3..=4 => return clear(issued, pick(edit rng, ["a1", "a2", "b1"]))
-    5..=6 => {
-      target = try rng.choice(season.rulings.filter(ruling => ruling.decision is not :revoke(_)))
-      return Ruling { ..revoke(0, target.id), issued: target.issued + 24h * (5 * rng.below(6)) }
-    }
-    else => {}
-  }
-
-  sheet = try fixture.sheet
-  card = rng.choice(sheet.cards) else return amend_score(issued, fixture.id, up_to(edit rng, 5), 0)
-  match rng.below(3) {
-    0 => rescind(issued, card.id)
-    1 => set_ban(issued, card.id, up_to(edit rng, 3))
-    else => reassign(issued, card.id, pick(edit rng, sheet.lineup(sheet.side_of(card.player))))
-  }
 }

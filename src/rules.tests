@@ -4,9 +4,10 @@ import ./forfeits { Revision, revise }
 import ./league { replayed, reserve, settle, without }
 import ./ledger { Ledger }
 import ./model { clearance_held, closes_at, excess_cards }
+import ./random_edits { struck_at_random }
 import ./random_seasons {
   appealed_season, closing_season, forward_season, hindsight_season, mixed_season, random_season,
-  sparse_season, struck_at_random, two_yellows_season, unfinished_season,
+  sparse_season, two_yellows_season, unfinished_season,
 }
 import ./replay { Verdict }
 import ./report { report }
