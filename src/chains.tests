@@ -6,7 +6,7 @@ import ./forfeits { revise }
 import ./league { without }
 import ./model { Ground, final_model, last_revised }
 import ./random_edits { edited }
-import ./random_seasons { basic_mixed_season, card_of, mixed_season }
+import ./random_seasons { card_of, softened_season, softened_season_without_options }
 import ./rulings { Ruling }
 import ./season { Card, Fixture }
 
@@ -70,7 +70,7 @@ fn behind(season: Season, fixture: Str, struck: [Ruling] = []) -> List<Ruling> {
 
 test "a change names every ruling on the cards and matches that it rests on" (seed: u64) {
   var rng = random.new(seed)
-  season = mixed_season(edit rng)
+  season = softened_season(edit rng)
   for change in revise(season).changes {
     expect behind(season, change.fixture).all(ruling => change.rulings.has(ruling))
     expect change.rulings == season.rulings
@@ -81,7 +81,7 @@ test "a change names every ruling on the cards and matches that it rests on" (se
 
 test "after edits, a change names the rulings on what it rests on in either record" (seed: u64) {
   var rng = random.new(seed)
-  last = mixed_season(edit rng)
+  last = softened_season(edit rng)
   season = edited(edit rng, last)
   changes = revise(season, since: last).changes
   for records in [last, season] {
@@ -117,12 +117,14 @@ fn without_bearing(season: Season, change: Change) -> List<Ruling> {
 // all so. That names a ruling too many in about one change in 2,000, and so this test has fixed
 // seeds and lists those. In seed 1164, two yellows in a match could each bring a ban, but not both.
 // In seed 1517, a ruling moves a card to the player who has it, which is taken to put it in doubt.
+// The seeds' seasons change with any draw in `softened_season_without_options`, or in what it
+// calls.
 test "a change names no ruling that has no bearing on it" {
   set_time_limit(120s)
   var needless = List<Text>(), sparing = 0
   for seed in 0..5000 {
     var rng = random.new(u64(seed))
-    season = basic_mixed_season(edit rng)
+    season = softened_season_without_options(edit rng)
     if season.rulings.size > 8 { continue }  // Every choice of them may have to be tried.
 
     for change in revise(season).changes {

@@ -6,7 +6,7 @@ import ./ledger { Ledger }
 import ./model { excess_cards, final_model, lost_sheets }
 import ./random_edits { edited }
 import ./random_records { partly_settled }
-import ./random_seasons { mixed_season }
+import ./random_seasons { softened_season }
 import ./report { report }
 import ./results { Result }
 import ./season { Season }
@@ -17,7 +17,7 @@ fn changed(revision: Revision) -> List<(Text, Result, Result)> {
 
 test "every result that differs from the last report is listed, whatever was edited" (seed: u64) {
   var rng = random.new(seed)
-  var last = mixed_season(edit rng)
+  var last = softened_season(edit rng)
   var reported = revise(last).outcomes
   for _ in 0..4 {
     season = edited(edit rng, last)
@@ -40,7 +40,7 @@ test "every result that differs from the last report is listed, whatever was edi
 
 test "over a run of revisions, a club's charges less its refunds are what it now owes" (seed: u64) {
   var rng = random.new(seed)
-  var season = mixed_season(edit rng)
+  var season = softened_season(edit rng)
   var last = Season { ..season, fixtures: [], rulings: [] }
   var ledger = Ledger.new()
   for _ in 0..4 {
@@ -53,7 +53,7 @@ test "over a run of revisions, a club's charges less its refunds are what it now
 
 test "the rulings that a change names are enough to bring it about, given the edits" (seed: u64) {
   var rng = random.new(seed)
-  last = mixed_season(edit rng)
+  last = softened_season(edit rng)
   season = edited(edit rng, last)
   for change in revise(season, since: last).changes {
     unnamed = season.rulings.filter(ruling => not change.rulings.has(ruling))
@@ -78,7 +78,7 @@ test "the report never puts an edit down to the league, or a new ruling to the r
   seed: u64,
 ) {
   var rng = random.new(seed)
-  last = mixed_season(edit rng)
+  last = softened_season(edit rng)
   season = edited(edit rng, last)
 
   // The edits are made first, and then the new rulings are entered.
@@ -101,7 +101,7 @@ fn unmarked(take revision: Revision) -> Revision {
 
 test "the marks count for nothing in either of the records" (seed: u64) {
   var rng = random.new(seed)
-  last = mixed_season(edit rng)
+  last = softened_season(edit rng)
   season = edited(edit rng, last)
   expect unmarked(revise(season, since: last))
     == unmarked(revise(settle(season), since: partly_settled(edit rng, last)))

@@ -5,8 +5,8 @@ import ./fines { Fine }
 import ./forfeits { revise }
 import ./random_records { partly_settled }
 import ./random_seasons {
-  appealed_season, early_annulment_season, forward_season, misbooked_season, random_season,
-  two_yellows_season,
+  early_annulment_season, early_clearance_season, random_season, reassigned_cards_season,
+  return_to_play_season, two_yellows_season,
 }
 import ./results { Forfeit, Result }
 import ./returns { ComingMatch, ReturnToPlay }
@@ -440,7 +440,7 @@ test "results, verdicts, bans, warnings and the table agree with the model" (see
   for round in 0..8 {
     season = match round {
       0..=4 => random_season(edit rng)
-      5..=6 => appealed_season(edit rng)
+      5..=6 => early_clearance_season(edit rng)
       else => two_yellows_season(edit rng)
     }
 
@@ -505,7 +505,11 @@ fn Model.return_of(self, player: Str) -> ReturnToPlay {
 
 test "the returns to play agree with the model" (seed: u64) {
   var rng = random.new(seed)
-  for season in [random_season(edit rng), forward_season(edit rng), forward_season(edit rng)] {
+  for season in [
+    random_season(edit rng),
+    return_to_play_season(edit rng),
+    return_to_play_season(edit rng),
+  ] {
     model = final_model(season)
     players = season.players.map(player => player.name).filter(player => model.owes(player))
     expect revise(season).returns
@@ -523,7 +527,7 @@ fn refusal(season: Season) -> Text? {
 test "records are refused exactly if the rulings leave a player a card too many" (seed: u64) {
   var rng = random.new(seed)
   for _ in 0..3 {
-    season = misbooked_season(edit rng)
+    season = reassigned_cards_season(edit rng)
     messages = excess_cards(season).map(((fixture, card)) => {
       "{fixture}: the rulings leave {card.player} with two reds or three cards"
     })

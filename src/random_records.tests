@@ -1,4 +1,5 @@
-// Draws the pieces that the random seasons and edits are made of.
+// Draws the pieces that the random seasons and edits are made of. The fixed seeds in chains.tests
+// depend on all of these but `with_options`, as random_seasons.tests explains.
 import random { Rng }
 import ./code { Accumulation, AnnulledCards, Bans, Code, Points, ServedIn, Tiebreak }
 import ./league {
@@ -91,7 +92,7 @@ pub fn random_ruling(edit rng: Rng, season: Season) -> Ruling? {
     3..=4 => return clear(issued, pick(edit rng, ["a1", "a2", "b1"]))
     5..=6 => {
       target = try rng.choice(season.rulings.filter(ruling => ruling.decision is not :revoke(_)))
-      return Ruling { ..revoke(0, target.id), issued: target.issued + 24h * (5 * rng.below(6)) }
+      return revoke(days(target.issued) + 5 * rng.below(6), target.id)
     }
     else => {}
   }
@@ -105,7 +106,8 @@ pub fn random_ruling(edit rng: Rng, season: Season) -> Ruling? {
   }
 }
 
-// Adds some of the rules that a code may leave out, and some protests.
+// The options are the rules that a code may leave out, which are the deadline and paying off. This
+// draws both, and adds some protests.
 pub fn with_options(edit rng: Rng, take season: Season) -> Season {
   season.code.forfeit_serves_ban = rng.chance(0.5)
   season.code.protest_days = if rng.chance(0.6) { pick(edit rng, [2, 5, 10, 15, 30]) } else { none }

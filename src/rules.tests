@@ -6,8 +6,8 @@ import ./ledger { Ledger }
 import ./model { clearance_held, closes_at, excess_cards }
 import ./random_edits { struck_at_random }
 import ./random_seasons {
-  appealed_season, closing_season, forward_season, hindsight_season, mixed_season, random_season,
-  sparse_season, two_yellows_season, unfinished_season,
+  deadline_season, early_clearance_season, good_faith_season, random_season, return_to_play_season,
+  softened_season, sparse_season, two_yellows_season, unfinished_season,
 }
 import ./replay { Verdict }
 import ./report { report }
@@ -34,10 +34,10 @@ test "a ruling is named by every result that would be different without it" (see
 test "the rulings that a change names are enough to bring it about" (seed: u64) {
   var rng = random.new(seed)
   season = match each(0..6) {
-    0 => mixed_season(edit rng)
-    1 => hindsight_season(edit rng)
-    2 => closing_season(edit rng)
-    3 => appealed_season(edit rng)
+    0 => softened_season(edit rng)
+    1 => good_faith_season(edit rng)
+    2 => deadline_season(edit rng)
+    3 => early_clearance_season(edit rng)
     4 => two_yellows_season(edit rng)
     else => sparse_season(edit rng)
   }
@@ -104,7 +104,7 @@ test "revising after every entry charges the same as revising once" (seed: u64) 
 
 test "the order of the records doesn't matter" (seed: u64) {
   var rng = random.new(seed)
-  for season in seasons(seed) + [mixed_season(edit rng)] {
+  for season in seasons(seed) + [softened_season(edit rng)] {
     var shuffled = copy season
     for edit fixture in shuffled.fixtures {
       edit sheet = fixture.sheet else continue
@@ -124,7 +124,7 @@ test "the order of the records doesn't matter" (seed: u64) {
 test "under good faith, no later ruling makes a player cost her club a match" (seed: u64) {
   var rng = random.new(seed)
   for _ in 0..10 {
-    season = hindsight_season(edit rng)
+    season = good_faith_season(edit rng)
     for at, outcome in replayed(season).outcomes {
       if outcome.culprits().is_empty() { continue }
 
@@ -139,7 +139,7 @@ test "under good faith, no later ruling makes a player cost her club a match" (s
 test "no later ruling makes a cleared player forfeit a match she was free to play in" (seed: u64) {
   var rng = random.new(seed)
   for _ in 0..5 {
-    season = appealed_season(edit rng)
+    season = early_clearance_season(edit rng)
     for at, outcome in revise(season).outcomes {
       for player in outcome.culprits() {
         if clearance_held(season, player, outcome.kickoff) is none { continue }
@@ -157,7 +157,7 @@ test "no later ruling makes a cleared player forfeit a match she was free to pla
 test "nobody forfeits a closed match that she was free to play in by its closing" (seed: u64) {
   var rng = random.new(seed)
   for _ in 0..3 {
-    season = closing_season(edit rng)
+    season = deadline_season(edit rng)
     outcomes = revise(season).outcomes
     for at, fixture in season.fixtures_in_order() {
       time = closes_at(season, fixture) else continue
@@ -254,7 +254,7 @@ test "a club that follows the report forfeits nothing, and rests her no more tha
 ) {
   var rng = random.new(seed)
   for _ in 0..5 {
-    var season = forward_season(edit rng)
+    var season = return_to_play_season(edit rng)
 
     // These could excuse an appearance that she had no right to.
     season.code.good_faith_protects = false
@@ -278,7 +278,7 @@ test "a club that follows the report forfeits nothing, and rests her no more tha
 // The records' times are whole days, so a second's delay only breaks their ties with the kickoffs.
 test "a ruling at the moment of a kickoff is the same as one just after it" (seed: u64) {
   var rng = random.new(seed)
-  for drawn in seasons(seed) + [mixed_season(edit rng)] {
+  for drawn in seasons(seed) + [softened_season(edit rng)] {
     // It would also break their ties with the closings, so those are kept from having any.
     var season = copy drawn
     if season.code.protest_days is some(days) and days % 5 == 0 {
