@@ -5,8 +5,8 @@ import ../example_seasons {
   ruled, three_wins, with_ana_in_m5,
 }
 import ../main { headlines, news, run_on, run_since, with_tool }
-import ../rulings { AmendScore, Award }
-import ../season { Score }
+import ../rulings { AmendScore, Award, SetBan }
+import ../season { Fixture, Score }
 
 test "a forfeit pays off the ban only if the code says so" with scenarios {
   var season = with_ana_in_m5(example_season())
@@ -58,6 +58,20 @@ test "an amended score lifts a forfeit that was declared earlier" with scenarios
         + "    R2 (2026-11-05) amends M5 to 5-4\n\n"
     )
     expect headlines(run_since(season, last), "Fines") == ["Harriers: 75.00 to refund"]
+  })
+}
+
+test "a match that's entered twice, under different kickoffs, counts twice" with scenarios {
+  var season = ruled([issued_on("R1", "2026-10-12", :set_ban(SetBan { card: "C4", matches: 2 }))])
+  m4 = season.fixtures[3]
+  with_tool(() => {
+    expect headlines(run_on(season), "Changed results") == [m5_forfeited]
+
+    // Bea now serves both of her matches by missing M4, and Harriers get the points for it twice.
+    season.fixtures.push(Fixture { ..m4, id: "M4b", kickoff: m4.kickoff + 1h })
+    output = run_on(season)
+    expect headlines(output, "Changed results") == ["none"]
+    expect headlines(output, "Table")[1] == "1  Harriers  5  5  0  0  16   8   15"
   })
 }
 
