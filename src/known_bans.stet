@@ -19,13 +19,15 @@ pub type Finding =
   | spared(Chain)     // She was free, but might not have been without these rulings.
   | surely_free       // She was free, and would be whatever rulings were struck.
 
-// The findings are by occasion, fixture and player. There's one for everyone who was checked, and
-// `checks_due` says who that is.
-pub type KnownBans { findings: Map<(Occasion, Text, Text), Finding> = Map() }
+// The findings are by occasion and fixture, and then by player. There's one for everyone who was
+// checked, and `checks_due` says who that is. Every replay reads them a fixture at a time, which is
+// slower if they're all in one map.
+pub type KnownBans { findings: Map<(Occasion, Text), Map<Text, Finding>> = Map() }
 
 // Returns none if the player hasn't been checked, which says nothing of whether she was free.
 pub fn KnownBans.finding(self, occasion: Occasion, fixture: Str, player: Str) -> read Finding? {
-  @findings.get((occasion, fixture, player))
+  by_player = try @findings.get((occasion, fixture))
+  by_player.get(player)
 }
 
 // The player has to be one whom being free on this occasion would excuse.
@@ -64,7 +66,7 @@ pub fn KnownBans.new(season: Season, index: RulingIndex) -> KnownBans {
 }
 
 // These players of the fixture at this position are to be judged under the first `issued` rulings.
-type Check { occasion: Occasion, position: Size, issued: Size, players: List<Text> }
+type Check { occasion: Occasion, position: Size, issued: Size, players: List<Str> }
 
 // The fixtures and the rulings have to be in order.
 fn checks_due(
@@ -94,7 +96,7 @@ fn checks_due(
 // It has to take in everyone that Replay.verdict asks about: all the players under good faith, and
 // otherwise each who holds a clearance. The chains also need those who would hold one under some
 // other choice of the index's rulings, so it takes anyone who was ever cleared before the kickoff.
-fn checked_at_kickoff(code: Code, index: RulingIndex, fixture: Fixture) -> List<Text> {
+fn checked_at_kickoff(code: Code, index: RulingIndex, fixture: Fixture) -> List<Str> {
   var players = lineups(fixture)
   if code.good_faith_protects { return players }
 
@@ -102,9 +104,9 @@ fn checked_at_kickoff(code: Code, index: RulingIndex, fixture: Fixture) -> List<
   players
 }
 
-fn lineups(fixture: Fixture) -> List<Text> {
+fn lineups(fixture: Fixture) -> List<Str> {
   sheet = fixture.sheet else return []
-  sheet.home_lineup + sheet.away_lineup
+  sheet.home_lineup.map(name => name[..]) + sheet.away_lineup.map(name => name[..])
 }
 
 // The season so far, as it looks under the rulings so far.
@@ -121,7 +123,7 @@ fn Record.new(season: Season, rulings: [Ruling], take known: KnownBans) -> Recor
 // The record has to have played every match before the check's fixture.
 fn Record.note_findings(edit self, check: Check, fixture: Fixture, index: RulingIndex) {
   suspended = @replay.suspensions.players()
-  for player in check.players {
+  by_player = Map.of(check.players, player => {
     finding = if suspended.has(player) {
       @finding_with_bans(player, fixture.kickoff, index)
     } else if @reprieves.behind(player) is some(reprieve) {
@@ -130,8 +132,10 @@ fn Record.note_findings(edit self, check: Check, fixture: Fixture, index: Ruling
       Finding.surely_free
     }
 
-    @replay.known.findings[(check.occasion, fixture.id, player)] = finding
-  }
+    (copy player, finding)
+  })
+
+  @replay.known.findings[(check.occasion, fixture.id)] = by_player
 }
 
 // A player who has bans to serve is only free if she's cleared of them all.
