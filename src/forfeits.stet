@@ -93,7 +93,8 @@ pub fn revise(season: Season, since: Season? = none) -> Revision fails Problem {
     }
   }
 
-  // Missing a match serves a ban exactly if the code counts that match.
+  // Missing a match serves a ban exactly if the code counts it, though a walkover has to wait for
+  // her earlier matches.
   claim if succeeds {
     every at, outcome in result.outcomes {
       any fixture in season.fixtures {
