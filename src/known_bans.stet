@@ -26,8 +26,13 @@ pub type KnownBans { findings: Map<(Occasion, Text), Map<Text, Finding>> = Map()
 
 // Returns none if the player hasn't been checked, which says nothing of whether she was free.
 pub fn KnownBans.finding(self, occasion: Occasion, fixture: Str, player: Str) -> read Finding? {
-  by_player = try @findings.get((occasion, fixture))
+  by_player = try @by_player(occasion, fixture)
   by_player.get(player)
+}
+
+// Returns the findings on one fixture's players, for a caller that goes through a whole lineup.
+pub fn KnownBans.by_player(self, occasion: Occasion, fixture: Str) -> read Map<Text, Finding>? {
+  @findings.get((occasion, fixture))
 }
 
 // The player has to be one whom being free on this occasion would excuse.

@@ -78,19 +78,17 @@ fn Reprieves.protection(
   sheet = fixture.sheet else return chain
   if outcome.result.finish(side) == :forfeited { return chain }
 
+  at_kickoff = known.by_player(:kickoff, fixture.id)
+  at_closing = known.by_player(:closing, fixture.id)
   for player in sheet.lineup(side) {
     appearance = outcome.appearances.first_where(each => each.player == player)
     if appearance is none and not @spared.has(player) { continue }
 
     // Good faith, or the match's closing, may protect her in any case. But a protest could move the
     // closing to a time when she wasn't free.
-    if @code.good_faith_protects
-        and known.finding(:kickoff, fixture.id, player) is some(:surely_free) {
-      continue
-    }
+    if @code.good_faith_protects and at_kickoff?.get(player) is some(:surely_free) { continue }
 
-    if known.finding(:closing, fixture.id, player) is some(:surely_free)
-        and index.about_closing(outcome).is_empty() {
+    if at_closing?.get(player) is some(:surely_free) and index.about_closing(outcome).is_empty() {
       continue
     }
 
